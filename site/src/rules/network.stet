@@ -1,0 +1,153 @@
+// Works out all that follows from limits such as "b is at least 300 seconds after a". This is known
+// as a simple temporal network. It knows nothing of outages: its points are just numbers.
+
+// No two points are ever further apart than this many seconds, which is some 30,000 years. It
+// stands in for infinity, so that every bound is a plain number.
+pub const horizon = 1_000_000_000_000
+
+pub type Offset = Int where -horizon <= it <= horizon
+
+// The point `to` is at least `least` seconds after `from`. If that's negative, it may be that much
+// earlier. `source` is the caller's own note of where the limit came from.
+pub data Limit { from: Size, to: Size, least: Offset, source: Size }
+
+// A schedule gives each point a time.
+pub spec fn is_schedule(times: [Int], size: Int) -> Bool {
+  times.size == size and every a in 0..size {
+    every b in 0..size { times[b] - times[a] >= -horizon }
+  }
+}
+
+pub spec fn keeps(times: [Int], limit: Limit) -> Bool {
+  limit.from < times.size
+    and limit.to < times.size
+    and times[limit.to] - times[limit.from] >= limit.least
+}
+
+pub spec fn keeps_all(times: [Int], limits: [Limit]) -> Bool {
+  every limit in limits { keeps(times, limit) }
+}
+
+// The least time from one point to another. `raised_by` counts from 1 to the limit that last raised
+// it, and is 0 if none has.
+type Bound { least: Offset, raised_by: Size }
+
+pub type Network {
+  pub readonly size: Size,
+  pub readonly limits: List<Limit>,
+  bounds: List<List<Bound>>,
+}
+  claim @bounds.size == @size and every row in @bounds { row.size == @size }
+  claim every a in 0..@size { @bounds[a][a].least == 0 }
+  claim every limit in @limits {
+    limit.from < @size and limit.to < @size and @bounds[limit.from][limit.to].least >= limit.least
+  }
+  // No way round by a third point gives a better bound.
+  claim every a in 0..@size {
+    every b in 0..@size {
+      every c in 0..@size {
+        @bounds[a][c].least >= @bounds[a][b].least + @bounds[b][c].least
+      }
+    }
+  }
+  claim every a in 0..@size {
+    every b in 0..@size { is_justified(@bounds, @limits, a, b) }
+  }
+
+// A bound is either the one that it began as, or a limit with an older bound on each side of it.
+spec fn is_justified(bounds: [List<Bound>], limits: [Limit], a: Int, b: Int) -> Bool {
+  require 0 <= a < bounds.size and 0 <= b < bounds.size
+  require every row in bounds { row.size == bounds.size }
+  require every limit in limits { limit.from < bounds.size and limit.to < bounds.size }
+
+  bound = bounds[a][b]
+  if bound.raised_by == 0 { return a == b or bound.least == -horizon }
+  limit = limits.get(bound.raised_by - 1) else return false
+  (before, after) = (bounds[a][limit.from], bounds[limit.to][b])
+  bound.least == before.least + limit.least + after.least
+    and before.raised_by < bound.raised_by
+    and after.raised_by < bound.raised_by
+}
+
+pub fn Network.new(size: Size) -> Network {
+  claim result.size == size and result.limits.is_empty()
+
+  bounds = List.filled_by(size, a => {
+    List.filled_by(size, b => Bound { least: if a == b { 0 } else { -horizon }, raised_by: 0 })
+  })
+
+  Network { size, limits: [], bounds }
+}
+
+pub spec fn Network.allows(self, times: [Int]) -> Bool {
+  is_schedule(times, @size) and keeps_all(times, @limits)
+}
+
+// The least time that can pass from one point to another.
+pub fn Network.least(self, from: Size, to: Size) -> Offset {
+  require from < @size and to < @size
+
+  @bounds[from][to].least
+}
+
+// Adds a limit that leaves some schedule possible.
+pub fn Network.add(edit self, limit: Limit) {
+  require limit.from < @size and limit.to < @size
+  require limit.least + @least(limit.to, limit.from) <= 0
+  claim @size == old @size and @limits == old @limits + [limit]
+
+  if limit.least > @least(limit.from, limit.to) {
+    @bounds = List.filled_by(@size, a => List.filled_by(@size, b => @bound_with(limit, a, b)))
+  }
+
+  @limits.push(limit)
+}
+
+fn Network.bound_with(self, limit: Limit, a: Size, b: Size) -> Bound {
+  require limit.from < @size and limit.to < @size and a < @size and b < @size
+
+  through = @least(a, limit.from) + limit.least + @least(limit.to, b)
+  if through <= @least(a, b) { return @bounds[a][b] }
+  Bound { least: through, raised_by: @limits.size + 1 }
+}
+
+// The limits that lead from one point to another, and by themselves force the least time between
+// the two.
+pub fn Network.chain(self, from: Size, to: Size) -> List<Limit> {
+  require from < @size and to < @size
+  claim every limit in result { @limits.has(limit) }
+  claim every times: List<Int> {
+    if is_schedule(times, @size) and keeps_all(times, result) {
+      times[to] - times[from] >= @least(from, to)
+    }
+  }
+
+  raised_by = @bounds[from][to].raised_by
+  if raised_by == 0 { return [] }
+  limit = @limits[raised_by - 1]
+  @chain(from, limit.from) + [limit] + @chain(limit.to, to)
+}
+
+// No bound is too tight: every schedule that keeps the limits is within it.
+pub proof fn bound_is_forced(network: Network, times: [Int], from: Size, to: Size) {
+  require from < network.size and to < network.size and network.allows(times)
+  decreases network.bounds[from][to].raised_by
+  claim times[to] - times[from] >= network.least(from, to)
+
+  raised_by = network.bounds[from][to].raised_by
+  if raised_by > 0 {
+    limit = network.limits[raised_by - 1]
+    bound_is_forced(network, times, from, limit.from)
+    bound_is_forced(network, times, limit.to, to)
+  }
+}
+
+// No bound is too loose: this schedule keeps the limits, and has every point as soon after `from`
+// as its bound says.
+pub fn Network.soonest_schedule(self, from: Size) -> List<Int> {
+  require from < @size
+  claim @allows(result)
+  claim every to in 0..@size { result[to] - result[from] == @least(from, to) }
+
+  @bounds[from].map(bound => Int(bound.least))
+}
