@@ -151,3 +151,13 @@ pub fn Network.soonest_schedule(self, from: Size) -> List<Int> {
 
   @bounds[from].map(bound => Int(bound.least))
 }
+
+// A limit that there's room for can be kept, with its points no further apart than they have to be.
+pub fn Network.schedule_keeping(self, limit: Limit) -> List<Int> {
+  require limit.from < @size and limit.to < @size
+  require limit.least + @least(limit.to, limit.from) <= 0
+  claim @allows(result)
+  claim result[limit.to] - result[limit.from] == max(limit.least, @least(limit.from, limit.to))
+
+  List.filled_by(@size, point => Int(@bound_with(limit, limit.from, point).least))
+}

@@ -1,0 +1,153 @@
+// The statements about an incident, and all that follows from those that are accepted.
+import json { Json }
+import ./facts { Fact, time_of }
+import ./network { Limit, Network, bound_is_forced, is_schedule, keeps, keeps_all }
+
+// Only an accepted statement has any effect. The others are kept for the record.
+pub type Standing = accepted | refused | withdrawn
+
+// `source` says who or what vouches for it, such as "pager log".
+pub data Statement { fact: Fact, source: Text = "", standing: Standing = :accepted }
+pub Statement is Json
+
+// A schedule is possible if every accepted statement is true of it.
+pub spec fn is_possible(times: [Int], entry_count: Int, statements: [Statement]) -> Bool {
+  is_schedule(times, entry_count + 1) and every statement in statements {
+    if statement.standing is :accepted { statement.fact.holds(times) }
+  }
+}
+
+pub type Timeline {
+  pub readonly entry_count: Size,
+  pub readonly statements: List<Statement>,
+  network: Network,
+}
+  claim @network.size == @entry_count + 1
+  claim every statement in @statements { statement.fact.is_among(@entry_count) }
+  // The network holds nothing but what the accepted statements say.
+  claim every limit in @network.limits {
+    limit.source < @statements.size and comes_from(limit, @statements[limit.source], @entry_count)
+  }
+  // And it holds all that they say.
+  claim every at, statement in @statements {
+    (forward, back) = statement.fact.limits(@entry_count, at)
+    if statement.standing is :accepted {
+      @network.limits.has(forward) and @network.limits.has(back)
+    }
+  }
+
+spec fn comes_from(limit: Limit, statement: Statement, midnight: Size) -> Bool {
+  (forward, back) = statement.fact.limits(midnight, limit.source)
+  statement.standing is :accepted and (limit == forward or limit == back)
+}
+
+pub spec fn Timeline.allows(self, times: [Int]) -> Bool {
+  is_possible(times, @entry_count, @statements)
+}
+
+// Takes the statements in order. One that claims to be accepted and doesn't fit is refused.
+pub fn Timeline.new(entry_count: Size, statements: [Statement]) -> Timeline {
+  require statements.all(statement => statement.fact.is_among(entry_count))
+  claim result.entry_count == entry_count and result.statements.size == statements.size
+  claim every times: List<Int> {
+    if is_possible(times, entry_count, statements) { result.statements == statements }
+  }
+
+  var timeline = Timeline { entry_count, statements: [], network: Network(entry_count + 1) }
+  for at, statement in statements {
+    invariant timeline.entry_count == entry_count and timeline.statements.size == at
+    invariant every times: List<Int> {
+      if is_possible(times, entry_count, statements) { timeline.statements == statements[..at] }
+    }
+
+    timeline.add(statement)
+  }
+
+  timeline
+}
+
+// The least time that can pass from one entry to another. Midnight counts as the last entry.
+pub fn Timeline.least(self, from: Size, to: Size) -> Int {
+  require from <= @entry_count and to <= @entry_count
+  claim every times: List<Int> {
+    if @allows(times) { times[to] - times[from] >= result }
+  }
+
+  claim any times: List<Int> { @allows(times) and times[to] - times[from] == result }
+
+  prove every times: List<Int> {
+    if @allows(times) { times[to] - times[from] >= @network.least(from, to) }
+  } by {
+    agrees(self, times)
+    bound_is_forced(@network, times, from, to)
+  }
+
+  proof agrees(self, @network.soonest_schedule(from))
+  @network.least(from, to)
+}
+
+// An end that no statement bounds lies out by the horizon.
+pub data Range { earliest: Int, latest: Int }
+
+// Exactly the times at which an entry can have happened.
+pub fn Timeline.range(self, entry: Size) -> Range {
+  require entry < @entry_count
+  claim every times: List<Int> {
+    if @allows(times) { result.earliest <= time_of(times, entry) <= result.latest }
+  }
+
+  claim any times: List<Int> { @allows(times) and time_of(times, entry) == result.earliest }
+  claim any times: List<Int> { @allows(times) and time_of(times, entry) == result.latest }
+
+  Range { earliest: @least(@entry_count, entry), latest: -@least(entry, @entry_count) }
+}
+
+pub fn Timeline.precedes(self, first: Size, second: Size) -> Bool {
+  require first < @entry_count and second < @entry_count
+  claim result == every times: List<Int> {
+    if @allows(times) { time_of(times, first) < time_of(times, second) }
+  }
+
+  @least(first, second) > 0
+}
+
+pub fn Timeline.fits(self, fact: Fact) -> Bool {
+  require fact.is_among(@entry_count)
+  claim result == any times: List<Int> { @allows(times) and fact.holds(times) }
+
+  (forward, back) = fact.limits(@entry_count, @statements.size)
+  if @excess(forward) > 0 or @excess(back) > 0 { return false }
+  proof agrees(self, @network.schedule_keeping(forward))
+  true
+}
+
+// How many seconds more a limit asks for than the accepted statements leave room for.
+fn Timeline.excess(self, limit: Limit) -> Int {
+  require limit.from <= @entry_count and limit.to <= @entry_count
+
+  limit.least + @least(limit.to, limit.from)
+}
+
+// Puts a statement on the record. If it would make the timeline impossible, it's marked as refused.
+pub fn Timeline.add(edit self, statement: Statement) {
+  require statement.fact.is_among(@entry_count)
+  spec is_refused = statement.standing is :accepted and not old @fits(statement.fact)
+  spec recorded = if is_refused { Statement { ..statement, standing: :refused } } else { statement }
+  claim @statements == old @statements + [recorded]
+  claim @entry_count == old @entry_count
+
+  if statement.standing is not :accepted {
+    @statements.push(statement)
+  } else if @fits(statement.fact) {
+    (forward, back) = statement.fact.limits(@entry_count, @statements.size)
+    @network.add(forward)
+    @network.add(back)
+    @statements.push(statement)
+  } else {
+    @statements.push(Statement { ..statement, standing: :refused })
+  }
+}
+
+proof fn agrees(timeline: Timeline, times: [Int]) {
+  claim timeline.allows(times) == timeline.network.allows(times)
+}

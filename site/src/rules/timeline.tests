@@ -1,0 +1,35 @@
+import ./facts { between, earlier, later, same }
+
+pub fn timeline_of(entry_count: Size, told: [Fact]) -> Timeline {
+  Timeline(entry_count, told.map(fact => Statement { fact }))
+}
+
+fn ends(timeline: Timeline, entry: Size) -> (Int, Int) {
+  (timeline.range(entry).earliest, timeline.range(entry).latest)
+}
+
+test "a pairing tightens everything that's connected to it" {
+  var timeline = timeline_of(4, [
+    between(0, 100, 200), later(1, 5, 10, 0), between(2, 180, 300), earlier(3, 20, 30, 2),
+  ])
+  expect ends(timeline, 1) == (105, 210) and ends(timeline, 3) == (150, 280)
+  timeline.add(Statement { fact: same(0, 2) })
+  expect ends(timeline, 1) == (185, 210) and ends(timeline, 3) == (150, 180)
+}
+
+test "ranges that touch force no order, and ranges that overlap can still have one" {
+  timeline = timeline_of(3, [between(0, 0, 60), between(1, 60, 90), later(2, 1, 5, 0)])
+  expect not timeline.precedes(0, 1) and not timeline.precedes(1, 0)
+  expect timeline.precedes(0, 2) and not timeline.precedes(2, 0)
+}
+
+test "an order can be forced with no clock time at all" {
+  timeline = timeline_of(3, [later(1, 1, none, 0), later(2, 0, none, 1)])
+  expect timeline.precedes(0, 2) and not timeline.precedes(1, 2)
+}
+
+test "a pairing that can't be is refused, and changes no range" {
+  timeline = timeline_of(2, [between(0, 0, 60), between(1, 61, 90), same(0, 1)])
+  expect timeline.statements[2].standing == :refused
+  expect ends(timeline, 0) == (0, 60) and ends(timeline, 1) == (61, 90)
+}
