@@ -128,24 +128,41 @@ fn Timeline.excess(self, limit: Limit) -> Int {
   limit.least + @least(limit.to, limit.from)
 }
 
-// Puts a statement on the record. If it would make the timeline impossible, it's marked as refused.
+// A statement as it would go on the record: refused, if it would make the timeline impossible.
+pub fn Timeline.judged(self, statement: Statement) -> Statement {
+  require statement.fact.is_among(@entry_count)
+  claim result == Statement { ..statement, standing: result.standing }
+  claim if statement.standing is :accepted {
+    result.standing == if @fits(statement.fact) { :accepted } else { :refused }
+  } else {
+    result == statement
+  }
+
+  if statement.standing is not :accepted or @fits(statement.fact) { return statement }
+  Statement { ..statement, standing: :refused }
+}
+
 pub fn Timeline.add(edit self, statement: Statement) {
   require statement.fact.is_among(@entry_count)
-  spec is_refused = statement.standing is :accepted and not old @fits(statement.fact)
-  spec recorded = if is_refused { Statement { ..statement, standing: :refused } } else { statement }
-  claim @statements == old @statements + [recorded]
+  claim @statements == old @statements + [old @judged(statement)]
   claim @entry_count == old @entry_count
 
-  if statement.standing is not :accepted {
-    @statements.push(statement)
-  } else if @fits(statement.fact) {
-    (forward, back) = statement.fact.limits(@entry_count, @statements.size)
+  recorded = @judged(statement)
+  if recorded.standing is :accepted {
+    (forward, back) = recorded.fact.limits(@entry_count, @statements.size)
     @network.add(forward)
     @network.add(back)
-    @statements.push(statement)
-  } else {
-    @statements.push(Statement { ..statement, standing: :refused })
   }
+
+  @statements.push(recorded)
+}
+
+// No timeline is impossible: here's a schedule that bears out all its accepted statements.
+pub fn Timeline.some_schedule(self) -> List<Int> {
+  claim @allows(result)
+
+  proof agrees(self, @network.soonest_schedule(@entry_count))
+  @network.soonest_schedule(@entry_count)
 }
 
 proof fn agrees(timeline: Timeline, times: [Int]) {

@@ -1,0 +1,83 @@
+// Changes to a statement that's already on the record. Each builds the timeline afresh, so that
+// nothing of the old statement can linger.
+import ./timeline { Statement, Timeline, is_possible }
+
+// The timeline with one statement withdrawn, and every other as it was.
+pub fn withdrawn(timeline: Timeline, at: Size) -> Timeline {
+  require at < timeline.statements.size
+  spec recorded = Statement { ..timeline.statements[at], standing: :withdrawn }
+  claim result.entry_count == timeline.entry_count
+  claim result.statements == replaced(timeline.statements, at, recorded)
+
+  statement = Statement { ..timeline.statements[at], standing: :withdrawn }
+  statements = replaced(timeline.statements, at, statement)
+  prove is_possible(timeline.some_schedule(), timeline.entry_count, statements)
+  Timeline(timeline.entry_count, statements)
+}
+
+// The timeline as it would be if one statement had never been made.
+pub fn erased(timeline: Timeline, at: Size) -> Timeline {
+  require at < timeline.statements.size
+  claim result.entry_count == timeline.entry_count
+  claim result.statements == timeline.statements[..at] + timeline.statements[at + 1..]
+
+  statements = timeline.statements[..at] + timeline.statements[at + 1..]
+  prove is_possible(timeline.some_schedule(), timeline.entry_count, statements)
+  Timeline(timeline.entry_count, statements)
+}
+
+// Puts a statement in the place of another. It's refused if it doesn't fit with the rest, which
+// always stay as they were.
+pub fn restated(timeline: Timeline, at: Size, statement: Statement) -> Timeline {
+  require at < timeline.statements.size and statement.fact.is_among(timeline.entry_count)
+  claim result.entry_count == timeline.entry_count
+  claim result.statements
+    == replaced(timeline.statements, at, withdrawn(timeline, at).judged(statement))
+
+  rest = withdrawn(timeline, at)
+  recorded = rest.judged(statement)
+  statements = replaced(timeline.statements, at, recorded)
+  prove rest.allows(rest.some_schedule())
+  prove every times: List<Int> {
+    if rest.allows(times) and (recorded.standing is not :accepted or recorded.fact.holds(times)) {
+      is_possible(times, timeline.entry_count, statements)
+    }
+  }
+
+  Timeline(timeline.entry_count, statements)
+}
+
+pub fn replaced(statements: [Statement], at: Size, statement: Statement) -> List<Statement> {
+  claim result.size == statements.size
+  claim every i in 0..result.size {
+    result[i] == if i == at { statement } else { statements[i] }
+  }
+
+  List.filled_by(statements.size, i => if i == at { statement } else { statements[i] })
+}
+
+// Withdrawing a statement restores exactly the ranges, and the order, that hold without it.
+pub proof fn withdrawing_leaves_no_trace(timeline: Timeline, at: Size, entry: Size, other: Size) {
+  require at < timeline.statements.size
+  require entry < timeline.entry_count and other < timeline.entry_count
+  claim withdrawn(timeline, at).range(entry) == erased(timeline, at).range(entry)
+  claim withdrawn(timeline, at).precedes(entry, other)
+    == erased(timeline, at).precedes(entry, other)
+
+  prove every times: List<Int> {
+    withdrawn(timeline, at).allows(times) == erased(timeline, at).allows(times)
+  }
+}
+
+// Taking something back never leaves the review claiming to know more than it did.
+pub proof fn withdrawing_never_narrows(timeline: Timeline, at: Size, entry: Size, other: Size) {
+  require at < timeline.statements.size
+  require entry < timeline.entry_count and other < timeline.entry_count
+  claim withdrawn(timeline, at).range(entry).earliest <= timeline.range(entry).earliest
+  claim withdrawn(timeline, at).range(entry).latest >= timeline.range(entry).latest
+  claim if withdrawn(timeline, at).precedes(entry, other) { timeline.precedes(entry, other) }
+
+  prove every times: List<Int> {
+    if timeline.allows(times) { withdrawn(timeline, at).allows(times) }
+  }
+}
