@@ -1,7 +1,7 @@
 // The statements about an incident, and all that follows from those that are accepted.
 import json { Json }
 import ./facts { Fact, time_of }
-import ./network { Limit, Network, bound_is_forced, is_schedule, keeps, keeps_all }
+import ./network { Limit, Network, bound_is_forced, horizon, is_schedule }
 
 // Only an accepted statement has any effect. The others are kept for the record.
 pub type Standing = accepted | refused | withdrawn
@@ -86,8 +86,32 @@ pub fn Timeline.least(self, from: Size, to: Size) -> Int {
   @network.least(from, to)
 }
 
+// The steps that force the least time between two entries. Each comes from an accepted statement,
+// and those statements are enough by themselves.
+pub fn Timeline.chain(self, from: Size, to: Size) -> List<Limit> {
+  require from <= @entry_count and to <= @entry_count
+  claim every step in result { @statements.get(step.source)?.standing == :accepted }
+  claim every times: List<Int> {
+    if @bears_out(times, result) { times[to] - times[from] >= @least(from, to) }
+  }
+
+  @network.chain(from, to)
+}
+
+// Whether the statements behind these steps are all true of a schedule.
+pub spec fn Timeline.bears_out(self, times: [Int], steps: [Limit]) -> Bool {
+  is_schedule(times, @entry_count + 1) and every step in steps {
+    step.source < @statements.size and @statements[step.source].fact.holds(times)
+  }
+}
+
 // An end that no statement bounds lies out by the horizon.
 pub data Range { earliest: Int, latest: Int }
+
+// Gives none for a bound that comes from the horizon, and not from the statements.
+pub fn bounded(seconds: Int) -> Int? {
+  if -horizon / 2 < seconds < horizon / 2 { seconds } else { none }
+}
 
 // Exactly the times at which an entry can have happened.
 pub fn Timeline.range(self, entry: Size) -> Range {
@@ -122,7 +146,7 @@ pub fn Timeline.fits(self, fact: Fact) -> Bool {
 }
 
 // How many seconds more a limit asks for than the accepted statements leave room for.
-fn Timeline.excess(self, limit: Limit) -> Int {
+pub fn Timeline.excess(self, limit: Limit) -> Int {
   require limit.from <= @entry_count and limit.to <= @entry_count
 
   limit.least + @least(limit.to, limit.from)
