@@ -1,0 +1,118 @@
+// All that the engineer has entered. This is what's saved, and the timeline is worked out from it.
+import json { Json }
+import ./facts { Fact, Gap, Pairing, TimeRange }
+import ./revisions
+import ./timeline { Statement, Timeline }
+
+pub type Team = first | second
+
+// An event as one team tells it.
+pub data Entry { team: Team, label: Text }
+
+pub data Incident {
+  title: Text,
+  first_team: Text,
+  second_team: Text,
+  entries: List<Entry>,
+  statements: List<Statement>,
+} where statements.all(statement => statement.fact.is_among(entries.size))
+
+pub Incident is Json
+
+pub fn Incident.timeline(self) -> Timeline { Timeline(@entries.size, @statements) }
+
+// What the two accounts would say if nothing had been joined.
+pub fn Incident.unjoined_timeline(self) -> Timeline {
+  Timeline(@entries.size, @statements.filter(statement => statement.fact is not :same(_)))
+}
+
+pub fn Incident.team_name(self, team: Team) -> Str {
+  if team is :first { @first_team } else { @second_team }
+}
+
+// The team in whose account a fact belongs. A pairing is the engineer's own, and is in neither.
+pub fn Incident.teller(self, fact: Fact) -> Team? {
+  if fact is :same(_) { none } else { @entries[fact.entry()].team }
+}
+
+pub fn Incident.entries_of(self, team: Team) -> List<Size> {
+  positions(@entries, entry => entry.team == team)
+}
+
+pub fn Incident.statements_where(self, is_wanted: fn(Statement) -> Bool) -> List<Size> {
+  positions(@statements, is_wanted)
+}
+
+fn positions<T>(items: [T], is_wanted: fn(T) -> Bool) -> List<Size> {
+  var found = List<Size>()
+  for at, item in items {
+    if is_wanted(item) { found.push(at) }
+  }
+
+  found
+}
+
+// Puts a statement on the record, accepted if it fits and refused if not, and gives its position.
+pub fn Incident.state(edit self, fact: Fact, source: Str) -> Size {
+  require fact.is_among(@entries.size)
+  spec before = old @timeline()
+  claim @statements == before.statements + [before.judged(Statement { fact, source })]
+
+  var timeline = @timeline()
+  timeline.add(Statement { fact, source })
+  @record(timeline)
+  @statements.size - 1
+}
+
+// A pairing that has been tried before is tried again, and not recorded a second time.
+pub fn Incident.join(edit self, pairing: Pairing) -> Size {
+  tried = @statements.find_where(it => {
+    it.fact is :same(_) and it.fact.mentions(pairing.entry) and it.fact.mentions(pairing.other)
+  })
+
+  at = tried else return @state(:same(pairing), "")
+  @accept(at)
+  at
+}
+
+// Accepts a statement that was refused or withdrawn, if it fits now.
+pub fn Incident.accept(edit self, at: Size) {
+  @restate(at, Statement { ..@statements[at], standing: :accepted })
+}
+
+pub fn Incident.restate(edit self, at: Size, statement: Statement) {
+  @record(revisions.restated(@timeline(), at, statement))
+}
+
+pub fn Incident.withdraw(edit self, at: Size) { @record(revisions.withdrawn(@timeline(), at)) }
+
+pub fn Incident.erase(edit self, at: Size) { @record(revisions.erased(@timeline(), at)) }
+
+fn Incident.record(edit self, timeline: Timeline) {
+  // allow(slow-guard): One pass over the statements is nothing beside building their timeline.
+  self = Incident { ..self, statements: timeline.statements }
+}
+
+// Removes an entry along with every statement that mentions it.
+pub fn Incident.remove_entry(edit self, entry: Size) {
+  statements = @statements
+    .filter(statement => not statement.fact.mentions(entry))
+    .map(statement => Statement { ..statement, fact: renumbered(statement.fact, entry) })
+
+  // allow(slow-guard): It's one more pass over the statements.
+  self = Incident { ..self, entries: @entries[..entry] + @entries[entry + 1..], statements }
+}
+
+// The entries after a removed one each move up a place.
+fn renumbered(fact: Fact, removed: Size) -> Fact {
+  entry = moved_up(fact.entry(), removed)
+  match fact {
+    :time(range) => :time(TimeRange { ..range, entry })
+    :gap(gap) => :gap(Gap { ..gap, entry, other: moved_up(gap.other, removed) })
+    :same(pairing) => :same(Pairing { entry, other: moved_up(pairing.other, removed) })
+  }
+}
+
+fn moved_up(entry: Size, removed: Size) -> Size {
+  if entry > removed { entry - 1 } else { entry }
+}

@@ -1,0 +1,42 @@
+import ./facts { between, earlier, later, same }
+
+// The entries go to the two teams by turns.
+pub fn incident_of(labels: [Str], told: [Fact]) -> Incident {
+  Incident {
+    title: "Drill",
+    first_team: "Network",
+    second_team: "Database",
+    entries: List.filled_by(labels.size, i => Entry { team: Team.all[i % 2], label: labels[i] }),
+    statements: told.map(fact => Statement { fact }),
+  }
+}
+
+test "removing an entry leaves the other statements about the same events" {
+  var incident = incident_of(
+    ["a", "b", "c", "d"],
+    [
+      between(1, 0, 9), later(3, 1, 2, 0), same(2, 3), earlier(0, 1, 2, 1), between(2, 5, 6),
+      earlier(0, 1, 2, 2),
+    ],
+  )
+  incident.remove_entry(1)
+  expect incident.entries.map(it => it.label) == ["a", "c", "d"]
+  expect incident.statements.map(it => it.fact)
+    == [later(2, 1, 2, 0), same(1, 2), between(1, 5, 6), earlier(0, 1, 2, 1)]
+}
+
+test "joining two entries again, from either side, reuses their pairing" {
+  var incident = incident_of(["a", "b"], [same(0, 1)])
+  incident.withdraw(0)
+  expect incident.join(Pairing { entry: 1, other: 0 }) == 0
+  expect incident.statements == [Statement { fact: same(0, 1) }]
+}
+
+test "a saved incident reads back, unless it has been damaged" {
+  incident = incident_of(["a", "b"], [between(0, 5, 9), later(1, 1, none, 0)])
+  saved = json.encode(incident)
+  expect json.try_decode<Incident>(saved) == incident
+  (good, bad) =
+    each((`"entry":1`, `"entry":2`), (`"entry":1`, `"entry":0`), (`"latest":9`, `"latest":4`))
+  expect json.try_decode<Incident>(saved.replace(good, bad)) is none
+}
