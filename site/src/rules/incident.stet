@@ -19,6 +19,10 @@ pub data Incident {
 
 pub Incident is Json
 
+pub fn Incident.blank(title: Str) -> Incident {
+  Incident { title, first_team: "Network", second_team: "Database", entries: [], statements: [] }
+}
+
 pub fn Incident.timeline(self) -> Timeline { Timeline(@entries.size, @statements) }
 
 // What the two accounts would say if nothing had been joined.
@@ -91,6 +95,11 @@ pub fn Incident.erase(edit self, at: Size) { @record(revisions.erased(@timeline(
 fn Incident.record(edit self, timeline: Timeline) {
   // allow(slow-guard): One pass over the statements is nothing beside building their timeline.
   self = Incident { ..self, statements: timeline.statements }
+}
+
+pub fn Incident.add_entry(edit self, team: Team, label: Str) -> Size {
+  @entries.push(Entry { team, label })
+  @entries.size - 1
 }
 
 // Removes an entry along with every statement that mentions it.

@@ -1,0 +1,30 @@
+// Lays times out along the width of a drawing.
+import ../rules/timeline { bounded }
+
+const most_ticks = 10
+
+// The spacings that look natural on a clock, in seconds.
+const spacings = [10, 30, 60, 120, 300, 600, 900, 1800, 3600, 7200, 10_800, 21_600, 43_200, 86_400]
+
+pub type Axis { start: Int, end: Int } where start < end
+
+// Covers all the times that are bounded, with a margin at each end for an open range to run into.
+pub fn Axis.covering(times: [Int]) -> Axis {
+  known = times.filter_map(bounded)
+  (first, last) = (known.min() else 0, known.max() else 0)
+  margin = max((last - first) / 20, 15)
+  Axis { start: first - margin, end: last + margin }
+}
+
+// How far along a time is, from 0 to 100. One that's off the axis goes at the nearer end.
+pub fn Axis.percent(self, time: Int) -> F64 {
+  F64(time.clamp(@start, @end) - @start) * 100.0 / F64(@end - @start)
+}
+
+pub fn Axis.ticks(self) -> List<Int> {
+  least = (@end - @start).ceil_div(most_ticks)
+  spacing = spacings.first_where(it => it >= least) else least.round_up(86_400)
+  var ticks = List<Int>()
+  for count in @start.ceil_div(spacing)..=@end.floor_div(spacing) { ticks.push(count * spacing) }
+  ticks
+}

@@ -1,0 +1,73 @@
+.chart {
+  --names: 13.5rem;
+  --when: 7rem;
+  container-type: inline-size;
+}
+
+.legend {
+  display: flex;
+  flex-wrap: wrap;
+  gap: 0.25rem 1rem;
+  margin: 0;
+  padding: 0;
+  color: var(--muted-foreground);
+  font-size: 0.8rem;
+}
+.legend li { display: flex; align-items: center; gap: 0.4rem; margin: 0; }
+.swatch { width: 1.2rem; height: 0.65rem; }
+
+.plot { position: relative; padding-top: 1.9rem; }
+
+.ticks { position: absolute; inset: 1.7rem 0 0 calc(var(--names) + var(--when)); }
+.tick { position: absolute; inset-block: 0; border-left: 1px solid var(--border); }
+.tick span {
+  position: absolute;
+  bottom: calc(100% + 0.2rem);
+  translate: -50%;
+  color: var(--muted-foreground);
+  font: 0.7rem / 1.1 var(--font-times);
+  text-align: center;
+}
+
+.event {
+  position: relative;
+  display: grid;
+  grid-template-columns: var(--names) var(--when) 1fr;
+  gap: 0;
+  align-items: center;
+  width: 100%;
+  min-height: 2.7rem;
+  border-radius: 0.4rem;
+  text-align: start;
+}
+.names { display: grid; gap: 0.1rem; padding: 0.3rem 0.5rem; }
+.when { font: 0.8rem var(--font-times); }
+
+.track { position: relative; height: 1.4rem; }
+.span { position: absolute; transition: left 0.5s ease, right 0.5s ease; }
+.span.outline { inset-block: 0; }
+.span.bar { inset-block: 0.25rem; }
+
+/* The shadow keeps a range of no width in sight, without moving its ends. */
+.bar { border-radius: 2px; background: var(--team); box-shadow: 0 0 0 1.5px var(--team); }
+.bar.joined { --team: var(--joined); }
+.outline {
+  border: 1px dashed color-mix(in oklab, var(--team) 65%, transparent);
+  border-radius: 4px;
+  background: color-mix(in oklab, var(--team) 9%, transparent);
+}
+
+.open-start { mask-image: linear-gradient(to right, transparent, black 90%); }
+.open-end { mask-image: linear-gradient(to left, transparent, black 90%); }
+.open-start.open-end { mask-image: linear-gradient(to right, transparent, #0005, transparent); }
+
+@container (width < 42rem) {
+  .ticks { left: 0; }
+  .tick:nth-child(odd) span { display: none; }
+  .event { grid-template-columns: 1fr auto; padding-bottom: 0.5rem; }
+  .track { grid-column: 1 / -1; }
+}
+
+@media (prefers-reduced-motion: reduce) {
+  .span { transition: none; }
+}

@@ -1,0 +1,85 @@
+// The merged timeline, drawn with a row for each event.
+import ../desk
+import ../rules/events { Event }
+import ../rules/incident { Team }
+import ../rules/timeline { Range, bounded }
+import ../words/clock { time_text }
+import ../words/phrases { range_text }
+import ./axis { Axis }
+import ./names { EntryName }
+
+// The unjoined ranges are on the axis too, so that it holds still while pairings narrow the bars.
+live ends = desk.events
+  .flat_map(event => event.entries.map(entry => desk.unjoined.range(entry)) + [event.range])
+  .flat_map(range => [range.earliest, range.latest])
+
+live scale = Axis.covering(@ends)
+live ticks = if @ends.any(end => bounded(end) is not none) { @scale.ticks() } else { [] }
+
+pub view Chart() {
+  <section class="panel chart" aria-label="Merged timeline">
+    <header>
+      <h2>"Merged timeline"</h2>
+      <Legend/>
+    </header>
+    <div class="plot">
+      <div class="ticks" aria-hidden="true">
+        for tick in @ticks {
+          <span class="tick" style.left="{@scale.percent(tick)}%">
+            <span>{time_text(tick)}</span>
+          </span>
+        }
+      </div>
+      for merged in desk.events { <EventRow merged={merged}/> }
+    </div>
+  </section>
+}
+
+view Legend() {
+  <ul class="legend">
+    for team in Team.all {
+      <li><span class="swatch bar" data-team={team}></span>{desk.incident.team_name(team)}</li>
+    }
+    <li><span class="swatch bar joined"></span>"Joined"</li>
+    <li><span class="swatch outline"></span>"Without pairings"</li>
+  </ul>
+}
+
+view EventRow(merged: Event) {
+  <div class="event">
+    <span class="names">
+      for entry in merged.entries { <EntryName entry={entry}/> }
+    </span>
+    <span class="when">{range_text(merged.range)}</span>
+    <Track merged={merged}/>
+  </div>
+}
+
+view Track(merged: Event) {
+  <span class="track">
+    for entry in merged.entries {
+      <Span
+        class="outline"
+        range={desk.unjoined.range(entry)}
+        data-team={desk.incident.entries[entry].team}
+      />
+    }
+    <Span
+      class="bar"
+      class.joined={merged.entries.size > 1}
+      range={merged.range}
+      data-team={desk.incident.entries[merged.lead].team}
+    />
+  </span>
+}
+
+view Span(range: Range, ...span) {
+  <span
+    class="span"
+    class.open-start={bounded(range.earliest) is none}
+    class.open-end={bounded(range.latest) is none}
+    style.left="{@scale.percent(range.earliest)}%"
+    style.right="{100.0 - @scale.percent(range.latest)}%"
+    ...
+  ></span>
+}
