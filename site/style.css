@@ -10,7 +10,7 @@
   --font-times: ui-monospace, "SF Mono", Menlo, Consolas, "Liberation Mono", monospace;
 }
 
-body { background: light-dark(#f3f4f8, #111218); }
+html, body { background: light-dark(#f3f4f8, #111218); }
 
 [data-team="first"] { --team: var(--first-team); }
 [data-team="second"] { --team: var(--second-team); }
@@ -52,3 +52,14 @@ body { background: light-dark(#f3f4f8, #111218); }
   color: var(--team);
 }
 .entry-name[data-team="second"]::before { content: "■\a0" / ""; }
+
+.cite {
+  flex: none;
+  min-width: 2rem;
+  padding: 0.1rem 0.25rem;
+  border-radius: 0.3rem;
+  background: var(--secondary);
+  color: var(--muted-foreground);
+  font: 0.72rem / 1.3 var(--font-times);
+  text-align: center;
+}

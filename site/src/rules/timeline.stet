@@ -113,6 +113,8 @@ pub fn bounded(seconds: Int) -> Int? {
   if -horizon / 2 < seconds < horizon / 2 { seconds } else { none }
 }
 
+pub fn Range.ends(self) -> (Int?, Int?) { (bounded(@earliest), bounded(@latest)) }
+
 // Exactly the times at which an entry can have happened.
 pub fn Timeline.range(self, entry: Size) -> Range {
   require entry < @entry_count

@@ -27,6 +27,7 @@
   color: var(--muted-foreground);
   font: 0.7rem / 1.1 var(--font-times);
   text-align: center;
+  overflow-wrap: normal;
 }
 
 .event {
@@ -41,7 +42,8 @@
   text-align: start;
 }
 .names { display: grid; gap: 0.1rem; padding: 0.3rem 0.5rem; }
-.when { font: 0.8rem var(--font-times); }
+.times { display: grid; font: 0.8rem var(--font-times); }
+.was { color: var(--primary-text); font-size: 0.7rem; }
 
 .track { position: relative; height: 1.4rem; }
 .span { position: absolute; transition: left 0.5s ease, right 0.5s ease; }

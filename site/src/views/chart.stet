@@ -50,7 +50,12 @@ view EventRow(merged: Event) {
     <span class="names">
       for entry in merged.entries { <EntryName entry={entry}/> }
     </span>
-    <span class="when">{range_text(merged.range)}</span>
+    <span class="times">
+      <span class="when">{range_text(merged.range)}</span>
+      if desk.former_range(merged) is some(former) {
+        <small class="was">"was {range_text(former)}"</small>
+      }
+    </span>
     <Track merged={merged}/>
   </div>
 }

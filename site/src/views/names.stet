@@ -1,8 +1,19 @@
 import ../desk
+import ../rules/facts { Fact }
+import ../words/phrases { predicate }
 
 // An entry's name, after the mark of its team.
 pub view EntryName(entry: Size) {
   told = desk.incident.entries.get(entry) else return
 
   <span class="entry-name" data-team={told.team}>{told.label}</span>
+}
+
+// A fact in words. Under its own entry's heading, it needs no subject.
+pub view Sentence(fact: Fact, has_subject: Bool = true) {
+  <span class="sentence">
+    if has_subject { <EntryName entry={fact.entry()}/> " " }
+    {predicate(fact)}
+    if fact.other() is some(other) { " " <EntryName entry={other}/> }
+  </span>
 }

@@ -1,13 +1,49 @@
 // How ranges and statements are put into words, on the page and in the report.
+import ../rules/facts { Fact, Gap, TimeRange }
+import ../rules/incident { Incident }
 import ../rules/timeline { Range, bounded }
-import ./clock { length_text, time_text }
+import ./clock { length_text, lengths_text, time_text }
 
 pub fn range_text(range: Range) -> Text {
-  match (bounded(range.earliest), bounded(range.latest)) {
+  match range.ends() {
     (some(earliest), some(latest)) if earliest == latest => time_text(latest)
     (some(earliest), some(latest)) => "{time_text(earliest)}–{time_text(latest)}"
     (some(earliest), none) => "{time_text(earliest)} or later"
     (none, some(latest)) => "by {time_text(latest)}"
     (none, none) => "time unknown"
   }
+}
+
+// Statements are cited by number, counting from 1.
+pub fn cite(at: Size) -> Text { "#{at + 1}" }
+
+// What a fact says of its entry. The other entry's name follows, if there is one.
+pub fn predicate(fact: Fact) -> Text {
+  match fact {
+    :time(range) => time_predicate(range)
+    :gap(gap) => gap_predicate(gap)
+    :same(_) => "is the same event as"
+  }
+}
+
+fn time_predicate(range: TimeRange) -> Text {
+  match (range.earliest, range.latest) {
+    (some(earliest), some(latest)) if earliest == latest => "at {time_text(latest)}"
+    (some(earliest), some(latest)) => "between {time_text(earliest)} and {time_text(latest)}"
+    (some(earliest), none) => "no earlier than {time_text(earliest)}"
+    (none, some(latest)) => "no later than {time_text(latest)}"
+    (none, none) => "at any time"
+  }
+}
+
+fn gap_predicate(gap: Gap) -> Text {
+  amount = match (gap.least, gap.most) {
+    (0, none) => "at or"
+    (1, none) => "some time"
+    (least, none) => "at least {length_text(least)}"
+    (1, some(most)) => "up to {length_text(most)}"
+    (least, some(most)) => lengths_text(least, most)
+  }
+
+  "{amount} {gap.side.name}"
 }

@@ -1,0 +1,11 @@
+// What the page tests share.
+import test_tabs { BrowserTab, css }
+
+// The range that the chart gives for the event that has this entry.
+pub fn range_of(tab: BrowserTab, label: Str) -> Text {
+  row = tab.texts(css(".event .names")).find_where(names => names.contains(label))
+    else panic("the chart has no such event")
+  tab.texts(css(".event .when"))[row]
+}
+
+pub fn all_ranges(tab: BrowserTab) -> List<Text> { tab.texts(css(".event .when")) }

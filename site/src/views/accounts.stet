@@ -1,0 +1,38 @@
+// The two accounts, as they were told.
+import ../desk
+import ../rules/incident { Team }
+import ./names { EntryName }
+import ./statements { StatementList }
+
+pub view Accounts() {
+  <div class="accounts">
+    for team in Team.all { <Account team={team}/> }
+  </div>
+}
+
+view Account(team: Team) {
+  live name = desk.incident.team_name(team)
+  live entries = desk.incident.entries_of(team)
+
+  <section class="panel account" data-team={team} aria-label="{@name} account">
+    <header>
+      <h2>"{@name} account"</h2>
+    </header>
+    if @entries.is_empty() {
+      <p class="muted">"Nothing yet. What's the first thing that they remember?"</p>
+    }
+    for entry in @entries { <EntryCard entry={entry}/> }
+  </section>
+}
+
+view EntryCard(entry: Size) {
+  live told =
+    desk.incident.statements_where(it => it.fact is not :same(_) and it.fact.entry() == entry)
+
+  <article class="entry">
+    <header>
+      <h3><EntryName entry={entry}/></h3>
+    </header>
+    <StatementList positions={@told} has_subject={false}/>
+  </article>
+}

@@ -1,0 +1,36 @@
+// A statement in a list, with what can be done to it.
+import ../commands
+import ../desk
+import ../words/phrases { cite }
+import ./names { Sentence }
+
+pub view StatementList(positions: [Size], has_subject: Bool = true) {
+  <ul class="statements" tabindex="-1">
+    for at in positions { <StatementRow at={at} has_subject={has_subject}/> }
+  </ul>
+}
+
+view StatementRow(at: Size, has_subject: Bool) {
+  statement = desk.incident.statements.get(at) else return
+
+  <li class="statement" data-standing={statement.standing}>
+    <span class="cite">{cite(at)}</span>
+    <div>
+      <Sentence fact={statement.fact} has_subject={has_subject}/>
+      <small>
+        if statement.standing is :refused { <span class="badge danger">"Refused"</span> }
+        if statement.standing is :withdrawn { <span class="badge">"Withdrawn"</span> }
+        {statement.source}
+      </small>
+    </div>
+    if statement.standing is :accepted {
+      <button class="ghost small" aria-label="Withdraw {cite(at)}" on.click={commands.withdraw(at)}>
+        "Withdraw"
+      </button>
+    } else {
+      <button class="small" aria-label="Restore {cite(at)}" on.click={commands.accept(at)}>
+        "Restore"
+      </button>
+    }
+  </li>
+}
