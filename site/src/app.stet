@@ -1,14 +1,42 @@
 // A page that merges two teams' accounts of an outage into one timeline.
+import widgets/shortcuts
 import widgets/toasts
+import widgets/tooltips
 import ./desk
 import ./views/accounts { Accounts }
 import ./views/chart { Chart }
+import ./views/toolbar { Toolbar }
+
+type Shortcut = undo | redo
+
+const keys = [
+  shortcuts.Command { id: Shortcut.undo, label: "Undo", keys: "mod+z" },
+  shortcuts.Command { id: Shortcut.redo, label: "Redo", keys: "mod+shift+z" },
+]
+
+fn run(shortcut: Shortcut) {
+  match shortcut {
+    :undo => desk.undo()
+    :redo => desk.redo()
+  }
+}
 
 view Page() {
-  <main class="page">
-    <h1>{desk.incident.title}</h1>
+  var listener = shortcuts.Listener()
+
+  <main
+    class="page"
+    on.keydown={if @listener.press(event, keys) is some(shortcut) { run(shortcut) }}
+  >
+    <Toolbar/>
+    if desk.is_unreadable {
+      <p class="alert warning" role="alert">
+        "What this browser had saved couldn't be read, so this is the example."
+      </p>
+    }
     <Chart/>
     <Accounts/>
     <toasts.ToastList/>
+    <tooltips.Tooltips/>
   </main>
 }

@@ -1,22 +1,68 @@
-// The incident that's open, and what follows from it.
+// The incident that's open, and what follows from it. It's saved in the browser at every change.
+import storage
+import extra/undo { History }
 import ./example
 import ./rules/events { Event, merge }
 import ./rules/incident { Incident }
 import ./rules/timeline { Range }
 
-pub var incident = example.checkout_outage()
+live store = storage.slot(
+  "incident",
+  example.checkout_outage(),
+  from_text: Incident.read,
+  on.outside_change: follow_other_tab(),
+)
+
+pub live incident = @store.value
+pub live is_unreadable = @store.is_unreadable
 pub live timeline = @incident.timeline()
 pub live unjoined = @incident.unjoined_timeline()
 pub live events = merge(@timeline)
 
+var history = History<Incident>.new(max_steps: 200)
+pub live can_undo = @history.can_undo()
+pub live can_redo = @history.can_redo()
+
 // Each entry's range from before the latest change.
 var former_ranges: List<Range> = []
 
-// Every change to the incident is made here.
+// Every change to the incident is made here, as one step for Undo.
 pub fn change<R: Owned>(make_change: fn(edit Incident) -> R) -> R {
   @former_ranges = List.filled_by(@timeline.entry_count, entry => @timeline.range(entry))
-  make_change(edit @incident)
+  var next = copy @incident
+  outcome = make_change(edit next)
+  if next != @incident {
+    @history.record(@incident)
+    @store.set(next)
+  }
+
+  outcome
 }
+
+pub fn undo() {
+  var next = copy @incident
+  if @history.undo(edit next) { jump_to(next) }
+}
+
+pub fn redo() {
+  var next = copy @incident
+  if @history.redo(edit next) { jump_to(next) }
+}
+
+fn jump_to(next: Incident) {
+  forget_positions()
+  @store.set(next)
+}
+
+// Undo mustn't erase what another tab has done.
+fn follow_other_tab() {
+  forget_positions()
+  @history.clear()
+}
+
+// Entries and statements are known by position, so whatever refers to one has to go when they may
+// have moved.
+pub fn forget_positions() { @former_ranges = [] }
 
 // What an event's range used to be, if the latest change moved it.
 pub fn former_range(event: Event) -> Range? {

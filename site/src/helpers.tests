@@ -1,5 +1,14 @@
 // What the page tests share.
-import test_tabs { BrowserTab, css }
+import json
+import test_tabs { BrowserTab, css, open_blank_tab }
+import ./rules/incident { Incident }
+
+pub fn open_incident(incident: Incident) -> BrowserTab {
+  tab = open_blank_tab()
+  tab.store(:local, "incident", json.encode(incident))
+  tab.visit("/")
+  tab
+}
 
 // The range that the chart gives for the event that has this entry.
 pub fn range_of(tab: BrowserTab, label: Str) -> Text {

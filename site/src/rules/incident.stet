@@ -23,6 +23,13 @@ pub fn Incident.blank(title: Str) -> Incident {
   Incident { title, first_team: "Network", second_team: "Database", entries: [], statements: [] }
 }
 
+// Saved text may have been written by hand, so its statements are judged again.
+pub fn Incident.read(saved: Str) -> Incident? {
+  var incident = try json.try_decode<Incident>(saved)
+  incident.record(incident.timeline())
+  incident
+}
+
 pub fn Incident.timeline(self) -> Timeline { Timeline(@entries.size, @statements) }
 
 // What the two accounts would say if nothing had been joined.

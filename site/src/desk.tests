@@ -1,0 +1,46 @@
+import test_tabs { css, open_blank_tab, open_tab, role }
+import ./helpers { all_ranges, open_incident, range_of }
+import ./rules/facts { between }
+import ./rules/incident { incident_of }
+
+with test_tabs
+
+test "a change outlasts a reload" {
+  tab = open_tab("/")
+  tab.click("Withdraw #11")
+  tab.reload()
+  expect range_of(tab, "Failover") == "14:09–14:20"
+}
+
+test "undo and redo work from their buttons and their keys" {
+  tab = open_tab("/")
+  expect tab.is_disabled("Undo")
+  tab.click("Withdraw #11")
+  tab.click("Undo")
+  expect range_of(tab, "Failover") == "14:14–14:20"
+  tab.press("ctrl+shift+z")
+  expect range_of(tab, "Failover") == "14:09–14:20" and tab.is_disabled("Redo")
+  tab.press("ctrl+z")
+  expect range_of(tab, "Failover") == "14:14–14:20"
+}
+
+test "two tabs build on each other's changes, and neither can undo the other's" {
+  (one, another) = (open_tab("/"), open_tab("/"))
+  one.click("Withdraw #11")
+  another.click("Withdraw #7")
+  expect one.is_visible("Restore #7") and another.is_visible("Restore #11")
+  expect one.is_disabled("Undo") and all_ranges(one) == all_ranges(another)
+}
+
+test "saved text that can't be read is owned up to" {
+  tab = open_blank_tab()
+  tab.store(:local, "incident", "[1, 2")
+  tab.visit("/")
+  expect tab.is_visible("What this browser had saved couldn't be read, so this is the example.")
+}
+
+test "saved statements that contradict each other aren't both accepted" {
+  tab = open_incident(incident_of(["Restart"], [between(0, 0, 60), between(0, 120, 180)]))
+  expect all_ranges(tab) == ["00:00–00:01"]
+  expect tab.texts(css(".account [data-standing=refused] .cite")) == ["#2"]
+}
