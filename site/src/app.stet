@@ -5,6 +5,7 @@ import widgets/tooltips
 import ./desk
 import ./views/accounts { Accounts }
 import ./views/chart { Chart }
+import ./views/dialogs { OpenDialog }
 import ./views/toolbar { Toolbar }
 
 type Shortcut = undo | redo
@@ -36,6 +37,7 @@ view Page() {
     }
     <Chart/>
     <Accounts/>
+    <OpenDialog/>
     <toasts.ToastList/>
     <tooltips.Tooltips/>
   </main>

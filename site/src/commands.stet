@@ -1,7 +1,20 @@
 // What the engineer can do. Each command makes one change, and tells her what came of it.
 import widgets/toasts
+import ./attention
 import ./desk
+import ./rules/facts { Fact }
+import ./rules/incident { Team }
 import ./words/phrases { cite }
+
+// A new entry's first statement can't contradict anything, so there's no verdict to give.
+pub fn add_entry(team: Team, label: Str, first_fact: Fact?, source: Str) {
+  desk.change(incident => {
+    _ = incident.add_entry(team, label)
+    if first_fact is some(fact) { _ = incident.state(fact, source.trim()) }
+  })
+
+  attention.close()
+}
 
 pub fn withdraw(at: Size) {
   desk.change(incident => incident.withdraw(at))

@@ -1,6 +1,7 @@
 // The incident that's open, and what follows from it. It's saved in the browser at every change.
 import storage
 import extra/undo { History }
+import ./attention
 import ./example
 import ./rules/events { Event, merge }
 import ./rules/incident { Incident }
@@ -62,7 +63,10 @@ fn follow_other_tab() {
 
 // Entries and statements are known by position, so whatever refers to one has to go when they may
 // have moved.
-pub fn forget_positions() { @former_ranges = [] }
+pub fn forget_positions() {
+  @former_ranges = []
+  attention.close()
+}
 
 // What an event's range used to be, if the latest change moved it.
 pub fn former_range(event: Event) -> Range? {

@@ -1,4 +1,6 @@
 // The two accounts, as they were told.
+import icons { Icon }
+import ../attention
 import ../desk
 import ../rules/incident { Team }
 import ./names { EntryName }
@@ -17,6 +19,9 @@ view Account(team: Team) {
   <section class="panel account" data-team={team} aria-label="{@name} account">
     <header>
       <h2>"{@name} account"</h2>
+      <button class="small" on.click={attention.open(:new_entry(team))}>
+        <Icon name={icons.plus}/>"Add {@name} event"
+      </button>
     </header>
     if @entries.is_empty() {
       <p class="muted">"Nothing yet. What's the first thing that they remember?"</p>

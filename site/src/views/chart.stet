@@ -22,6 +22,9 @@ pub view Chart() {
       <h2>"Merged timeline"</h2>
       <Legend/>
     </header>
+    if desk.events.is_empty() {
+      <p class="empty">"Add each team's events below, and they'll be drawn here."</p>
+    }
     <div class="plot">
       <div class="ticks" aria-hidden="true">
         for tick in @ticks {

@@ -1,0 +1,56 @@
+import test_tabs { css, open_tab, role }
+import ../helpers { all_ranges, open_incident, range_of }
+import ../rules/incident { Incident }
+
+with test_tabs
+
+test "an account is entered from nothing, across midnight" {
+  tab = open_incident(Incident.blank("Drill"))
+  tab.click("Add Network event")
+  tab.type("What happened", "Restart")
+  tab.type("Earliest", "23:50")
+  tab.type("Latest", "23:55")
+  tab.type("Source", "syslog")
+  tab.click("Add")
+
+  tab.click("Add Database event")
+  tab.type("What happened", "Failover")
+  tab.click("Before or after")
+  tab.type("At least", "5")
+  tab.type("At most", "10")
+  tab.type("Other event", "Restart")
+  tab.click("Add")
+
+  expect all_ranges(tab) == ["23:50–23:55", "23:55–00:05 +1d"]
+  expect tab.has_text(css(".account[data-team=first]"), "syslog")
+  expect tab.texts(css(".account[data-team=second] .sentence")) == ["5 to 10 min after Restart"]
+}
+
+test "a mistake is explained, adds nothing, and loses nothing that was typed" {
+  tab = open_tab("/")
+  tab.click("Add Network event")
+  tab.click("Add")
+  expect tab.has_text(css("dialog .alert"), "Say what happened.")
+  tab.type("What happened", "routes come back ")
+  tab.click("Add")
+  expect tab.has_text(css("dialog .alert"), "already has an event")
+  tab.type("What happened", "Rollback")
+  tab.type("Latest", "2pm")
+  tab.click("Add")
+  expect tab.has_text(css("dialog .alert"), "“2pm” isn't a time")
+  expect tab.value("What happened") == "Rollback"
+  tab.click("Cancel")
+  expect tab.is_disabled("Undo")
+}
+
+test "an event can wait for its time, and can share its name with the other team's" {
+  tab = open_tab("/")
+  tab.click("Add Database event")
+  tab.type("What happened", "Routes come back")
+  tab.click("Not known yet")
+  tab.click("Add")
+  expect all_ranges(tab).last() == "time unknown"
+  tab.click("Add Database event")
+  tab.click("Before or after")
+  expect tab.texts(css("optgroup:last-child option")).last() == "Routes come back (Database)"
+}

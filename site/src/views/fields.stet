@@ -1,0 +1,88 @@
+// The parts that the forms share.
+import widgets/dialog
+import ../desk
+import ../rules/facts { Side }
+import ../rules/incident { Team }
+import ../words/drafts { Kind, StatementDraft }
+
+// A stray click outside doesn't close it, so that nothing typed is lost.
+pub view FormDialog(title: Str, action: Str, advice: Str, on.save, on.close, children: view()) {
+  <dialog.AlertDialog class="form-dialog" aria-label={title} on.close={on.close()}>
+    <form on.submit={on.save()}>
+      <h2>{title}</h2>
+      children()
+      if not advice.is_empty() { <p class="alert danger" role="alert">{advice}</p> }
+      <footer>
+        <button type="button" on.click={on.close()}>"Cancel"</button>
+        <button class="primary">{action}</button>
+      </footer>
+    </form>
+  </dialog.AlertDialog>
+}
+
+pub view StatementFields(edit draft: StatementDraft, entry: Size, kinds: [Kind]) {
+  <div class="segmented" role="group" aria-label="When it happened">
+    for kind in kinds {
+      <button type="button" aria-pressed={@draft.kind == kind} on.click={@draft.kind = kind}>
+        {kind.label}
+      </button>
+    }
+  </div>
+  match @draft.kind {
+    :time => <TimeFields draft={edit @draft}/>
+    :gap => <GapFields draft={edit @draft} entry={entry}/>
+    :unknown => <small class="muted">"A statement or a pairing can place it later."</small>
+  }
+  if @draft.kind is not :unknown {
+    <label>
+      "Source" <input placeholder="Optional, such as pager log" value={edit @draft.source}/>
+    </label>
+  }
+}
+
+view TimeFields(edit draft: StatementDraft) {
+  <div class="pair">
+    <label>
+      "Earliest" <input placeholder="hh:mm" autocomplete="off" value={edit @draft.earliest}/>
+    </label>
+    <label>
+      "Latest" <input placeholder="hh:mm" autocomplete="off" value={edit @draft.latest}/>
+    </label>
+    <small class="muted">
+      "Write 14:05 or 14:05:30, or 00:10 +1d for the next day. Either may be left blank."
+    </small>
+  </div>
+}
+
+view GapFields(edit draft: StatementDraft, entry: Size) {
+  <div class="pair">
+    <label>
+      "At least" <input placeholder="minutes" autocomplete="off" value={edit @draft.least}/>
+    </label>
+    <label>
+      "At most" <input placeholder="minutes" autocomplete="off" value={edit @draft.most}/>
+    </label>
+    <small class="muted">
+      "Write 5, 90 s or 1 h 30 min. Leave both blank if only the order is known."
+    </small>
+  </div>
+  <div class="pair uneven">
+    <select aria-label="Direction" value={edit @draft.side}>
+      for side in Side.all { <option value={side.name}>{side.name}</option> }
+    </select>
+    <EntrySelect aria-label="Other event" chosen={edit @draft.other} left_out={entry}/>
+  </div>
+}
+
+pub view EntrySelect(edit chosen: Size?, left_out: Size? = none, ...select) {
+  <select value={edit @chosen} ...>
+    <option value="">"Choose an event…"</option>
+    for team in Team.all {
+      <optgroup label={desk.incident.team_name(team)}>
+        for entry in desk.incident.entries_of(team) if entry != left_out {
+          <option value="{entry}">{desk.incident.entry_name(entry)}</option>
+        }
+      </optgroup>
+    }
+  </select>
+}

@@ -1,0 +1,108 @@
+// What's been typed in a form, and what's wrong with it if it can't be used.
+import unicode
+import ../rules/incident { Incident, Team }
+import ../rules/facts { Fact, Gap, Seconds, Side, Time, TimeRange }
+import ../rules/timeline { Statement }
+import ./clock
+
+pub table Kind | label: Str {
+  time         | "By the clock"
+  gap          | "Before or after"
+  unknown      | "Not known yet"
+}
+
+pub data StatementDraft {
+  kind: Kind = :time,
+  earliest: Text = "",
+  latest: Text = "",
+  least: Text = "",
+  most: Text = "",
+  side: Side = :after,
+  other: Size? = none,
+  source: Text = "",
+}
+
+pub data Mistake { advice: Text }
+
+// "After", with no least gap, means strictly after.
+const shortest_gap = 1
+
+pub fn StatementDraft.of(statement: Statement) -> StatementDraft {
+  match statement.fact {
+    :time(range) => StatementDraft {
+      earliest: range.earliest.map(time => clock.time_text(time)) else "",
+      latest: range.latest.map(time => clock.time_text(time)) else "",
+      source: statement.source,
+    }
+    :gap(gap) => StatementDraft {
+      kind: :gap,
+      least: if gap.least == shortest_gap { "" } else { clock.length_text(gap.least) },
+      most: gap.most.map(length => clock.length_text(length)) else "",
+      side: gap.side,
+      other: gap.other,
+      source: statement.source,
+    }
+    :same(_) => panic("a pairing has nothing to edit")
+  }
+}
+
+// What the draft says about an entry, which is none if its time isn't known yet.
+pub fn StatementDraft.fact(self, entry: Size) -> Fact? {
+  match @kind {
+    :time => Fact.time(@time_range(entry))
+    :gap => Fact.gap(@gap(entry))
+    :unknown => none
+  }
+}
+
+fn StatementDraft.time_range(self, entry: Size) -> TimeRange {
+  (earliest, latest) = (time_field(@earliest), time_field(@latest))
+  if earliest is none and latest is none {
+    fail Mistake { advice: "Give an earliest time, a latest time, or both." }
+  }
+
+  if earliest is some(start) and latest is some(end) and start > end {
+    fail Mistake {
+      advice: "The latest time is before the earliest. If it's past midnight, add +1d.",
+    }
+  }
+
+  TimeRange { entry, earliest, latest }
+}
+
+fn StatementDraft.gap(self, entry: Size) -> Gap {
+  most = length_field(@most)
+  least = length_field(@least) else (if most == 0 { 0 } else { shortest_gap })
+  if least > (most else least) {
+    fail Mistake { advice: "“At least” is longer than “At most”." }
+  }
+
+  if @other is some(other) and other != entry {
+    return Gap { entry, least, most, side: @side, other }
+  }
+
+  fail Mistake { advice: "Choose the other event." }
+}
+
+fn time_field(typed: Str) -> Time? {
+  if typed.is_blank() { return none }
+  if clock.read_time(typed) is some(time) { return time }
+  fail Mistake { advice: "“{typed}” isn't a time such as 14:05, 14:05:30 or 00:10 +1d." }
+}
+
+fn length_field(typed: Str) -> Seconds? {
+  if typed.is_blank() { return none }
+  if clock.read_length(typed) is some(length) { return length }
+  fail Mistake { advice: "“{typed}” isn't a length such as 5 min, 90 s or 1 h 30 min." }
+}
+
+// Statements refer to events by name, so no two in one account may share one.
+pub fn entry_label(typed: Str, incident: Incident, team: Team, renaming: Size? = none) -> Text {
+  label = unicode.trim(typed)
+  if label.is_empty() { fail Mistake { advice: "Say what happened." } }
+  if incident.entries_of(team).any(at => at != renaming and incident.entries[at].is_called(label)) {
+    fail Mistake { advice: "This account already has an event by that name." }
+  }
+
+  label
+}
