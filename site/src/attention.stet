@@ -1,7 +1,11 @@
 // What the engineer is looking at. None of it is saved.
 import ./rules/incident { Team }
 
-pub type Dialog = new_entry(Team)
+pub type Dialog =
+  | new_entry(Team)
+  | rename(entry: Size)
+  | new_statement(entry: Size)
+  | edit_statement(at: Size)
 
 pub var dialog: Dialog? = none
 

@@ -4,6 +4,7 @@ import ./attention
 import ./desk
 import ./rules/facts { Fact }
 import ./rules/incident { Team }
+import ./rules/timeline { Statement }
 import ./words/phrases { cite }
 
 // A new entry's first statement can't contradict anything, so there's no verdict to give.
@@ -14,6 +15,44 @@ pub fn add_entry(team: Team, label: Str, first_fact: Fact?, source: Str) {
   })
 
   attention.close()
+}
+
+pub fn rename(entry: Size, label: Str) {
+  desk.change(incident => incident.entries[entry].label = label)
+  attention.close()
+}
+
+pub fn remove_entry(entry: Size) {
+  name = desk.incident.entry_name(entry)
+  mentions = desk.incident.statements.count(it => it.fact.mentions(entry))
+  desk.change(incident => incident.remove_entry(entry))
+  desk.forget_positions()
+  toasts.show("Deleted “{name}” and {mentions.with_noun("statement", "statements")}.")
+}
+
+pub fn state(fact: Fact, source: Str) {
+  at = desk.change(incident => incident.state(fact, source))
+  attention.close()
+  announce_verdict(at, "Added {cite(at)}.")
+}
+
+// A refused statement gets another hearing, but a withdrawn one stays withdrawn.
+pub fn restate(at: Size, fact: Fact, source: Str) {
+  is_withdrawn = desk.incident.statements[at].standing is :withdrawn
+  statement = Statement {
+    fact,
+    source,
+    standing: if is_withdrawn { :withdrawn } else { :accepted },
+  }
+
+  desk.change(incident => incident.restate(at, statement))
+  attention.close()
+  announce_verdict(at, "Changed {cite(at)}.")
+}
+
+pub fn erase(at: Size) {
+  desk.change(incident => incident.erase(at))
+  announce("Deleted the statement.")
 }
 
 pub fn withdraw(at: Size) {

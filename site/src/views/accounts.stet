@@ -1,5 +1,7 @@
 // The two accounts, as they were told.
 import icons { Icon }
+import widgets/menus
+import ../commands
 import ../attention
 import ../desk
 import ../rules/incident { Team }
@@ -35,9 +37,28 @@ view EntryCard(entry: Size) {
     desk.incident.statements_where(it => it.fact is not :same(_) and it.fact.entry() == entry)
 
   <article class="entry">
-    <header>
-      <h3><EntryName entry={entry}/></h3>
-    </header>
+    <EntryHeading entry={entry}/>
     <StatementList positions={@told} has_subject={false}/>
   </article>
+}
+
+pub view EntryHeading(entry: Size) {
+  name = desk.incident.entry_name(entry)
+
+  <header class="entry-heading">
+    <h3><EntryName entry={entry}/></h3>
+    <button
+      class="ghost small icon"
+      aria-label="Add a statement about {name}"
+      data-tip="Add a statement"
+      on.click={attention.open(:new_statement(entry))}
+    >
+      <Icon name={icons.plus}/>
+    </button>
+    <menus.Menu class="ghost small icon" aria-label="More for {name}">
+      view label() { <Icon name={icons.ellipsis}/> }
+      <menus.MenuItem on.click={attention.open(:rename(entry))}>"Rename…"</menus.MenuItem>
+      <menus.MenuItem on.click={commands.remove_entry(entry)}>"Delete event"</menus.MenuItem>
+    </menus.Menu>
+  </header>
 }

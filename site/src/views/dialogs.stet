@@ -1,10 +1,14 @@
 // Draws whichever dialog is open.
 import ../attention
-import ./entry_forms { NewEntryForm }
+import ./entry_forms { NewEntryForm, RenameForm }
+import ./statement_forms { EditStatementForm, NewStatementForm }
 
 pub view OpenDialog() {
   match attention.dialog {
     some(:new_entry(team)) => <NewEntryForm team={team}/>
+    some(:rename(entry)) => <RenameForm entry={entry}/>
+    some(:new_statement(entry)) => <NewStatementForm entry={entry}/>
+    some(:edit_statement(at)) => <EditStatementForm at={at}/>
     none => {}
   }
 }

@@ -28,9 +28,27 @@ pub view NewEntryForm(team: Team) {
     action="Add"
     advice={@advice}
     on.save={save()}
-    on.close={attention.close()}
   >
     <label>"What happened" <input autofocus autocomplete="off" value={edit @label}/></label>
     <StatementFields draft={edit @draft} entry={@entry} kinds={Kind.all}/>
+  </FormDialog>
+}
+
+pub view RenameForm(entry: Size) {
+  var label = copy desk.incident.entries[entry].label
+  var advice = ""
+
+  fn save() {
+    team = desk.incident.entries[entry].team
+    commands.rename(
+      entry,
+      entry_label(@label, desk.incident, team, renaming: entry),
+    ) catch mistake {
+      @advice = mistake.advice
+    }
+  }
+
+  <FormDialog title="Rename event" action="Save" advice={@advice} on.save={save()}>
+    <label>"What happened" <input autofocus autocomplete="off" value={edit @label}/></label>
   </FormDialog>
 }

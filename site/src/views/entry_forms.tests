@@ -54,3 +54,24 @@ test "an event can wait for its time, and can share its name with the other team
   tab.click("Before or after")
   expect tab.texts(css("optgroup:last-child option")).last() == "Routes come back (Database)"
 }
+
+test "a renamed event is renamed in every statement" {
+  tab = open_tab("/")
+  tab.click("More for Failover to the standby")
+  tab.click("Rename…")
+  tab.type("What happened", "Failover to the STANDBY")
+  tab.click("Save")
+  expect tab.texts(css(".sentence")).has("8 to 15 min after Failover to the STANDBY")
+}
+
+test "deleting an event takes its statements with it, and can be undone" {
+  tab = open_tab("/")
+  at_first = all_ranges(tab)
+  tab.click("More for Firmware push starts")
+  tab.click("Delete event")
+  expect range_of(tab, "Core switch") == "14:05–14:12" and range_of(tab, "Packet") == "14:06–14:14"
+  expect tab.is_visible("Deleted “Firmware push starts” and 2 statements.")
+  expect tab.count(css(".was")) == 0
+  tab.click("Undo")
+  expect all_ranges(tab) == at_first
+}

@@ -1,19 +1,20 @@
 // The parts that the forms share.
 import widgets/dialog
+import ../attention
 import ../desk
 import ../rules/facts { Side }
 import ../rules/incident { Team }
 import ../words/drafts { Kind, StatementDraft }
 
 // A stray click outside doesn't close it, so that nothing typed is lost.
-pub view FormDialog(title: Str, action: Str, advice: Str, on.save, on.close, children: view()) {
-  <dialog.AlertDialog class="form-dialog" aria-label={title} on.close={on.close()}>
+pub view FormDialog(title: Str, action: Str, advice: Str, on.save, children: view()) {
+  <dialog.AlertDialog class="form-dialog" aria-label={title} on.close={attention.close()}>
     <form on.submit={on.save()}>
       <h2>{title}</h2>
       children()
       if not advice.is_empty() { <p class="alert danger" role="alert">{advice}</p> }
       <footer>
-        <button type="button" on.click={on.close()}>"Cancel"</button>
+        <button type="button" on.click={attention.close()}>"Cancel"</button>
         <button class="primary">{action}</button>
       </footer>
     </form>

@@ -1,4 +1,7 @@
 // A statement in a list, with what can be done to it.
+import icons { Icon }
+import widgets/menus
+import ../attention
 import ../commands
 import ../desk
 import ../words/phrases { cite }
@@ -32,5 +35,14 @@ view StatementRow(at: Size, has_subject: Bool) {
         "Restore"
       </button>
     }
+    <menus.Menu class="ghost small icon" aria-label="More for {cite(at)}">
+      view label() { <Icon name={icons.ellipsis}/> }
+      if statement.fact is not :same(_) {
+        <menus.MenuItem on.click={attention.open(:edit_statement(at))}>
+          "Loosen or edit…"
+        </menus.MenuItem>
+      }
+      <menus.MenuItem on.click={commands.erase(at)}>"Delete statement"</menus.MenuItem>
+    </menus.Menu>
   </li>
 }

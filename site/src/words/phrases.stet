@@ -1,4 +1,5 @@
 // How ranges and statements are put into words, on the page and in the report.
+import ../rules/conflicts { Conflict }
 import ../rules/facts { Fact, Gap, TimeRange }
 import ../rules/incident { Incident }
 import ../rules/timeline { Range, bounded }
@@ -46,4 +47,15 @@ fn gap_predicate(gap: Gap) -> Text {
   }
 
   "{amount} {gap.side.name}"
+}
+
+pub fn conflict_summary(found: Conflict) -> Text {
+  cited = found.chain.map(step => step.source).sorted().map(cite)
+  "It conflicts with {listed(cited)} by {length_text(found.excess)}."
+}
+
+// Gives "a", "a and b" or "a, b and c".
+pub fn listed(items: [Text]) -> Text {
+  if items.size < 2 { return items.join("") }
+  "{items[..items.size - 1].join(", ")} and {items[items.size - 1]}"
 }

@@ -13,3 +13,5 @@ expect predicate(later(0, 0, none, 1)) == "at or after"
 expect predicate(later(0, 1, 120, 1)) == "up to 2 min after"
 expect predicate(earlier(0, 1, none, 1)) == "some time before"
 expect predicate(earlier(0, 300, 600, 1)) == "5 to 10 min before"
+
+expect listed(["a"]) == "a" and listed(["a", "b", "c"]) == "a, b and c"

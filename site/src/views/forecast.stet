@@ -1,0 +1,23 @@
+import ../rules/conflicts { conflict }
+import ../rules/facts { Fact }
+import ../rules/timeline { Range, Statement, Timeline }
+import ../words/phrases { conflict_summary, range_text }
+
+// Says what a fact would do, before it's saved.
+pub view Forecast(timeline: Timeline, fact: Fact) {
+  if not fact.is_among(timeline.entry_count) { return }
+  if conflict(timeline, fact, timeline.statements.size) is some(found) {
+    <p class="forecast alert warning" role="status">
+      "This can't be accepted. {conflict_summary(found)}"
+    </p>
+  } else {
+    <p class="forecast alert success" role="status">
+      "This fits. Possible times: {range_text(range_with(timeline, fact))}."
+    </p>
+  }
+}
+
+fn range_with(take timeline: Timeline, fact: Fact) -> Range {
+  timeline.add(Statement { fact })
+  timeline.range(fact.entry())
+}

@@ -1,0 +1,67 @@
+// The forms for making a statement, and for loosening or correcting one.
+import ../attention
+import ../commands
+import ../desk
+import ../rules/facts { Fact }
+import ../rules/revisions { withdrawn }
+import ../rules/timeline { Statement, Timeline }
+import ../words/drafts { Kind, StatementDraft }
+import ../words/phrases { cite }
+import ./fields { FormDialog, StatementFields }
+import ./forecast { Forecast }
+import ./names { EntryName }
+
+pub view NewStatementForm(entry: Size) {
+  <StatementForm
+    title="New statement"
+    entry={entry}
+    start={StatementDraft {}}
+    rest={desk.timeline}
+    on.save={commands.state(value.fact, value.source)}
+  />
+}
+
+pub view EditStatementForm(at: Size) {
+  statement = desk.incident.statements.get(at) else return
+
+  <StatementForm
+    title="Edit statement {cite(at)}"
+    entry={statement.fact.entry()}
+    start={StatementDraft.of(statement)}
+    rest={withdrawn(desk.timeline, at)}
+    on.save={commands.restate(at, value.fact, value.source)}
+  />
+}
+
+// `rest` is the timeline that the statement has to fit.
+view StatementForm(
+  title: Str,
+  entry: Size,
+  start: StatementDraft,
+  rest: Timeline,
+  on.save: Statement,
+) {
+  var draft = copy start
+  var advice = ""
+  live fact: Fact? = @draft.fact(entry) catch _ { none }
+
+  fn save() {
+    told = @draft.fact(entry) catch mistake {
+      @advice = mistake.advice
+      return
+    }
+
+    on.save(Statement { fact: told else return, source: @draft.source.trim() })
+  }
+
+  <FormDialog
+    title={title}
+    action="Save"
+    advice={if @fact is none { @advice } else { "" }}
+    on.save={save()}
+  >
+    <p><EntryName entry={entry}/>" happened…"</p>
+    <StatementFields draft={edit @draft} entry={entry} kinds={[Kind.time, Kind.gap]}/>
+    if @fact is some(fact) { <Forecast timeline={rest} fact={fact}/> }
+  </FormDialog>
+}

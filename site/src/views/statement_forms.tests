@@ -1,0 +1,63 @@
+import test_tabs { css, open_tab }
+import ../helpers { all_ranges, range_of }
+
+with test_tabs
+
+test "a statement can tie one team's event to the other's, and its effect is foretold" {
+  tab = open_tab("/")
+  tab.click("Add a statement about Writes start timing out")
+  tab.click("Before or after")
+  tab.type("At least", "90 s")
+  tab.type("Direction", "before")
+  tab.click("Save")
+  expect tab.is_visible("Choose the other event.")
+  tab.type("Other event", "Packet-loss alert fires")
+  expect tab.texts(css("dialog .alert")) == ["This fits. Possible times: 14:05–14:08:30."]
+  tab.click("Save")
+  expect range_of(tab, "Writes") == "14:05–14:08:30" and range_of(tab, "Packet") == "14:06:30–14:10"
+}
+
+test "a statement is edited from what it said, and isn't held to its old self" {
+  tab = open_tab("/")
+  tab.click("More for #6")
+  tab.click("Loosen or edit…")
+  expect tab.value("Earliest") == "14:25" and tab.value("Source") == "bridge call"
+  tab.type("Earliest", "14:45")
+  tab.type("Latest", "14:50")
+  expect tab.is_visible("This fits. Possible times: 14:45–14:50.")
+  tab.click("Save")
+  expect range_of(tab, "All-clear") == "14:45–14:50"
+}
+
+test "a statement that contradicts the others is kept, refused, with no effect" {
+  tab = open_tab("/")
+  at_first = all_ranges(tab)
+  tab.click("Add a statement about Core switch restarts")
+  tab.type("Earliest", "14:10")
+  expect tab.is_visible("This can't be accepted. It conflicts with #1 and #2 by 2 min.")
+  tab.click("Save")
+  tab.reload()
+  expect all_ranges(tab) == at_first
+  expect tab.texts(css(".account [data-standing=refused] .cite")) == ["#16"]
+}
+
+test "editing a withdrawn statement doesn't restore it" {
+  tab = open_tab("/")
+  tab.click("Withdraw #11")
+  tab.click("More for #11")
+  tab.click("Loosen or edit…")
+  tab.type("Earliest", "14:15")
+  tab.click("Save")
+  expect range_of(tab, "Failover") == "14:09–14:20"
+  tab.click("Restore #11")
+  expect range_of(tab, "Failover") == "14:15–14:20"
+}
+
+test "a form is closed if another tab deletes from under it" {
+  (one, another) = (open_tab("/"), open_tab("/"))
+  one.click("More for #11")
+  one.click("Loosen or edit…")
+  another.click("More for #11")
+  another.click("Delete statement")
+  expect one.count(css("dialog")) == 0 and range_of(one, "Failover") == "14:09–14:20"
+}
