@@ -5,6 +5,8 @@ import widgets/tooltips
 import ./desk
 import ./views/accounts { Accounts }
 import ./views/chart { Chart }
+import ./views/contradictions { Contradictions }
+import ./views/pairings { Pairings }
 import ./views/dialogs { OpenDialog }
 import ./views/toolbar { Toolbar }
 
@@ -35,10 +37,20 @@ view Page() {
         "What this browser had saved couldn't be read, so this is the example."
       </p>
     }
-    <Chart/>
-    <Accounts/>
+    <Workbench/>
     <OpenDialog/>
     <toasts.ToastList/>
     <tooltips.Tooltips/>
   </main>
+}
+
+view Workbench() {
+  <div class="workbench">
+    <Chart/>
+    <aside>
+      <Contradictions/>
+      <Pairings/>
+    </aside>
+    <Accounts/>
+  </div>
 }

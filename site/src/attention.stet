@@ -6,6 +6,7 @@ pub type Dialog =
   | rename(entry: Size)
   | new_statement(entry: Size)
   | edit_statement(at: Size)
+  | join
 
 pub var dialog: Dialog? = none
 

@@ -2,7 +2,7 @@
 import widgets/toasts
 import ./attention
 import ./desk
-import ./rules/facts { Fact }
+import ./rules/facts { Fact, Pairing }
 import ./rules/incident { Team }
 import ./rules/timeline { Statement }
 import ./words/phrases { cite }
@@ -34,6 +34,12 @@ pub fn state(fact: Fact, source: Str) {
   at = desk.change(incident => incident.state(fact, source))
   attention.close()
   announce_verdict(at, "Added {cite(at)}.")
+}
+
+pub fn join(pairing: Pairing) {
+  at = desk.change(incident => incident.join(pairing))
+  attention.close()
+  announce_verdict(at, "Joined.")
 }
 
 // A refused statement gets another hearing, but a withdrawn one stays withdrawn.

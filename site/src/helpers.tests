@@ -18,3 +18,10 @@ pub fn range_of(tab: BrowserTab, label: Str) -> Text {
 }
 
 pub fn all_ranges(tab: BrowserTab) -> List<Text> { tab.texts(css(".event .when")) }
+
+pub fn join(tab: BrowserTab, one: Str, another: Str) {
+  tab.click("Join two events")
+  tab.type("This event", one)
+  tab.type("Is the same as", another)
+  tab.click("Join")
+}

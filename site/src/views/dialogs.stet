@@ -1,6 +1,7 @@
 // Draws whichever dialog is open.
 import ../attention
 import ./entry_forms { NewEntryForm, RenameForm }
+import ./pairings { JoinForm }
 import ./statement_forms { EditStatementForm, NewStatementForm }
 
 pub view OpenDialog() {
@@ -9,6 +10,7 @@ pub view OpenDialog() {
     some(:rename(entry)) => <RenameForm entry={entry}/>
     some(:new_statement(entry)) => <NewStatementForm entry={entry}/>
     some(:edit_statement(at)) => <EditStatementForm at={at}/>
+    some(:join) => <JoinForm/>
     none => {}
   }
 }

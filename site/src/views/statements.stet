@@ -4,6 +4,7 @@ import widgets/menus
 import ../attention
 import ../commands
 import ../desk
+import ../rules/timeline { Statement }
 import ../words/phrases { cite }
 import ./names { Sentence }
 
@@ -26,15 +27,7 @@ view StatementRow(at: Size, has_subject: Bool) {
         {statement.source}
       </small>
     </div>
-    if statement.standing is :accepted {
-      <button class="ghost small" aria-label="Withdraw {cite(at)}" on.click={commands.withdraw(at)}>
-        "Withdraw"
-      </button>
-    } else {
-      <button class="small" aria-label="Restore {cite(at)}" on.click={commands.accept(at)}>
-        "Restore"
-      </button>
-    }
+    <NextStep at={at} statement={statement}/>
     <menus.Menu class="ghost small icon" aria-label="More for {cite(at)}">
       view label() { <Icon name={icons.ellipsis}/> }
       if statement.fact is not :same(_) {
@@ -45,4 +38,24 @@ view StatementRow(at: Size, has_subject: Bool) {
       <menus.MenuItem on.click={commands.erase(at)}>"Delete statement"</menus.MenuItem>
     </menus.Menu>
   </li>
+}
+
+// The main thing that can be done to a statement, given where it stands.
+view NextStep(at: Size, statement: Statement) {
+  label = match statement.standing {
+    :accepted => "Withdraw"
+    :withdrawn => "Restore"
+    :refused => "Accept"
+  }
+
+  <button
+    class="small"
+    class.ghost={statement.standing is :accepted}
+    aria-label="{label} {cite(at)}"
+    on.click={
+      if statement.standing is :accepted { commands.withdraw(at) } else { commands.accept(at) }
+    }
+  >
+    {label}
+  </button>
 }
