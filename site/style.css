@@ -52,6 +52,8 @@ html, body { background: light-dark(#f3f4f8, #111218); }
   color: var(--team);
 }
 .entry-name[data-team="second"]::before { content: "■\a0" / ""; }
+.sentence .entry-name { color: color-mix(in oklab, var(--team) 70%, var(--foreground)); }
+.conclusion b { color: var(--foreground); }
 
 .cite {
   flex: none;

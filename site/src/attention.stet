@@ -1,4 +1,5 @@
 // What the engineer is looking at. None of it is saved.
+import ./rules/facts { Fact }
 import ./rules/incident { Team }
 
 pub type Dialog =
@@ -7,9 +8,20 @@ pub type Dialog =
   | new_statement(entry: Size)
   | edit_statement(at: Size)
   | join
+  | explanation(at: Size)
+  | loosen(at: Size, suggestion: Fact?)
 
-pub var dialog: Dialog? = none
+// Only the last is shown. Closing it goes back to the one that it was opened from.
+var dialogs: List<Dialog> = []
+pub live dialog = copy @dialogs.last()
 
-pub fn open(next: Dialog) { @dialog = next }
+pub fn open(next: Dialog) {
+  dismiss(next)
+  @dialogs.push(next)
+}
 
-pub fn close() { @dialog = none }
+pub fn close() { @dialogs.pop() }
+
+pub fn dismiss(unwanted: Dialog) { @dialogs.retain(it => it != unwanted) }
+
+pub fn reset() { @dialogs = [] }

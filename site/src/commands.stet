@@ -63,6 +63,7 @@ pub fn erase(at: Size) {
 
 pub fn withdraw(at: Size) {
   desk.change(incident => incident.withdraw(at))
+  attention.dismiss(:explanation(at))
   announce("Withdrew {cite(at)}.")
 }
 
@@ -73,8 +74,9 @@ pub fn accept(at: Size) {
 
 fn announce_verdict(at: Size, success: Str) {
   if desk.incident.statements[at].standing is :refused {
-    toasts.show("{cite(at)} contradicts the accepted statements.", kind: :error)
+    attention.open(:explanation(at))
   } else {
+    attention.dismiss(:explanation(at))
     announce(success)
   }
 }

@@ -65,7 +65,7 @@ fn follow_other_tab() {
 // have moved.
 pub fn forget_positions() {
   @former_ranges = []
-  attention.close()
+  attention.reset()
 }
 
 // What an event's range used to be, if the latest change moved it.

@@ -9,10 +9,10 @@ const spacings = [10, 30, 60, 120, 300, 600, 900, 1800, 3600, 7200, 10_800, 21_6
 pub type Axis { start: Int, end: Int } where start < end
 
 // Covers all the times that are bounded, with a margin at each end for an open range to run into.
-pub fn Axis.covering(times: [Int]) -> Axis {
+pub fn Axis.covering(times: [Int], margin_percent: Int = 5) -> Axis {
   known = times.filter_map(bounded)
   (first, last) = (known.min() else 0, known.max() else 0)
-  margin = max((last - first) / 20, 15)
+  margin = max((last - first) * margin_percent / 100, 15)
   Axis { start: first - margin, end: last + margin }
 }
 

@@ -1,8 +1,9 @@
 // Draws whichever dialog is open.
 import ../attention
 import ./entry_forms { NewEntryForm, RenameForm }
+import ./explanation { Explanation }
 import ./pairings { JoinForm }
-import ./statement_forms { EditStatementForm, NewStatementForm }
+import ./statement_forms { EditStatementForm, LoosenForm, NewStatementForm }
 
 pub view OpenDialog() {
   match attention.dialog {
@@ -11,6 +12,8 @@ pub view OpenDialog() {
     some(:new_statement(entry)) => <NewStatementForm entry={entry}/>
     some(:edit_statement(at)) => <EditStatementForm at={at}/>
     some(:join) => <JoinForm/>
+    some(:explanation(at)) => <Explanation at={at}/>
+    some(:loosen(at, suggestion)) => <LoosenForm at={at} suggestion={suggestion}/>
     none => {}
   }
 }

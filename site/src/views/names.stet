@@ -1,6 +1,7 @@
 import ../desk
 import ../rules/facts { Fact }
-import ../words/phrases { predicate }
+import ../rules/reasoning { Deduction }
+import ../words/phrases { conclusion, predicate }
 
 // An entry's name, after the mark of its team.
 pub view EntryName(entry: Size) {
@@ -15,5 +16,12 @@ pub view Sentence(fact: Fact, has_subject: Bool = true) {
     if has_subject { <EntryName entry={fact.entry()}/> " " }
     {predicate(fact)}
     if fact.other() is some(other) { " " <EntryName entry={other}/> }
+  </span>
+}
+
+pub view Conclusion(deduction: Deduction) {
+  <span class="conclusion">
+    <b>{conclusion(deduction)}</b>
+    if deduction.anchor is some(anchor) { " " <EntryName entry={anchor}/> }
   </span>
 }

@@ -9,7 +9,7 @@ import ../words/drafts { Kind, StatementDraft }
 import ../words/phrases { cite }
 import ./fields { FormDialog, StatementFields }
 import ./forecast { Forecast }
-import ./names { EntryName }
+import ./names { EntryName, Sentence }
 
 pub view NewStatementForm(entry: Size) {
   <StatementForm
@@ -18,7 +18,9 @@ pub view NewStatementForm(entry: Size) {
     start={StatementDraft {}}
     rest={desk.timeline}
     on.save={commands.state(value.fact, value.source)}
-  />
+  >
+    <EntryName entry={entry}/>" happened…"
+  </StatementForm>
 }
 
 pub view EditStatementForm(at: Size) {
@@ -30,7 +32,29 @@ pub view EditStatementForm(at: Size) {
     start={StatementDraft.of(statement)}
     rest={withdrawn(desk.timeline, at)}
     on.save={commands.restate(at, value.fact, value.source)}
-  />
+  >
+    <EntryName entry={statement.fact.entry()}/>" happened…"
+  </StatementForm>
+}
+
+// `suggestion` is the least that the statement has to give to open a contradiction's chain.
+pub view LoosenForm(at: Size, suggestion: Fact?) {
+  statement = desk.incident.statements.get(at) else return
+  hint = if suggestion is none {
+    "It can't give far enough by itself, unless it's turned round."
+  } else {
+    "Below is the least change that opens the chain. That leaves no slack, so allow more if the source is rough."
+  }
+
+  <StatementForm
+    title="Loosen statement {cite(at)}"
+    entry={statement.fact.entry()}
+    start={StatementDraft.of(Statement { ..statement, fact: suggestion else statement.fact })}
+    rest={withdrawn(desk.timeline, at)}
+    on.save={commands.restate(at, value.fact, value.source)}
+  >
+    "It now says: "<Sentence fact={statement.fact}/>". {hint}"
+  </StatementForm>
 }
 
 // `rest` is the timeline that the statement has to fit.
@@ -40,6 +64,7 @@ view StatementForm(
   start: StatementDraft,
   rest: Timeline,
   on.save: Statement,
+  children: view(),
 ) {
   var draft = copy start
   var advice = ""
@@ -60,7 +85,7 @@ view StatementForm(
     advice={if @fact is none { @advice } else { "" }}
     on.save={save()}
   >
-    <p><EntryName entry={entry}/>" happened…"</p>
+    <div>children()</div>
     <StatementFields draft={edit @draft} entry={entry} kinds={[Kind.time, Kind.gap]}/>
     if @fact is some(fact) { <Forecast timeline={rest} fact={fact}/> }
   </FormDialog>

@@ -4,7 +4,6 @@
 .statement > .cite { margin-top: 0.3rem; }
 .statement > div { flex: 1; min-width: 0; padding: 0.2rem 0 0 0.45rem; }
 .statement small { display: flex; gap: 0.4rem; align-items: center; color: var(--muted-foreground); }
-.statement :global(.entry-name) { font-weight: 500; }
 
 .statement[data-standing="withdrawn"] :global(.sentence) {
   color: var(--muted-foreground);

@@ -42,20 +42,23 @@ view StatementRow(at: Size, has_subject: Bool) {
 
 // The main thing that can be done to a statement, given where it stands.
 view NextStep(at: Size, statement: Statement) {
-  label = match statement.standing {
-    :accepted => "Withdraw"
-    :withdrawn => "Restore"
-    :refused => "Accept"
+  match statement.standing {
+    :accepted => <StepButton
+      class="ghost"
+      label="Withdraw"
+      at={at}
+      on.click={commands.withdraw(at)}
+    />
+    :withdrawn => <StepButton label="Restore" at={at} on.click={commands.accept(at)}/>
+    :refused if desk.timeline.fits(statement.fact) => <StepButton
+      label="Accept"
+      at={at}
+      on.click={commands.accept(at)}
+    />
+    :refused => <StepButton label="Explain" at={at} on.click={attention.open(:explanation(at))}/>
   }
+}
 
-  <button
-    class="small"
-    class.ghost={statement.standing is :accepted}
-    aria-label="{label} {cite(at)}"
-    on.click={
-      if statement.standing is :accepted { commands.withdraw(at) } else { commands.accept(at) }
-    }
-  >
-    {label}
-  </button>
+view StepButton(label: Str, at: Size, ...button) {
+  <button class="small" aria-label="{label} {cite(at)}" ...>{label}</button>
 }

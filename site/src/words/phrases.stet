@@ -2,6 +2,7 @@
 import ../rules/conflicts { Conflict }
 import ../rules/facts { Fact, Gap, TimeRange }
 import ../rules/incident { Incident }
+import ../rules/reasoning { Deduction }
 import ../rules/timeline { Range, bounded }
 import ./clock { length_text, lengths_text, time_text }
 
@@ -58,4 +59,20 @@ pub fn conflict_summary(found: Conflict) -> Text {
 pub fn listed(items: [Text]) -> Text {
   if items.size < 2 { return items.join("") }
   "{items[..items.size - 1].join(", ")} and {items[items.size - 1]}"
+}
+
+// What a deduction says of its entry. The anchor's name follows, if there is one.
+pub fn conclusion(deduction: Deduction) -> Text {
+  seconds = deduction.seconds
+  if deduction.anchor is none {
+    return "at {time_text(seconds)} or {if deduction.is_at_least { "later" } else { "earlier" }}"
+  }
+
+  if seconds == 0 {
+    return if deduction.is_at_least { "no earlier than" } else { "no later than" }
+  }
+
+  is_after = seconds > 0
+  bound = if deduction.is_at_least == is_after { "at least" } else { "at most" }
+  "{bound} {length_text(seconds.abs())} {if is_after { "after" } else { "before" }}"
 }

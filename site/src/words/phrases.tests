@@ -1,5 +1,5 @@
 import ../rules/facts { between, earlier, later }
-import ../rules/network { horizon }
+import ../rules/network { Limit, horizon }
 
 expect range_text(Range { earliest: 60, latest: 60 }) == "00:01"
 expect range_text(Range { earliest: 60, latest: horizon - 5 }) == "00:01 or later"
@@ -15,3 +15,16 @@ expect predicate(earlier(0, 1, none, 1)) == "some time before"
 expect predicate(earlier(0, 300, 600, 1)) == "5 to 10 min before"
 
 expect listed(["a"]) == "a" and listed(["a", "b", "c"]) == "a, b and c"
+
+test "a bound on the far side of its anchor is worded the other way round" {
+  step = Limit { from: 0, to: 1, least: 0, source: 0 }
+  (is_at_least, seconds, words) = each(
+    (true, 60, "at least 1 min after"),
+    (true, -60, "at most 1 min before"),
+    (false, 60, "at most 1 min after"),
+    (false, -60, "at least 1 min before"),
+    (true, 0, "no earlier than"),
+    (false, 0, "no later than"),
+  )
+  expect conclusion(Deduction { step, entry: 1, is_at_least, seconds, anchor: 0 }) == words
+}

@@ -1,0 +1,81 @@
+import test_tabs { css, open_tab }
+import ../helpers { all_ranges, join, open_incident, range_of }
+import ../rules/facts { between, later }
+import ../rules/incident { incident_of }
+
+with test_tabs
+
+test "a refusal shows its chain, and what follows from each link" {
+  tab = open_tab("/")
+  join(tab, "Routes come back", "Replica reconnects")
+  expect tab.is_visible("Pairing #15 is refused")
+  expect tab.texts(css(".step .cite")) == ["#12", "#15", "#1", "#2", "#4"]
+  expect tab.texts(css(".follows")) == [
+    "So Replica reconnects is at 14:21 or later",
+    "So Routes come back is at 14:21 or later",
+    "So Firmware push starts is at 14:00 or earlier",
+    "So Core switch restarts is at 14:08 or earlier",
+    "So Routes come back is at 14:18 or earlier",
+  ]
+  expect tab.has_text(
+    css(".crux"),
+    "at 14:21 or later, and also at 14:18 or earlier. That's 3 min apart",
+  )
+
+  // The last ray of each argument stops at its own side of the gulf.
+  (rays, gulf) = (tab.bounding_boxes(css(".ray")), tab.bounding_boxes(css(".gulf"))[0])
+  expect (rays[1].x - gulf.x - gulf.width).abs() < 1.0
+  expect (rays[4].x + rays[4].width - gulf.x).abs() < 1.0
+}
+
+test "loosening a link suggests the least change, and leads back to the pairing" {
+  tab = open_tab("/")
+  tab.click("Explain #15")
+  tab.click("Loosen #12")
+  expect tab.value("Earliest") == "14:18" and tab.value("Latest") == "14:26"
+  tab.click("Cancel")
+  tab.click("Loosen #4")
+  expect tab.value("At least") == "5 min" and tab.value("At most") == "13 min"
+  tab.type("At most", "15")
+  tab.click("Save")
+  tab.click("Accept it")
+  expect range_of(tab, "Routes") == "14:21–14:23"
+  expect tab.count(css("dialog")) == 0 and tab.count(css(".contradictions")) == 0
+}
+
+test "two links can each give part of the way" {
+  tab = open_tab("/")
+  tab.click("Explain #15")
+  tab.click("Loosen #4")
+  tab.type("At most", "12")
+  tab.click("Save")
+  expect tab.has_text(css(".crux"), "That's 1 min apart")
+  tab.click("Loosen #12")
+  tab.click("Save")
+  tab.click("Accept it")
+  expect range_of(tab, "Routes") == "14:20"
+}
+
+test "withdrawing one link brings out the next chain, if there is one" {
+  tab = open_incident(
+    incident_of(
+      ["Cause", "Effect"],
+      [between(0, 0, 60), between(1, 180, 900), later(1, 300, none, 0)],
+    )
+  )
+  join(tab, "Cause", "Effect")
+  expect tab.texts(css(".follows"))
+    == ["So Effect is at least 5 min after Cause", "So Effect is no later than Cause"]
+  tab.click("Withdraw #3")
+  expect tab.texts(css(".step .cite")) == ["#2", "#4", "#1"]
+  tab.click("Withdraw #4")
+  expect tab.count(css("dialog")) == 0 and all_ranges(tab) == ["00:00–00:01", "00:03–00:15"]
+}
+
+test "a refused statement that's loosened enough is accepted" {
+  tab = open_incident(incident_of(["Restart"], [between(0, 0, 60), between(0, 120, 180)]))
+  tab.click(css(".contradictions button", text: "Explain"))
+  tab.click("Loosen #2")
+  tab.click("Save")
+  expect tab.count(css("dialog")) == 0 and all_ranges(tab) == ["00:01"]
+}
