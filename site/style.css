@@ -65,3 +65,11 @@ html, body { background: light-dark(#f3f4f8, #111218); }
   font: 0.72rem / 1.3 var(--font-times);
   text-align: center;
 }
+
+.caption {
+  margin: 0.5rem 0 0.3rem;
+  color: var(--muted-foreground);
+  font-size: 0.72rem;
+  letter-spacing: 0.06em;
+  text-transform: uppercase;
+}

@@ -2,6 +2,8 @@
 import widgets/shortcuts
 import widgets/toasts
 import widgets/tooltips
+import ./attention
+import ./views/inspector { Inspector }
 import ./desk
 import ./views/accounts { Accounts }
 import ./views/chart { Chart }
@@ -10,17 +12,19 @@ import ./views/pairings { Pairings }
 import ./views/dialogs { OpenDialog }
 import ./views/toolbar { Toolbar }
 
-type Shortcut = undo | redo
+type Shortcut = undo | redo | deselect
 
 const keys = [
   shortcuts.Command { id: Shortcut.undo, label: "Undo", keys: "mod+z" },
   shortcuts.Command { id: Shortcut.redo, label: "Redo", keys: "mod+shift+z" },
+  shortcuts.Command { id: Shortcut.deselect, label: "Deselect", keys: "escape" },
 ]
 
 fn run(shortcut: Shortcut) {
   match shortcut {
     :undo => desk.undo()
     :redo => desk.redo()
+    :deselect => attention.select(none)
   }
 }
 
@@ -48,6 +52,7 @@ view Workbench() {
   <div class="workbench">
     <Chart/>
     <aside>
+      if desk.selected is some(chosen) { <Inspector key={chosen.lead} chosen={chosen}/> }
       <Contradictions/>
       <Pairings/>
     </aside>

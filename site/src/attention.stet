@@ -15,6 +15,8 @@ pub type Dialog =
 var dialogs: List<Dialog> = []
 pub live dialog = copy @dialogs.last()
 
+pub var selected_entry: Size? = none
+
 pub fn open(next: Dialog) {
   dismiss(next)
   @dialogs.push(next)
@@ -24,4 +26,9 @@ pub fn close() { @dialogs.pop() }
 
 pub fn dismiss(unwanted: Dialog) { @dialogs.retain(it => it != unwanted) }
 
-pub fn reset() { @dialogs = [] }
+pub fn select(entry: Size?) { @selected_entry = entry }
+
+pub fn reset() {
+  @dialogs = []
+  select(none)
+}

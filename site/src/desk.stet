@@ -20,6 +20,9 @@ pub live timeline = @incident.timeline()
 pub live unjoined = @incident.unjoined_timeline()
 pub live events = merge(@timeline)
 
+pub live selected =
+  copy @events.first_where(it => it.entries.any(entry => entry == attention.selected_entry))
+
 var history = History<Incident>.new(max_steps: 200)
 pub live can_undo = @history.can_undo()
 pub live can_redo = @history.can_redo()

@@ -25,3 +25,5 @@ pub fn join(tab: BrowserTab, one: Str, another: Str) {
   tab.type("Is the same as", another)
   tab.click("Join")
 }
+
+pub fn select(tab: BrowserTab, label: Str) { tab.click(css(".event .entry-name", text: label)) }

@@ -1,6 +1,7 @@
 .chart {
   --names: 13.5rem;
   --when: 7rem;
+  --order: 4.6rem;
   container-type: inline-size;
 }
 
@@ -18,7 +19,7 @@
 
 .plot { position: relative; padding-top: 1.9rem; }
 
-.ticks { position: absolute; inset: 1.7rem 0 0 calc(var(--names) + var(--when)); }
+.ticks { position: absolute; inset: 1.7rem var(--order) 0 calc(var(--names) + var(--when)); }
 .tick { position: absolute; inset-block: 0; border-left: 1px solid var(--border); }
 .tick span {
   position: absolute;
@@ -33,7 +34,7 @@
 .event {
   position: relative;
   display: grid;
-  grid-template-columns: var(--names) var(--when) 1fr;
+  grid-template-columns: var(--names) var(--when) 1fr var(--order);
   gap: 0;
   align-items: center;
   width: 100%;
@@ -41,9 +42,23 @@
   border-radius: 0.4rem;
   text-align: start;
 }
+.event:hover { background: color-mix(in oklab, var(--foreground) 4%, transparent); }
+.event[aria-pressed="true"] {
+  background: color-mix(in oklab, var(--joined) 10%, transparent);
+  box-shadow: inset 0 0 0 1.5px var(--joined);
+}
 .names { display: grid; gap: 0.1rem; padding: 0.3rem 0.5rem; }
 .times { display: grid; font: 0.8rem var(--font-times); }
 .was { color: var(--primary-text); font-size: 0.7rem; }
+
+.order { justify-self: center; color: var(--muted-foreground); font-size: 0.75rem; }
+.order:is([data-order="before"], [data-order="after"]) {
+  padding: 0.05rem 0.5rem;
+  border-radius: 1rem;
+  background: var(--accent);
+  color: var(--foreground);
+  font-weight: 600;
+}
 
 .track { position: relative; height: 1.4rem; }
 .span { position: absolute; transition: left 0.5s ease, right 0.5s ease; }
@@ -64,9 +79,11 @@
 .open-start.open-end { mask-image: linear-gradient(to right, transparent, #0005, transparent); }
 
 @container (width < 42rem) {
-  .ticks { left: 0; }
+  .ticks { inset-inline: 0; }
   .tick:nth-child(odd) span { display: none; }
-  .event { grid-template-columns: 1fr auto; padding-bottom: 0.5rem; }
+  .event { grid-template-columns: 1fr auto auto; padding-bottom: 0.5rem; }
+  .order { grid-area: 1 / 2; margin-right: 0.5rem; }
+  .times { grid-area: 1 / 3; padding-right: 0.5rem; }
   .track { grid-column: 1 / -1; }
 }
 

@@ -1,12 +1,13 @@
 // The merged timeline, drawn with a row for each event.
 import ../desk
-import ../rules/events { Event }
+import ../rules/events { Event, order }
 import ../rules/incident { Team }
 import ../rules/timeline { Range, bounded }
 import ../words/clock { time_text }
-import ../words/phrases { range_text }
+import ../words/phrases { order_text, range_text }
 import ./axis { Axis }
 import ./names { EntryName }
+import ../attention
 
 // The unjoined ranges are on the axis too, so that it holds still while pairings narrow the bars.
 live ends = desk.events
@@ -35,6 +36,11 @@ pub view Chart() {
       </div>
       for merged in desk.events { <EventRow merged={merged}/> }
     </div>
+    if not desk.events.is_empty() {
+      <small class="muted">
+        "Each event happened at some moment within its bar. Choose one to see why, and what's certain to have come before and after it."
+      </small>
+    }
   </section>
 }
 
@@ -49,7 +55,13 @@ view Legend() {
 }
 
 view EventRow(merged: Event) {
-  <div class="event">
+  live is_selected = desk.selected?.lead == merged.lead
+
+  <button
+    class="plain event"
+    aria-pressed={@is_selected}
+    on.click={attention.select(if @is_selected { none } else { merged.lead })}
+  >
     <span class="names">
       for entry in merged.entries { <EntryName entry={entry}/> }
     </span>
@@ -60,7 +72,11 @@ view EventRow(merged: Event) {
       }
     </span>
     <Track merged={merged}/>
-  </div>
+    if desk.selected is some(chosen) and not @is_selected {
+      placed = order(desk.timeline, merged.lead, chosen.lead)
+      <span class="order" data-order={placed}>{order_text(placed)}</span>
+    }
+  </button>
 }
 
 view Track(merged: Event) {

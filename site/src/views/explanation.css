@@ -1,13 +1,6 @@
 .explanation { width: 60rem; max-width: calc(100vw - 1rem); }
 .explanation h2 { outline: none; }
 .explanation p { margin: 0.4rem 0 0.9rem; }
-.explanation h3 {
-  margin: 1rem 0 0.3rem;
-  color: var(--muted-foreground);
-  font-size: 0.72rem;
-  letter-spacing: 0.06em;
-  text-transform: uppercase;
-}
 .explanation ol { margin: 0; padding: 0; }
 .explanation footer { display: flex; gap: 0.5rem; justify-content: end; margin-top: 1rem; }
 

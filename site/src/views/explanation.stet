@@ -47,7 +47,7 @@ view Arguments(circle: Conflict) {
   </p>
   for (heading, argument) in [("On the one hand", dilemma.late), ("On the other", dilemma.early)]
       key heading {
-    <h3>{heading}</h3>
+    <h3 class="caption">{heading}</h3>
     <ol>
       for deduction in argument key deduction.step.source {
         <Link deduction={deduction} dilemma={dilemma} excess={circle.excess}/>

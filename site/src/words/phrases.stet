@@ -1,5 +1,6 @@
 // How ranges and statements are put into words, on the page and in the report.
 import ../rules/conflicts { Conflict }
+import ../rules/events { Order }
 import ../rules/facts { Fact, Gap, TimeRange }
 import ../rules/incident { Incident }
 import ../rules/reasoning { Deduction }
@@ -75,4 +76,13 @@ pub fn conclusion(deduction: Deduction) -> Text {
   is_after = seconds > 0
   bound = if deduction.is_at_least == is_after { "at least" } else { "at most" }
   "{bound} {length_text(seconds.abs())} {if is_after { "after" } else { "before" }}"
+}
+
+pub table order_text(order: Order) -> Str {
+  :before     => "before"
+  :after      => "after"
+  :together   => "same time"
+  :not_after  => "not after"
+  :not_before => "not before"
+  :unknown    => "either way"
 }

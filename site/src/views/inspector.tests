@@ -1,0 +1,50 @@
+import test_tabs { css, open_tab }
+import ../helpers { select }
+
+with test_tabs
+
+test "the chart calls an event before or after the selected one only where that's forced" {
+  tab = open_tab("/")
+  select(tab, "Routes come back")
+
+  // The alert's range touches this one's, and the surge's overlaps it, yet both orders are forced.
+  expect tab.texts(css(".event .order"))
+    == ["before", "before", "before", "before", "either way", "after", "after", "after", "after"]
+  select(tab, "Writes start timing out")
+  expect tab.texts(css(".event .order"))[..3] == ["before", "not after", "either way"]
+  tab.press("escape")
+  expect tab.count(css(".order")) == 0
+}
+
+test "each end of a range is traced to its statements" {
+  tab = open_tab("/")
+  select(tab, "Firmware push starts")
+  tab.click(css("summary", text: "No earlier than 13:57"))
+  expect tab.texts(css(".why-then .cite")) == ["#8", "#14", "#2"]
+  expect tab.texts(css(".why-then .so")).last() == "So Firmware push starts is at 13:57 or later"
+  tab.click(css(".why-then [aria-label='Withdraw #8']"))
+  expect tab.texts(css(".why-then summary")) == ["No earlier than 13:55", "No later than 14:00"]
+}
+
+test "each certain order has its least distance" {
+  tab = open_tab("/")
+  select(tab, "Routes come back")
+  expect tab.texts(css(".what-order summary")) == [
+    "at least 10 min after Firmware push starts",
+    "at least 5 min after Core switch restarts",
+    "at least 3 min after Packet-loss alert fires",
+    "at least 2 min after Writes start timing out",
+    "at least 3 min before Replica reconnects",
+    "at least 6 min before Traffic surges to site B",
+    "at least 4 min before Checkout recovers",
+    "at least 16 min before All-clear is called",
+  ]
+}
+
+test "deleting an event doesn't leave its neighbor selected" {
+  tab = open_tab("/")
+  select(tab, each("Routes come back", "Checkout recovers"))
+  tab.click(css(".inspector .entry-heading [aria-haspopup]"))
+  tab.click("Delete event")
+  expect tab.count(css(".inspector")) == 0 and tab.count(css(".event")) == 9
+}
