@@ -1,5 +1,5 @@
 // What the engineer is looking at. None of it is saved.
-import ./rules/facts { Fact }
+import ./rules/facts { Fact, Pairing }
 import ./rules/incident { Team }
 
 pub type Dialog =
@@ -17,6 +17,9 @@ pub live dialog = copy @dialogs.last()
 
 pub var selected_entry: Size? = none
 
+// The pairing that the chart is previewing.
+pub var considered: Pairing? = none
+
 pub fn open(next: Dialog) {
   dismiss(next)
   @dialogs.push(next)
@@ -26,7 +29,12 @@ pub fn close() { @dialogs.pop() }
 
 pub fn dismiss(unwanted: Dialog) { @dialogs.retain(it => it != unwanted) }
 
-pub fn select(entry: Size?) { @selected_entry = entry }
+pub fn select(entry: Size?) {
+  @selected_entry = entry
+  consider(none)
+}
+
+pub fn consider(pairing: Pairing?) { @considered = pairing }
 
 pub fn reset() {
   @dialogs = []

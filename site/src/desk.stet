@@ -23,6 +23,8 @@ pub live events = merge(@timeline)
 pub live selected =
   copy @events.first_where(it => it.entries.any(entry => entry == attention.selected_entry))
 
+pub live preview = attention.considered.map(pairing => @timeline.supposing(:same(pairing)))
+
 var history = History<Incident>.new(max_steps: 200)
 pub live can_undo = @history.can_undo()
 pub live can_redo = @history.can_redo()
@@ -32,6 +34,7 @@ var former_ranges: List<Range> = []
 
 // Every change to the incident is made here, as one step for Undo.
 pub fn change<R: Owned>(make_change: fn(edit Incident) -> R) -> R {
+  attention.consider(none)
   @former_ranges = List.filled_by(@timeline.entry_count, entry => @timeline.range(entry))
   var next = copy @incident
   outcome = make_change(edit next)

@@ -183,6 +183,12 @@ pub fn Timeline.add(edit self, statement: Statement) {
   @statements.push(recorded)
 }
 
+// The timeline as it would be with one more fact.
+pub fn Timeline.supposing(take self, fact: Fact) -> Timeline {
+  @add(Statement { fact })
+  self
+}
+
 // No timeline is impossible: here's a schedule that bears out all its accepted statements.
 pub fn Timeline.some_schedule(self) -> List<Int> {
   claim @allows(result)

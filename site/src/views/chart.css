@@ -49,7 +49,7 @@
 }
 .names { display: grid; gap: 0.1rem; padding: 0.3rem 0.5rem; }
 .times { display: grid; font: 0.8rem var(--font-times); }
-.was { color: var(--primary-text); font-size: 0.7rem; }
+.was, .would-be { color: var(--primary-text); font-size: 0.7rem; }
 
 .order { justify-self: center; color: var(--muted-foreground); font-size: 0.75rem; }
 .order:is([data-order="before"], [data-order="after"]) {

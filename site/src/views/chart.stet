@@ -56,6 +56,7 @@ view Legend() {
 
 view EventRow(merged: Event) {
   live is_selected = desk.selected?.lead == merged.lead
+  live previewed = desk.preview?.range(merged.lead) else merged.range
 
   <button
     class="plain event"
@@ -65,13 +66,8 @@ view EventRow(merged: Event) {
     <span class="names">
       for entry in merged.entries { <EntryName entry={entry}/> }
     </span>
-    <span class="times">
-      <span class="when">{range_text(merged.range)}</span>
-      if desk.former_range(merged) is some(former) {
-        <small class="was">"was {range_text(former)}"</small>
-      }
-    </span>
-    <Track merged={merged}/>
+    <Times merged={merged} previewed={@previewed}/>
+    <Track merged={merged} previewed={@previewed}/>
     if desk.selected is some(chosen) and not @is_selected {
       placed = order(desk.timeline, merged.lead, chosen.lead)
       <span class="order" data-order={placed}>{order_text(placed)}</span>
@@ -79,7 +75,18 @@ view EventRow(merged: Event) {
   </button>
 }
 
-view Track(merged: Event) {
+view Times(merged: Event, previewed: Range) {
+  <span class="times">
+    <span class="when">{range_text(merged.range)}</span>
+    if previewed.ends() != merged.range.ends() {
+      <small class="would-be">"→ {range_text(previewed)}"</small>
+    } else if desk.former_range(merged) is some(former) {
+      <small class="was">"was {range_text(former)}"</small>
+    }
+  </span>
+}
+
+view Track(merged: Event, previewed: Range) {
   <span class="track">
     for entry in merged.entries {
       <Span
@@ -91,7 +98,7 @@ view Track(merged: Event) {
     <Span
       class="bar"
       class.joined={merged.entries.size > 1}
-      range={merged.range}
+      range={previewed}
       data-team={desk.incident.entries[merged.lead].team}
     />
   </span>

@@ -1,6 +1,6 @@
 import ../rules/conflicts { conflict }
 import ../rules/facts { Fact }
-import ../rules/timeline { Range, Statement, Timeline }
+import ../rules/timeline { Timeline }
 import ../words/phrases { conflict_summary, range_text }
 
 // Says what a fact would do, before it's saved.
@@ -12,12 +12,7 @@ pub view Forecast(timeline: Timeline, fact: Fact) {
     </p>
   } else {
     <p class="forecast alert success" role="status">
-      "This fits. Possible times: {range_text(range_with(timeline, fact))}."
+      "This fits. Possible times: {range_text(timeline.supposing(fact).range(fact.entry()))}."
     </p>
   }
-}
-
-fn range_with(take timeline: Timeline, fact: Fact) -> Range {
-  timeline.add(Statement { fact })
-  timeline.range(fact.entry())
 }

@@ -9,6 +9,7 @@ import ../rules/timeline { bounded }
 import ../words/clock { time_text }
 import ../words/phrases { range_text }
 import ./accounts { EntryHeading }
+import ./candidates { Candidates }
 import ./names { Conclusion, EntryName }
 import ./statements { StatementList }
 
@@ -27,6 +28,7 @@ pub view Inspector(chosen: Event) {
     <div>
       for entry in chosen.entries { <EntryHeading entry={entry}/> }
     </div>
+    if chosen.entries.size == 1 { <Candidates chosen={chosen}/> }
     <WhyThen chosen={chosen}/>
     <WhatOrder chosen={chosen}/>
   </section>
