@@ -73,3 +73,9 @@ html, body { background: light-dark(#f3f4f8, #111218); }
   letter-spacing: 0.06em;
   text-transform: uppercase;
 }
+
+@media print {
+  html, body { background: none; print-color-adjust: exact; }
+  .page { padding: 0; }
+  .page :is(.screen-only, [role="tablist"]) { display: none; }
+}

@@ -12,3 +12,5 @@
     overflow-y: auto;
   }
 }
+
+.stage { margin: 0; padding: 0; }

@@ -1,5 +1,6 @@
 // A page that merges two teams' accounts of an outage into one timeline.
 import widgets/shortcuts
+import widgets/tabs
 import widgets/toasts
 import widgets/tooltips
 import ./attention
@@ -10,7 +11,13 @@ import ./views/chart { Chart }
 import ./views/contradictions { Contradictions }
 import ./views/pairings { Pairings }
 import ./views/dialogs { OpenDialog }
+import ./views/review { Review }
 import ./views/toolbar { Toolbar }
+
+table Stage | label: Str {
+  merge     | "Merge"
+  review    | "Review"
+}
 
 type Shortcut = undo | redo | deselect
 
@@ -29,19 +36,35 @@ fn run(shortcut: Shortcut) {
 }
 
 view Page() {
+  var stage = Stage.merge
   var listener = shortcuts.Listener()
 
   <main
     class="page"
     on.keydown={if @listener.press(event, keys) is some(shortcut) { run(shortcut) }}
   >
-    <Toolbar/>
+    <Toolbar>
+      <tabs.Tabs
+        id="stages"
+        aria-label="Stages"
+        items={Stage.all}
+        selected={@stage}
+        on.select={@stage = value}
+      >
+        view label(tab) { {tab.label} }
+      </tabs.Tabs>
+    </Toolbar>
     if desk.is_unreadable {
       <p class="alert warning" role="alert">
         "What this browser had saved couldn't be read, so this is the example."
       </p>
     }
-    <Workbench/>
+    <tabs.Panel id="stages" class="stage">
+      match @stage {
+        :merge => <Workbench/>
+        :review => <Review/>
+      }
+    </tabs.Panel>
     <OpenDialog/>
     <toasts.ToastList/>
     <tooltips.Tooltips/>
@@ -50,7 +73,9 @@ view Page() {
 
 view Workbench() {
   <div class="workbench">
-    <Chart/>
+    <Chart>
+      "Each event happened at some moment within its bar. Choose one to see why, what came before and after it, and what it could be joined to."
+    </Chart>
     <aside>
       if desk.selected is some(chosen) { <Inspector key={chosen.lead} chosen={chosen}/> }
       <Contradictions/>

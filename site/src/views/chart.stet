@@ -17,14 +17,15 @@ live ends = desk.events
 live scale = Axis.covering(@ends)
 live ticks = if @ends.any(end => bounded(end) is not none) { @scale.ticks() } else { [] }
 
-pub view Chart() {
+// Its children are a hint to show beneath it.
+pub view Chart(children: view()) {
   <section class="panel chart" aria-label="Merged timeline">
     <header>
       <h2>"Merged timeline"</h2>
       <Legend/>
     </header>
     if desk.events.is_empty() {
-      <p class="empty">"Add each team's events below, and they'll be drawn here."</p>
+      <p class="empty">"Add events to each team's account, and they'll be drawn here."</p>
     }
     <div class="plot">
       <div class="ticks" aria-hidden="true">
@@ -37,9 +38,7 @@ pub view Chart() {
       for merged in desk.events { <EventRow merged={merged}/> }
     </div>
     if not desk.events.is_empty() {
-      <small class="muted">
-        "Each event happened at some moment within its bar. Choose one to see why, and what's certain to have come before and after it."
-      </small>
+      <small class="muted screen-only">children()</small>
     }
   </section>
 }
@@ -81,7 +80,7 @@ view Times(merged: Event, previewed: Range) {
     if previewed.ends() != merged.range.ends() {
       <small class="would-be">"→ {range_text(previewed)}"</small>
     } else if desk.former_range(merged) is some(former) {
-      <small class="was">"was {range_text(former)}"</small>
+      <small class="was screen-only">"was {range_text(former)}"</small>
     }
   </span>
 }

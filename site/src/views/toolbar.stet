@@ -2,13 +2,14 @@
 import icons { Icon }
 import ../desk
 
-pub view Toolbar() {
+pub view Toolbar(children: view()) {
   <header class="toolbar">
     <hgroup>
       <p class="product">"Two outage timelines, merged"</p>
       <h1>{desk.incident.title}</h1>
     </hgroup>
-    <div class="tools">
+    children()
+    <div class="tools screen-only">
       <button
         class="ghost icon"
         aria-label="Undo"

@@ -1,0 +1,73 @@
+// The shared timeline, ready to be read out, printed, or pasted into the write-up.
+import browser
+import icons { Icon }
+import extra/data_table
+import widgets/toasts
+import ../desk
+import ../words/report { Report, Section, headings, reading_note }
+import ./chart { Chart }
+
+live review = Report.of(desk.incident, desk.timeline)
+
+action copy_markdown() {
+  skip if running
+
+  if await Clipboard.write(@review.markdown()) {
+    toasts.show("Copied.", kind: :success)
+  } else {
+    toasts.show("This browser wouldn't copy it. Download it instead.", kind: :error)
+  }
+}
+
+pub view Review() {
+  live columns = headings.map(((field, heading)) => {
+    data_table.column(
+      field,
+      heading,
+      sortable: false,
+      cell_class: if field == "when" { "clock-cell" } else { "wrap" },
+    )
+  })
+
+  live one_page = data_table.Query { page_size: max(1, @review.rows.size) }
+  live table = data_table.table(@review.rows, row => "{row.lead}", @columns, @one_page)
+
+  <div class="review">
+    <Chart>"Choose an event to see what's certain to have come before and after it."</Chart>
+    <section class="panel">
+      <header>
+        <h2>"Shared timeline"</h2>
+        <Exports/>
+      </header>
+      <p class="muted">{reading_note}</p>
+      <data_table.Table table={@table} label="Shared timeline" empty="There are no events yet."/>
+    </section>
+    for section in @review.sections { <Record section={section}/> }
+  </div>
+}
+
+view Exports() {
+  <div class="row screen-only">
+    <button class="primary small" on.click={copy_markdown()}>
+      <Icon name={icons.clipboard}/>"Copy as Markdown"
+    </button>
+    <button
+      class="small"
+      on.click={Files.download(File([@review.markdown()], "{@review.title}.md"))}
+    >
+      <Icon name={icons.download}/>"Download"
+    </button>
+    <button class="small" on.click={Window.print()}><Icon name={icons.printer}/>"Print"</button>
+  </div>
+}
+
+view Record(section: Section) {
+  <section class="panel record" aria-label={section.heading}>
+    <h2>{section.heading}</h2>
+    <ul>
+      for line in section.lines {
+        <li><span class="cite">{line.citation}</span><span>{line.text}</span></li>
+      }
+    </ul>
+  </section>
+}

@@ -1,0 +1,45 @@
+import test_tabs { css, open_tab }
+import ../helpers { open_incident }
+import ../rules/incident { Incident }
+
+with test_tabs
+
+test "the review gives each event's range, and only the order that's forced" {
+  tab = open_tab("/")
+  tab.click("Review")
+  cells = tab.texts(css("tbody td"))
+  expect cells.size == 50
+  expect cells[5..10] == [
+    "14:05–14:08",
+    "Core switch restarts / Replica loses the primary",
+    "Network and Database",
+    "Firmware push starts",
+    "Writes start timing out",
+  ]
+  expect cells[20..25] == [
+    "14:10–14:18",
+    "Routes come back",
+    "Network",
+    "Packet-loss alert fires; Writes start timing out",
+    "Failover to the standby",
+  ]
+  expect tab.texts(css("[aria-label='Still in dispute'] .cite")) == ["#15"]
+}
+
+test "what's copied and downloaded follows the latest change" {
+  tab = open_tab("/")
+  tab.click("Withdraw #11")
+  tab.click("Review")
+  expect tab.texts(css("[aria-label=Withdrawn] .cite")) == ["#11"]
+  tab.click("Copy as Markdown")
+  copied = tab.copied() else ""
+  expect copied.contains("| 14:09–14:20 | Failover to the standby | Database |")
+  tab.click("Download")
+  expect tab.downloads().map(it => (it.name, it.text())) == [("Checkout outage.md", copied)]
+}
+
+test "an empty incident has an empty review" {
+  tab = open_incident(Incident.blank("Drill"))
+  tab.click("Review")
+  expect tab.is_visible("There are no events yet.") and tab.count(css(".record")) == 0
+}

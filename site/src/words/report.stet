@@ -1,0 +1,96 @@
+// The shared timeline for the review, as plain text. The page and the Markdown both show this.
+import fields
+import ../rules/conflicts { conflict }
+import ../rules/events { Event, just_before, merge, unordered_with }
+import ../rules/incident { Incident, Team }
+import ../rules/timeline { Standing, Timeline }
+import ./phrases { cite, conflict_summary, listed, predicate, range_text }
+
+pub const reading_note = "Each event happened at some moment within its range. A row's place in the list isn't evidence of order: one event follows another only where the accepted statements force it. “Certainly after” names only the nearest such events."
+
+pub data Row { lead: Int, when: Text, what: Text, told_by: Text, follows: Text, unordered: Text }
+pub Row is fields.Fields
+
+// Each of a row's fields, with its heading.
+pub const headings = [
+  ("when", "When"), ("what", "What happened"), ("told_by", "Told by"),
+  ("follows", "Certainly after"), ("unordered", "No certain order with"),
+]
+
+pub data Line { key citation: Text, text: Text }
+pub data Section { key heading: Text, lines: List<Line> }
+pub data Report { title: Text, rows: List<Row>, sections: List<Section> }
+
+pub fn Report.of(incident: Incident, timeline: Timeline) -> Report {
+  events = merge(timeline)
+  rows = events.map(event => Row {
+    lead: event.lead,
+    when: range_text(event.range),
+    what: event_names(incident, [event]),
+    told_by: tellers(incident, event),
+    follows: event_names(incident, just_before(timeline, events, event)),
+    unordered: event_names(incident, unordered_with(timeline, events, event)),
+  })
+
+  sections = [
+    Section { heading: "Still in dispute", lines: lines(incident, timeline, :refused) },
+    Section { heading: "Withdrawn", lines: lines(incident, timeline, :withdrawn) },
+    Section { heading: "Accepted statements", lines: lines(incident, timeline, :accepted) },
+  ]
+
+  Report { title: incident.title, rows, sections: sections.filter(it => not it.lines.is_empty()) }
+}
+
+fn event_names(incident: Incident, events: [Event]) -> Text {
+  if events.is_empty() { return "—" }
+  events.map(event => event.entries.map(entry => incident.entry_name(entry)).join(" / ")).join("; ")
+}
+
+fn tellers(incident: Incident, event: Event) -> Text {
+  teams = Team.all.filter(team => event.entries.any(entry => incident.entries[entry].team == team))
+  listed(teams.map(team => "{incident.team_name(team)}"))
+}
+
+fn lines(incident: Incident, timeline: Timeline, standing: Standing) -> List<Line> {
+  incident
+    .statements_where(statement => statement.standing == standing)
+    .map(at => Line { citation: cite(at), text: statement_text(incident, timeline, at) })
+}
+
+fn statement_text(incident: Incident, timeline: Timeline, at: Size) -> Text {
+  statement = incident.statements[at]
+  var text = "“{incident.entry_name(statement.fact.entry())}” {predicate(statement.fact)}"
+  if statement.fact.other() is some(other) { text += " “{incident.entry_name(other)}”" }
+  if not statement.source.is_empty() { text += " ({statement.source})" }
+  if statement.standing is not :refused { return "{text}." }
+  verdict = conflict(timeline, statement.fact, at).map(conflict_summary)
+  "{text}. {verdict else "It fits now, but hasn't been accepted."}"
+}
+
+pub fn Report.markdown(self) -> Text {
+  var text = "# {escaped(@title)}\n\n{reading_note}\n\n"
+  text += table_row(headings.map(it => "{it.1}")) + "|" + "---|".repeat(headings.size) + "\n"
+  for row in @rows {
+    text += table_row([row.when, row.what, row.told_by, row.follows, row.unordered])
+  }
+
+  for section in @sections {
+    text += "\n## {section.heading}\n\n"
+    for line in section.lines { text += "- `{line.citation}` {escaped(line.text)}\n" }
+  }
+
+  text
+}
+
+fn table_row(cells: [Text]) -> Text { "| {cells.map(cell => escaped(cell)).join(" | ")} |\n" }
+
+// Keeps a name such as "a|b" or "<primary>" from being read as Markdown.
+fn escaped(text: Str) -> Text {
+  var safe = ""
+  for char in text.chars {
+    if char is '\\' | '|' | '*' | '_' | '`' | '<' | '[' | '~' | '&' { safe += "\\" }
+    safe.push_char(if char is '\n' | '\r' { ' ' } else { char })
+  }
+
+  safe
+}

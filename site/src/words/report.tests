@@ -1,0 +1,41 @@
+import ../rules/facts { between, later, same }
+import ../rules/incident { incident_of }
+
+test "the Markdown has the timeline, and every statement under its standing" {
+  var incident = incident_of(
+    ["Restart", "Restart", "<b>|c"],
+    [
+      between(0, 60, 300), between(1, 120, 600), same(0, 1), later(2, 60, none, 0),
+      between(2, 0, 900),
+    ],
+  )
+  incident.withdraw(4)
+  _ = incident.state(between(2, none, 60), "Tom")
+
+  expect Report.of(incident, incident.timeline()).markdown() == """
+    # Drill
+
+    {reading_note}
+
+    | When | What happened | Told by | Certainly after | No certain order with |
+    |---|---|---|---|---|
+    | 00:02–00:05 | Restart (Network) / Restart (Database) | Network and Database | — | — |
+    | 00:03 or later | \\<b>\\|c | Network | Restart (Network) / Restart (Database) | — |
+
+    ## Still in dispute
+
+    - `#6` “\\<b>\\|c” no later than 00:01 (Tom). It conflicts with #2, #3 and #4 by 2 min.
+
+    ## Withdrawn
+
+    - `#5` “\\<b>\\|c” between 00:00 and 00:15.
+
+    ## Accepted statements
+
+    - `#1` “Restart (Network)” between 00:01 and 00:05.
+    - `#2` “Restart (Database)” between 00:02 and 00:10.
+    - `#3` “Restart (Network)” is the same event as “Restart (Database)”.
+    - `#4` “\\<b>\\|c” at least 1 min after “Restart (Network)”.
+
+    """
+}
