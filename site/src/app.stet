@@ -1,4 +1,5 @@
 // A page that merges two teams' accounts of an outage into one timeline.
+import widgets/dialog
 import widgets/shortcuts
 import widgets/tabs
 import widgets/toasts
@@ -66,6 +67,7 @@ view Page() {
       }
     </tabs.Panel>
     <OpenDialog/>
+    <dialog.ConfirmDialog/>
     <toasts.ToastList/>
     <tooltips.Tooltips/>
   </main>

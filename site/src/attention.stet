@@ -3,6 +3,8 @@ import ./rules/facts { Fact, Pairing }
 import ./rules/incident { Team }
 
 pub type Dialog =
+  | new_incident
+  | names
   | new_entry(Team)
   | rename(entry: Size)
   | new_statement(entry: Size)

@@ -46,6 +46,11 @@ pub fn change<R: Owned>(make_change: fn(edit Incident) -> R) -> R {
   outcome
 }
 
+pub fn start_over(next: Incident) {
+  change(incident => incident = next)
+  forget_positions()
+}
+
 pub fn undo() {
   var next = copy @incident
   if @history.undo(edit next) { jump_to(next) }

@@ -2,11 +2,14 @@
 import ../attention
 import ./entry_forms { NewEntryForm, RenameForm }
 import ./explanation { Explanation }
+import ./files { NewIncidentForm, RenameIncidentForm }
 import ./pairings { JoinForm }
 import ./statement_forms { EditStatementForm, LoosenForm, NewStatementForm }
 
 pub view OpenDialog() {
   match attention.dialog {
+    some(:new_incident) => <NewIncidentForm/>
+    some(:names) => <RenameIncidentForm/>
     some(:new_entry(team)) => <NewEntryForm team={team}/>
     some(:rename(entry)) => <RenameForm entry={entry}/>
     some(:new_statement(entry)) => <NewStatementForm entry={entry}/>

@@ -1,6 +1,7 @@
 // The top of the page, with the incident's title and what applies to all of it.
 import icons { Icon }
 import ../desk
+import ./files { FileButtons }
 
 pub view Toolbar(children: view()) {
   <header class="toolbar">
@@ -28,6 +29,7 @@ pub view Toolbar(children: view()) {
       >
         <Icon name={icons.redo_2}/>
       </button>
+      <FileButtons/>
     </div>
   </header>
 }

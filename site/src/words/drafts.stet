@@ -106,3 +106,15 @@ pub fn entry_label(typed: Str, incident: Incident, team: Team, renaming: Size? =
 
   label
 }
+
+// Checks the names that have been typed for an incident and its teams, and trims them.
+pub fn named(typed: Incident) -> Incident {
+  title = unicode.trim(typed.title)
+  (first_team, second_team) = (unicode.trim(typed.first_team), unicode.trim(typed.second_team))
+  if title.is_empty() { fail Mistake { advice: "Give the incident a title." } }
+  if first_team.is_empty() or second_team.is_empty() or first_team == second_team {
+    fail Mistake { advice: "Give each team a name of its own." }
+  }
+
+  Incident { ..typed, title, first_team, second_team }
+}

@@ -1,0 +1,102 @@
+// Starting, naming, saving and opening whole incidents.
+import browser
+import icons { Icon }
+import json
+import uploads
+import widgets/dialog
+import widgets/menus
+import widgets/toasts
+import ../attention
+import ../desk
+import ../example
+import ../rules/incident { Incident }
+import ../words/drafts { named }
+import ./fields { FormDialog }
+
+// The browser keeps one incident, so another can take its place only with a warning.
+live has_own_work =
+  not desk.incident.entries.is_empty() and desk.incident != example.checkout_outage()
+
+live warning =
+  "This takes the place of “{desk.incident.title}”. To keep that, save it to a file first."
+
+pub view FileButtons() {
+  <button class="small" on.click={attention.open(:new_incident)}>"New incident"</button>
+  <uploads.FileButton
+    class="ghost small"
+    accept=".json"
+    multiple={false}
+    on.files={for file in value { open_file(file) }}
+  >
+    "Open"
+  </uploads.FileButton>
+  <menus.Menu class="ghost icon" aria-label="More for this incident">
+    view label() { <Icon name={icons.ellipsis}/> }
+    <menus.MenuItem on.click={save_file()}>"Save to a file"</menus.MenuItem>
+    <menus.MenuItem on.click={attention.open(:names)}>
+      "Rename the incident or its teams…"
+    </menus.MenuItem>
+    <menus.MenuItem on.click={open_example()}>"Open the example"</menus.MenuItem>
+  </menus.Menu>
+}
+
+fn save_file() {
+  Files.download(File([json.encode(desk.incident)], "{desk.incident.title}.json"))
+}
+
+action open_file(file: File) {
+  skip if running
+
+  text = await Files.read_text(file)
+  if Incident.read(text else "") is some(opened) {
+    await ask_and_open(opened)
+  } else {
+    toasts.show("That file isn't an incident that this page can read.", kind: :error)
+  }
+}
+
+action open_example() {
+  skip if running
+
+  await ask_and_open(example.checkout_outage())
+}
+
+fn ask_and_open(next: Incident) {
+  if @has_own_work
+      and not await dialog.confirm("Open “{next.title}”?", detail: @warning, accept: "Open it") {
+    return
+  }
+
+  desk.start_over(next)
+}
+
+pub view NewIncidentForm() {
+  <NamesForm title="New incident" start={Incident.blank("")} on.save={desk.start_over(value)}>
+    if @has_own_work { <p class="alert warning">{@warning}</p> }
+  </NamesForm>
+}
+
+pub view RenameIncidentForm() {
+  fn save(renamed: Incident) {
+    desk.change(incident => incident = renamed)
+    attention.close()
+  }
+
+  <NamesForm title="Rename" start={desk.incident} on.save={save(value)}/>
+}
+
+view NamesForm(title: Str, start: Incident, on.save: Incident, children: view()) {
+  var draft = copy start
+  var advice = ""
+
+  fn save() {
+    on.save(named(@draft)) catch mistake { @advice = mistake.advice }
+  }
+
+  <FormDialog title={title} action="Save" advice={@advice} on.save={save()}>
+    <label>"Title" <input autofocus autocomplete="off" value={edit @draft.title}/></label>
+    <label>"First team" <input value={edit @draft.first_team}/></label>
+    <label>"Second team" <input value={edit @draft.second_team}/></label>
+    children()
+  </FormDialog>
+}

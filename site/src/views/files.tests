@@ -1,0 +1,69 @@
+import test_tabs { BrowserTab, css, open_tab }
+import ../helpers { all_ranges, range_of, select }
+
+with test_tabs
+
+fn choose_file(tab: BrowserTab, text: Str) {
+  tab.add_file("outage.json", "application/json", text.bytes)
+  tab.type("Open", "outage.json")
+}
+
+test "a new incident starts empty, with its own teams, and can be undone" {
+  tab = open_tab("/")
+  select(tab, "Checkout recovers")
+  tab.click("New incident")
+  tab.click("Save")
+  expect tab.is_visible("Give the incident a title.")
+  tab.type("Title", "Login outage")
+  tab.type("Second team", "Network ")
+  tab.click("Save")
+  expect tab.is_visible("Give each team a name of its own.")
+  tab.type("Second team", "Storage")
+  tab.click("Save")
+  expect tab.is_visible("Login outage") and tab.is_visible("Add Storage event")
+  expect all_ranges(tab).is_empty() and tab.is_disabled("Join two events")
+  tab.click("Undo")
+  expect all_ranges(tab).size == 10
+}
+
+test "renaming a team keeps its events" {
+  tab = open_tab("/")
+  tab.click("More for this incident")
+  tab.click("Rename the incident or its teams…")
+  tab.type("First team", "NOC")
+  tab.click("Save")
+  expect tab.is_visible("Add NOC event") and all_ranges(tab).size == 10
+}
+
+test "a saved file opens in another browser, which asks before it replaces any work" {
+  one = open_tab("/")
+  one.click("Withdraw #11")
+  one.click("More for this incident")
+  one.click("Save to a file")
+  saved = one.downloads()[0].text()
+
+  another = open_tab("/", browser: "colleague")
+  another.click("Withdraw #7")
+  choose_file(another, saved)
+  another.click("Cancel")
+  expect another.is_visible("Restore #7")
+  choose_file(another, saved)
+  another.click("Open it")
+  expect all_ranges(another) == all_ranges(one) and another.is_visible("Explain #15")
+}
+
+test "a file that isn't an incident changes nothing" {
+  tab = open_tab("/")
+  choose_file(tab, each("", "\{}", "a,b"))
+  expect tab.is_visible("That file isn't an incident that this page can read.")
+  expect tab.is_disabled("Undo")
+}
+
+test "the example can be had again" {
+  tab = open_tab("/")
+  tab.click("Withdraw #11")
+  tab.click("More for this incident")
+  tab.click("Open the example")
+  tab.click("Open it")
+  expect range_of(tab, "Failover") == "14:14–14:20"
+}
