@@ -95,20 +95,24 @@ pub fn Network.add(edit self, limit: Limit) {
   require limit.from < @size and limit.to < @size
   require limit.least + @least(limit.to, limit.from) <= 0
   claim @size == old @size and @limits == old @limits + [limit]
+  claim @least(limit.from, limit.to) == max(limit.least, old @least(limit.from, limit.to))
 
-  if limit.least > @least(limit.from, limit.to) {
-    @bounds = List.filled_by(@size, a => List.filled_by(@size, b => @bound_with(limit, a, b)))
-  }
-
+  onward = copy @bounds[limit.to]
+  for edit row in @bounds { raise(edit row, limit, onward, @limits.size + 1) }
   @limits.push(limit)
 }
 
-fn Network.bound_with(self, limit: Limit, a: Size, b: Size) -> Bound {
-  require limit.from < @size and limit.to < @size and a < @size and b < @size
+// Raises the bounds from one point, wherever the way through a new limit is longer. `onward` has
+// the bounds from that limit's far end.
+fn raise(edit row: List<Bound>, limit: Limit, onward: [Bound], raised_by: Size) {
+  reach = row[limit.from].least + limit.least
 
-  through = @least(a, limit.from) + limit.least + @least(limit.to, b)
-  if through <= @least(a, b) { return @bounds[a][b] }
-  Bound { least: through, raised_by: @limits.size + 1 }
+  // If the limit doesn't move its own far end, it moves nothing beyond that either.
+  if reach <= row[limit.to].least { return }
+  row = List.filled_by(row.size, point => {
+    least = reach + onward[point].least
+    if least > row[point].least { Bound { least, raised_by } } else { row[point] }
+  })
 }
 
 // The limits that lead from one point to another, and by themselves force the least time between
@@ -159,5 +163,8 @@ pub fn Network.schedule_keeping(self, limit: Limit) -> List<Int> {
   claim @allows(result)
   claim result[limit.to] - result[limit.from] == max(limit.least, @least(limit.from, limit.to))
 
-  List.filled_by(@size, point => Int(@bound_with(limit, limit.from, point).least))
+  List.filled_by(
+    @size,
+    point => max(Int(@least(limit.from, point)), limit.least + @least(limit.to, point)),
+  )
 }

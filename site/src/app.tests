@@ -1,0 +1,16 @@
+import test_tabs { css, open_tab }
+import ./helpers { all_ranges, open_incident }
+import ./rules/facts { between, later }
+import ./rules/incident { incident_of }
+
+with test_tabs
+
+test "one clock time places a chain of a hundred events" {
+  set_time_limit(120s)
+  labels = List.filled_by(100, i => "Event {i}")
+  told = [between(0, 0, 0)] + List.filled_by(99, i => later(i + 1, 60, 120, i))
+  tab = open_incident(incident_of(labels.map(it => it[..]), told))
+  expect all_ranges(tab).last() == "01:39–03:18"
+  tab.click("Withdraw #1")
+  expect all_ranges(tab).count(range => range == "time unknown") == 100
+}
