@@ -5,6 +5,7 @@ import widgets/tabs
 import widgets/toasts
 import widgets/tooltips
 import ./attention
+import ./views/guide { Guide }
 import ./views/inspector { Inspector }
 import ./desk
 import ./views/accounts { Accounts }
@@ -76,12 +77,13 @@ view Page() {
 view Workbench() {
   <div class="workbench">
     <Chart>
-      "Each event happened at some moment within its bar. Choose one to see why, what came before and after it, and what it could be joined to."
+      "Each event happened at some moment within its bar. Choose one to see why, or to join it to another."
     </Chart>
     <aside>
       if desk.selected is some(chosen) { <Inspector key={chosen.lead} chosen={chosen}/> }
       <Contradictions/>
       <Pairings/>
+      <Guide/>
     </aside>
     <Accounts/>
   </div>

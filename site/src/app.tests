@@ -1,5 +1,5 @@
 import test_tabs { css, open_tab }
-import ./helpers { all_ranges, open_incident }
+import ./helpers { all_ranges, open_incident, select }
 import ./rules/facts { between, later }
 import ./rules/incident { incident_of }
 
@@ -13,4 +13,25 @@ test "one clock time places a chain of a hundred events" {
   expect all_ranges(tab).last() == "01:39–03:18"
   tab.click("Withdraw #1")
   expect all_ranges(tab).count(range => range == "time unknown") == 100
+}
+
+test "no run of clicks and typing breaks the page" {
+  set_time_limit(120s)
+  tab = open_tab("/")
+  tab.run_random_steps(150)
+}
+
+test "each screen fits a phone" {
+  tab = open_tab("/")
+  tab.resize(360, 740)
+  select(tab, "Routes come back")
+  expect not tab.overflows_horizontally(css("html"))
+  tab.click("Explain #15")
+  expect not tab.overflows_horizontally(css("dialog"))
+  tab.click("Loosen #4")
+  expect not tab.overflows_horizontally(css("dialog"))
+  tab.click("Cancel")
+  tab.click("Leave it for now")
+  tab.click("Review")
+  expect not tab.overflows_horizontally(css("html"))
 }

@@ -5,7 +5,7 @@ import ./rules/incident { Entry, Incident, Team }
 import ./words/clock
 
 pub fn checkout_outage() -> Incident {
-  var outage = Incident.blank("Checkout outage")
+  var outage = Incident.blank("An example outage")
 
   push = outage.add_entry(:first, "Firmware push starts")
   restart = outage.add_entry(:first, "Core switch restarts")

@@ -78,9 +78,13 @@
 .open-end { mask-image: linear-gradient(to left, transparent, black 90%); }
 .open-start.open-end { mask-image: linear-gradient(to right, transparent, #0005, transparent); }
 
-@container (width < 42rem) {
-  .ticks { inset-inline: 0; }
+@container (width < 54rem) {
   .tick:nth-child(odd) span { display: none; }
+}
+
+@container (width < 40rem) {
+  .tick { border-color: color-mix(in oklab, var(--border) 50%, transparent); }
+  .ticks { inset-inline: 0; }
   .event { grid-template-columns: 1fr auto auto; padding-bottom: 0.5rem; }
   .order { grid-area: 1 / 2; margin-right: 0.5rem; }
   .times { grid-area: 1 / 3; padding-right: 0.5rem; }

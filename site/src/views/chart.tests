@@ -25,6 +25,7 @@ test "the example's events are listed in order, each with its range" {
 
 test "bars and outlines are drawn against the right ticks" {
   tab = open_tab("/")
+  tab.resize(1500, 900)
   expect tab.texts(css(".tick"))[..2] == ["13:55", "14:00"]
   start = tab.bounding_box(css(".tick", text: "14:00")).x
   minute = (tab.bounding_box(css(".tick", text: "14:40")).x - start) / 40.0

@@ -21,7 +21,7 @@ live warning =
   "This takes the place of “{desk.incident.title}”. To keep that, save it to a file first."
 
 pub view FileButtons() {
-  <button class="small" on.click={attention.open(:new_incident)}>"New incident"</button>
+  <button class="ghost small" on.click={attention.open(:new_incident)}>"New incident"</button>
   <uploads.FileButton
     class="ghost small"
     accept=".json"

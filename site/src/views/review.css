@@ -1,7 +1,7 @@
 .review { display: grid; grid-template-columns: minmax(0, 1fr); gap: 1rem; }
 .review :global(tr) { --row-background: var(--card); }
 .review :global(th) { background: var(--card); }
-.review :global(td.clock-cell) { font-family: var(--font-times); }
+.review :global(td.clock-cell) { font-family: var(--font-times); white-space: nowrap; }
 .review :global(td:nth-child(2)) { font-weight: 600; }
 
 .record ul { display: grid; gap: 0.4rem; margin: 0; padding: 0; }

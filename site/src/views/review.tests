@@ -35,7 +35,7 @@ test "what's copied and downloaded follows the latest change" {
   copied = tab.copied() else ""
   expect copied.contains("| 14:09–14:20 | Failover to the standby | Database |")
   tab.click("Download")
-  expect tab.downloads().map(it => (it.name, it.text())) == [("Checkout outage.md", copied)]
+  expect tab.downloads().map(it => (it.name, it.text())) == [("An example outage.md", copied)]
 }
 
 test "an empty incident has an empty review" {

@@ -11,4 +11,4 @@
   text-transform: uppercase;
 }
 
-.tools { display: flex; gap: 0.25rem; align-items: center; }
+.tools { display: flex; gap: 0.1rem; align-items: center; }
