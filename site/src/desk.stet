@@ -1,6 +1,7 @@
 // The incident that's open, and what follows from it. It's saved in the browser at every change.
 import storage
 import extra/undo { History }
+import widgets/toasts
 import ./attention
 import ./example
 import ./rules/events { Event, merge }
@@ -68,6 +69,10 @@ fn jump_to(next: Incident) {
 
 // Undo mustn't erase what another tab has done.
 fn follow_other_tab() {
+  if attention.dialog is not none {
+    toasts.show("Another tab changed the incident, so the dialog was closed.", kind: :warning)
+  }
+
   forget_positions()
   @history.clear()
 }

@@ -25,3 +25,9 @@ test "withdrawing a statement widens the ranges that rested on it, and restoring
   tab.click("Restore #11")
   expect all_ranges(tab) == at_first
 }
+
+test "a double click on Withdraw doesn't go on to restore" {
+  tab = open_tab("/")
+  tab.double_click("Withdraw #11")
+  expect range_of(tab, "Failover") == "14:09–14:20"
+}

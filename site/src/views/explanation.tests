@@ -79,3 +79,11 @@ test "a refused statement that's loosened enough is accepted" {
   tab.click("Save")
   expect tab.count(css("dialog")) == 0 and all_ranges(tab) == ["00:01"]
 }
+
+test "a double click doesn't close the explanation that it has just opened or changed" {
+  tab = open_tab("/")
+  tab.double_click("Explain #15")
+  expect tab.is_visible("Pairing #15 is refused")
+  tab.double_click(css("dialog [aria-label='Withdraw #4']"))
+  expect tab.is_visible("Pairing #15 fits now")
+}

@@ -34,6 +34,9 @@ pub view EditStatementForm(at: Size) {
     on.save={commands.restate(at, value.fact, value.source)}
   >
     <EntryName entry={statement.fact.entry()}/>" happened…"
+    if statement.standing is :withdrawn {
+      <p class="muted">"This statement stays withdrawn until you restore it."</p>
+    }
   </StatementForm>
 }
 

@@ -46,6 +46,7 @@ test "editing a withdrawn statement doesn't restore it" {
   tab.click("Withdraw #11")
   tab.click("More for #11")
   tab.click("Loosen or edit…")
+  expect tab.is_visible("This statement stays withdrawn until you restore it.")
   tab.type("Earliest", "14:15")
   tab.click("Save")
   expect range_of(tab, "Failover") == "14:09–14:20"
@@ -59,5 +60,6 @@ test "a form is closed if another tab deletes from under it" {
   one.click("Loosen or edit…")
   another.click("More for #11")
   another.click("Delete statement")
+  expect one.is_visible("Another tab changed the incident, so the dialog was closed.")
   expect one.count(css("dialog")) == 0 and range_of(one, "Failover") == "14:09–14:20"
 }
