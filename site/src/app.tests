@@ -13,6 +13,8 @@ test "one clock time places a chain of a hundred events" {
   expect all_ranges(tab).last() == "01:39–03:18"
   tab.click("Withdraw #1")
   expect all_ranges(tab).count(range => range == "time unknown") == 100
+  tab.click("Review")
+  expect tab.count(css("tbody tr")) == 100
 }
 
 test "no run of clicks and typing breaks the page" {

@@ -1,5 +1,5 @@
 import test_tabs { css, open_blank_tab, open_tab, role }
-import ./helpers { all_ranges, open_incident, range_of }
+import ./helpers { all_ranges, open_incident, range_of, select }
 import ./rules/facts { between }
 import ./rules/incident { incident_of }
 
@@ -43,4 +43,14 @@ test "saved statements that contradict each other aren't both accepted" {
   tab = open_incident(incident_of(["Restart"], [between(0, 0, 60), between(0, 120, 180)]))
   expect all_ranges(tab) == ["00:00–00:01"]
   expect tab.texts(css(".account [data-standing=refused] .cite")) == ["#2"]
+}
+
+test "undoing a deletion doesn't pass the selection to another event" {
+  tab = open_tab("/")
+  tab.click("More for Firmware push starts")
+  tab.click("Delete event")
+  select(tab, "Routes come back")
+  expect tab.count(css(".inspector")) == 1
+  tab.click("Undo")
+  expect tab.count(css(".inspector")) == 0
 }

@@ -32,6 +32,12 @@ test "joining two entries again, from either side, reuses their pairing" {
   expect incident.statements == [Statement { fact: same(0, 1) }]
 }
 
+test "an entry that's been paired with one can be tried with another" {
+  var incident = incident_of(["a", "b", "c"], [same(0, 1)])
+  expect incident.join(Pairing { entry: 0, other: 2 }) == 1
+  expect incident.statements.map(it => it.fact) == [same(0, 1), same(0, 2)]
+}
+
 test "a saved incident reads back, unless it has been damaged" {
   incident = incident_of(["a", "b"], [between(0, 5, 9), later(1, 1, none, 0)])
   saved = json.encode(incident)

@@ -40,3 +40,13 @@ test "a preview ends with the selection, though the pointer hasn't moved" {
   tab.press("escape")
   expect tab.count(css(".would-be")) == 0
 }
+
+test "a preview shrinks the bars too" {
+  tab = open_tab("/")
+  tab.set_reduced_motion(true)
+  select(tab, "Traffic surges to site B")
+  bar = css(".event[aria-pressed=true] .bar")
+  minute = tab.bounding_box(bar).width / 11.0
+  tab.hover(css(".candidate .entry-name", text: "Failover to the standby"))
+  expect (tab.bounding_box(bar).width - 4.0 * minute).abs() < 1.0
+}

@@ -1,4 +1,7 @@
 import test_tabs { css, open_tab }
+import ../helpers { open_incident }
+import ../rules/facts { between }
+import ../rules/incident { incident_of }
 
 with test_tabs
 
@@ -40,4 +43,9 @@ test "bars and outlines are drawn against the right ticks" {
     expect (box.x - start - from * minute).abs() < 1.0
     expect (box.width - (to - from) * minute).abs() < 1.0
   }
+}
+
+test "a bar fades out at the end that's open" {
+  tab = open_incident(incident_of(["Restart"], [between(0, 60, none)]))
+  expect tab.count(css(".bar.open-end")) == 1 and tab.count(css(".bar.open-start")) == 0
 }

@@ -67,3 +67,13 @@ test "the example can be had again" {
   tab.click("Open it")
   expect range_of(tab, "Failover") == "14:14–14:20"
 }
+
+test "a new incident comes with a warning only if there's work to lose" {
+  tab = open_tab("/")
+  tab.click("New incident")
+  expect tab.count(css("dialog .warning")) == 0
+  tab.click("Cancel")
+  tab.click("Withdraw #11")
+  tab.click("New incident")
+  expect tab.count(css("dialog .warning")) == 1
+}

@@ -16,7 +16,7 @@ test "the chart calls an event before or after the selected one only where that'
   expect tab.count(css(".order")) == 0
 }
 
-test "each end of a range is traced to its statements" {
+test "an earliest time is traced to its statements" {
   tab = open_tab("/")
   select(tab, "Firmware push starts")
   tab.click(css("summary", text: "No earlier than 13:57"))
@@ -24,6 +24,14 @@ test "each end of a range is traced to its statements" {
   expect tab.texts(css(".why-then .so")).last() == "So Firmware push starts is at 13:57 or later"
   tab.click(css(".why-then [aria-label='Withdraw #8']"))
   expect tab.texts(css(".why-then summary")) == ["No earlier than 13:55", "No later than 14:00"]
+}
+
+test "a latest time is argued from the clock toward the event" {
+  tab = open_tab("/")
+  select(tab, "Routes come back")
+  tab.click(css("summary", text: "No later than 14:18"))
+  expect tab.texts(css(".why-then .cite")) == ["#1", "#2", "#4"]
+  expect tab.texts(css(".why-then .so")).last() == "So Routes come back is at 14:18 or earlier"
 }
 
 test "each certain order has its least distance" {

@@ -27,6 +27,7 @@ test "a statement is edited from what it said, and isn't held to its old self" {
   expect tab.is_visible("This fits. Possible times: 14:45–14:50.")
   tab.click("Save")
   expect range_of(tab, "All-clear") == "14:45–14:50"
+  expect tab.has_text(css(".account[data-team=first]"), "bridge call")
 }
 
 test "a statement that contradicts the others is kept, refused, with no effect" {
