@@ -27,7 +27,7 @@ A *schedule* gives every event an exact time, and it's *possible* if all the acc
 |-|-|
 | One event precedes another exactly when it's earlier in every possible schedule. | `Timeline.precedes`, `order` |
 | A range covers the event's time in every possible schedule, and some possible schedule reaches each of its ends. | `Timeline.range` |
-| A pairing, or any other statement, is refused exactly when it would leave no schedule possible. So one always is. | `Timeline.fits`, `judged`, `some_schedule`, `restated` |
+| When a pairing or any other statement is put forward, it's refused exactly if it would leave no schedule possible. So the timeline is never impossible. | `Timeline.fits`, `judged`, `some_schedule`, `restated` |
 | Whatever doesn't fit has a chain of accepted statements that rule it out by themselves. | `conflict` |
 | Withdrawing a statement gives exactly the ranges and order of the timeline without it. It never narrows a range, adds an order or changes another statement. | revisions.stet |
 | A suggested loosening still allows all that the statement did. | `loosened` |

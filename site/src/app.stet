@@ -5,14 +5,14 @@ import widgets/tabs
 import widgets/toasts
 import widgets/tooltips
 import ./attention
-import ./views/guide { Guide }
-import ./views/inspector { Inspector }
 import ./desk
 import ./views/accounts { Accounts }
 import ./views/chart { Chart }
 import ./views/contradictions { Contradictions }
-import ./views/pairings { Pairings }
 import ./views/dialogs { OpenDialog }
+import ./views/guide { Guide }
+import ./views/inspector { Inspector }
+import ./views/pairings { Pairings }
 import ./views/review { Review }
 import ./views/toolbar { Toolbar }
 

@@ -37,7 +37,6 @@ pub fn restated(timeline: Timeline, at: Size, statement: Statement) -> Timeline 
   rest = withdrawn(timeline, at)
   recorded = rest.judged(statement)
   statements = replaced(timeline.statements, at, recorded)
-  prove rest.allows(rest.some_schedule())
   prove every times: List<Int> {
     if rest.allows(times) and (recorded.standing is not :accepted or recorded.fact.holds(times)) {
       is_possible(times, timeline.entry_count, statements)

@@ -55,7 +55,6 @@ pub fn Timeline.new(entry_count: Size, statements: [Statement]) -> Timeline {
 
   var timeline = Timeline { entry_count, statements: [], network: Network(entry_count + 1) }
   for at, statement in statements {
-    invariant timeline.entry_count == entry_count and timeline.statements.size == at
     invariant every times: List<Int> {
       if is_possible(times, entry_count, statements) { timeline.statements == statements[..at] }
     }
@@ -193,10 +192,10 @@ pub fn Timeline.supposing(take self, fact: Fact) -> Timeline {
 pub fn Timeline.some_schedule(self) -> List<Int> {
   claim @allows(result)
 
-  proof agrees(self, @network.soonest_schedule(@entry_count))
   @network.soonest_schedule(@entry_count)
 }
 
+// The statements and their network allow just the same schedules.
 proof fn agrees(timeline: Timeline, times: [Int]) {
   claim timeline.allows(times) == timeline.network.allows(times)
 }

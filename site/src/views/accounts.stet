@@ -1,8 +1,8 @@
 // The two accounts, as they were told.
 import icons { Icon }
 import widgets/menus
-import ../commands
 import ../attention
+import ../commands
 import ../desk
 import ../rules/incident { Team }
 import ./names { EntryName }

@@ -1,4 +1,5 @@
 // The merged timeline, drawn with a row for each event.
+import ../attention
 import ../desk
 import ../rules/events { Event, order }
 import ../rules/incident { Team }
@@ -7,7 +8,6 @@ import ../words/clock { time_text }
 import ../words/phrases { order_text, range_text }
 import ./axis { Axis }
 import ./names { EntryName }
-import ../attention
 
 // The unjoined ranges are on the axis too, so that it holds still while pairings narrow the bars.
 live ends = desk.events

@@ -1,7 +1,7 @@
 // What's been typed in a form, and what's wrong with it if it can't be used.
 import unicode
-import ../rules/incident { Incident, Team }
 import ../rules/facts { Fact, Gap, Seconds, Side, Time, TimeRange }
+import ../rules/incident { Incident, Team }
 import ../rules/timeline { Statement }
 import ./clock
 
