@@ -1,4 +1,6 @@
 // The merged timeline, in which entries that have been joined are one event.
+import ./facts { time_of }
+import ./network { horizon }
 import ./timeline { Range, Timeline }
 
 // `lead` is the first of its entries, and stands for them all.
@@ -49,10 +51,26 @@ fn leads(timeline: Timeline) -> List<Size> {
 // All that the statements force about where one entry falls, seen from another.
 pub type Order = before | after | together | not_after | not_before | unknown
 
+// Whether some possible schedule has `entry` earlier than `other`.
+spec fn can_be_earlier(timeline: Timeline, entry: Size, other: Size) -> Bool {
+  require entry < timeline.entry_count and other < timeline.entry_count
+
+  any times: List<Int> {
+    timeline.allows(times) and time_of(times, entry) < time_of(times, other)
+  }
+}
+
 pub fn order(timeline: Timeline, entry: Size, other: Size) -> Order {
   require entry < timeline.entry_count and other < timeline.entry_count
+  spec may_lead = can_be_earlier(timeline, entry, other)
+  spec may_lag = can_be_earlier(timeline, other, entry)
   claim (result is :before) == timeline.precedes(entry, other)
   claim (result is :after) == timeline.precedes(other, entry)
+  claim (result is :together) == (not may_lead and not may_lag)
+  claim (result is :not_after) == (may_lead and not may_lag and not timeline.precedes(entry, other))
+  claim (result is :not_before)
+    == (may_lag and not may_lead and not timeline.precedes(other, entry))
+  claim (result is :unknown) == (may_lead and may_lag)
 
   (lead, lag) = (timeline.least(entry, other), timeline.least(other, entry))
   if lead > 0 { return :before }
@@ -68,12 +86,66 @@ pub fn order(timeline: Timeline, entry: Size, other: Size) -> Order {
 // The events that precede this one, leaving out any that go without saying because they precede
 // another of them.
 pub fn just_before(timeline: Timeline, events: [Event], event: Event) -> List<Event> {
+  require event.lead < timeline.entry_count and events.all(it => it.lead < timeline.entry_count)
+
+  // Each one that's named precedes the event, with nothing known to come between them.
+  claim every named in result {
+    events.has(named) and timeline.precedes(named.lead, event.lead)
+  }
+
+  claim every named in result {
+    every other in events {
+      not (timeline.precedes(named.lead, other.lead) and timeline.precedes(other.lead, event.lead))
+    }
+  }
+
+  // No order is lost: whatever precedes the event is named, or precedes one that is.
+  claim every other in events {
+    if timeline.precedes(other.lead, event.lead) {
+      result.has(other) or any named in result { timeline.precedes(other.lead, named.lead) }
+    }
+  }
+
   earlier = events.filter(other => timeline.precedes(other.lead, event.lead))
+  prove every one in earlier { leads_to_a_last(timeline, earlier, one) } by {
+    has_a_last(timeline, earlier, one)
+  }
+
   earlier.filter(one => not earlier.any(another => timeline.precedes(one.lead, another.lead)))
+}
+
+// Whether `one` is, or precedes, an event that precedes none of the others.
+spec fn leads_to_a_last(timeline: Timeline, events: [Event], one: Event) -> Bool {
+  require one.lead < timeline.entry_count and events.all(it => it.lead < timeline.entry_count)
+
+  any last in events {
+    (last == one or timeline.precedes(one.lead, last.lead))
+      and every other in events { not timeline.precedes(last.lead, other.lead) }
+  }
+}
+
+// The order has no circles, since each step along it is later in one schedule.
+proof fn has_a_last(timeline: Timeline, events: [Event], one: Event) {
+  require events.has(one) and events.all(it => it.lead < timeline.entry_count)
+  decreases horizon - time_of(timeline.some_schedule(), one.lead)
+  claim leads_to_a_last(timeline, events, one)
+
+  if events.first_where(it => timeline.precedes(one.lead, it.lead)) is some(next) {
+    has_a_last(timeline, events, next)
+  }
 }
 
 // The events that neither precede this one nor follow it.
 pub fn unordered_with(timeline: Timeline, events: [Event], event: Event) -> List<Event> {
+  require event.lead < timeline.entry_count and events.all(it => it.lead < timeline.entry_count)
+  claim every named in result { events.has(named) }
+  claim every other in events {
+    result.has(other)
+      == (other.lead != event.lead
+        and not timeline.precedes(other.lead, event.lead)
+        and not timeline.precedes(event.lead, other.lead))
+  }
+
   events.filter(other => {
     other.lead != event.lead and order(timeline, other.lead, event.lead) is not (:before | :after)
   })
