@@ -1,13 +1,58 @@
 // The merged timeline, in which entries that have been joined are one event.
 import ./facts { time_of }
 import ./network { horizon }
-import ./timeline { Range, Timeline }
+import ./timeline { Range, Statement, Timeline }
 
 // `lead` is the first of its entries, and stands for them all.
 pub data Event { key lead: Size, entries: List<Size>, range: Range }
 
+// Whether the two entries of each accepted pairing have the same mark.
+spec fn respects_pairings(marks: [Int], statements: [Statement]) -> Bool {
+  every statement in statements {
+    if statement.standing is :accepted and statement.fact is :same(pairing) {
+      marks.get(pairing.entry) == marks.get(pairing.other)
+    }
+  }
+}
+
+// Whether accepted pairings lead from one entry to the other. If none did, the entries on each side
+// could be marked differently without parting any pair.
+spec fn are_joined(timeline: Timeline, entry: Size, other: Size) -> Bool {
+  opaque
+
+  every marks: List<Int> {
+    if respects_pairings(marks, timeline.statements) { marks.get(entry) == marks.get(other) }
+  }
+}
+
 // Lists the events by the time at which each must be over.
 pub fn merge(timeline: Timeline) -> List<Event> {
+  // Every entry is shown exactly once, and each row is led by one of its own.
+  claim every entry in 0..timeline.entry_count {
+    any event in result { event.entries.has(entry) }
+  }
+
+  claim every event in result {
+    event.entries.all_distinct(entry => entry) and event.entries.has(event.lead)
+  }
+
+  claim every event in result {
+    every entry in event.entries { entry < timeline.entry_count }
+  }
+
+  claim every below in 0..result.size {
+    every above in 0..below {
+      every entry in result[above].entries { not result[below].entries.has(entry) }
+    }
+  }
+
+  // A row has just the entries that accepted pairings join.
+  claim every event in result {
+    every entry in 0..timeline.entry_count {
+      event.entries.has(entry) == are_joined(timeline, event.lead, entry)
+    }
+  }
+
   claim every event in result {
     event.lead < timeline.entry_count and event.range == timeline.range(event.lead)
   }
@@ -23,8 +68,18 @@ pub fn merge(timeline: Timeline) -> List<Event> {
   all_entries = List.filled_by(timeline.entry_count, entry => Size(entry))
   var events = List<Event>()
   for lead in 0..timeline.entry_count {
+    invariant events.all_distinct(event => event.lead)
+    invariant every event in events { event.lead < lead and is_group(event, lead_of) }
+    invariant every done in 0..lead {
+      if lead_of[done] == done {
+        any event in events { event.lead == done }
+      }
+    }
+
     entries = all_entries.filter(entry => lead_of[entry] == lead)
     if not entries.is_empty() {
+      prove lead_of[entries[0]] == lead and all_entries[lead] == lead
+      prove entries.has(lead)
       events.push(Event { lead, entries, range: timeline.range(lead) })
     }
   }
@@ -33,10 +88,50 @@ pub fn merge(timeline: Timeline) -> List<Event> {
   events
 }
 
+spec fn is_group(event: Event, lead_of: [Size]) -> Bool {
+  event.entries.all_distinct(entry => entry)
+    and event.entries.has(event.lead)
+    and (every entry in event.entries { lead_of.get(entry) == event.lead })
+    and every entry, lead in lead_of {
+      if lead == event.lead { event.entries.has(entry) }
+    }
+}
+
+// The range and the order that are given for a row are never wrong for one of its entries.
+pub proof fn joined_entries_agree(timeline: Timeline, lead: Size, entry: Size, other: Size) {
+  require lead < timeline.entry_count
+    and entry < timeline.entry_count
+    and other < timeline.entry_count
+  require are_joined(timeline, lead, entry)
+  claim timeline.range(entry) == timeline.range(lead)
+  claim order(timeline, entry, other) == order(timeline, lead, other)
+
+  prove every times: List<Int> {
+    if timeline.allows(times) { respects_pairings(times, timeline.statements) }
+  }
+
+  prove every times: List<Int> {
+    if timeline.allows(times) { times[lead] == times[entry] }
+  }
+}
+
 // For each entry, the first one that accepted pairings join it to, which may be itself.
 fn leads(timeline: Timeline) -> List<Size> {
+  claim result.size == timeline.entry_count
+  claim every entry, lead in result { lead <= entry and result[lead] == lead }
+  claim every entry in 0..result.size {
+    every other in 0..result.size {
+      (result[entry] == result[other]) == are_joined(timeline, entry, other)
+    }
+  }
+
   var lead_of = List.filled_by(timeline.entry_count, entry => Size(entry))
-  for statement in timeline.statements {
+  for at, statement in timeline.statements {
+    invariant lead_of.size == timeline.entry_count
+    invariant every entry, lead in lead_of { lead <= entry and lead_of[lead] == lead }
+    invariant every entry, lead in lead_of { are_joined(timeline, lead, entry) }
+    invariant respects_pairings(lead_of.map(lead => Int(lead)), timeline.statements[..at])
+
     if statement.standing is :accepted and statement.fact is :same(pairing) {
       (one, another) = (lead_of[pairing.entry], lead_of[pairing.other])
       for edit lead in lead_of {
