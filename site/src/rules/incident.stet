@@ -3,7 +3,7 @@ import json { Json }
 import unicode
 import ./facts { Fact, Gap, Pairing, TimeRange }
 import ./revisions
-import ./timeline { Statement, Timeline }
+import ./timeline { Statement, Timeline, is_possible }
 
 pub type Team = first | second
 
@@ -22,18 +22,34 @@ pub data Incident {
 
 pub Incident is Json
 
+// Whether the accepted statements can all be true. A file may say otherwise, until it's been read.
+pub spec fn Incident.is_consistent(self) -> Bool {
+  any times: List<Int> { is_possible(times, @entries.size, @statements) }
+}
+
 pub fn Incident.blank(title: Str) -> Incident {
   Incident { title, first_team: "Network", second_team: "Database", entries: [], statements: [] }
 }
 
 // Saved text may have been written by hand, so its statements are judged again.
 pub fn Incident.read(saved: Str) -> Incident? {
+  claim (result is none) == (json.try_decode<Incident>(saved) is none)
+  claim if result is some(opened) { opened.is_consistent() }
+  claim if result is some(opened) and json.try_decode<Incident>(saved) is some(written) {
+    opened == Incident { ..written, statements: written.timeline().statements }
+  }
+
   var incident = try json.try_decode<Incident>(saved)
   incident.record(incident.timeline())
   incident
 }
 
-pub fn Incident.timeline(self) -> Timeline { Timeline(@entries.size, @statements) }
+pub fn Incident.timeline(self) -> Timeline {
+  claim result.entry_count == @entries.size
+  claim if @is_consistent() { result.statements == @statements }
+
+  Timeline(@entries.size, @statements)
+}
 
 // What the two accounts would say if nothing had been joined.
 pub fn Incident.unjoined_timeline(self) -> Timeline {
@@ -105,6 +121,11 @@ pub fn Incident.withdraw(edit self, at: Size) { @record(revisions.withdrawn(@tim
 pub fn Incident.erase(edit self, at: Size) { @record(revisions.erased(@timeline(), at)) }
 
 fn Incident.record(edit self, timeline: Timeline) {
+  require timeline.entry_count == @entries.size
+  claim @is_consistent()
+
+  prove is_possible(timeline.some_schedule(), @entries.size, timeline.statements)
+
   // allow(slow-guard): One pass over the statements is nothing beside building their timeline.
   self = Incident { ..self, statements: timeline.statements }
 }

@@ -46,3 +46,20 @@ test "a saved incident reads back, unless it has been damaged" {
     each((`"entry":1`, `"entry":2`), (`"entry":1`, `"entry":0`), (`"latest":9`, `"latest":4`))
   expect json.try_decode<Incident>(saved.replace(good, bad)) is none
 }
+
+test "a file's contradiction is refused, and nothing else in the file changes" {
+  written = Incident {
+    ..incident_of(["a"], []),
+    statements: [
+      Statement { fact: between(0, 50, 60), source: "fits, but withdrawn", standing: :withdrawn },
+      Statement { fact: between(0, 0, 10), source: "first" },
+      Statement { fact: between(0, 11, 20), source: "contradicts the first" },
+      Statement { fact: between(0, 5, 6), source: "fits, but refused", standing: :refused },
+      Statement { fact: between(0, 2, 8), source: "contradicts only what's left out" },
+    ],
+  }
+
+  var expected = copy written
+  expected.statements[2].standing = :refused
+  expect Incident.read(json.encode(written)) == expected
+}

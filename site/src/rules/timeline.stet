@@ -45,6 +45,27 @@ pub spec fn Timeline.allows(self, times: [Int]) -> Bool {
   is_possible(times, @entry_count, @statements)
 }
 
+// Whether some schedule bears out a fact along with all the accepted statements.
+pub spec fn can_hold(fact: Fact, entry_count: Int, statements: [Statement]) -> Bool {
+  any times: List<Int> {
+    is_possible(times, entry_count, statements) and fact.holds(times)
+  }
+}
+
+// Whether `recorded` is what should go on the record when `told` is put forward beside the others.
+pub spec fn is_fairly_recorded(
+  recorded: Statement,
+  told: Statement,
+  entry_count: Int,
+  others: [Statement],
+) -> Bool {
+  if told.standing is :accepted and not can_hold(told.fact, entry_count, others) {
+    recorded == Statement { ..told, standing: :refused }
+  } else {
+    recorded == told
+  }
+}
+
 // Takes the statements in order. One that claims to be accepted and doesn't fit is refused.
 pub fn Timeline.new(entry_count: Size, statements: [Statement]) -> Timeline {
   require statements.all(statement => statement.fact.is_among(entry_count))
@@ -53,10 +74,26 @@ pub fn Timeline.new(entry_count: Size, statements: [Statement]) -> Timeline {
     if is_possible(times, entry_count, statements) { result.statements == statements }
   }
 
+  // Each statement is kept word for word. All that can change is that an accepted one is refused,
+  // and that's exactly when the ones above it leave it no schedule.
+  claim every at, told in statements {
+    is_fairly_recorded(result.statements[at], told, entry_count, result.statements[..at])
+  }
+
   var timeline = Timeline { entry_count, statements: [], network: Network(entry_count + 1) }
   for at, statement in statements {
     invariant every times: List<Int> {
       if is_possible(times, entry_count, statements) { timeline.statements == statements[..at] }
+    }
+
+    invariant timeline.entry_count == entry_count and timeline.statements.size == at
+    invariant every done in 0..at {
+      is_fairly_recorded(
+        timeline.statements[done],
+        statements[done],
+        entry_count,
+        timeline.statements[..done],
+      )
     }
 
     timeline.add(statement)
