@@ -3,7 +3,10 @@ import json { Json }
 import unicode
 import ./facts { Fact, Gap, Pairing, TimeRange }
 import ./revisions
-import ./timeline { Statement, Timeline, is_possible }
+import ./timeline {
+  Statement, Timeline, is_fairly_recorded, is_possible, shows_the_same,
+  same_schedules_show_the_same,
+}
 
 pub type Team = first | second
 
@@ -84,11 +87,17 @@ fn positions<T>(items: [T], is_wanted: fn(T) -> Bool) -> List<Size> {
   found
 }
 
+// A file is made consistent as it's read, and each change below leaves the incident consistent. So
+// what they claim of a consistent incident covers every one that the page has.
+
 // Puts a statement on the record, accepted if it fits and refused if not, and gives its position.
 pub fn Incident.state(edit self, fact: Fact, source: Str) -> Size {
   require fact.is_among(@entries.size)
+  spec was = old self
   spec before = old @timeline()
   claim @statements == before.statements + [before.judged(Statement { fact, source })]
+  claim @is_consistent() and result == was.statements.size
+  claim if was.is_consistent() { @has_heard(was, result, Statement { fact, source }) }
 
   var timeline = @timeline()
   timeline.add(Statement { fact, source })
@@ -96,8 +105,29 @@ pub fn Incident.state(edit self, fact: Fact, source: Str) -> Size {
   @statements.size - 1
 }
 
+// Whether this is `was` with `told` put forward at a position, which may be a new one at the end.
+// It's refused exactly if the other accepted statements rule it out, and nothing else has changed.
+pub spec fn Incident.has_heard(self, was: Incident, at: Size, told: Statement) -> Bool {
+  if at >= @statements.size { return false }
+  others = if at < was.statements.size { was.statements.without(at) } else { was.statements }
+  self == Incident { ..was, statements: @statements }
+    and @statements.without(at) == others
+    and is_fairly_recorded(@statements[at], told, @entries.size, others)
+}
+
 // A pairing that has been tried before is tried again, and not recorded a second time.
 pub fn Incident.join(edit self, pairing: Pairing) -> Size {
+  require pairing.entry < @entries.size and pairing.other < @entries.size
+  spec was = old self
+  spec told = was.statements.get(result) else Statement { fact: :same(pairing) }
+  claim @is_consistent() and says_the_same(told.fact, pairing)
+  claim if was.is_consistent() {
+    @has_heard(was, result, Statement { ..told, standing: :accepted })
+  }
+
+  claim (result < was.statements.size)
+    == any tried in was.statements { says_the_same(tried.fact, pairing) }
+
   tried = @statements.find_where(it => {
     it.fact is :same(_) and it.fact.mentions(pairing.entry) and it.fact.mentions(pairing.other)
   })
@@ -107,18 +137,71 @@ pub fn Incident.join(edit self, pairing: Pairing) -> Size {
   at
 }
 
+spec fn says_the_same(fact: Fact, pairing: Pairing) -> Bool {
+  fact == :same(pairing) or fact == :same(Pairing { entry: pairing.other, other: pairing.entry })
+}
+
 // Accepts a statement that was refused or withdrawn, if it fits now.
 pub fn Incident.accept(edit self, at: Size) {
+  require at < @statements.size
+  spec was = old self
+  claim @is_consistent()
+  claim if was.is_consistent() {
+    @has_heard(was, at, Statement { ..was.statements[at], standing: :accepted })
+  }
+
   @restate(at, Statement { ..@statements[at], standing: :accepted })
 }
 
 pub fn Incident.restate(edit self, at: Size, statement: Statement) {
+  require at < @statements.size and statement.fact.is_among(@entries.size)
+  spec was = old self
+  claim @is_consistent()
+  claim if was.is_consistent() { @has_heard(was, at, statement) }
+
   @record(revisions.restated(@timeline(), at, statement))
 }
 
-pub fn Incident.withdraw(edit self, at: Size) { @record(revisions.withdrawn(@timeline(), at)) }
+pub fn Incident.withdraw(edit self, at: Size) {
+  require at < @statements.size
+  spec was = old self
+  claim @is_consistent()
+  claim if was.is_consistent() {
+    @has_heard(was, at, Statement { ..was.statements[at], standing: :withdrawn })
+  }
 
-pub fn Incident.erase(edit self, at: Size) { @record(revisions.erased(@timeline(), at)) }
+  // The ranges and the order are just those of an incident in which it was never said.
+  claim if Timeline(@entries.size, was.statements.without(at)) returns never_said {
+    if was.is_consistent() { shows_the_same(@timeline(), never_said) }
+  }
+
+  @record(revisions.withdrawn(@timeline(), at))
+  prove if was.is_consistent() {
+    is_possible(@timeline().some_schedule(), @entries.size, was.statements.without(at))
+  }
+
+  prove if was.is_consistent() {
+    every times: List<Int> {
+      @timeline().allows(times) == is_possible(times, @entries.size, was.statements.without(at))
+    }
+  }
+
+  proof same_schedules_show_the_same(
+    @timeline(),
+    Timeline(@entries.size, was.statements.without(at)),
+  )
+}
+
+pub fn Incident.erase(edit self, at: Size) {
+  require at < @statements.size
+  spec was = old self
+  claim @is_consistent()
+  claim if was.is_consistent() {
+    self == Incident { ..was, statements: was.statements.without(at) }
+  }
+
+  @record(revisions.erased(@timeline(), at))
+}
 
 fn Incident.record(edit self, timeline: Timeline) {
   require timeline.entry_count == @entries.size

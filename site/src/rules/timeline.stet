@@ -173,6 +173,22 @@ pub fn Timeline.precedes(self, first: Size, second: Size) -> Bool {
   @least(first, second) > 0
 }
 
+// Whether two timelines give each entry the same range, and each two entries the same order.
+pub spec fn shows_the_same(one: Timeline, another: Timeline) -> Bool {
+  one.entry_count == another.entry_count and every entry in 0..one.entry_count {
+    one.range(entry) == another.range(entry) and every other in 0..one.entry_count {
+      one.precedes(entry, other) == another.precedes(entry, other)
+    }
+  }
+}
+
+pub proof fn same_schedules_show_the_same(one: Timeline, another: Timeline) {
+  claim if one.entry_count == another.entry_count
+      and every times: List<Int> { one.allows(times) == another.allows(times) } {
+    shows_the_same(one, another)
+  }
+}
+
 pub fn Timeline.fits(self, fact: Fact) -> Bool {
   require fact.is_among(@entry_count)
   claim result == any times: List<Int> { @allows(times) and fact.holds(times) }
