@@ -214,22 +214,68 @@ fn Incident.record(edit self, timeline: Timeline) {
 }
 
 pub fn Incident.add_entry(edit self, team: Team, label: Str) -> Size {
+  // A schedule has one more time than there are entries, so a list needs room for that many.
+  require @entries.size < u32.max_value()
+  spec was = old self
+  claim @entries == was.entries + [Entry { team, label }] and result == was.entries.size
+  claim @statements == was.statements
+  claim if was.is_consistent() { @is_consistent() }
+
   @entries.push(Entry { team, label })
+
+  // Nothing is said of the new entry yet, so it may as well be at midnight.
+  prove every times: List<Int> {
+    if is_possible(times, was.entries.size, @statements) {
+      is_possible(times + [times[times.size - 1]], @entries.size, @statements)
+    }
+  }
+
   @entries.size - 1
 }
 
 // Removes an entry along with every statement that mentions it.
 pub fn Incident.remove_entry(edit self, entry: Size) {
+  require entry < @entries.size
+  spec was = old self
+  spec kept = was.statements.filter(statement => not statement.fact.mentions(entry))
+  claim self == Incident { ..was, entries: was.entries.without(entry), statements: @statements }
+  claim if was.is_consistent() { @is_consistent() }
+
+  // The other statements keep their standing, and still say the same of the same events.
+  claim @statements.size == kept.size and every at, statement in @statements {
+    statement == Statement { ..kept[at], fact: statement.fact }
+      and means_the_same(statement.fact, kept[at].fact, entry, was.entries.size)
+  }
+
   statements = @statements
     .filter(statement => not statement.fact.mentions(entry))
     .map(statement => Statement { ..statement, fact: renumbered(statement.fact, entry) })
 
   // allow(slow-guard): It's one more pass over the statements.
   self = Incident { ..self, entries: @entries[..entry] + @entries[entry + 1..], statements }
+  prove every times: List<Int> {
+    if is_possible(times, was.entries.size, was.statements) {
+      is_possible(times.without(entry), @entries.size, @statements)
+    }
+  }
+}
+
+// Whether `now` is true of a schedule with one entry taken out just when `was` is true of the
+// whole.
+spec fn means_the_same(now: Fact, was: Fact, removed: Size, entry_count: Int) -> Bool {
+  every times: List<Int> {
+    if times.size == entry_count + 1 and removed < entry_count {
+      now.holds(times.without(removed)) == was.holds(times)
+    }
+  }
 }
 
 // The entries after a removed one each move up a place.
 fn renumbered(fact: Fact, removed: Size) -> Fact {
+  claim every entry_count: Size {
+    if not fact.mentions(removed) { means_the_same(result, fact, removed, entry_count) }
+  }
+
   entry = moved_up(fact.entry(), removed)
   match fact {
     :time(range) => :time(TimeRange { ..range, entry })
