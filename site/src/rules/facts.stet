@@ -2,8 +2,12 @@
 import json { Json }
 import ./network { Limit, horizon, is_schedule, keeps }
 
-// Times and gaps may run to 999 days, which keeps any chain of them far inside the horizon.
+// Times and gaps may run to 999 days.
 pub const longest = 999 * 24 * 60 * 60
+
+// A chain of the longest gaps through this many entries gets less than halfway to the horizon. With
+// more, the horizon could pass for a statement, so the claims about chains stop here.
+pub const most_chained = 5000
 
 // Seconds since the midnight that began the day of the outage.
 pub type Time = Int where -longest <= it <= longest

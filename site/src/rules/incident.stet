@@ -2,6 +2,7 @@
 import json { Json }
 import unicode
 import ./facts { Fact, Gap, Pairing, TimeRange }
+import ./network { most_points }
 import ./revisions
 import ./timeline {
   Statement, Timeline, is_fairly_recorded, is_possible, shows_the_same,
@@ -214,8 +215,7 @@ fn Incident.record(edit self, timeline: Timeline) {
 }
 
 pub fn Incident.add_entry(edit self, team: Team, label: Str) -> Size {
-  // A schedule has one more time than there are entries, so a list needs room for that many.
-  require @entries.size < u32.max_value()
+  require @entries.size < most_points
   spec was = old self
   claim @entries == was.entries + [Entry { team, label }] and result == was.entries.size
   claim @statements == was.statements

@@ -5,6 +5,9 @@
 // stands in for infinity, so that every bound is a plain number.
 pub const horizon = 1_000_000_000_000
 
+// A network with more points would need terabytes. Saying so shows that no chain's sum overflows.
+pub const most_points = 1_000_000
+
 pub type Offset = Int where -horizon <= it <= horizon
 
 // The point `to` is at least `least` seconds after `from`. If that's negative, it may be that much
@@ -28,6 +31,25 @@ pub spec fn keeps_all(times: [Int], limits: [Limit]) -> Bool {
   every limit in limits { keeps(times, limit) }
 }
 
+// Whether the steps lead from one point to another, each starting where the last one ended.
+pub spec fn is_path(steps: [Limit], from: Int, to: Int) -> Bool {
+  if steps.is_empty() { return from == to }
+  steps[0].from == from
+    and steps[steps.size - 1].to == to
+    and every i in 1..steps.size { steps[i].from == steps[i - 1].to }
+}
+
+// Whether the steps never come back to a point that they've been at.
+pub spec fn has_no_loop(steps: [Limit]) -> Bool {
+  every j in 0..steps.size {
+    steps[j].to != steps[j].from and every i in 0..j {
+      steps[j].from != steps[i].from and steps[j].to != steps[i].from
+    }
+  }
+}
+
+pub spec fn total(steps: [Limit]) -> Int { steps.sum(step => Int(step.least)) }
+
 // The least time from one point to another. `raised_by` counts from 1 to the limit that last raised
 // it, and is 0 if none has.
 type Bound { least: Offset, raised_by: Size }
@@ -37,6 +59,7 @@ pub type Network {
   pub readonly limits: List<Limit>,
   bounds: List<List<Bound>>,
 }
+  claim @size <= most_points
   claim @bounds.size == @size and every row in @bounds { row.size == @size }
   claim every a in 0..@size { @bounds[a][a].least == 0 }
   claim every limit in @limits {
@@ -53,6 +76,21 @@ pub type Network {
   claim every a in 0..@size {
     every b in 0..@size { is_justified(@bounds, @limits, a, b) }
   }
+  // Of the ways that tie for a bound, it's credited to the oldest. That keeps loops out of a chain.
+  claim every at, limit in @limits {
+    bound = @bounds[limit.from][limit.to]
+    if bound.least == limit.least { bound.raised_by <= at + 1 }
+  }
+  claim every a in 0..@size {
+    every b in 0..@size {
+      every c in 0..@size { is_no_newer(@bounds[a][c], @bounds[a][b], @bounds[b][c]) }
+    }
+  }
+
+spec fn is_no_newer(whole: Bound, first: Bound, second: Bound) -> Bool {
+  whole.least != first.least + second.least
+    or whole.raised_by <= max(first.raised_by, second.raised_by)
+}
 
 // A bound is either the one that it began as, or a limit with an older bound on each side of it.
 spec fn is_justified(bounds: [List<Bound>], limits: [Limit], a: Int, b: Int) -> Bool {
@@ -70,6 +108,7 @@ spec fn is_justified(bounds: [List<Bound>], limits: [Limit], a: Int, b: Int) -> 
 }
 
 pub fn Network.new(size: Size) -> Network {
+  require size <= most_points
   claim result.size == size and result.limits.is_empty()
 
   bounds = List.filled_by(size, a => {
@@ -119,6 +158,9 @@ fn raise(edit row: List<Bound>, limit: Limit, onward: [Bound], raised_by: Size) 
 // the two.
 pub fn Network.chain(self, from: Size, to: Size) -> List<Limit> {
   require from < @size and to < @size
+  decreases @bounds[from][to].raised_by
+  claim terminates
+  claim never panics except ["deep recursion"]
   claim every limit in result { @limits.has(limit) }
   claim every times: List<Int> {
     if is_schedule(times, @size) and keeps_all(times, result) {
@@ -126,10 +168,36 @@ pub fn Network.chain(self, from: Size, to: Size) -> List<Limit> {
     }
   }
 
+  claim every step in result { @passes(from, step.from, to) and @passes(from, step.to, to) }
+  claim every step in result { step.from != to and step.to != from }
+  claim has_no_loop(result)
+
+  // The chain is unbroken, unless the bound comes from the horizon.
+  claim (is_path(result, from, to) and @least(from, to) == total(result))
+    or @least(from, to) <= total(result) - horizon
+
   raised_by = @bounds[from][to].raised_by
   if raised_by == 0 { return [] }
   limit = @limits[raised_by - 1]
   @chain(from, limit.from) + [limit] + @chain(limit.to, to)
+}
+
+// Whether the bound between two points splits at a third into two that are no newer.
+spec fn Network.passes(self, from: Size, point: Size, to: Size) -> Bool {
+  require from < @size and to < @size
+
+  if point >= @size { return false }
+  (whole, first, second) = (@bounds[from][to], @bounds[from][point], @bounds[point][to])
+  whole.least == first.least + second.least
+    and max(first.raised_by, second.raised_by) <= whole.raised_by
+}
+
+// Steps that have no loop each start at a different point.
+pub proof fn has_few_steps(steps: [Limit], size: Int) {
+  require size >= 0 and has_no_loop(steps) and every step in steps { step.from < size }
+  claim steps.size <= size
+
+  pigeonhole_in_range(steps, step => Int(step.from), 0, size)
 }
 
 // No bound is too tight: every schedule that keeps the limits is within it.

@@ -22,3 +22,8 @@ test "points that nothing connects are bounded only by the horizon" {
   expect network.least(0, 2) == -horizon
   expect network.chain(0, 2).is_empty()
 }
+
+test "a way round that only ties doesn't put a loop in the chain" {
+  network = network_of(4, [(0, 1, 5), (1, 2, 5), (1, 3, 0), (3, 1, 0)])
+  expect network.chain(0, 2).map(limit => limit.source) == [0, 1]
+}

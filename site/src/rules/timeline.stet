@@ -1,7 +1,10 @@
 // The statements about an incident, and all that follows from those that are accepted.
 import json { Json }
-import ./facts { Fact, time_of }
-import ./network { Limit, Network, bound_is_forced, horizon, is_schedule }
+import ./facts { Fact, longest, most_chained, time_of }
+import ./network {
+  Limit, Network, bound_is_forced, has_few_steps, has_no_loop, horizon, is_path, is_schedule,
+  most_points, total,
+}
 
 // Only an accepted statement has any effect. The others are kept for the record.
 pub type Standing = accepted | refused | withdrawn
@@ -36,7 +39,8 @@ pub type Timeline {
     }
   }
 
-spec fn comes_from(limit: Limit, statement: Statement, midnight: Size) -> Bool {
+// Whether a limit is one end of what an accepted statement says.
+pub spec fn comes_from(limit: Limit, statement: Statement, midnight: Size) -> Bool {
   (forward, back) = statement.fact.limits(midnight, limit.source)
   statement.standing is :accepted and (limit == forward or limit == back)
 }
@@ -131,7 +135,21 @@ pub fn Timeline.chain(self, from: Size, to: Size) -> List<Limit> {
     if @bears_out(times, result) { times[to] - times[from] >= @least(from, to) }
   }
 
-  @network.chain(from, to)
+  claim every step in result { comes_from(step, @statements[step.source], @entry_count) }
+
+  // It never doubles back, so it cites no statement twice.
+  claim has_no_loop(result) and every step in result { step.from != to and step.to != from }
+  claim result.all_distinct(step => step.source) and result.size <= most_points
+
+  // Unless the bound is an open one, the steps join up, and they add up to it.
+  claim if @entry_count <= most_chained and @least(from, to) > -horizon / 2 {
+    is_path(result, from, to) and total(result) == @least(from, to) and total(result) < horizon / 2
+  }
+
+  steps = @network.chain(from, to)
+  proof has_few_steps(steps, @network.size)
+  proof sum_bounds(steps, step => Int(step.least), -horizon, longest)
+  steps
 }
 
 // Whether the statements behind these steps are all true of a schedule.
@@ -162,6 +180,25 @@ pub fn Timeline.range(self, entry: Size) -> Range {
   claim any times: List<Int> { @allows(times) and time_of(times, entry) == result.latest }
 
   Range { earliest: @least(@entry_count, entry), latest: -@least(entry, @entry_count) }
+}
+
+// An end is shown as open exactly when the entry could lie 15,000 years out on that side.
+pub proof fn open_ends_are_unbounded(timeline: Timeline, entry: Size) {
+  require entry < timeline.entry_count and timeline.entry_count <= most_chained
+
+  // The proof goes by the two chains, so it supposes that there's memory to list them.
+  require timeline.chain(timeline.entry_count, entry) returns _
+  require timeline.chain(entry, timeline.entry_count) returns _
+  claim (timeline.range(entry).ends().0 is none) == any times: List<Int> {
+    timeline.allows(times) and time_of(times, entry) <= -horizon / 2
+  }
+
+  claim (timeline.range(entry).ends().1 is none) == any times: List<Int> {
+    timeline.allows(times) and time_of(times, entry) >= horizon / 2
+  }
+
+  prove has_no_loop(timeline.chain(timeline.entry_count, entry))
+  prove has_no_loop(timeline.chain(entry, timeline.entry_count))
 }
 
 pub fn Timeline.precedes(self, first: Size, second: Size) -> Bool {
