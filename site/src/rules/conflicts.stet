@@ -1,15 +1,28 @@
 // Why a fact doesn't fit a timeline, and how far a statement has to give to let it in.
-import ./facts { Fact, Gap, Seconds, Time, TimeRange }
-import ./network { Limit }
-import ./timeline { Timeline }
+import ./facts { Fact, Gap, Seconds, Time, TimeRange, most_chained }
+import ./network { Limit, has_no_loop, is_path, most_points, total }
+import ./timeline { Timeline, comes_from }
 
 // A circle that doesn't close. `demand` is what the fact asks for, and `chain` leads from its end
 // back to its start. Together they'd put an event `excess` seconds after itself.
-pub data Conflict { demand: Limit, chain: List<Limit>, excess: Int }
+pub type Conflict {
+  pub readonly demand: Limit,
+  pub readonly chain: List<Limit>,
+  pub readonly excess: Int,
+}
+  claim @excess > 0 and 0 < @chain.size <= most_points and @demand.from != @demand.to
+  claim has_no_loop(@chain)
+  claim every step in @chain { step.from != @demand.from and step.to != @demand.to }
+
+// Whether the chain joins the two ends of the demand, and the whole way round comes to `excess`.
+pub spec fn Conflict.adds_up(self) -> Bool {
+  is_path(@chain, @demand.to, @demand.from) and @excess == total(@chain) + @demand.least
+}
 
 // `source` is the position of the fact's own statement.
 pub fn conflict(timeline: Timeline, fact: Fact, source: Size) -> Conflict? {
   require fact.is_among(timeline.entry_count)
+  claim never panics except ["deep recursion"]
   claim (result is none) == timeline.fits(fact)
 
   // The chain blames only accepted statements, and they alone rule the fact out.
@@ -23,6 +36,31 @@ pub fn conflict(timeline: Timeline, fact: Fact, source: Size) -> Conflict? {
     }
   }
 
+  // Each link is one end of the statement that it cites, and none is cited twice.
+  claim if result is some(found) {
+    (lower, upper) = fact.limits(timeline.entry_count, source)
+    (found.demand == lower or found.demand == upper)
+      and found.chain.all_distinct(step => step.source)
+      and every step in found.chain {
+        comes_from(step, timeline.statements[step.source], timeline.entry_count)
+      }
+  }
+
+  claim if result is some(found) and timeline.entry_count <= most_chained { found.adds_up() }
+
+  // `excess` is how far the nearest possible schedule falls short of the demand.
+  claim if result is some(found) {
+    every times: List<Int> {
+      if timeline.allows(times) { shortfall(times, found.demand) >= found.excess }
+    }
+  }
+
+  claim if result is some(found) {
+    any times: List<Int> {
+      timeline.allows(times) and shortfall(times, found.demand) == found.excess
+    }
+  }
+
   (forward, back) = fact.limits(timeline.entry_count, source)
   demand = if timeline.excess(forward) > 0 { forward } else { back }
   excess = timeline.excess(demand)
@@ -30,9 +68,24 @@ pub fn conflict(timeline: Timeline, fact: Fact, source: Size) -> Conflict? {
   Conflict { demand, chain: timeline.chain(demand.to, demand.from), excess }
 }
 
+spec fn shortfall(times: [Int], limit: Limit) -> Int {
+  require limit.from < times.size and limit.to < times.size
+
+  limit.least - (times[limit.to] - times[limit.from])
+}
+
 // The whole circle in reading order. One that involves the clock starts and ends there, and any
 // other ends with the demand.
 pub fn Conflict.steps(self, midnight: Size) -> List<Limit> {
+  claim is_permutation(result, @chain + [@demand]) and result.size == @chain.size + 1
+  claim if @adds_up() {
+    is_path(result, result[0].from, result[0].from) and total(result) == @excess
+  }
+
+  claim every at in 1..result.size {
+    result[at].from != midnight and result[at].from != result[0].from
+  }
+
   circle = @chain + [@demand]
   start = circle.find_where(step => step.from == midnight) else 0
   circle[start..] + circle[..start]
