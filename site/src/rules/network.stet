@@ -31,12 +31,14 @@ pub spec fn keeps_all(times: [Int], limits: [Limit]) -> Bool {
   every limit in limits { keeps(times, limit) }
 }
 
-// Whether the steps lead from one point to another, each starting where the last one ended.
+// Whether each step starts where the last one ended.
+pub spec fn is_linked(steps: [Limit]) -> Bool {
+  every i in 1..steps.size { steps[i].from == steps[i - 1].to }
+}
+
 pub spec fn is_path(steps: [Limit], from: Int, to: Int) -> Bool {
   if steps.is_empty() { return from == to }
-  steps[0].from == from
-    and steps[steps.size - 1].to == to
-    and every i in 1..steps.size { steps[i].from == steps[i - 1].to }
+  steps[0].from == from and steps[steps.size - 1].to == to and is_linked(steps)
 }
 
 // Whether the steps never come back to a point that they've been at.
