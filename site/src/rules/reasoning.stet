@@ -93,6 +93,76 @@ pub fn backward(steps: [Limit], midnight: Size) -> List<Deduction> {
   deductions
 }
 
+// Why an entry can't be any earlier, measured from an anchor or from the clock.
+pub fn why_no_earlier(timeline: Timeline, entry: Size, anchor: Size? = none) -> List<Deduction> {
+  require entry < timeline.entry_count
+    and (anchor else 0) < timeline.entry_count
+    and anchor != entry
+  spec least = timeline.least(anchor else timeline.entry_count, entry)
+  claim never panics except ["deep recursion"]
+  claim if timeline.entry_count <= most_chained and least > -horizon / 2 {
+    is_grounded(result, timeline)
+      and result.last() is some(last)
+      and last == Deduction { step: last.step, entry, is_at_least: true, seconds: least, anchor }
+  }
+
+  midnight = timeline.entry_count
+  argument = reworded(forward(timeline.chain(anchor else midnight, entry), midnight), midnight)
+  proof citations_are_enough(argument, timeline)
+  argument
+}
+
+// Why an entry can't be any later, measured from an anchor or from the clock.
+pub fn why_no_later(timeline: Timeline, entry: Size, anchor: Size? = none) -> List<Deduction> {
+  require entry < timeline.entry_count
+    and (anchor else 0) < timeline.entry_count
+    and anchor != entry
+  spec most = -timeline.least(entry, anchor else timeline.entry_count)
+  claim never panics except ["deep recursion"]
+  claim if timeline.entry_count <= most_chained and most < horizon / 2 {
+    is_grounded(result, timeline)
+      and result.last() is some(last)
+      and last == Deduction { step: last.step, entry, is_at_least: false, seconds: most, anchor }
+  }
+
+  midnight = timeline.entry_count
+  argument = reworded(backward(timeline.chain(entry, anchor else midnight), midnight), midnight)
+  proof citations_are_enough(argument, timeline)
+  argument
+}
+
+// Whether an argument follows from the statements that it cites, and those are all accepted.
+spec fn is_grounded(argument: [Deduction], timeline: Timeline) -> Bool {
+  follows_from_citations(argument, timeline) and every it in argument {
+    timeline.statements.get(it.step.source)?.standing == :accepted
+  }
+}
+
+// A chain between two entries may go by way of the clock. Midnight has no name to show, so what's
+// deduced about it is turned round, and said of the anchor's time.
+fn reworded(argument: [Deduction], midnight: Size) -> List<Deduction> {
+  claim result.size == argument.size
+  claim every at, it in argument {
+    result[at].step == it.step and if it.entry != midnight { result[at] == it }
+  }
+
+  claim if is_sound(argument, midnight) { is_sound(result, midnight) }
+
+  argument.map(it => {
+    if it.entry == midnight and it.anchor is some(entry) {
+      Deduction {
+        step: it.step,
+        entry,
+        is_at_least: not it.is_at_least,
+        seconds: -it.seconds,
+        anchor: none,
+      }
+    } else {
+      it
+    }
+  })
+}
+
 // Two arguments about one entry. The first shows that it was later than the second allows.
 pub data Dilemma { late: List<Deduction>, early: List<Deduction> }
   where late.size > 0 and early.size > 0
@@ -151,9 +221,11 @@ pub spec fn Dilemma.is_apart_by(self, seconds: Int) -> Bool {
 // nothing from the rest of the timeline, so a reader can check it from what's on the screen.
 spec fn follows_from_citations(argument: [Deduction], timeline: Timeline) -> Bool {
   every at, deduction in argument {
-    deduction.entry < timeline.entry_count and every times: List<Int> {
-      if timeline.bears_out(times, steps_of(argument[..at + 1])) { deduction.holds(times) }
-    }
+    deduction.entry < timeline.entry_count
+      and (deduction.anchor else 0) < timeline.entry_count
+      and every times: List<Int> {
+        if timeline.bears_out(times, steps_of(argument[..at + 1])) { deduction.holds(times) }
+      }
   }
 }
 
@@ -165,12 +237,13 @@ spec fn is_cited_truly(step: Limit, timeline: Timeline) -> Bool {
 }
 
 proof fn citations_are_enough(argument: [Deduction], timeline: Timeline) {
-  require is_sound(argument, timeline.entry_count)
-  require every it in argument {
-    is_cited_truly(it.step, timeline) and it.entry < timeline.entry_count
+  claim if is_sound(argument, timeline.entry_count) and every it in argument {
+    is_cited_truly(it.step, timeline)
+      and it.entry < timeline.entry_count
+      and (it.anchor else 0) < timeline.entry_count
+  } {
+    follows_from_citations(argument, timeline)
   }
-
-  claim follows_from_citations(argument, timeline)
 }
 
 // The explanation of a refused statement is a valid argument from the statements that it cites.

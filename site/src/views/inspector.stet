@@ -4,7 +4,7 @@ import icons { Icon }
 import ../attention
 import ../desk
 import ../rules/events { Event, order }
-import ../rules/reasoning { Deduction, backward, forward }
+import ../rules/reasoning { Deduction, why_no_earlier, why_no_later }
 import ../rules/timeline { bounded }
 import ../words/clock { time_text }
 import ../words/phrases { range_text }
@@ -35,19 +35,17 @@ pub view Inspector(chosen: Event) {
 }
 
 view WhyThen(chosen: Event) {
-  midnight = desk.timeline.entry_count
-
   <div class="why-then">
     <h3 class="caption">"Why then"</h3>
     if bounded(chosen.range.earliest) is some(earliest) {
-      <Reasons argument={forward(desk.timeline.chain(midnight, chosen.lead), midnight)}>
+      <Reasons argument={why_no_earlier(desk.timeline, chosen.lead)}>
         "No earlier than {time_text(earliest)}"
       </Reasons>
     } else {
       <p class="muted">"Nothing limits how early it was."</p>
     }
     if bounded(chosen.range.latest) is some(latest) {
-      <Reasons argument={backward(desk.timeline.chain(chosen.lead, midnight), midnight)}>
+      <Reasons argument={why_no_later(desk.timeline, chosen.lead)}>
         "No later than {time_text(latest)}"
       </Reasons>
     } else {
@@ -57,17 +55,16 @@ view WhyThen(chosen: Event) {
 }
 
 view WhatOrder(chosen: Event) {
-  midnight = desk.timeline.entry_count
   earlier = desk.events.filter(other => order(desk.timeline, other.lead, chosen.lead) is :before)
   later = desk.events.filter(other => order(desk.timeline, other.lead, chosen.lead) is :after)
 
   <div class="what-order">
     <h3 class="caption">"Certain order"</h3>
     for other in earlier {
-      <Distance argument={forward(desk.timeline.chain(other.lead, chosen.lead), midnight)}/>
+      <Distance argument={why_no_earlier(desk.timeline, chosen.lead, anchor: other.lead)}/>
     }
     for other in later {
-      <Distance argument={backward(desk.timeline.chain(chosen.lead, other.lead), midnight)}/>
+      <Distance argument={why_no_later(desk.timeline, chosen.lead, anchor: other.lead)}/>
     }
     if earlier.is_empty() and later.is_empty() {
       <p class="muted">"Nothing forces it before or after any other event."</p>

@@ -1,5 +1,7 @@
 import test_tabs { css, open_tab }
-import ../helpers { select }
+import ../helpers { open_incident, select }
+import ../rules/facts { between }
+import ../rules/incident { incident_of }
 
 with test_tabs
 
@@ -47,6 +49,18 @@ test "each certain order has its least distance" {
     "at least 4 min before Checkout recovers",
     "at least 16 min before All-clear is called",
   ]
+}
+
+test "an order that's forced by the clock is argued from events' times" {
+  tab = open_incident(incident_of(["Cause", "Effect"], [between(0, 0, 60), between(1, 180, 900)]))
+  select(tab, "Effect")
+  tab.click(css(".what-order summary"))
+  expect tab.texts(css(".what-order .so"))
+    == ["So Cause is at 00:01 or earlier", "So Effect is at least 2 min after Cause"]
+  select(tab, "Cause")
+  tab.click(css(".what-order summary"))
+  expect tab.texts(css(".what-order .so"))
+    == ["So Effect is at 00:03 or later", "So Cause is at least 2 min before Effect"]
 }
 
 test "deleting an event doesn't leave its neighbor selected" {
