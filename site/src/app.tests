@@ -1,6 +1,6 @@
 import test_tabs { css, open_tab }
 import ./helpers { all_ranges, open_incident, select }
-import ./rules/facts { between, later }
+import ./rules/facts { between, later, longest, same }
 import ./rules/incident { incident_of }
 
 with test_tabs
@@ -15,6 +15,16 @@ test "one clock time places a chain of a hundred events" {
   expect all_ranges(tab).count(range => range == "time unknown") == 100
   tab.click("Review")
   expect tab.count(css("tbody tr")) == 100
+}
+
+test "a refusal with a hundred links shows every one" {
+  set_time_limit(120s)
+  labels = List.filled_by(100, i => "Event {i}")
+  told = List.filled_by(99, i => later(i + 1, longest, none, i)) + [same(0, 99)]
+  tab = open_incident(incident_of(labels.map(it => it[..]), told))
+  tab.click("Explain #100")
+  expect tab.texts(css(".step .cite")) == List.filled_by(100, i => "#{i + 1}")
+  expect tab.has_text(css(".crux"), "That's 98901 d apart")
 }
 
 test "no run of clicks and typing breaks the page" {

@@ -68,6 +68,16 @@ pub fn conflict(timeline: Timeline, fact: Fact, source: Size) -> Conflict? {
   Conflict { demand, chain: timeline.chain(demand.to, demand.from), excess }
 }
 
+// What stands in the way of a statement on the record. A view may ask about one that has just been
+// deleted, and nothing stands in the way of that.
+pub fn conflict_at(timeline: Timeline, at: Size) -> Conflict? {
+  claim never panics except ["deep recursion"]
+  claim if timeline.statements.get(at) is some(it) { (result is none) == timeline.fits(it.fact) }
+
+  statement = try timeline.statements.get(at)
+  conflict(timeline, statement.fact, at)
+}
+
 spec fn shortfall(times: [Int], limit: Limit) -> Int {
   require limit.from < times.size and limit.to < times.size
 

@@ -1,5 +1,5 @@
 // Turns a chain into an argument that a person can follow, with a conclusion after each statement.
-import ./conflicts { Conflict, conflict }
+import ./conflicts { Conflict, conflict_at }
 import ./facts { most_chained, time_of }
 import ./network { Limit, horizon, is_linked, keeps, most_points, total }
 import ./timeline { Timeline }
@@ -254,7 +254,7 @@ pub proof fn a_refusal_is_explained(
   dilemma: Dilemma,
 ) {
   require timeline.entry_count <= most_chained and at < timeline.statements.size
-  require conflict(timeline, timeline.statements[at].fact, at) == found
+  require conflict_at(timeline, at) == found
   require Dilemma.of(found, timeline.entry_count) == dilemma
   claim follows_from_citations(dilemma.late, timeline)
   claim follows_from_citations(dilemma.early, timeline)

@@ -1,8 +1,10 @@
 // The statements that have been refused, and are waiting for the engineer to settle them.
 import ../desk
-import ../rules/conflicts { conflict }
+import ../rules/conflicts { conflict_at }
 import ../words/phrases { conflict_summary }
 import ./statements { StatementList }
+
+must only panic explicitly
 
 pub view Contradictions() {
   live refused = desk.incident.statements_where(it => it.standing is :refused)
@@ -15,11 +17,10 @@ pub view Contradictions() {
 }
 
 view Contradiction(at: Size) {
-  statement = desk.incident.statements.get(at) else return
-
+  if at >= desk.incident.statements.size { return }
   <div>
     <StatementList positions={[at]}/>
-    if conflict(desk.timeline, statement.fact, at) is some(found) {
+    if conflict_at(desk.timeline, at) is some(found) {
       <p class="verdict danger">{conflict_summary(found)}</p>
     } else {
       <p class="verdict success">"It fits now, and can be accepted."</p>

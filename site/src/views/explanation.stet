@@ -3,7 +3,7 @@ import widgets/dialog
 import ../attention
 import ../commands
 import ../desk
-import ../rules/conflicts { Conflict, conflict, loosened }
+import ../rules/conflicts { Conflict, conflict_at, loosened }
 import ../rules/facts { Seconds }
 import ../rules/reasoning { Deduction, Dilemma }
 import ../words/clock { length_text }
@@ -11,9 +11,11 @@ import ../words/phrases { cite }
 import ./axis { Axis }
 import ./names { Conclusion, EntryName, Sentence }
 
+must only panic explicitly
+
 pub view Explanation(at: Size) {
   fact = desk.incident.statements.get(at)?.fact else return
-  found = conflict(desk.timeline, fact, at)
+  found = conflict_at(desk.timeline, at)
   noun = if fact is :same(_) { "Pairing" } else { "Statement" }
   title = "{noun} {cite(at)} {if found is none { "fits now" } else { "is refused" }}"
 
@@ -60,7 +62,7 @@ view Link(deduction: Deduction, dilemma: Dilemma, excess: Int) {
   live at = deduction.step.source
 
   fn loosen() {
-    fact = desk.incident.statements[@at].fact
+    fact = desk.incident.statements.get(@at)?.fact else return
     enough = if Seconds.of(excess) is some(seconds) {
       loosened(fact, deduction.step, seconds, desk.timeline.entry_count)
     } else {
@@ -97,6 +99,7 @@ view Link(deduction: Deduction, dilemma: Dilemma, excess: Int) {
 
 // Draws the times that a deduction leaves open, against the gap that the two arguments can't close.
 view Ray(deduction: Deduction, dilemma: Dilemma) {
+  team = desk.incident.entries.get(deduction.entry)?.team else return
   scale = Axis.covering((dilemma.late + dilemma.early).map(it => it.seconds), margin_percent: 20)
   (late, early) = dilemma.conclusions()
   edge = scale.percent(deduction.seconds)
@@ -111,7 +114,7 @@ view Ray(deduction: Deduction, dilemma: Dilemma) {
     <span
       class="ray"
       class.onward={deduction.is_at_least}
-      data-team={desk.incident.entries[deduction.entry].team}
+      data-team={team}
       style.left="{start}%"
       style.right="{100.0 - end}%"
     ></span>

@@ -3,6 +3,8 @@ import ../rules/facts { Fact }
 import ../rules/timeline { Timeline }
 import ../words/phrases { conflict_summary, range_text }
 
+must only panic explicitly
+
 // Says what a fact would do, before it's saved.
 pub view Forecast(timeline: Timeline, fact: Fact) {
   if not fact.is_among(timeline.entry_count) { return }

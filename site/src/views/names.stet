@@ -3,6 +3,8 @@ import ../rules/facts { Fact }
 import ../rules/reasoning { Deduction }
 import ../words/phrases { conclusion, predicate }
 
+must only panic explicitly
+
 // An entry's name, after the mark of its team.
 pub view EntryName(entry: Size) {
   told = desk.incident.entries.get(entry) else return

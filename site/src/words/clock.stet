@@ -1,6 +1,8 @@
 // Times of day and lengths of time, as people type and read them.
 import ../rules/facts { Seconds, Time }
 
+must only panic explicitly
+
 const minute = 60
 const hour = 60 * minute
 const day = 24 * hour

@@ -7,6 +7,8 @@ import ../rules/reasoning { Deduction }
 import ../rules/timeline { Range, bounded }
 import ./clock { length_text, lengths_text, time_text }
 
+must only panic explicitly
+
 pub fn range_text(range: Range) -> Text {
   match range.ends() {
     (some(earliest), some(latest)) if earliest == latest => time_text(latest)

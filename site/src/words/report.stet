@@ -1,6 +1,6 @@
 // The shared timeline for the review, as plain text. The page and the Markdown both show this.
 import fields
-import ../rules/conflicts { conflict }
+import ../rules/conflicts { conflict_at }
 import ../rules/events { Event, just_before, merge, unordered_with }
 import ../rules/incident { Incident, Team }
 import ../rules/timeline { Standing, Timeline }
@@ -63,7 +63,7 @@ fn statement_text(incident: Incident, timeline: Timeline, at: Size) -> Text {
   if statement.fact.other() is some(other) { text += " “{incident.entry_name(other)}”" }
   if not statement.source.is_empty() { text += " ({statement.source})" }
   if statement.standing is not :refused { return "{text}." }
-  verdict = conflict(timeline, statement.fact, at).map(conflict_summary)
+  verdict = conflict_at(timeline, at).map(conflict_summary)
   "{text}. {verdict else "It fits now, but hasn't been accepted."}"
 }
 
