@@ -1,5 +1,5 @@
 // Why a fact doesn't fit a timeline, and how far a statement has to give to let it in.
-import ./facts { Fact, Gap, Seconds, Time, TimeRange, most_chained }
+import ./facts { Fact, Gap, Seconds, Time, TimeRange, longest, most_chained }
 import ./network { Limit, has_no_loop, is_path, most_points, total }
 import ./timeline { Timeline, comes_from }
 
@@ -104,11 +104,27 @@ pub fn Conflict.steps(self, midnight: Size) -> List<Limit> {
 // Moves the end of a fact that `step` comes from outward by some seconds. Gives none for a pairing,
 // and for a gap that would have to change sides.
 pub fn loosened(fact: Fact, step: Limit, seconds: Seconds, midnight: Size) -> Fact? {
+  claim never panics
+
   // Whatever the statement allowed, it still allows.
   claim if result is some(looser) {
     every times: List<Int> {
       if fact.holds(times) { looser.holds(times) }
     }
+  }
+
+  // That end moves by just those seconds, and the other end stays where it was.
+  spec ends = fact.limits(midnight, step.source)
+  claim if result is some(looser) and fact.is_among(midnight) {
+    (lower, upper) = looser.limits(midnight, step.source)
+    (if step == ends.0 { is_eased(lower, step, seconds) and upper == ends.1 })
+      and (if step == ends.1 { is_eased(upper, step, seconds) and lower == ends.0 })
+  }
+
+  // There's a suggestion whenever the moved end can be written down.
+  claim if (step == ends.0 or step == ends.1) and fact.is_among(midnight) {
+    floor = if fact is :gap(_) and step == ends.0 { 0 } else { -longest }
+    (result is none) == (fact is :same(_) or step.least - seconds < floor)
   }
 
   is_lower_end = step == fact.limits(midnight, step.source).0
@@ -121,4 +137,8 @@ pub fn loosened(fact: Fact, step: Limit, seconds: Seconds, midnight: Size) -> Fa
     :gap(gap) => Fact.gap(Gap { ..gap, most: try Seconds.of((try gap.most) + seconds) })
     :same(_) => none
   }
+}
+
+spec fn is_eased(now: Limit, was: Limit, seconds: Int) -> Bool {
+  now.from == was.from and now.to == was.to and now.least == was.least - seconds
 }
