@@ -1,0 +1,294 @@
+// A plain model of a three-entry incident, which answers every question by trying each schedule.
+// Its entries start with no time, and either end of a range may be open. It calls none of the
+// rules.
+import json
+import ./events { Event, Order, just_before, merge, order, unordered_with }
+import ./facts { Fact, between, earlier, later, same }
+import ./incident { Entry, Incident, Team }
+import ./timeline { Standing, Statement }
+
+// The model knows an entry by its name, which stays the same when the incident renumbers it.
+pub type Name = a | b | c
+
+pub type Tick = Int where -2 <= it <= 2
+pub type Length = Int where 0 <= it <= 2
+pub data Ticks { earliest: Tick?, latest: Tick? } where (earliest else -2) <= (latest else 2)
+pub data Lengths { least: Length, most: Length? } where least <= (most else 2)
+pub data Pair { one: Name, other: Name } where one != other
+pub type Said = at(Name, Ticks) | after(Pair, Lengths) | before(Pair, Lengths) | same(Pair)
+pub data Told { said: Said, standing: Standing }
+
+// A time and two gaps can't hold an entry further out than this, so one that gets past it is open
+// on that side.
+const reach = 6
+
+// The search goes far enough for one entry to be past `reach`, with the other two beyond it.
+const window = reach + 1 + 4
+
+type Schedule = [Int; 3]
+
+fn time(schedule: Schedule, name: Name) -> Int { schedule[Int(name)] }
+
+fn lag(schedule: Schedule, pair: Pair) -> Int {
+  time(schedule, pair.one) - time(schedule, pair.other)
+}
+
+fn is_true(said: Said, schedule: Schedule) -> Bool {
+  match said {
+    :at(name, ticks) => (ticks.earliest else -99) <= time(schedule, name) <= (ticks.latest else 99)
+    :after(pair, gap) => gap.least <= lag(schedule, pair) <= (gap.most else 99)
+    :before(pair, gap) => gap.least <= -lag(schedule, pair) <= (gap.most else 99)
+    :same(pair) => lag(schedule, pair) == 0
+  }
+}
+
+pub fn Said.names(self) -> List<Name> {
+  match self {
+    :at(name, _) => [name]
+    :after(pair, _) | :before(pair, _) | :same(pair) => [pair.one, pair.other]
+  }
+}
+
+// A number picks one of the statements, counting round.
+pub type Step =
+  | say(Said)
+  | withdraw(u8)
+  | accept(u8)
+  | restate(u8, Said)
+  | erase(u8)
+  | enter_anew(Name)
+
+pub data Model { names: List<Name> = [:a, :b, :c], record: List<Told> = [] }
+
+fn Model.schedules(self) -> List<Schedule> {
+  accepted = @record.filter(it => it.standing is :accepted)
+  var possible = List<Schedule>()
+  for a in -window..=window {
+    for b in -window..=window {
+      for c in -window..=window {
+        if accepted.all(it => is_true(it.said, [a, b, c])) { possible.push([a, b, c]) }
+      }
+    }
+  }
+
+  possible
+}
+
+// Puts a statement in another's place or at the end, and refuses it if no schedule is left.
+fn Model.hear(edit self, at: Int, told: Told) {
+  if at == @record.size { @record.push(told) } else { @record[at] = told }
+  if @schedules().is_empty() { @record[at].standing = :refused }
+}
+
+pub fn Model.of(file: [Told]) -> Model {
+  var model = Model {}
+  for at, told in file { model.hear(at, told) }
+  model
+}
+
+// The position of the statement that a step is about, if there is one.
+pub fn Model.position(self, step: Step) -> Size? {
+  match step {
+    :say(:same(pair)) => {
+      turned = Pair { one: pair.other, other: pair.one }
+      @record.find_where(it => it.said == :same(pair) or it.said == :same(turned)) else @record.size
+    }
+    :say(_) => @record.size
+    :withdraw(n) | :accept(n) | :restate(n, _) | :erase(n) if @record.size > 0 =>
+      Size(Int(n) % @record.size)
+    else => none
+  }
+}
+
+pub fn Model.apply(edit self, step: Step) {
+  if step is :enter_anew(name) {
+    @record.retain(it => not it.said.names().has(name))
+    @names = @names.filter(it => it != name) + [name]
+  }
+
+  at = @position(step) else return
+  match step {
+    :say(said) => @hear(at, Told { said: @record.get(at)?.said else said, standing: :accepted })
+    :withdraw(_) => @record[at].standing = :withdrawn
+    :accept(_) => @hear(at, Told { ..@record[at], standing: :accepted })
+    :restate(_, said) => {
+      standing: Standing = if @record[at].standing is :withdrawn { :withdrawn } else { :accepted }
+      @hear(at, Told { said, standing })
+    }
+    :erase(_) => @record.remove(at)
+    :enter_anew(_) => {}
+  }
+}
+
+fn Model.entry(self, name: Name) -> Size { @names.find(name) else panic("no name is ever lost") }
+
+fn Model.fact(self, said: Said) -> Fact {
+  match said {
+    :at(name, ticks) => between(@entry(name), ticks.earliest, ticks.latest)
+    :after(pair, gap) => later(@entry(pair.one), gap.least, gap.most, @entry(pair.other))
+    :before(pair, gap) => earlier(@entry(pair.one), gap.least, gap.most, @entry(pair.other))
+    :same(pair) => same(@entry(pair.one), @entry(pair.other))
+  }
+}
+
+pub fn team_of(name: Name) -> Team {
+  if name is :b { :second } else { :first }
+}
+
+// The incident that says just what the model does.
+pub fn Model.incident(self) -> Incident {
+  Incident {
+    ..Incident.blank("Drill"),
+    entries: @names.map(name => Entry { team: team_of(name), label: name.name }),
+    statements: @record.map(it => Statement { fact: @fact(it.said), standing: it.standing }),
+  }
+}
+
+// All that the review and the chart should say of one entry. Its lists are in the entries' order.
+pub data Finding {
+  ends: (Int?, Int?),
+  row: List<Name>,
+  orders: List<Order>,
+  follows: List<Name>,
+  unordered: List<Name>,
+}
+
+pub fn Model.findings(self) -> List<Finding> {
+  possible = @schedules()
+  orders = @names.map(one => @names.map(other => order_in(possible, one, other)))
+  @names.map(name => {
+    times = possible.map(schedule => time(schedule, name))
+    row = @row(name)
+    own = orders[@entry(name)]
+    sooner = @names.filter(it => own[@entry(it)] is :after)
+    Finding {
+      ends: (closed(times.min()), closed(times.max())),
+      row,
+      orders: own,
+      follows: sooner.filter(
+        it => not sooner.any(next => orders[@entry(it)][@entry(next)] is :before)
+      ),
+      unordered: @names.filter(it => not row.has(it) and own[@entry(it)] is not (:before | :after)),
+    }
+  })
+}
+
+fn closed(end: Int?) -> Int? {
+  furthest = end else panic("some schedule is always possible")
+  if furthest.abs() <= reach { furthest } else { none }
+}
+
+fn order_in(possible: [Schedule], one: Name, other: Name) -> Order {
+  order_from(
+    possible.any(it => time(it, one) < time(it, other)),
+    possible.any(it => time(it, one) == time(it, other)),
+    possible.any(it => time(it, one) > time(it, other)),
+  )
+}
+
+table order_from(can_lead: Bool, can_tie: Bool, can_lag: Bool) -> Order {
+  true  | _     | true  => :unknown
+  true  | true  | false => :not_after
+  true  | false | false => :before
+  false | true  | true  => :not_before
+  false | false | true  => :after
+  false | _     | false => :together
+}
+
+// With three entries, one that's joined to this is at most two pairings away.
+fn Model.row(self, name: Name) -> List<Name> {
+  @names.filter(far => @names.any(near => @is_paired(name, near) and @is_paired(near, far)))
+}
+
+fn Model.is_paired(self, one: Name, other: Name) -> Bool {
+  one == other or @record.any(it => {
+    it.standing is :accepted
+      and it.said is :same(_)
+      and it.said.names().has(one)
+      and it.said.names().has(other)
+  })
+}
+
+// The rest of this file compares the rules with the model.
+
+fn findings_of(incident: Incident, names: [Name]) -> List<Finding> {
+  timeline = incident.timeline()
+  events = merge(timeline)
+  List.filled_by(names.size, entry => {
+    event = events.first_where(it => it.entries.has(entry)) else panic("an entry has no row")
+    Finding {
+      ends: event.range.ends(),
+      row: names_in([event], names),
+      orders: List.filled_by(names.size, other => order(timeline, entry, other)),
+      follows: names_in(just_before(timeline, events, event), names),
+      unordered: names_in(unordered_with(timeline, events, event), names),
+    }
+  })
+}
+
+fn names_in(events: [Event], names: [Name]) -> List<Name> {
+  events.flat_map(event => event.entries).sorted().map(entry => names[entry])
+}
+
+fn take_step(edit incident: Incident, step: Step, model: Model) {
+  if step is :enter_anew(name) {
+    incident.remove_entry(model.entry(name))
+    _ = incident.add_entry(team_of(name), name.name)
+  }
+
+  at = model.position(step) else return
+  match step {
+    :say(said) => match model.fact(said) {
+      :same(pairing) => expect incident.join(pairing) == at
+      else => expect incident.state(model.fact(said), "") == at
+    }
+    :withdraw(_) => incident.withdraw(at)
+    :accept(_) => incident.accept(at)
+    :restate(_, said) => {
+      standing: Standing = if model.record[at].standing is :withdrawn {
+        :withdrawn
+      } else {
+        :accepted
+      }
+
+      incident.restate(at, Statement { fact: model.fact(said), standing })
+    }
+    :erase(_) => incident.erase(at)
+    :enter_anew(_) => {}
+  }
+}
+
+test "any file, and any changes to it, give what a search of every schedule does" (
+  file: [Told; 3],
+  steps: [Step; 8],
+) {
+  set_time_limit(120s)
+  saved = json.encode(Model { record: file }.incident())
+  var incident = Incident.read(saved) else panic("the file is well formed")
+  var model = Model.of(file)
+  expect incident == model.incident()
+  for step in steps {
+    take_step(edit incident, step, model)
+    model.apply(step)
+    expect incident == model.incident()
+    expect findings_of(incident, model.names) == model.findings()
+  }
+}
+
+test "the search tells an open end from the furthest closed one" {
+  longest = Lengths { least: 2, most: 2 }
+  chain = [
+    Said.after(Pair { one: :b, other: :a }, longest),
+    :after(Pair { one: :c, other: :b }, longest),
+  ]
+  (ticks, ends) = each<(Ticks, (Int?, Int?))>(
+    (Ticks { earliest: 2, latest: 2 }, (some(6), some(6))),
+    (Ticks { earliest: 2, latest: none }, (some(6), none)),
+    (Ticks { earliest: none, latest: 2 }, (none, some(6))),
+    (Ticks { earliest: none, latest: none }, (none, none)),
+  )
+  model =
+    Model.of((chain[..] + [Said.at(:a, ticks)]).map(said => Told { said, standing: :accepted }))
+  expect model.findings()[2].ends == ends
+  expect findings_of(model.incident(), model.names) == model.findings()
+}
