@@ -21,6 +21,10 @@ pub live timeline = @incident.timeline()
 pub live unjoined = @incident.unjoined_timeline()
 pub live events = merge(@timeline)
 
+// The claims about changes suppose a consistent incident. This says that the page has no other, so
+// a statement that it lists as accepted is one that the timeline uses.
+tested claim @timeline.statements == @incident.statements
+
 pub live selected =
   copy @events.first_where(it => it.entries.any(entry => entry == attention.selected_entry))
 

@@ -1,0 +1,185 @@
+// No claim says which rule a button calls, or what's drawn. So this takes the model's steps by
+// clicking and typing, and compares what the page saves and shows with what the model finds.
+import json
+import random
+import test_tabs { BrowserTab, css, wait }
+import ./helpers { open_incident, range_of, select }
+import ./rules/incident { Incident }
+import ./rules/model { Length, Lengths, Model, Name, Pair, Said, Step, Tick, Ticks, Told, team_of }
+import ./rules/network { horizon }
+import ./rules/timeline { Range, Standing }
+import ./words/clock { time_text }
+import ./words/phrases { order_text, range_text }
+
+with test_tabs
+
+fn fill_in(tab: BrowserTab, said: Said) {
+  match said {
+    :at(_, ticks) => {
+      tab.click("By the clock")
+      tab.type("Earliest", ticks.earliest.map(it => time_text(it)) else "")
+      tab.type("Latest", ticks.latest.map(it => time_text(it)) else "")
+    }
+    :after(pair, gap) | :before(pair, gap) => {
+      tab.click("Before or after")
+      tab.type("At least", "{gap.least} s")
+      tab.type("At most", gap.most.map(it => "{it} s") else "")
+      tab.type("Direction", if said is :after(_, _) { "after" } else { "before" })
+      tab.type("Other event", pair.other.name)
+    }
+    :same(_) => panic("a pairing has a form of its own")
+  }
+
+  tab.click("Save")
+}
+
+// The statement form can't make a pairing, and refuses a range with neither end.
+fn can_be_typed(said: Said) -> Bool {
+  said is not (:same(_) | :at(_, Ticks { earliest: none, latest: none }))
+}
+
+// An edit can't move a statement to another entry either. The rules' own test takes all the steps.
+fn is_offered(step: Step, model: Model) -> Bool {
+  at = model.position(step) else return step is :enter_anew(_)
+  match step {
+    :say(said) => said is :same(_) or can_be_typed(said)
+    :restate(_, said) => {
+      was = model.record[at].said
+      was is not :same(_) and can_be_typed(said) and said.names()[0] == was.names()[0]
+    }
+    :withdraw(_) => model.record[at].standing is :accepted
+    :accept(_) => model.record[at].standing is not :accepted
+    else => true
+  }
+}
+
+fn take_step(tab: BrowserTab, step: Step, model: Model) {
+  number = (model.position(step) else 0) + 1
+  match step {
+    :say(:same(pair)) => helpers.join(tab, pair.one.name, pair.other.name)
+    :say(said) => {
+      tab.click("Add a statement about {said.names()[0].name}")
+      fill_in(tab, said)
+    }
+    :withdraw(_) => press(tab, "Withdraw #{number}")
+    :accept(_) => {
+      verb = ["Restore", "Accept"].first_where(it => tab.count("{it} #{number}") > 0) else "Explain"
+      press(tab, "{verb} #{number}")
+    }
+    :restate(_, said) => {
+      press(tab, "More for #{number}")
+      tab.click("Loosen or edit…")
+      fill_in(tab, said)
+    }
+    :erase(_) => {
+      press(tab, "More for #{number}")
+      tab.click("Delete statement")
+    }
+    :enter_anew(name) => {
+      tab.click("More for {name.name}")
+      tab.click("Delete event")
+      tab.click("Add {model.incident().team_name(team_of(name))} event")
+      tab.type("What happened", name.name)
+      tab.click("Not known yet")
+      tab.click("Add")
+    }
+  }
+}
+
+// A refused statement is listed twice, in its account and with the contradictions.
+fn press(tab: BrowserTab, label: Str) {
+  in_account = css(".account [aria-label='{label}']")
+  if tab.count(in_account) > 0 { tab.click(in_account) } else { tab.click(label) }
+}
+
+// The names in a cell such as "a / c; b", in the entries' order.
+fn names_in(cell: Str, model: Model) -> List<Name> {
+  model.names.filter(it => cell.contains(it.name))
+}
+
+fn draw_name(edit rng: random.Rng) -> Name { Name.all[rng.below(3)] }
+
+fn draw_said(edit rng: random.Rng) -> Said {
+  one = draw_name(edit rng)
+  pair = Pair { one, other: Name.all[(Int(one) + 1 + rng.below(2)) % 3] }
+  (least, earliest) = (rng.below(3), rng.below(5) - 2)
+  gap = Lengths { least, most: Length.of(least + rng.below(3)) }
+  match rng.below(6) {
+    0 => :same(pair)
+    1 => :after(pair, gap)
+    2 => :before(pair, gap)
+    3 => :at(one, Ticks { earliest: none, latest: Tick(earliest) })
+    else => :at(one, Ticks { earliest: Tick(earliest), latest: Tick.of(earliest + rng.below(4)) })
+  }
+}
+
+fn draw_step(edit rng: random.Rng) -> Step {
+  pick = u8(rng.below(256))
+  match rng.below(14) {
+    0 => :enter_anew(draw_name(edit rng))
+    1 => :erase(pick)
+    2..=3 => :withdraw(pick)
+    4..=5 => :accept(pick)
+    6..=9 => :restate(pick, draw_said(edit rng))
+    else => :say(draw_said(edit rng))
+  }
+}
+
+// The sessions come from seeds, since the 200 that a test with parameters gets would take minutes.
+test "the buttons, the chart and the review agree with a search of every schedule" {
+  set_time_limit(120s)
+  var rng = random.new(each(0..12))
+  file = List.filled_by(3, _ => Told {
+    said: draw_said(edit rng),
+    standing: Standing.all[rng.below(5) % 3],
+  })
+
+  tab = open_incident(Model { record: file }.incident())
+  var model = Model.of(file)
+  for _ in 0..16 {
+    step = draw_step(edit rng)
+    if not is_offered(step, model) { continue }
+    take_step(tab, step, model)
+    (former, at) = (copy model, model.position(step))
+    model.apply(step)
+    if step is (:say(_) | :accept(_) | :restate(_, _))
+        and at is some(told)
+        and model.record[told].standing is :refused {
+      expect tab.texts(css(".step .cite")).has("#{told + 1}")
+      tab.click("Leave it for now")
+    }
+
+    expect tab.count(css("dialog")) == 0
+    if model != former {
+      expect json.try_decode<Incident>(tab.stored(:local, "incident") else "") == model.incident()
+    }
+
+    // Without a pause, the next press could be taken for half of a double click.
+    wait(1s)
+  }
+
+  findings = model.findings()
+  tab.click("Review")
+  cells = tab.texts(css("tbody td"))
+  for entry, name in model.names {
+    found = findings[entry]
+    when =
+      range_text(Range { earliest: found.ends.0 else -horizon, latest: found.ends.1 else horizon })
+    rows = cells.chunks(5).list().filter(row => row[1].contains(name.name))
+    [[time, what, _, follows, unordered]] = rows else panic("an entry should have one row")
+    expect time == when and range_of(tab, name.name) == when
+    expect names_in(what, model) == found.row
+    expect names_in(follows, model) == found.follows
+    expect names_in(unordered, model) == found.unordered
+
+    select(tab, name.name)
+    labels = tab.texts(css(".event .order"))
+    for at, names in tab.texts(css(".event[aria-pressed=false] .names")) {
+      other = model.names.find_where(it => names.contains(it.name)) else panic("a row has no name")
+      expect labels[at] == order_text(findings[other].orders[entry])
+    }
+
+    tab.press("escape")
+    wait(1s)
+  }
+}
