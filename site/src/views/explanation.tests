@@ -43,6 +43,21 @@ test "loosening a link suggests the least change, and leads back to the pairing"
   expect tab.count(css("dialog")) == 0 and tab.count(css(".contradictions")) == 0
 }
 
+test "a link on the other hand gives at the right end, and isn't held to its old self" {
+  tab = open_incident(
+    incident_of(
+      ["Cause", "Effect"],
+      [between(1, none, 300), later(1, 120, 600, 0), between(0, 240, none)],
+    )
+  )
+  tab.click(css(".contradictions button", text: "Explain"))
+  tab.click("Loosen #2")
+  expect tab.value("At least") == "1 min" and tab.value("At most") == "10 min"
+  tab.click("Cancel")
+  tab.click("Loosen #1")
+  expect tab.is_visible("This fits. Possible times: by 00:06.")
+}
+
 test "two links can each give part of the way" {
   tab = open_tab("/")
   tab.click("Explain #15")

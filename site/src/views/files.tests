@@ -1,5 +1,7 @@
 import test_tabs { BrowserTab, css, open_tab }
 import ../helpers { all_ranges, range_of, select }
+import ../rules/facts { between }
+import ../rules/incident { incident_of }
 
 with test_tabs
 
@@ -50,6 +52,13 @@ test "a saved file opens in another browser, which asks before it replaces any w
   choose_file(another, saved)
   another.click("Open it")
   expect all_ranges(another) == all_ranges(one) and another.is_visible("Explain #15")
+}
+
+test "a file's statements that contradict each other aren't both accepted" {
+  tab = open_tab("/")
+  choose_file(tab, json.encode(incident_of(["Restart"], [between(0, 0, 60), between(0, 120, 180)])))
+  expect all_ranges(tab) == ["00:00–00:01"]
+  expect tab.texts(css(".account [data-standing=refused] .cite")) == ["#2"]
 }
 
 test "a file that isn't an incident changes nothing" {

@@ -1,6 +1,6 @@
 import test_tabs { css, open_tab }
 import ../helpers { open_incident, select }
-import ../rules/facts { between }
+import ../rules/facts { between, later }
 import ../rules/incident { incident_of }
 
 with test_tabs
@@ -16,6 +16,19 @@ test "the chart calls an event before or after the selected one only where that'
   expect tab.texts(css(".event .order"))[..3] == ["before", "not after", "either way"]
   tab.press("escape")
   expect tab.count(css(".order")) == 0
+}
+
+test "events that may be at the same moment aren't given a certain order" {
+  tab = open_incident(
+    incident_of(
+      ["Cause", "Middle", "Echo", "Effect"],
+      [between(0, 0, 60), between(1, 60, 120), later(2, 0, 0, 1), between(3, 120, 180)],
+    )
+  )
+  select(tab, "Middle")
+  expect tab.texts(css(".event .order")) == ["not after", "same time", "not before"]
+  expect tab.count(css(".what-order summary")) == 0
+  expect tab.is_visible("Nothing forces it before or after any other event.")
 }
 
 test "an earliest time is traced to its statements" {

@@ -26,6 +26,17 @@ test "a pairing that can't be is refused, though the two ranges overlap" {
     == ["It conflicts with #1, #2, #4 and #12 by 3 min.", "It conflicts with #3 and #14 by 1 min."]
 }
 
+test "a pairing that only another pairing rules out is foretold, and isn't offered as fitting" {
+  tab = open_tab("/")
+  tab.click("Join two events")
+  tab.type("This event", "Packet-loss alert fires")
+  tab.type("Is the same as", "Replica loses the primary")
+  expect tab.is_visible("This can't be accepted. It conflicts with #3 and #14 by 1 min.")
+  tab.click("Join")
+  tab.click("Leave it for now")
+  expect tab.is_visible("Explain #16")
+}
+
 test "a refused pairing waits to be accepted once it fits" {
   tab = open_tab("/")
   tab.click("Withdraw #12")
