@@ -70,9 +70,22 @@ pub fn Fact.other(self) -> Size? {
   }
 }
 
-pub fn Fact.mentions(self, entry: Size) -> Bool { @entry() == entry or @other() == entry }
+pub fn Fact.mentions(self, entry: Size) -> Bool {
+  claim result == match self {
+    :time(range) => range.entry == entry
+    :gap(gap) => gap.entry == entry or gap.other == entry
+    :same(pairing) => pairing.entry == entry or pairing.other == entry
+  }
+
+  @entry() == entry or @other() == entry
+}
 
 pub fn Fact.is_among(self, entry_count: Int) -> Bool {
+  claim result == every entry: Size {
+    if @mentions(entry) { entry < entry_count }
+  }
+
+  prove @mentions(@entry()) and @mentions(@other() else @entry())
   @entry() < entry_count and (@other() else 0) < entry_count
 }
 

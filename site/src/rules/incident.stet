@@ -32,6 +32,9 @@ pub spec fn Incident.is_consistent(self) -> Bool {
 }
 
 pub fn Incident.blank(title: Str) -> Incident {
+  claim result.is_consistent()
+
+  prove is_possible([0], 0, [])
   Incident { title, first_team: "Network", second_team: "Database", entries: [], statements: [] }
 }
 
@@ -40,7 +43,16 @@ pub fn Incident.read(saved: Str) -> Incident? {
   claim (result is none) == (json.try_decode<Incident>(saved) is none)
   claim if result is some(opened) { opened.is_consistent() }
   claim if result is some(opened) and json.try_decode<Incident>(saved) is some(written) {
-    opened == Incident { ..written, statements: written.timeline().statements }
+    opened == Incident { ..written, statements: opened.statements }
+      and opened.statements.size == written.statements.size
+      and every at, told in written.statements {
+        is_fairly_recorded(
+          opened.statements[at],
+          told,
+          opened.entries.size,
+          opened.statements[..at],
+        )
+      }
   }
 
   var incident = try json.try_decode<Incident>(saved)
@@ -88,8 +100,8 @@ fn positions<T>(items: [T], is_wanted: fn(T) -> Bool) -> List<Size> {
   found
 }
 
-// A file is made consistent as it's read, and each change below leaves the incident consistent. So
-// what they claim of a consistent incident covers every one that the page has.
+// Most of what the changes below claim is for a consistent incident. A blank one is consistent, a
+// file is made so as it's read, and each change keeps it so.
 
 // Puts a statement on the record, accepted if it fits and refused if not, and gives its position.
 pub fn Incident.state(edit self, fact: Fact, source: Str) -> Size {

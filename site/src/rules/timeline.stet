@@ -274,6 +274,12 @@ pub fn Timeline.add(edit self, statement: Statement) {
 
 // The timeline as it would be with one more fact.
 pub fn Timeline.supposing(take self, fact: Fact) -> Timeline {
+  require fact.is_among(@entry_count)
+  claim result.entry_count == @entry_count
+  claim every times: List<Int> {
+    result.allows(times) == (@allows(times) and (fact.holds(times) or not @fits(fact)))
+  }
+
   @add(Statement { fact })
   self
 }
