@@ -107,10 +107,6 @@ pub proof fn joined_entries_agree(timeline: Timeline, lead: Size, entry: Size, o
   claim order(timeline, entry, other) == order(timeline, lead, other)
 
   prove every times: List<Int> {
-    if timeline.allows(times) { respects_pairings(times, timeline.statements) }
-  }
-
-  prove every times: List<Int> {
     if timeline.allows(times) { times[lead] == times[entry] }
   }
 }

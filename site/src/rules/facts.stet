@@ -85,7 +85,6 @@ pub fn Fact.is_among(self, entry_count: Int) -> Bool {
     if @mentions(entry) { entry < entry_count }
   }
 
-  prove @mentions(@entry()) and @mentions(@other() else @entry())
   @entry() < entry_count and (@other() else 0) < entry_count
 }
 

@@ -53,7 +53,6 @@ pub fn forward(steps: [Limit], midnight: Size) -> List<Deduction> {
   var deductions = List<Deduction>(), seconds = 0
   for at, step in steps {
     invariant seconds == total(steps[..at]) and -horizon * at <= seconds <= horizon * at
-    invariant if is_linked(steps) { is_sound(deductions, midnight) }
 
     seconds += step.least
     deductions.push(Deduction { step, entry: step.to, is_at_least: true, seconds, anchor })
@@ -80,12 +79,7 @@ pub fn backward(steps: [Limit], midnight: Size) -> List<Deduction> {
   end = steps.last()?.to else return []
   anchor = if end == midnight { none } else { some(end) }
   var deductions = List<Deduction>(), seconds = 0
-  for at, step in reverse steps {
-    invariant deductions.size == steps.size - at
-    invariant seconds == -total(steps[at..])
-      and -horizon * deductions.size <= seconds <= horizon * deductions.size
-    invariant if is_linked(steps) { is_sound(deductions, midnight) }
-
+  for step in reverse steps {
     seconds -= step.least
     deductions.push(Deduction { step, entry: step.from, is_at_least: false, seconds, anchor })
   }

@@ -1,6 +1,6 @@
 // Changes to a statement that's already on the record. Each builds the timeline afresh, so that
 // nothing of the old statement can linger.
-import ./timeline { Statement, Timeline, is_possible }
+import ./timeline { Statement, Timeline, is_fairly_recorded, is_possible }
 
 // The timeline with one statement withdrawn, and every other as it was.
 pub fn withdrawn(timeline: Timeline, at: Size) -> Timeline {
@@ -33,8 +33,21 @@ pub fn restated(timeline: Timeline, at: Size, statement: Statement) -> Timeline 
   claim result.entry_count == timeline.entry_count
   claim result.statements
     == replaced(timeline.statements, at, withdrawn(timeline, at).judged(statement))
+  claim is_fairly_recorded(
+    result.statements[at],
+    statement,
+    timeline.entry_count,
+    timeline.statements.without(at),
+  )
+  claim result.statements.without(at) == timeline.statements.without(at)
 
   rest = withdrawn(timeline, at)
+
+  // To be judged beside a withdrawn statement is to be judged without it.
+  prove every times: List<Int> {
+    rest.allows(times) == is_possible(times, timeline.entry_count, timeline.statements.without(at))
+  }
+
   recorded = rest.judged(statement)
   statements = replaced(timeline.statements, at, recorded)
   prove every times: List<Int> {
