@@ -21,26 +21,51 @@ The browser holds one incident, so save it to a file to keep it or pass it on. U
 
 ## The rules, and what's proved
 
-A *schedule* gives every event an exact time, and it's *possible* if all the accepted statements are true of it. These are proved in site/src/rules, for any number of events and statements.
+A *schedule* gives every event an exact time, and it's *possible* if all the accepted statements are true of it. These are proved in site/src/rules. Those marked † are proved for up to 5,000 entries, and the rest for any number.
 
-| Rule | Where |
+| Order and ranges | Where |
 |-|-|
 | One event precedes another exactly when it's earlier in every possible schedule. | `Timeline.precedes`, `order` |
+| Otherwise the chart's verdict is "same time" if neither can be earlier, "either way" if both can, and "not after" or "not before" if just one can. | `order` |
+| "Certainly after" has only events that precede this one, with none known to come between. Whatever else precedes it precedes one of those. | `just_before` |
+| "No certain order with" has exactly the other events that neither precede it nor follow it. | `unordered_with` |
 | A range covers the event's time in every possible schedule, and some possible schedule reaches each of its ends. | `Timeline.range` |
-| When a pairing or any other statement is put forward, it's refused exactly if it would leave no schedule possible. So the timeline is never impossible. | `Timeline.fits`, `judged`, `some_schedule`, `restated` |
-| Whatever doesn't fit has a chain of accepted statements that rule it out by themselves. | `conflict` |
-| Withdrawing a statement gives exactly the ranges and order of the timeline without it. It never narrows a range, adds an order or changes another statement. | revisions.stet |
-| A suggested loosening still allows all that the statement did. | `loosened` |
-| No event is listed below one that it precedes. | `merge` |
+| An end counts as open exactly when the event could lie some 15,000 years out on that side. † | `open_ends_are_unbounded` |
+| Each entry is in exactly one row, with just the entries that accepted pairings join it to, and they share its range and order. No row is below one that it precedes. | `merge`, `joined_entries_agree` |
 
-The proofs are about schedules in whole seconds that span less than some 30,000 years, which stands in for "no limit". Most of them say nothing of a call that panics. They take the meaning of a statement from `Fact.holds`, and a test checks the outcome against a search of every schedule of small incidents.
+| Changes | Where |
+|-|-|
+| A pairing, a new statement, an edit or a restored statement is refused exactly if it would leave no schedule possible, and nothing else changes. So the timeline is never impossible. | `Incident.join`, `state`, `restate`, `accept` |
+| Withdrawing a statement gives exactly the ranges and order of the incident without it. It never narrows a range, adds an order or changes another statement. | `Incident.withdraw`, revisions.stet |
+| Deleting a statement changes no other. Deleting an event takes just the statements that mention it, and the rest keep their standing and their meaning. | `Incident.erase`, `remove_entry` |
+| Opening a file keeps its statements as they are, except that an accepted one is refused exactly if the accepted ones above it rule it out. | `Incident.read`, `Timeline.new` |
 
-These are only tested:
+| Explanations | Where |
+|-|-|
+| Whatever doesn't fit has a chain of accepted statements that rule it out by themselves, and none is cited twice. | `conflict`, `conflict_at` |
+| The amount that it conflicts by is how far the nearest possible schedule misses it. | `conflict` |
+| A refusal's two arguments have every link between them, each once. | `Dilemma.of` |
+| Each "So…" is about an event, and follows from the statements cited so far in its argument. The two arguments end at one event, that same amount apart. † | `a_refusal_is_explained` |
+| The reasons for a range's end, or for an order, follow in the same way from accepted statements, and arrive at that end or at the least distance. † | `why_no_earlier`, `why_no_later` |
+| A suggested loosening still allows all that the statement did. It moves just the link's own end, by just the amount asked. | `loosened` |
+| Working out a refusal's explanation can't panic. Nor can an index or a sum in this project's code that words it and draws it. | each `never panics` and `must only panic explicitly` |
+
+### Where the proofs stop
+
+- They're about schedules in whole seconds that span less than some 30,000 years, which stands in for "no limit". Some 5,800 gaps of 999 days would get halfway there, which is the reason for †.
+- They take the meaning of a statement from `Fact.holds`, and of a "So…" from `Deduction.holds`.
+- Apart from the last row, most say nothing of a call that panics. That row leaves out Stet's dialog, the list of statements beside a refusal, and running out of memory or stack, since a chain is traced by recursion.
+- Those about changes suppose that the accepted statements could all be true beforehand. That's proved of a blank incident, of an opened file, and after each of those changes. That the page never holds any other is only tested, after every event in the page's tests.
+- That the page passes a rule an entry or a statement that exists is checked at run time.
+
+### What's only tested
+
+- that each button calls the right rule, and that the chart and the review show its answers
 - that a chain has no needless link, and that a suggested loosening is the least that opens it
-- the conclusion that's shown after each link, and showing a range's end as open
-- grouping joined entries into one row, choosing the nearest events for "Certainly after", and deleting an event
-- reading and writing times, the wording, and the report
-- the page itself: that its buttons call the right rule, what it draws, saving, files and undo
+- reading and writing times, the wording, and the Markdown
+- the outlines without pairings, the drawing, saving, files and undo
+
+Three tests compare the code with a search of every schedule, which has its own idea of what a statement means. rules/brute_force.tests has four events within a closed range. rules/model.tests has three that may have open ends or no time, and makes every kind of change to a file that may contradict itself. commands.tests makes such changes on the page, by clicking and typing.
 
 ## Choices where the brief is silent
 
@@ -50,7 +75,7 @@ These are only tested:
 - If several chains stand in a statement's way, they're shown one at a time.
 - Any two entries can be joined, even from one account.
 - Statements are numbered by position. Withdrawing one keeps the numbers, and deleting one renumbers those after it.
-- There's no limit on size, but large incidents are slow. A change took about 0.1 s with 100 events, and 0.5 s with 200.
+- There's no limit on size short of a million entries, but large incidents are slow. A change took about 0.1 s with 100 events, and 0.5 s with 200.
 
 ## The code
 
