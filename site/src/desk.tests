@@ -1,7 +1,8 @@
+import json
 import test_tabs { css, open_blank_tab, open_tab, role }
 import ./helpers { all_ranges, open_incident, range_of, select }
 import ./rules/facts { between }
-import ./rules/incident { incident_of }
+import ./rules/incident { Incident, incident_of }
 
 with test_tabs
 
@@ -10,6 +11,14 @@ test "a change outlasts a reload" {
   tab.click("Withdraw #11")
   tab.reload()
   expect range_of(tab, "Failover") == "14:09–14:20"
+}
+
+// A test can't kill its browser, so this looks for the change in the one area that outlasts that.
+test "a change is saved where a crash can't take it" {
+  tab = open_tab("/")
+  tab.click("Withdraw #11")
+  saved = json.try_decode<Incident>(tab.stored(:unsent, "incident") else "")
+  expect saved?.statements_where(it => it.standing is :withdrawn) == [10]
 }
 
 test "undo and redo work from their buttons and their keys" {
