@@ -151,7 +151,7 @@ test "the buttons, the chart and the review agree with a search of every schedul
 
     expect tab.count(css("dialog")) == 0
     if model != former {
-      expect json.try_decode<Incident>(tab.stored(:local, "incident") else "") == model.incident()
+      expect json.try_decode<Incident>(tab.stored(:unsent, "incident") else "") == model.incident()
     }
 
     // Without a pause, the next press could be taken for half of a double click.

@@ -8,15 +8,33 @@ import ./rules/events { Event, merge }
 import ./rules/incident { Incident }
 import ./rules/timeline { Range }
 
+// `:unsent` is the area that outlasts a crash.
 live store = storage.slot(
+  "incident",
+  example.checkout_outage(),
+  from_text: Incident.read,
+  area: :unsent,
+  on.outside_change: follow_other_tab(),
+)
+
+// Earlier versions of the page saved here. It's only read, and only until `store` holds something.
+live former_store = storage.slot(
   "incident",
   example.checkout_outage(),
   from_text: Incident.read,
   on.outside_change: follow_other_tab(),
 )
 
-pub live incident = @store.value
-pub live is_unreadable = @store.is_unreadable
+live is_store_empty = @store.found is none and not @store.is_unreadable
+
+pub live incident = if @is_store_empty { @former_store.value } else { @store.value }
+
+pub live is_unreadable = if @is_store_empty {
+  @former_store.is_unreadable
+} else {
+  @store.is_unreadable
+}
+
 pub live timeline = @incident.timeline()
 pub live unjoined = @incident.unjoined_timeline()
 pub live events = merge(@timeline)

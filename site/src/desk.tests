@@ -1,5 +1,5 @@
 import json
-import test_tabs { css, open_blank_tab, open_tab, role }
+import test_tabs { TabStorageArea, css, open_blank_tab, open_tab }
 import ./helpers { all_ranges, open_incident, range_of, select }
 import ./rules/facts { between }
 import ./rules/incident { Incident, incident_of }
@@ -19,6 +19,16 @@ test "a change is saved where a crash can't take it" {
   tab.click("Withdraw #11")
   saved = json.try_decode<Incident>(tab.stored(:unsent, "incident") else "")
   expect saved?.statements_where(it => it.standing is :withdrawn) == [10]
+}
+
+test "what an earlier version saved is opened, and carried on from" {
+  tab = open_blank_tab()
+  tab.store(:local, "incident", json.encode(incident_of(["Restart"], [between(0, 0, 60)])))
+  tab.visit("/")
+  expect all_ranges(tab) == ["00:00–00:01"]
+  tab.click("Withdraw #1")
+  tab.reload()
+  expect all_ranges(tab) == ["time unknown"]
 }
 
 test "undo and redo work from their buttons and their keys" {
@@ -42,9 +52,9 @@ test "two tabs build on each other's changes, and neither can undo the other's" 
 }
 
 test "saved text that can't be read is owned up to" {
-  tab = open_blank_tab()
-  tab.store(:local, "incident", "[1, 2")
-  tab.visit("/")
+  tab = open_tab("/")
+  tab.store(each<TabStorageArea>(:unsent, :local), "incident", "[1, 2")
+  tab.reload()
   expect tab.is_visible("What this browser had saved couldn't be read, so this is the example.")
 }
 

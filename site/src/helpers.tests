@@ -1,12 +1,12 @@
 // What the page tests share.
 import json
-import test_tabs { BrowserTab, css, open_blank_tab }
+import test_tabs { BrowserTab, css, open_tab }
 import ./rules/incident { Incident }
 
 pub fn open_incident(incident: Incident) -> BrowserTab {
-  tab = open_blank_tab()
-  tab.store(:local, "incident", json.encode(incident))
-  tab.visit("/")
+  tab = open_tab("/")
+  tab.store(:unsent, "incident", json.encode(incident))
+  tab.reload()
   tab
 }
 
