@@ -73,3 +73,11 @@ test "undoing a deletion doesn't pass the selection to another event" {
   tab.click("Undo")
   expect tab.count(css(".inspector")) == 0
 }
+
+test "a tab that missed another's change doesn't save over it" {
+  tab = open_tab("/")
+  theirs = json.encode(incident_of(["Restart"], []))
+  tab.store(:unsent, "incident", theirs, is_heard: false)
+  tab.click("Withdraw #7")
+  expect tab.stored(:unsent, "incident") == theirs
+}
