@@ -1,5 +1,5 @@
 import json
-import test_tabs { TabStorageArea, css, open_blank_tab, open_tab }
+import test_tabs { TabStorageArea, css, open_blank_tab, open_tab, wait }
 import ./helpers { all_ranges, open_incident, range_of, select }
 import ./rules/facts { between }
 import ./rules/incident { Incident, incident_of }
@@ -80,4 +80,42 @@ test "a tab that missed another's change doesn't save over it" {
   tab.store(:unsent, "incident", theirs, is_heard: false)
   tab.click("Withdraw #7")
   expect tab.stored(:unsent, "incident") == theirs
+}
+
+test "whatever a tab does after missing a change, it catches up, and says just that" {
+  (ready, last) = each<(List<Str>, Str)>(
+    ([], "Withdraw #7"),
+    ([], "Restore #11"),
+    ([], "Undo"),
+    (["Undo"], "Redo"),
+    (["More for #7"], "Delete statement"),
+    (["More for Checkout recovers"], "Delete event"),
+    (["More for Checkout recovers", "Rename…"], "Save"),
+    (["Explain #15", "Loosen #4"], "Save"),
+    (["More for this incident", "Rename the incident or its teams…"], "Save"),
+    (["More for this incident", "Open the example"], "Open it"),
+  )
+
+  tab = open_tab("/")
+  tab.click("Withdraw #11")
+  for label in ready { tab.click(label) }
+  wait(10s)
+  theirs = json.encode(incident_of(["Restart"], []))
+  tab.store(:unsent, "incident", theirs, is_heard: false)
+  tab.click(last)
+
+  expect tab.stored(:unsent, "incident") == theirs and all_ranges(tab) == ["time unknown"]
+  expect tab.count(css("dialog")) == 0 and tab.is_disabled("Undo") and tab.is_disabled("Redo")
+  expect tab.is_visible("Another tab had changed the incident, so that wasn't done.")
+  expect tab.count(css("[data-kind=info]")) == 0
+}
+
+test "changes still build on each other when they can't be saved" {
+  tab = open_tab("/")
+  tab.click("Withdraw #11")
+  tab.set_storage_full(true)
+  tab.click("Withdraw #7")
+  tab.click("Withdraw #6")
+  expect tab.texts(css(".account [data-standing=withdrawn] .cite")) == ["#6", "#7", "#11"]
+  expect tab.has_text(css("body"), "Your changes couldn't be saved on this device.")
 }
