@@ -9,7 +9,7 @@ import ./words/phrases { cite }
 
 // A new entry's first statement can't contradict anything, so there's no verdict to give.
 pub fn add_entry(team: Team, label: Str, first_fact: Fact?, source: Str) {
-  desk.change(incident => {
+  _ = desk.change(incident => {
     _ = incident.add_entry(team, label)
     if first_fact is some(fact) { _ = incident.state(fact, source.trim()) }
   })
@@ -18,26 +18,26 @@ pub fn add_entry(team: Team, label: Str, first_fact: Fact?, source: Str) {
 }
 
 pub fn rename(entry: Size, label: Str) {
-  desk.change(incident => incident.entries[entry].label = label)
+  _ = desk.change(incident => incident.entries[entry].label = label)
   attention.close()
 }
 
 pub fn remove_entry(entry: Size) {
   name = desk.incident.entry_name(entry)
   mentions = desk.incident.statements.count(it => it.fact.mentions(entry))
-  desk.change(incident => incident.remove_entry(entry))
+  desk.change(incident => incident.remove_entry(entry)) else return
   desk.forget_positions()
   toasts.show("Deleted “{name}” and {mentions.with_noun("statement", "statements")}.")
 }
 
 pub fn state(fact: Fact, source: Str) {
-  at = desk.change(incident => incident.state(fact, source))
+  at = desk.change(incident => incident.state(fact, source)) else return
   attention.close()
   announce_verdict(at, "Added {cite(at)}.")
 }
 
 pub fn join(pairing: Pairing) {
-  at = desk.change(incident => incident.join(pairing))
+  at = desk.change(incident => incident.join(pairing)) else return
   attention.close()
   announce_verdict(at, "Joined.")
 }
@@ -51,24 +51,24 @@ pub fn restate(at: Size, fact: Fact, source: Str) {
     standing: if is_withdrawn { :withdrawn } else { :accepted },
   }
 
-  desk.change(incident => incident.restate(at, statement))
+  desk.change(incident => incident.restate(at, statement)) else return
   attention.close()
   announce_verdict(at, "Changed {cite(at)}.")
 }
 
 pub fn erase(at: Size) {
-  desk.change(incident => incident.erase(at))
+  desk.change(incident => incident.erase(at)) else return
   announce("Deleted the statement.")
 }
 
 pub fn withdraw(at: Size) {
-  desk.change(incident => incident.withdraw(at))
+  desk.change(incident => incident.withdraw(at)) else return
   attention.dismiss(:explanation(at))
   announce("Withdrew {cite(at)}.")
 }
 
 pub fn accept(at: Size) {
-  desk.change(incident => incident.accept(at))
+  desk.change(incident => incident.accept(at)) else return
   announce_verdict(at, "Accepted {cite(at)}.")
 }
 

@@ -55,22 +55,23 @@ pub live can_redo = @history.can_redo()
 // Each entry's range from before the latest change.
 var former_ranges: List<Range> = []
 
-// Every change to the incident is made here, as one step for Undo.
-pub fn change<R: Owned>(make_change: fn(edit Incident) -> R) -> R {
+// Every change to the incident is made here, as one step for Undo. It gives none if another tab got
+// in first, and then the change isn't made.
+pub fn change<R: Owned>(make_change: fn(edit Incident) -> R) -> R? {
   attention.consider(none)
   @former_ranges = List.filled_by(@timeline.entry_count, entry => @timeline.range(entry))
   var next = copy @incident
   outcome = make_change(edit next)
   if next != @incident {
     @history.record(@incident)
-    @store.set(next)
+    if not save(next) { return none }
   }
 
   outcome
 }
 
 pub fn start_over(next: Incident) {
-  change(incident => incident = next)
+  _ = change(incident => incident = next)
   forget_positions()
 }
 
@@ -86,7 +87,24 @@ pub fn redo() {
 
 fn jump_to(next: Incident) {
   forget_positions()
-  @store.set(next)
+  _ = save(next)
+}
+
+// A tab that was asleep may not have heard of another's save. Its own change can't be made on top
+// of that, since the positions in it may now mean other things.
+fn save(next: Incident) -> Bool {
+  seen = copy @store.value
+  is_saved = @store.change(newest => {
+    if newest != seen { return false }
+    newest = next
+    true
+  })
+
+  if not is_saved {
+    toasts.show("Another tab had changed the incident, so that wasn't done.", kind: :warning)
+  }
+
+  is_saved
 }
 
 // Undo mustn't erase what another tab has done.

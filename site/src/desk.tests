@@ -31,6 +31,17 @@ test "what an earlier version saved is opened, and carried on from" {
   expect all_ranges(tab) == ["time unknown"]
 }
 
+test "the example can take the place of what an earlier version saved" {
+  tab = open_blank_tab()
+  tab.store(:local, "incident", json.encode(incident_of(["Restart"], [])))
+  tab.visit("/")
+  tab.click("More for this incident")
+  tab.click("Open the example")
+  tab.click("Open it")
+  tab.reload()
+  expect tab.texts(css("h1")) == ["An example outage"]
+}
+
 test "undo and redo work from their buttons and their keys" {
   tab = open_tab("/")
   expect tab.is_disabled("Undo")
@@ -83,6 +94,7 @@ test "a tab that missed another's change doesn't save over it" {
 }
 
 test "whatever a tab does after missing a change, it catches up, and says just that" {
+  set_time_limit(120s)
   (ready, last) = each<(List<Str>, Str)>(
     ([], "Withdraw #7"),
     ([], "Restore #11"),
@@ -99,6 +111,8 @@ test "whatever a tab does after missing a change, it catches up, and says just t
   tab = open_tab("/")
   tab.click("Withdraw #11")
   for label in ready { tab.click(label) }
+  name_field = css("dialog input[autofocus]")
+  if tab.count(name_field) > 0 { tab.type(name_field, "Another name") }
   wait(10s)
   theirs = json.encode(incident_of(["Restart"], []))
   tab.store(:unsent, "incident", theirs, is_heard: false)

@@ -78,7 +78,7 @@ pub view NewIncidentForm() {
 
 pub view RenameIncidentForm() {
   fn save(renamed: Incident) {
-    desk.change(incident => incident = renamed)
+    _ = desk.change(incident => incident = renamed)
     attention.close()
   }
 
