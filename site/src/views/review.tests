@@ -1,6 +1,7 @@
 import test_tabs { css, open_tab }
 import ../helpers { open_incident }
-import ../rules/incident { Incident }
+import ../rules/facts { between, later }
+import ../rules/incident { Incident, incident_of }
 
 with test_tabs
 
@@ -42,4 +43,12 @@ test "an empty incident has an empty review" {
   tab = open_incident(Incident.blank("Drill"))
   tab.click("Review")
   expect tab.is_visible("There are no events yet.") and tab.count(css(".record")) == 0
+}
+
+test "two events that a file gives one name are told apart" {
+  told = [between(0, 0, 60), later(2, 60, 60, 0)]
+  tab = open_incident(incident_of(["Restart", "Alert", "Restart"], told))
+  tab.click("Review")
+  expect tab.texts(css(".event .entry-name")) == ["Restart", "Restart (2)", "Alert"]
+  expect tab.texts(css("tbody td"))[6..9] == ["Restart (2)", "Network", "Restart"]
 }

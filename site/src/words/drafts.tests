@@ -1,4 +1,5 @@
 import ../rules/facts { later }
+import ../rules/incident { incident_of }
 
 test "opening a statement and saving it changes nothing" (fact: Fact) {
   // Neither of these can be written in a form.
@@ -21,4 +22,9 @@ test "a draft that says nothing, or nonsense, is a mistake" {
     StatementDraft { kind: :gap, least: "2", most: "90s", other: 1 },
   )
   expect draft.fact(0) fails Mistake { .. }
+}
+
+test "a name that only looks like another in the account is taken too" {
+  typed = each("café down", "Café  down", "Cafe\u{301} down", "Café\u{a0}down")
+  expect entry_label(typed, incident_of(["Café down"], []), :first) fails Mistake { .. }
 }
