@@ -23,7 +23,7 @@ pub fn rename(entry: Size, label: Str) {
 }
 
 pub fn remove_entry(entry: Size) {
-  name = desk.incident.entry_name(entry)
+  name = copy desk.names[entry]
   mentions = desk.incident.statements.count(it => it.fact.mentions(entry))
   desk.change(incident => incident.remove_entry(entry)) else return
   desk.forget_positions()

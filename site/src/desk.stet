@@ -7,6 +7,7 @@ import ./example
 import ./rules/events { Event, merge }
 import ./rules/incident { Incident }
 import ./rules/timeline { Range }
+import ./words/naming { entry_names }
 
 // `:unsent` is the area that outlasts a crash.
 live store = storage.slot(
@@ -35,6 +36,7 @@ pub live is_unreadable = if @is_store_empty {
   @store.is_unreadable
 }
 
+pub live names = entry_names(@incident)
 pub live timeline = @incident.timeline()
 pub live unjoined = @incident.unjoined_timeline()
 pub live events = merge(@timeline)

@@ -1,6 +1,5 @@
 // All that the engineer has entered. This is what's saved, and the timeline is worked out from it.
 import json { Json }
-import unicode
 import ./facts { Fact, Gap, Pairing, TimeRange }
 import ./network { most_points }
 import ./revisions
@@ -13,8 +12,6 @@ pub type Team = first | second
 
 // An event as one team tells it.
 pub data Entry { team: Team, label: Text }
-
-pub fn Entry.is_called(self, label: Str) -> Bool { unicode.lower(@label) == unicode.lower(label) }
 
 pub data Incident {
   title: Text,
@@ -74,13 +71,6 @@ pub fn Incident.unjoined_timeline(self) -> Timeline {
 
 pub fn Incident.team_name(self, team: Team) -> Str {
   if team is :first { @first_team } else { @second_team }
-}
-
-// An entry's label, followed by its team if both teams use that label.
-pub fn Incident.entry_name(self, at: Size) -> Text {
-  entry = @entries[at]
-  is_shared = @entries.any(other => other.team != entry.team and other.label == entry.label)
-  if is_shared { "{entry.label} ({@team_name(entry.team)})" } else { entry.label }
 }
 
 pub fn Incident.entries_of(self, team: Team) -> List<Size> {

@@ -43,7 +43,7 @@ view EntryCard(entry: Size) {
 }
 
 pub view EntryHeading(entry: Size) {
-  name = desk.incident.entry_name(entry)
+  name = desk.names[entry]
 
   <header class="entry-heading">
     <h3><EntryName entry={entry}/></h3>

@@ -81,7 +81,7 @@ pub view EntrySelect(edit chosen: Size?, left_out: Size? = none, ...select) {
     for team in Team.all {
       <optgroup label={desk.incident.team_name(team)}>
         for entry in desk.incident.entries_of(team) if entry != left_out {
-          <option value="{entry}">{desk.incident.entry_name(entry)}</option>
+          <option value="{entry}">{desk.names[entry]}</option>
         }
       </optgroup>
     }

@@ -8,8 +8,9 @@ must only panic explicitly
 // An entry's name, after the mark of its team.
 pub view EntryName(entry: Size) {
   told = desk.incident.entries.get(entry) else return
+  name = desk.names.get(entry) else return
 
-  <span class="entry-name" data-team={told.team}>{told.label}</span>
+  <span class="entry-name" data-team={told.team}>{name}</span>
 }
 
 // A fact in words. Under its own entry's heading, it needs no subject.

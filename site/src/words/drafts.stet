@@ -4,6 +4,7 @@ import ../rules/facts { Fact, Gap, Seconds, Side, Time, TimeRange }
 import ../rules/incident { Incident, Team }
 import ../rules/timeline { Statement }
 import ./clock
+import ./naming { look }
 
 pub table Kind | label: Str {
   time         | "By the clock"
@@ -99,8 +100,9 @@ fn length_field(typed: Str) -> Seconds? {
 // Statements refer to events by name, so no two in one account may share one.
 pub fn entry_label(typed: Str, incident: Incident, team: Team, renaming: Size? = none) -> Text {
   label = unicode.trim(typed)
-  if label.is_empty() { fail Mistake { advice: "Say what happened." } }
-  if incident.entries_of(team).any(at => at != renaming and incident.entries[at].is_called(label)) {
+  if look(label).is_empty() { fail Mistake { advice: "Say what happened." } }
+  others = incident.entries_of(team).filter(at => at != renaming)
+  if others.any(at => look(incident.entries[at].label) == look(label)) {
     fail Mistake { advice: "This account already has an event by that name." }
   }
 

@@ -1,6 +1,6 @@
 // What each entry is called, on the page and in the review.
 import unicode
-import ../rules/incident { Incident }
+import ../rules/incident { Incident, Team }
 
 // What a reader takes in of a name. Case, spacing and invisible characters make no difference.
 pub fn look(name: Str) -> Text {
@@ -12,6 +12,8 @@ pub fn look(name: Str) -> Text {
   unicode.name_key(unicode.words(visible).join(" "))
 }
 
+// An entry goes by its label, and then its team if both teams use that label. The forms refuse a
+// label that its account already has, but a file may repeat one, so a repeat is numbered.
 pub fn entry_names(incident: Incident) -> List<Text> {
   claim result.size == incident.entries.size
 
@@ -19,5 +21,34 @@ pub fn entry_names(incident: Incident) -> List<Text> {
   claim result.all_distinct(name => look(name))
   claim every at, name in result { name.starts_with(incident.entries[at].label) }
 
-  List.filled_by(incident.entries.size, at => incident.entry_name(at))
+  told = Set.of(incident.entries.map(entry => (entry.team, look(entry.label))))
+  var names = List<Text>(), taken = Set<Text>()
+  for entry in incident.entries {
+    invariant names.all_distinct(name => look(name))
+    invariant every name in names { taken.has(look(name)) }
+
+    var stem = copy entry.label
+    if look(stem).is_empty() { stem += "Unnamed event" }
+    if Team.all.all(team => told.has((team, look(entry.label)))) {
+      stem += " ({incident.team_name(entry.team)})"
+    }
+
+    name = unused_name(stem, taken)
+    taken.add(look(name))
+    names.push(name)
+  }
+
+  names
+}
+
+fn unused_name(stem: Str, taken: Set<Text>) -> Text {
+  claim result.starts_with(stem) and not taken.has(look(result))
+
+  var name = "{stem}", number = 1
+  while taken.has(look(name)) {
+    number += 1
+    name = "{stem} ({number})"
+  }
+
+  name
 }

@@ -1,4 +1,4 @@
-import ../rules/incident { Entry, Team }
+import ../rules/incident { Entry, incident_of }
 
 // These are alike, or like what another of them is turned into.
 table Label   | text: Str {
@@ -26,3 +26,6 @@ test "whatever the labels, each entry has a name of its own" (
 
 expect look(Label.plain.text) == look(each(Label.spaced, Label.hidden).text)
 expect look("Cafe down") != look("Café down") and look("re start") != look("restart")
+
+expect entry_names(incident_of(["Restart", "restart", "Alert", "", "Alert"], []))
+  == ["Restart (Network)", "restart (Database)", "Alert", "Unnamed event", "Alert (2)"]

@@ -4,6 +4,7 @@ import ../rules/conflicts { conflict_at }
 import ../rules/events { Event, just_before, merge, unordered_with }
 import ../rules/incident { Incident, Team }
 import ../rules/timeline { Standing, Timeline }
+import ./naming { entry_names }
 import ./phrases { cite, conflict_summary, listed, predicate, range_text }
 
 pub const reading_note = "Each event happened at some moment within its range. A row's place in the list isn't evidence of order: one event follows another only where the accepted statements force it. “Certainly after” names only the nearest such events."
@@ -23,27 +24,28 @@ pub data Report { title: Text, rows: List<Row>, sections: List<Section> }
 
 pub fn Report.of(incident: Incident, timeline: Timeline) -> Report {
   events = merge(timeline)
+  names = entry_names(incident)
   rows = events.map(event => Row {
     lead: event.lead,
     when: range_text(event.range),
-    what: event_names(incident, [event]),
+    what: event_names(names, [event]),
     told_by: tellers(incident, event),
-    follows: event_names(incident, just_before(timeline, events, event)),
-    unordered: event_names(incident, unordered_with(timeline, events, event)),
+    follows: event_names(names, just_before(timeline, events, event)),
+    unordered: event_names(names, unordered_with(timeline, events, event)),
   })
 
   sections = [
-    Section { heading: "Still in dispute", lines: lines(incident, timeline, :refused) },
-    Section { heading: "Withdrawn", lines: lines(incident, timeline, :withdrawn) },
-    Section { heading: "Accepted statements", lines: lines(incident, timeline, :accepted) },
+    Section { heading: "Still in dispute", lines: lines(incident, names, timeline, :refused) },
+    Section { heading: "Withdrawn", lines: lines(incident, names, timeline, :withdrawn) },
+    Section { heading: "Accepted statements", lines: lines(incident, names, timeline, :accepted) },
   ]
 
   Report { title: incident.title, rows, sections: sections.filter(it => not it.lines.is_empty()) }
 }
 
-fn event_names(incident: Incident, events: [Event]) -> Text {
+fn event_names(names: [Text], events: [Event]) -> Text {
   if events.is_empty() { return "—" }
-  events.map(event => event.entries.map(entry => incident.entry_name(entry)).join(" / ")).join("; ")
+  events.map(event => event.entries.map(entry => names[entry]).join(" / ")).join("; ")
 }
 
 fn tellers(incident: Incident, event: Event) -> Text {
@@ -51,16 +53,16 @@ fn tellers(incident: Incident, event: Event) -> Text {
   listed(teams.map(team => "{incident.team_name(team)}"))
 }
 
-fn lines(incident: Incident, timeline: Timeline, standing: Standing) -> List<Line> {
+fn lines(incident: Incident, names: [Text], timeline: Timeline, standing: Standing) -> List<Line> {
   incident
     .statements_where(statement => statement.standing == standing)
-    .map(at => Line { citation: cite(at), text: statement_text(incident, timeline, at) })
+    .map(at => Line { citation: cite(at), text: statement_text(names, timeline, at) })
 }
 
-fn statement_text(incident: Incident, timeline: Timeline, at: Size) -> Text {
-  statement = incident.statements[at]
-  var text = "“{incident.entry_name(statement.fact.entry())}” {predicate(statement.fact)}"
-  if statement.fact.other() is some(other) { text += " “{incident.entry_name(other)}”" }
+fn statement_text(names: [Text], timeline: Timeline, at: Size) -> Text {
+  statement = timeline.statements[at]
+  var text = "“{names[statement.fact.entry()]}” {predicate(statement.fact)}"
+  if statement.fact.other() is some(other) { text += " “{names[other]}”" }
   if not statement.source.is_empty() { text += " ({statement.source})" }
   if statement.standing is not :refused { return "{text}." }
   verdict = conflict_at(timeline, at).map(conflict_summary)
