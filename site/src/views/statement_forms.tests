@@ -1,5 +1,7 @@
 import test_tabs { css, open_tab }
-import ../helpers { all_ranges, range_of }
+import ../helpers { all_ranges, open_incident, range_of }
+import ../rules/facts { between }
+import ../rules/incident { incident_of }
 
 with test_tabs
 
@@ -63,4 +65,17 @@ test "a form is closed if another tab deletes from under it" {
   another.click("Delete statement")
   expect one.is_visible("Another tab changed the incident, so the dialog was closed.")
   expect one.count(css("dialog")) == 0 and range_of(one, "Failover") == "14:09–14:20"
+}
+
+test "giving a refused statement its source doesn't accept it, though it would fit now" {
+  tab = open_incident(incident_of(["Restart"], [between(0, 0, 60), between(0, 120, 180)]))
+  tab.click("Withdraw #1")
+  tab.click(css(".account [aria-label='More for #2']"))
+  tab.click("Loosen or edit…")
+  tab.type("Source", "Tom")
+  tab.click("Save")
+  expect all_ranges(tab) == ["time unknown"]
+  expect tab.has_text(css(".contradictions"), "Tom")
+  tab.click("Accept it")
+  expect all_ranges(tab) == ["00:02–00:03"]
 }
