@@ -4,7 +4,6 @@ import ./attention
 import ./desk
 import ./rules/facts { Fact, Pairing }
 import ./rules/incident { Team }
-import ./rules/timeline { Statement }
 import ./words/phrases { cite }
 
 // A new entry's first statement can't contradict anything, so there's no verdict to give.
@@ -42,16 +41,8 @@ pub fn join(pairing: Pairing) {
   announce_verdict(at, "Joined.")
 }
 
-// A refused statement gets another hearing, but a withdrawn one stays withdrawn.
-pub fn restate(at: Size, fact: Fact, source: Str) {
-  is_withdrawn = desk.incident.statements[at].standing is :withdrawn
-  statement = Statement {
-    fact,
-    source,
-    standing: if is_withdrawn { :withdrawn } else { :accepted },
-  }
-
-  desk.change(incident => incident.restate(at, statement)) else return
+pub fn amend(at: Size, fact: Fact, source: Str) {
+  desk.change(incident => incident.amend(at, fact, source)) else return
   attention.close()
   announce_verdict(at, "Changed {cite(at)}.")
 }

@@ -4,7 +4,7 @@ import ./facts { Fact, Gap, Pairing, TimeRange }
 import ./network { most_points }
 import ./revisions
 import ./timeline {
-  Statement, Timeline, is_fairly_recorded, is_possible, shows_the_same,
+  Standing, Statement, Timeline, is_fairly_recorded, is_possible, shows_the_same,
   same_schedules_show_the_same,
 }
 
@@ -156,7 +156,28 @@ pub fn Incident.accept(edit self, at: Size) {
   @restate(at, Statement { ..@statements[at], standing: :accepted })
 }
 
-pub fn Incident.restate(edit self, at: Size, statement: Statement) {
+// An edit. A refused statement gets another hearing, but a withdrawn one stays withdrawn.
+pub fn Incident.amend(edit self, at: Size, fact: Fact, source: Str) {
+  require at < @statements.size and fact.is_among(@entries.size)
+  spec was = old self
+  spec former = was.statements[at]
+  claim @is_consistent()
+  claim if was.is_consistent() and fact != former.fact {
+    standing: Standing = if former.standing is :withdrawn { :withdrawn } else { :accepted }
+    @has_heard(was, at, Statement { fact, source, standing })
+  }
+
+  // Saying who vouches for a statement neither lets it in nor puts it out.
+  claim if was.is_consistent() and fact == former.fact {
+    statements = revisions.replaced(was.statements, at, Statement { ..former, source })
+    self == Incident { ..was, statements }
+  }
+
+  standing: Standing = if @statements[at].standing is :withdrawn { :withdrawn } else { :accepted }
+  @restate(at, Statement { fact, source, standing })
+}
+
+fn Incident.restate(edit self, at: Size, statement: Statement) {
   require at < @statements.size and statement.fact.is_among(@entries.size)
   spec was = old self
   claim @is_consistent()

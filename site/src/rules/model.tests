@@ -111,6 +111,7 @@ pub fn Model.apply(edit self, step: Step) {
     :say(said) => @hear(at, Told { said: @record.get(at)?.said else said, standing: :accepted })
     :withdraw(_) => @record[at].standing = :withdrawn
     :accept(_) => @hear(at, Told { ..@record[at], standing: :accepted })
+    :restate(_, said) if said == @record[at].said => {}
     :restate(_, said) => {
       standing: Standing = if @record[at].standing is :withdrawn { :withdrawn } else { :accepted }
       @hear(at, Told { said, standing })
@@ -244,15 +245,7 @@ fn take_step(edit incident: Incident, step: Step, model: Model) {
     }
     :withdraw(_) => incident.withdraw(at)
     :accept(_) => incident.accept(at)
-    :restate(_, said) => {
-      standing: Standing = if model.record[at].standing is :withdrawn {
-        :withdrawn
-      } else {
-        :accepted
-      }
-
-      incident.restate(at, Statement { fact: model.fact(said), standing })
-    }
+    :restate(_, said) => incident.amend(at, model.fact(said), "")
     :erase(_) => incident.erase(at)
     :enter_anew(_) => {}
   }

@@ -31,7 +31,7 @@ pub view EditStatementForm(at: Size) {
     entry={statement.fact.entry()}
     start={StatementDraft.of(statement)}
     rest={withdrawn(desk.timeline, at)}
-    on.save={commands.restate(at, value.fact, value.source)}
+    on.save={commands.amend(at, value.fact, value.source)}
   >
     <EntryName entry={statement.fact.entry()}/>" happened…"
     if statement.standing is :withdrawn {
@@ -54,7 +54,7 @@ pub view LoosenForm(at: Size, suggestion: Fact?) {
     entry={statement.fact.entry()}
     start={StatementDraft.of(Statement { ..statement, fact: suggestion else statement.fact })}
     rest={withdrawn(desk.timeline, at)}
-    on.save={commands.restate(at, value.fact, value.source)}
+    on.save={commands.amend(at, value.fact, value.source)}
   >
     "It now says: "<Sentence fact={statement.fact}/>". {hint}"
   </StatementForm>
