@@ -156,7 +156,7 @@ pub fn Incident.accept(edit self, at: Size) {
   @restate(at, Statement { ..@statements[at], standing: :accepted })
 }
 
-// An edit. A refused statement gets another hearing, but a withdrawn one stays withdrawn.
+// An edit. A statement that now says something else gets another hearing, unless it's withdrawn.
 pub fn Incident.amend(edit self, at: Size, fact: Fact, source: Str) {
   require at < @statements.size and fact.is_among(@entries.size)
   spec was = old self
@@ -173,7 +173,9 @@ pub fn Incident.amend(edit self, at: Size, fact: Fact, source: Str) {
     self == Incident { ..was, statements }
   }
 
-  standing: Standing = if @statements[at].standing is :withdrawn { :withdrawn } else { :accepted }
+  told = @statements[at]
+  keeps_standing = told.standing is :withdrawn or fact == told.fact
+  standing: Standing = if keeps_standing { told.standing } else { :accepted }
   @restate(at, Statement { fact, source, standing })
 }
 
