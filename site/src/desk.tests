@@ -133,3 +133,13 @@ test "changes still build on each other when they can't be saved" {
   expect tab.texts(css(".account [data-standing=withdrawn] .cite")) == ["#6", "#7", "#11"]
   expect tab.has_text(css("body"), "Your changes couldn't be saved on this device.")
 }
+
+test "an undo doesn't pass an open menu to another event" {
+  tab = open_tab("/")
+  tab.click("More for Firmware push starts")
+  tab.click("Delete event")
+  tab.click("More for Routes come back")
+  tab.press("ctrl+z")
+  if tab.is_visible("Delete event") { tab.click("Delete event") }
+  expect tab.texts(css(".account h3")).has("Packet-loss alert fires")
+}
