@@ -1,5 +1,5 @@
 import json
-import test_tabs { TabStorageArea, css, open_blank_tab, open_tab, wait }
+import test_tabs { TabStorageArea, css, open_blank_tab, open_tab, role, wait }
 import ./helpers { all_ranges, open_incident, range_of, select }
 import ./rules/facts { between }
 import ./rules/incident { Incident, incident_of }
@@ -142,4 +142,31 @@ test "an undo doesn't pass an open menu to another event" {
   tab.press("ctrl+z")
   if tab.is_visible("Delete event") { tab.click("Delete event") }
   expect tab.texts(css(".account h3")).has("Packet-loss alert fires")
+}
+
+type Shift = undo | redo | other_tab
+
+test "no event's or statement's menu stays open when the positions move" {
+  set_time_limit(120s)
+  shift = each(Shift.undo, Shift.redo, Shift.other_tab)
+  menu = each(
+    ".account [aria-label='More for Routes come back']",
+    ".inspector [aria-label='More for Routes come back']",
+    ".account [aria-label='More for #5']",
+  )
+
+  tab = open_tab("/")
+  tab.click("More for Firmware push starts")
+  tab.click("Delete event")
+  if shift is :redo { tab.click("Undo") }
+  select(tab, "Routes come back")
+  tab.click(css(menu))
+  expect tab.count(role(:menuitem)) == 2
+  match shift {
+    :undo => tab.press("ctrl+z")
+    :redo => tab.press("ctrl+shift+z")
+    :other_tab => open_tab("/").click("Withdraw #1")
+  }
+
+  expect tab.count(role(:menuitem)) == 0
 }
