@@ -22,6 +22,9 @@ pub var selected_entry: Size? = none
 // The pairing that the chart is previewing.
 pub var considered: Pairing? = none
 
+// A view that has state of its own about a position takes this as its key.
+pub var reset_count = 0
+
 pub fn open(next: Dialog) {
   dismiss(next)
   @dialogs.push(next)
@@ -39,6 +42,7 @@ pub fn select(entry: Size?) {
 pub fn consider(pairing: Pairing?) { @considered = pairing }
 
 pub fn reset() {
+  @reset_count += 1
   @dialogs = []
   select(none)
 }

@@ -6,6 +6,7 @@ import ../commands
 import ../desk
 import ../rules/incident { Team }
 import ./names { EntryName }
+import ./row_menu { RowMenu }
 import ./statements { StatementList }
 
 pub view Accounts() {
@@ -36,7 +37,7 @@ view EntryCard(entry: Size) {
   live told =
     desk.incident.statements_where(it => it.fact is not :same(_) and it.fact.entry() == entry)
 
-  <article class="entry">
+  <article class="entry" tabindex="-1">
     <EntryHeading entry={entry}/>
     <StatementList positions={@told} has_subject={false}/>
   </article>
@@ -55,10 +56,9 @@ pub view EntryHeading(entry: Size) {
     >
       <Icon name={icons.plus}/>
     </button>
-    <menus.Menu class="ghost small icon" aria-label="More for {name}">
-      view label() { <Icon name={icons.ellipsis}/> }
+    <RowMenu subject={name}>
       <menus.MenuItem on.click={attention.open(:rename(entry))}>"Rename…"</menus.MenuItem>
       <menus.MenuItem on.click={commands.remove_entry(entry)}>"Delete event"</menus.MenuItem>
-    </menus.Menu>
+    </RowMenu>
   </header>
 }

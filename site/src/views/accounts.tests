@@ -31,3 +31,11 @@ test "a double click on Withdraw doesn't go on to restore" {
   tab.double_click("Withdraw #11")
   expect range_of(tab, "Failover") == "14:09–14:20"
 }
+
+test "after deleting an event, the keyboard goes on from the same place" {
+  tab = open_tab("/")
+  tab.press_in("More for Routes come back", "enter")
+  tab.press_in("Delete event", "enter")
+  tab.press("tab")
+  expect tab.is_focused("Add a statement about Traffic surges to site B")
+}

@@ -1,5 +1,4 @@
 // A statement in a list, with what can be done to it.
-import icons { Icon }
 import widgets/menus
 import ../attention
 import ../commands
@@ -7,6 +6,7 @@ import ../desk
 import ../rules/timeline { Statement }
 import ../words/phrases { cite }
 import ./names { Sentence }
+import ./row_menu { RowMenu }
 
 pub view StatementList(positions: [Size], has_subject: Bool = true) {
   <ul class="statements" tabindex="-1">
@@ -28,15 +28,14 @@ view StatementRow(at: Size, has_subject: Bool) {
       </small>
     </div>
     <NextStep at={at} statement={statement}/>
-    <menus.Menu class="ghost small icon" aria-label="More for {cite(at)}">
-      view label() { <Icon name={icons.ellipsis}/> }
+    <RowMenu subject={cite(at)}>
       if statement.fact is not :same(_) {
         <menus.MenuItem on.click={attention.open(:edit_statement(at))}>
           "Loosen or edit…"
         </menus.MenuItem>
       }
       <menus.MenuItem on.click={commands.erase(at)}>"Delete statement"</menus.MenuItem>
-    </menus.Menu>
+    </RowMenu>
   </li>
 }
 
