@@ -50,3 +50,13 @@ test "a preview shrinks the bars too" {
   tab.hover(css(".candidate .entry-name", text: "Failover to the standby"))
   expect (tab.bounding_box(bar).width - 4.0 * minute).abs() < 1.0
 }
+
+test "a preview doesn't follow the keyboard to the review" {
+  tab = open_tab("/")
+  select(tab, "Traffic surges to site B")
+  tab.focus("Merge")
+  tab.hover(css(".candidate .entry-name", text: "Failover to the standby"))
+  expect tab.count(css(".would-be")) == 5
+  tab.press("right")
+  expect tab.count(css(".review")) == 1 and tab.count(css(".would-be")) == 0
+}
