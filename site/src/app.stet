@@ -41,6 +41,9 @@ view Page() {
   var stage = Stage.merge
   var listener = shortcuts.Listener()
 
+  // The review draws only what the accepted statements force.
+  tested claim if @stage is :review { desk.preview is none }
+
   <main
     class="page"
     on.keydown={if @listener.press(event, keys) is some(shortcut) { run(shortcut) }}
