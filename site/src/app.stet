@@ -44,6 +44,12 @@ view Page() {
   // The review draws only what the accepted statements force.
   tested claim if @stage is :review { desk.preview is none }
 
+  // A candidate that's taken from under the pointer isn't told that the pointer has left.
+  fn go_to(next: Stage) {
+    attention.consider(none)
+    @stage = next
+  }
+
   <main
     class="page"
     on.keydown={if @listener.press(event, keys) is some(shortcut) { run(shortcut) }}
@@ -54,7 +60,7 @@ view Page() {
         aria-label="Stages"
         items={Stage.all}
         selected={@stage}
-        on.select={@stage = value}
+        on.select={go_to(value)}
       >
         view label(tab) { {tab.label} }
       </tabs.Tabs>
