@@ -74,6 +74,18 @@ pub fn conflict_at(timeline: Timeline, at: Size) -> Conflict? {
   claim never panics except ["deep recursion"]
   claim if timeline.statements.get(at) is some(it) { (result is none) == timeline.fits(it.fact) }
 
+  // It's this statement's conflict, and blames accepted statements that rule it out by themselves.
+  claim if result is some(found) and timeline.statements.get(at) is some(it) {
+    found.demand.source == at
+      and found.chain.all_distinct(step => step.source)
+      and (every step in found.chain {
+        timeline.statements.get(step.source)?.standing == :accepted
+      })
+      and every times: List<Int> {
+        if timeline.bears_out(times, found.chain) { not it.fact.holds(times) }
+      }
+  }
+
   statement = try timeline.statements.get(at)
   conflict(timeline, statement.fact, at)
 }

@@ -243,7 +243,7 @@ pub fn Incident.add_entry(edit self, team: Team, label: Str) -> Size {
   require @entries.size < most_points
   spec was = old self
   claim @entries == was.entries + [Entry { team, label }] and result == was.entries.size
-  claim @statements == was.statements
+  claim self == Incident { ..was, entries: @entries }
   claim if was.is_consistent() { @is_consistent() }
 
   @entries.push(Entry { team, label })

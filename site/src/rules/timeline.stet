@@ -167,7 +167,11 @@ pub fn bounded(seconds: Int) -> Int? {
   if -horizon / 2 < seconds < horizon / 2 { seconds } else { none }
 }
 
-pub fn Range.ends(self) -> (Int?, Int?) { (bounded(@earliest), bounded(@latest)) }
+pub fn Range.ends(self) -> (Int?, Int?) {
+  claim (result.0 else @earliest) == @earliest and (result.1 else @latest) == @latest
+
+  (bounded(@earliest), bounded(@latest))
+}
 
 // Exactly the times at which an entry can have happened.
 pub fn Timeline.range(self, entry: Size) -> Range {
