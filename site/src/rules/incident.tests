@@ -63,3 +63,26 @@ test "a file's contradiction is refused, and nothing else in the file changes" {
   expected.statements[2].standing = :refused
   expect Incident.read(json.encode(written)) == expected
 }
+
+// This is written out, so that it holds the format still. `stet test --thorough` also damages it.
+test "a file with every kind of statement opens" {
+  saved = """
+    \{"title": "Drill", "first_team": "Network", "second_team": "Database",
+      "entries": [\{"team": "first", "label": "a"}, \{"team": "second", "label": "b"}],
+      "statements": [
+        \{"fact": \{"kind": "time", "entry": 0, "earliest": -60, "latest": null}, "source": "Tom"},
+        \{"fact": \{"kind": "gap", "entry": 1, "least": 5, "most": 9, "side": "before", "other": 0}},
+        \{"fact": \{"kind": "same", "entry": 0, "other": 1}, "standing": "withdrawn"}]}
+    """
+
+  var expected = incident_of(["a", "b"], [between(0, -60, none), earlier(1, 5, 9, 0), same(0, 1)])
+  expected.statements[0].source = "Tom"
+  expected.statements[2].standing = :withdrawn
+  expect Incident.read(saved) == expected
+}
+
+test "any labels and sources are read back as they were saved" (label: Text, source: Text) {
+  var incident = incident_of([label], [])
+  _ = incident.state(between(0, 0, 60), source)
+  expect Incident.read(json.encode(incident)) == incident
+}
