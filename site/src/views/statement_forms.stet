@@ -79,7 +79,8 @@ view StatementForm(
       return
     }
 
-    on.save(Statement { fact: told else return, source: @draft.source.trim() })
+    stated = told else panic("this form offers no “not known yet”")
+    on.save(Statement { fact: stated, source: @draft.source.trim() })
   }
 
   <FormDialog
