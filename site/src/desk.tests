@@ -69,6 +69,15 @@ test "saved text that can't be read is owned up to" {
   expect tab.is_visible("What this browser had saved couldn't be read, so this is the example.")
 }
 
+test "saved text that can't be read is set aside by the next change" {
+  tab = open_tab("/")
+  tab.store(:unsent, "incident", "[1, 2")
+  tab.reload()
+  tab.click("Withdraw #7")
+  tab.reload()
+  expect tab.is_visible("Restore #7") and tab.stored(:unsent, "incident.unread") == "[1, 2"
+}
+
 test "saved statements that contradict each other aren't both accepted" {
   tab = open_incident(incident_of(["Restart"], [between(0, 0, 60), between(0, 120, 180)]))
   expect all_ranges(tab) == ["00:00–00:01"]
@@ -132,6 +141,11 @@ test "changes still build on each other when they can't be saved" {
   tab.click("Withdraw #6")
   expect tab.texts(css(".account [data-standing=withdrawn] .cite")) == ["#6", "#7", "#11"]
   expect tab.has_text(css("body"), "Your changes couldn't be saved on this device.")
+
+  tab.set_storage_full(false)
+  tab.click("Withdraw #5")
+  tab.reload()
+  expect tab.texts(css(".account [data-standing=withdrawn] .cite")) == ["#5", "#6", "#7", "#11"]
 }
 
 test "an undo doesn't pass an open menu to another event" {
