@@ -8,6 +8,15 @@ It's written in Stet, whose pages are experimental. It has only been tried in Ch
     stet prove
     stet test
 
+## Questions for the owner
+
+1. **Should a refused edit leave the old wording in force?** Today the edit takes its place and is refused, so whatever rested on the old wording widens, and only Undo brings that back. The form could instead decline to save it, or record it as a new statement.
+2. **Should there be a limit on size?** There's none short of a million entries. A change takes about 0.2 s with 100 timed events, 0.8 s with 200 and 10 s with 500. A file with 1,000 stalls the tab for over a minute, and is saved, so the next visit has the same work to do. A limit would refuse such a file.
+3. **Should the review say "same time" and "not before"?** It lists those events under "No certain order with", since neither precedes the other. Only the chart tells them from "either way".
+4. **Should a file with an unknown field be refused?** Today the field is dropped, so a hand-written `"lastest"` leaves that end open, with no warning.
+5. **Should a half-filled form be kept?** It's lost to Escape, a reload, or a change in another tab.
+6. **Should a save that can't be read be offered as a download?** The page says so and opens the example. At the next change, that text moves to the browser's key `incident.unread`, which the page never shows.
+
 ## Using it
 
 It opens on a made-up outage. **New incident** starts your own.
@@ -17,7 +26,7 @@ It opens on a made-up outage. **New incident** starts your own.
 3. **Settle contradictions.** A refusal shows its chain, link by link. Withdraw a link, or loosen one, starting from the least change that opens the chain.
 4. **Review** has the shared timeline, to copy as Markdown, download or print.
 
-The browser holds one incident, so save it to a file to keep it or pass it on. Undo goes back 200 changes, until you reload or another tab makes a change.
+The browser holds one incident, so save it to a file to keep it or pass it on. Undo goes back 200 changes, until you reload or another tab makes a change. Saved changes outlast a crash of the browser. A tab that has missed another's change catches up, and says that its own wasn't made.
 
 ## The rules, and what's proved
 
@@ -32,13 +41,15 @@ A *schedule* gives every event an exact time, and it's *possible* if all the acc
 | A range covers the event's time in every possible schedule, and some possible schedule reaches each of its ends. | `Timeline.range` |
 | An end counts as open exactly when the event could lie some 15,000 years out on that side. † | `open_ends_are_unbounded` |
 | Each entry is in exactly one row, with just the entries that accepted pairings join it to, and they share its range and order. No row is below one that it precedes. | `merge`, `joined_entries_agree` |
+| No two entries have the same name, even apart from case, spacing and invisible characters. Each name begins with its entry's label. | `entry_names` |
 
 | Changes | Where |
 |-|-|
-| A pairing, a new statement, an edit or a restored statement is refused exactly if it would leave no schedule possible, and nothing else changes. So the timeline is never impossible. | `Incident.join`, `state`, `restate`, `accept` |
+| A pairing, a new statement, an edit or a restored statement is refused exactly if it would leave no schedule possible, and no other statement changes. So the timeline is never impossible. | `Incident.join`, `state`, `amend`, `accept` |
+| An edit takes the place of the old wording, even if it's refused. A withdrawn statement stays withdrawn, and an edit of the source alone changes nothing else. | `Incident.amend` |
 | Withdrawing a statement gives exactly the ranges and order of the incident without it. It never narrows a range, adds an order or changes another statement. | `Incident.withdraw`, revisions.stet |
 | Deleting a statement changes no other. Deleting an event takes just the statements that mention it, and the rest keep their standing and their meaning. | `Incident.erase`, `remove_entry` |
-| Opening a file keeps its statements as they are, except that an accepted one is refused exactly if the accepted ones above it rule it out. | `Incident.read`, `Timeline.new` |
+| Opening a file keeps its statements as its JSON gives them, except that an accepted one is refused exactly if the accepted ones above it rule it out. | `Incident.read`, `Timeline.new` |
 
 | Explanations | Where |
 |-|-|
@@ -53,7 +64,7 @@ A *schedule* gives every event an exact time, and it's *possible* if all the acc
 ### Where the proofs stop
 
 - They're about schedules in whole seconds that span less than some 30,000 years, which stands in for "no limit". Some 5,800 gaps of 999 days would get halfway there, which is the reason for †.
-- They take the meaning of a statement from `Fact.holds`, and of a "So…" from `Deduction.holds`.
+- They take the meaning of a statement from `Fact.holds`, of a "So…" from `Deduction.holds`, and of "the same name" from `look`.
 - Apart from the last row, most say nothing of a call that panics. That row leaves out Stet's dialog, the list of statements beside a refusal, and running out of memory or stack, since a chain is traced by recursion.
 - Those about changes suppose that the accepted statements could all be true beforehand. That's proved of a blank incident, of an opened file, and after each of those changes. That the page never holds any other is only tested, after every event in the page's tests.
 - That the page passes a rule an entry or a statement that exists is checked at run time.
@@ -64,18 +75,21 @@ A *schedule* gives every event an exact time, and it's *possible* if all the acc
 - that a chain has no needless link, and that a suggested loosening is the least that opens it
 - reading and writing times, the wording, and the Markdown
 - the outlines without pairings, the drawing, saving, files and undo
+- that the review never draws a preview, and that a menu closes when its row may have moved
 
 Three tests compare the code with a search of every schedule, which has its own idea of what a statement means. rules/brute_force.tests has four events within a closed range. rules/model.tests has three that may have open ends or no time, and makes every kind of change to a file that may contradict itself. commands.tests makes such changes on the page, by clicking and typing.
+
+No test kills the browser. One checks that a change goes to the storage that outlasts a crash, and the crash itself was tried by hand.
 
 ## Choices where the brief is silent
 
 - A range includes both its ends, and 14:05 means 14:05:00. So ranges that only touch force no order. "After", with no least gap, means at least a second after.
 - Both teams are on one clock, with no time zones. Another day is written as `00:10 +1d` or `23:50 -1d`, up to 999 days away.
-- Any statement that doesn't fit is refused, as a pairing is, and that includes an edit. It stays on the record with no effect. It's never accepted unasked, since withdrawing its opponent could then narrow a range.
+- Any statement that doesn't fit is refused, as a pairing is, and that includes an edit. It stays on the record with no effect. It's never accepted unasked, since withdrawing its opponent could then narrow a range. Changing what it says counts as asking.
 - If several chains stand in a statement's way, they're shown one at a time.
 - Any two entries can be joined, even from one account.
 - Statements are numbered by position. Withdrawing one keeps the numbers, and deleting one renumbers those after it.
-- There's no limit on size short of a million entries, but large incidents are slow. A change took about 0.1 s with 100 events, and 0.5 s with 200.
+- A label that both teams use is shown with its team. The forms refuse one that its account already has. If a file repeats one, it's shown with a number.
 
 ## The code
 
