@@ -79,3 +79,29 @@ test "giving a refused statement its source doesn't accept it, though it would f
   tab.click("Accept it")
   expect all_ranges(tab) == ["00:02–00:03"]
 }
+
+test "a mistyped edit of an accepted statement isn't saved" {
+  tab = open_tab("/")
+  at_first = all_ranges(tab)
+  tab.click("More for #8")
+  tab.click("Loosen or edit…")
+  tab.type("Earliest", "15:05")
+  tab.type("Latest", "15:12")
+  tab.type("Source", "Tom")
+  tab.click("Save")
+  expect all_ranges(tab) == at_first
+  expect tab.texts(css("dialog .alert")) == [
+    "Nothing was saved. It conflicts with #1, #2 and #14 by 57 min. If the new wording should go on the record, withdraw the statement first.",
+  ]
+  expect ["Earliest", "Latest", "Source"].map(it => tab.value(it)) == ["15:05", "15:12", "Tom"]
+  tab.click("Cancel")
+  expect tab.is_disabled("Undo")
+
+  if each(false, true) { tab.reload() }
+  accepted = ".account[data-team=second] [data-standing=accepted]"
+  expect tab.texts(css("{accepted} .cite"))[0] == "#8"
+  expect tab.texts(css("{accepted} .sentence"))[0] == "between 14:05 and 14:12"
+  expect tab.texts(css("{accepted} small"))[0] == "replication graph"
+  expect range_of(tab, "Core switch") == "14:05–14:08"
+  expect tab.texts(css(".contradictions .cite")) == ["#15"]
+}
