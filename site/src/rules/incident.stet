@@ -167,6 +167,13 @@ pub fn Incident.amend(edit self, at: Size, fact: Fact, source: Str) {
     @has_heard(was, at, Statement { fact, source, standing })
   }
 
+  // No edit costs the timeline a statement that it had accepted.
+  claim if was.is_consistent() {
+    every i, statement in was.statements {
+      if statement.standing is :accepted { @statements.get(i)?.standing == :accepted }
+    }
+  }
+
   // Saying who vouches for a statement neither lets it in nor puts it out.
   claim if was.is_consistent() and fact == former.fact {
     statements = revisions.replaced(was.statements, at, Statement { ..former, source })

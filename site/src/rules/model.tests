@@ -100,6 +100,15 @@ pub fn Model.position(self, step: Step) -> Size? {
   }
 }
 
+// Whether a step is an edit of an accepted statement that doesn't fit the other accepted ones.
+pub fn Model.turns_away(self, step: Step) -> Bool {
+  :restate(_, said) = step else return false
+  at = @position(step) else return false
+  var edited = copy self
+  edited.record[at].said = said
+  edited.schedules().is_empty()
+}
+
 pub fn Model.apply(edit self, step: Step) {
   if step is :enter_anew(name) {
     @record.retain(it => not it.said.names().has(name))
@@ -111,7 +120,7 @@ pub fn Model.apply(edit self, step: Step) {
     :say(said) => @hear(at, Told { said: @record.get(at)?.said else said, standing: :accepted })
     :withdraw(_) => @record[at].standing = :withdrawn
     :accept(_) => @hear(at, Told { ..@record[at], standing: :accepted })
-    :restate(_, said) if said == @record[at].said => {}
+    :restate(_, said) if said == @record[at].said or @turns_away(step) => {}
     :restate(_, said) => {
       standing: Standing = if @record[at].standing is :withdrawn { :withdrawn } else { :accepted }
       @hear(at, Told { said, standing })
