@@ -10,7 +10,6 @@ It's written in Stet, whose pages are experimental. It has only been tried in Ch
 
 ## Questions for the owner
 
-1. **Should a refused edit leave the old wording in force?** Today the edit takes its place and is refused, so whatever rested on the old wording widens, and only Undo brings that back. The form could instead decline to save it, or record it as a new statement.
 2. **Should there be a limit on size?** There's none short of a million entries. A change takes about 0.2 s with 100 timed events, 0.8 s with 200 and 10 s with 500. A file with 1,000 stalls the tab for over a minute, and is saved, so the next visit has the same work to do. A limit would refuse such a file.
 3. **Should the review say "same time" and "not before"?** It lists those events under "No certain order with", since neither precedes the other. Only the chart tells them from "either way".
 4. **Should a file with an unknown field be refused?** Today the field is dropped, so a hand-written `"lastest"` leaves that end open, with no warning.
@@ -45,8 +44,9 @@ A *schedule* gives every event an exact time, and it's *possible* if all the acc
 
 | Changes | Where |
 |-|-|
-| A pairing, a new statement, an edit or a restored statement is refused exactly if it would leave no schedule possible, and no other statement changes. So the timeline is never impossible. | `Incident.join`, `state`, `amend`, `accept` |
-| An edit takes the place of the old wording, even if it's refused. A withdrawn statement stays withdrawn, and an edit of the source alone changes nothing else. | `Incident.amend` |
+| A pairing, a new statement, a restored one or a new wording of a refused one is refused exactly if it would leave no schedule possible, and no other statement changes. So the timeline is never impossible. | `Incident.join`, `state`, `amend`, `accept` |
+| An edit of an accepted statement is turned away exactly if it would leave no schedule possible, and then changes nothing. No edit turns an accepted statement into a refused one. | `Incident.amend` |
+| Any other edit takes the place of the old wording. A withdrawn statement stays withdrawn, and an edit of the source alone changes nothing else. | `Incident.amend` |
 | Withdrawing a statement gives exactly the ranges and order of the incident without it. It never narrows a range, adds an order or changes another statement. | `Incident.withdraw`, revisions.stet |
 | Deleting a statement changes no other. Deleting an event takes just the statements that mention it, and the rest keep their standing and their meaning. | `Incident.erase`, `remove_entry` |
 | Opening a file keeps its statements as its JSON gives them, except that an accepted one is refused exactly if the accepted ones above it rule it out. | `Incident.read`, `Timeline.new` |
@@ -85,7 +85,8 @@ No test kills the browser. One checks that a change goes to the storage that out
 
 - A range includes both its ends, and 14:05 means 14:05:00. So ranges that only touch force no order. "After", with no least gap, means at least a second after.
 - Both teams are on one clock, with no time zones. Another day is written as `00:10 +1d` or `23:50 -1d`, up to 999 days away.
-- Any statement that doesn't fit is refused, as a pairing is, and that includes an edit. It stays on the record with no effect. It's never accepted unasked, since withdrawing its opponent could then narrow a range. Changing what it says counts as asking.
+- Any statement that doesn't fit is refused, as a pairing is. It stays on the record with no effect. It's never accepted unasked, since withdrawing its opponent could then narrow a range. Changing what it says counts as asking.
+- An edit or a loosening of an accepted statement isn't saved if it doesn't fit. The form stays open, and says what it conflicts with. To put that wording on the record, withdraw the statement first.
 - If several chains stand in a statement's way, they're shown one at a time.
 - Any two entries can be joined, even from one account.
 - Statements are numbered by position. Withdrawing one keeps the numbers, and deleting one renumbers those after it.

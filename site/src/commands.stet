@@ -41,6 +41,7 @@ pub fn join(pairing: Pairing) {
   announce_verdict(at, "Joined.")
 }
 
+// Fails with the Conflict if the edit is turned away.
 pub fn amend(at: Size, fact: Fact, source: Str) {
   desk.change(incident => incident.amend(at, fact, source)) else return
   attention.close()

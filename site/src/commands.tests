@@ -140,6 +140,11 @@ test "the buttons, the chart and the review agree with a search of every schedul
     step = draw_step(edit rng)
     if not is_offered(step, model) { continue }
     take_step(tab, step, model)
+    if model.turns_away(step) {
+      expect tab.has_text(css("dialog [role=alert]"), "Nothing was saved.")
+      tab.click("Cancel")
+    }
+
     (former, at) = (copy model, model.position(step))
     model.apply(step)
     if step is (:say(_) | :accept(_) | :restate(_, _))

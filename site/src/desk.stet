@@ -58,12 +58,12 @@ pub live can_redo = @history.can_redo()
 var former_ranges: List<Range> = []
 
 // Every change to the incident is made here, as one step for Undo. It gives none if another tab got
-// in first, and then the change isn't made.
-pub fn change<R: Owned>(make_change: fn(edit Incident) -> R) -> R? {
+// in first, and then the change isn't made. Nor is one that fails.
+pub fn change<R: Owned, E>(make_change: fn(edit Incident) -> R fails E) -> R? fails E {
   attention.consider(none)
-  @former_ranges = List.filled_by(@timeline.entry_count, entry => @timeline.range(entry))
   var next = copy @incident
   outcome = make_change(edit next)
+  @former_ranges = List.filled_by(@timeline.entry_count, entry => @timeline.range(entry))
   if next != @incident {
     @history.record(@incident)
     if not save(next) { return none }

@@ -1,10 +1,11 @@
 // All that the engineer has entered. This is what's saved, and the timeline is worked out from it.
 import json { Json }
+import ./conflicts { conflict_at }
 import ./facts { Fact, Gap, Pairing, TimeRange }
 import ./network { most_points }
 import ./revisions
 import ./timeline {
-  Standing, Statement, Timeline, is_fairly_recorded, is_possible, shows_the_same,
+  Standing, Statement, Timeline, can_hold, is_fairly_recorded, is_possible, shows_the_same,
   same_schedules_show_the_same,
 }
 
@@ -153,16 +154,24 @@ pub fn Incident.accept(edit self, at: Size) {
     @has_heard(was, at, Statement { ..was.statements[at], standing: :accepted })
   }
 
-  @restate(at, Statement { ..@statements[at], standing: :accepted })
+  @record(revisions.restated(@timeline(), at, Statement { ..@statements[at], standing: :accepted }))
 }
 
 // An edit. A statement that now says something else gets another hearing, unless it's withdrawn.
+// But an accepted one isn't given up for a wording that doesn't fit. That edit is turned away, and
+// fails with its Conflict.
 pub fn Incident.amend(edit self, at: Size, fact: Fact, source: Str) {
   require at < @statements.size and fact.is_among(@entries.size)
   spec was = old self
   spec former = was.statements[at]
-  claim @is_consistent()
-  claim if was.is_consistent() and fact != former.fact {
+  claim if fails { identical(self, was) } else { @is_consistent() }
+  claim if was.is_consistent() {
+    fails
+      == (former.standing is :accepted
+        and not can_hold(fact, was.entries.size, was.statements.without(at)))
+  }
+
+  claim if succeeds and was.is_consistent() and fact != former.fact {
     standing: Standing = if former.standing is :withdrawn { :withdrawn } else { :accepted }
     @has_heard(was, at, Statement { fact, source, standing })
   }
@@ -183,16 +192,9 @@ pub fn Incident.amend(edit self, at: Size, fact: Fact, source: Str) {
   told = @statements[at]
   keeps_standing = told.standing is :withdrawn or fact == told.fact
   standing: Standing = if keeps_standing { told.standing } else { :accepted }
-  @restate(at, Statement { fact, source, standing })
-}
-
-fn Incident.restate(edit self, at: Size, statement: Statement) {
-  require at < @statements.size and statement.fact.is_among(@entries.size)
-  spec was = old self
-  claim @is_consistent()
-  claim if was.is_consistent() { @has_heard(was, at, statement) }
-
-  @record(revisions.restated(@timeline(), at, statement))
+  revised = revisions.restated(@timeline(), at, Statement { fact, source, standing })
+  if told.standing is :accepted and conflict_at(revised, at) is some(found) { fail found }
+  @record(revised)
 }
 
 pub fn Incident.withdraw(edit self, at: Size) {

@@ -254,6 +254,8 @@ fn take_step(edit incident: Incident, step: Step, model: Model) {
     }
     :withdraw(_) => incident.withdraw(at)
     :accept(_) => incident.accept(at)
+    :restate(_, said) if model.turns_away(step) =>
+      expect incident.amend(at, model.fact(said), "") fails _
     :restate(_, said) => incident.amend(at, model.fact(said), "")
     :erase(_) => incident.erase(at)
     :enter_anew(_) => {}

@@ -102,3 +102,21 @@ test "a double click doesn't close the explanation that it has just opened or ch
   tab.double_click(css("dialog [aria-label='Withdraw #4']"))
   expect tab.is_visible("Pairing #15 fits now")
 }
+
+test "a loosening that doesn't fit is turned away, and the chain is still there" {
+  tab = open_tab("/")
+  at_first = all_ranges(tab)
+  tab.click("Explain #15")
+  tab.click("Loosen #4")
+  tab.type("At least", "30")
+  tab.type("At most", "40")
+  tab.click("Save")
+  expect tab.has_text(
+    css("dialog .alert"),
+    "Nothing was saved. It conflicts with #5, #6, #7, #8 and #14 by 11 min.",
+  )
+  expect tab.value("At least") == "30"
+  tab.click("Cancel")
+  expect tab.texts(css(".step .cite")) == ["#12", "#15", "#1", "#2", "#4"]
+  expect all_ranges(tab) == at_first and tab.is_disabled("Undo")
+}

@@ -2,11 +2,12 @@
 import ../attention
 import ../commands
 import ../desk
+import ../rules/conflicts { Conflict }
 import ../rules/facts { Fact }
 import ../rules/revisions { withdrawn }
 import ../rules/timeline { Statement, Timeline }
 import ../words/drafts { Kind, StatementDraft }
-import ../words/phrases { cite }
+import ../words/phrases { cite, conflict_summary }
 import ./fields { FormDialog, StatementFields }
 import ./forecast { Forecast }
 import ./names { EntryName, Sentence }
@@ -26,18 +27,12 @@ pub view NewStatementForm(entry: Size) {
 pub view EditStatementForm(at: Size) {
   statement = desk.incident.statements.get(at) else return
 
-  <StatementForm
-    title="Edit statement {cite(at)}"
-    entry={statement.fact.entry()}
-    start={StatementDraft.of(statement)}
-    rest={withdrawn(desk.timeline, at)}
-    on.save={commands.amend(at, value.fact, value.source)}
-  >
+  <AmendForm title="Edit statement {cite(at)}" at={at} start={statement}>
     <EntryName entry={statement.fact.entry()}/>" happened…"
     if statement.standing is :withdrawn {
       <p class="muted">"This statement stays withdrawn until you restore it."</p>
     }
-  </StatementForm>
+  </AmendForm>
 }
 
 // `suggestion` is the least that the statement has to give to open a contradiction's chain.
@@ -49,14 +44,36 @@ pub view LoosenForm(at: Size, suggestion: Fact?) {
     "Below is the least change that opens the chain. That leaves no slack, so allow more if the source is rough."
   }
 
-  <StatementForm
+  <AmendForm
     title="Loosen statement {cite(at)}"
-    entry={statement.fact.entry()}
-    start={StatementDraft.of(Statement { ..statement, fact: suggestion else statement.fact })}
-    rest={withdrawn(desk.timeline, at)}
-    on.save={commands.amend(at, value.fact, value.source)}
+    at={at}
+    start={Statement { ..statement, fact: suggestion else statement.fact }}
   >
     "It now says: "<Sentence fact={statement.fact}/>". {hint}"
+  </AmendForm>
+}
+
+// A wording that wasn't saved, and what stood in its way.
+data TurnedAway { fact: Fact, conflict: Conflict }
+
+view AmendForm(title: Str, at: Size, start: Statement, children: view()) {
+  var turned_away: TurnedAway? = none
+
+  fn save(told: Statement) {
+    commands.amend(at, told.fact, told.source) catch conflict {
+      @turned_away = TurnedAway { fact: told.fact, conflict }
+    }
+  }
+
+  <StatementForm
+    title={title}
+    entry={start.fact.entry()}
+    start={StatementDraft.of(start)}
+    rest={withdrawn(desk.timeline, at)}
+    turned_away={@turned_away}
+    on.save={save(value)}
+  >
+    children()
   </StatementForm>
 }
 
@@ -66,6 +83,7 @@ view StatementForm(
   entry: Size,
   start: StatementDraft,
   rest: Timeline,
+  turned_away: TurnedAway? = none,
   on.save: Statement,
   children: view(),
 ) {
@@ -91,6 +109,12 @@ view StatementForm(
   >
     <div>children()</div>
     <StatementFields draft={edit @draft} entry={entry} kinds={[Kind.time, Kind.gap]}/>
-    if @fact is some(fact) { <Forecast timeline={rest} fact={fact}/> }
+    if turned_away is some(unsaved) and @fact == unsaved.fact {
+      <p class="alert danger" role="alert">
+        "Nothing was saved. {conflict_summary(unsaved.conflict)} If the new wording should go on the record, withdraw the statement first."
+      </p>
+    } else if @fact is some(fact) {
+      <Forecast timeline={rest} fact={fact}/>
+    }
   </FormDialog>
 }

@@ -1,4 +1,4 @@
-import test_tabs { css, open_tab }
+import test_tabs { BrowserTab, css, open_tab }
 import ../helpers { all_ranges, open_incident, range_of }
 import ../rules/facts { between }
 import ../rules/incident { incident_of }
@@ -104,4 +104,57 @@ test "a mistyped edit of an accepted statement isn't saved" {
   expect tab.texts(css("{accepted} small"))[0] == "replication graph"
   expect range_of(tab, "Core switch") == "14:05–14:08"
   expect tab.texts(css(".contradictions .cite")) == ["#15"]
+}
+
+fn retime(tab: BrowserTab, statement: Str, earliest: Str, latest: Str) {
+  tab.click(css(".account [aria-label='More for {statement}']"))
+  tab.click("Loosen or edit…")
+  tab.type("Earliest", earliest)
+  tab.type("Latest", latest)
+  tab.click("Save")
+}
+
+test "an edit that's turned away can be corrected in the same form, as one step" {
+  tab = open_tab("/")
+  at_first = all_ranges(tab)
+  retime(tab, "#8", "14:09", "14:12")
+  expect tab.has_text(css("dialog .alert"), "saved. It conflicts with #1, #2 and #14 by 1 min.")
+  tab.type("Earliest", "14:08")
+  expect tab.texts(css("dialog .alert")) == ["This fits. Possible times: 14:08."]
+  tab.click("Save")
+  expect tab.count(css("dialog")) == 0
+  expect ["Firmware", "Core switch", "All-clear"].map(it => range_of(tab, it))
+    == ["14:00", "14:08", "14:29–14:40"]
+  tab.click("Undo")
+  expect all_ranges(tab) == at_first and tab.is_disabled("Undo")
+}
+
+test "a wording that doesn't fit goes on the record once its statement is withdrawn" {
+  tab = open_tab("/")
+  tab.click("Withdraw #8")
+  retime(tab, "#8", "15:05", "15:12")
+  expect tab.texts(css("[data-standing=withdrawn] .sentence")) == ["between 15:05 and 15:12"]
+  tab.click("Restore #8")
+  expect tab.is_visible("Statement #8 is refused")
+  expect tab.texts(css(".step .cite")) == ["#8", "#1", "#2", "#14"]
+  expect range_of(tab, "Core switch") == "14:02–14:08"
+}
+
+test "a refused statement takes a new wording that still doesn't fit" {
+  tab = open_incident(incident_of(["Restart"], [between(0, 0, 60), between(0, 120, 180)]))
+  retime(tab, "#2", "00:05", "00:06")
+  expect tab.is_visible("Statement #2 is refused")
+  expect tab.texts(css(".account [data-standing=refused] .sentence")) == ["between 00:05 and 00:06"]
+}
+
+test "an edit that's turned away leaves the last change's marks, and Redo" {
+  tab = open_tab("/")
+  tab.click("Withdraw #11")
+  retime(tab, "#8", "15:05", "15:12")
+  tab.click("Cancel")
+  expect tab.texts(css(".was")) == ["was 14:14–14:20", "was 14:22–14:35"]
+  tab.click("Undo")
+  retime(tab, "#8", "15:05", "15:12")
+  tab.click("Cancel")
+  expect tab.is_disabled("Undo") and tab.is_enabled("Redo")
 }
