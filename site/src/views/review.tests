@@ -52,3 +52,9 @@ test "two events that a file gives one name are told apart" {
   expect tab.texts(css(".event .entry-name")) == ["Restart", "Restart (2)", "Alert"]
   expect tab.texts(css("tbody td"))[6..9] == ["Restart (2)", "Network", "Restart"]
 }
+
+test "the review doesn't deny an order that the statements force" {
+  tab = open_tab("/")
+  tab.click("Review")
+  expect tab.texts(css("tbody td:last-child"))[3] == "Packet-loss alert fires"
+}
