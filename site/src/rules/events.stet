@@ -226,15 +226,14 @@ proof fn has_a_last(timeline: Timeline, events: [Event], one: Event) {
   }
 }
 
-// The events that neither precede this one nor follow it.
+// The events that could fall on either side of this one.
 pub fn unordered_with(timeline: Timeline, events: [Event], event: Event) -> List<Event> {
   require event.lead < timeline.entry_count and events.all(it => it.lead < timeline.entry_count)
   claim every named in result { events.has(named) }
   claim every other in events {
     result.has(other)
-      == (other.lead != event.lead
-        and not timeline.precedes(other.lead, event.lead)
-        and not timeline.precedes(event.lead, other.lead))
+      == (can_be_earlier(timeline, other.lead, event.lead)
+        and can_be_earlier(timeline, event.lead, other.lead))
   }
 
   events.filter(other => {

@@ -178,7 +178,7 @@ pub fn Model.findings(self) -> List<Finding> {
       follows: sooner.filter(
         it => not sooner.any(next => orders[@entry(it)][@entry(next)] is :before)
       ),
-      unordered: @names.filter(it => not row.has(it) and own[@entry(it)] is not (:before | :after)),
+      unordered: @names.filter(it => own[@entry(it)] is :unknown),
     }
   })
 }
