@@ -11,7 +11,6 @@ It's written in Stet, whose pages are experimental. It has only been tried in Ch
 ## Questions for the owner
 
 2. **Should there be a limit on size?** There's none short of a million entries. A change takes about 0.2 s with 100 timed events, 0.8 s with 200 and 10 s with 500. A file with 1,000 stalls the tab for over a minute, and is saved, so the next visit has the same work to do. A limit would refuse such a file.
-3. **Should the review say "same time" and "not before"?** It lists those events under "No certain order with", since neither precedes the other. Only the chart tells them from "either way".
 4. **Should a file with an unknown field be refused?** Today the field is dropped, so a hand-written `"lastest"` leaves that end open, with no warning.
 5. **Should a half-filled form be kept?** It's lost to Escape, a reload, or a change in another tab.
 6. **Should a save that can't be read be offered as a download?** The page says so and opens the example. At the next change, that text moves to the browser's key `incident.unread`, which the page never shows.
@@ -36,7 +35,8 @@ A *schedule* gives every event an exact time, and it's *possible* if all the acc
 | One event precedes another exactly when it's earlier in every possible schedule. | `Timeline.precedes`, `order` |
 | Otherwise the chart's verdict is "same time" if neither can be earlier, "either way" if both can, and "not after" or "not before" if just one can. | `order` |
 | "Certainly after" has only events that precede this one, with none known to come between. Whatever else precedes it precedes one of those. | `just_before` |
-| "No certain order with" has exactly the other events that neither precede it nor follow it. | `unordered_with` |
+| "No certain order with" has exactly the events that could be earlier than this one, and could be later. | `unordered_with` |
+| "Also certain" has exactly the other events that aren't in that column, and neither precede this one nor follow it. | `also_certain` |
 | A range covers the event's time in every possible schedule, and some possible schedule reaches each of its ends. | `Timeline.range` |
 | An end counts as open exactly when the event could lie some 15,000 years out on that side. † | `open_ends_are_unbounded` |
 | Each entry is in exactly one row, with just the entries that accepted pairings join it to, and they share its range and order. No row is below one that it precedes. | `merge`, `joined_entries_agree` |

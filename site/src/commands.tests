@@ -170,12 +170,18 @@ test "the buttons, the chart and the review agree with a search of every schedul
     found = findings[entry]
     when =
       range_text(Range { earliest: found.ends.0 else -horizon, latest: found.ends.1 else horizon })
-    rows = cells.chunks(5).list().filter(row => row[1].contains(name.name))
-    [[time, what, _, follows, unordered]] = rows else panic("an entry should have one row")
+    rows = cells.chunks(6).list().filter(row => row[1].contains(name.name))
+    [[time, what, _, follows, certain, unordered]] = rows else panic("an entry should have one row")
     expect time == when and range_of(tab, name.name) == when
     expect names_in(what, model) == found.row
     expect names_in(follows, model) == found.follows
     expect names_in(unordered, model) == found.unordered
+    said = certain.split_text("; ").list()
+    for other_entry, other in model.names {
+      phrase = said.first_where(it => it.words().any(word => word == other.name))
+      expect (phrase is not none) == found.also_certain.has(other)
+      if phrase is some(it) { expect it.starts_with(order_text(found.orders[other_entry])) }
+    }
 
     select(tab, name.name)
     labels = tab.texts(css(".event .order"))

@@ -236,7 +236,25 @@ pub fn unordered_with(timeline: Timeline, events: [Event], event: Event) -> List
         and can_be_earlier(timeline, event.lead, other.lead))
   }
 
+  events.filter(other => order(timeline, event.lead, other.lead) is :unknown)
+}
+
+// The other events that may be at the same moment as this one, but can't fall on both sides of it.
+pub fn also_certain(timeline: Timeline, events: [Event], event: Event) -> List<Event> {
+  require event.lead < timeline.entry_count and events.all(it => it.lead < timeline.entry_count)
+  claim every named in result { events.has(named) }
+
+  // It has whatever has no strict order with the event, and isn't said to have none at all.
+  claim every other in events {
+    result.has(other)
+      == (other.lead != event.lead
+        and not timeline.precedes(other.lead, event.lead)
+        and not timeline.precedes(event.lead, other.lead)
+        and not unordered_with(timeline, events, event).has(other))
+  }
+
   events.filter(other => {
-    other.lead != event.lead and order(timeline, other.lead, event.lead) is not (:before | :after)
+    other.lead != event.lead
+      and order(timeline, event.lead, other.lead) is (:together | :not_before | :not_after)
   })
 }

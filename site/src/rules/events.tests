@@ -22,5 +22,6 @@ test "an order is only as strong as the statements make it" {
 
   events = merge(timeline)
   expect just_before(timeline, events, events[3]).map(it => it.lead) == [2]
-  expect unordered_with(timeline, events, events[1]).map(it => it.lead) == [0, 2, 3]
+  expect also_certain(timeline, events, events[1]).map(it => it.lead) == [0]
+  expect unordered_with(timeline, events, events[1]).map(it => it.lead) == [2, 3]
 }

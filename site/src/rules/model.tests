@@ -2,7 +2,7 @@
 // Its entries start with no time, and either end of a range may be open. It calls none of the
 // rules.
 import json
-import ./events { Event, Order, just_before, merge, order, unordered_with }
+import ./events { Event, Order, also_certain, just_before, merge, order, unordered_with }
 import ./facts { Fact, between, earlier, later, same }
 import ./incident { Entry, Incident, Team }
 import ./timeline { Standing, Statement }
@@ -160,6 +160,7 @@ pub data Finding {
   row: List<Name>,
   orders: List<Order>,
   follows: List<Name>,
+  also_certain: List<Name>,
   unordered: List<Name>,
 }
 
@@ -177,6 +178,9 @@ pub fn Model.findings(self) -> List<Finding> {
       orders: own,
       follows: sooner.filter(
         it => not sooner.any(next => orders[@entry(it)][@entry(next)] is :before)
+      ),
+      also_certain: @names.filter(
+        it => not row.has(it) and own[@entry(it)] is (:together | :not_before | :not_after)
       ),
       unordered: @names.filter(it => own[@entry(it)] is :unknown),
     }
@@ -231,6 +235,7 @@ fn findings_of(incident: Incident, names: [Name]) -> List<Finding> {
       row: names_in([event], names),
       orders: List.filled_by(names.size, other => order(timeline, entry, other)),
       follows: names_in(just_before(timeline, events, event), names),
+      also_certain: names_in(also_certain(timeline, events, event), names),
       unordered: names_in(unordered_with(timeline, events, event), names),
     }
   })

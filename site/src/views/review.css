@@ -2,6 +2,8 @@
 .review :global(tr) { --row-background: var(--card); }
 .review :global(th) { background: var(--card); }
 .review :global(td.clock-cell) { font-family: var(--font-times); white-space: nowrap; }
+/* The table's own least width for a column is too much for six of them on paper. */
+.review :global(td.wrap) { min-inline-size: 5.5rem; }
 .review :global(td:nth-child(2)) { font-weight: 600; }
 
 .record ul { display: grid; gap: 0.4rem; margin: 0; padding: 0; }

@@ -9,19 +9,21 @@ test "the review gives each event's range, and only the order that's forced" {
   tab = open_tab("/")
   tab.click("Review")
   cells = tab.texts(css("tbody td"))
-  expect cells.size == 50
-  expect cells[5..10] == [
+  expect cells.size == 60
+  expect cells[6..12] == [
     "14:05–14:08",
     "Core switch restarts / Replica loses the primary",
     "Network and Database",
     "Firmware push starts",
-    "Writes start timing out",
+    "not after Writes start timing out",
+    "—",
   ]
-  expect cells[20..25] == [
+  expect cells[24..30] == [
     "14:10–14:18",
     "Routes come back",
     "Network",
     "Packet-loss alert fires; Writes start timing out",
+    "—",
     "Failover to the standby",
   ]
   expect tab.texts(css("[aria-label='Still in dispute'] .cite")) == ["#15"]
@@ -50,11 +52,36 @@ test "two events that a file gives one name are told apart" {
   tab = open_incident(incident_of(["Restart", "Alert", "Restart"], told))
   tab.click("Review")
   expect tab.texts(css(".event .entry-name")) == ["Restart", "Restart (2)", "Alert"]
-  expect tab.texts(css("tbody td"))[6..9] == ["Restart (2)", "Network", "Restart"]
+  expect tab.texts(css("tbody td"))[7..10] == ["Restart (2)", "Network", "Restart"]
 }
 
 test "the review doesn't deny an order that the statements force" {
   tab = open_tab("/")
   tab.click("Review")
-  expect tab.texts(css("tbody td:last-child"))[3] == "Packet-loss alert fires"
+  expect tab.texts(css("th"))[3..] == ["Certainly after", "Also certain", "No certain order with"]
+  rows = tab.texts(css("tbody td")).chunks(6).list()
+  expect rows.map(row => (row[4], row[5])) == [
+    ("—", "—"),
+    ("not after Writes start timing out", "—"),
+    ("—", "Writes start timing out"),
+    ("not before Core switch restarts / Replica loses the primary", "Packet-loss alert fires"),
+    ("—", "Failover to the standby"),
+    ("—", "Routes come back; Traffic surges to site B"),
+    ("not after All-clear is called", "Traffic surges to site B; Checkout recovers"),
+    ("—", "Failover to the standby; Replica reconnects; Checkout recovers"),
+    ("—", "Replica reconnects; Traffic surges to site B; All-clear is called"),
+    ("not before Replica reconnects", "Checkout recovers"),
+  ]
+
+  tab.click("Copy as Markdown")
+  lines = (tab.copied() else "").lines()
+  for row in rows { expect lines.has("| {row.join(" | ")} |") }
+}
+
+test "the printout has room for every column" {
+  tab = open_tab("/")
+  tab.click("Review")
+  tab.resize(700, 1000)
+  tab.set_printing(true)
+  expect tab.is_visible("Also certain") and not tab.overflows_horizontally(css("html"))
 }

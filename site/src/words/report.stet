@@ -1,21 +1,34 @@
 // The shared timeline for the review, as plain text. The page and the Markdown both show this.
 import fields
 import ../rules/conflicts { conflict_at }
-import ../rules/events { Event, just_before, merge, unordered_with }
+import ../rules/events { Event, also_certain, just_before, merge, order, unordered_with }
 import ../rules/incident { Incident, Team }
 import ../rules/timeline { Standing, Timeline }
 import ./naming { entry_names }
-import ./phrases { cite, conflict_summary, listed, predicate, range_text }
+import ./phrases { cite, conflict_summary, listed, order_text, predicate, range_text }
 
-pub const reading_note = "Each event happened at some moment within its range. A row's place in the list isn't evidence of order: one event follows another only where the accepted statements force it. “Certainly after” names only the nearest such events."
+pub const reading_note = "Each event happened at some moment within its range. A row's place in the list isn't evidence of order: one event follows another only where the accepted statements force it. “Certainly after” names only the nearest such events. “Also certain” names each event that this one was at the same time as, not before or not after, where “not before” and “not after” allow the same moment. “No certain order with” names those that could fall on either side."
 
-pub data Row { lead: Int, when: Text, what: Text, told_by: Text, follows: Text, unordered: Text }
+pub data Row {
+  lead: Int,
+  when: Text,
+  what: Text,
+  told_by: Text,
+  follows: Text,
+  also_certain: Text,
+  unordered: Text,
+}
+
 pub Row is fields.Fields
 
 // Each of a row's fields, with its heading.
 pub const headings = [
-  ("when", "When"), ("what", "What happened"), ("told_by", "Told by"),
-  ("follows", "Certainly after"), ("unordered", "No certain order with"),
+  ("when", "When"),
+  ("what", "What happened"),
+  ("told_by", "Told by"),
+  ("follows", "Certainly after"),
+  ("also_certain", "Also certain"),
+  ("unordered", "No certain order with"),
 ]
 
 pub data Line { key citation: Text, text: Text }
@@ -28,9 +41,12 @@ pub fn Report.of(incident: Incident, timeline: Timeline) -> Report {
   rows = events.map(event => Row {
     lead: event.lead,
     when: range_text(event.range),
-    what: event_names(names, [event]),
+    what: event_name(names, event),
     told_by: tellers(incident, event),
     follows: event_names(names, just_before(timeline, events, event)),
+    also_certain: cell(also_certain(timeline, events, event).map(other => {
+      "{relation(timeline, event, other)} {event_name(names, other)}"
+    })),
     unordered: event_names(names, unordered_with(timeline, events, event)),
   })
 
@@ -44,8 +60,21 @@ pub fn Report.of(incident: Incident, timeline: Timeline) -> Report {
 }
 
 fn event_names(names: [Text], events: [Event]) -> Text {
-  if events.is_empty() { return "—" }
-  events.map(event => event.entries.map(entry => names[entry]).join(" / ")).join("; ")
+  cell(events.map(event => event_name(names, event)))
+}
+
+fn event_name(names: [Text], event: Event) -> Text {
+  event.entries.map(entry => names[entry]).join(" / ")
+}
+
+fn cell(items: [Text]) -> Text {
+  if items.is_empty() { "—" } else { items.join("; ") }
+}
+
+// The chart's verdict on an event, worded to go before the other's name.
+fn relation(timeline: Timeline, event: Event, other: Event) -> Text {
+  verdict = order(timeline, event.lead, other.lead)
+  if verdict is :together { "{order_text(verdict)} as" } else { order_text(verdict) }
 }
 
 fn tellers(incident: Incident, event: Event) -> Text {
@@ -73,7 +102,14 @@ pub fn Report.markdown(self) -> Text {
   var text = "# {escaped(@title)}\n\n{reading_note}\n\n"
   text += table_row(headings.map(it => "{it.1}")) + "|" + "---|".repeat(headings.size) + "\n"
   for row in @rows {
-    text += table_row([row.when, row.what, row.told_by, row.follows, row.unordered])
+    text += table_row([
+      row.when,
+      row.what,
+      row.told_by,
+      row.follows,
+      row.also_certain,
+      row.unordered,
+    ])
   }
 
   for section in @sections {
@@ -84,7 +120,7 @@ pub fn Report.markdown(self) -> Text {
   text
 }
 
-fn table_row(cells: [Text]) -> Text { "| {cells.map(cell => escaped(cell)).join(" | ")} |\n" }
+fn table_row(cells: [Text]) -> Text { "| {cells.map(it => escaped(it)).join(" | ")} |\n" }
 
 // Keeps a name such as "a|b" or "<primary>" from being read as Markdown.
 fn escaped(text: Str) -> Text {

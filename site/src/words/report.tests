@@ -17,10 +17,10 @@ test "the Markdown has the timeline, and every statement under its standing" {
 
     {reading_note}
 
-    | When | What happened | Told by | Certainly after | No certain order with |
-    |---|---|---|---|---|
-    | 00:02–00:05 | Restart (Network) / Restart (Database) | Network and Database | — | — |
-    | 00:03 or later | \\<b>\\|c | Network | Restart (Network) / Restart (Database) | — |
+    | When | What happened | Told by | Certainly after | Also certain | No certain order with |
+    |---|---|---|---|---|---|
+    | 00:02–00:05 | Restart (Network) / Restart (Database) | Network and Database | — | — | — |
+    | 00:03 or later | \\<b>\\|c | Network | Restart (Network) / Restart (Database) | — | — |
 
     ## Still in dispute
 
@@ -38,4 +38,19 @@ test "the Markdown has the timeline, and every statement under its standing" {
     - `#4` “\\<b>\\|c” at least 1 min after “Restart (Network)”.
 
     """
+}
+
+test "each event that's also certain has its own phrase, in row order" {
+  incident = incident_of(
+    ["Last", "Middle", "Twin", "First", "Loose"],
+    [between(0, 120, 180), between(1, 60, 120), later(2, 0, 0, 1), between(3, 0, 60)],
+  )
+  rows = Report.of(incident, incident.timeline()).rows
+  expect rows.map(row => (row.what, row.also_certain, row.unordered)) == [
+    ("First", "not after Middle; not after Twin", "Loose"),
+    ("Middle", "not before First; same time as Twin; not after Last", "Loose"),
+    ("Twin", "not before First; same time as Middle; not after Last", "Loose"),
+    ("Last", "not before Middle; not before Twin", "Loose"),
+    ("Loose", "—", "First; Middle; Twin; Last"),
+  ]
 }
