@@ -128,7 +128,7 @@ fn draw_step(edit rng: random.Rng) -> Step {
 // The sessions come from seeds, since the 200 that a test with parameters gets would take minutes.
 test "the buttons, the chart and the review agree with a search of every schedule" {
   set_time_limit(120s)
-  var rng = random.new(each(0..12))
+  var rng = random.new(each(0..16))
   file = List.filled_by(3, _ => Told {
     said: draw_said(edit rng),
     standing: Standing.all[rng.below(5) % 3],
