@@ -85,3 +85,34 @@ test "the printout has room for every column" {
   tab.set_printing(true)
   expect tab.is_visible("Also certain") and not tab.overflows_horizontally(css("html"))
 }
+
+test "a cause is listed above its effect, though their ranges are equal" {
+  tab = open_incident(Incident.blank("Drill"))
+  for label in ["Effect", "Cause"] {
+    tab.click("Add Network event")
+    tab.type("What happened", label)
+    tab.type("Earliest", "14:00")
+    tab.type("Latest", "14:10")
+    tab.click("Add")
+  }
+
+  tab.click("Add a statement about Effect")
+  tab.click("Before or after")
+  tab.type("At least", "0")
+  tab.type("At most", "3")
+  tab.type("Other event", "Cause")
+  tab.click("Save")
+  expect tab.texts(css(".event .entry-name")) == ["Cause", "Effect"]
+  tab.click("Review")
+  expect tab.texts(css("tbody td")).chunks(6).list().map(row => (row[1], row[4], row[5]))
+    == [("Cause", "not after Effect", "—"), ("Effect", "not before Cause", "—")]
+
+  tab.click("Merge")
+  tab.click("More for #3")
+  tab.click("Loosen or edit…")
+  tab.type("At most", "0")
+  tab.click("Save")
+  tab.click("Review")
+  expect tab.texts(css("tbody td")).chunks(6).list().map(row => (row[1], row[4], row[5]))
+    == [("Effect", "same time as Cause", "—"), ("Cause", "same time as Effect", "—")]
+}
