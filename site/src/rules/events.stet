@@ -64,6 +64,13 @@ pub fn merge(timeline: Timeline) -> List<Event> {
     }
   }
 
+  // Nor is it listed below one that it's "not after".
+  claim every below in 0..result.size {
+    every above in 0..below {
+      order(timeline, result[below].lead, result[above].lead) is not :not_after
+    }
+  }
+
   lead_of = leads(timeline)
   all_entries = List.filled_by(timeline.entry_count, entry => Size(entry))
   var events = List<Event>()
