@@ -39,7 +39,7 @@ A *schedule* gives every event an exact time, and it's *possible* if all the acc
 | "Also certain" has exactly the other events that aren't in that column, and neither precede this one nor follow it. | `also_certain` |
 | A range covers the event's time in every possible schedule, and some possible schedule reaches each of its ends. | `Timeline.range` |
 | An end counts as open exactly when the event could lie some 15,000 years out on that side. † | `open_ends_are_unbounded` |
-| Each entry is in exactly one row, with just the entries that accepted pairings join it to, and they share its range and order. No row is below one that it precedes. | `merge`, `joined_entries_agree` |
+| Each entry is in exactly one row, with just the entries that accepted pairings join it to, and they share its range and order. No row is below one that it precedes, or that it's "not after". | `merge`, `joined_entries_agree` |
 | No two entries have the same name, even apart from case, spacing and invisible characters. Each name begins with its entry's label. | `entry_names` |
 
 | Changes | Where |

@@ -92,7 +92,35 @@ pub fn merge(timeline: Timeline) -> List<Event> {
   }
 
   events.sort_by(event => (event.range.latest, event.range.earliest))
-  events
+  in_forced_order(timeline, events)
+}
+
+// Two events can have equal ranges though one is "not after" the other. This moves each event up to
+// just above the first that it has to be above, and leaves the rest as they came.
+fn in_forced_order(timeline: Timeline, events: [Event]) -> List<Event> {
+  require events.all(it => it.lead < timeline.entry_count)
+  claim is_permutation(result, events)
+  claim is_in_forced_order(timeline, result)
+
+  var listed = List<Event>()
+  for event in events {
+    place = listed.find_where(it => goes_above(timeline, event, it)) else listed.size
+    listed.insert(place, event)
+  }
+
+  listed
+}
+
+fn goes_above(timeline: Timeline, event: Event, other: Event) -> Bool {
+  order(timeline, event.lead, other.lead) is (:before | :not_after)
+}
+
+spec fn is_in_forced_order(timeline: Timeline, events: [Event]) -> Bool {
+  require events.all(it => it.lead < timeline.entry_count)
+
+  every below in 0..events.size {
+    every above in 0..below { not goes_above(timeline, events[below], events[above]) }
+  }
 }
 
 spec fn is_group(event: Event, lead_of: [Size]) -> Bool {

@@ -25,3 +25,11 @@ test "an order is only as strong as the statements make it" {
   expect also_certain(timeline, events, events[1]).map(it => it.lead) == [0]
   expect unordered_with(timeline, events, events[1]).map(it => it.lead) == [2, 3]
 }
+
+test "among equal ranges, only an event that's not after another is moved" {
+  ranges = List.filled_by(5, entry => between(entry, 0, 10))
+  timeline = timeline_of(5, ranges + [later(1, 0, 3, 2), later(2, 0, 3, 3)])
+  expect merge(timeline).map(it => it.lead) == [0, 3, 2, 1, 4]
+  timeline_in_order = timeline_of(5, ranges + [later(1, 0, 3, 0), later(3, 0, 3, 1)])
+  expect merge(timeline_in_order).map(it => it.lead) == [0, 1, 2, 3, 4]
+}
