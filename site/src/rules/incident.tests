@@ -86,3 +86,12 @@ test "any labels and sources are read back as they were saved" (label: Text, sou
   _ = incident.state(between(0, 0, 60), source)
   expect Incident.read(json.encode(incident)) == incident
 }
+
+// An incident of any size. Its statements are all withdrawn, so that it's quick to work out.
+pub fn incident_with(events: Size, statements: Size) -> Incident {
+  labels = List.filled_by(events, i => "Event {i}")
+  Incident {
+    ..incident_of(labels.map(it => it[..]), []),
+    statements: List.filled(statements, Statement { fact: between(0, 0, 60), standing: :withdrawn }),
+  }
+}

@@ -1,7 +1,7 @@
 import test_tabs { BrowserTab, css, open_tab }
 import ../helpers { all_ranges, range_of, select }
 import ../rules/facts { between }
-import ../rules/incident { incident_of }
+import ../rules/incident { incident_of, incident_with }
 
 with test_tabs
 
@@ -85,4 +85,24 @@ test "a new incident comes with a warning only if there's work to lose" {
   tab.click("Withdraw #11")
   tab.click("New incident")
   expect tab.count(css("dialog .warning")) == 1
+}
+
+// Tries a file in place of some saved work, which has to come through untouched.
+fn expect_refusal(text: Str, message: Str) {
+  tab = open_tab("/")
+  tab.click("Withdraw #11")
+  (ranges, saved) = (all_ranges(tab), tab.stored(:unsent, "incident"))
+  choose_file(tab, text)
+  expect tab.count(css("dialog")) == 0 and tab.is_visible(message)
+  expect all_ranges(tab) == ranges and tab.stored(:unsent, "incident") == saved
+  tab.reload()
+  expect all_ranges(tab) == ranges
+}
+
+test "a file over either limit is refused" {
+  (events, statements) = each<(Size, Size)>((201, 0), (2, 601))
+  expect_refusal(
+    json.encode(incident_with(events, statements)),
+    "That file has {events} events and {statements} statements. An incident may have at most 200 events and 600 statements.",
+  )
 }
