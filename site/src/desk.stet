@@ -5,7 +5,7 @@ import widgets/toasts
 import ./attention
 import ./example
 import ./rules/events { Event, merge }
-import ./rules/incident { Incident }
+import ./rules/incident { Incident, most_entries, most_statements }
 import ./rules/timeline { Range }
 import ./words/naming { entry_names }
 
@@ -61,15 +61,21 @@ var former_ranges: List<Range> = []
 // in first, and then the change isn't made. Nor is one that fails.
 pub fn change<R: Owned, E>(make_change: fn(edit Incident) -> R fails E) -> R? fails E {
   attention.consider(none)
-  var next = copy @incident
+  was = copy @incident
+  var next = copy was
   outcome = make_change(edit next)
-  @former_ranges = List.filled_by(@timeline.entry_count, entry => @timeline.range(entry))
-  if next != @incident {
-    @history.record(@incident)
-    if not save(next) { return none }
-  }
+  if take_step(was, next) { outcome } else { none }
+}
 
-  outcome
+fn take_step(was: Incident, next: Incident) -> Bool {
+  // No change takes the incident past a limit, or further past one.
+  proved require next.entries.size <= max(most_entries, was.entries.size)
+  proved require next.statements.size <= max(most_statements, was.statements.size)
+
+  @former_ranges = List.filled_by(@timeline.entry_count, entry => @timeline.range(entry))
+  if next == was { return true }
+  @history.record(was)
+  save(next)
 }
 
 pub fn start_over(next: Incident) {

@@ -9,6 +9,11 @@ import ./timeline {
   same_schedules_show_the_same,
 }
 
+// The work for each change grows as the cube of the size, so these are all that an incident may
+// have. Two joined entries count as two, and statements of every kind and standing count.
+pub const most_entries = 200
+pub const most_statements = 600
+
 pub type Team = first | second
 
 // An event as one team tells it.

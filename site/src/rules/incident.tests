@@ -92,6 +92,9 @@ pub fn incident_with(events: Size, statements: Size) -> Incident {
   labels = List.filled_by(events, i => "Event {i}")
   Incident {
     ..incident_of(labels.map(it => it[..]), []),
-    statements: List.filled(statements, Statement { fact: between(0, 0, 60), standing: :withdrawn }),
+    statements: List.filled(statements, Statement {
+      fact: between(0, 0, 60),
+      standing: :withdrawn,
+    }),
   }
 }
