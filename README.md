@@ -10,7 +10,6 @@ It's written in Stet, whose pages are experimental. It has only been tried in Ch
 
 ## Questions for the owner
 
-2. **Should there be a limit on size?** There's none short of a million entries. A change takes about 0.2 s with 100 timed events, 0.8 s with 200 and 10 s with 500. A file with 1,000 stalls the tab for over a minute, and is saved, so the next visit has the same work to do. A limit would refuse such a file.
 4. **Should a file with an unknown field be refused?** Today the field is dropped, so a hand-written `"lastest"` leaves that end open, with no warning.
 5. **Should a half-filled form be kept?** It's lost to Escape, a reload, or a change in another tab.
 6. **Should a save that can't be read be offered as a download?** The page says so and opens the example. At the next change, that text moves to the browser's key `incident.unread`, which the page never shows.
@@ -50,6 +49,8 @@ A *schedule* gives every event an exact time, and it's *possible* if all the acc
 | Withdrawing a statement gives exactly the ranges and order of the incident without it. It never narrows a range, adds an order or changes another statement. | `Incident.withdraw`, revisions.stet |
 | Deleting a statement changes no other. Deleting an event takes just the statements that mention it, and the rest keep their standing and their meaning. | `Incident.erase`, `remove_entry` |
 | Opening a file keeps its statements as its JSON gives them, except that an accepted one is refused exactly if the accepted ones above it rule it out. | `Incident.read`, `Timeline.new` |
+| A file over 200 events or 600 statements is refused before its timeline is worked out. | `read_file` |
+| No change takes the incident past either limit, or further past one. Undo and Redo are left out, since they only bring back what it was. | `take_step`, in desk.stet |
 
 | Explanations | Where |
 |-|-|
@@ -87,6 +88,8 @@ No test kills the browser. One checks that a change goes to the storage that out
 - Both teams are on one clock, with no time zones. Another day is written as `00:10 +1d` or `23:50 -1d`, up to 999 days away.
 - Any statement that doesn't fit is refused, as a pairing is. It stays on the record with no effect. It's never accepted unasked, since withdrawing its opponent could then narrow a range. Changing what it says counts as asking.
 - An edit or a loosening of an accepted statement isn't saved if it doesn't fit. The form stays open, and says what it conflicts with. To put that wording on the record, withdraw the statement first.
+- An incident may have 200 events and 600 statements. Two joined entries count as two events, and statements of every kind and standing count. A file over either limit is refused, and nothing can be added past one. An event and its first statement are added together or not at all, and trying a recorded pairing again adds nothing.
+- A larger incident that the browser already holds still opens, and can be edited and cut down. Cut it down before saving it to a file, or that file won't open.
 - If several chains stand in a statement's way, they're shown one at a time.
 - Any two entries can be joined, even from one account.
 - Statements are numbered by position. Withdrawing one keeps the numbers, and deleting one renumbers those after it.

@@ -8,10 +8,10 @@ import ./words/phrases { cite }
 
 // A new entry's first statement can't contradict anything, so there's no verdict to give.
 pub fn add_entry(team: Team, label: Str, first_fact: Fact?, source: Str) {
-  _ = desk.change(incident => {
+  desk.change(incident => {
     _ = incident.add_entry(team, label)
     if first_fact is some(fact) { _ = incident.state(fact, source.trim()) }
-  })
+  }) else return
 
   attention.close()
 }

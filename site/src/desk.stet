@@ -8,6 +8,7 @@ import ./rules/events { Event, merge }
 import ./rules/incident { Incident, most_entries, most_statements }
 import ./rules/timeline { Range }
 import ./words/naming { entry_names }
+import ./words/phrases { limits_note, size_text }
 
 // `:unsent` is the area that outlasts a crash.
 live store = storage.slot(
@@ -57,13 +58,20 @@ pub live can_redo = @history.can_redo()
 // Each entry's range from before the latest change.
 var former_ranges: List<Range> = []
 
-// Every change to the incident is made here, as one step for Undo. It gives none if another tab got
-// in first, and then the change isn't made. Nor is one that fails.
+// Every change to the incident is made here, as one step for Undo. It gives none if there's no room
+// for what it adds, or another tab got in first. Then the change isn't made, and nor is one that
+// fails.
 pub fn change<R: Owned, E>(make_change: fn(edit Incident) -> R fails E) -> R? fails E {
   attention.consider(none)
   was = copy @incident
   var next = copy was
   outcome = make_change(edit next)
+  if next.has_outgrown(was) {
+    size = size_text(was.entries.size, was.statements.size)
+    toasts.show("Nothing was added. This incident has {size}. {limits_note}", kind: :error)
+    return none
+  }
+
   if take_step(was, next) { outcome } else { none }
 }
 

@@ -1,8 +1,9 @@
 import json
-import test_tabs { TabStorageArea, css, open_blank_tab, open_tab, role, wait }
-import ./helpers { all_ranges, open_incident, range_of, select }
-import ./rules/facts { between }
-import ./rules/incident { Incident, incident_of }
+import test_tabs { BrowserTab, TabStorageArea, css, open_blank_tab, open_tab, role, wait }
+import ./helpers { all_ranges, join, open_incident, range_of, select }
+import ./rules/facts { between, same }
+import ./rules/incident { Incident, incident_of, incident_with }
+import ./rules/timeline { Statement }
 
 with test_tabs
 
@@ -183,4 +184,86 @@ test "no event's or statement's menu stays open when the positions move" {
   }
 
   expect tab.count(role(:menuitem)) == 0
+}
+
+// Takes a step that has to be declined, and closes its form.
+fn expect_no_room(tab: BrowserTab, size: Str, add: fn()) {
+  (ranges, saved, had_undo) =
+    (all_ranges(tab), tab.stored(:unsent, "incident"), tab.is_enabled("Undo"))
+  add()
+  expect tab.is_visible(
+    "Nothing was added. This incident has {size}. An incident may have at most 200 events and 600 statements."
+  )
+  tab.click("Cancel")
+  expect all_ranges(tab) == ranges and tab.stored(:unsent, "incident") == saved
+  expect tab.is_enabled("Undo") == had_undo
+  wait(10s)
+}
+
+fn add_event(tab: BrowserTab, label: Str, time: Str?) {
+  tab.click("Add Network event")
+  tab.type("What happened", label)
+  if time is some(typed) { tab.type("Earliest", typed) } else { tab.click("Not known yet") }
+  tab.click("Add")
+}
+
+fn add_statement(tab: BrowserTab) {
+  tab.click("Add a statement about Event 2")
+  tab.type("Earliest", "14:00")
+  tab.click("Save")
+}
+
+test "at 600 statements, only what adds no statement can be done" {
+  set_time_limit(480s)
+  var full = incident_with(3, 600)
+  full.statements[599] = Statement { fact: same(0, 1), standing: :withdrawn }
+  tab = open_incident(full)
+  size = "3 events and 600 statements"
+  expect_no_room(tab, size, () => add_statement(tab))
+  expect_no_room(tab, size, () => join(tab, "Event 1", "Event 2"))
+  expect_no_room(tab, size, () => add_event(tab, "Timed", "14:00"))
+  select(tab, "Event 2")
+  tab.click(css(".candidate"))
+  expect tab.has_text(css("[data-kind=error]"), "Nothing was added.") and all_ranges(tab).size == 3
+  tab.press("escape")
+
+  add_event(tab, "Untimed", none)
+  expect all_ranges(tab).size == 4
+  join(tab, "Event 1", "Event 0")
+  expect tab.texts(css("[data-standing=accepted] .cite")) == ["#600"]
+  tab.click("More for #1")
+  tab.click("Delete statement")
+  add_statement(tab)
+  expect range_of(tab, "Event 2") == "14:00 or later"
+}
+
+test "the 200th event is the last, and two that are joined count as two" {
+  set_time_limit(480s)
+  tab = open_incident(Incident {
+    ..incident_with(199, 0),
+    statements: [Statement { fact: same(0, 1) }],
+  })
+
+  add_event(tab, "Last", none)
+  expect all_ranges(tab).size == 199
+  expect_no_room(tab, "200 events and 1 statement", () => add_event(tab, "Extra", none))
+  add_statement(tab)
+  expect all_ranges(tab).has("14:00 or later")
+}
+
+test "a larger incident that the browser holds opens, and can be edited and cut down" {
+  set_time_limit(480s)
+  tab = open_incident(incident_with(202, 602))
+  tab.click("Restore #1")
+  expect range_of(tab, "Event 0") == "00:00–00:01"
+  tab.click("More for #2")
+  tab.click("Delete statement")
+  tab.click("More for Event 201")
+  tab.click("Delete event")
+  size = "201 events and 601 statements"
+  expect_no_room(tab, size, () => add_event(tab, "Extra", none))
+  expect_no_room(tab, size, () => add_statement(tab))
+  tab.click("Undo")
+  tab.reload()
+  expect all_ranges(tab).size == 202 and tab.count(css(".account .statement")) == 601
 }

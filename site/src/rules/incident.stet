@@ -75,6 +75,13 @@ pub fn Incident.unjoined_timeline(self) -> Timeline {
   Timeline(@entries.size, @statements.filter(statement => statement.fact is not :same(_)))
 }
 
+// Whether this has added to `was` past a limit. An incident that the browser saved before there
+// were limits may be over one already, and can be changed in any way that adds none of that kind.
+pub fn Incident.has_outgrown(self, was: Incident) -> Bool {
+  @entries.size > max(most_entries, was.entries.size)
+    or @statements.size > max(most_statements, was.statements.size)
+}
+
 pub fn Incident.team_name(self, team: Team) -> Str {
   if team is :first { @first_team } else { @second_team }
 }

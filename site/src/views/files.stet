@@ -9,8 +9,10 @@ import widgets/toasts
 import ../attention
 import ../desk
 import ../example
+import ../rules/files { BadFile, read_file }
 import ../rules/incident { Incident }
 import ../words/drafts { named }
+import ../words/phrases { limits_note, size_text }
 import ./fields { FormDialog }
 
 // The browser keeps one incident, so another can take its place only with a warning.
@@ -48,10 +50,19 @@ action open_file(file: File) {
   skip if running
 
   text = await Files.read_text(file)
-  if Incident.read(text else "") is some(opened) {
-    await ask_and_open(opened)
-  } else {
-    toasts.show("That file isn't an incident that this page can read.", kind: :error)
+  opened = read_file(text else "") catch bad {
+    toasts.show(refusal_text(bad), kind: :error)
+    return
+  }
+
+  await ask_and_open(opened)
+}
+
+fn refusal_text(bad: BadFile) -> Text {
+  match bad {
+    :unreadable => "That file isn't an incident that this page can read."
+    :too_large(entries, statements) =>
+      "That file has {size_text(entries, statements)}. {limits_note}"
   }
 }
 

@@ -106,3 +106,19 @@ test "a file over either limit is refused" {
     "That file has {events} events and {statements} statements. An incident may have at most 200 events and 600 statements.",
   )
 }
+
+test "a file of a thousand timed events is refused at once" {
+  labels = List.filled_by(1000, i => "Event {i}")
+  told = List.filled_by(1000, i => between(i, i * 60, i * 60 + 300))
+  expect_refusal(
+    json.encode(incident_of(labels.map(it => it[..]), told)),
+    "That file has 1,000 events and 1,000 statements. An incident may have at most 200 events and 600 statements.",
+  )
+}
+
+test "a file that's at both limits opens" {
+  set_time_limit(120s)
+  tab = open_tab("/")
+  choose_file(tab, json.encode(incident_with(200, 600)))
+  expect all_ranges(tab).size == 200 and tab.count(css(".account .statement")) == 600
+}

@@ -2,7 +2,7 @@
 import ../rules/conflicts { Conflict }
 import ../rules/events { Order }
 import ../rules/facts { Fact, Gap, TimeRange }
-import ../rules/incident { Incident }
+import ../rules/incident { Incident, most_entries, most_statements }
 import ../rules/reasoning { Deduction }
 import ../rules/timeline { Range, bounded }
 import ./clock { length_text, lengths_text, time_text }
@@ -17,6 +17,12 @@ pub fn range_text(range: Range) -> Text {
     (none, some(latest)) => "by {time_text(latest)}"
     (none, none) => "time unknown"
   }
+}
+
+pub const limits_note = "An incident may have at most {size_text(most_entries, most_statements)}."
+
+pub fn size_text(entries: Size, statements: Size) -> Text {
+  "{entries.with_noun("event", "events")} and {statements.with_noun("statement", "statements")}"
 }
 
 // Statements are cited by number, counting from 1.
