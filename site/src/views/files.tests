@@ -122,3 +122,26 @@ test "a file that's at both limits opens" {
   choose_file(tab, json.encode(incident_with(200, 600)))
   expect all_ranges(tab).size == 200 and tab.count(css(".account .statement")) == 600
 }
+
+fn example_file() -> Text {
+  tab = open_tab("/", browser: "author")
+  tab.click("More for this incident")
+  tab.click("Save to a file")
+  tab.downloads()[0].text()
+}
+
+test "a file with an unknown field is refused, and the field is named" {
+  (good, bad, named) = each(
+    (`"latest":50400`, `"lastest":50400`, "“lastest”, in statement #1"),
+    (`graph","standing":"accepted"`, `graph","status":"withdrawn"`, "“status”, in statement #8"),
+    (`"title":`, `"notes":"","title":`, "“notes”"),
+  )
+  expect_refusal(example_file().replace(good, bad), "That file has an unknown field, {named}.")
+}
+
+test "a file may leave an end out" {
+  text = example_file().replace(`,"latest":50400`, "")
+  tab = open_tab("/")
+  choose_file(tab, text)
+  expect range_of(tab, "Firmware") == "13:57–14:09"
+}
