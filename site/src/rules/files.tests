@@ -1,0 +1,65 @@
+import ./facts { Fact, between, earlier, same }
+import ./incident { Team, incident_of }
+import ./timeline { Standing }
+
+// It has every field of every kind of object.
+fn full_file() -> Text {
+  json.encode(incident_of(["a", "b"], [between(0, 0, 60), earlier(1, 5, 9, 0), same(0, 1)]))
+}
+
+fn positions_of(text: Str, wanted: Str) -> List<Int> {
+  List.filled_by(text.size, at => Int(at)).filter(at => text.bytes[at..].starts_with(wanted))
+}
+
+test "any field with a letter too many is refused" {
+  text = full_file()
+  for end in positions_of(text, `":`) { expect read_file("{text[..end]}x{text[end..]}") fails _ }
+}
+
+// Some of these names belong in one kind of object, and are unknown in the rest.
+test "a field that's added to any object is refused, whatever it holds" {
+  name = each("notes", "", "title", "label", "source", "kind", "latest", "most", "other")
+  value = each("null", "1", `{"a": [1]}`)
+  text = full_file()
+  for end in positions_of(text, "}") {
+    added = "{text[..end]},\"{name}\":{value}{text[end..]}"
+    expect read_file(added) fails _
+  }
+}
+
+test "whatever the page writes opens again" (
+  names: (Text, Text, Text, Text),
+  told: List<(Fact, Text, Standing)>,
+) {
+  var incident = Incident { ..Incident.blank(names.0), first_team: names.1, second_team: names.2 }
+  for team in Team.all { _ = incident.add_entry(team, names.3) }
+  for (fact, source, standing) in told {
+    if not fact.is_among(2) { continue }
+    at = incident.state(fact, source)
+    if standing is :withdrawn { incident.withdraw(at) }
+  }
+
+  expect read_file(json.encode(incident)) == incident
+}
+
+test "a file with no unknown field is read just as the browser's own save is" {
+  (good, loose) = each(
+    (`"earliest":0,`, ""),
+    (`,"latest":60`, ""),
+    (`"most":9,`, ""),
+    (`,"source":""`, ""),
+    (`,"standing":"accepted"`, ""),
+    (`"latest":60`, `"latest":null`),
+    (`"latest":60`, `"latest":60.0`),
+    (`"latest":60`, `"l\u0061test":60`),
+    (`"source":""`, `"source":null`),
+    (`"source":""`, `"source":"\ud83d"`),
+  )
+  text = full_file().replace(good, loose)
+  expect text != full_file() and Incident.read(text) == read_file(text)
+}
+
+test "the browser's own save may have an unknown field" {
+  expect Incident.read(full_file().replace(`"title":`, `"notes":1,"title":`))
+    == read_file(full_file())
+}
