@@ -10,7 +10,6 @@ It's written in Stet, whose pages are experimental. It has only been tried in Ch
 
 ## Questions for the owner
 
-4. **Should a file with an unknown field be refused?** Today the field is dropped, so a hand-written `"lastest"` leaves that end open, with no warning.
 5. **Should a half-filled form be kept?** It's lost to Escape, a reload, or a change in another tab.
 6. **Should a save that can't be read be offered as a download?** The page says so and opens the example. At the next change, that text moves to the browser's key `incident.unread`, which the page never shows.
 
@@ -49,7 +48,7 @@ A *schedule* gives every event an exact time, and it's *possible* if all the acc
 | Withdrawing a statement gives exactly the ranges and order of the incident without it. It never narrows a range, adds an order or changes another statement. | `Incident.withdraw`, revisions.stet |
 | Deleting a statement changes no other. Deleting an event takes just the statements that mention it, and the rest keep their standing and their meaning. | `Incident.erase`, `remove_entry` |
 | Opening a file keeps its statements as its JSON gives them, except that an accepted one is refused exactly if the accepted ones above it rule it out. | `Incident.read`, `Timeline.new` |
-| A file over 200 events or 600 statements is refused before its timeline is worked out. | `read_file` |
+| A file over 200 events or 600 statements is refused before its timeline is worked out. Any other that can be read opens, unless an unknown field is found in it. Finding those is only tested. | `read_file` |
 | No change takes the incident past either limit, or further past one. Undo and Redo are left out, since they only bring back what it was. | `take_step`, in desk.stet |
 
 | Explanations | Where |
@@ -90,6 +89,7 @@ No test kills the browser. One checks that a change goes to the storage that out
 - An edit or a loosening of an accepted statement isn't saved if it doesn't fit. The form stays open, and says what it conflicts with. To put that wording on the record, withdraw the statement first.
 - An incident may have 200 events and 600 statements. Two joined entries count as two events, and statements of every kind and standing count. A file over either limit is refused, and nothing can be added past one. An event and its first statement are added together or not at all, and trying a recorded pairing again adds nothing.
 - A larger incident that the browser already holds still opens, and can be edited and cut down. Cut it down before saving it to a file, or that file won't open.
+- A file with an unknown field, at any depth, is refused, and the first such field is named. An end of a range, a gap's `most`, a `source` and a `standing` may be left out. In the browser's own save, an unknown field is skipped.
 - If several chains stand in a statement's way, they're shown one at a time.
 - Any two entries can be joined, even from one account.
 - Statements are numbered by position. Withdrawing one keeps the numbers, and deleting one renumbers those after it.

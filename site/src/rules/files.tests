@@ -11,9 +11,21 @@ fn positions_of(text: Str, wanted: Str) -> List<Int> {
   List.filled_by(text.size, at => Int(at)).filter(at => text.bytes[at..].starts_with(wanted))
 }
 
-test "any field with a letter too many is refused" {
+fn unknown_field_in(text: Str) -> Text? {
+  _ = read_file(text) catch bad {
+    if bad is :unknown_field(name, _) { return copy name }
+    return none
+  }
+
+  none
+}
+
+test "any field with a letter too many is refused, by name" {
   text = full_file()
-  for end in positions_of(text, `":`) { expect read_file("{text[..end]}x{text[end..]}") fails _ }
+  for end in positions_of(text, `":`) {
+    field = text[..end].cut_last('"').1 else panic("a name is in quotes")
+    expect unknown_field_in("{text[..end]}x{text[end..]}") == "{field}x"
+  }
 }
 
 // Some of these names belong in one kind of object, and are unknown in the rest.
@@ -24,12 +36,15 @@ test "a field that's added to any object is refused, whatever it holds" {
   for end in positions_of(text, "}") {
     added = "{text[..end]},\"{name}\":{value}{text[end..]}"
     expect read_file(added) fails _
+
+    // Where the name does belong, it's a repeat, and the decoder refuses that.
+    if Incident.read(added) is not none { expect unknown_field_in(added) == name }
   }
 }
 
 test "whatever the page writes opens again" (
   names: (Text, Text, Text, Text),
-  told: List<(Fact, Text, Standing)>,
+  told: [(Fact, Text, Standing); 20],
 ) {
   var incident = Incident { ..Incident.blank(names.0), first_team: names.1, second_team: names.2 }
   for team in Team.all { _ = incident.add_entry(team, names.3) }
@@ -62,4 +77,10 @@ test "a file with no unknown field is read just as the browser's own save is" {
 test "the browser's own save may have an unknown field" {
   expect Incident.read(full_file().replace(`"title":`, `"notes":1,"title":`))
     == read_file(full_file())
+}
+
+test "an unknown field is named even if it's repeated, or holds something very deep" {
+  value = each(`1,"notes":2`, "[".repeat(500) + "]".repeat(500))
+  expect unknown_field_in(full_file().replace(`"title":`, "\"notes\":{value},\"title\":"))
+    == "notes"
 }

@@ -12,7 +12,7 @@ import ../example
 import ../rules/files { BadFile, read_file }
 import ../rules/incident { Incident }
 import ../words/drafts { named }
-import ../words/phrases { limits_note, size_text }
+import ../words/phrases { cite, limits_note, size_text }
 import ./fields { FormDialog }
 
 // The browser keeps one incident, so another can take its place only with a warning.
@@ -61,6 +61,9 @@ action open_file(file: File) {
 fn refusal_text(bad: BadFile) -> Text {
   match bad {
     :unreadable => "That file isn't an incident that this page can read."
+    :unknown_field(name, none) => "That file has an unknown field, “{name}”."
+    :unknown_field(name, some(at)) =>
+      "That file has an unknown field, “{name}”, in statement {cite(at)}."
     :too_large(entries, statements) =>
       "That file has {size_text(entries, statements)}. {limits_note}"
   }
