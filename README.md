@@ -8,11 +8,6 @@ It's written in Stet, whose pages are experimental. It has only been tried in Ch
     stet prove
     stet test
 
-## Questions for the owner
-
-5. **Should a half-filled form be kept?** It's lost to Escape, a reload, or a change in another tab.
-6. **Should a save that can't be read be offered as a download?** The page says so and opens the example. At the next change, that text moves to the browser's key `incident.unread`, which the page never shows.
-
 ## Using it
 
 It opens on a made-up outage. **New incident** starts your own.
@@ -49,7 +44,7 @@ A *schedule* gives every event an exact time, and it's *possible* if all the acc
 | Deleting a statement changes no other. Deleting an event takes just the statements that mention it, and the rest keep their standing and their meaning. | `Incident.erase`, `remove_entry` |
 | Opening a file keeps its statements as its JSON gives them, except that an accepted one is refused exactly if the accepted ones above it rule it out. | `Incident.read`, `Timeline.new` |
 | A file over 200 events or 600 statements is refused before its timeline is worked out. Any other that can be read opens, unless an unknown field is found in it. Finding those is only tested. | `read_file` |
-| No change takes the incident past either limit, or further past one. Undo and Redo are left out, since they only bring back what it was. | `take_step`, in desk.stet |
+| No change takes the incident past either limit, or further past one. That leaves out Undo and Redo, which only bring back what it was, and another tab's save. | `take_step`, in desk.stet |
 
 | Explanations | Where |
 |-|-|
@@ -67,6 +62,7 @@ A *schedule* gives every event an exact time, and it's *possible* if all the acc
 - They take the meaning of a statement from `Fact.holds`, of a "So…" from `Deduction.holds`, and of "the same name" from `look`.
 - Apart from the last row, most say nothing of a call that panics. That row leaves out Stet's dialog, the list of statements beside a refusal, and running out of memory or stack, since a chain is traced by recursion.
 - Those about changes suppose that the accepted statements could all be true beforehand. That's proved of a blank incident, of an opened file, and after each of those changes. That the page never holds any other is only tested, after every event in the page's tests.
+- The one about a change and the limits rests on Stet's experimental model of a page's state.
 - That the page passes a rule an entry or a statement that exists is checked at run time.
 
 ### What's only tested
@@ -74,6 +70,8 @@ A *schedule* gives every event an exact time, and it's *possible* if all the acc
 - that each button calls the right rule, and that the chart and the review show its answers
 - that a chain has no needless link, and that a suggested loosening is the least that opens it
 - reading and writing times, the wording, and the Markdown
+- that an edit that's turned away, a refused file and a declined addition leave the open incident, its save and Undo as they were
+- the phrases under "Also certain", and the order of the names in a cell
 - the outlines without pairings, the drawing, saving, files and undo
 - that the review never draws a preview, and that a menu closes when its row may have moved
 
@@ -89,11 +87,14 @@ No test kills the browser. One checks that a change goes to the storage that out
 - An edit or a loosening of an accepted statement isn't saved if it doesn't fit. The form stays open, and says what it conflicts with. To put that wording on the record, withdraw the statement first.
 - An incident may have 200 events and 600 statements. Two joined entries count as two events, and statements of every kind and standing count. A file over either limit is refused, and nothing can be added past one. An event and its first statement are added together or not at all, and trying a recorded pairing again adds nothing.
 - A larger incident that the browser already holds still opens, and can be edited and cut down. Cut it down before saving it to a file, or that file won't open.
-- A file with an unknown field, at any depth, is refused, and the first such field is named. An end of a range, a gap's `most`, a `source` and a `standing` may be left out. In the browser's own save, an unknown field is skipped.
+- A file with an unknown field, at any depth, is refused, with a message that names the field. If there are several, they're named one at a time. An end of a range, a gap's `most`, a `source` and a `standing` may be left out. In the browser's own save, an unknown field is skipped.
 - If several chains stand in a statement's way, they're shown one at a time.
 - Any two entries can be joined, even from one account.
 - Statements are numbered by position. Withdrawing one keeps the numbers, and deleting one renumbers those after it.
 - A label that both teams use is shown with its team. The forms refuse one that its account already has. If a file repeats one, it's shown with a number.
+- A label may contain " / " or "; ", though the review's cells use those between names.
+- A half-filled form isn't kept. It's lost to Escape, a reload, or a change in another tab.
+- A save that can't be read isn't offered as a download. The page says so and opens the example. At the next change, that text moves to the browser's key `incident.unread`, which the page never shows.
 
 ## The code
 
