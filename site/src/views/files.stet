@@ -61,11 +61,11 @@ action open_file(file: File) {
 fn refusal_text(bad: BadFile) -> Text {
   match bad {
     :unreadable => "That file isn't an incident that this page can read."
-    :unknown_field(name, none) => "That file has an unknown field, “{name}”."
+    :unknown_field(name, none) => "That file wasn't opened. It has an unknown field, “{name}”."
     :unknown_field(name, some(at)) =>
-      "That file has an unknown field, “{name}”, in statement {cite(at)}."
+      "That file wasn't opened. It has an unknown field, “{name}”, in statement {cite(at)}."
     :too_large(entries, statements) =>
-      "That file has {size_text(entries, statements)}. {limits_note}"
+      "That file wasn't opened. It has {size_text(entries, statements)}. {limits_note}"
   }
 }
 

@@ -103,7 +103,7 @@ test "a file over either limit is refused" {
   (events, statements) = each<(Size, Size)>((201, 0), (2, 601))
   expect_refusal(
     json.encode(incident_with(events, statements)),
-    "That file has {events} events and {statements} statements. An incident may have at most 200 events and 600 statements.",
+    "That file wasn't opened. It has {events} events and {statements} statements. An incident may have at most 200 events and 600 statements.",
   )
 }
 
@@ -112,7 +112,7 @@ test "a file of a thousand timed events is refused at once" {
   told = List.filled_by(1000, i => between(i, i * 60, i * 60 + 300))
   expect_refusal(
     json.encode(incident_of(labels.map(it => it[..]), told)),
-    "That file has 1,000 events and 1,000 statements. An incident may have at most 200 events and 600 statements.",
+    "That file wasn't opened. It has 1,000 events and 1,000 statements. An incident may have at most 200 events and 600 statements.",
   )
 }
 
@@ -136,7 +136,10 @@ test "a file with an unknown field is refused, and the field is named" {
     (`graph","standing":"accepted"`, `graph","status":"withdrawn"`, "“status”, in statement #8"),
     (`"title":`, `"notes":"","title":`, "“notes”"),
   )
-  expect_refusal(example_file().replace(good, bad), "That file has an unknown field, {named}.")
+  expect_refusal(
+    example_file().replace(good, bad),
+    "That file wasn't opened. It has an unknown field, {named}.",
+  )
 }
 
 test "a file may leave an end out" {
