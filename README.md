@@ -19,6 +19,14 @@ It opens on a made-up outage. **New incident** starts your own.
 
 The browser holds one incident, so save it to a file to keep it or pass it on. Undo goes back 200 changes, until you reload or another tab makes a change. Saved changes outlast a crash of the browser. A tab that has missed another's change catches up, and says that its own wasn't made.
 
+### Clocks that are off
+
+Times are on the *reference clock*, unless you say that they were read from a named one. Add that under **Clocks**, and then choose it wherever you enter or edit a time. A statement is always shown as it was read, but every event's range is on the reference clock.
+
+A clock's *offset* is how far ahead of the reference it reads. That's one amount for the whole incident, so **enter a clock that was reset as two clocks**, one for before and one for after.
+
+An offset statement gives a lowest and a highest offset, with a minus sign for behind: `-2` and `3` mean from 2 min behind to 3 min ahead, and a time zone is exact, as in `-5h` to `-5h`. One end may be blank. It's numbered, refused, withdrawn and loosened as any statement is. A clock with none could be off by any amount, but its readings still fix the time between their events. Each clock shows the offsets that all the accepted statements allow, so a pairing can reveal how far off it was.
+
 ## The rules, and what's proved
 
 A *schedule* gives every event an exact time, and it's *possible* if all the accepted statements are true of it. These are proved in site/src/rules. Those marked † are proved for up to 5,000 entries, and the rest for any number.
@@ -82,10 +90,13 @@ No test kills the browser. One checks that a change goes to the storage that out
 ## Choices where the brief is silent
 
 - A range includes both its ends, and 14:05 means 14:05:00. So ranges that only touch force no order. "After", with no least gap, means at least a second after.
-- Both teams are on one clock, with no time zones. Another day is written as `00:10 +1d` or `23:50 -1d`, up to 999 days away.
+- Another day is written as `00:10 +1d` or `23:50 -1d`, up to 999 days away. An offset may run to 999 days too.
+- A clock is never an event. It has no row, can't be joined, and is in no order column.
+- A clock's name can't be blank, or the same as another named clock's, judged as labels are. A file that breaks this is refused, and so is one with a statement that uses a clock that it lacks.
+- A clock can't be deleted while a time of any standing is read from it. Otherwise it goes with its offset statements.
 - Any statement that doesn't fit is refused, as a pairing is. It stays on the record with no effect. It's never accepted unasked, since withdrawing its opponent could then narrow a range. Changing what it says counts as asking.
 - An edit or a loosening of an accepted statement isn't saved if it doesn't fit. The form stays open, and says what it conflicts with. To put that wording on the record, withdraw the statement first.
-- An incident may have 200 events and 600 statements. Two joined entries count as two events, and statements of every kind and standing count. A file over either limit is refused, and nothing can be added past one. An event and its first statement are added together or not at all, and trying a recorded pairing again adds nothing.
+- An incident may have 200 events, 600 statements and 20 clocks. Two joined entries count as two events, and statements of every kind and standing count, offsets among them. A file over any limit is refused, and nothing can be added past one. An event or a clock and its first statement are added together or not at all, and trying a recorded pairing again adds nothing.
 - A larger incident that the browser already holds still opens, and can be edited and cut down. Cut it down before saving it to a file, or that file won't open.
 - A file with an unknown field, at any depth, is refused, with a message that names the field. If there are several, they're named one at a time. An end of a range, a gap's `most`, a `source` and a `standing` may be left out. In the browser's own save, an unknown field is skipped.
 - If several chains stand in a statement's way, they're shown one at a time.
