@@ -1,5 +1,5 @@
 import test_tabs { BrowserTab, css, open_tab }
-import ../helpers { all_ranges, range_of, select }
+import ../helpers { all_ranges, open_incident, range_of, select }
 import ../rules/facts { between }
 import ../rules/incident { incident_of, incident_with }
 
@@ -147,4 +147,26 @@ test "a file may leave an end out" {
   tab = open_tab("/")
   choose_file(tab, text)
   expect range_of(tab, "Firmware") == "13:57–14:09"
+}
+
+// The page wrote both of these before it had named clocks.
+const earlier_file: [u8] = embed "samples/before_clocks.json"
+const earlier_markdown: [u8] = embed "samples/before_clocks.md"
+
+test "the example's file from before there were clocks opens, with the same review" {
+  tab = open_incident(Incident.blank("Drill"))
+  choose_file(tab, earlier_file.utf8_lossy())
+  tab.click("Review")
+  markdown = earlier_markdown.utf8_lossy()
+  rows = tab.texts(css("tbody td")).chunks(6).list().map(row => "| {row.join(" | ")} |")
+  expect rows == markdown.lines().filter(line => line.starts_with("| 1")).map(line => "{line}")
+  expect tab.texts(css(".review h2"))
+    == ["Merged timeline", "Shared timeline", "Still in dispute", "Accepted statements"]
+  expect not tab.has_text(css(".review"), "clock")
+  tab.click("Copy as Markdown")
+  expect tab.copied() == markdown
+}
+
+test "an incident with no named clocks is written as it was before there were any" {
+  expect example_file() == earlier_file.utf8_lossy()
 }
