@@ -21,7 +21,7 @@ pub spec fn Conflict.adds_up(self) -> Bool {
 
 // `source` is the position of the fact's own statement.
 pub fn conflict(timeline: Timeline, fact: Fact, source: Size) -> Conflict? {
-  require fact.is_among(timeline.entry_count)
+  require timeline.covers(fact)
   claim never panics except ["deep recursion"]
   claim (result is none) == timeline.fits(fact)
 
@@ -38,15 +38,15 @@ pub fn conflict(timeline: Timeline, fact: Fact, source: Size) -> Conflict? {
 
   // Each link is one end of the statement that it cites, and none is cited twice.
   claim if result is some(found) {
-    (lower, upper) = fact.limits(timeline.entry_count, source)
+    (lower, upper) = fact.limits(timeline.midnight, source)
     (found.demand == lower or found.demand == upper)
       and found.chain.all_distinct(step => step.source)
       and every step in found.chain {
-        comes_from(step, timeline.statements[step.source], timeline.entry_count)
+        comes_from(step, timeline.statements[step.source], timeline.midnight)
       }
   }
 
-  claim if result is some(found) and timeline.entry_count <= most_chained { found.adds_up() }
+  claim if result is some(found) and timeline.midnight <= most_chained { found.adds_up() }
 
   // `excess` is how far the nearest possible schedule falls short of the demand.
   claim if result is some(found) {
@@ -61,7 +61,7 @@ pub fn conflict(timeline: Timeline, fact: Fact, source: Size) -> Conflict? {
     }
   }
 
-  (forward, back) = fact.limits(timeline.entry_count, source)
+  (forward, back) = fact.limits(timeline.midnight, source)
   demand = if timeline.excess(forward) > 0 { forward } else { back }
   excess = timeline.excess(demand)
   if excess <= 0 { return none }
@@ -116,6 +116,7 @@ pub fn Conflict.steps(self, midnight: Size) -> List<Limit> {
 // Moves the end of a fact that `step` comes from outward by some seconds. Gives none for a pairing,
 // and for a gap that would have to change sides.
 pub fn loosened(fact: Fact, step: Limit, seconds: Seconds, midnight: Size) -> Fact? {
+  require fact.is_within(midnight)
   claim never panics
 
   // Whatever the statement allowed, it still allows.
@@ -127,14 +128,14 @@ pub fn loosened(fact: Fact, step: Limit, seconds: Seconds, midnight: Size) -> Fa
 
   // That end moves by just those seconds, and the other end stays where it was.
   spec ends = fact.limits(midnight, step.source)
-  claim if result is some(looser) and fact.is_among(midnight) {
+  claim if result is some(looser) {
     (lower, upper) = looser.limits(midnight, step.source)
     (if step == ends.0 { is_eased(lower, step, seconds) and upper == ends.1 })
       and (if step == ends.1 { is_eased(upper, step, seconds) and lower == ends.0 })
   }
 
   // There's a suggestion whenever the moved end can be written down.
-  claim if (step == ends.0 or step == ends.1) and fact.is_among(midnight) {
+  claim if step == ends.0 or step == ends.1 {
     floor = if fact is :gap(_) and step == ends.0 { 0 } else { -longest }
     (result is none) == (fact is :same(_) or step.least - seconds < floor)
   }

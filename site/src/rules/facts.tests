@@ -4,6 +4,10 @@ pub fn between(entry: Size, earliest: Time?, latest: Time?) -> Fact {
   :time(TimeRange { entry, earliest, latest })
 }
 
+pub fn reading(entry: Size, earliest: Time?, latest: Time?, clock: Size) -> Fact {
+  :time(TimeRange { entry, earliest, latest, clock })
+}
+
 pub fn later(entry: Size, least: Seconds, most: Seconds?, other: Size) -> Fact {
   :gap(Gap { entry, least, most, side: :after, other })
 }

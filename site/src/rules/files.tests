@@ -49,7 +49,7 @@ test "whatever the page writes opens again" (
   var incident = Incident { ..Incident.blank(names.0), first_team: names.1, second_team: names.2 }
   for team in Team.all { _ = incident.add_entry(team, names.3) }
   for (fact, source, standing) in told {
-    if not fact.is_among(2) { continue }
+    if not fact.is_among(2, 0) { continue }
     at = incident.state(fact, source)
     if standing is :withdrawn { incident.withdraw(at) }
   }

@@ -24,14 +24,19 @@ pub data Incident {
   first_team: Text,
   second_team: Text,
   entries: List<Entry>,
+  // The named clocks. The reference clock has no name, and isn't among them.
+  clocks: List<Text> = [],
   statements: List<Statement>,
-} where statements.all(statement => statement.fact.is_among(entries.size))
+} where statements.all(statement => statement.fact.is_among(entries.size, clocks.size))
 
-pub Incident is Json
+pub Incident is Json { omits_defaults = true }
+
+// The position of the last point in this incident's schedules.
+pub spec fn Incident.midnight(self) -> Int { @entries.size + @clocks.size }
 
 // Whether the accepted statements can all be true. A file may say otherwise, until it's been read.
 pub spec fn Incident.is_consistent(self) -> Bool {
-  any times: List<Int> { is_possible(times, @entries.size, @statements) }
+  any times: List<Int> { is_possible(times, @midnight(), @statements) }
 }
 
 pub fn Incident.blank(title: Str) -> Incident {
@@ -49,12 +54,7 @@ pub fn Incident.read(saved: Str) -> Incident? {
     opened == Incident { ..written, statements: opened.statements }
       and opened.statements.size == written.statements.size
       and every at, told in written.statements {
-        is_fairly_recorded(
-          opened.statements[at],
-          told,
-          opened.entries.size,
-          opened.statements[..at],
-        )
+        is_fairly_recorded(opened.statements[at], told, opened.midnight(), opened.statements[..at])
       }
   }
 
@@ -64,15 +64,19 @@ pub fn Incident.read(saved: Str) -> Incident? {
 }
 
 pub fn Incident.timeline(self) -> Timeline {
-  claim result.entry_count == @entries.size
+  claim result.entry_count == @entries.size and result.clock_count == @clocks.size
   claim if @is_consistent() { result.statements == @statements }
 
-  Timeline(@entries.size, @statements)
+  Timeline(@entries.size, @clocks.size, @statements)
 }
 
 // What the two accounts would say if nothing had been joined.
 pub fn Incident.unjoined_timeline(self) -> Timeline {
-  Timeline(@entries.size, @statements.filter(statement => statement.fact is not :same(_)))
+  Timeline(
+    @entries.size,
+    @clocks.size,
+    @statements.filter(statement => statement.fact is not :same(_)),
+  )
 }
 
 // Whether this has added to `was` past a limit. An incident that the browser saved before there
@@ -108,7 +112,7 @@ fn positions<T>(items: [T], is_wanted: fn(T) -> Bool) -> List<Size> {
 
 // Puts a statement on the record, accepted if it fits and refused if not, and gives its position.
 pub fn Incident.state(edit self, fact: Fact, source: Str) -> Size {
-  require fact.is_among(@entries.size)
+  require fact.is_among(@entries.size, @clocks.size)
   spec was = old self
   spec before = old @timeline()
   claim @statements == before.statements + [before.judged(Statement { fact, source })]
@@ -128,7 +132,7 @@ pub spec fn Incident.has_heard(self, was: Incident, at: Size, told: Statement) -
   others = if at < was.statements.size { was.statements.without(at) } else { was.statements }
   self == Incident { ..was, statements: @statements }
     and @statements.without(at) == others
-    and is_fairly_recorded(@statements[at], told, @entries.size, others)
+    and is_fairly_recorded(@statements[at], told, @midnight(), others)
 }
 
 // A pairing that has been tried before is tried again, and not recorded a second time.
@@ -173,14 +177,14 @@ pub fn Incident.accept(edit self, at: Size) {
 // But an accepted one isn't given up for a wording that doesn't fit. That edit is turned away, and
 // fails with its Conflict.
 pub fn Incident.amend(edit self, at: Size, fact: Fact, source: Str) {
-  require at < @statements.size and fact.is_among(@entries.size)
+  require at < @statements.size and fact.is_among(@entries.size, @clocks.size)
   spec was = old self
   spec former = was.statements[at]
   claim if fails { identical(self, was) } else { @is_consistent() }
   claim if was.is_consistent() {
     fails
       == (former.standing is :accepted
-        and not can_hold(fact, was.entries.size, was.statements.without(at)))
+        and not can_hold(fact, was.midnight(), was.statements.without(at)))
   }
 
   claim if succeeds and was.is_consistent() and fact != former.fact {
@@ -217,25 +221,25 @@ pub fn Incident.withdraw(edit self, at: Size) {
     @has_heard(was, at, Statement { ..was.statements[at], standing: :withdrawn })
   }
 
-  // The ranges and the order are just those of an incident in which it was never said.
-  claim if Timeline(@entries.size, was.statements.without(at)) returns never_said {
+  // The ranges, the offsets and the order are just those of an incident in which it was never said.
+  claim if Timeline(@entries.size, @clocks.size, was.statements.without(at)) returns never_said {
     if was.is_consistent() { shows_the_same(@timeline(), never_said) }
   }
 
   @record(revisions.withdrawn(@timeline(), at))
   prove if was.is_consistent() {
-    is_possible(@timeline().some_schedule(), @entries.size, was.statements.without(at))
+    is_possible(@timeline().some_schedule(), @midnight(), was.statements.without(at))
   }
 
   prove if was.is_consistent() {
     every times: List<Int> {
-      @timeline().allows(times) == is_possible(times, @entries.size, was.statements.without(at))
+      @timeline().allows(times) == is_possible(times, @midnight(), was.statements.without(at))
     }
   }
 
   proof same_schedules_show_the_same(
     @timeline(),
-    Timeline(@entries.size, was.statements.without(at)),
+    Timeline(@entries.size, @clocks.size, was.statements.without(at)),
   )
 }
 
@@ -251,10 +255,10 @@ pub fn Incident.erase(edit self, at: Size) {
 }
 
 fn Incident.record(edit self, timeline: Timeline) {
-  require timeline.entry_count == @entries.size
+  require timeline.entry_count == @entries.size and timeline.clock_count == @clocks.size
   claim @is_consistent()
 
-  prove is_possible(timeline.some_schedule(), @entries.size, timeline.statements)
+  prove is_possible(timeline.some_schedule(), @midnight(), timeline.statements)
 
   // allow(slow-guard): One pass over the statements is nothing beside building their timeline.
   self = Incident { ..self, statements: timeline.statements }
@@ -271,12 +275,19 @@ pub fn Incident.add_entry(edit self, team: Team, label: Str) -> Size {
 
   // Nothing is said of the new entry yet, so it may as well be at midnight.
   prove every times: List<Int> {
-    if is_possible(times, was.entries.size, @statements) {
-      is_possible(times + [times[times.size - 1]], @entries.size, @statements)
+    if is_possible(times, was.midnight(), @statements) {
+      is_possible(with_new_point(times, was.entries.size), @midnight(), @statements)
     }
   }
 
   @entries.size - 1
+}
+
+// A schedule with one more point, which is at midnight.
+spec fn with_new_point(times: [Int], at: Int) -> [Int] {
+  require 0 <= at < times.size
+
+  times[..at] + [times[times.size - 1]] + times[at..]
 }
 
 // Removes an entry along with every statement that mentions it.
@@ -290,7 +301,7 @@ pub fn Incident.remove_entry(edit self, entry: Size) {
   // The other statements keep their standing, and still say the same of the same events.
   claim @statements.size == kept.size and every at, statement in @statements {
     statement == Statement { ..kept[at], fact: statement.fact }
-      and means_the_same(statement.fact, kept[at].fact, entry, was.entries.size)
+      and means_the_same(statement.fact, kept[at].fact, entry, was.midnight())
   }
 
   statements = @statements
@@ -300,17 +311,17 @@ pub fn Incident.remove_entry(edit self, entry: Size) {
   // allow(slow-guard): It's one more pass over the statements.
   self = Incident { ..self, entries: @entries[..entry] + @entries[entry + 1..], statements }
   prove every times: List<Int> {
-    if is_possible(times, was.entries.size, was.statements) {
-      is_possible(times.without(entry), @entries.size, @statements)
+    if is_possible(times, was.midnight(), was.statements) {
+      is_possible(times.without(entry), @midnight(), @statements)
     }
   }
 }
 
-// Whether `now` is true of a schedule with one entry taken out just when `was` is true of the
+// Whether `now` is true of a schedule with one point taken out just when `was` is true of the
 // whole.
-spec fn means_the_same(now: Fact, was: Fact, removed: Size, entry_count: Int) -> Bool {
+spec fn means_the_same(now: Fact, was: Fact, removed: Int, midnight: Int) -> Bool {
   every times: List<Int> {
-    if times.size == entry_count + 1 and removed < entry_count {
+    if times.size == midnight + 1 and 0 <= removed < midnight {
       now.holds(times.without(removed)) == was.holds(times)
     }
   }
@@ -319,7 +330,14 @@ spec fn means_the_same(now: Fact, was: Fact, removed: Size, entry_count: Int) ->
 // The entries after a removed one each move up a place.
 fn renumbered(fact: Fact, removed: Size) -> Fact {
   claim every entry_count: Size {
-    if not fact.mentions(removed) { means_the_same(result, fact, removed, entry_count) }
+    every clock_count: Size {
+      if fact.is_among(entry_count, clock_count)
+          and removed < entry_count
+          and not fact.mentions(removed) {
+        result.is_among(entry_count - 1, clock_count)
+          and means_the_same(result, fact, removed, entry_count + clock_count)
+      }
+    }
   }
 
   entry = moved_up(fact.entry(), removed)

@@ -92,15 +92,15 @@ pub fn why_no_earlier(timeline: Timeline, entry: Size, anchor: Size? = none) -> 
   require entry < timeline.entry_count
     and (anchor else 0) < timeline.entry_count
     and anchor != entry
-  spec least = timeline.least(anchor else timeline.entry_count, entry)
+  spec least = timeline.least(anchor else timeline.midnight, entry)
   claim never panics except ["deep recursion"]
-  claim if timeline.entry_count <= most_chained and least > -horizon / 2 {
+  claim if timeline.midnight <= most_chained and least > -horizon / 2 {
     is_grounded(result, timeline)
       and result.last() is some(last)
       and last == Deduction { step: last.step, entry, is_at_least: true, seconds: least, anchor }
   }
 
-  midnight = timeline.entry_count
+  midnight = timeline.midnight
   argument = reworded(forward(timeline.chain(anchor else midnight, entry), midnight), midnight)
   proof citations_are_enough(argument, timeline)
   argument
@@ -111,15 +111,15 @@ pub fn why_no_later(timeline: Timeline, entry: Size, anchor: Size? = none) -> Li
   require entry < timeline.entry_count
     and (anchor else 0) < timeline.entry_count
     and anchor != entry
-  spec most = -timeline.least(entry, anchor else timeline.entry_count)
+  spec most = -timeline.least(entry, anchor else timeline.midnight)
   claim never panics except ["deep recursion"]
-  claim if timeline.entry_count <= most_chained and most < horizon / 2 {
+  claim if timeline.midnight <= most_chained and most < horizon / 2 {
     is_grounded(result, timeline)
       and result.last() is some(last)
       and last == Deduction { step: last.step, entry, is_at_least: false, seconds: most, anchor }
   }
 
-  midnight = timeline.entry_count
+  midnight = timeline.midnight
   argument = reworded(backward(timeline.chain(entry, anchor else midnight), midnight), midnight)
   proof citations_are_enough(argument, timeline)
   argument
@@ -226,12 +226,12 @@ spec fn follows_from_citations(argument: [Deduction], timeline: Timeline) -> Boo
 // Whether a step is one end of the statement that it cites, whatever that statement's standing.
 spec fn is_cited_truly(step: Limit, timeline: Timeline) -> Bool {
   statement = timeline.statements.get(step.source) else return false
-  (lower, upper) = statement.fact.limits(timeline.entry_count, step.source)
+  (lower, upper) = statement.fact.limits(timeline.midnight, step.source)
   step == lower or step == upper
 }
 
 proof fn citations_are_enough(argument: [Deduction], timeline: Timeline) {
-  claim if is_sound(argument, timeline.entry_count) and every it in argument {
+  claim if is_sound(argument, timeline.midnight) and every it in argument {
     is_cited_truly(it.step, timeline)
       and it.entry < timeline.entry_count
       and (it.anchor else 0) < timeline.entry_count
@@ -247,17 +247,17 @@ pub proof fn a_refusal_is_explained(
   found: Conflict,
   dilemma: Dilemma,
 ) {
-  require timeline.entry_count <= most_chained and at < timeline.statements.size
+  require timeline.midnight <= most_chained and at < timeline.statements.size
   require conflict_at(timeline, at) == found
-  require Dilemma.of(found, timeline.entry_count) == dilemma
+  require Dilemma.of(found, timeline.midnight) == dilemma
   claim follows_from_citations(dilemma.late, timeline)
   claim follows_from_citations(dilemma.early, timeline)
   claim dilemma.is_apart_by(found.excess)
 
   prove every step in found.chain + [found.demand] {
     is_cited_truly(step, timeline)
-      and step.from <= timeline.entry_count
-      and step.to <= timeline.entry_count
+      and step.from <= timeline.midnight
+      and step.to <= timeline.midnight
   }
 
   prove every it in dilemma.late { (found.chain + [found.demand]).has(it.step) }

@@ -1,42 +1,42 @@
 // Changes to a statement that's already on the record. Each builds the timeline afresh, so that
 // nothing of the old statement can linger.
-import ./timeline { Statement, Timeline, is_fairly_recorded, is_possible }
+import ./timeline { Statement, Timeline, are_alike, is_fairly_recorded, is_possible }
 
 // The timeline with one statement withdrawn, and every other as it was.
 pub fn withdrawn(timeline: Timeline, at: Size) -> Timeline {
   require at < timeline.statements.size
   spec recorded = Statement { ..timeline.statements[at], standing: :withdrawn }
-  claim result.entry_count == timeline.entry_count
+  claim are_alike(result, timeline)
   claim result.statements == replaced(timeline.statements, at, recorded)
 
   statement = Statement { ..timeline.statements[at], standing: :withdrawn }
   statements = replaced(timeline.statements, at, statement)
-  prove is_possible(timeline.some_schedule(), timeline.entry_count, statements)
-  Timeline(timeline.entry_count, statements)
+  prove is_possible(timeline.some_schedule(), timeline.midnight, statements)
+  Timeline(timeline.entry_count, timeline.clock_count, statements)
 }
 
 // The timeline as it would be if one statement had never been made.
 pub fn erased(timeline: Timeline, at: Size) -> Timeline {
   require at < timeline.statements.size
-  claim result.entry_count == timeline.entry_count
+  claim are_alike(result, timeline)
   claim result.statements == timeline.statements[..at] + timeline.statements[at + 1..]
 
   statements = timeline.statements[..at] + timeline.statements[at + 1..]
-  prove is_possible(timeline.some_schedule(), timeline.entry_count, statements)
-  Timeline(timeline.entry_count, statements)
+  prove is_possible(timeline.some_schedule(), timeline.midnight, statements)
+  Timeline(timeline.entry_count, timeline.clock_count, statements)
 }
 
 // Puts a statement in the place of another. It's refused if it doesn't fit with the rest, which
 // always stay as they were.
 pub fn restated(timeline: Timeline, at: Size, statement: Statement) -> Timeline {
-  require at < timeline.statements.size and statement.fact.is_among(timeline.entry_count)
-  claim result.entry_count == timeline.entry_count
+  require at < timeline.statements.size and timeline.covers(statement.fact)
+  claim are_alike(result, timeline)
   claim result.statements
     == replaced(timeline.statements, at, withdrawn(timeline, at).judged(statement))
   claim is_fairly_recorded(
     result.statements[at],
     statement,
-    timeline.entry_count,
+    timeline.midnight,
     timeline.statements.without(at),
   )
   claim result.statements.without(at) == timeline.statements.without(at)
@@ -45,18 +45,18 @@ pub fn restated(timeline: Timeline, at: Size, statement: Statement) -> Timeline 
 
   // To be judged beside a withdrawn statement is to be judged without it.
   prove every times: List<Int> {
-    rest.allows(times) == is_possible(times, timeline.entry_count, timeline.statements.without(at))
+    rest.allows(times) == is_possible(times, timeline.midnight, timeline.statements.without(at))
   }
 
   recorded = rest.judged(statement)
   statements = replaced(timeline.statements, at, recorded)
   prove every times: List<Int> {
     if rest.allows(times) and (recorded.standing is not :accepted or recorded.fact.holds(times)) {
-      is_possible(times, timeline.entry_count, statements)
+      is_possible(times, timeline.midnight, statements)
     }
   }
 
-  Timeline(timeline.entry_count, statements)
+  Timeline(timeline.entry_count, timeline.clock_count, statements)
 }
 
 pub fn replaced(statements: [Statement], at: Size, statement: Statement) -> List<Statement> {

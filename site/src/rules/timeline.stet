@@ -1,6 +1,6 @@
 // The statements about an incident, and all that follows from those that are accepted.
 import json { Json }
-import ./facts { Fact, longest, most_chained, time_of }
+import ./facts { Fact, longest, midnight_on, most_chained, offset_of, time_of }
 import ./network {
   Limit, Network, bound_is_forced, has_few_steps, has_no_loop, horizon, is_path, is_schedule,
   most_points, total,
@@ -13,27 +13,30 @@ pub type Standing = accepted | refused | withdrawn
 pub data Statement { fact: Fact, source: Text = "", standing: Standing = :accepted }
 pub Statement is Json
 
-// A schedule is possible if every accepted statement is true of it.
-pub spec fn is_possible(times: [Int], entry_count: Int, statements: [Statement]) -> Bool {
-  is_schedule(times, entry_count + 1) and every statement in statements {
+// A schedule is possible if every accepted statement is true of it. `midnight` is the position of
+// its last point, which is the number of entries and named clocks.
+pub spec fn is_possible(times: [Int], midnight: Int, statements: [Statement]) -> Bool {
+  is_schedule(times, midnight + 1) and every statement in statements {
     if statement.standing is :accepted { statement.fact.holds(times) }
   }
 }
 
 pub type Timeline {
   pub readonly entry_count: Size,
+  pub readonly clock_count: Size,
+  pub readonly midnight: Size,
   pub readonly statements: List<Statement>,
   network: Network,
 }
-  claim @network.size == @entry_count + 1
-  claim every statement in @statements { statement.fact.is_among(@entry_count) }
+  claim @midnight == @entry_count + @clock_count and @network.size == @midnight + 1
+  claim every statement in @statements { statement.fact.is_among(@entry_count, @clock_count) }
   // The network holds nothing but what the accepted statements say.
   claim every limit in @network.limits {
-    limit.source < @statements.size and comes_from(limit, @statements[limit.source], @entry_count)
+    limit.source < @statements.size and comes_from(limit, @statements[limit.source], @midnight)
   }
   // And it holds all that they say.
   claim every at, statement in @statements {
-    (forward, back) = statement.fact.limits(@entry_count, at)
+    (forward, back) = statement.fact.limits(@midnight, at)
     if statement.standing is :accepted {
       @network.limits.has(forward) and @network.limits.has(back)
     }
@@ -41,18 +44,22 @@ pub type Timeline {
 
 // Whether a limit is one end of what an accepted statement says.
 pub spec fn comes_from(limit: Limit, statement: Statement, midnight: Size) -> Bool {
+  if not statement.fact.is_within(midnight) { return false }
   (forward, back) = statement.fact.limits(midnight, limit.source)
   statement.standing is :accepted and (limit == forward or limit == back)
 }
 
 pub spec fn Timeline.allows(self, times: [Int]) -> Bool {
-  is_possible(times, @entry_count, @statements)
+  is_possible(times, @midnight, @statements)
 }
 
+// Whether the timeline has each entry and clock that a fact speaks of.
+pub fn Timeline.covers(self, fact: Fact) -> Bool { fact.is_among(@entry_count, @clock_count) }
+
 // Whether some schedule bears out a fact along with all the accepted statements.
-pub spec fn can_hold(fact: Fact, entry_count: Int, statements: [Statement]) -> Bool {
+pub spec fn can_hold(fact: Fact, midnight: Int, statements: [Statement]) -> Bool {
   any times: List<Int> {
-    is_possible(times, entry_count, statements) and fact.holds(times)
+    is_possible(times, midnight, statements) and fact.holds(times)
   }
 }
 
@@ -60,10 +67,10 @@ pub spec fn can_hold(fact: Fact, entry_count: Int, statements: [Statement]) -> B
 pub spec fn is_fairly_recorded(
   recorded: Statement,
   told: Statement,
-  entry_count: Int,
+  midnight: Int,
   others: [Statement],
 ) -> Bool {
-  if told.standing is :accepted and not can_hold(told.fact, entry_count, others) {
+  if told.standing is :accepted and not can_hold(told.fact, midnight, others) {
     recorded == Statement { ..told, standing: :refused }
   } else {
     recorded == told
@@ -71,31 +78,35 @@ pub spec fn is_fairly_recorded(
 }
 
 // Takes the statements in order. One that claims to be accepted and doesn't fit is refused.
-pub fn Timeline.new(entry_count: Size, statements: [Statement]) -> Timeline {
-  require statements.all(statement => statement.fact.is_among(entry_count))
-  claim result.entry_count == entry_count and result.statements.size == statements.size
+pub fn Timeline.new(entry_count: Size, clock_count: Size, statements: [Statement]) -> Timeline {
+  require statements.all(statement => statement.fact.is_among(entry_count, clock_count))
+  claim result.entry_count == entry_count and result.clock_count == clock_count
+  claim result.statements.size == statements.size
   claim every times: List<Int> {
-    if is_possible(times, entry_count, statements) { result.statements == statements }
+    if is_possible(times, result.midnight, statements) { result.statements == statements }
   }
 
   // Each statement is kept word for word. All that can change is that an accepted one is refused,
   // and that's exactly when the ones above it leave it no schedule.
   claim every at, told in statements {
-    is_fairly_recorded(result.statements[at], told, entry_count, result.statements[..at])
+    is_fairly_recorded(result.statements[at], told, result.midnight, result.statements[..at])
   }
 
-  var timeline = Timeline { entry_count, statements: [], network: Network(entry_count + 1) }
+  midnight: Size = entry_count + clock_count
+  network = Network(midnight + 1)
+  var timeline = Timeline { entry_count, clock_count, midnight, statements: [], network }
   for at, statement in statements {
     invariant every times: List<Int> {
-      if is_possible(times, entry_count, statements) { timeline.statements == statements[..at] }
+      if is_possible(times, midnight, statements) { timeline.statements == statements[..at] }
     }
 
-    invariant timeline.entry_count == entry_count and timeline.statements.size == at
+    invariant timeline.entry_count == entry_count and timeline.clock_count == clock_count
+    invariant timeline.statements.size == at
     invariant every done in 0..at {
       is_fairly_recorded(
         timeline.statements[done],
         statements[done],
-        entry_count,
+        midnight,
         timeline.statements[..done],
       )
     }
@@ -106,9 +117,9 @@ pub fn Timeline.new(entry_count: Size, statements: [Statement]) -> Timeline {
   timeline
 }
 
-// The least time that can pass from one entry to another. Midnight counts as the last entry.
+// The least time that can pass from one of a schedule's points to another.
 pub fn Timeline.least(self, from: Size, to: Size) -> Int {
-  require from <= @entry_count and to <= @entry_count
+  require from <= @midnight and to <= @midnight
   claim every times: List<Int> {
     if @allows(times) { times[to] - times[from] >= result }
   }
@@ -126,23 +137,23 @@ pub fn Timeline.least(self, from: Size, to: Size) -> Int {
   @network.least(from, to)
 }
 
-// The steps that force the least time between two entries. Each comes from an accepted statement,
+// The steps that force the least time between two points. Each comes from an accepted statement,
 // and those statements are enough by themselves.
 pub fn Timeline.chain(self, from: Size, to: Size) -> List<Limit> {
-  require from <= @entry_count and to <= @entry_count
+  require from <= @midnight and to <= @midnight
   claim every step in result { @statements.get(step.source)?.standing == :accepted }
   claim every times: List<Int> {
     if @bears_out(times, result) { times[to] - times[from] >= @least(from, to) }
   }
 
-  claim every step in result { comes_from(step, @statements[step.source], @entry_count) }
+  claim every step in result { comes_from(step, @statements[step.source], @midnight) }
 
   // It never doubles back, so it cites no statement twice.
   claim has_no_loop(result) and every step in result { step.from != to and step.to != from }
   claim result.all_distinct(step => step.source) and result.size <= most_points
 
   // Unless the bound is an open one, the steps join up, and they add up to it.
-  claim if @entry_count <= most_chained and @least(from, to) > -horizon / 2 {
+  claim if @midnight <= most_chained and @least(from, to) > -horizon / 2 {
     is_path(result, from, to) and total(result) == @least(from, to) and total(result) < horizon / 2
   }
 
@@ -154,7 +165,7 @@ pub fn Timeline.chain(self, from: Size, to: Size) -> List<Limit> {
 
 // Whether the statements behind these steps are all true of a schedule.
 pub spec fn Timeline.bears_out(self, times: [Int], steps: [Limit]) -> Bool {
-  is_schedule(times, @entry_count + 1) and every step in steps {
+  is_schedule(times, @midnight + 1) and every step in steps {
     step.source < @statements.size and @statements[step.source].fact.holds(times)
   }
 }
@@ -173,7 +184,7 @@ pub fn Range.ends(self) -> (Int?, Int?) {
   (bounded(@earliest), bounded(@latest))
 }
 
-// Exactly the times at which an entry can have happened.
+// Exactly the times at which an entry can have happened, on the reference clock.
 pub fn Timeline.range(self, entry: Size) -> Range {
   require entry < @entry_count
   claim every times: List<Int> {
@@ -183,16 +194,34 @@ pub fn Timeline.range(self, entry: Size) -> Range {
   claim any times: List<Int> { @allows(times) and time_of(times, entry) == result.earliest }
   claim any times: List<Int> { @allows(times) and time_of(times, entry) == result.latest }
 
-  Range { earliest: @least(@entry_count, entry), latest: -@least(entry, @entry_count) }
+  Range { earliest: @least(@midnight, entry), latest: -@least(entry, @midnight) }
+}
+
+// Exactly the offsets that a clock can have. They're what it can have read at the reference's
+// midnight, so the earliest is the furthest behind.
+pub fn Timeline.offsets(self, clock: Size) -> Range {
+  require clock < @clock_count
+  claim every times: List<Int> {
+    if @allows(times) { result.earliest <= offset_of(times, clock) <= result.latest }
+  }
+
+  claim any times: List<Int> {
+    @allows(times) and offset_of(times, clock) == result.earliest
+  }
+
+  claim any times: List<Int> { @allows(times) and offset_of(times, clock) == result.latest }
+
+  own = midnight_on(clock, @midnight)
+  Range { earliest: @least(own, @midnight), latest: -@least(@midnight, own) }
 }
 
 // An end is shown as open exactly when the entry could lie 15,000 years out on that side.
 pub proof fn open_ends_are_unbounded(timeline: Timeline, entry: Size) {
-  require entry < timeline.entry_count and timeline.entry_count <= most_chained
+  require entry < timeline.entry_count and timeline.midnight <= most_chained
 
   // The proof goes by the two chains, so it supposes that there's memory to list them.
-  require timeline.chain(timeline.entry_count, entry) returns _
-  require timeline.chain(entry, timeline.entry_count) returns _
+  require timeline.chain(timeline.midnight, entry) returns _
+  require timeline.chain(entry, timeline.midnight) returns _
   claim (timeline.range(entry).ends().0 is none) == any times: List<Int> {
     timeline.allows(times) and time_of(times, entry) <= -horizon / 2
   }
@@ -201,8 +230,8 @@ pub proof fn open_ends_are_unbounded(timeline: Timeline, entry: Size) {
     timeline.allows(times) and time_of(times, entry) >= horizon / 2
   }
 
-  prove has_no_loop(timeline.chain(timeline.entry_count, entry))
-  prove has_no_loop(timeline.chain(entry, timeline.entry_count))
+  prove has_no_loop(timeline.chain(timeline.midnight, entry))
+  prove has_no_loop(timeline.chain(entry, timeline.midnight))
 }
 
 pub fn Timeline.precedes(self, first: Size, second: Size) -> Bool {
@@ -214,27 +243,35 @@ pub fn Timeline.precedes(self, first: Size, second: Size) -> Bool {
   @least(first, second) > 0
 }
 
-// Whether two timelines give each entry the same range, and each two entries the same order.
+// Whether two timelines have as many entries and clocks as each other.
+pub spec fn are_alike(one: Timeline, another: Timeline) -> Bool {
+  one.entry_count == another.entry_count and one.clock_count == another.clock_count
+}
+
+// Whether two timelines give each clock the same offsets, each entry the same range, and each two
+// entries the same order.
 pub spec fn shows_the_same(one: Timeline, another: Timeline) -> Bool {
-  one.entry_count == another.entry_count and every entry in 0..one.entry_count {
-    one.range(entry) == another.range(entry) and every other in 0..one.entry_count {
-      one.precedes(entry, other) == another.precedes(entry, other)
+  are_alike(one, another)
+    and (every clock in 0..one.clock_count { one.offsets(clock) == another.offsets(clock) })
+    and every entry in 0..one.entry_count {
+      one.range(entry) == another.range(entry) and every other in 0..one.entry_count {
+        one.precedes(entry, other) == another.precedes(entry, other)
+      }
     }
-  }
 }
 
 pub proof fn same_schedules_show_the_same(one: Timeline, another: Timeline) {
-  claim if one.entry_count == another.entry_count
+  claim if are_alike(one, another)
       and every times: List<Int> { one.allows(times) == another.allows(times) } {
     shows_the_same(one, another)
   }
 }
 
 pub fn Timeline.fits(self, fact: Fact) -> Bool {
-  require fact.is_among(@entry_count)
+  require @covers(fact)
   claim result == any times: List<Int> { @allows(times) and fact.holds(times) }
 
-  (forward, back) = fact.limits(@entry_count, @statements.size)
+  (forward, back) = fact.limits(@midnight, @statements.size)
   if @excess(forward) > 0 or @excess(back) > 0 { return false }
   proof agrees(self, @network.schedule_keeping(forward))
   true
@@ -242,14 +279,14 @@ pub fn Timeline.fits(self, fact: Fact) -> Bool {
 
 // How many seconds more a limit asks for than the accepted statements leave room for.
 pub fn Timeline.excess(self, limit: Limit) -> Int {
-  require limit.from <= @entry_count and limit.to <= @entry_count
+  require limit.from <= @midnight and limit.to <= @midnight
 
   limit.least + @least(limit.to, limit.from)
 }
 
 // A statement as it would go on the record: refused, if it would make the timeline impossible.
 pub fn Timeline.judged(self, statement: Statement) -> Statement {
-  require statement.fact.is_among(@entry_count)
+  require @covers(statement.fact)
   claim result == Statement { ..statement, standing: result.standing }
   claim if statement.standing is :accepted {
     result.standing == if @fits(statement.fact) { :accepted } else { :refused }
@@ -262,13 +299,13 @@ pub fn Timeline.judged(self, statement: Statement) -> Statement {
 }
 
 pub fn Timeline.add(edit self, statement: Statement) {
-  require statement.fact.is_among(@entry_count)
+  require @covers(statement.fact)
   claim @statements == old @statements + [old @judged(statement)]
-  claim @entry_count == old @entry_count
+  claim are_alike(self, old self)
 
   recorded = @judged(statement)
   if recorded.standing is :accepted {
-    (forward, back) = recorded.fact.limits(@entry_count, @statements.size)
+    (forward, back) = recorded.fact.limits(@midnight, @statements.size)
     @network.add(forward)
     @network.add(back)
   }
@@ -278,8 +315,8 @@ pub fn Timeline.add(edit self, statement: Statement) {
 
 // The timeline as it would be with one more fact.
 pub fn Timeline.supposing(take self, fact: Fact) -> Timeline {
-  require fact.is_among(@entry_count)
-  claim result.entry_count == @entry_count
+  require @covers(fact)
+  claim are_alike(result, self)
   claim every times: List<Int> {
     result.allows(times) == (@allows(times) and (fact.holds(times) or not @fits(fact)))
   }
@@ -292,7 +329,7 @@ pub fn Timeline.supposing(take self, fact: Fact) -> Timeline {
 pub fn Timeline.some_schedule(self) -> List<Int> {
   claim @allows(result)
 
-  @network.soonest_schedule(@entry_count)
+  @network.soonest_schedule(@midnight)
 }
 
 // The statements and their network allow just the same schedules.

@@ -1,7 +1,7 @@
-import ./facts { between, earlier, later, same }
+import ./facts { between, earlier, later, reading, same }
 
-pub fn timeline_of(entry_count: Size, told: [Fact]) -> Timeline {
-  Timeline(entry_count, told.map(fact => Statement { fact }))
+pub fn timeline_of(entry_count: Size, told: [Fact], clock_count: Size = 0) -> Timeline {
+  Timeline(entry_count, clock_count, told.map(fact => Statement { fact }))
 }
 
 fn ends(timeline: Timeline, entry: Size) -> (Int, Int) {
@@ -32,4 +32,26 @@ test "a pairing that can't be is refused, and changes no range" {
   timeline = timeline_of(2, [between(0, 0, 60), between(1, 61, 90), same(0, 1)])
   expect timeline.statements[2].standing == :refused
   expect ends(timeline, 0) == (0, 60) and ends(timeline, 1) == (61, 90)
+}
+
+test "a clock's readings fix the time between their events, though its offset is unknown" {
+  timeline = timeline_of(
+    3,
+    [reading(0, 10, 10, 0), reading(1, 40, 45, 0), reading(2, 90, 90, 1)],
+    clock_count: 2,
+  )
+  expect timeline.least(0, 1) == 30 and timeline.least(1, 0) == -35
+  expect not timeline.precedes(0, 2) and not timeline.precedes(2, 0)
+  expect timeline.range(0).ends() == (none, none) and timeline.offsets(0).ends() == (none, none)
+}
+
+test "one event that's timed on two clocks gives the offset, and places the other readings" {
+  timeline = timeline_of(
+    2,
+    [reading(0, 10, 10, 1), reading(1, 40, 40, 1), between(1, 25, 30)],
+    clock_count: 2,
+  )
+  expect timeline.offsets(1) == Range { earliest: 10, latest: 15 } and ends(timeline, 0) == (-5, 0)
+  expect timeline.offsets(0).ends() == (none, none)
+  expect not timeline.fits(between(0, 1, none))
 }

@@ -39,7 +39,7 @@ pub view Explanation(at: Size) {
 }
 
 view Arguments(circle: Conflict) {
-  dilemma = Dilemma.of(circle, desk.timeline.entry_count)
+  dilemma = Dilemma.of(circle, desk.timeline.midnight)
   (late, early) = dilemma.conclusions()
 
   <p class="crux">
@@ -63,8 +63,9 @@ view Link(deduction: Deduction, dilemma: Dilemma, excess: Int) {
 
   fn loosen() {
     fact = desk.incident.statements.get(@at)?.fact else return
+    if not desk.timeline.covers(fact) { return }
     enough = if Seconds.of(excess) is some(seconds) {
-      loosened(fact, deduction.step, seconds, desk.timeline.entry_count)
+      loosened(fact, deduction.step, seconds, desk.timeline.midnight)
     } else {
       none
     }

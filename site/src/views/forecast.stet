@@ -7,7 +7,7 @@ must only panic explicitly
 
 // Says what a fact would do, before it's saved.
 pub view Forecast(timeline: Timeline, fact: Fact) {
-  if not fact.is_among(timeline.entry_count) { return }
+  if not timeline.covers(fact) { return }
   if conflict(timeline, fact, timeline.statements.size) is some(found) {
     <p class="forecast alert warning" role="status">
       "This can't be accepted. {conflict_summary(found)}"
