@@ -53,6 +53,8 @@ html, body { background: light-dark(#f3f4f8, #111218); }
 }
 .entry-name[data-team="second"]::before { content: "■\a0" / ""; }
 .sentence .entry-name { color: color-mix(in oklab, var(--team) 70%, var(--foreground)); }
+.clock-name { font-weight: 600; }
+.clock-name svg { width: 0.9em; height: 0.9em; margin-right: 0.25em; vertical-align: -0.1em; }
 .conclusion b { color: var(--foreground); }
 
 .cite {

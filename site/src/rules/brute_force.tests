@@ -36,6 +36,7 @@ fn is_true(fact: Fact, times: [Int]) -> Bool {
       gap.least <= times[gap.entry] - times[gap.other] <= (gap.most else 99)
     :gap(gap) => gap.least <= times[gap.other] - times[gap.entry] <= (gap.most else 99)
     :same(pairing) => times[pairing.entry] == times[pairing.other]
+    :offset(_) => panic("this model has no clocks yet")
   }
 }
 

@@ -1,4 +1,4 @@
-import ./facts { between, earlier, later, same }
+import ./facts { between, earlier, later, off_by, reading, same }
 import ./timeline { timeline_of }
 
 test "a conflict has just the statements at fault, from the clock and back to it" {
@@ -20,4 +20,13 @@ test "a circle of gaps is a conflict, and loosening never turns a gap round" {
   expect found.excess == 15
   expect found.steps(3).map(step => step.source) == [0, 1, 2]
   expect loosened(earlier(0, 10, none, 1), found.chain[0], 15, 3) is none
+}
+
+test "an offset is loosened at its own end, even past zero, and a reading keeps its clock" {
+  told = [off_by(0, 5, 9), reading(0, 100, 110, 0), between(0, 112, 120)]
+  timeline = timeline_of(1, told, clock_count: 1)
+  found = conflict_at(timeline, 2) else panic("the clock would have to be behind")
+  expect found.excess == 7
+  expect found.chain.map(step => loosened(told[step.source], step, 7, timeline.midnight))
+    == [reading(0, 100, 117, 0), off_by(0, -2, 9)]
 }

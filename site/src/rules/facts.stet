@@ -2,7 +2,7 @@
 import json { Json }
 import ./network { Limit, horizon, is_schedule, keeps }
 
-// Times and gaps may run to 999 days.
+// Times, gaps and offsets may run to 999 days.
 pub const longest = 999 * 24 * 60 * 60
 
 // A chain of the longest gaps through this many entries and clocks gets less than halfway to the
@@ -12,6 +12,9 @@ pub const most_chained = 5000
 // Seconds since the midnight that began the day of the outage.
 pub type Time = Int where -longest <= it <= longest
 pub type Seconds = Int where 0 <= it <= longest
+
+// How far ahead of the reference a clock reads, in seconds. It's negative if the clock is behind.
+pub type Lead = Int where -longest <= it <= longest
 
 // An entry or a named clock is known by its position in the incident. A missing end is open. The
 // times are as `clock` read them, and none is the reference clock.
@@ -27,8 +30,15 @@ pub data Gap { entry: Size, least: Seconds, most: Seconds?, side: Side, other: S
 // Two entries are the same event.
 pub data Pairing { entry: Size, other: Size } where entry != other
 
-pub type Fact = time(TimeRange) | gap(Gap) | same(Pairing)
+// An offset statement, as in "`clock` is from 2 min behind to 3 min ahead".
+pub data OffsetRange { clock: Size, lowest: Lead?, highest: Lead? }
+  where (lowest else -longest) <= (highest else longest)
+
+pub type Fact = time(TimeRange) | gap(Gap) | same(Pairing) | offset(OffsetRange)
 pub Fact is Json { tag = :member("kind") }
+
+// What a fact is about.
+pub type Subject = entry(Size) | clock(Size)
 
 // A schedule is a list of points in time. The entries come first, and the last point is the
 // reference clock's midnight, which times count from. Counting back from there, each named clock
@@ -67,21 +77,30 @@ pub spec fn Fact.holds(self, times: [Int]) -> Bool {
       gap.least <= apart <= (gap.most else apart)
     }
     :same(pairing) => time_of(times, pairing.entry) == time_of(times, pairing.other)
+    :offset(range) => {
+      offset = offset_of(times, range.clock)
+      (range.lowest else offset) <= offset <= (range.highest else offset)
+    }
   }
 }
 
-// The entry that the fact is about.
-pub fn Fact.entry(self) -> Size {
+pub fn Fact.subject(self) -> Subject {
   match self {
-    :time(range) => range.entry
-    :gap(gap) => gap.entry
-    :same(pairing) => pairing.entry
+    :time(range) => :entry(range.entry)
+    :gap(gap) => :entry(gap.entry)
+    :same(pairing) => :entry(pairing.entry)
+    :offset(range) => :clock(range.clock)
   }
+}
+
+// The entry that the fact is about, unless it's about a clock.
+pub fn Fact.entry(self) -> Size? {
+  if @subject() is :entry(entry) { entry } else { none }
 }
 
 pub fn Fact.other(self) -> Size? {
   match self {
-    :time(_) => none
+    :time(_) | :offset(_) => none
     :gap(gap) => gap.other
     :same(pairing) => pairing.other
   }
@@ -91,8 +110,14 @@ pub fn Fact.other(self) -> Size? {
 pub fn Fact.clock(self) -> Size? {
   match self {
     :time(range) => range.clock
+    :offset(range) => range.clock
     :gap(_) | :same(_) => none
   }
+}
+
+// The named clock that the fact's time was read from.
+pub fn Fact.read_from(self) -> Size? {
+  if self is :time(range) { range.clock } else { none }
 }
 
 pub fn Fact.mentions(self, entry: Size) -> Bool {
@@ -100,6 +125,7 @@ pub fn Fact.mentions(self, entry: Size) -> Bool {
     :time(range) => range.entry == entry
     :gap(gap) => gap.entry == entry or gap.other == entry
     :same(pairing) => pairing.entry == entry or pairing.other == entry
+    :offset(_) => false
   }
 
   @entry() == entry or @other() == entry
@@ -136,6 +162,7 @@ pub fn Fact.limits(self, midnight: Size, source: Size) -> (Limit, Limit) {
     :time(range) => (Int(range.earliest else -horizon), Int(range.latest else horizon))
     :gap(gap) => (Int(gap.least), Int(gap.most else horizon))
     :same(_) => (0, 0)
+    :offset(range) => (Int(range.lowest else -horizon), Int(range.highest else horizon))
   }
 
   (from, to) = match self {
@@ -143,6 +170,7 @@ pub fn Fact.limits(self, midnight: Size, source: Size) -> (Limit, Limit) {
     :gap(gap) if gap.side is :before => (gap.entry, gap.other)
     :gap(gap) => (gap.other, gap.entry)
     :same(pairing) => (pairing.other, pairing.entry)
+    :offset(range) => (midnight_on(range.clock, midnight), midnight)
   }
 
   (Limit { from, to, least, source }, Limit { from: to, to: from, least: -most, source })

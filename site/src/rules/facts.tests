@@ -18,6 +18,10 @@ pub fn earlier(entry: Size, least: Seconds, most: Seconds?, other: Size) -> Fact
 
 pub fn same(entry: Size, other: Size) -> Fact { :same(Pairing { entry, other }) }
 
+pub fn off_by(clock: Size, lowest: Lead?, highest: Lead?) -> Fact {
+  :offset(OffsetRange { clock, lowest, highest })
+}
+
 test "a time range is measured from midnight" {
   (forward, back) = between(0, 60, none).limits(2, 7)
   expect forward == Limit { from: 2, to: 0, least: 60, source: 7 }

@@ -340,11 +340,15 @@ fn renumbered(fact: Fact, removed: Size) -> Fact {
     }
   }
 
-  entry = moved_up(fact.entry(), removed)
   match fact {
-    :time(range) => :time(TimeRange { ..range, entry })
-    :gap(gap) => :gap(Gap { ..gap, entry, other: moved_up(gap.other, removed) })
-    :same(pairing) => :same(Pairing { entry, other: moved_up(pairing.other, removed) })
+    :time(range) => :time(TimeRange { ..range, entry: moved_up(range.entry, removed) })
+    :gap(gap) =>
+      :gap(Gap { ..gap, entry: moved_up(gap.entry, removed), other: moved_up(gap.other, removed) })
+    :same(pairing) => :same(Pairing {
+      entry: moved_up(pairing.entry, removed),
+      other: moved_up(pairing.other, removed),
+    })
+    :offset(_) => fact
   }
 }
 

@@ -1,4 +1,4 @@
-import ./facts { between, earlier, later, reading, same }
+import ./facts { between, earlier, later, off_by, reading, same }
 
 pub fn timeline_of(entry_count: Size, told: [Fact], clock_count: Size = 0) -> Timeline {
   Timeline(entry_count, clock_count, told.map(fact => Statement { fact }))
@@ -54,4 +54,15 @@ test "one event that's timed on two clocks gives the offset, and places the othe
   expect timeline.offsets(1) == Range { earliest: 10, latest: 15 } and ends(timeline, 0) == (-5, 0)
   expect timeline.offsets(0).ends() == (none, none)
   expect not timeline.fits(between(0, 1, none))
+}
+
+test "a clock that's ahead puts its readings earlier, all by one amount" {
+  timeline = timeline_of(
+    3,
+    [off_by(0, -2, 30), reading(0, 100, 100, 0), reading(1, 105, 105, 0), between(2, 101, 101)],
+    clock_count: 1,
+  )
+  expect ends(timeline, 0) == (70, 102) and ends(timeline, 1) == (75, 107)
+  expect timeline.precedes(0, 1) and not timeline.precedes(0, 2) and not timeline.precedes(2, 1)
+  expect timeline.fits(off_by(0, 30, none)) and not timeline.fits(off_by(0, none, -3))
 }

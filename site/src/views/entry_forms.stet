@@ -16,7 +16,7 @@ pub view NewEntryForm(team: Team) {
     commands.add_entry(
       team,
       entry_label(@label, desk.incident, team),
-      @draft.fact(@entry),
+      @draft.fact(:entry(@entry)),
       @draft.source,
     ) catch mistake {
       @advice = mistake.advice
@@ -30,7 +30,11 @@ pub view NewEntryForm(team: Team) {
     on.save={save()}
   >
     <label>"What happened" <input autofocus autocomplete="off" value={edit @label}/></label>
-    <StatementFields draft={edit @draft} entry={@entry} kinds={Kind.all}/>
+    <StatementFields
+      draft={edit @draft}
+      subject={:entry(@entry)}
+      kinds={[Kind.time, Kind.gap, Kind.unknown]}
+    />
   </FormDialog>
 }
 

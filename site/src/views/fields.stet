@@ -2,7 +2,7 @@
 import widgets/dialog
 import ../attention
 import ../desk
-import ../rules/facts { Side }
+import ../rules/facts { Side, Subject }
 import ../rules/incident { Team }
 import ../words/drafts { Kind, StatementDraft }
 
@@ -21,17 +21,21 @@ pub view FormDialog(title: Str, action: Str, advice: Str, on.save, children: vie
   </dialog.AlertDialog>
 }
 
-pub view StatementFields(edit draft: StatementDraft, entry: Size, kinds: [Kind]) {
-  <div class="segmented" role="group" aria-label="When it happened">
-    for kind in kinds {
-      <button type="button" aria-pressed={@draft.kind == kind} on.click={@draft.kind = kind}>
-        {kind.label}
-      </button>
-    }
-  </div>
+pub view StatementFields(edit draft: StatementDraft, subject: Subject, kinds: [Kind]) {
+  if kinds.size > 1 {
+    question = if subject is :entry(_) { "When it happened" } else { "How far off it is" }
+    <div class="segmented" role="group" aria-label={question}>
+      for kind in kinds {
+        <button type="button" aria-pressed={@draft.kind == kind} on.click={@draft.kind = kind}>
+          {kind.label}
+        </button>
+      }
+    </div>
+  }
   match @draft.kind {
     :time => <TimeFields draft={edit @draft}/>
-    :gap => <GapFields draft={edit @draft} entry={entry}/>
+    :gap => if subject is :entry(entry) { <GapFields draft={edit @draft} entry={entry}/> }
+    :offset => <OffsetFields draft={edit @draft}/>
     :unknown => <small class="muted">"A statement or a pairing can place it later."</small>
   }
   if @draft.kind is not :unknown {
@@ -72,6 +76,20 @@ view GapFields(edit draft: StatementDraft, entry: Size) {
       for side in Side.all { <option value={side.name}>{side.name}</option> }
     </select>
     <EntrySelect aria-label="Other event" chosen={edit @draft.other} left_out={entry}/>
+  </div>
+}
+
+view OffsetFields(edit draft: StatementDraft) {
+  <div class="pair">
+    <label>
+      "Lowest offset" <input placeholder="minutes" autocomplete="off" value={edit @draft.lowest}/>
+    </label>
+    <label>
+      "Highest offset" <input placeholder="minutes" autocomplete="off" value={edit @draft.highest}/>
+    </label>
+    <small class="muted">
+      "How far ahead of the reference clock it reads, with a minus sign for behind. Write -2, 90 s or -5 h. One may be left blank."
+    </small>
   </div>
 }
 

@@ -1,7 +1,7 @@
 import ../rules/conflicts { conflict }
 import ../rules/facts { Fact }
 import ../rules/timeline { Timeline }
-import ../words/phrases { conflict_summary, range_text }
+import ../words/phrases { conflict_summary, offsets_text, range_text }
 
 must only panic explicitly
 
@@ -14,7 +14,18 @@ pub view Forecast(timeline: Timeline, fact: Fact) {
     </p>
   } else {
     <p class="forecast alert success" role="status">
-      "This fits. Possible times: {range_text(timeline.supposing(fact).range(fact.entry()))}."
+      "This fits. {outlook(timeline.supposing(fact), fact)}."
     </p>
+  }
+}
+
+fn outlook(timeline: Timeline, fact: Fact) -> Text {
+  require timeline.covers(fact)
+
+  match fact.subject() {
+    :entry(entry) if timeline.clock_count == 0 =>
+      "Possible times: {range_text(timeline.range(entry))}"
+    :entry(entry) => "Possible times on the reference clock: {range_text(timeline.range(entry))}"
+    :clock(clock) => "Possible offsets: {offsets_text(timeline.offsets(clock))}"
   }
 }

@@ -1,5 +1,6 @@
+import icons { Icon }
 import ../desk
-import ../rules/facts { Fact }
+import ../rules/facts { Fact, Subject }
 import ../rules/reasoning { Deduction }
 import ../words/phrases { conclusion, predicate }
 
@@ -13,12 +14,26 @@ pub view EntryName(entry: Size) {
   <span class="entry-name" data-team={told.team}>{name}</span>
 }
 
-// A fact in words. Under its own entry's heading, it needs no subject.
+pub view ClockName(clock: Size) {
+  name = desk.incident.clocks.get(clock) else return
+
+  <span class="clock-name"><Icon name={icons.clock}/>{name}</span>
+}
+
+pub view SubjectName(subject: Subject) {
+  match subject {
+    :entry(entry) => <EntryName entry={entry}/>
+    :clock(clock) => <ClockName clock={clock}/>
+  }
+}
+
+// A fact in words. Under its own subject's heading, it needs no subject.
 pub view Sentence(fact: Fact, has_subject: Bool = true) {
   <span class="sentence">
-    if has_subject { <EntryName entry={fact.entry()}/> " " }
+    if has_subject { <SubjectName subject={fact.subject()}/> " " }
     {predicate(fact)}
     if fact.other() is some(other) { " " <EntryName entry={other}/> }
+    if fact.read_from() is some(clock) { " " <ClockName clock={clock}/> }
   </span>
 }
 

@@ -3,24 +3,24 @@ import ../attention
 import ../commands
 import ../desk
 import ../rules/conflicts { Conflict }
-import ../rules/facts { Fact }
+import ../rules/facts { Fact, Subject }
 import ../rules/revisions { withdrawn }
 import ../rules/timeline { Statement, Timeline }
 import ../words/drafts { Kind, StatementDraft }
 import ../words/phrases { cite, conflict_summary }
 import ./fields { FormDialog, StatementFields }
 import ./forecast { Forecast }
-import ./names { EntryName, Sentence }
+import ./names { Sentence, SubjectName }
 
 pub view NewStatementForm(entry: Size) {
   <StatementForm
     title="New statement"
-    entry={entry}
+    subject={:entry(entry)}
     start={StatementDraft {}}
     rest={desk.timeline}
     on.save={commands.state(value.fact, value.source)}
   >
-    <EntryName entry={entry}/>" happened…"
+    <Opening subject={:entry(entry)}/>
   </StatementForm>
 }
 
@@ -28,11 +28,16 @@ pub view EditStatementForm(at: Size) {
   statement = desk.incident.statements.get(at) else return
 
   <AmendForm title="Edit statement {cite(at)}" at={at} start={statement}>
-    <EntryName entry={statement.fact.entry()}/>" happened…"
+    <Opening subject={statement.fact.subject()}/>
     if statement.standing is :withdrawn {
       <p class="muted">"This statement stays withdrawn until you restore it."</p>
     }
   </AmendForm>
+}
+
+view Opening(subject: Subject) {
+  <SubjectName subject={subject}/>
+  if subject is :entry(_) { " happened…" } else { " is off by…" }
 }
 
 // `suggestion` is the least that the statement has to give to open a contradiction's chain.
@@ -67,7 +72,7 @@ view AmendForm(title: Str, at: Size, start: Statement, children: view()) {
 
   <StatementForm
     title={title}
-    entry={start.fact.entry()}
+    subject={start.fact.subject()}
     start={StatementDraft.of(start)}
     rest={withdrawn(desk.timeline, at)}
     turned_away={@turned_away}
@@ -80,7 +85,7 @@ view AmendForm(title: Str, at: Size, start: Statement, children: view()) {
 // `rest` is the timeline that the statement has to fit.
 view StatementForm(
   title: Str,
-  entry: Size,
+  subject: Subject,
   start: StatementDraft,
   rest: Timeline,
   turned_away: TurnedAway? = none,
@@ -89,10 +94,11 @@ view StatementForm(
 ) {
   var draft = copy start
   var advice = ""
-  live fact: Fact? = @draft.fact(entry) catch _ { none }
+  live fact: Fact? = @draft.fact(subject) catch _ { none }
+  live kinds: List<Kind> = if subject is :entry(_) { [:time, :gap] } else { [:offset] }
 
   fn save() {
-    told = @draft.fact(entry) catch mistake {
+    told = @draft.fact(subject) catch mistake {
       @advice = mistake.advice
       return
     }
@@ -108,7 +114,7 @@ view StatementForm(
     on.save={save()}
   >
     <div>children()</div>
-    <StatementFields draft={edit @draft} entry={entry} kinds={[Kind.time, Kind.gap]}/>
+    <StatementFields draft={edit @draft} subject={subject} kinds={@kinds}/>
     if turned_away is some(unsaved) and @fact == unsaved.fact {
       <p class="alert danger" role="alert">
         "Nothing was saved. {conflict_summary(unsaved.conflict)} If the new wording should go on the record, withdraw the statement first."

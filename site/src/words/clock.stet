@@ -1,5 +1,5 @@
-// Times of day and lengths of time, as people type and read them.
-import ../rules/facts { Seconds, Time }
+// Times of day, lengths of time and offsets, as people type and read them.
+import ../rules/facts { Lead, Seconds, Time }
 
 must only panic explicitly
 
@@ -87,6 +87,17 @@ pub fn length_text(seconds: Int) -> Text {
     (seconds % minute, "s"),
   ]
   parts.filter(((count, _)) => count != 0).map(((count, unit)) => "{count} {unit}").join(" ")
+}
+
+// Reads a length with a sign, as in "-2", "+3" or "-5h 30m". The sign is for the whole length.
+pub fn read_offset(typed: Str) -> Lead? {
+  text = typed.trim().replace("−", "-")
+  if text.strip_prefix("-") is some(length) { return -(try read_length(length)) }
+  Lead(try read_length(text.strip_prefix("+") else text))
+}
+
+pub fn offset_text(offset: Lead) -> Text {
+  if offset < 0 { "-{length_text(-offset)}" } else { length_text(offset) }
 }
 
 // Gives "5 min", "5 to 10 min" or "30 s to 2 min".

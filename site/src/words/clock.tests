@@ -35,4 +35,17 @@ test "times and lengths read back as they're written" (time: Time, length: Secon
 test "no text makes a reader panic" (typed: Text) {
   _ = read_time(typed)
   _ = read_length("1{typed}")
+  _ = read_offset("-{typed}")
+}
+
+expect read_offset("-2") == -120 and read_offset(" 3 ") == 180 and read_offset("+90s") == 90
+expect read_offset("-5h 30m") == -19_800 and read_offset("− 5 h") == -18_000
+
+test "what isn't an offset isn't guessed at" {
+  expect read_offset(each("", "-", "--2", "+-2", "-+2", "2-", "1h -30m", "-1000d", "-05:00"))
+    is none
+}
+
+test "an offset reads back as it's written" (offset: Lead) {
+  expect read_offset(offset_text(offset)) == offset
 }

@@ -1,6 +1,6 @@
 // What's been typed in a form, and what's wrong with it if it can't be used.
 import unicode
-import ../rules/facts { Fact, Gap, Seconds, Side, Time, TimeRange }
+import ../rules/facts { Fact, Gap, Lead, OffsetRange, Seconds, Side, Subject, Time, TimeRange }
 import ../rules/incident { Incident, Team }
 import ../rules/timeline { Statement }
 import ./clock
@@ -9,6 +9,7 @@ import ./naming { look }
 pub table Kind | label: Str {
   time         | "By the clock"
   gap          | "Before or after"
+  offset       | "Ahead or behind"
   unknown      | "Not known yet"
 }
 
@@ -16,10 +17,13 @@ pub data StatementDraft {
   kind: Kind = :time,
   earliest: Text = "",
   latest: Text = "",
+  clock: Size? = none,
   least: Text = "",
   most: Text = "",
   side: Side = :after,
   other: Size? = none,
+  lowest: Text = "",
+  highest: Text = "",
   source: Text = "",
 }
 
@@ -33,6 +37,7 @@ pub fn StatementDraft.of(statement: Statement) -> StatementDraft {
     :time(range) => StatementDraft {
       earliest: range.earliest.map(time => clock.time_text(time)) else "",
       latest: range.latest.map(time => clock.time_text(time)) else "",
+      clock: range.clock,
       source: statement.source,
     }
     :gap(gap) => StatementDraft {
@@ -43,16 +48,24 @@ pub fn StatementDraft.of(statement: Statement) -> StatementDraft {
       other: gap.other,
       source: statement.source,
     }
+    :offset(range) => StatementDraft {
+      kind: :offset,
+      lowest: range.lowest.map(offset => clock.offset_text(offset)) else "",
+      highest: range.highest.map(offset => clock.offset_text(offset)) else "",
+      source: statement.source,
+    }
     :same(_) => panic("a pairing has nothing to edit")
   }
 }
 
-// What the draft says about an entry, which is none if its time isn't known yet.
-pub fn StatementDraft.fact(self, entry: Size) -> Fact? {
-  match @kind {
-    :time => Fact.time(@time_range(entry))
-    :gap => Fact.gap(@gap(entry))
-    :unknown => none
+// What the draft says about an entry or a clock, which is none if nothing is known yet.
+pub fn StatementDraft.fact(self, subject: Subject) -> Fact? {
+  match (@kind, subject) {
+    (:time, :entry(entry)) => Fact.time(@time_range(entry))
+    (:gap, :entry(entry)) => Fact.gap(@gap(entry))
+    (:offset, :clock(named)) => Fact.offset(@offset_range(named))
+    (:unknown, _) => none
+    else => panic("a form offers only the kinds that suit its subject")
   }
 }
 
@@ -68,7 +81,7 @@ fn StatementDraft.time_range(self, entry: Size) -> TimeRange {
     }
   }
 
-  TimeRange { entry, earliest, latest }
+  TimeRange { entry, earliest, latest, clock: @clock }
 }
 
 fn StatementDraft.gap(self, entry: Size) -> Gap {
@@ -85,6 +98,19 @@ fn StatementDraft.gap(self, entry: Size) -> Gap {
   fail Mistake { advice: "Choose the other event." }
 }
 
+fn StatementDraft.offset_range(self, named: Size) -> OffsetRange {
+  (lowest, highest) = (offset_field(@lowest), offset_field(@highest))
+  if lowest is none and highest is none {
+    fail Mistake { advice: "Give a lowest offset, a highest offset, or both." }
+  }
+
+  if lowest is some(low) and highest is some(high) and low > high {
+    fail Mistake { advice: "The lowest offset is above the highest. Behind is lower than ahead." }
+  }
+
+  OffsetRange { clock: named, lowest, highest }
+}
+
 fn time_field(typed: Str) -> Time? {
   if typed.is_blank() { return none }
   if clock.read_time(typed) is some(time) { return time }
@@ -95,6 +121,12 @@ fn length_field(typed: Str) -> Seconds? {
   if typed.is_blank() { return none }
   if clock.read_length(typed) is some(length) { return length }
   fail Mistake { advice: "“{typed}” isn't a length such as 5 min, 90 s or 1 h 30 min." }
+}
+
+fn offset_field(typed: Str) -> Lead? {
+  if typed.is_blank() { return none }
+  if clock.read_offset(typed) is some(offset) { return offset }
+  fail Mistake { advice: "“{typed}” isn't an offset such as -2, 90 s or -5 h." }
 }
 
 // Statements refer to events by name, so no two in one account may share one.

@@ -19,6 +19,40 @@ pub fn range_text(range: Range) -> Text {
   }
 }
 
+// The offsets that the accepted statements leave a clock.
+pub fn offsets_text(offsets: Range) -> Text {
+  (lowest, highest) = offsets.ends()
+  how_far_off(lowest, highest) else "offset unknown"
+}
+
+// Gives none if both ends are open.
+fn how_far_off(lowest: Int?, highest: Int?) -> Text? {
+  match (lowest, highest) {
+    (none, none) => none
+    (some(0), some(0)) => "neither ahead nor behind"
+    (some(low), some(high)) if low == high => "exactly {lead_text(low)}"
+    (some(low), some(high)) if low >= 0 => "{lengths_text(low, high)} ahead"
+    (some(low), some(high)) if high <= 0 => "{lengths_text(-high, -low)} behind"
+    (some(low), some(high)) => "from {lead_text(low)} to {lead_text(high)}"
+    (some(low), none) if low < 0 => "{offset_bound(true, low)}, or any amount ahead"
+    (some(low), none) => offset_bound(true, low)
+    (none, some(high)) if high > 0 => "{offset_bound(false, high)}, or any amount behind"
+    (none, some(high)) => offset_bound(false, high)
+  }
+}
+
+fn offset_bound(is_at_least: Bool, offset: Int) -> Text {
+  if offset == 0 {
+    return if is_at_least { "not behind" } else { "not ahead" }
+  }
+
+  "{if is_at_least == (offset > 0) { "at least" } else { "at most" }} {lead_text(offset)}"
+}
+
+fn lead_text(offset: Int) -> Text {
+  "{length_text(offset.abs())} {if offset > 0 { "ahead" } else { "behind" }}"
+}
+
 pub const limits_note = "An incident may have at most {size_text(most_entries, most_statements)}."
 
 pub fn size_text(entries: Size, statements: Size) -> Text {
@@ -28,12 +62,15 @@ pub fn size_text(entries: Size, statements: Size) -> Text {
 // Statements are cited by number, counting from 1.
 pub fn cite(at: Size) -> Text { "#{at + 1}" }
 
-// What a fact says of its entry. The other entry's name follows, if there is one.
+// What a fact says of its subject. The name of the other entry follows, if there is one, or of the
+// named clock that a time was read from.
 pub fn predicate(fact: Fact) -> Text {
   match fact {
-    :time(range) => time_predicate(range)
+    :time(range) if range.clock is none => time_predicate(range)
+    :time(range) => "{time_predicate(range)} on"
     :gap(gap) => gap_predicate(gap)
     :same(_) => "is the same event as"
+    :offset(range) => how_far_off(range.lowest, range.highest) else "off by any amount"
   }
 }
 

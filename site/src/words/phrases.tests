@@ -1,4 +1,4 @@
-import ../rules/facts { between, earlier, later }
+import ../rules/facts { between, earlier, later, Lead, off_by, reading }
 import ../rules/network { Limit, horizon }
 
 expect range_text(Range { earliest: 60, latest: 60 }) == "00:01"
@@ -27,4 +27,30 @@ test "a bound on the far side of its anchor is worded the other way round" {
     (false, 0, "no later than"),
   )
   expect conclusion(Deduction { step, entry: 1, is_at_least, seconds, anchor: 0 }) == words
+}
+
+expect predicate(reading(0, 60, 60, 0)) == "at 00:01 on"
+expect predicate(off_by(0, none, none)) == "off by any amount"
+expect offsets_text(Range { earliest: 5 - horizon, latest: horizon }) == "offset unknown"
+
+test "offsets are worded as ahead or behind" {
+  (lowest, highest, words) = each<(Int?, Int?, Str)>(
+    (-120, 180, "from 2 min behind to 3 min ahead"),
+    (420, 540, "7 to 9 min ahead"),
+    (0, 120, "0 to 2 min ahead"),
+    (-300, -30, "30 s to 5 min behind"),
+    (-120, 0, "0 to 2 min behind"),
+    (10, 10, "exactly 10 s ahead"),
+    (-18_000, -18_000, "exactly 5 h behind"),
+    (0, 0, "neither ahead nor behind"),
+    (60, none, "at least 1 min ahead"),
+    (0, none, "not behind"),
+    (-60, none, "at most 1 min behind, or any amount ahead"),
+    (none, 60, "at most 1 min ahead, or any amount behind"),
+    (none, 0, "not ahead"),
+    (none, -60, "at least 1 min behind"),
+  )
+  expect offsets_text(Range { earliest: lowest else -horizon, latest: highest else horizon })
+    == words
+  expect predicate(off_by(0, lowest.map(it => Lead(it)), highest.map(it => Lead(it)))) == words
 }

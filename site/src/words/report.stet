@@ -83,14 +83,21 @@ fn tellers(incident: Incident, event: Event) -> Text {
 }
 
 fn lines(incident: Incident, names: [Text], timeline: Timeline, standing: Standing) -> List<Line> {
-  incident
-    .statements_where(statement => statement.standing == standing)
-    .map(at => Line { citation: cite(at), text: statement_text(names, timeline, at) })
+  incident.statements_where(statement => statement.standing == standing).map(at => Line {
+    citation: cite(at),
+    text: statement_text(names, incident.clocks, timeline, at),
+  })
 }
 
-fn statement_text(names: [Text], timeline: Timeline, at: Size) -> Text {
+fn statement_text(names: [Text], clocks: [Text], timeline: Timeline, at: Size) -> Text {
   statement = timeline.statements[at]
-  var text = "“{names[statement.fact.entry()]}” {predicate(statement.fact)}"
+  var text = match statement.fact.subject() {
+    :entry(entry) => "“{names[entry]}”"
+    :clock(clock) => "The clock “{clocks[clock]}”"
+  }
+
+  text += " {predicate(statement.fact)}"
+  if statement.fact.read_from() is some(clock) { text += " {clocks[clock]}" }
   if statement.fact.other() is some(other) { text += " “{names[other]}”" }
   if not statement.source.is_empty() { text += " ({statement.source})" }
   if statement.standing is not :refused { return "{text}." }
