@@ -96,20 +96,21 @@ spec fn shortfall(times: [Int], limit: Limit) -> Int {
   limit.least - (times[limit.to] - times[limit.from])
 }
 
-// The whole circle in reading order. One that involves the clock starts and ends there, and any
-// other ends with the demand.
-pub fn Conflict.steps(self, midnight: Size) -> List<Limit> {
+// The whole circle in reading order. It starts and ends at the reference clock if it involves
+// that, or else at the first named clock that it involves. Any other ends with the demand.
+pub fn Conflict.steps(self, entry_count: Size) -> List<Limit> {
   claim is_permutation(result, @chain + [@demand]) and result.size == @chain.size + 1
   claim if @adds_up() {
     is_path(result, result[0].from, result[0].from) and total(result) == @excess
   }
 
   claim every at in 1..result.size {
-    result[at].from != midnight and result[at].from != result[0].from
+    result[at].from < max(entry_count, result[0].from) and result[at].from != result[0].from
   }
 
   circle = @chain + [@demand]
-  start = circle.find_where(step => step.from == midnight) else 0
+  last_point = circle.map(step => step.from).max()
+  start = circle.find_where(step => step.from >= entry_count and step.from == last_point) else 0
   circle[start..] + circle[..start]
 }
 

@@ -1,12 +1,13 @@
 import ./facts { between, earlier, later, same }
 
 // The entries go to the two teams by turns.
-pub fn incident_of(labels: [Str], told: [Fact]) -> Incident {
+pub fn incident_of(labels: [Str], told: [Fact], clocks: List<Text> = []) -> Incident {
   Incident {
     title: "Drill",
     first_team: "Network",
     second_team: "Database",
     entries: List.filled_by(labels.size, i => Entry { team: Team.all[i % 2], label: labels[i] }),
+    clocks,
     statements: told.map(fact => Statement { fact }),
   }
 }

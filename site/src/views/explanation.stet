@@ -5,11 +5,11 @@ import ../commands
 import ../desk
 import ../rules/conflicts { Conflict, conflict_at, loosened }
 import ../rules/facts { Seconds }
-import ../rules/reasoning { Deduction, Dilemma }
+import ../rules/reasoning { Deduction, Dilemma, Upshot }
 import ../words/clock { length_text }
 import ../words/phrases { cite }
 import ./axis { Axis }
-import ./names { Conclusion, EntryName, Sentence }
+import ./names { Conclusion, Sentence, So, Topic }
 
 must only panic explicitly
 
@@ -39,11 +39,11 @@ pub view Explanation(at: Size) {
 }
 
 view Arguments(circle: Conflict) {
-  dilemma = Dilemma.of(circle, desk.timeline.midnight)
+  dilemma = Dilemma.of(circle, desk.timeline.entry_count)
   (late, early) = dilemma.conclusions()
 
   <p class="crux">
-    <EntryName entry={late.entry}/>" would have to be "<Conclusion deduction={late}/>", and also "
+    <Topic deduction={late}/>" would have to be "<Conclusion deduction={late}/>", and also "
     <Conclusion deduction={early}/>
     ". That's {length_text(circle.excess)} apart, so at least one of these statements is wrong."
   </p>
@@ -82,9 +82,7 @@ view Link(deduction: Deduction, dilemma: Dilemma, excess: Int) {
       <small>{statement.source}</small>
     </div>
     <div class="follows">
-      <small>
-        "So "<EntryName entry={deduction.entry}/>" is "<Conclusion deduction={deduction}/>
-      </small>
+      <small><So deduction={deduction}/></small>
       <Ray deduction={deduction} dilemma={dilemma}/>
     </div>
     <div class="remedies">
@@ -99,25 +97,42 @@ view Link(deduction: Deduction, dilemma: Dilemma, excess: Int) {
 }
 
 // Draws the times that a deduction leaves open, against the gap that the two arguments can't close.
+// Times and offsets can't share an axis, so only those of the same kind as that gap are drawn.
 view Ray(deduction: Deduction, dilemma: Dilemma) {
-  team = desk.incident.entries.get(deduction.entry)?.team else return
-  scale = Axis.covering((dilemma.late + dilemma.early).map(it => it.seconds), margin_percent: 20)
-  (late, early) = dilemma.conclusions()
-  edge = scale.percent(deduction.seconds)
-  (start, end) = if deduction.is_at_least { (edge, 100.0) } else { (0.0, edge) }
+  upshot = deduction.upshot(desk.timeline) else return
+  late = dilemma.conclusions().0.upshot(desk.timeline) else return
+  early = dilemma.conclusions().1.upshot(desk.timeline) else return
+
+  if is_offset(upshot) != is_offset(late) { return }
+
+  drawn = (dilemma.late + dilemma.early)
+    .filter_map(it => it.upshot(desk.timeline))
+    .filter(it => is_offset(it) == is_offset(late))
+
+  scale = Axis.covering(drawn.map(it => it.seconds), margin_percent: 20)
+  team = if upshot.measure.subject() is :entry(entry) {
+    desk.incident.entries.get(entry)?.team
+  } else {
+    none
+  }
+
+  edge = scale.percent(upshot.seconds)
+  (start, end) = if upshot.is_at_least { (edge, 100.0) } else { (0.0, edge) }
 
   <div class="rail" aria-hidden="true">
     <span
       class="gulf"
-      style.left="{scale.percent(early.seconds)}%"
-      style.right="{100.0 - scale.percent(late.seconds)}%"
+      style.left="{scale.percent(min(early.seconds, late.seconds))}%"
+      style.right="{100.0 - scale.percent(max(early.seconds, late.seconds))}%"
     ></span>
     <span
       class="ray"
-      class.onward={deduction.is_at_least}
+      class.onward={upshot.is_at_least}
       data-team={team}
       style.left="{start}%"
       style.right="{100.0 - end}%"
     ></span>
   </div>
 }
+
+fn is_offset(upshot: Upshot) -> Bool { upshot.measure is :offset(_, _) }

@@ -1,6 +1,6 @@
 import test_tabs { css, open_tab }
 import ../helpers { all_ranges, join, open_incident, range_of }
-import ../rules/facts { between, later }
+import ../rules/facts { between, later, off_by, reading }
 import ../rules/incident { incident_of }
 
 with test_tabs
@@ -119,4 +119,53 @@ test "a loosening that doesn't fit is turned away, and the chain is still there"
   tab.click("Cancel")
   expect tab.texts(css(".step .cite")) == ["#12", "#15", "#1", "#2", "#4"]
   expect all_ranges(tab) == at_first and tab.is_disabled("Undo")
+}
+
+test "a refused reading is argued to its event, by way of its clock's offset" {
+  told = [off_by(0, -60, 120), between(0, 600, 660), reading(0, 300, 360, 0)]
+  tab = open_incident(incident_of(["Restart"], told, clocks: ["db-1"]))
+  tab.click(css(".contradictions button", text: "Explain"))
+  expect tab.texts(css(".step .sentence")) == [
+    "Restart between 00:10 and 00:11",
+    "db-1 from 1 min behind to 2 min ahead",
+    "Restart between 00:05 and 00:06 on db-1",
+  ]
+  expect tab.texts(css(".follows")) == [
+    "So Restart is at 00:10 or later",
+    "So db-1's offset is at most 1 min behind",
+    "So Restart is at 00:07 or earlier",
+  ]
+  expect tab.count(css(".ray")) == 2
+  tab.click("Loosen #1")
+  expect tab.value("Lowest offset") == "-4 min" and tab.value("Highest offset") == "2 min"
+}
+
+test "two offset statements can conflict with no event between them" {
+  tab = open_incident(incident_of([], [off_by(0, -60, 0), off_by(0, 30, none)], clocks: ["db-1"]))
+  tab.click(css(".contradictions button", text: "Explain"))
+  expect tab.has_text(
+    css(".crux"),
+    "db-1's offset would have to be not ahead, and also at least 30 s ahead. That's 30 s apart",
+  )
+
+  // Further ahead is further right.
+  (rays, gulf) = (tab.bounding_boxes(css(".ray")), tab.bounding_boxes(css(".gulf"))[0])
+  expect (rays[0].x + rays[0].width - gulf.x).abs() < 1.0
+  expect (rays[1].x - gulf.x - gulf.width).abs() < 1.0
+}
+
+test "a conflict between two named clocks needs no offset statement" {
+  told = [
+    off_by(0, 0, 0), reading(0, 60, 60, 0), reading(0, 300, 300, 1), reading(1, 120, 120, 0),
+    reading(1, 420, 420, 1),
+  ]
+  tab = open_incident(incident_of(["Restart", "Alert"], told, clocks: ["a", "b"]))
+  tab.click(css(".contradictions button", text: "Explain"))
+  expect tab.texts(css(".step .cite")) == ["#2", "#3", "#5", "#4"]
+  expect tab.texts(css(".follows")) == [
+    "So Restart is at 00:01 or later on a",
+    "So b's offset is at most 4 min ahead of a's",
+    "So Alert is at 00:03 or later on a",
+    "So Alert is at 00:02 or earlier on a",
+  ]
 }

@@ -10,7 +10,7 @@ import ../words/clock { time_text }
 import ../words/phrases { range_text }
 import ./accounts { EntryHeading }
 import ./candidates { Candidates }
-import ./names { Conclusion, EntryName }
+import ./names { Conclusion, So }
 import ./statements { StatementList }
 
 pub view Inspector(chosen: Event) {
@@ -88,9 +88,7 @@ view Reasons(argument: [Deduction], children: view()) {
     if @was_opened {
       for deduction in argument key deduction.step.source {
         <StatementList positions={[deduction.step.source]}/>
-        <small class="so">
-          "So "<EntryName entry={deduction.entry}/>" is "<Conclusion deduction={deduction}/>
-        </small>
+        <small class="so"><So deduction={deduction}/></small>
       }
     }
   </details>

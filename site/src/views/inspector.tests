@@ -1,6 +1,6 @@
 import test_tabs { css, open_tab }
 import ../helpers { open_incident, select }
-import ../rules/facts { between, later }
+import ../rules/facts { between, later, off_by, reading }
 import ../rules/incident { incident_of }
 
 with test_tabs
@@ -82,4 +82,18 @@ test "deleting an event doesn't leave its neighbor selected" {
   tab.click(css(".inspector .entry-heading [aria-haspopup]"))
   tab.click("Delete event")
   expect tab.count(css(".inspector")) == 0 and tab.count(css(".event")) == 9
+}
+
+test "a range cites its clock's offset, and an order on one clock doesn't" {
+  told = [off_by(0, -120, 60), reading(0, 600, 600, 0), reading(1, 630, 630, 0)]
+  tab = open_incident(incident_of(["Cause", "Effect"], told, clocks: ["db-1"]))
+  select(tab, "Effect")
+  tab.click(css("summary", text: "No earlier than 00:09:30"))
+  expect tab.texts(css(".why-then .cite")) == ["#1", "#3"]
+  expect tab.texts(css(".why-then .so"))
+    == ["So db-1's offset is at most 1 min ahead", "So Effect is at 00:09:30 or later"]
+  tab.click(css(".what-order summary"))
+  expect tab.texts(css(".what-order .cite")) == ["#2", "#3"]
+  expect tab.texts(css(".what-order .so"))
+    == ["So Cause is at 00:10 or earlier on db-1", "So Effect is at least 30 s after Cause"]
 }

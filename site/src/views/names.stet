@@ -37,9 +37,28 @@ pub view Sentence(fact: Fact, has_subject: Bool = true) {
   </span>
 }
 
+pub view So(deduction: Deduction) {
+  "So "<Topic deduction={deduction}/>" is "<Conclusion deduction={deduction}/>
+}
+
+// The entry or the offset that a deduction is about.
+pub view Topic(deduction: Deduction) {
+  subject = deduction.upshot(desk.timeline)?.measure.subject() else return
+
+  <SubjectName subject={subject}/>
+  if subject is :clock(_) { "'s offset" }
+}
+
 pub view Conclusion(deduction: Deduction) {
+  upshot = deduction.upshot(desk.timeline) else return
+
   <span class="conclusion">
-    <b>{conclusion(deduction)}</b>
-    if deduction.anchor is some(anchor) { " " <EntryName entry={anchor}/> }
+    <b>{conclusion(upshot)}</b>
+    match upshot.measure {
+      :time(_, some(clock)) => { " " <ClockName clock={clock}/> }
+      :gap(_, other) => { " " <EntryName entry={other}/> }
+      :offset(_, some(other)) => { " " <ClockName clock={other}/> "'s" }
+      :time(_, none) | :offset(_, none) => {}
+    }
   </span>
 }

@@ -3,7 +3,7 @@ import ../rules/conflicts { Conflict }
 import ../rules/events { Order }
 import ../rules/facts { Fact, Gap, TimeRange }
 import ../rules/incident { Incident, most_entries, most_statements }
-import ../rules/reasoning { Deduction }
+import ../rules/reasoning { Upshot }
 import ../rules/timeline { Range, bounded }
 import ./clock { length_text, lengths_text, time_text }
 
@@ -107,19 +107,31 @@ pub fn listed(items: [Text]) -> Text {
   "{items[..items.size - 1].join(", ")} and {items[items.size - 1]}"
 }
 
-// What a deduction says of its entry. The anchor's name follows, if there is one.
-pub fn conclusion(deduction: Deduction) -> Text {
-  seconds = deduction.seconds
-  if deduction.anchor is none {
-    return "at {time_text(seconds)} or {if deduction.is_at_least { "later" } else { "earlier" }}"
+// What a "So…" says of its subject. The name of the other entry or clock follows, if there is one.
+pub fn conclusion(upshot: Upshot) -> Text {
+  (is_at_least, seconds) = (upshot.is_at_least, upshot.seconds)
+  match upshot.measure {
+    :time(_, none) => time_bound(is_at_least, seconds)
+    :time(_, some(_)) => "{time_bound(is_at_least, seconds)} on"
+    :gap(_, _) => gap_bound(is_at_least, seconds)
+    :offset(_, other) => {
+      bound = offset_bound(is_at_least, seconds)
+      if other is not none and bound.ends_with("ahead") { "{bound} of" } else { bound }
+    }
   }
+}
 
+fn time_bound(is_at_least: Bool, time: Int) -> Text {
+  "at {time_text(time)} or {if is_at_least { "later" } else { "earlier" }}"
+}
+
+fn gap_bound(is_at_least: Bool, seconds: Int) -> Text {
   if seconds == 0 {
-    return if deduction.is_at_least { "no earlier than" } else { "no later than" }
+    return if is_at_least { "no earlier than" } else { "no later than" }
   }
 
   is_after = seconds > 0
-  bound = if deduction.is_at_least == is_after { "at least" } else { "at most" }
+  bound = if is_at_least == is_after { "at least" } else { "at most" }
   "{bound} {length_text(seconds.abs())} {if is_after { "after" } else { "before" }}"
 }
 

@@ -1,5 +1,6 @@
 import ../rules/facts { between, earlier, later, Lead, off_by, reading }
-import ../rules/network { Limit, horizon }
+import ../rules/network { horizon }
+import ../rules/reasoning { Measure }
 
 expect range_text(Range { earliest: 60, latest: 60 }) == "00:01"
 expect range_text(Range { earliest: 60, latest: horizon - 5 }) == "00:01 or later"
@@ -17,7 +18,6 @@ expect predicate(earlier(0, 300, 600, 1)) == "5 to 10 min before"
 expect listed(["a"]) == "a" and listed(["a", "b", "c"]) == "a, b and c"
 
 test "a bound on the far side of its anchor is worded the other way round" {
-  step = Limit { from: 0, to: 1, least: 0, source: 0 }
   (is_at_least, seconds, words) = each(
     (true, 60, "at least 1 min after"),
     (true, -60, "at most 1 min before"),
@@ -26,7 +26,7 @@ test "a bound on the far side of its anchor is worded the other way round" {
     (true, 0, "no earlier than"),
     (false, 0, "no later than"),
   )
-  expect conclusion(Deduction { step, entry: 1, is_at_least, seconds, anchor: 0 }) == words
+  expect conclusion(Upshot { measure: :gap(1, 0), is_at_least, seconds }) == words
 }
 
 expect predicate(reading(0, 60, 60, 0)) == "at 00:01 on"
@@ -53,4 +53,16 @@ test "offsets are worded as ahead or behind" {
   expect offsets_text(Range { earliest: lowest else -horizon, latest: highest else horizon })
     == words
   expect predicate(off_by(0, lowest.map(it => Lead(it)), highest.map(it => Lead(it)))) == words
+}
+
+test "a conclusion leads up to the name of its clock" {
+  (measure, is_at_least, seconds, words) = each<(Measure, Bool, Int, Str)>(
+    (:time(0, none), true, 60, "at 00:01 or later"),
+    (:time(0, 1), false, 60, "at 00:01 or earlier on"),
+    (:offset(0, none), false, 60, "at most 1 min ahead"),
+    (:offset(0, 1), true, 60, "at least 1 min ahead of"),
+    (:offset(0, 1), true, -60, "at most 1 min behind"),
+    (:offset(0, 1), false, 0, "not ahead of"),
+  )
+  expect conclusion(Upshot { measure, is_at_least, seconds }) == words
 }
