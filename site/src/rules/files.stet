@@ -1,20 +1,26 @@
 // Which files can be opened. The browser's own save isn't held to this, and is read by
 // `Incident.read` alone.
 import json
-import ./incident { Incident, most_entries, most_statements }
+import ./incident { Incident, most_clocks, most_entries, most_statements }
+import ./names { BadName, check_clock_name, look }
 
 // `statement` is the position of the statement that the field is in, if it's in one.
 pub type BadFile =
   | unreadable
   | unknown_field(name: Text, statement: Size?)
   | too_large(entries: Size, statements: Size)
+  | too_many_clocks(Size)
+  | clock_name(BadName)
 
 pub fn read_file(text: Str) -> Incident {
   claim succeeds
     == (deny_unknown_fields(text) succeeds
       and json.try_decode<Incident>(text) is some(it)
       and it.entries.size <= most_entries
-      and it.statements.size <= most_statements)
+      and it.statements.size <= most_statements
+      and it.clocks.size <= most_clocks
+      and it.clocks.all(name => not look(name).is_empty())
+      and it.clocks.all_distinct(name => look(name)))
   claim if succeeds { Incident.read(text) == result }
 
   // A file is refused at once, without working out its timeline.
@@ -26,6 +32,11 @@ pub fn read_file(text: Str) -> Incident {
     fail BadFile.too_large(written.entries.size, written.statements.size)
   }
 
+  if written.clocks.size > most_clocks { fail BadFile.too_many_clocks(written.clocks.size) }
+  for at, name in written.clocks {
+    check_clock_name(name, written.clocks[..at]) catch bad { fail BadFile.clock_name(bad) }
+  }
+
   Incident.read(text) else panic("it has just been decoded")
 }
 
@@ -34,7 +45,7 @@ pub fn read_file(text: Str) -> Incident {
 fn deny_unknown_fields(text: Str) {
   options = json.Options { allow_duplicates: true, keep_deeper_raw: true }
   file = json.parse_with(text, options) catch _ { fail BadFile.unreadable }
-  allow_only(file.root(), ["title", "first_team", "second_team", "entries", "statements"])
+  allow_only(file.root(), ["title", "first_team", "second_team", "entries", "clocks", "statements"])
   for entry in file.at("entries").as_list() else json.no_items {
     allow_only(entry, ["team", "label"])
   }
@@ -48,11 +59,15 @@ fn deny_unknown_fields(text: Str) {
 
 fn fact_fields(kind: Str?) -> List<Str> {
   match kind {
-    some("time") => ["kind", "entry", "earliest", "latest"]
+    some("time") => ["kind", "entry", "earliest", "latest", "clock"]
     some("gap") => ["kind", "entry", "least", "most", "side", "other"]
     some("same") => ["kind", "entry", "other"]
+    some("offset") => ["kind", "clock", "lowest", "highest"]
     // This fact can't be read, but the reason may be that "kind" itself is misspelled.
-    else => ["kind", "entry", "earliest", "latest", "least", "most", "side", "other"]
+    else => [
+      "kind", "entry", "earliest", "latest", "clock", "least", "most", "side", "other", "lowest",
+      "highest",
+    ]
   }
 }
 

@@ -1,10 +1,11 @@
-import ./facts { Fact, between, earlier, same }
+import ./facts { Fact, earlier, off_by, reading, same }
 import ./incident { Team, incident_of }
 import ./timeline { Standing }
 
 // It has every field of every kind of object.
 fn full_file() -> Text {
-  json.encode(incident_of(["a", "b"], [between(0, 0, 60), earlier(1, 5, 9, 0), same(0, 1)]))
+  told = [reading(0, 0, 60, 0), earlier(1, 5, 9, 0), same(0, 1), off_by(0, -3, 4)]
+  json.encode(incident_of(["a", "b"], told, clocks: ["db-1"]))
 }
 
 fn positions_of(text: Str, wanted: Str) -> List<Int> {
@@ -30,7 +31,19 @@ test "any field with a letter too many is refused, by name" {
 
 // Some of these names belong in one kind of object, and are unknown in the rest.
 test "a field that's added to any object is refused, whatever it holds" {
-  name = each("notes", "", "title", "label", "source", "kind", "latest", "most", "other")
+  name = each(
+    "notes",
+    "",
+    "title",
+    "label",
+    "source",
+    "kind",
+    "latest",
+    "most",
+    "other",
+    "clock",
+    "lowest",
+  )
   value = each("null", "1", `{"a": [1]}`)
   text = full_file()
   for end in positions_of(text, "}") {
@@ -48,8 +61,9 @@ test "whatever the page writes opens again" (
 ) {
   var incident = Incident { ..Incident.blank(names.0), first_team: names.1, second_team: names.2 }
   for team in Team.all { _ = incident.add_entry(team, names.3) }
+  incident.clocks = ["a{names.3}", "b{names.3}"]
   for (fact, source, standing) in told {
-    if not fact.is_among(2, 0) { continue }
+    if not fact.is_among(2, 2) { continue }
     at = incident.state(fact, source)
     if standing is :withdrawn { incident.withdraw(at) }
   }
@@ -62,6 +76,10 @@ test "a file with no unknown field is read just as the browser's own save is" {
     (`"earliest":0,`, ""),
     (`,"latest":60`, ""),
     (`"most":9,`, ""),
+    (`"lowest":-3,`, ""),
+    (`,"highest":4`, ""),
+    (`60,"clock":0`, `60`),
+    (`60,"clock":0`, `60,"clock":null`),
     (`,"source":""`, ""),
     (`,"standing":"accepted"`, ""),
     (`"latest":60`, `"latest":null`),

@@ -13,6 +13,7 @@ import ./timeline {
 // have. Two joined entries count as two, and statements of every kind and standing count.
 pub const most_entries = 200
 pub const most_statements = 600
+pub const most_clocks = 20
 
 pub type Team = first | second
 

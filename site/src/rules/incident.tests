@@ -1,4 +1,4 @@
-import ./facts { between, earlier, later, same }
+import ./facts { between, earlier, later, off_by, reading, same }
 
 // The entries go to the two teams by turns.
 pub fn incident_of(labels: [Str], told: [Fact], clocks: List<Text> = []) -> Incident {
@@ -99,3 +99,20 @@ pub fn incident_with(events: Size, statements: Size) -> Incident {
     }),
   }
 }
+
+test "a file with clocks opens" {
+  saved = """
+    \{"title": "Drill", "first_team": "Network", "second_team": "Database",
+      "entries": [\{"team": "first", "label": "a"}], "clocks": ["db-1", "db-2"],
+      "statements": [
+        \{"fact": \{"kind": "time", "entry": 0, "earliest": 5, "latest": 9, "clock": 1}},
+        \{"fact": \{"kind": "offset", "clock": 0, "lowest": -120, "highest": 180}}]}
+    """
+
+  told = [reading(0, 5, 9, 1), off_by(0, -120, 180)]
+  expect Incident.read(saved) == incident_of(["a"], told, clocks: ["db-1", "db-2"])
+  (good, bad) = each((`"clock": 1`, `"clock": 2`), (`"clock": 0`, `"clock": 2`), ("180", "-121"))
+  expect Incident.read(saved.replace(good, bad)) is none
+}
+
+pub fn clock_names(count: Size) -> List<Text> { List.filled_by(count, i => "Clock {i}") }

@@ -12,12 +12,12 @@ import ../example
 import ../rules/files { BadFile, read_file }
 import ../rules/incident { Incident }
 import ../words/drafts { named }
-import ../words/phrases { cite, limits_note, size_text }
+import ../words/phrases { cite, clock_limit_note, limits_note, size_text }
 import ./fields { FormDialog }
 
 // The browser keeps one incident, so another can take its place only with a warning.
-live has_own_work =
-  not desk.incident.entries.is_empty() and desk.incident != example.checkout_outage()
+live has_own_work = not (desk.incident.entries.is_empty() and desk.incident.clocks.is_empty())
+  and desk.incident != example.checkout_outage()
 
 live warning =
   "This takes the place of “{desk.incident.title}”. To keep that, save it to a file first."
@@ -66,6 +66,10 @@ fn refusal_text(bad: BadFile) -> Text {
       "That file wasn't opened. It has an unknown field, “{name}”, in statement {cite(at)}."
     :too_large(entries, statements) =>
       "That file wasn't opened. It has {size_text(entries, statements)}. {limits_note}"
+    :too_many_clocks(count) =>
+      "That file wasn't opened. It has {count.with_commas()} clocks. {clock_limit_note}"
+    :clock_name(:blank) => "That file wasn't opened. One of its clocks has no name."
+    :clock_name(:repeated(name)) => "That file wasn't opened. It has two clocks named “{name}”."
   }
 }
 

@@ -1,7 +1,7 @@
 import test_tabs { BrowserTab, css, open_tab }
 import ../helpers { all_ranges, open_incident, range_of, select }
-import ../rules/facts { between }
-import ../rules/incident { incident_of, incident_with }
+import ../rules/facts { between, reading }
+import ../rules/incident { clock_names, incident_of, incident_with }
 
 with test_tabs
 
@@ -169,4 +169,30 @@ test "the example's file from before there were clocks opens, with the same revi
 
 test "an incident with no named clocks is written as it was before there were any" {
   expect example_file() == earlier_file.utf8_lossy()
+}
+
+test "a file is refused if it has 21 clocks, or a clock's name is blank or repeated" {
+  (clocks, reason) = each<(List<Text>, Str)>(
+    (clock_names(21), "It has 21 clocks. An incident may have at most 20 clocks."),
+    (["db-1", " \u{200b}"], "One of its clocks has no name."),
+    (["db-1", "db-2", "DB-1 "], "It has two clocks named “DB-1 ”."),
+  )
+  expect_refusal(
+    json.encode(incident_of([], [], clocks: clocks)),
+    "That file wasn't opened. {reason}",
+  )
+}
+
+test "a file is refused if a reading is from a clock that it lacks" {
+  text = json.encode(incident_of(["Restart"], [reading(0, 0, 60, 0)], clocks: ["db-1"]))
+  (good, bad) = each((`"clock":0`, `"clock":1`), (`"clocks":["db-1"],`, ""))
+  expect_refusal(text.replace(good, bad), "That file isn't an incident that this page can read.")
+}
+
+test "a file with 20 clocks opens, and they count as work to lose" {
+  tab = open_tab("/")
+  choose_file(tab, json.encode(incident_of([], [], clocks: clock_names(20))))
+  expect tab.texts(css("h1")) == ["Drill"]
+  tab.click("New incident")
+  expect tab.count(css("dialog .warning")) == 1
 }

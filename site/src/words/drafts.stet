@@ -2,9 +2,9 @@
 import unicode
 import ../rules/facts { Fact, Gap, Lead, OffsetRange, Seconds, Side, Subject, Time, TimeRange }
 import ../rules/incident { Incident, Team }
+import ../rules/names { look }
 import ../rules/timeline { Statement }
 import ./clock
-import ./naming { look }
 
 pub table Kind | label: Str {
   time         | "By the clock"

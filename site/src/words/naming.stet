@@ -1,16 +1,6 @@
 // What each entry is called, on the page and in the review.
-import unicode
 import ../rules/incident { Incident, Team }
-
-// What a reader takes in of a name. Case, spacing and invisible characters make no difference.
-pub fn look(name: Str) -> Text {
-  var visible = ""
-  for char in name.chars {
-    if not unicode.is_default_ignorable(char) { visible.push_char(char) }
-  }
-
-  unicode.name_key(unicode.words(visible).join(" "))
-}
+import ../rules/names { look }
 
 // An entry goes by its label, and then its team if both teams use that label. The forms refuse a
 // label that its account already has, but a file may repeat one, so a repeat is numbered.

@@ -2,7 +2,7 @@
 import ../rules/conflicts { Conflict }
 import ../rules/events { Order }
 import ../rules/facts { Fact, Gap, TimeRange }
-import ../rules/incident { Incident, most_entries, most_statements }
+import ../rules/incident { Incident, most_clocks, most_entries, most_statements }
 import ../rules/reasoning { Upshot }
 import ../rules/timeline { Range, bounded }
 import ./clock { length_text, lengths_text, time_text }
@@ -54,6 +54,7 @@ fn lead_text(offset: Int) -> Text {
 }
 
 pub const limits_note = "An incident may have at most {size_text(most_entries, most_statements)}."
+pub const clock_limit_note = "An incident may have at most {most_clocks} clocks."
 
 pub fn size_text(entries: Size, statements: Size) -> Text {
   "{entries.with_noun("event", "events")} and {statements.with_noun("statement", "statements")}"
