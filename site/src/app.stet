@@ -8,6 +8,7 @@ import ./attention
 import ./desk
 import ./views/accounts { Accounts }
 import ./views/chart { Chart }
+import ./views/clocks { Clocks }
 import ./views/contradictions { Contradictions }
 import ./views/dialogs { OpenDialog }
 import ./views/guide { Guide }
@@ -92,6 +93,7 @@ view Workbench() {
       if desk.selected is some(chosen) { <Inspector key={chosen.lead} chosen={chosen}/> }
       <Contradictions/>
       <Pairings/>
+      <Clocks/>
       <Guide/>
     </aside>
     <Accounts/>

@@ -1,5 +1,5 @@
 // What the engineer is looking at. None of it is saved.
-import ./rules/facts { Fact, Pairing }
+import ./rules/facts { Fact, Pairing, Subject }
 import ./rules/incident { Team }
 
 pub type Dialog =
@@ -7,7 +7,9 @@ pub type Dialog =
   | names
   | new_entry(Team)
   | rename(entry: Size)
-  | new_statement(entry: Size)
+  | new_clock
+  | rename_clock(clock: Size)
+  | new_statement(Subject)
   | edit_statement(at: Size)
   | join
   | explanation(at: Size)

@@ -4,7 +4,7 @@ import ./attention
 import ./desk
 import ./rules/facts { Fact, Pairing }
 import ./rules/incident { Team }
-import ./words/phrases { cite }
+import ./words/phrases { cite, listed }
 
 // A new entry's first statement can't contradict anything, so there's no verdict to give.
 pub fn add_entry(team: Team, label: Str, first_fact: Fact?, source: Str) {
@@ -27,6 +27,21 @@ pub fn remove_entry(entry: Size) {
   desk.change(incident => incident.remove_entry(entry)) else return
   desk.forget_positions()
   toasts.show("Deleted “{name}” and {mentions.with_noun("statement", "statements")}.")
+}
+
+// As with an entry, a new clock's first statement can't contradict anything.
+pub fn add_clock(name: Str, first_fact: Fact?, source: Str) {
+  desk.change(incident => {
+    _ = incident.add_clock(name)
+    if first_fact is some(fact) { _ = incident.state(fact, source.trim()) }
+  }) else return
+
+  attention.close()
+}
+
+pub fn rename_clock(clock: Size, name: Str) {
+  _ = desk.change(incident => incident.clocks[clock] = name)
+  attention.close()
 }
 
 pub fn state(fact: Fact, source: Str) {
@@ -75,6 +90,10 @@ fn announce_verdict(at: Size, success: Str) {
 
 fn announce(done: Str) {
   moved = desk.events.count(event => desk.former_range(event) is not none)
-  effect = if moved == 0 { "No range" } else { moved.with_noun("range", "ranges") }
+  var effects = List<Text>()
+  if moved > 0 { effects.push(moved.with_noun("range", "ranges")) }
+  offsets = desk.moved_offset_count()
+  if offsets > 0 { effects.push(offsets.with_noun("offset", "offsets")) }
+  effect = if effects.is_empty() { "No range" } else { listed(effects) }
   toasts.show("{done} {effect} changed.")
 }

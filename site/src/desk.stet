@@ -5,10 +5,10 @@ import widgets/toasts
 import ./attention
 import ./example
 import ./rules/events { Event, merge }
-import ./rules/incident { Incident, most_entries, most_statements }
+import ./rules/incident { Incident, most_clocks, most_entries, most_statements }
 import ./rules/timeline { Range }
 import ./words/naming { entry_names }
-import ./words/phrases { limits_note, size_text }
+import ./words/phrases { clock_limit_note, limits_note, size_text }
 
 // `:unsent` is the area that outlasts a crash.
 live store = storage.slot(
@@ -55,8 +55,9 @@ var history = History<Incident>.new(max_steps: 200)
 pub live can_undo = @history.can_undo()
 pub live can_redo = @history.can_redo()
 
-// Each entry's range from before the latest change.
+// Each entry's range, and each clock's, from before the latest change.
 var former_ranges: List<Range> = []
+var former_offsets: List<Range> = []
 
 // Every change to the incident is made here, as one step for Undo. It gives none if there's no room
 // for what it adds, or another tab got in first. Then the change isn't made, and nor is one that
@@ -72,6 +73,12 @@ pub fn change<R: Owned, E>(make_change: fn(edit Incident) -> R fails E) -> R? fa
     return none
   }
 
+  if next.has_outgrown_clocks(was) {
+    count = was.clocks.size.with_commas()
+    toasts.show("Nothing was added. This incident has {count} clocks. {clock_limit_note}", kind: :error)
+    return none
+  }
+
   if take_step(was, next) { outcome } else { none }
 }
 
@@ -79,8 +86,10 @@ fn take_step(was: Incident, next: Incident) -> Bool {
   // No change takes the incident past a limit, or further past one.
   proved require next.entries.size <= max(most_entries, was.entries.size)
   proved require next.statements.size <= max(most_statements, was.statements.size)
+  proved require next.clocks.size <= max(most_clocks, was.clocks.size)
 
   @former_ranges = List.filled_by(@timeline.entry_count, entry => @timeline.range(entry))
+  @former_offsets = List.filled_by(@timeline.clock_count, clock => @timeline.offsets(clock))
   if next == was { return true }
   @history.record(was)
   save(next)
@@ -133,10 +142,11 @@ fn follow_other_tab() {
   @history.clear()
 }
 
-// Entries and statements are known by position, so whatever refers to one has to go when they may
-// have moved.
+// Entries, clocks and statements are known by position, so whatever refers to one has to go when
+// they may have moved.
 pub fn forget_positions() {
   @former_ranges = []
+  @former_offsets = []
   attention.reset()
 }
 
@@ -145,4 +155,14 @@ pub fn former_range(event: Event) -> Range? {
   event.entries
     .filter_map(entry => copy @former_ranges.get(entry))
     .first_where(former => former.ends() != event.range.ends())
+}
+
+// How many clocks' offsets the latest change moved.
+pub fn moved_offset_count() -> Int {
+  var moved = 0
+  for clock, former in @former_offsets {
+    if clock < @timeline.clock_count and former.ends() != @timeline.offsets(clock).ends() { moved += 1 }
+  }
+
+  moved
 }

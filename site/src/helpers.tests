@@ -27,3 +27,18 @@ pub fn join(tab: BrowserTab, one: Str, another: Str) {
 }
 
 pub fn select(tab: BrowserTab, label: Str) { tab.click(css(".event .entry-name", text: label)) }
+
+// With no offsets, the clock gets no statement.
+pub fn add_clock(tab: BrowserTab, name: Str, offsets: (Str, Str)?) {
+  tab.click("Add a clock")
+  tab.type("Name", name)
+  if offsets is some((lowest, highest)) { type_offsets(tab, lowest, highest) } else { tab.click("Not known yet") }
+  tab.click("Add")
+}
+
+pub fn type_offsets(tab: BrowserTab, lowest: Str, highest: Str) {
+  tab.type("Lowest offset", lowest)
+  tab.type("Highest offset", highest)
+}
+
+pub fn all_offsets(tab: BrowserTab) -> List<Text> { tab.texts(css(".clock .offsets")) }

@@ -87,6 +87,11 @@ pub fn Incident.has_outgrown(self, was: Incident) -> Bool {
     or @statements.size > max(most_statements, was.statements.size)
 }
 
+// The same, for the limit on clocks.
+pub fn Incident.has_outgrown_clocks(self, was: Incident) -> Bool {
+  @clocks.size > max(most_clocks, was.clocks.size)
+}
+
 pub fn Incident.team_name(self, team: Team) -> Str {
   if team is :first { @first_team } else { @second_team }
 }
@@ -282,6 +287,25 @@ pub fn Incident.add_entry(edit self, team: Team, label: Str) -> Size {
   }
 
   @entries.size - 1
+}
+
+pub fn Incident.add_clock(edit self, name: Str) -> Size {
+  require @clocks.size < most_points
+  spec was = old self
+  claim @clocks.size == result + 1 and @clocks[..result] == was.clocks and @clocks[result] == name
+  claim self == Incident { ..was, clocks: @clocks }
+  claim if was.is_consistent() { @is_consistent() }
+
+  @clocks.push(name)
+
+  // Nothing is said of the new clock yet, so it may as well agree with the reference.
+  prove every times: List<Int> {
+    if is_possible(times, was.midnight(), @statements) {
+      is_possible(with_new_point(times, was.entries.size), @midnight(), @statements)
+    }
+  }
+
+  @clocks.size - 1
 }
 
 // A schedule with one more point, which is at midnight.

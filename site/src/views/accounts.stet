@@ -52,7 +52,7 @@ pub view EntryHeading(entry: Size) {
       class="ghost small icon"
       aria-label="Add a statement about {name}"
       data-tip="Add a statement"
-      on.click={attention.open(:new_statement(entry))}
+      on.click={attention.open(:new_statement(:entry(entry)))}
     >
       <Icon name={icons.plus}/>
     </button>

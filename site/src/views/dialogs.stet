@@ -1,5 +1,6 @@
 // Draws whichever dialog is open.
 import ../attention
+import ./clock_forms { NewClockForm, RenameClockForm }
 import ./entry_forms { NewEntryForm, RenameForm }
 import ./explanation { Explanation }
 import ./files { NewIncidentForm, RenameIncidentForm }
@@ -12,7 +13,9 @@ pub view OpenDialog() {
     some(:names) => <RenameIncidentForm/>
     some(:new_entry(team)) => <NewEntryForm team={team}/>
     some(:rename(entry)) => <RenameForm entry={entry}/>
-    some(:new_statement(entry)) => <NewStatementForm entry={entry}/>
+    some(:new_clock) => <NewClockForm/>
+    some(:rename_clock(clock)) => <RenameClockForm clock={clock}/>
+    some(:new_statement(subject)) => <NewStatementForm subject={subject}/>
     some(:edit_statement(at)) => <EditStatementForm at={at}/>
     some(:join) => <JoinForm/>
     some(:explanation(at)) => <Explanation at={at}/>

@@ -36,7 +36,9 @@ pub view StatementFields(edit draft: StatementDraft, subject: Subject, kinds: [K
     :time => <TimeFields draft={edit @draft}/>
     :gap => if subject is :entry(entry) { <GapFields draft={edit @draft} entry={entry}/> }
     :offset => <OffsetFields draft={edit @draft}/>
-    :unknown => <small class="muted">"A statement or a pairing can place it later."</small>
+    :unknown => <small class="muted">
+      if subject is :entry(_) { "A statement or a pairing can place it later." } else { "Its readings still fix the time between their events, and a pairing can reveal its offset." }
+    </small>
   }
   if @draft.kind is not :unknown {
     <label>
@@ -57,6 +59,17 @@ view TimeFields(edit draft: StatementDraft) {
       "Write 14:05 or 14:05:30, or 00:10 +1d for the next day. Either may be left blank."
     </small>
   </div>
+  if not desk.incident.clocks.is_empty() {
+    <label>
+      "Read from"
+      <select value={edit @draft.clock}>
+        <option value="">"The reference clock"</option>
+        <optgroup label="Named clocks">
+          for clock, name in desk.incident.clocks key clock { <option value="{clock}">{name}</option> }
+        </optgroup>
+      </select>
+    </label>
+  }
 }
 
 view GapFields(edit draft: StatementDraft, entry: Size) {

@@ -12,15 +12,15 @@ import ./fields { FormDialog, StatementFields }
 import ./forecast { Forecast }
 import ./names { Sentence, SubjectName }
 
-pub view NewStatementForm(entry: Size) {
+pub view NewStatementForm(subject: Subject) {
   <StatementForm
     title="New statement"
-    subject={:entry(entry)}
-    start={StatementDraft {}}
+    subject={subject}
+    start={StatementDraft { kind: if subject is :entry(_) { :time } else { :offset } }}
     rest={desk.timeline}
     on.save={commands.state(value.fact, value.source)}
   >
-    <Opening subject={:entry(entry)}/>
+    <Opening subject={subject}/>
   </StatementForm>
 }
 

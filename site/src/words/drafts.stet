@@ -2,7 +2,7 @@
 import unicode
 import ../rules/facts { Fact, Gap, Lead, OffsetRange, Seconds, Side, Subject, Time, TimeRange }
 import ../rules/incident { Incident, Team }
-import ../rules/names { look }
+import ../rules/names { check_clock_name, look }
 import ../rules/timeline { Statement }
 import ./clock
 
@@ -139,6 +139,23 @@ pub fn entry_label(typed: Str, incident: Incident, team: Team, renaming: Size? =
   }
 
   label
+}
+
+pub fn clock_name(typed: Str, incident: Incident, renaming: Size? = none) -> Text {
+  name = unicode.trim(typed)
+  var others = copy incident.clocks
+  if renaming is some(at) { others.remove(at) }
+  check_clock_name(name, others) catch bad {
+    fail Mistake {
+      advice: if bad is :blank {
+        "Give the clock a name."
+      } else {
+        "There's already a clock by that name."
+      },
+    }
+  }
+
+  name
 }
 
 // Checks the names that have been typed for an incident and its teams, and trims them.

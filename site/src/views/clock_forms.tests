@@ -1,0 +1,94 @@
+import test_tabs { css, open_tab }
+import ../helpers { add_clock, all_offsets, open_incident, type_offsets }
+import ../rules/facts { off_by, reading }
+import ../rules/incident { Incident, clock_names, incident_of, incident_with }
+
+with test_tabs
+
+test "a clock and its first offset are added as one step" {
+  tab = open_incident(Incident.blank("Drill"))
+  add_clock(tab, " db-1 ", ("-2", "3"))
+  expect tab.texts(css(".clock h3")) == ["db-1"] and tab.texts(css(".clock .cite")) == ["#1"]
+  expect all_offsets(tab) == ["from 2 min behind to 3 min ahead"]
+  tab.click("Undo")
+  expect all_offsets(tab).is_empty() and tab.is_disabled("Undo")
+  tab.click("Redo")
+  expect all_offsets(tab) == ["from 2 min behind to 3 min ahead"]
+}
+
+test "a clock may have several offset statements, and one's effect is foretold" {
+  tab = open_incident(incident_of([], [off_by(0, -120, 180)], clocks: ["db-1"]))
+  tab.click("Add an offset for db-1")
+  type_offsets(tab, "", "-30 s")
+  tab.type("Source", "ntp log")
+  expect tab.texts(css("dialog .alert")) == ["This fits. Possible offsets: 30 s to 2 min behind."]
+  tab.click("Save")
+  expect tab.is_visible("Added #2. 1 offset changed.") and tab.has_text(css(".clock"), "ntp log")
+  expect tab.texts(css(".clock .sentence"))
+    == ["from 2 min behind to 3 min ahead", "at least 30 s behind"]
+  expect all_offsets(tab) == ["30 s to 2 min behind"]
+}
+
+test "a bad name or a bad offset is declined, and adds nothing" {
+  (name, lowest, highest, advice) = each(
+    ("DB-1", "0", "1", "There's already a clock by that name."),
+    (" \u{200b}", "0", "1", "Give the clock a name."),
+    ("db-2", "3", "-2", "The lowest offset is above the highest. Behind is lower than ahead."),
+    ("db-2", "", "", "Give a lowest offset, a highest offset, or both."),
+  )
+  tab = open_incident(incident_of([], [], clocks: ["db-1"]))
+  add_clock(tab, name, (lowest, highest))
+  expect tab.texts(css("dialog .alert")) == [advice]
+  tab.click("Cancel")
+  expect all_offsets(tab) == ["offset unknown"] and tab.is_disabled("Undo")
+}
+
+test "a renamed clock is renamed in every reading, and can't take another's name" {
+  tab = open_incident(incident_of(["Restart"], [reading(0, 60, 60, 1)], clocks: ["db-1", "db-2"]))
+  tab.click("More for the clock db-2")
+  tab.click("Rename…")
+  tab.type("Name", "DB-1")
+  tab.click("Save")
+  expect tab.is_visible("There's already a clock by that name.")
+  tab.type("Name", "DB-2")
+  tab.click("Save")
+  expect tab.texts(css(".account .sentence")) == ["at 00:01 on DB-2"]
+}
+
+test "a time is on the reference clock until another is chosen" {
+  tab = open_tab("/")
+  tab.click("Add a statement about Checkout recovers")
+  expect tab.count("Read from") == 0
+  tab.click("Cancel")
+  add_clock(tab, "Paris", ("1h", "1h"))
+  tab.click("Add a statement about Checkout recovers")
+  tab.type("Latest", "15:30")
+  expect tab.is_visible("This fits. Possible times on the reference clock: 14:22–14:35.")
+  tab.type("Read from", "Paris")
+  expect tab.is_visible("This fits. Possible times on the reference clock: 14:22–14:30.")
+  tab.click("Save")
+  expect tab.texts(css(".account .sentence")).has("no later than 15:30 on Paris")
+}
+
+test "the 20th clock is the last" {
+  tab = open_incident(incident_of([], [], clocks: clock_names(19)))
+  add_clock(tab, "Last", none)
+  saved = tab.stored(:unsent, "incident")
+  add_clock(tab, "Extra", ("0", "1"))
+  expect tab.is_visible(
+    "Nothing was added. This incident has 20 clocks. An incident may have at most 20 clocks."
+  )
+  expect tab.value("Name") == "Extra" and tab.stored(:unsent, "incident") == saved
+  expect all_offsets(tab).size == 20
+}
+
+test "offset statements count among the 600" {
+  set_time_limit(480s)
+  tab = open_incident(incident_with(1, 600))
+  add_clock(tab, "db-1", ("0", "1"))
+  expect tab.has_text(css("[data-kind=error]"), "This incident has 1 event and 600 statements.")
+  expect all_offsets(tab).is_empty()
+  tab.click("Not known yet")
+  tab.click("Add")
+  expect all_offsets(tab) == ["offset unknown"]
+}
