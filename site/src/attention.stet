@@ -9,6 +9,7 @@ pub type Dialog =
   | rename(entry: Size)
   | new_clock
   | rename_clock(clock: Size)
+  | clock_in_use(clock: Size)
   | new_statement(Subject)
   | edit_statement(at: Size)
   | join

@@ -44,6 +44,19 @@ pub fn rename_clock(clock: Size, name: Str) {
   attention.close()
 }
 
+pub fn remove_clock(clock: Size) {
+  name = copy desk.incident.clocks[clock]
+  offsets = desk.incident.statements.count(it => it.fact.subject() == :clock(clock))
+  removed = desk.change(incident => incident.remove_clock(clock)) catch _ {
+    attention.open(:clock_in_use(clock))
+    return
+  }
+
+  if removed is none { return }
+  desk.forget_positions()
+  toasts.show("Deleted the clock “{name}” and {offsets.with_noun("statement", "statements")}.")
+}
+
 pub fn state(fact: Fact, source: Str) {
   at = desk.change(incident => incident.state(fact, source)) else return
   attention.close()

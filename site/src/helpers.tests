@@ -42,3 +42,8 @@ pub fn type_offsets(tab: BrowserTab, lowest: Str, highest: Str) {
 }
 
 pub fn all_offsets(tab: BrowserTab) -> List<Text> { tab.texts(css(".clock .offsets")) }
+
+pub fn delete_clock(tab: BrowserTab, name: Str) {
+  tab.click("More for the clock {name}")
+  tab.click("Delete clock")
+}

@@ -1,7 +1,7 @@
 // All that the engineer has entered. This is what's saved, and the timeline is worked out from it.
 import json { Json }
 import ./conflicts { conflict_at }
-import ./facts { Fact, Gap, Pairing, TimeRange }
+import ./facts { Fact, Gap, OffsetRange, Pairing, TimeRange }
 import ./network { most_points }
 import ./revisions
 import ./timeline {
@@ -342,6 +342,61 @@ pub fn Incident.remove_entry(edit self, entry: Size) {
   }
 }
 
+// The statements, of any standing, whose times were read from a clock.
+pub fn Incident.readings(self, clock: Size) -> List<Size> {
+  claim every at: Size {
+    result.has(at) == (@statements.get(at) is some(it) and is_read_from(it.fact, clock))
+  }
+
+  @statements_where(statement => statement.fact.read_from() == clock)
+}
+
+spec fn is_read_from(fact: Fact, clock: Size) -> Bool {
+  fact is :time(range) and range.clock == clock
+}
+
+pub data ClockInUse {}
+
+// Removes a clock along with its offset statements, unless a time is read from it.
+pub fn Incident.remove_clock(edit self, clock: Size) {
+  require clock < @clocks.size
+  spec was = old self
+  spec kept = was.statements.filter(statement => statement.fact.subject() != :clock(clock))
+  spec point = was.midnight() - 1 - clock
+  claim fails == any statement in was.statements { is_read_from(statement.fact, clock) }
+  claim if fails {
+    identical(self, was)
+  } else {
+    self == Incident { ..was, clocks: was.clocks.without(clock), statements: @statements }
+  }
+
+  claim if was.is_consistent() { @is_consistent() }
+
+  // The other statements keep their standing, and still say the same of the same events and clocks.
+  claim if succeeds {
+    @statements.size == kept.size and every at, statement in @statements {
+      statement == Statement { ..kept[at], fact: statement.fact }
+        and means_the_same(statement.fact, kept[at].fact, point, was.midnight())
+    }
+  }
+
+  if @statements.any(statement => statement.fact.read_from() == clock) { fail ClockInUse {} }
+  statements = @statements
+    .filter(statement => statement.fact.subject() != :clock(clock))
+    .map(statement => Statement {
+      ..statement,
+      fact: with_clocks_renumbered(statement.fact, clock),
+    })
+
+  // allow(slow-guard): It's one more pass over the statements.
+  self = Incident { ..self, clocks: @clocks[..clock] + @clocks[clock + 1..], statements }
+  prove every times: List<Int> {
+    if is_possible(times, was.midnight(), was.statements) {
+      is_possible(times.without(point), @midnight(), @statements)
+    }
+  }
+}
+
 // Whether `now` is true of a schedule with one point taken out just when `was` is true of the
 // whole.
 spec fn means_the_same(now: Fact, was: Fact, removed: Int, midnight: Int) -> Bool {
@@ -377,6 +432,28 @@ fn renumbered(fact: Fact, removed: Size) -> Fact {
   }
 }
 
-fn moved_up(entry: Size, removed: Size) -> Size {
-  if entry > removed { entry - 1 } else { entry }
+// So do the clocks after a removed one.
+fn with_clocks_renumbered(fact: Fact, removed: Size) -> Fact {
+  claim every entry_count: Size {
+    every clock_count: Size {
+      midnight = entry_count + clock_count
+      if fact.is_among(entry_count, clock_count)
+          and removed < clock_count
+          and fact.clock() != removed {
+        result.is_among(entry_count, clock_count - 1)
+          and means_the_same(result, fact, midnight - 1 - removed, midnight)
+      }
+    }
+  }
+
+  match fact {
+    :time(range) =>
+      :time(TimeRange { ..range, clock: range.clock.map(it => moved_up(it, removed)) })
+    :offset(range) => :offset(OffsetRange { ..range, clock: moved_up(range.clock, removed) })
+    :gap(_) | :same(_) => fact
+  }
+}
+
+fn moved_up(position: Size, removed: Size) -> Size {
+  if position > removed { position - 1 } else { position }
 }

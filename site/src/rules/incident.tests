@@ -26,6 +26,21 @@ test "removing an entry leaves the other statements about the same events" {
     == [later(2, 1, 2, 0), same(1, 2), between(1, 5, 6), earlier(0, 1, 2, 1)]
 }
 
+test "removing a clock takes its offsets, and leaves the rest about the same clocks" {
+  told = [
+    off_by(1, 1, 2), reading(0, 0, 9, 2), off_by(2, 3, 4), reading(0, 0, 9, 0), between(0, 0, 9),
+  ]
+  var incident = incident_of(["a"], told, clocks: ["x", "y", "z"])
+  expect incident.remove_clock(2) fails ClockInUse {}
+  incident.remove_clock(1)
+  expect incident
+    == incident_of(
+      ["a"],
+      [reading(0, 0, 9, 1), off_by(1, 3, 4), reading(0, 0, 9, 0), between(0, 0, 9)],
+      clocks: ["x", "z"],
+    )
+}
+
 test "joining two entries again, from either side, reuses their pairing" {
   var incident = incident_of(["a", "b"], [same(0, 1)])
   incident.withdraw(0)

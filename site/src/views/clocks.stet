@@ -1,9 +1,11 @@
 // The named clocks, each with how far off it can be, and the statements that say so.
 import icons { Icon }
+import widgets/dialog
 import widgets/menus
 import ../attention
+import ../commands
 import ../desk
-import ../words/phrases { offsets_text }
+import ../words/phrases { cite, listed, offsets_text }
 import ./names { ClockName }
 import ./row_menu { RowMenu }
 import ./statements { StatementList }
@@ -41,9 +43,26 @@ view ClockCard(clock: Size) {
       </button>
       <RowMenu subject="the clock {name}">
         <menus.MenuItem on.click={attention.open(:rename_clock(clock))}>"Rename…"</menus.MenuItem>
+        <menus.MenuItem on.click={commands.remove_clock(clock)}>"Delete clock"</menus.MenuItem>
       </RowMenu>
     </header>
     <p class="offsets">{offsets_text(desk.timeline.offsets(clock))}</p>
     <StatementList positions={@told} has_subject={false}/>
   </article>
+}
+
+// It's a dialog and not a toast, since there may be hundreds of statements to cite.
+pub view ClockInUse(clock: Size) {
+  name = desk.incident.clocks.get(clock) else return
+  cited = desk.incident.readings(clock).map(cite)
+  (verb, them) = if cited.size == 1 { ("is", "it") } else { ("are", "them") }
+  title = "“{name}” can't be deleted"
+
+  <dialog.Dialog class="in-use" aria-label={title} on.close={attention.close()}>
+    <h2 tabindex="-1" autofocus>{title}</h2>
+    <p>
+      "{listed(cited)} {verb} read from this clock. Delete {them} first, or move {them} to another clock."
+    </p>
+    <footer><button on.click={attention.close()}>"Close"</button></footer>
+  </dialog.Dialog>
 }

@@ -1,6 +1,7 @@
 // Draws whichever dialog is open.
 import ../attention
 import ./clock_forms { NewClockForm, RenameClockForm }
+import ./clocks { ClockInUse }
 import ./entry_forms { NewEntryForm, RenameForm }
 import ./explanation { Explanation }
 import ./files { NewIncidentForm, RenameIncidentForm }
@@ -15,6 +16,7 @@ pub view OpenDialog() {
     some(:rename(entry)) => <RenameForm entry={entry}/>
     some(:new_clock) => <NewClockForm/>
     some(:rename_clock(clock)) => <RenameClockForm clock={clock}/>
+    some(:clock_in_use(clock)) => <ClockInUse clock={clock}/>
     some(:new_statement(subject)) => <NewStatementForm subject={subject}/>
     some(:edit_statement(at)) => <EditStatementForm at={at}/>
     some(:join) => <JoinForm/>
