@@ -21,7 +21,10 @@ live ticks = if @ends.any(end => bounded(end) is not none) { @scale.ticks() } el
 pub view Chart(children: view()) {
   <section class="panel chart" aria-label="Merged timeline">
     <header>
-      <h2>"Merged timeline"</h2>
+      <h2>
+        "Merged timeline"
+        if desk.timeline.clock_count > 0 { ", on the reference clock" }
+      </h2>
       <Legend/>
     </header>
     if desk.events.is_empty() {

@@ -4,7 +4,7 @@ import icons { Icon }
 import extra/data_table
 import widgets/toasts
 import ../desk
-import ../words/report { Report, Section, headings, reading_note }
+import ../words/report { Report, Section, clocks_note, headings, reading_note }
 import ./chart { Chart }
 
 live review = Report.of(desk.incident, desk.timeline)
@@ -42,6 +42,7 @@ pub view Review() {
       <p class="muted">{reading_note}</p>
       <data_table.Table table={@table} label="Shared timeline" empty="There are no events yet."/>
     </section>
+    if not @review.clocks.is_empty() { <ClockRecord lines={@review.clocks}/> }
     for section in @review.sections { <Record section={section}/> }
   </div>
 }
@@ -59,6 +60,16 @@ view Exports() {
     </button>
     <button class="small" on.click={Window.print()}><Icon name={icons.printer}/>"Print"</button>
   </div>
+}
+
+view ClockRecord(lines: [Text]) {
+  <section class="panel record" aria-label="Clocks">
+    <h2>"Clocks"</h2>
+    <p class="muted">{clocks_note}</p>
+    <ul>
+      for clock, line in lines key clock { <li>{line}</li> }
+    </ul>
+  </section>
 }
 
 view Record(section: Section) {

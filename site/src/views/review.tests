@@ -1,6 +1,6 @@
 import test_tabs { css, open_tab }
 import ../helpers { open_incident }
-import ../rules/facts { between, later }
+import ../rules/facts { between, later, off_by }
 import ../rules/incident { Incident, incident_of }
 
 with test_tabs
@@ -115,4 +115,15 @@ test "a cause is listed above its effect, though their ranges are equal" {
   tab.click("Review")
   expect tab.texts(css("tbody td")).chunks(6).list().map(row => (row[1], row[4], row[5]))
     == [("Effect", "same time as Cause", "—"), ("Cause", "same time as Effect", "—")]
+}
+
+test "the review and the printout give the clocks, and say which one the timeline is on" {
+  tab = open_incident(incident_of(["Restart"], [off_by(1, 60, 120)], clocks: ["a", "b"]))
+  tab.click("Review")
+  tab.set_printing(each(false, true))
+  expect tab.texts(css("[aria-label=Clocks] li"))
+    == ["“a”: offset unknown.", "“b”: 1 to 2 min ahead."]
+  expect tab.is_visible("Clocks") and tab.is_visible("Merged timeline, on the reference clock")
+  expect tab.has_text(css("[aria-label=Clocks]"), "The timeline is on the reference clock.")
+  expect tab.count(css("tbody tr")) == 1
 }

@@ -5,9 +5,11 @@ import ../rules/events { Event, also_certain, just_before, merge, order, unorder
 import ../rules/incident { Incident, Team }
 import ../rules/timeline { Standing, Timeline }
 import ./naming { entry_names }
-import ./phrases { cite, conflict_summary, listed, order_text, predicate, range_text }
+import ./phrases { cite, conflict_summary, listed, offsets_text, order_text, predicate, range_text }
 
 pub const reading_note = "Each event happened at some moment within its range. A row's place in the list isn't evidence of order: one event follows another only where the accepted statements force it. “Certainly after” names only the nearest such events. “Also certain” names each event that this one was at the same time as, not before or not after, where “not before” and “not after” allow the same moment. “No certain order with” names those that could fall on either side."
+
+pub const clocks_note = "The timeline is on the reference clock. These are the offsets from it that the accepted statements allow. Each statement gives its time as it was read."
 
 pub data Row {
   lead: Int,
@@ -33,7 +35,9 @@ pub const headings = [
 
 pub data Line { key citation: Text, text: Text }
 pub data Section { key heading: Text, lines: List<Line> }
-pub data Report { title: Text, rows: List<Row>, sections: List<Section> }
+
+// `clocks` has a line for each named clock.
+pub data Report { title: Text, rows: List<Row>, clocks: List<Text>, sections: List<Section> }
 
 pub fn Report.of(incident: Incident, timeline: Timeline) -> Report {
   events = merge(timeline)
@@ -50,13 +54,22 @@ pub fn Report.of(incident: Incident, timeline: Timeline) -> Report {
     unordered: event_names(names, unordered_with(timeline, events, event)),
   })
 
+  clocks = List.filled_by(incident.clocks.size, clock => {
+    "“{incident.clocks[clock]}”: {offsets_text(timeline.offsets(clock))}."
+  })
+
   sections = [
     Section { heading: "Still in dispute", lines: lines(incident, names, timeline, :refused) },
     Section { heading: "Withdrawn", lines: lines(incident, names, timeline, :withdrawn) },
     Section { heading: "Accepted statements", lines: lines(incident, names, timeline, :accepted) },
   ]
 
-  Report { title: incident.title, rows, sections: sections.filter(it => not it.lines.is_empty()) }
+  Report {
+    title: incident.title,
+    rows,
+    clocks,
+    sections: sections.filter(it => not it.lines.is_empty()),
+  }
 }
 
 fn event_names(names: [Text], events: [Event]) -> Text {
@@ -119,6 +132,8 @@ pub fn Report.markdown(self) -> Text {
     ])
   }
 
+  if not @clocks.is_empty() { text += "\n## Clocks\n\n{clocks_note}\n\n" }
+  for line in @clocks { text += "- {escaped(line)}\n" }
   for section in @sections {
     text += "\n## {section.heading}\n\n"
     for line in section.lines { text += "- `{line.citation}` {escaped(line.text)}\n" }

@@ -1,4 +1,4 @@
-import ../rules/facts { between, later, same }
+import ../rules/facts { between, later, off_by, reading, same }
 import ../rules/incident { incident_of }
 
 test "the Markdown has the timeline, and every statement under its standing" {
@@ -53,4 +53,38 @@ test "each event that's also certain has its own phrase, in row order" {
     ("Last", "not before Middle; not before Twin", "Loose"),
     ("Loose", "—", "First; Middle; Twin; Last"),
   ]
+}
+
+test "the Markdown gives each clock's offsets, and each reading as it was read" {
+  told = [off_by(0, -120, 60), reading(0, 600, 660, 0), between(0, none, 570), off_by(0, none, 0)]
+  var incident = incident_of(["Restart"], told[..3], clocks: ["db_1", "# spare"])
+  _ = incident.state(told[3], "Tom")
+
+  expect Report.of(incident, incident.timeline()).markdown() == """
+    # Drill
+
+    {reading_note}
+
+    | When | What happened | Told by | Certainly after | Also certain | No certain order with |
+    |---|---|---|---|---|---|
+    | 00:09–00:09:30 | Restart | Network | — | — | — |
+
+    ## Clocks
+
+    {clocks_note}
+
+    - “db\\_1”: 30 s to 1 min ahead.
+    - “# spare”: offset unknown.
+
+    ## Still in dispute
+
+    - `#4` The clock “db\\_1” not ahead (Tom). It conflicts with #2 and #3 by 30 s.
+
+    ## Accepted statements
+
+    - `#1` The clock “db\\_1” from 2 min behind to 1 min ahead.
+    - `#2` “Restart” between 00:10 and 00:11 on db\\_1.
+    - `#3` “Restart” no later than 00:09:30.
+
+    """
 }
