@@ -1,7 +1,10 @@
-import test_tabs { css, role }
-import ../helpers { all_offsets, all_ranges, delete_clock, open_incident }
+import test_tabs { BrowserTab, css, open_tab, role }
+import ../helpers {
+  add_clock, all_offsets, all_ranges, delete_clock, join, open_incident, range_of, select,
+  type_offsets,
+}
 import ../rules/facts { between, off_by, reading }
-import ../rules/incident { clock_names, incident_of }
+import ../rules/incident { Incident, clock_names, incident_of }
 
 with test_tabs
 
@@ -48,4 +51,210 @@ test "more clocks than the limit, if the browser holds them, open and can be cut
   expect all_offsets(tab).size == 21
   tab.click("Undo")
   expect all_offsets(tab).size == 22
+}
+
+// The rest are whole sessions, from adding a clock to reading the review.
+
+fn add_event(tab: BrowserTab, team: Str, label: Str, time: Str, clock: Str? = none) {
+  tab.click("Add {team} event")
+  tab.type("What happened", label)
+  tab.type("Earliest", time)
+  tab.type("Latest", time)
+  if clock is some(name) { tab.type("Read from", name) }
+  tab.click("Add")
+}
+
+fn start_editing(tab: BrowserTab, statement: Str) {
+  tab.click("More for {statement}")
+  tab.click("Loosen or edit…")
+}
+
+// Two events from one host's log, with the other team's event between them as they were read.
+fn open_two_logs() -> BrowserTab {
+  tab = open_incident(Incident.blank("Drill"))
+  add_clock(tab, "db-1", ("-2", "2"))
+  add_event(tab, "Database", "Lock taken", "14:05:10", clock: "db-1")
+  add_event(tab, "Database", "Writes stall", "14:05:40", clock: "db-1")
+  add_event(tab, "Network", "Link drops", "14:05:30")
+  tab
+}
+
+fn expect_first_answers(tab: BrowserTab) {
+  expect all_ranges(tab).size == 3 and all_offsets(tab) == ["from 2 min behind to 2 min ahead"]
+  expect ["Lock taken", "Writes stall", "Link drops"].map(it => range_of(tab, it))
+    == ["14:03:10–14:07:10", "14:03:40–14:07:40", "14:05:30"]
+}
+
+fn expect_stall_after_lock(tab: BrowserTab) {
+  select(tab, "Writes stall")
+  expect tab.texts(css(".what-order summary")) == ["at least 30 s after Lock taken"]
+  tab.click(css(".what-order summary"))
+  expect tab.texts(css(".what-order .cite")) == ["#2", "#3"]
+  tab.click("Close the selected event")
+}
+
+test "one clock's readings keep their order, and have none with another's" {
+  tab = open_two_logs()
+  expect_first_answers(tab)
+  expect_stall_after_lock(tab)
+  select(tab, "Link drops")
+  expect tab.texts(css(".candidate .entry-name")) == ["Lock taken", "Writes stall"]
+  tab.click("Review")
+  expect tab.texts(css("tbody td")).chunks(6).list().map(row => (row[1], row[3], row[5])) == [
+    ("Link drops", "—", "Lock taken; Writes stall"),
+    ("Lock taken", "—", "Link drops"),
+    ("Writes stall", "Lock taken", "Link drops"),
+  ]
+}
+
+test "a pairing reveals how far off a clock was, until it's withdrawn" {
+  tab = open_two_logs()
+  join(tab, "Writes stall", "Link drops")
+  expect tab.is_visible("Joined. 2 ranges and 1 offset changed.")
+  expect all_ranges(tab) == ["14:05", "14:05:30"] and range_of(tab, "Lock taken") == "14:05"
+  expect all_offsets(tab) == ["exactly 10 s ahead"]
+
+  tab.click("Review")
+  expect tab.texts(css("[aria-label=Clocks] li")) == ["“db-1”: exactly 10 s ahead."]
+  expect tab.has_text(
+    css("[aria-label='Accepted statements']"),
+    "“Lock taken” at 14:05:10 on db-1.",
+  )
+  tab.click("Copy as Markdown")
+  lines = (tab.copied() else "").lines()
+  expect lines.has("## Clocks") and lines.has("- “db-1”: exactly 10 s ahead.")
+  expect lines.has("- `#2` “Lock taken” at 14:05:10 on db-1.")
+
+  tab.click("Merge")
+  start_editing(tab, "#1")
+  type_offsets(tab, "-2", "0")
+  tab.click("Save")
+  expect tab.has_text(
+    css("dialog .alert"),
+    "Nothing was saved. It conflicts with #3, #4 and #5 by 10 s.",
+  )
+  tab.click("Cancel")
+  tab.click("Withdraw #5")
+  expect_first_answers(tab)
+}
+
+test "a refusal leaves out an offset statement that it doesn't need" {
+  tab = open_two_logs()
+  join(tab, "Writes stall", "Link drops")
+  add_event(tab, "Network", "Alert fires", "14:06")
+  join(tab, "Alert fires", "Lock taken")
+  expect tab.is_visible("Pairing #7 is refused")
+  expect tab.texts(css(".step .cite")).sorted() == ["#2", "#3", "#4", "#5", "#6", "#7"]
+  expect tab.texts(css(".verdict")) == ["It conflicts with #2, #3, #4, #5 and #6 by 1 min."]
+}
+
+test "a clock with no accepted offset could be off by any amount" {
+  tab = open_two_logs()
+  tab.click("Withdraw #1")
+  expect all_offsets(tab) == ["offset unknown"]
+  expect range_of(tab, "Lock taken") == "time unknown"
+    and range_of(tab, "Writes stall") == "time unknown"
+  expect_stall_after_lock(tab)
+  join(tab, "Writes stall", "Link drops")
+  expect range_of(tab, "Lock taken") == "14:05" and all_offsets(tab) == ["exactly 10 s ahead"]
+  tab.click("Add an offset for db-1")
+  type_offsets(tab, "1", "2")
+  tab.click("Save")
+  expect tab.is_visible("Statement #6 is refused")
+  expect tab.texts(css(".verdict")) == ["It conflicts with #3, #4 and #5 by 50 s."]
+}
+
+test "an offset is loosened from a chain, as any statement is" {
+  tab = open_tab("/")
+  add_clock(tab, "Tom's laptop", ("0", "2"))
+  start_editing(tab, "#12")
+  tab.type("Read from", "Tom's laptop")
+  tab.click("Save")
+  expect range_of(tab, "Replica reconnects") == "14:19–14:26"
+  select(tab, "Replica reconnects")
+  failover = tab.texts(css(".event[aria-pressed=false] .names")).find("Failover to the standby")
+  expect tab.texts(css(".event .order"))[failover else panic("it has a row")] == "either way"
+  tab.click("Close the selected event")
+  expect tab.texts(css(".verdict")) == ["It conflicts with #1, #2, #4, #12 and #16 by 1 min."]
+
+  tab.click("Explain #15")
+  tab.click("Loosen #16")
+  expect tab.value("Lowest offset") == "0 min" and tab.value("Highest offset") == "3 min"
+  tab.click("Save")
+  expect tab.is_visible("Pairing #15 fits now")
+    and tab.texts(css(".contradictions .cite")) == ["#15"]
+  tab.click("Accept it")
+  expect all_offsets(tab) == ["exactly 3 min ahead"]
+  expect ["Routes come back", "Core switch", "All-clear"].map(it => range_of(tab, it))
+    == ["14:18", "14:08", "14:34–14:40"]
+}
+
+test "a time zone is an exact offset" {
+  tab = open_tab("/")
+  at_first = all_ranges(tab)
+  add_clock(tab, "New York", ("-5h", "-5h"))
+  start_editing(tab, "#8")
+  tab.type("Earliest", "09:05")
+  tab.type("Latest", "09:12")
+  tab.type("Read from", "New York")
+  tab.click("Save")
+  expect tab.count(css("dialog")) == 0 and all_ranges(tab) == at_first and at_first.size == 10
+  expect tab.texts(css(".account .sentence")).has("between 09:05 and 09:12 on New York")
+
+  start_editing(tab, "#8")
+  tab.type("Read from", "The reference clock")
+  tab.click("Save")
+  expect tab.has_text(
+    css("dialog .alert"),
+    "Nothing was saved. It conflicts with #9, #10 and #11 by 4 h 50 min.",
+  )
+  tab.click("Cancel")
+
+  tab.click("Withdraw #8")
+  delete_clock(tab, "New York")
+  expect tab.has_text(css("dialog"), "#8 is read from this clock.")
+  tab.click("Close")
+  add_event(tab, "Network", "Postmortem is booked", "19:10", clock: "New York")
+  expect range_of(tab, "Postmortem") == "00:10 +1d"
+}
+
+fn expect_p_and_q(tab: BrowserTab) {
+  expect range_of(tab, "P") == "14:09–14:10" and range_of(tab, "Q") == "14:11–14:13"
+  expect tab.texts(css(".clock h3")).last() == "b" and all_offsets(tab).last() == "7 to 9 min ahead"
+}
+
+test "the answers outlast deleting a clock and an event, a reload, and a file" {
+  tab = open_incident(Incident.blank("Drill"))
+  add_clock(tab, "spare", ("1", "1"))
+  add_clock(tab, "a", ("0", "1"))
+  add_clock(tab, "b", none)
+  tab.click("Add Network event")
+  tab.type("What happened", "X")
+  tab.click("Not known yet")
+  tab.click("Add")
+  add_event(tab, "Network", "P", "14:10", clock: "a")
+  add_event(tab, "Network", "Q", "14:20", clock: "b")
+  tab.click("Add a statement about Q")
+  tab.click("Before or after")
+  tab.type("At least", "2")
+  tab.type("At most", "3")
+  tab.type("Other event", "P")
+  tab.click("Save")
+  expect_p_and_q(tab)
+
+  delete_clock(tab, "spare")
+  tab.click("More for X")
+  tab.click("Delete event")
+  expect tab.count(css(".statement")) == 4 and all_ranges(tab).size == 2
+  expect_p_and_q(tab)
+  tab.reload()
+  expect_p_and_q(tab)
+
+  tab.click("More for this incident")
+  tab.click("Save to a file")
+  another = open_tab("/", browser: "colleague")
+  another.add_file("outage.json", "application/json", tab.downloads()[0].text().bytes)
+  another.type("Open", "outage.json")
+  expect_p_and_q(another)
+  expect another.count(css(".statement")) == 4 and all_offsets(another).size == 2
 }
