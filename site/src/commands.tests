@@ -3,23 +3,33 @@
 import json
 import random
 import test_tabs { BrowserTab, css, wait }
-import ./helpers { open_incident, range_of, select }
+import ./helpers { all_offsets, delete_clock, open_incident, range_of, select, type_offsets }
 import ./rules/incident { Incident }
-import ./rules/model { Length, Lengths, Model, Name, Pair, Said, Step, Tick, Ticks, Told, team_of }
+import ./rules/model {
+  Dial, Length, Lengths, Model, Name, Pair, Said, Step, Tick, Ticks, Told, team_of,
+}
 import ./rules/network { horizon }
 import ./rules/timeline { Range, Standing }
 import ./words/clock { time_text }
-import ./words/phrases { order_text, range_text }
+import ./words/phrases { offsets_text, order_text, range_text }
 
 with test_tabs
 
-fn fill_in(tab: BrowserTab, said: Said) {
+fn fill_in(tab: BrowserTab, said: Said, model: Model) {
   match said {
-    :at(_, ticks) => {
+    :at(_, ticks) | :reads(_, ticks, _) => {
       tab.click("By the clock")
       tab.type("Earliest", ticks.earliest.map(it => time_text(it)) else "")
       tab.type("Latest", ticks.latest.map(it => time_text(it)) else "")
+      if not model.clocks.is_empty() {
+        tab.type("Read from", said.dial()?.name else "The reference clock")
+      }
     }
+    :ahead(_, ticks) => type_offsets(
+      tab,
+      ticks.earliest.map(it => "{it} s") else "",
+      ticks.latest.map(it => "{it} s") else "",
+    )
     :after(pair, gap) | :before(pair, gap) => {
       tab.click("Before or after")
       tab.type("At least", "{gap.least} s")
@@ -35,17 +45,27 @@ fn fill_in(tab: BrowserTab, said: Said) {
 
 // The statement form can't make a pairing, and refuses a range with neither end.
 fn can_be_typed(said: Said) -> Bool {
-  said is not (:same(_) | :at(_, Ticks { earliest: none, latest: none }))
+  match said {
+    :at(_, ticks) | :reads(_, ticks, _) | :ahead(_, ticks) => ticks
+      != Ticks { earliest: none, latest: none }
+    else => said is not :same(_)
+  }
 }
 
-// An edit can't move a statement to another entry either. The rules' own test takes all the steps.
+// The name of the entry or the clock that a statement is about.
+fn subject_of(said: Said) -> Text {
+  if said is :ahead(dial, _) { dial.name } else { said.names()[0].name }
+}
+
+// An edit can't move a statement to another subject either. The rules' own test takes all the
+// steps.
 fn is_offered(step: Step, model: Model) -> Bool {
-  at = model.position(step) else return step is :enter_anew(_)
+  at = model.position(step) else return step is (:enter_anew(_) | :add_anew(_))
   match step {
     :say(said) => said is :same(_) or can_be_typed(said)
     :restate(_, said) => {
       was = model.record[at].said
-      was is not :same(_) and can_be_typed(said) and said.names()[0] == was.names()[0]
+      was is not :same(_) and can_be_typed(said) and subject_of(said) == subject_of(was)
     }
     :withdraw(_) => model.record[at].standing is :accepted
     :accept(_) => model.record[at].standing is not :accepted
@@ -58,8 +78,9 @@ fn take_step(tab: BrowserTab, step: Step, model: Model) {
   match step {
     :say(:same(pair)) => helpers.join(tab, pair.one.name, pair.other.name)
     :say(said) => {
-      tab.click("Add a statement about {said.names()[0].name}")
-      fill_in(tab, said)
+      button = if said is :ahead(_, _) { "Add an offset for" } else { "Add a statement about" }
+      tab.click("{button} {subject_of(said)}")
+      fill_in(tab, said, model)
     }
     :withdraw(_) => press(tab, "Withdraw #{number}")
     :accept(_) => {
@@ -69,7 +90,7 @@ fn take_step(tab: BrowserTab, step: Step, model: Model) {
     :restate(_, said) => {
       press(tab, "More for #{number}")
       tab.click("Loosen or edit…")
-      fill_in(tab, said)
+      fill_in(tab, said, model)
     }
     :erase(_) => {
       press(tab, "More for #{number}")
@@ -83,13 +104,23 @@ fn take_step(tab: BrowserTab, step: Step, model: Model) {
       tab.click("Not known yet")
       tab.click("Add")
     }
+    :add_anew(dial) => {
+      delete_clock(tab, dial.name)
+      if model.readings(dial).is_empty() { return helpers.add_clock(tab, dial.name, none) }
+      cited = tab.texts(css("dialog p"))[0]
+        .words()
+        .list()
+        .filter_map(it => it.replace(",", "").strip_prefix("#")?.to_int())
+      expect cited == model.readings(dial).map(at => at + 1)
+      tab.click("Close")
+    }
   }
 }
 
-// A refused statement is listed twice, in its account and with the contradictions.
+// A refused statement is listed twice, under its subject and with the contradictions.
 fn press(tab: BrowserTab, label: Str) {
-  in_account = css(".account [aria-label='{label}']")
-  if tab.count(in_account) > 0 { tab.click(in_account) } else { tab.click(label) }
+  under_subject = css(".account [aria-label='{label}'], .clock [aria-label='{label}']")
+  if tab.count(under_subject) > 0 { tab.click(under_subject) } else { tab.click(label) }
 }
 
 // The names in a cell such as "a / c; b", in the entries' order.
@@ -97,9 +128,25 @@ fn names_in(cell: Str, model: Model) -> List<Name> {
   model.names.filter(it => cell.contains(it.name))
 }
 
+fn range_between(ends: (Int?, Int?)) -> Range {
+  Range { earliest: ends.0 else -horizon, latest: ends.1 else horizon }
+}
+
 fn draw_name(edit rng: random.Rng) -> Name { Name.all[rng.below(3)] }
 
-fn draw_said(edit rng: random.Rng) -> Said {
+fn draw_said(edit rng: random.Rng, clocks: [Dial]) -> Said {
+  said = draw_plain(edit rng)
+  if clocks.is_empty() { return said }
+  :at(name, ticks) = said else return said
+  dial = clocks[rng.below(2)]
+  match rng.below(5) {
+    0 => said
+    1..=2 => :ahead(dial, ticks)
+    else => :reads(name, ticks, dial)
+  }
+}
+
+fn draw_plain(edit rng: random.Rng) -> Said {
   one = draw_name(edit rng)
   pair = Pair { one, other: Name.all[(Int(one) + 1 + rng.below(2)) % 3] }
   (least, earliest) = (rng.below(3), rng.below(5) - 2)
@@ -113,31 +160,35 @@ fn draw_said(edit rng: random.Rng) -> Said {
   }
 }
 
-fn draw_step(edit rng: random.Rng) -> Step {
+fn draw_step(edit rng: random.Rng, clocks: [Dial]) -> Step {
+  if not clocks.is_empty() and rng.below(10) == 0 { return :add_anew(clocks[rng.below(2)]) }
   pick = u8(rng.below(256))
   match rng.below(14) {
     0 => :enter_anew(draw_name(edit rng))
     1 => :erase(pick)
     2..=3 => :withdraw(pick)
     4..=5 => :accept(pick)
-    6..=9 => :restate(pick, draw_said(edit rng))
-    else => :say(draw_said(edit rng))
+    6..=9 => :restate(pick, draw_said(edit rng, clocks))
+    else => :say(draw_said(edit rng, clocks))
   }
 }
 
 // The sessions come from seeds, since the 200 that a test with parameters gets would take minutes.
+// The later ones have named clocks.
 test "the buttons, the chart and the review agree with a search of every schedule" {
   set_time_limit(120s)
-  var rng = random.new(each(0..16))
+  seed = each(0..28)
+  var rng = random.new(seed)
+  clocks: List<Dial> = if seed < 16 { [] } else { [:x, :y] }
   file = List.filled_by(3, _ => Told {
-    said: draw_said(edit rng),
+    said: draw_said(edit rng, clocks),
     standing: Standing.all[rng.below(5) % 3],
   })
 
-  tab = open_incident(Model { record: file }.incident())
-  var model = Model.of(file)
+  tab = open_incident(Model { clocks, record: file }.incident())
+  var model = Model.of(file, clocks: clocks)
   for _ in 0..16 {
-    step = draw_step(edit rng)
+    step = draw_step(edit rng, clocks)
     if not is_offered(step, model) { continue }
     take_step(tab, step, model)
     if model.turns_away(step) {
@@ -164,12 +215,15 @@ test "the buttons, the chart and the review agree with a search of every schedul
   }
 
   findings = model.findings()
+  offsets = model.offsets().map(ends => offsets_text(range_between(ends)))
+  expect all_offsets(tab) == offsets
   tab.click("Review")
+  expect tab.texts(css("[aria-label=Clocks] li"))
+    == List.filled_by(offsets.size, at => "“{model.clocks[at].name}”: {offsets[at]}.")
   cells = tab.texts(css("tbody td"))
   for entry, name in model.names {
     found = findings[entry]
-    when =
-      range_text(Range { earliest: found.ends.0 else -horizon, latest: found.ends.1 else horizon })
+    when = range_text(range_between(found.ends))
     rows = cells.chunks(6).list().filter(row => row[1].contains(name.name))
     [[time, what, _, follows, certain, unordered]] = rows else panic("an entry should have one row")
     expect time == when and range_of(tab, name.name) == when

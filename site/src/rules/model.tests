@@ -1,30 +1,41 @@
 // A plain model of a three-entry incident, which answers every question by trying each schedule.
-// Its entries start with no time, and either end of a range may be open. It calls none of the
-// rules.
+// Its entries start with no time, and either end of a range may be open. It may have two named
+// clocks, which start with no offset. It calls none of the rules.
 import json
 import ./events { Event, Order, also_certain, just_before, merge, order, unordered_with }
-import ./facts { Fact, between, earlier, later, same }
+import ./facts { Fact, between, earlier, later, off_by, reading, same }
 import ./incident { Entry, Incident, Team }
 import ./timeline { Standing, Statement }
 
-// The model knows an entry by its name, which stays the same when the incident renumbers it.
+// The model knows an entry or a clock by its name, which stays the same when the incident renumbers
+// it.
 pub type Name = a | b | c
+pub type Dial = x | y
 
 pub type Tick = Int where -2 <= it <= 2
 pub type Length = Int where 0 <= it <= 2
 pub data Ticks { earliest: Tick?, latest: Tick? } where (earliest else -2) <= (latest else 2)
 pub data Lengths { least: Length, most: Length? } where least <= (most else 2)
 pub data Pair { one: Name, other: Name } where one != other
-pub type Said = at(Name, Ticks) | after(Pair, Lengths) | before(Pair, Lengths) | same(Pair)
+
+pub type Said =
+  | at(Name, Ticks)
+  | after(Pair, Lengths)
+  | before(Pair, Lengths)
+  | same(Pair)
+  | reads(Name, Ticks, Dial)
+  | ahead(Dial, Ticks)
+
 pub data Told { said: Said, standing: Standing }
 
-// A time and two gaps can't hold an entry further out than this, so one that gets past it is open
-// on that side.
-const reach = 6
+// A statement for each entry, and for each clock that's in use, can't hold one further out than
+// this. So one that gets past it is open on that side.
+fn Model.reach(self) -> Int {
+  accepted = @record.filter(it => it.standing is :accepted)
+  2 * (3 + @clocks.count(dial => accepted.any(it => it.said.dial() == dial)))
+}
 
-// The search goes far enough for one entry to be past `reach`, with the other two beyond it.
-const window = reach + 1 + 4
-
+// The entries' times, on the reference clock.
 type Schedule = [Int; 3]
 
 fn time(schedule: Schedule, name: Name) -> Int { schedule[Int(name)] }
@@ -39,12 +50,40 @@ fn is_true(said: Said, schedule: Schedule) -> Bool {
     :after(pair, gap) => gap.least <= lag(schedule, pair) <= (gap.most else 99)
     :before(pair, gap) => gap.least <= -lag(schedule, pair) <= (gap.most else 99)
     :same(pair) => lag(schedule, pair) == 0
+    // These are true or not together, as `offsets_in` finds.
+    :reads(_, _, _) | :ahead(_, _) => true
+  }
+}
+
+// The lowest and the highest single amount by which a clock can be ahead, in one schedule.
+fn offsets_in(schedule: Schedule, record: [Told], dial: Dial) -> (Int, Int) {
+  var lowest = -99, highest = 99
+  for told in record {
+    if told.standing is not :accepted { continue }
+    (ticks, true_time) = match told.said {
+      :reads(name, ticks, its) if its == dial => (ticks, time(schedule, name))
+      :ahead(its, ticks) if its == dial => (ticks, 0)
+      else => continue
+    }
+
+    if ticks.earliest is some(earliest) { lowest = max(lowest, earliest - true_time) }
+    if ticks.latest is some(latest) { highest = min(highest, latest - true_time) }
+  }
+
+  (lowest, highest)
+}
+
+pub fn Said.dial(self) -> Dial? {
+  match self {
+    :reads(_, _, dial) | :ahead(dial, _) => dial
+    else => none
   }
 }
 
 pub fn Said.names(self) -> List<Name> {
   match self {
-    :at(name, _) => [name]
+    :at(name, _) | :reads(name, _, _) => [name]
+    :ahead(_, _) => []
     :after(pair, _) | :before(pair, _) | :same(pair) => [pair.one, pair.other]
   }
 }
@@ -57,16 +96,30 @@ pub type Step =
   | restate(u8, Said)
   | erase(u8)
   | enter_anew(Name)
+  | add_anew(Dial)
 
-pub data Model { names: List<Name> = [:a, :b, :c], record: List<Told> = [] }
+pub data Model {
+  names: List<Name> = [:a, :b, :c],
+  clocks: List<Dial> = [],
+  record: List<Told> = [],
+}
 
 fn Model.schedules(self) -> List<Schedule> {
   accepted = @record.filter(it => it.standing is :accepted)
+
+  // The search goes far enough for one entry or clock to be past the reach, with the rest beyond
+  // it.
+  window = 2 * @reach() - 1
   var possible = List<Schedule>()
   for a in -window..=window {
     for b in -window..=window {
       for c in -window..=window {
-        if accepted.all(it => is_true(it.said, [a, b, c])) { possible.push([a, b, c]) }
+        if accepted.all(it => is_true(it.said, [a, b, c])) and @clocks.all(dial => {
+          (lowest, highest) = offsets_in([a, b, c], accepted, dial)
+          lowest <= highest
+        }) {
+          possible.push([a, b, c])
+        }
       }
     }
   }
@@ -80,8 +133,8 @@ fn Model.hear(edit self, at: Int, told: Told) {
   if @schedules().is_empty() { @record[at].standing = :refused }
 }
 
-pub fn Model.of(file: [Told]) -> Model {
-  var model = Model {}
+pub fn Model.of(file: [Told], clocks: List<Dial> = []) -> Model {
+  var model = Model { clocks }
   for at, told in file { model.hear(at, told) }
   model
 }
@@ -109,7 +162,19 @@ pub fn Model.turns_away(self, step: Step) -> Bool {
   edited.schedules().is_empty()
 }
 
+// The statements whose times were read from a clock, and which keep it from being deleted.
+pub fn Model.readings(self, dial: Dial) -> List<Int> {
+  List
+    .filled_by(@record.size, at => Int(at))
+    .filter(at => @record[at].said is :reads(_, _, its) and its == dial)
+}
+
 pub fn Model.apply(edit self, step: Step) {
+  if step is :add_anew(dial) and @readings(dial).is_empty() {
+    @record.retain(it => it.said.dial() != dial)
+    @clocks = @clocks.filter(it => it != dial) + [dial]
+  }
+
   if step is :enter_anew(name) {
     @record.retain(it => not it.said.names().has(name))
     @names = @names.filter(it => it != name) + [name]
@@ -126,11 +191,15 @@ pub fn Model.apply(edit self, step: Step) {
       @hear(at, Told { said, standing })
     }
     :erase(_) => @record.remove(at)
-    :enter_anew(_) => {}
+    :enter_anew(_) | :add_anew(_) => {}
   }
 }
 
 fn Model.entry(self, name: Name) -> Size { @names.find(name) else panic("no name is ever lost") }
+
+fn Model.clock(self, dial: Dial) -> Size {
+  @clocks.find(dial) else panic("the model has no clocks")
+}
 
 fn Model.fact(self, said: Said) -> Fact {
   match said {
@@ -138,6 +207,8 @@ fn Model.fact(self, said: Said) -> Fact {
     :after(pair, gap) => later(@entry(pair.one), gap.least, gap.most, @entry(pair.other))
     :before(pair, gap) => earlier(@entry(pair.one), gap.least, gap.most, @entry(pair.other))
     :same(pair) => same(@entry(pair.one), @entry(pair.other))
+    :reads(name, ticks, dial) => reading(@entry(name), ticks.earliest, ticks.latest, @clock(dial))
+    :ahead(dial, ticks) => off_by(@clock(dial), ticks.earliest, ticks.latest)
   }
 }
 
@@ -150,6 +221,7 @@ pub fn Model.incident(self) -> Incident {
   Incident {
     ..Incident.blank("Drill"),
     entries: @names.map(name => Entry { team: team_of(name), label: name.name }),
+    clocks: @clocks.map(dial => "{dial.name}"),
     statements: @record.map(it => Statement { fact: @fact(it.said), standing: it.standing }),
   }
 }
@@ -173,7 +245,7 @@ pub fn Model.findings(self) -> List<Finding> {
     own = orders[@entry(name)]
     sooner = @names.filter(it => own[@entry(it)] is :after)
     Finding {
-      ends: (closed(times.min()), closed(times.max())),
+      ends: (@closed(times.min()), @closed(times.max())),
       row,
       orders: own,
       follows: sooner.filter(
@@ -187,9 +259,19 @@ pub fn Model.findings(self) -> List<Finding> {
   })
 }
 
-fn closed(end: Int?) -> Int? {
+// The ends of each clock's range of offsets.
+pub fn Model.offsets(self) -> List<(Int?, Int?)> {
+  if @clocks.is_empty() { return [] }
+  possible = @schedules()
+  @clocks.map(dial => {
+    ends = possible.map(schedule => offsets_in(schedule, @record, dial))
+    (@closed(ends.map(it => it.0).min()), @closed(ends.map(it => it.1).max()))
+  })
+}
+
+fn Model.closed(self, end: Int?) -> Int? {
   furthest = end else panic("some schedule is always possible")
-  if furthest.abs() <= reach { furthest } else { none }
+  if furthest.abs() <= @reach() { furthest } else { none }
 }
 
 fn order_in(possible: [Schedule], one: Name, other: Name) -> Order {
@@ -241,6 +323,11 @@ fn findings_of(incident: Incident, names: [Name]) -> List<Finding> {
   })
 }
 
+fn offsets_of(incident: Incident) -> List<(Int?, Int?)> {
+  timeline = incident.timeline()
+  List.filled_by(timeline.clock_count, clock => timeline.offsets(clock).ends())
+}
+
 fn names_in(events: [Event], names: [Name]) -> List<Name> {
   events.flat_map(event => event.entries).sorted().map(entry => names[entry])
 }
@@ -249,6 +336,16 @@ fn take_step(edit incident: Incident, step: Step, model: Model) {
   if step is :enter_anew(name) {
     incident.remove_entry(model.entry(name))
     _ = incident.add_entry(team_of(name), name.name)
+  }
+
+  if step is :add_anew(dial) {
+    if not model.readings(dial).is_empty() {
+      expect incident.remove_clock(model.clock(dial)) fails _
+      return
+    }
+
+    incident.remove_clock(model.clock(dial))
+    _ = incident.add_clock(dial.name)
   }
 
   at = model.position(step) else return
@@ -263,25 +360,45 @@ fn take_step(edit incident: Incident, step: Step, model: Model) {
       expect incident.amend(at, model.fact(said), "") fails _
     :restate(_, said) => incident.amend(at, model.fact(said), "")
     :erase(_) => incident.erase(at)
-    :enter_anew(_) => {}
+    :enter_anew(_) | :add_anew(_) => {}
   }
 }
 
-test "any file, and any changes to it, give what a search of every schedule does" (
-  file: [Told; 3],
-  steps: [Step; 8],
-) {
-  set_time_limit(120s)
-  saved = json.encode(Model { record: file }.incident())
+fn compare(file: [Told], steps: [Step], clocks: List<Dial>) {
+  saved = json.encode(Model { clocks, record: file }.incident())
   var incident = Incident.read(saved) else panic("the file is well formed")
-  var model = Model.of(file)
+  var model = Model.of(file, clocks: clocks)
   expect incident == model.incident()
   for step in steps {
     take_step(edit incident, step, model)
     model.apply(step)
     expect incident == model.incident()
     expect findings_of(incident, model.names) == model.findings()
+    expect offsets_of(incident) == model.offsets()
   }
+}
+
+fn needs_a_clock(step: Step) -> Bool {
+  match step {
+    :say(said) | :restate(_, said) => said.dial() is not none
+    else => step is :add_anew(_)
+  }
+}
+
+type PlainTold = Told where it.said.dial() is none
+type PlainStep = Step where not needs_a_clock(it)
+
+test "any file, and any changes to it, give what a search of every schedule does" (
+  file: [PlainTold; 3],
+  steps: [PlainStep; 8],
+) {
+  set_time_limit(120s)
+  compare(file.map<Told>(it => it), steps.map<Step>(it => it), [])
+}
+
+test "so they do with named clocks" (file: [Told; 5], steps: [Step; 8]) {
+  set_time_limit(120s)
+  compare(file, steps, [:x, :y])
 }
 
 test "the search tells an open end from the furthest closed one" {
@@ -300,4 +417,18 @@ test "the search tells an open end from the furthest closed one" {
     Model.of((chain[..] + [Said.at(:a, ticks)]).map(said => Told { said, standing: :accepted }))
   expect model.findings()[2].ends == ends
   expect findings_of(model.incident(), model.names) == model.findings()
+}
+
+test "the search does so by way of both clocks" {
+  two = Ticks { earliest: 2, latest: 2 }
+  back = Ticks { earliest: -2, latest: -2 }
+  is_anchored = each(true, false)
+  var chain = [Said.reads(:a, two, :x), :reads(:a, back, :y), :reads(:b, two, :y)][..]
+    + [Said.after(Pair { one: :c, other: :b }, Lengths { least: 2, most: 2 })]
+  if is_anchored { chain.push(:ahead(:x, back)) }
+  model = Model.of(chain.map(said => Told { said, standing: :accepted }), clocks: [:x, :y])
+  expect model.findings()[2].ends == if is_anchored { (some(10), some(10)) } else { (none, none) }
+  expect model.offsets()[1] == if is_anchored { (some(-6), some(-6)) } else { (none, none) }
+  expect findings_of(model.incident(), model.names) == model.findings()
+  expect offsets_of(model.incident()) == model.offsets()
 }
