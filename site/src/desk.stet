@@ -75,7 +75,10 @@ pub fn change<R: Owned, E>(make_change: fn(edit Incident) -> R fails E) -> R? fa
 
   if next.has_outgrown_clocks(was) {
     count = was.clocks.size.with_commas()
-    toasts.show("Nothing was added. This incident has {count} clocks. {clock_limit_note}", kind: :error)
+    toasts.show(
+      "Nothing was added. This incident has {count} clocks. {clock_limit_note}",
+      kind: :error,
+    )
     return none
   }
 
@@ -161,7 +164,9 @@ pub fn former_range(event: Event) -> Range? {
 pub fn moved_offset_count() -> Int {
   var moved = 0
   for clock, former in @former_offsets {
-    if clock < @timeline.clock_count and former.ends() != @timeline.offsets(clock).ends() { moved += 1 }
+    if clock < @timeline.clock_count and former.ends() != @timeline.offsets(clock).ends() {
+      moved += 1
+    }
   }
 
   moved

@@ -32,7 +32,12 @@ pub fn select(tab: BrowserTab, label: Str) { tab.click(css(".event .entry-name",
 pub fn add_clock(tab: BrowserTab, name: Str, offsets: (Str, Str)?) {
   tab.click("Add a clock")
   tab.type("Name", name)
-  if offsets is some((lowest, highest)) { type_offsets(tab, lowest, highest) } else { tab.click("Not known yet") }
+  if offsets is some((lowest, highest)) {
+    type_offsets(tab, lowest, highest)
+  } else {
+    tab.click("Not known yet")
+  }
+
   tab.click("Add")
 }
 

@@ -122,9 +122,8 @@ test "a conflict is a circle, which dropping or loosening any one link opens" (s
       expect step.to == circle[(i + 1) % circle.size].from
       rest = cited[..i] + cited[i + 1..]
       expect can_all_hold(rest)
-      enough = loosened(cited[i], step, Seconds(found.excess), timeline.midnight) else continue
-      too_little =
-        loosened(cited[i], step, Seconds(found.excess - 1), timeline.midnight) else panic("less")
+      enough = loosened(cited[i], step, Seconds(found.excess), timeline) else continue
+      too_little = loosened(cited[i], step, Seconds(found.excess - 1), timeline) else panic("less")
       expect can_all_hold(rest + [enough]) and not can_all_hold(rest + [too_little])
     }
   }

@@ -116,8 +116,8 @@ pub fn Conflict.steps(self, entry_count: Size) -> List<Limit> {
 
 // Moves the end of a fact that `step` comes from outward by some seconds. Gives none for a pairing,
 // and for a gap that would have to change sides.
-pub fn loosened(fact: Fact, step: Limit, seconds: Seconds, midnight: Size) -> Fact? {
-  require fact.is_within(midnight)
+pub fn loosened(fact: Fact, step: Limit, seconds: Seconds, timeline: Timeline) -> Fact? {
+  require timeline.covers(fact)
   claim never panics
 
   // Whatever the statement allowed, it still allows.
@@ -128,9 +128,9 @@ pub fn loosened(fact: Fact, step: Limit, seconds: Seconds, midnight: Size) -> Fa
   }
 
   // That end moves by just those seconds, and the other end stays where it was.
-  spec ends = fact.limits(midnight, step.source)
+  spec ends = fact.limits(timeline.midnight, step.source)
   claim if result is some(looser) {
-    (lower, upper) = looser.limits(midnight, step.source)
+    (lower, upper) = looser.limits(timeline.midnight, step.source)
     (if step == ends.0 { is_eased(lower, step, seconds) and upper == ends.1 })
       and (if step == ends.1 { is_eased(upper, step, seconds) and lower == ends.0 })
   }
@@ -141,7 +141,7 @@ pub fn loosened(fact: Fact, step: Limit, seconds: Seconds, midnight: Size) -> Fa
     (result is none) == (fact is :same(_) or step.least - seconds < floor)
   }
 
-  is_lower_end = step == fact.limits(midnight, step.source).0
+  is_lower_end = step == fact.limits(timeline.midnight, step.source).0
   match fact {
     :time(range) if is_lower_end =>
       Fact.time(TimeRange { ..range, earliest: try Time.of((try range.earliest) - seconds) })

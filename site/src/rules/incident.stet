@@ -271,7 +271,7 @@ fn Incident.record(edit self, timeline: Timeline) {
 }
 
 pub fn Incident.add_entry(edit self, team: Team, label: Str) -> Size {
-  require @entries.size < most_points
+  require @entries.size + @clocks.size < most_points
   spec was = old self
   claim @entries == was.entries + [Entry { team, label }] and result == was.entries.size
   claim self == Incident { ..was, entries: @entries }
@@ -290,7 +290,7 @@ pub fn Incident.add_entry(edit self, team: Team, label: Str) -> Size {
 }
 
 pub fn Incident.add_clock(edit self, name: Str) -> Size {
-  require @clocks.size < most_points
+  require @entries.size + @clocks.size < most_points
   spec was = old self
   claim @clocks.size == result + 1 and @clocks[..result] == was.clocks and @clocks[result] == name
   claim self == Incident { ..was, clocks: @clocks }

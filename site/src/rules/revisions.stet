@@ -93,3 +93,19 @@ pub proof fn withdrawing_never_narrows(timeline: Timeline, at: Size, entry: Size
     if timeline.allows(times) { withdrawn(timeline, at).allows(times) }
   }
 }
+
+// Both of those hold of a clock's offsets too.
+pub proof fn withdrawing_restores_offsets(timeline: Timeline, at: Size, clock: Size) {
+  require at < timeline.statements.size and clock < timeline.clock_count
+  claim withdrawn(timeline, at).offsets(clock) == erased(timeline, at).offsets(clock)
+  claim withdrawn(timeline, at).offsets(clock).earliest <= timeline.offsets(clock).earliest
+  claim withdrawn(timeline, at).offsets(clock).latest >= timeline.offsets(clock).latest
+
+  prove every times: List<Int> {
+    withdrawn(timeline, at).allows(times) == erased(timeline, at).allows(times)
+  }
+
+  prove every times: List<Int> {
+    if timeline.allows(times) { withdrawn(timeline, at).allows(times) }
+  }
+}

@@ -1,6 +1,8 @@
 // The statements about an incident, and all that follows from those that are accepted.
 import json { Json }
-import ./facts { Fact, longest, midnight_on, most_chained, offset_of, time_of }
+import ./facts {
+  Fact, OffsetRange, TimeRange, longest, midnight_on, most_chained, offset_of, time_of,
+}
 import ./network {
   Limit, Network, bound_is_forced, has_few_steps, has_no_loop, horizon, is_path, is_schedule,
   most_points, total,
@@ -232,6 +234,51 @@ pub proof fn open_ends_are_unbounded(timeline: Timeline, entry: Size) {
 
   prove has_no_loop(timeline.chain(timeline.midnight, entry))
   prove has_no_loop(timeline.chain(entry, timeline.midnight))
+}
+
+// The same goes for the ends of a clock's offsets.
+pub proof fn open_offsets_are_unbounded(timeline: Timeline, clock: Size) {
+  require clock < timeline.clock_count and timeline.midnight <= most_chained
+  require timeline.chain(timeline.midnight, midnight_on(clock, timeline.midnight)) returns _
+  require timeline.chain(midnight_on(clock, timeline.midnight), timeline.midnight) returns _
+  claim (timeline.offsets(clock).ends().0 is none) == any times: List<Int> {
+    timeline.allows(times) and offset_of(times, clock) <= -horizon / 2
+  }
+
+  claim (timeline.offsets(clock).ends().1 is none) == any times: List<Int> {
+    timeline.allows(times) and offset_of(times, clock) >= horizon / 2
+  }
+
+  own = midnight_on(clock, timeline.midnight)
+  prove has_no_loop(timeline.chain(timeline.midnight, own))
+  prove has_no_loop(timeline.chain(own, timeline.midnight))
+}
+
+// However little is known of a clock, the order of its own readings is never lost, and nor is the
+// time between them.
+pub proof fn readings_keep_their_distance(timeline: Timeline, one: TimeRange, next: TimeRange) {
+  require timeline.accepts(:time(one)) and timeline.accepts(:time(next)) and one.clock == next.clock
+  claim if one.latest is some(end) and next.earliest is some(start) {
+    timeline.least(one.entry, next.entry) >= start - end
+      and if end < start { timeline.precedes(one.entry, next.entry) }
+  }
+}
+
+// A clock that's ahead puts an event earlier than it read, and never later.
+pub proof fn a_reading_is_corrected(timeline: Timeline, told: TimeRange, offset: OffsetRange) {
+  require timeline.accepts(:time(told)) and timeline.accepts(:offset(offset))
+  require told.clock == offset.clock
+  claim if told.latest is some(latest) and offset.lowest is some(lowest) {
+    timeline.range(told.entry).latest <= latest - lowest
+  }
+
+  claim if told.earliest is some(earliest) and offset.highest is some(highest) {
+    timeline.range(told.entry).earliest >= earliest - highest
+  }
+}
+
+spec fn Timeline.accepts(self, fact: Fact) -> Bool {
+  any statement in @statements { statement.fact == fact and statement.standing is :accepted }
 }
 
 pub fn Timeline.precedes(self, first: Size, second: Size) -> Bool {

@@ -63,9 +63,10 @@ view Link(deduction: Deduction, dilemma: Dilemma, excess: Int) {
 
   fn loosen() {
     fact = desk.incident.statements.get(@at)?.fact else return
-    if not desk.timeline.covers(fact) { return }
+    timeline = desk.timeline
+    if not timeline.covers(fact) { return }
     enough = if Seconds.of(excess) is some(seconds) {
-      loosened(fact, deduction.step, seconds, desk.timeline.midnight)
+      loosened(fact, deduction.step, seconds, timeline)
     } else {
       none
     }

@@ -37,7 +37,11 @@ pub view StatementFields(edit draft: StatementDraft, subject: Subject, kinds: [K
     :gap => if subject is :entry(entry) { <GapFields draft={edit @draft} entry={entry}/> }
     :offset => <OffsetFields draft={edit @draft}/>
     :unknown => <small class="muted">
-      if subject is :entry(_) { "A statement or a pairing can place it later." } else { "Its readings still fix the time between their events, and a pairing can reveal its offset." }
+      if subject is :entry(_) {
+        "A statement or a pairing can place it later."
+      } else {
+        "Its readings still fix the time between their events, and a pairing can reveal its offset."
+      }
     </small>
   }
   if @draft.kind is not :unknown {
@@ -65,7 +69,9 @@ view TimeFields(edit draft: StatementDraft) {
       <select value={edit @draft.clock}>
         <option value="">"The reference clock"</option>
         <optgroup label="Named clocks">
-          for clock, name in desk.incident.clocks key clock { <option value="{clock}">{name}</option> }
+          for clock, name in desk.incident.clocks key clock {
+            <option value="{clock}">{name}</option>
+          }
         </optgroup>
       </select>
     </label>

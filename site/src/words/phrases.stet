@@ -3,7 +3,7 @@ import ../rules/conflicts { Conflict }
 import ../rules/events { Order }
 import ../rules/facts { Fact, Gap, TimeRange }
 import ../rules/incident { Incident, most_clocks, most_entries, most_statements }
-import ../rules/reasoning { Upshot }
+import ../rules/reasoning { Distance, Upshot }
 import ../rules/timeline { Range, bounded }
 import ./clock { length_text, lengths_text, time_text }
 
@@ -22,11 +22,11 @@ pub fn range_text(range: Range) -> Text {
 // The offsets that the accepted statements leave a clock.
 pub fn offsets_text(offsets: Range) -> Text {
   (lowest, highest) = offsets.ends()
-  how_far_off(lowest, highest) else "offset unknown"
+  how_far_off(lowest.map(it => Distance(it)), highest.map(it => Distance(it))) else "offset unknown"
 }
 
 // Gives none if both ends are open.
-fn how_far_off(lowest: Int?, highest: Int?) -> Text? {
+fn how_far_off(lowest: Distance?, highest: Distance?) -> Text? {
   match (lowest, highest) {
     (none, none) => none
     (some(0), some(0)) => "neither ahead nor behind"
@@ -41,7 +41,7 @@ fn how_far_off(lowest: Int?, highest: Int?) -> Text? {
   }
 }
 
-fn offset_bound(is_at_least: Bool, offset: Int) -> Text {
+fn offset_bound(is_at_least: Bool, offset: Distance) -> Text {
   if offset == 0 {
     return if is_at_least { "not behind" } else { "not ahead" }
   }
@@ -49,7 +49,7 @@ fn offset_bound(is_at_least: Bool, offset: Int) -> Text {
   "{if is_at_least == (offset > 0) { "at least" } else { "at most" }} {lead_text(offset)}"
 }
 
-fn lead_text(offset: Int) -> Text {
+fn lead_text(offset: Distance) -> Text {
   "{length_text(offset.abs())} {if offset > 0 { "ahead" } else { "behind" }}"
 }
 
@@ -126,7 +126,7 @@ fn time_bound(is_at_least: Bool, time: Int) -> Text {
   "at {time_text(time)} or {if is_at_least { "later" } else { "earlier" }}"
 }
 
-fn gap_bound(is_at_least: Bool, seconds: Int) -> Text {
+fn gap_bound(is_at_least: Bool, seconds: Distance) -> Text {
   if seconds == 0 {
     return if is_at_least { "no earlier than" } else { "no later than" }
   }
