@@ -106,7 +106,7 @@ fn statement_text(names: [Text], clocks: [Text], timeline: Timeline, at: Size) -
   statement = timeline.statements[at]
   var text = match statement.fact.subject() {
     :entry(entry) => "“{names[entry]}”"
-    :clock(clock) => "The clock “{clocks[clock]}”"
+    :clock(clock) => "The clock “{clocks[clock]}” is"
   }
 
   text += " {predicate(statement.fact)}"

@@ -78,11 +78,11 @@ test "the Markdown gives each clock's offsets, and each reading as it was read" 
 
     ## Still in dispute
 
-    - `#4` The clock “db\\_1” not ahead (Tom). It conflicts with #2 and #3 by 30 s.
+    - `#4` The clock “db\\_1” is not ahead (Tom). It conflicts with #2 and #3 by 30 s.
 
     ## Accepted statements
 
-    - `#1` The clock “db\\_1” from 2 min behind to 1 min ahead.
+    - `#1` The clock “db\\_1” is from 2 min behind to 1 min ahead.
     - `#2` “Restart” between 00:10 and 00:11 on db\\_1.
     - `#3` “Restart” no later than 00:09:30.
 
