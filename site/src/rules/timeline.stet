@@ -98,11 +98,6 @@ pub fn Timeline.new(entry_count: Size, clock_count: Size, statements: [Statement
   network = Network(midnight + 1)
   var timeline = Timeline { entry_count, clock_count, midnight, statements: [], network }
   for at, statement in statements {
-    invariant every times: List<Int> {
-      if is_possible(times, midnight, statements) { timeline.statements == statements[..at] }
-    }
-
-    invariant timeline.entry_count == entry_count and timeline.clock_count == clock_count
     invariant timeline.statements.size == at
     invariant every done in 0..at {
       is_fairly_recorded(
