@@ -1,6 +1,6 @@
 import test_tabs { css, open_tab }
-import ./helpers { all_ranges, open_incident, select }
-import ./rules/facts { between, later, longest, same }
+import ./helpers { add_clock, all_ranges, open_incident, select }
+import ./rules/facts { between, later, longest, off_by, reading, same }
 import ./rules/incident { incident_of }
 
 with test_tabs
@@ -43,6 +43,34 @@ test "each screen fits a phone" {
   tab.click("Loosen #4")
   expect not tab.overflows_horizontally(css("dialog"))
   tab.click("Cancel")
+  tab.click("Leave it for now")
+  tab.click("Review")
+  expect not tab.overflows_horizontally(css("html"))
+}
+
+test "no run of clicks and typing breaks a page that has clocks" {
+  set_time_limit(120s)
+  told = [
+    off_by(1, -60, 60), reading(0, 0, 60, 1), reading(1, 30, 90, 2), same(0, 1),
+    off_by(1, 90, none),
+  ]
+  tab = open_incident(incident_of(["Restart", "Alert"], told, clocks: ["spare", "a", "b"]))
+  tab.run_random_steps(150)
+}
+
+test "a clock with a long name fits a phone" {
+  name = "db-replica-eu-west-".repeat(5)
+  tab = open_tab("/")
+  tab.resize(360, 740)
+  add_clock(tab, name, ("0", "2"))
+  tab.click("More for #12")
+  tab.click("Loosen or edit…")
+  tab.type("Read from", name)
+  expect not tab.overflows_horizontally(css("dialog"))
+  tab.click("Save")
+  expect not tab.overflows_horizontally(css("html"))
+  tab.click("Explain #15")
+  expect not tab.overflows_horizontally(css("dialog"))
   tab.click("Leave it for now")
   tab.click("Review")
   expect not tab.overflows_horizontally(css("html"))

@@ -1,3 +1,4 @@
+import json
 import test_tabs { BrowserTab, css, open_tab, role }
 import ../helpers {
   add_clock, all_offsets, all_ranges, delete_clock, join, open_incident, range_of, select,
@@ -51,6 +52,16 @@ test "more clocks than the limit, if the browser holds them, open and can be cut
   expect all_offsets(tab).size == 21
   tab.click("Undo")
   expect all_offsets(tab).size == 22
+}
+
+test "a tab that missed another's change doesn't delete a clock, or say that it did" {
+  tab = open_incident(incident_of(["Restart"], [], clocks: ["db-1"]))
+  theirs = json.encode(incident_of(["Restart"], [reading(0, 0, 60, 0)], clocks: ["db-1"]))
+  tab.store(:unsent, "incident", theirs, is_heard: false)
+  delete_clock(tab, "db-1")
+  expect tab.stored(:unsent, "incident") == theirs and all_offsets(tab) == ["offset unknown"]
+  expect tab.is_visible("Another tab had changed the incident, so that wasn't done.")
+  expect tab.count(css("[data-kind=info]")) == 0
 }
 
 // The rest are whole sessions, from adding a clock to reading the review.
