@@ -29,7 +29,7 @@ An offset statement gives a lowest and a highest offset, with a minus sign for b
 
 ## The rules, and what's proved
 
-A *schedule* gives every event an exact time, and it's *possible* if all the accepted statements are true of it. These are proved in site/src/rules. Those marked † are proved for up to 5,000 entries, and the rest for any number.
+A *schedule* gives every event an exact time and every clock one offset, by which all its readings are off. It's *possible* if all the accepted statements are true of it. These are proved in site/src/rules. Those marked † are proved for up to 5,000 entries and clocks, and the rest for any number.
 
 | Order and ranges | Where |
 |-|-|
@@ -39,8 +39,11 @@ A *schedule* gives every event an exact time, and it's *possible* if all the acc
 | "No certain order with" has exactly the events that could be earlier than this one, and could be later. | `unordered_with` |
 | "Also certain" has exactly the other events that aren't in that column, and neither precede this one nor follow it. | `also_certain` |
 | A range covers the event's time in every possible schedule, and some possible schedule reaches each of its ends. | `Timeline.range` |
-| An end counts as open exactly when the event could lie some 15,000 years out on that side. † | `open_ends_are_unbounded` |
-| Each entry is in exactly one row, with just the entries that accepted pairings join it to, and they share its range and order. No row is below one that it precedes, or that it's "not after". | `merge`, `joined_entries_agree` |
+| A clock's range covers its offset in every possible schedule, and some possible schedule reaches each of its ends. | `Timeline.offsets` |
+| An end counts as open exactly when the event, or the offset, could lie some 15,000 years out on that side. † | `open_ends_are_unbounded`, `open_offsets_are_unbounded` |
+| Two accepted readings from one clock keep their events at least as far apart, in that order, as they read, whatever its offset. | `readings_keep_their_distance` |
+| An event's range is within any accepted reading of it, less any accepted offset of that clock. So a clock that's ahead puts it earlier. | `a_reading_is_corrected` |
+| Each entry is in exactly one row, with just the entries that accepted pairings join it to, and they share its range and order. A row has nothing but entries, so never a clock. No row is below one that it precedes, or that it's "not after". | `merge`, `joined_entries_agree` |
 | No two entries have the same name, even apart from case, spacing and invisible characters. Each name begins with its entry's label. | `entry_names` |
 
 | Changes | Where |
@@ -48,42 +51,46 @@ A *schedule* gives every event an exact time, and it's *possible* if all the acc
 | A pairing, a new statement, a restored one or a new wording of a refused one is refused exactly if it would leave no schedule possible, and no other statement changes. So the timeline is never impossible. | `Incident.join`, `state`, `amend`, `accept` |
 | An edit of an accepted statement is turned away exactly if it would leave no schedule possible, and then changes nothing. No edit turns an accepted statement into a refused one. | `Incident.amend` |
 | Any other edit takes the place of the old wording. A withdrawn statement stays withdrawn, and an edit of the source alone changes nothing else. | `Incident.amend` |
-| Withdrawing a statement gives exactly the ranges and order of the incident without it. It never narrows a range, adds an order or changes another statement. | `Incident.withdraw`, revisions.stet |
+| Withdrawing a statement gives exactly the ranges, offsets and order of the incident without it. It never narrows an event's range or a clock's, adds an order or changes another statement. | `Incident.withdraw`, revisions.stet |
 | Deleting a statement changes no other. Deleting an event takes just the statements that mention it, and the rest keep their standing and their meaning. | `Incident.erase`, `remove_entry` |
+| Deleting a clock is declined exactly if a time of any standing is read from it, and then changes nothing. Those are the statements that are found to cite. Otherwise it takes just its offset statements, and the rest keep their standing and their meaning. | `Incident.remove_clock`, `readings` |
 | Opening a file keeps its statements as its JSON gives them, except that an accepted one is refused exactly if the accepted ones above it rule it out. | `Incident.read`, `Timeline.new` |
-| A file over 200 events or 600 statements is refused before its timeline is worked out. Any other that can be read opens, unless an unknown field is found in it. Finding those is only tested. | `read_file` |
-| No change takes the incident past either limit, or further past one. That leaves out Undo and Redo, which only bring back what it was, and another tab's save. | `take_step`, in desk.stet |
+| A file over 200 events, 600 statements or 20 clocks, or with a clock's name blank or repeated, is refused before its timeline is worked out. Any other that can be read opens, unless an unknown field is found in it. Finding those is only tested. | `read_file` |
+| No change takes the incident past any limit, or further past one. That leaves out Undo and Redo, which only bring back what it was, and another tab's save. | `take_step`, in desk.stet |
 
 | Explanations | Where |
 |-|-|
 | Whatever doesn't fit has a chain of accepted statements that rule it out by themselves, and none is cited twice. | `conflict`, `conflict_at` |
 | The amount that it conflicts by is how far the nearest possible schedule misses it. | `conflict` |
 | A refusal's two arguments have every link between them, each once. | `Dilemma.of` |
-| Each "So…" is about an event, and follows from the statements cited so far in its argument. The two arguments end at one event, that same amount apart. † | `a_refusal_is_explained` |
-| The reasons for a range's end, or for an order, follow in the same way from accepted statements, and arrive at that end or at the least distance. † | `why_no_earlier`, `why_no_later` |
+| Each "So…" is about an event or a clock's offset, and follows from the statements cited so far in its argument, on the clock that it names. The two arguments end that same amount apart, at one event, or at one offset if it's an offset statement that's refused. † | `a_refusal_is_explained` |
+| The reasons for an end of an event's range, or for an order, follow in the same way from accepted statements, and arrive at that end or at the least distance. † | `why_no_earlier`, `why_no_later` |
 | A suggested loosening still allows all that the statement did. It moves just the link's own end, by just the amount asked. | `loosened` |
 | Working out a refusal's explanation can't panic. Nor can an index or a sum in this project's code that words it and draws it. | each `never panics` and `must only panic explicitly` |
 
 ### Where the proofs stop
 
 - They're about schedules in whole seconds that span less than some 30,000 years, which stands in for "no limit". Some 5,800 gaps of 999 days would get halfway there, which is the reason for †.
-- They take the meaning of a statement from `Fact.holds`, of a "So…" from `Deduction.holds`, and of "the same name" from `look`.
+- They take the meaning of a statement from `Fact.holds`, of a "So…" from `Upshot.holds`, and of "the same name" from `look`.
 - Apart from the last row, most say nothing of a call that panics. That row leaves out Stet's dialog, the list of statements beside a refusal, and running out of memory or stack, since a chain is traced by recursion.
 - Those about changes suppose that the accepted statements could all be true beforehand. That's proved of a blank incident, of an opened file, and after each of those changes. That the page never holds any other is only tested, after every event in the page's tests.
 - The one about a change and the limits rests on Stet's experimental model of a page's state.
-- That the page passes a rule an entry or a statement that exists is checked at run time.
+- That the page passes a rule an entry, a clock or a statement that exists is checked at run time.
 
 ### What's only tested
 
 - that each button calls the right rule, and that the chart and the review show its answers
-- that a chain has no needless link, and that a suggested loosening is the least that opens it
-- reading and writing times, the wording, and the Markdown
+- that a chain, or the reasons for a range or an order, has no needless link, and that a suggested loosening is the least that opens it
+- reading and writing times and offsets, the wording, and the Markdown
+- that the forms decline a clock's name that's blank or taken, and that a file is refused if it lacks a clock that it uses
+- that adding or deleting a clock moves no other range
+- that the example's file from before there were clocks is read, written and reviewed as it was then
 - that an edit that's turned away, a refused file and a declined addition leave the open incident, its save and Undo as they were
 - the phrases under "Also certain", and the order of the names in a cell
 - the outlines without pairings, the drawing, saving, files and undo
 - that the review never draws a preview, and that a menu closes when its row may have moved
 
-Three tests compare the code with a search of every schedule, which has its own idea of what a statement means. rules/brute_force.tests has four events within a closed range. rules/model.tests has three that may have open ends or no time, and makes every kind of change to a file that may contradict itself. commands.tests makes such changes on the page, by clicking and typing.
+Three tests compare the code with a search of every schedule, which has its own idea of what a statement means. rules/brute_force.tests has four events and two clocks within a closed range. rules/model.tests has three events that may have open ends or no time, both with two such clocks and with none, and makes every kind of change to a file that may contradict itself. commands.tests makes such changes on the page, by clicking and typing.
 
 No test kills the browser. One checks that a change goes to the storage that outlasts a crash, and the crash itself was tried by hand.
 
@@ -93,12 +100,16 @@ No test kills the browser. One checks that a change goes to the storage that out
 - Another day is written as `00:10 +1d` or `23:50 -1d`, up to 999 days away. An offset may run to 999 days too.
 - A clock is never an event. It has no row, can't be joined, and is in no order column.
 - A clock's name can't be blank, or the same as another named clock's, judged as labels are. A file that breaks this is refused, and so is one with a statement that uses a clock that it lacks.
+- The reference clock has no name, so it takes none from the others. A clock may share its name with an event, and is told apart by its icon.
+- An offset's sign covers all of it, so `-5h 30m` is 5 h 30 min behind. A `+` is allowed. An edit can't move an offset statement to another clock.
+- A clock's range isn't traced to its statements, as an event's is. A refusal draws its bars only for the times, or only for the offsets if it's an offset statement that's refused.
 - A clock can't be deleted while a time of any standing is read from it. Otherwise it goes with its offset statements.
 - Any statement that doesn't fit is refused, as a pairing is. It stays on the record with no effect. It's never accepted unasked, since withdrawing its opponent could then narrow a range. Changing what it says counts as asking.
 - An edit or a loosening of an accepted statement isn't saved if it doesn't fit. The form stays open, and says what it conflicts with. To put that wording on the record, withdraw the statement first.
 - An incident may have 200 events, 600 statements and 20 clocks. Two joined entries count as two events, and statements of every kind and standing count, offsets among them. A file over any limit is refused, and nothing can be added past one. An event or a clock and its first statement are added together or not at all, and trying a recorded pairing again adds nothing.
 - A larger incident that the browser already holds still opens, and can be edited and cut down. Cut it down before saving it to a file, or that file won't open.
-- A file with an unknown field, at any depth, is refused, with a message that names the field. If there are several, they're named one at a time. An end of a range, a gap's `most`, a `source` and a `standing` may be left out. In the browser's own save, an unknown field is skipped.
+- A file with an unknown field, at any depth, is refused, with a message that names the field. If there are several, they're named one at a time. An end of a range or an offset, a gap's `most`, a time's `clock`, the list of `clocks`, a `source` and a `standing` may be left out. In the browser's own save, an unknown field is skipped.
+- A file with no named clocks is written just as it was before there were any. One with clocks is refused by a version of the page from before then.
 - If several chains stand in a statement's way, they're shown one at a time.
 - Any two entries can be joined, even from one account.
 - Statements are numbered by position. Withdrawing one keeps the numbers, and deleting one renumbers those after it.
@@ -112,6 +123,6 @@ No test kills the browser. One checks that a change goes to the storage that out
 In site/src, rules/ has the reasoning and its proofs, and words/ reads and writes text. desk.stet and attention.stet hold the state, commands.stet changes it, and views/ draws it.
 
 It uses Stet's look, icons, dialogs, toasts, tabs, menus, tooltips, shortcuts, file button, undo and data table. It leaves out these parts:
-- combobox, since a plain select can group a few dozen events by team
+- combobox, since a plain select can group a few dozen events by team, and list 20 clocks
 - extra/panes, since the page scrolls as one document, and stacks on a phone
 - extra/zoomable, which would enlarge the chart's labels along with its time axis
