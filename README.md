@@ -53,7 +53,7 @@ A *schedule* gives every event an exact time and every clock one offset, by whic
 | Any other edit takes the place of the old wording. A withdrawn statement stays withdrawn, and an edit of the source alone changes nothing else. | `Incident.amend` |
 | Withdrawing a statement gives exactly the ranges, offsets and order of the incident without it. It never narrows an event's range or a clock's, adds an order or changes another statement. | `Incident.withdraw`, revisions.stet |
 | Deleting a statement changes no other. Deleting an event takes just the statements that mention it, and the rest keep their standing and their meaning. | `Incident.erase`, `remove_entry` |
-| Deleting a clock is declined exactly if a time of any standing is read from it, and then changes nothing. Those are the statements that are found to cite. Otherwise it takes just its offset statements, and the rest keep their standing and their meaning. | `Incident.remove_clock`, `readings` |
+| Deleting a clock is declined exactly if a time of any standing is read from it, and then changes nothing. `readings` finds just those statements, for the page to cite. Otherwise it takes just its offset statements, and the rest keep their standing and their meaning. | `Incident.remove_clock` |
 | Opening a file keeps its statements as its JSON gives them, except that an accepted one is refused exactly if the accepted ones above it rule it out. | `Incident.read`, `Timeline.new` |
 | A file over 200 events, 600 statements or 20 clocks, or with a clock's name blank or repeated, is refused before its timeline is worked out. Any other that can be read opens, unless an unknown field is found in it. Finding those is only tested. | `read_file` |
 | No change takes the incident past any limit, or further past one. That leaves out Undo and Redo, which only bring back what it was, and another tab's save. | `take_step`, in desk.stet |
