@@ -27,6 +27,12 @@ A clock's *offset* is how far ahead of the reference it reads. That's one amount
 
 An offset statement gives a lowest and a highest offset, with a minus sign for behind: `-2` and `3` mean from 2 min behind to 3 min ahead, and a time zone is exact, as in `-5h` to `-5h`. One end may be blank. It's numbered, refused, withdrawn and loosened as any statement is. A clock with none could be off by any amount, but its readings still fix the time between their events. Each clock shows the offsets that all the accepted statements allow, so a pairing can reveal how far off it was.
 
+### Time since the start
+
+In the review, choose one entry as the **Start**, or "None" to clear it. The shared timeline, its Markdown and the printout then name it, and have a "Since start" column after "When". The start's row says "start". Every other row has the range of how long after the start that event happened, worded as an offset is: "1 to 2 min after", "exactly 30 s before", "same time" or "unknown". That can be tighter than the two rows' times suggest, since it uses all that the accepted statements say.
+
+The start isn't a statement, and changes no statement, range, offset or order. It stays with the entry that you chose, through joining and parting, until you change it, clear it or delete that entry. Choosing or clearing it is one step of Undo, and saves and files keep it.
+
 ## The rules, and what's proved
 
 A *schedule* gives every event an exact time and every clock one offset, by which all its readings are off. It's *possible* if all the accepted statements are true of it. These are proved in site/src/rules. Those marked † are proved for up to 5,000 entries and clocks, and the rest for any number.
@@ -99,17 +105,20 @@ No test kills the browser. One checks that a change goes to the storage that out
 - A range includes both its ends, and 14:05 means 14:05:00. So ranges that only touch force no order. "After", with no least gap, means at least a second after.
 - Another day is written as `00:10 +1d` or `23:50 -1d`, up to 999 days away. An offset may run to 999 days too.
 - A clock is never an event. It has no row, can't be joined, and is in no order column.
-- A clock's name can't be blank, or the same as another named clock's, judged as labels are. A file that breaks this is refused, and so is one with a statement that uses a clock that it lacks.
+- A clock's name can't be blank, or the same as another named clock's, judged as labels are. A file that breaks this is refused.
 - The reference clock has no name, so it takes none from the others. A clock may share its name with an event, and is told apart by its icon.
 - An offset's sign covers all of it, so `-5h 30m` is 5 h 30 min behind. A `+` is allowed. An edit can't move an offset statement to another clock.
 - A clock's range isn't traced to its statements, as an event's is. A refusal draws its bars only for the times, or only for the offsets if it's an offset statement that's refused.
 - A clock can't be deleted while a time of any standing is read from it. Otherwise it goes with its offset statements.
+- A time since the start that's open on one side is worded as such an offset is: "not before", "not after", or "at most 1 min before, or any amount after". An event that's at the same time as the start, but isn't joined to it, says "same time".
+- The sentence that names the start names the chosen entry alone, even if it's joined to others.
+- A file whose start isn't one of its entries is refused, with the general message. So is one with a statement that uses a clock that it lacks.
 - Any statement that doesn't fit is refused, as a pairing is. It stays on the record with no effect. It's never accepted unasked, since withdrawing its opponent could then narrow a range. Changing what it says counts as asking.
 - An edit or a loosening of an accepted statement isn't saved if it doesn't fit. The form stays open, and says what it conflicts with. To put that wording on the record, withdraw the statement first.
 - An incident may have 200 events, 600 statements and 20 clocks. Two joined entries count as two events, and statements of every kind and standing count, offsets among them. A file over any limit is refused, and nothing can be added past one. An event or a clock and its first statement are added together or not at all, and trying a recorded pairing again adds nothing.
 - A larger incident that the browser already holds still opens, and can be edited and cut down. Cut it down before saving it to a file, or that file won't open.
-- A file with an unknown field, at any depth, is refused, with a message that names the field. If there are several, they're named one at a time. An end of a range or an offset, a gap's `most`, a time's `clock`, the list of `clocks`, a `source` and a `standing` may be left out. In the browser's own save, an unknown field is skipped.
-- A file with no named clocks is written just as it was before there were any. One with clocks is refused by a version of the page from before then.
+- A file with an unknown field, at any depth, is refused, with a message that names the field. If there are several, they're named one at a time. An end of a range or an offset, a gap's `most`, a time's `clock`, the list of `clocks`, the `start`, a `source` and a `standing` may be left out. In the browser's own save, an unknown field is skipped.
+- A file with no named clocks and no start is written just as it was before there were any. One with either is refused by a version of the page from before then.
 - If several chains stand in a statement's way, they're shown one at a time.
 - Any two entries can be joined, even from one account.
 - Statements are numbered by position. Withdrawing one keeps the numbers, and deleting one renumbers those after it.
