@@ -45,7 +45,9 @@ pub fn read_file(text: Str) -> Incident {
 fn deny_unknown_fields(text: Str) {
   options = json.Options { allow_duplicates: true, keep_deeper_raw: true }
   file = json.parse_with(text, options) catch _ { fail BadFile.unreadable }
-  allow_only(file.root(), ["title", "first_team", "second_team", "entries", "clocks", "statements"])
+  allow_only(file.root(), [
+    "title", "first_team", "second_team", "entries", "clocks", "statements", "start",
+  ])
   for entry in file.at("entries").as_list() else json.no_items {
     allow_only(entry, ["team", "label"])
   }

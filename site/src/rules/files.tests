@@ -5,7 +5,7 @@ import ./timeline { Standing }
 // It has every field of every kind of object.
 fn full_file() -> Text {
   told = [reading(0, 0, 60, 0), earlier(1, 5, 9, 0), same(0, 1), off_by(0, -3, 4)]
-  json.encode(incident_of(["a", "b"], told, clocks: ["db-1"]))
+  json.encode(Incident { ..incident_of(["a", "b"], told, clocks: ["db-1"]), start: 1 })
 }
 
 fn positions_of(text: Str, wanted: Str) -> List<Int> {
@@ -43,6 +43,7 @@ test "a field that's added to any object is refused, whatever it holds" {
     "other",
     "clock",
     "lowest",
+    "start",
   )
   value = each("null", "1", `{"a": [1]}`)
   text = full_file()
@@ -58,10 +59,12 @@ test "a field that's added to any object is refused, whatever it holds" {
 test "whatever the page writes opens again" (
   names: (Text, Text, Text, Text),
   told: [(Fact, Text, Standing); 20],
+  start: Team?,
 ) {
   var incident = Incident { ..Incident.blank(names.0), first_team: names.1, second_team: names.2 }
   for team in Team.all { _ = incident.add_entry(team, names.3) }
   incident.clocks = ["a{names.3}", "b{names.3}"]
+  incident.set_start(start.map(team => incident.entries_of(team)[0]))
   for (fact, source, standing) in told {
     if not fact.is_among(2, 2) { continue }
     at = incident.state(fact, source)
@@ -80,6 +83,8 @@ test "a file with no unknown field is read just as the browser's own save is" {
     (`,"highest":4`, ""),
     (`60,"clock":0`, `60`),
     (`60,"clock":0`, `60,"clock":null`),
+    (`,"start":1`, ""),
+    (`"start":1`, `"start":null`),
     (`,"source":""`, ""),
     (`,"standing":"accepted"`, ""),
     (`"latest":60`, `"latest":null`),
@@ -101,4 +106,10 @@ test "an unknown field is named even if it's repeated, or holds something very d
   value = each(`1,"notes":2`, "[".repeat(500) + "]".repeat(500))
   expect unknown_field_in(full_file().replace(`"title":`, "\"notes\":{value},\"title\":"))
     == "notes"
+}
+
+test "a file's start has to be one of its entries" {
+  expect read_file(full_file()).start == 1
+  start = each("2", "-1", "0.5", `"a"`)
+  expect read_file(full_file().replace(`"start":1`, "\"start\":{start}")) fails BadFile.unreadable
 }

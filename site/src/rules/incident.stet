@@ -28,7 +28,11 @@ pub data Incident {
   // The named clocks. The reference clock has no name, and isn't among them.
   clocks: List<Text> = [],
   statements: List<Statement>,
-} where statements.all(statement => statement.fact.is_among(entries.size, clocks.size))
+  // The entry that the review's "Since start" counts from.
+  start: Size? = none,
+}
+  where statements.all(statement => statement.fact.is_among(entries.size, clocks.size))
+    and (start else -1) < entries.size
 
 pub Incident is Json { omits_defaults = true }
 
@@ -315,13 +319,37 @@ spec fn with_new_point(times: [Int], at: Int) -> [Int] {
   times[..at] + [times[times.size - 1]] + times[at..]
 }
 
+// Chooses the start, or clears it. It isn't a statement, so the timeline takes no notice.
+pub fn Incident.set_start(edit self, start: Size?) {
+  require (start else -1) < @entries.size
+  spec was = old self
+  claim self == Incident { ..was, start }
+  claim if was.is_consistent() {
+    @is_consistent() and shows_the_same(@timeline(), was.timeline())
+  }
+
+  @start = start
+}
+
 // Removes an entry along with every statement that mentions it.
 pub fn Incident.remove_entry(edit self, entry: Size) {
   require entry < @entries.size
   spec was = old self
   spec kept = was.statements.filter(statement => not statement.fact.mentions(entry))
-  claim self == Incident { ..was, entries: was.entries.without(entry), statements: @statements }
+  claim self == Incident {
+    ..was,
+    entries: was.entries.without(entry),
+    statements: @statements,
+    start: @start,
+  }
+
   claim if was.is_consistent() { @is_consistent() }
+
+  // The start goes with its own entry, and never passes to another, even one with the same label.
+  claim (@start is none) == (was.start is none or was.start == entry)
+  claim if @start is some(now) and was.start is some(chosen) {
+    range_list(0, was.entries.size).without(entry)[now] == chosen
+  }
 
   // The other statements keep their standing, and still say the same of the same events.
   claim @statements.size == kept.size and every at, statement in @statements {
@@ -333,8 +361,10 @@ pub fn Incident.remove_entry(edit self, entry: Size) {
     .filter(statement => not statement.fact.mentions(entry))
     .map(statement => Statement { ..statement, fact: renumbered(statement.fact, entry) })
 
+  start = if @start == entry { none } else { @start.map(it => moved_up(it, entry)) }
+
   // allow(slow-guard): It's one more pass over the statements.
-  self = Incident { ..self, entries: @entries[..entry] + @entries[entry + 1..], statements }
+  self = Incident { ..self, entries: @entries[..entry] + @entries[entry + 1..], statements, start }
   prove every times: List<Int> {
     if is_possible(times, was.midnight(), was.statements) {
       is_possible(times.without(entry), @midnight(), @statements)

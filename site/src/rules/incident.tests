@@ -26,6 +26,14 @@ test "removing an entry leaves the other statements about the same events" {
     == [later(2, 1, 2, 0), same(1, 2), between(1, 5, 6), earlier(0, 1, 2, 1)]
 }
 
+test "removing an entry leaves the start with its own, or clears it" {
+  var incident = incident_of(["a", "b", "c"], [same(0, 1)])
+  incident.set_start(1)
+  (removed, start) = each<(Size, Size?)>((0, 0), (1, none), (2, 1))
+  incident.remove_entry(removed)
+  expect incident.start == start
+}
+
 test "removing a clock takes its offsets, and leaves the rest about the same clocks" {
   told = [
     off_by(1, 1, 2), reading(0, 0, 9, 2), off_by(2, 3, 4), reading(0, 0, 9, 0), between(0, 0, 9),

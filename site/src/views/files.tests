@@ -189,6 +189,14 @@ test "a file is refused if a reading is from a clock that it lacks" {
   expect_refusal(text.replace(good, bad), "That file isn't an incident that this page can read.")
 }
 
+test "a file is refused if its start is an entry that it lacks" {
+  labels = each<List<Str>>([], ["Restart", "Alert"])
+  expect_refusal(
+    json.encode(incident_of(labels, [])).replace(`"title":`, "\"start\":{labels.size},\"title\":"),
+    "That file isn't an incident that this page can read.",
+  )
+}
+
 test "a file with 20 clocks opens, and they count as work to lose" {
   tab = open_tab("/")
   choose_file(tab, json.encode(incident_of([], [], clocks: clock_names(20))))
