@@ -114,6 +114,7 @@ fn take_step(tab: BrowserTab, step: Step, model: Model) {
       expect cited == model.readings(dial).map(at => at + 1)
       tab.click("Close")
     }
+    :start_from(_) => panic("the page doesn't offer it")
   }
 }
 

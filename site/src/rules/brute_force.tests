@@ -103,6 +103,8 @@ test "ranges, offsets, order and refusals match a search of every schedule" (ste
     expect possible.map(times => times[a]).max() == timeline.range(a).latest
     for b in 0..entry_count {
       expect timeline.precedes(a, b) == possible.all(times => times[a] < times[b])
+      expect possible.map(times => times[b] - times[a]).min() == timeline.since(a, b).earliest
+      expect possible.map(times => times[b] - times[a]).max() == timeline.since(a, b).latest
     }
   }
 }

@@ -132,7 +132,8 @@ spec fn is_group(event: Event, lead_of: [Size]) -> Bool {
     }
 }
 
-// The range and the order that are given for a row are never wrong for one of its entries.
+// The range, the order and the time since the start that are given for a row are never wrong for one
+// of its entries.
 pub proof fn joined_entries_agree(timeline: Timeline, lead: Size, entry: Size, other: Size) {
   require lead < timeline.entry_count
     and entry < timeline.entry_count
@@ -140,6 +141,7 @@ pub proof fn joined_entries_agree(timeline: Timeline, lead: Size, entry: Size, o
   require are_joined(timeline, lead, entry)
   claim timeline.range(entry) == timeline.range(lead)
   claim order(timeline, entry, other) == order(timeline, lead, other)
+  claim timeline.since(other, entry) == timeline.since(other, lead)
 
   prove every times: List<Int> {
     if timeline.allows(times) { times[lead] == times[entry] }

@@ -97,11 +97,13 @@ pub type Step =
   | erase(u8)
   | enter_anew(Name)
   | add_anew(Dial)
+  | start_from(Name?)
 
 pub data Model {
   names: List<Name> = [:a, :b, :c],
   clocks: List<Dial> = [],
   record: List<Told> = [],
+  start: Name? = none,
 }
 
 fn Model.schedules(self) -> List<Schedule> {
@@ -133,8 +135,8 @@ fn Model.hear(edit self, at: Int, told: Told) {
   if @schedules().is_empty() { @record[at].standing = :refused }
 }
 
-pub fn Model.of(file: [Told], clocks: List<Dial> = []) -> Model {
-  var model = Model { clocks }
+pub fn Model.of(file: [Told], clocks: List<Dial> = [], start: Name? = none) -> Model {
+  var model = Model { clocks, start }
   for at, told in file { model.hear(at, told) }
   model
 }
@@ -178,7 +180,10 @@ pub fn Model.apply(edit self, step: Step) {
   if step is :enter_anew(name) {
     @record.retain(it => not it.said.names().has(name))
     @names = @names.filter(it => it != name) + [name]
+    if @start == name { @start = none }
   }
+
+  if step is :start_from(name) { @start = name }
 
   at = @position(step) else return
   match step {
@@ -191,7 +196,7 @@ pub fn Model.apply(edit self, step: Step) {
       @hear(at, Told { said, standing })
     }
     :erase(_) => @record.remove(at)
-    :enter_anew(_) | :add_anew(_) => {}
+    :enter_anew(_) | :add_anew(_) | :start_from(_) => {}
   }
 }
 
@@ -223,12 +228,14 @@ pub fn Model.incident(self) -> Incident {
     entries: @names.map(name => Entry { team: team_of(name), label: name.name }),
     clocks: @clocks.map(dial => "{dial.name}"),
     statements: @record.map(it => Statement { fact: @fact(it.said), standing: it.standing }),
+    start: @start.map(name => @entry(name)),
   }
 }
 
 // All that the review and the chart should say of one entry. Its lists are in the entries' order.
 pub data Finding {
   ends: (Int?, Int?),
+  since_start: (Int?, Int?)?,
   row: List<Name>,
   orders: List<Order>,
   follows: List<Name>,
@@ -246,6 +253,10 @@ pub fn Model.findings(self) -> List<Finding> {
     sooner = @names.filter(it => own[@entry(it)] is :after)
     Finding {
       ends: (@closed(times.min()), @closed(times.max())),
+      since_start: @start.map(start => {
+        lags = possible.map(schedule => time(schedule, name) - time(schedule, start))
+        (@closed(lags.min()), @closed(lags.max()))
+      }),
       row,
       orders: own,
       follows: sooner.filter(
@@ -314,6 +325,7 @@ fn findings_of(incident: Incident, names: [Name]) -> List<Finding> {
     event = events.first_where(it => it.entries.has(entry)) else panic("an entry has no row")
     Finding {
       ends: event.range.ends(),
+      since_start: incident.start.map(start => timeline.since(start, event.lead).ends()),
       row: names_in([event], names),
       orders: List.filled_by(names.size, other => order(timeline, entry, other)),
       follows: names_in(just_before(timeline, events, event), names),
@@ -333,6 +345,7 @@ fn names_in(events: [Event], names: [Name]) -> List<Name> {
 }
 
 fn take_step(edit incident: Incident, step: Step, model: Model) {
+  if step is :start_from(name) { incident.set_start(name.map(it => model.entry(it))) }
   if step is :enter_anew(name) {
     incident.remove_entry(model.entry(name))
     _ = incident.add_entry(team_of(name), name.name)
@@ -360,14 +373,14 @@ fn take_step(edit incident: Incident, step: Step, model: Model) {
       expect incident.amend(at, model.fact(said), "") fails _
     :restate(_, said) => incident.amend(at, model.fact(said), "")
     :erase(_) => incident.erase(at)
-    :enter_anew(_) | :add_anew(_) => {}
+    :enter_anew(_) | :add_anew(_) | :start_from(_) => {}
   }
 }
 
-fn compare(file: [Told], steps: [Step], clocks: List<Dial>) {
-  saved = json.encode(Model { clocks, record: file }.incident())
+fn compare(file: [Told], start: Name?, steps: [Step], clocks: List<Dial>) {
+  saved = json.encode(Model { clocks, record: file, start }.incident())
   var incident = Incident.read(saved) else panic("the file is well formed")
-  var model = Model.of(file, clocks: clocks)
+  var model = Model.of(file, clocks: clocks, start: start)
   expect incident == model.incident()
   for step in steps {
     take_step(edit incident, step, model)
@@ -390,15 +403,16 @@ type PlainStep = Step where not needs_a_clock(it)
 
 test "any file, and any changes to it, give what a search of every schedule does" (
   file: [PlainTold; 3],
-  steps: [PlainStep; 8],
+  start: Name?,
+  steps: [PlainStep; 9],
 ) {
   set_time_limit(120s)
-  compare(file.map<Told>(it => it), steps.map<Step>(it => it), [])
+  compare(file.map<Told>(it => it), start, steps.map<Step>(it => it), [])
 }
 
-test "so they do with named clocks" (file: [Told; 5], steps: [Step; 8]) {
+test "so they do with named clocks" (file: [Told; 5], start: Name?, steps: [Step; 9]) {
   set_time_limit(120s)
-  compare(file, steps, [:x, :y])
+  compare(file, start, steps, [:x, :y])
 }
 
 test "the search tells an open end from the furthest closed one" {

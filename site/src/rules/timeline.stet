@@ -212,6 +212,26 @@ pub fn Timeline.offsets(self, clock: Size) -> Range {
   Range { earliest: @least(own, @midnight), latest: -@least(@midnight, own) }
 }
 
+// Exactly how long after `start` an entry can have happened. It's negative if the entry came first.
+pub fn Timeline.since(self, start: Size, entry: Size) -> Range {
+  require start < @entry_count and entry < @entry_count
+  claim every times: List<Int> {
+    if @allows(times) {
+      result.earliest <= time_of(times, entry) - time_of(times, start) <= result.latest
+    }
+  }
+
+  claim any times: List<Int> {
+    @allows(times) and time_of(times, entry) - time_of(times, start) == result.earliest
+  }
+
+  claim any times: List<Int> {
+    @allows(times) and time_of(times, entry) - time_of(times, start) == result.latest
+  }
+
+  Range { earliest: @least(start, entry), latest: -@least(entry, start) }
+}
+
 // An end is shown as open exactly when the entry could lie 15,000 years out on that side.
 pub proof fn open_ends_are_unbounded(timeline: Timeline, entry: Size) {
   require entry < timeline.entry_count and timeline.midnight <= most_chained
@@ -247,6 +267,36 @@ pub proof fn open_offsets_are_unbounded(timeline: Timeline, clock: Size) {
   own = midnight_on(clock, timeline.midnight)
   prove has_no_loop(timeline.chain(timeline.midnight, own))
   prove has_no_loop(timeline.chain(own, timeline.midnight))
+}
+
+// And for the ends of a time since the start.
+pub proof fn open_times_since_are_unbounded(timeline: Timeline, start: Size, entry: Size) {
+  require start < timeline.entry_count and entry < timeline.entry_count
+  require timeline.midnight <= most_chained
+  require timeline.chain(start, entry) returns _
+  require timeline.chain(entry, start) returns _
+  claim (timeline.since(start, entry).ends().0 is none) == any times: List<Int> {
+    timeline.allows(times) and time_of(times, entry) - time_of(times, start) <= -horizon / 2
+  }
+
+  claim (timeline.since(start, entry).ends().1 is none) == any times: List<Int> {
+    timeline.allows(times) and time_of(times, entry) - time_of(times, start) >= horizon / 2
+  }
+
+  prove has_no_loop(timeline.chain(start, entry))
+  prove has_no_loop(timeline.chain(entry, start))
+}
+
+// A time since the start never tells of an order that isn't forced, or hides one that is. Nor does
+// it allow more than a reader would get by subtracting one range from the other.
+pub proof fn since_agrees_with_the_review(timeline: Timeline, start: Size, entry: Size) {
+  require start < timeline.entry_count and entry < timeline.entry_count
+
+  spec since = timeline.since(start, entry)
+  claim (since.earliest > 0) == timeline.precedes(start, entry)
+  claim (since.latest < 0) == timeline.precedes(entry, start)
+  claim since.earliest >= timeline.range(entry).earliest - timeline.range(start).latest
+  claim since.latest <= timeline.range(entry).latest - timeline.range(start).earliest
 }
 
 // However little is known of a clock, the order of its own readings is never lost, and nor is the

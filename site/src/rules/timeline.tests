@@ -66,3 +66,12 @@ test "a clock that's ahead puts its readings earlier, all by one amount" {
   expect timeline.precedes(0, 1) and not timeline.precedes(0, 2) and not timeline.precedes(2, 1)
   expect timeline.fits(off_by(0, 30, none)) and not timeline.fits(off_by(0, none, -3))
 }
+
+test "the time since a start can be tighter than the two ranges, and needs no clock time" {
+  timeline = timeline_of(5, [
+    between(0, 0, 600), later(1, 5, 10, 0), between(2, 700, none), earlier(3, 20, 30, 4),
+  ])
+  expect timeline.since(0, 1).ends() == (5, 10) and timeline.since(1, 0).ends() == (-10, -5)
+  expect timeline.since(0, 2).ends() == (100, none) and timeline.since(2, 0).ends() == (none, -100)
+  expect timeline.since(4, 3).ends() == (-30, -20) and timeline.since(0, 3).ends() == (none, none)
+}
