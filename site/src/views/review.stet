@@ -4,7 +4,7 @@ import icons { Icon }
 import extra/data_table
 import widgets/toasts
 import ../desk
-import ../words/report { Report, Section, clocks_note, headings, reading_note }
+import ../words/report { Report, Section, clocks_note, reading_note }
 import ./chart { Chart }
 
 live review = Report.of(desk.incident, desk.timeline)
@@ -20,13 +20,12 @@ action copy_markdown() {
 }
 
 pub view Review() {
-  live columns = headings.map(((field, heading)) => {
-    data_table.column(
-      field,
-      heading,
-      sortable: false,
-      cell_class: if field == "when" { "clock-cell" } else { "wrap" },
-    )
+  live columns = @review.headings().map(((field, heading)) => {
+    data_table.column(field, heading, sortable: false, cell_class: match field {
+      "when" => "clock-cell"
+      "what" => "wrap what-cell"
+      else => "wrap"
+    })
   })
 
   live one_page = data_table.Query { page_size: max(1, @review.rows.size) }
@@ -40,6 +39,7 @@ pub view Review() {
         <Exports/>
       </header>
       <p class="muted">{reading_note}</p>
+      if @review.start_note is some(note) { <p class="start-note">{note}</p> }
       <data_table.Table table={@table} label="Shared timeline" empty="There are no events yet."/>
     </section>
     if not @review.clocks.is_empty() { <ClockRecord lines={@review.clocks}/> }

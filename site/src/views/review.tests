@@ -1,4 +1,5 @@
 import test_tabs { css, open_tab }
+import ../example
 import ../helpers { open_incident }
 import ../rules/facts { between, later, off_by }
 import ../rules/incident { Incident, incident_of }
@@ -126,4 +127,31 @@ test "the review and the printout give the clocks, and say which one the timelin
   expect tab.is_visible("Clocks") and tab.is_visible("Merged timeline, on the reference clock")
   expect tab.has_text(css("[aria-label=Clocks]"), "The timeline is on the reference clock.")
   expect tab.count(css("tbody tr")) == 1
+}
+
+test "with a start, the review and the printout name it and have its column" {
+  tab = open_incident(Incident { ..example.checkout_outage(), start: 3 })
+  tab.click("Review")
+  tab.set_printing(each(false, true))
+  expect tab.is_visible(
+    "The start is “Routes come back”. “Since start” gives how long after it each event happened."
+  )
+  expect tab.texts(css("th"))[..3] == ["When", "Since start", "What happened"]
+  expect tab.texts(css("tbody td"))[..3]
+    == ["13:57–14:00", "10 to 18 min before", "Firmware push starts"]
+  expect tab.texts(css("td.what-cell"))[0] == "Firmware push starts"
+}
+
+test "the printout has room for a start's column, even beside long times" {
+  var outage = example.checkout_outage()
+  _ = outage.state(between(outage.add_entry(:first, "Rollback"), 87_030, 87_630), "")
+  outage.set_start(each<Size?>(none, 3))
+  tab = open_incident(outage)
+  tab.click("Review")
+  tab.resize(700, 1000)
+  tab.set_printing(true)
+  expect tab.texts(css("td.clock-cell")).last() == "00:10:30 +1d–00:20:30 +1d"
+  expect not tab.overflows_horizontally(css("html"))
+  (table, panel) = (tab.bounding_box(css("table")), tab.bounding_box(css(".panel:has(table)")))
+  expect table.x + table.width <= panel.x + panel.width
 }

@@ -19,38 +19,50 @@ pub fn range_text(range: Range) -> Text {
   }
 }
 
+// The words for an amount that's above zero, below it, or exactly zero.
+table Scale   | above: Str | below: Str | zero: Str {
+  offset      | "ahead"    | "behind"   | "neither ahead nor behind"
+  since_start | "after"    | "before"   | "same time"
+}
+
 // The offsets that the accepted statements leave a clock.
-pub fn offsets_text(offsets: Range) -> Text {
-  (lowest, highest) = offsets.ends()
-  how_far_off(lowest.map(it => Distance(it)), highest.map(it => Distance(it))) else "offset unknown"
+pub fn offsets_text(offsets: Range) -> Text { amounts_text(offsets, :offset) else "offset unknown" }
+
+// How long after the start an event happened.
+pub fn since_text(since: Range) -> Text { amounts_text(since, :since_start) else "unknown" }
+
+fn amounts_text(amounts: Range, scale: Scale) -> Text? {
+  (lowest, highest) = amounts.ends()
+  how_far_off(lowest.map(it => Distance(it)), highest.map(it => Distance(it)), scale)
 }
 
 // Gives none if both ends are open.
-fn how_far_off(lowest: Distance?, highest: Distance?) -> Text? {
+fn how_far_off(lowest: Distance?, highest: Distance?, scale: Scale) -> Text? {
   match (lowest, highest) {
     (none, none) => none
-    (some(0), some(0)) => "neither ahead nor behind"
-    (some(low), some(high)) if low == high => "exactly {lead_text(low)}"
-    (some(low), some(high)) if low >= 0 => "{lengths_text(low, high)} ahead"
-    (some(low), some(high)) if high <= 0 => "{lengths_text(-high, -low)} behind"
-    (some(low), some(high)) => "from {lead_text(low)} to {lead_text(high)}"
-    (some(low), none) if low < 0 => "{offset_bound(true, low)}, or any amount ahead"
-    (some(low), none) => offset_bound(true, low)
-    (none, some(high)) if high > 0 => "{offset_bound(false, high)}, or any amount behind"
-    (none, some(high)) => offset_bound(false, high)
+    (some(0), some(0)) => "{scale.zero}"
+    (some(low), some(high)) if low == high => "exactly {amount_text(low, scale)}"
+    (some(low), some(high)) if low >= 0 => "{lengths_text(low, high)} {scale.above}"
+    (some(low), some(high)) if high <= 0 => "{lengths_text(-high, -low)} {scale.below}"
+    (some(low), some(high)) => "from {amount_text(low, scale)} to {amount_text(high, scale)}"
+    (some(low), none) if low < 0 => "{bound_text(true, low, scale)}, or any amount {scale.above}"
+    (some(low), none) => bound_text(true, low, scale)
+    (none, some(high)) if high > 0 =>
+      "{bound_text(false, high, scale)}, or any amount {scale.below}"
+    (none, some(high)) => bound_text(false, high, scale)
   }
 }
 
-fn offset_bound(is_at_least: Bool, offset: Distance) -> Text {
-  if offset == 0 {
-    return if is_at_least { "not behind" } else { "not ahead" }
+fn bound_text(is_at_least: Bool, amount: Distance, scale: Scale) -> Text {
+  if amount == 0 {
+    return "not {if is_at_least { scale.below } else { scale.above }}"
   }
 
-  "{if is_at_least == (offset > 0) { "at least" } else { "at most" }} {lead_text(offset)}"
+  "{if is_at_least == (amount > 0) { "at least" } else { "at most" }} {amount_text(amount, scale)}"
 }
 
-fn lead_text(offset: Distance) -> Text {
-  "{length_text(offset.abs())} {if offset > 0 { "ahead" } else { "behind" }}"
+fn amount_text(amount: Distance, scale: Scale) -> Text {
+  "{length_text(amount.abs())} {if amount > 0 { scale.above } else { scale.below }}"
 }
 
 pub const limits_note = "An incident may have at most {size_text(most_entries, most_statements)}."
@@ -71,7 +83,7 @@ pub fn predicate(fact: Fact) -> Text {
     :time(range) => "{time_predicate(range)} on"
     :gap(gap) => gap_predicate(gap)
     :same(_) => "is the same event as"
-    :offset(range) => how_far_off(range.lowest, range.highest) else "off by any amount"
+    :offset(range) => how_far_off(range.lowest, range.highest, :offset) else "off by any amount"
   }
 }
 
@@ -116,7 +128,7 @@ pub fn conclusion(upshot: Upshot) -> Text {
     :time(_, some(_)) => "{time_bound(is_at_least, seconds)} on"
     :gap(_, _) => gap_bound(is_at_least, seconds)
     :offset(_, other) => {
-      bound = offset_bound(is_at_least, seconds)
+      bound = bound_text(is_at_least, seconds, :offset)
       if other is not none and bound.ends_with("ahead") { "{bound} of" } else { bound }
     }
   }

@@ -55,6 +55,27 @@ test "offsets are worded as ahead or behind" {
   expect predicate(off_by(0, lowest.map(it => Lead(it)), highest.map(it => Lead(it)))) == words
 }
 
+test "a time since the start is worded as after or before" {
+  (lowest, highest, words) = each<(Int?, Int?, Str)>(
+    (-180, 720, "from 3 min before to 12 min after"),
+    (60, 120, "1 to 2 min after"),
+    (0, 180, "0 to 3 min after"),
+    (-480, -360, "6 to 8 min before"),
+    (-120, 0, "0 to 2 min before"),
+    (30, 30, "exactly 30 s after"),
+    (-30, -30, "exactly 30 s before"),
+    (0, 0, "same time"),
+    (300, none, "at least 5 min after"),
+    (0, none, "not before"),
+    (-60, none, "at most 1 min before, or any amount after"),
+    (none, 60, "at most 1 min after, or any amount before"),
+    (none, 0, "not after"),
+    (none, -60, "at least 1 min before"),
+    (none, none, "unknown"),
+  )
+  expect since_text(Range { earliest: lowest else -horizon, latest: highest else horizon }) == words
+}
+
 test "a conclusion leads up to the name of its clock" {
   (measure, is_at_least, seconds, words) = each<(Measure, Bool, Int, Str)>(
     (:time(0, none), true, 60, "at 00:01 or later"),

@@ -5,7 +5,9 @@ import ../rules/events { Event, also_certain, just_before, merge, order, unorder
 import ../rules/incident { Incident, Team }
 import ../rules/timeline { Standing, Timeline }
 import ./naming { entry_names }
-import ./phrases { cite, conflict_summary, listed, offsets_text, order_text, predicate, range_text }
+import ./phrases {
+  cite, conflict_summary, listed, offsets_text, order_text, predicate, range_text, since_text,
+}
 
 pub const reading_note = "Each event happened at some moment within its range. A row's place in the list isn't evidence of order: one event follows another only where the accepted statements force it. “Certainly after” names only the nearest such events. “Also certain” names each event that this one was at the same time as, not before or not after, where “not before” and “not after” allow the same moment. “No certain order with” names those that could fall on either side."
 
@@ -14,6 +16,7 @@ pub const clocks_note = "The timeline is on the reference clock. These are the o
 pub data Row {
   lead: Int,
   when: Text,
+  since_start: Text?,
   what: Text,
   told_by: Text,
   follows: Text,
@@ -24,8 +27,9 @@ pub data Row {
 pub Row is fields.Fields
 
 // Each of a row's fields, with its heading.
-pub const headings = [
+const all_headings = [
   ("when", "When"),
+  ("since_start", "Since start"),
   ("what", "What happened"),
   ("told_by", "Told by"),
   ("follows", "Certainly after"),
@@ -36,8 +40,14 @@ pub const headings = [
 pub data Line { key citation: Text, text: Text }
 pub data Section { key heading: Text, lines: List<Line> }
 
-// `clocks` has a line for each named clock.
-pub data Report { title: Text, rows: List<Row>, clocks: List<Text>, sections: List<Section> }
+// `start_note` names the start, if there is one. `clocks` has a line for each named clock.
+pub data Report {
+  title: Text,
+  start_note: Text?,
+  rows: List<Row>,
+  clocks: List<Text>,
+  sections: List<Section>,
+}
 
 pub fn Report.of(incident: Incident, timeline: Timeline) -> Report {
   events = merge(timeline)
@@ -45,6 +55,7 @@ pub fn Report.of(incident: Incident, timeline: Timeline) -> Report {
   rows = events.map(event => Row {
     lead: event.lead,
     when: range_text(event.range),
+    since_start: incident.start.map(start => since_cell(timeline, start, event)),
     what: event_name(names, event),
     told_by: tellers(incident, event),
     follows: event_names(names, just_before(timeline, events, event)),
@@ -66,10 +77,22 @@ pub fn Report.of(incident: Incident, timeline: Timeline) -> Report {
 
   Report {
     title: incident.title,
+    start_note: incident.start.map(start => {
+      "The start is “{names[start]}”. “Since start” gives how long after it each event happened."
+    }),
     rows,
     clocks,
     sections: sections.filter(it => not it.lines.is_empty()),
   }
+}
+
+// With no start, there's no "Since start" column.
+pub fn Report.headings(self) -> List<(Str, Str)> {
+  all_headings.filter(((field, _)) => field != "since_start" or @start_note is not none)
+}
+
+fn since_cell(timeline: Timeline, start: Size, event: Event) -> Text {
+  if event.entries.has(start) { "start" } else { since_text(timeline.since(start, event.lead)) }
 }
 
 fn event_names(names: [Text], events: [Event]) -> Text {
@@ -120,16 +143,13 @@ fn statement_text(names: [Text], clocks: [Text], timeline: Timeline, at: Size) -
 
 pub fn Report.markdown(self) -> Text {
   var text = "# {escaped(@title)}\n\n{reading_note}\n\n"
+  if @start_note is some(note) { text += "{escaped(note)}\n\n" }
+  headings = @headings()
   text += table_row(headings.map(it => "{it.1}")) + "|" + "---|".repeat(headings.size) + "\n"
   for row in @rows {
-    text += table_row([
-      row.when,
-      row.what,
-      row.told_by,
-      row.follows,
-      row.also_certain,
-      row.unordered,
-    ])
+    var cells: List<Text> = [row.when]
+    if row.since_start is some(since) { cells.push(since) }
+    text += table_row(cells + [row.what, row.told_by, row.follows, row.also_certain, row.unordered])
   }
 
   if not @clocks.is_empty() { text += "\n## Clocks\n\n{clocks_note}\n\n" }

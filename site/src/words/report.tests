@@ -88,3 +88,31 @@ test "the Markdown gives each clock's offsets, and each reading as it was read" 
 
     """
 }
+
+test "with a start, the Markdown names it and has its column" {
+  var incident = incident_of(
+    ["Restart", "<b>|c", "Alert"],
+    [between(0, 60, 300), same(0, 1), later(2, 60, 120, 0)],
+  )
+  incident.set_start(1)
+
+  expect Report.of(incident, incident.timeline()).markdown() == """
+    # Drill
+
+    {reading_note}
+
+    The start is “\\<b>\\|c”. “Since start” gives how long after it each event happened.
+
+    | When | Since start | What happened | Told by | Certainly after | Also certain | No certain order with |
+    |---|---|---|---|---|---|---|
+    | 00:01–00:05 | start | Restart / \\<b>\\|c | Network and Database | — | — | — |
+    | 00:02–00:07 | 1 to 2 min after | Alert | Network | Restart / \\<b>\\|c | — | — |
+
+    ## Accepted statements
+
+    - `#1` “Restart” between 00:01 and 00:05.
+    - `#2` “Restart” is the same event as “\\<b>\\|c”.
+    - `#3` “Alert” 1 to 2 min after “Restart”.
+
+    """
+}
