@@ -29,7 +29,7 @@ An offset statement gives a lowest and a highest offset, with a minus sign for b
 
 ### Time since the start
 
-In the review, choose one entry as the **Start**, or "None" to clear it. The shared timeline, its Markdown and the printout then name it, and have a "Since start" column after "When". The start's row says "start". Every other row has the range of how long after the start that event happened, worded as an offset is: "1 to 2 min after", "exactly 30 s before", "same time" or "unknown". That can be tighter than the two rows' times suggest, since it uses all that the accepted statements say.
+In the review, choose one entry as the **Start**, or "No start" to clear it. The shared timeline, its Markdown and the printout then name it, and have a "Since start" column after "When". The start's row says "start". Every other row has the range of how long after the start that event happened, worded as an offset is: "1 to 2 min after", "exactly 30 s before", "same time" or "unknown". That can be tighter than the two rows' times suggest, since it uses all that the accepted statements say.
 
 The start isn't a statement, and changes no statement, range, offset or order. It stays with the entry that you chose, through joining and parting, until you change it, clear it or delete that entry. Choosing or clearing it is one step of Undo, and saves and files keep it.
 

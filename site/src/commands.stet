@@ -29,6 +29,8 @@ pub fn remove_entry(entry: Size) {
   toasts.show("Deleted “{name}” and {mentions.with_noun("statement", "statements")}.")
 }
 
+pub fn set_start(start: Size?) { _ = desk.change(incident => incident.set_start(start)) }
+
 // As with an entry, a new clock's first statement can't contradict anything.
 pub fn add_clock(name: Str, first_fact: Fact?, source: Str) {
   desk.change(incident => {

@@ -132,8 +132,8 @@ spec fn is_group(event: Event, lead_of: [Size]) -> Bool {
     }
 }
 
-// The range, the order and the time since the start that are given for a row are never wrong for one
-// of its entries.
+// The range, the order and the time since the start that are given for a row are never wrong for
+// one of its entries.
 pub proof fn joined_entries_agree(timeline: Timeline, lead: Size, entry: Size, other: Size) {
   require lead < timeline.entry_count
     and entry < timeline.entry_count

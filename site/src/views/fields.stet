@@ -115,12 +115,16 @@ view OffsetFields(edit draft: StatementDraft) {
 pub view EntrySelect(edit chosen: Size?, left_out: Size? = none, ...select) {
   <select value={edit @chosen} ...>
     <option value="">"Choose an event…"</option>
-    for team in Team.all {
-      <optgroup label={desk.incident.team_name(team)}>
-        for entry in desk.incident.entries_of(team) if entry != left_out {
-          <option value="{entry}">{desk.names[entry]}</option>
-        }
-      </optgroup>
-    }
+    <EntryOptions left_out={left_out}/>
   </select>
+}
+
+pub view EntryOptions(left_out: Size? = none) {
+  for team in Team.all {
+    <optgroup label={desk.incident.team_name(team)}>
+      for entry in desk.incident.entries_of(team) if entry != left_out {
+        <option value="{entry}">{desk.names[entry]}</option>
+      }
+    </optgroup>
+  }
 }

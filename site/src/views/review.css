@@ -12,5 +12,7 @@
   .review:has(.start-note) :global(td.wrap) { min-inline-size: 4.6rem; }
 }
 
+.start-choice { max-inline-size: 24rem; }
+
 .record ul { display: grid; gap: 0.4rem; margin: 0; padding: 0; }
 .record li { display: flex; gap: 0.6rem; align-items: baseline; margin: 0; break-inside: avoid; }

@@ -3,9 +3,11 @@ import browser
 import icons { Icon }
 import extra/data_table
 import widgets/toasts
+import ../commands
 import ../desk
 import ../words/report { Report, Section, clocks_note, reading_note }
 import ./chart { Chart }
+import ./fields { EntryOptions }
 
 live review = Report.of(desk.incident, desk.timeline)
 
@@ -39,12 +41,23 @@ pub view Review() {
         <Exports/>
       </header>
       <p class="muted">{reading_note}</p>
+      if not @review.rows.is_empty() { <StartChoice/> }
       if @review.start_note is some(note) { <p class="start-note">{note}</p> }
       <data_table.Table table={@table} label="Shared timeline" empty="There are no events yet."/>
     </section>
     if not @review.clocks.is_empty() { <ClockRecord lines={@review.clocks}/> }
     for section in @review.sections { <Record section={section}/> }
   </div>
+}
+
+view StartChoice() {
+  <label class="start-choice screen-only">
+    "Start"
+    <select value={desk.incident.start} on.change={commands.set_start(value)}>
+      <option value="">"No start"</option>
+      <EntryOptions/>
+    </select>
+  </label>
 }
 
 view Exports() {

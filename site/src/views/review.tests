@@ -132,7 +132,9 @@ test "the review and the printout give the clocks, and say which one the timelin
 test "with a start, the review and the printout name it and have its column" {
   tab = open_incident(Incident { ..example.checkout_outage(), start: 3 })
   tab.click("Review")
-  tab.set_printing(each(false, true))
+  is_printing = each(false, true)
+  tab.set_printing(is_printing)
+  expect tab.is_visible("Start") == not is_printing
   expect tab.is_visible(
     "The start is “Routes come back”. “Since start” gives how long after it each event happened."
   )

@@ -1,0 +1,239 @@
+// Whole sessions with a start, from choosing it to reading the review's "Since start" column.
+import json
+import test_tabs { BrowserTab, css, open_tab }
+import ../helpers { add_clock, open_incident }
+import ../rules/incident { Incident, incident_of }
+
+with test_tabs
+
+// Each row's "What happened" and "Since start".
+fn column(tab: BrowserTab) -> List<(Text, Text)> {
+  tab.click("Review")
+  expect tab.texts(css("th"))[..3] == ["When", "Since start", "What happened"]
+  tab.texts(css("tbody td")).chunks(7).list().map(row => (row[2], row[1]))
+}
+
+fn choose_start(tab: BrowserTab, name: Str) {
+  tab.click("Review")
+  tab.type("Start", name)
+}
+
+fn expect_start(tab: BrowserTab, name: Str) {
+  expect tab.has_text(css(".start-note"), "The start is “{name}”.")
+}
+
+fn expect_no_start(tab: BrowserTab) {
+  tab.click("Review")
+  expect tab.count(css("th")) == 6 and tab.count(css(".start-note")) == 0
+  expect tab.value("Start") == ""
+}
+
+fn in_merge(tab: BrowserTab, labels: [Str]) {
+  tab.click("Merge")
+  for label in labels { tab.click(label) }
+}
+
+fn add_event(tab: BrowserTab, label: Str, times: (Str, Str)?, clock: Str? = none) {
+  in_merge(tab, ["Add Network event"])
+  tab.type("What happened", label)
+  if times is some((earliest, latest)) {
+    tab.type("Earliest", earliest)
+    tab.type("Latest", latest)
+  } else {
+    tab.click("Not known yet")
+  }
+
+  if clock is some(name) { tab.type("Read from", name) }
+  tab.click("Add")
+}
+
+fn markdown(tab: BrowserTab) -> Text {
+  tab.click("Copy as Markdown")
+  tab.copied() else panic("it has just been copied")
+}
+
+fn saved_file(tab: BrowserTab) -> Text {
+  tab.click("More for this incident")
+  tab.click("Save to a file")
+  tab.downloads().last()?.text() else panic("it has just been saved")
+}
+
+fn open_example_with_start() -> BrowserTab {
+  tab = open_tab("/")
+  in_merge(tab, ["More for #8", "Loosen or edit…"])
+  tab.type("Earliest", "14:06")
+  tab.type("Latest", "14:06")
+  tab.click("Save")
+  choose_start(tab, "Replica loses the primary")
+  tab
+}
+
+const example_column: List<(Text, Text)> = [
+  ("Firmware push starts", "6 to 8 min before"),
+  ("Core switch restarts / Replica loses the primary", "start"),
+  ("Packet-loss alert fires", "1 to 2 min after"),
+  ("Writes start timing out", "0 to 3 min after"),
+  ("Routes come back", "5 to 10 min after"),
+  ("Failover to the standby", "8 to 12 min after"),
+  ("Traffic surges to site B", "11 to 19 min after"),
+  ("Replica reconnects", "15 to 20 min after"),
+  ("Checkout recovers", "16 to 27 min after"),
+  ("All-clear is called", "21 to 34 min after"),
+]
+
+test "each row says how long after the start it was, on the page and in the Markdown" {
+  tab = open_example_with_start()
+  expect column(tab) == example_column and tab.count(css(".record .cite")) == 15
+  expect_start(tab, "Replica loses the primary")
+  lines = markdown(tab).lines().map(line => "{line}")
+  expect lines.has(tab.texts(css(".start-note"))[0])
+  expect lines.filter(line => line.starts_with("| "))
+    == tab.texts(css("th, td")).chunks(7).list().map(row => "| {row.join(" | ")} |")
+}
+
+test "the start stays with the chosen entry when its row is parted" {
+  tab = open_example_with_start()
+  in_merge(tab, ["Withdraw #14"])
+  parted = column(tab)
+  expect parted.has(("Replica loses the primary", "start"))
+  expect parted.has(("Core switch restarts", "from 8 min before to 2 min after"))
+  expect parted.has(("Routes come back", "from 3 min before to 12 min after"))
+  in_merge(tab, ["Restore #14"])
+  expect column(tab) == example_column
+}
+
+test "the start outlasts deleting another entry, a reload and a file, and goes with its own" {
+  tab = open_example_with_start()
+  in_merge(tab, ["More for Firmware push starts", "Delete event"])
+  expect column(tab) == example_column[1..]
+  expect_start(tab, "Replica loses the primary")
+  tab.reload()
+  expect column(tab) == example_column[1..]
+
+  another = open_tab("/", browser: "colleague")
+  another.add_file("outage.json", "application/json", saved_file(tab).bytes)
+  another.type("Open", "outage.json")
+  expect column(another) == example_column[1..]
+  expect_start(another, "Replica loses the primary")
+
+  in_merge(tab, ["More for Replica loses the primary", "Delete event"])
+  expect_no_start(tab)
+  tab.click("Undo")
+  expect column(tab) == example_column[1..] and tab.value("Start") == "5"
+  expect_start(tab, "Replica loses the primary")
+}
+
+test "the column follows new events, and changing the start is one step of Undo" {
+  tab = open_incident(Incident.blank("Drill"))
+  add_event(tab, "Deploy", ("23:50", "23:50"))
+  choose_start(tab, "Deploy")
+  add_event(tab, "Canary fails", ("23:49:30", "23:49:30"))
+  add_event(tab, "Flag flips", ("23:50", "23:50"))
+  add_event(tab, "Page sent", ("23:55", ""))
+  add_event(tab, "Rollback", ("00:10 +1d", "00:20 +1d"))
+  add_event(tab, "Ticket filed", none)
+  from_deploy: List<(Text, Text)> = [
+    ("Canary fails", "exactly 30 s before"),
+    ("Deploy", "start"),
+    ("Flag flips", "same time"),
+    ("Rollback", "20 to 30 min after"),
+    ("Ticket filed", "unknown"),
+    ("Page sent", "at least 5 min after"),
+  ]
+  expect column(tab).sorted() == from_deploy.sorted()
+
+  choose_start(tab, "Canary fails")
+  expect column(tab)[..2] == [("Canary fails", "start"), ("Deploy", "exactly 30 s after")]
+  tab.click("Undo")
+  expect column(tab).sorted() == from_deploy.sorted() and tab.value("Start") == "0"
+}
+
+test "a reading from another clock is corrected by its offset" {
+  tab = open_incident(Incident.blank("Drill"))
+  add_event(tab, "Link drops", ("14:00", "14:00"))
+  choose_start(tab, "Link drops")
+  tab.click("Merge")
+  add_clock(tab, "New York", ("-5h", "-5h"))
+  add_event(tab, "Customer calls", ("09:12", "09:15"), clock: "New York")
+  expect column(tab) == [("Link drops", "start"), ("Customer calls", "12 to 15 min after")]
+  in_merge(tab, ["Withdraw #2"])
+  expect column(tab) == [("Link drops", "start"), ("Customer calls", "unknown")]
+}
+
+test "a start changes no other column, and once it's cleared it leaves no trace" {
+  set_time_limit(120s)
+  tab = open_tab("/")
+  expect_no_start(tab)
+  (cells, chart) = (tab.texts(css("th, td")), tab.texts(css(".chart")))
+  before = (tab.texts(css(".review")), markdown(tab), saved_file(tab))
+  choose_start(tab, each("Firmware push starts", "Replica loses the primary", "Checkout recovers"))
+  expect tab.texts(css("th, td")).chunks(7).list().flat_map(row => row[..1] + row[2..]) == cells
+  expect tab.texts(css(".chart")) == chart
+  chosen = column(tab)
+
+  choose_start(tab, "No start")
+  expect (tab.texts(css(".review")), markdown(tab), saved_file(tab)) == before
+  tab.click("Undo")
+  expect column(tab) == chosen
+  tab.press_in("Start", "ctrl+z")
+  expect_no_start(tab)
+  expect tab.is_disabled("Undo")
+}
+
+test "the start outlasts renaming, and a new incident has none" {
+  tab = open_example_with_start()
+  in_merge(tab, ["More for Replica loses the primary", "Rename…"])
+  tab.type(css("dialog input[autofocus]"), "Primary is lost")
+  tab.click("Save")
+  in_merge(tab, ["More for this incident", "Rename the incident or its teams…"])
+  tab.type("Title", "Checkout outage")
+  tab.click("Save")
+  tab.click("Review")
+  expect_start(tab, "Primary is lost")
+
+  in_merge(tab, ["New incident"])
+  tab.type("Title", "Drill")
+  tab.click("Save")
+  add_event(tab, "Deploy", none)
+  expect_no_start(tab)
+}
+
+test "the field shows an opened file's start, though it's at the same position in the other team" {
+  tab = open_incident(Incident { ..incident_of(["Restart", "Alert"], []), start: 1 })
+  tab.click("Review")
+  var other = Incident { ..incident_of(["Deploy", "Rollback"], []), start: 1 }
+  other.entries[1].team = :first
+  tab.add_file("outage.json", "application/json", json.encode(other).bytes)
+  tab.type("Open", "outage.json")
+  tab.click("Open it")
+  expect_start(tab, "Rollback")
+  expect tab.value("Start") == "1"
+}
+
+test "two tabs share the start, and it follows a deletion in either" {
+  (one, another) = (open_example_with_start(), open_tab("/"))
+  in_merge(another, ["More for Firmware push starts", "Delete event"])
+  expect column(one) == example_column[1..] and one.value("Start") == "5"
+  choose_start(another, "No start")
+  expect_no_start(one)
+}
+
+test "a tab that missed another's change doesn't choose a start, or show one" {
+  tab = open_incident(incident_of(["Restart", "Alert"], []))
+  tab.click("Review")
+  theirs = json.encode(incident_of(["Deploy", "Restart", "Alert"], []))
+  tab.store(:unsent, "incident", theirs, is_heard: false)
+  tab.type("Start", "Alert")
+  expect tab.stored(:unsent, "incident") == theirs
+  expect tab.is_visible("Another tab had changed the incident, so that wasn't done.")
+  expect_no_start(tab)
+}
+
+test "a start with a long name fits a phone" {
+  name = "db-replica-eu-west-".repeat(8)
+  tab = open_incident(incident_of([name, "Alert"], []))
+  tab.resize(360, 740)
+  choose_start(tab, name)
+  expect_start(tab, name)
+  expect not tab.overflows_horizontally(css("html"))
+}
