@@ -11,7 +11,7 @@ import ./rules/model {
 import ./rules/network { horizon }
 import ./rules/timeline { Range, Standing }
 import ./words/clock { time_text }
-import ./words/phrases { offsets_text, order_text, range_text }
+import ./words/phrases { offsets_text, order_text, range_text, since_text }
 
 with test_tabs
 
@@ -60,7 +60,7 @@ fn subject_of(said: Said) -> Text {
 // An edit can't move a statement to another subject either. The rules' own test takes all the
 // steps.
 fn is_offered(step: Step, model: Model) -> Bool {
-  at = model.position(step) else return step is (:enter_anew(_) | :add_anew(_))
+  at = model.position(step) else return step is (:enter_anew(_) | :add_anew(_) | :start_from(_))
   match step {
     :say(said) => said is :same(_) or can_be_typed(said)
     :restate(_, said) => {
@@ -114,7 +114,11 @@ fn take_step(tab: BrowserTab, step: Step, model: Model) {
       expect cited == model.readings(dial).map(at => at + 1)
       tab.click("Close")
     }
-    :start_from(_) => panic("the page doesn't offer it")
+    :start_from(name) => {
+      tab.click("Review")
+      tab.type("Start", name?.name else "No start")
+      tab.click("Merge")
+    }
   }
 }
 
@@ -188,8 +192,14 @@ test "the buttons, the chart and the review agree with a search of every schedul
 
   tab = open_incident(Model { clocks, record: file }.incident())
   var model = Model.of(file, clocks: clocks)
-  for _ in 0..16 {
-    step = draw_step(edit rng, clocks)
+  var steps = List.filled_by(16, _ => draw_step(edit rng, clocks))
+
+  // One time in four, the start is cleared.
+  for _ in 0..2 {
+    steps.insert(rng.below(steps.size), :start_from(copy Name.all.get(rng.below(4))))
+  }
+
+  for step in steps {
     if not is_offered(step, model) { continue }
     take_step(tab, step, model)
     if model.turns_away(step) {
@@ -222,12 +232,20 @@ test "the buttons, the chart and the review agree with a search of every schedul
   expect tab.texts(css("[aria-label=Clocks] li"))
     == List.filled_by(offsets.size, at => "“{model.clocks[at].name}”: {offsets[at]}.")
   cells = tab.texts(css("tbody td"))
+  has_start = model.start is not none
+  expect tab.texts(css("th")).has("Since start") == has_start
   for entry, name in model.names {
     found = findings[entry]
     when = range_text(range_between(found.ends))
-    rows = cells.chunks(6).list().filter(row => row[1].contains(name.name))
-    [[time, what, _, follows, certain, unordered]] = rows else panic("an entry should have one row")
-    expect time == when and range_of(tab, name.name) == when
+    what_at = if has_start { 2 } else { 1 }
+    rows = cells.chunks(what_at + 5).list().filter(row => row[what_at].contains(name.name))
+    [row] = rows else panic("an entry should have one row")
+    [what, _, follows, certain, unordered] = row[what_at..] else panic("a row is too short")
+    if model.start is some(start) and found.since_start is some(ends) {
+      expect row[1] == if found.row.has(start) { "start" } else { since_text(range_between(ends)) }
+    }
+
+    expect row[0] == when and range_of(tab, name.name) == when
     expect names_in(what, model) == found.row
     expect names_in(follows, model) == found.follows
     expect names_in(unordered, model) == found.unordered
