@@ -46,10 +46,12 @@ A *schedule* gives every event an exact time and every clock one offset, by whic
 | "Also certain" has exactly the other events that aren't in that column, and neither precede this one nor follow it. | `also_certain` |
 | A range covers the event's time in every possible schedule, and some possible schedule reaches each of its ends. | `Timeline.range` |
 | A clock's range covers its offset in every possible schedule, and some possible schedule reaches each of its ends. | `Timeline.offsets` |
-| An end counts as open exactly when the event, or the offset, could lie some 15,000 years out on that side. † | `open_ends_are_unbounded`, `open_offsets_are_unbounded` |
+| A time since the start covers how long after it the event is in every possible schedule, and some possible schedule reaches each of its ends. | `Timeline.since` |
+| It's wholly after the start, or wholly before, exactly when that order is forced. It's never wider than subtracting the start's range from the event's would give. | `since_agrees_with_the_review` |
+| An end counts as open exactly when the event, the offset or the time since the start could lie some 15,000 years out on that side. † | `open_ends_are_unbounded`, `open_offsets_are_unbounded`, `open_times_since_are_unbounded` |
 | Two accepted readings from one clock keep their events at least as far apart, in that order, as they read, whatever its offset. | `readings_keep_their_distance` |
 | An event's range is within any accepted reading of it, less any accepted offset of that clock. So a clock that's ahead puts it earlier. | `a_reading_is_corrected` |
-| Each entry is in exactly one row, with just the entries that accepted pairings join it to, and they share its range and order. A row has nothing but entries, so never a clock. No row is below one that it precedes, or that it's "not after". | `merge`, `joined_entries_agree` |
+| Each entry is in exactly one row, with just the entries that accepted pairings join it to, and they share its range, its order and its time since the start. A row has nothing but entries, so never a clock. No row is below one that it precedes, or that it's "not after". | `merge`, `joined_entries_agree` |
 | No two entries have the same name, even apart from case, spacing and invisible characters. Each name begins with its entry's label. | `entry_names` |
 
 | Changes | Where |
@@ -60,7 +62,9 @@ A *schedule* gives every event an exact time and every clock one offset, by whic
 | Withdrawing a statement gives exactly the ranges, offsets and order of the incident without it. It never narrows an event's range or a clock's, adds an order or changes another statement. | `Incident.withdraw`, revisions.stet |
 | Deleting a statement changes no other. Deleting an event takes just the statements that mention it, and the rest keep their standing and their meaning. | `Incident.erase`, `remove_entry` |
 | Deleting a clock is declined exactly if a time of any standing is read from it, and then changes nothing. `readings` finds just those statements, for the page to cite. Otherwise it takes just its offset statements, and the rest keep their standing and their meaning. | `Incident.remove_clock` |
-| Opening a file keeps its statements as its JSON gives them, except that an accepted one is refused exactly if the accepted ones above it rule it out. | `Incident.read`, `Timeline.new` |
+| Choosing, changing or clearing the start changes nothing else in the incident, and no range, offset or order. | `Incident.set_start` |
+| Deleting an entry clears the start exactly if it's that entry, and otherwise leaves it with the same one. Adding an entry, adding or deleting a clock, and every change to a statement or a pairing leave it alone. | `Incident.remove_entry`, and each of those changes |
+| Opening a file keeps its start and its statements as its JSON gives them, except that an accepted one is refused exactly if the accepted ones above it rule it out. | `Incident.read`, `Timeline.new` |
 | A file over 200 events, 600 statements or 20 clocks, or with a clock's name blank or repeated, is refused before its timeline is worked out. Any other that can be read opens, unless an unknown field is found in it. Finding those is only tested. | `read_file` |
 | No change takes the incident past any limit, or further past one. That leaves out Undo and Redo, which only bring back what it was, and another tab's save. | `take_step`, in desk.stet |
 
@@ -88,7 +92,8 @@ A *schedule* gives every event an exact time and every clock one offset, by whic
 - that each button calls the right rule, and that the chart and the review show its answers
 - that a chain, or the reasons for a range or an order, has no needless link, and that a suggested loosening is the least that opens it
 - reading and writing times and offsets, the wording, and the Markdown
-- that the forms decline a clock's name that's blank or taken, and that a file is refused if it lacks a clock that it uses
+- that the forms decline a clock's name that's blank or taken, and that a file is refused if it lacks a clock that it uses, or the entry that's its start
+- which row says "start", that renaming keeps the start, and that clearing it leaves the review, its Markdown and the file as they were
 - that adding or deleting a clock moves no other range
 - that the example's file from before there were clocks is read, written and reviewed as it was then
 - that an edit that's turned away, a refused file and a declined addition leave the open incident, its save and Undo as they were
@@ -96,7 +101,7 @@ A *schedule* gives every event an exact time and every clock one offset, by whic
 - the outlines without pairings, the drawing, saving, files and undo
 - that the review never draws a preview, and that a menu closes when its row may have moved
 
-Three tests compare the code with a search of every schedule, which has its own idea of what a statement means. rules/brute_force.tests has four events and two clocks within a closed range. rules/model.tests has three events that may have open ends or no time, both with two such clocks and with none, and makes every kind of change to a file that may contradict itself. commands.tests makes such changes on the page, by clicking and typing.
+Three tests compare the code with a search of every schedule, which has its own idea of what a statement means. rules/brute_force.tests has four events and two clocks within a closed range. rules/model.tests has three events that may have open ends or no time, both with two such clocks and with none, and makes every kind of change, the start's among them, to a file that may contradict itself. commands.tests makes such changes on the page, by clicking and typing.
 
 No test kills the browser. One checks that a change goes to the storage that outlasts a crash, and the crash itself was tried by hand.
 
@@ -112,6 +117,8 @@ No test kills the browser. One checks that a change goes to the storage that out
 - A clock can't be deleted while a time of any standing is read from it. Otherwise it goes with its offset statements.
 - A time since the start that's open on one side is worded as such an offset is: "not before", "not after", or "at most 1 min before, or any amount after". An event that's at the same time as the start, but isn't joined to it, says "same time".
 - The sentence that names the start names the chosen entry alone, even if it's joined to others.
+- Choosing a start is a change like any other, so it ends the chart's "was…" notes on what the last change moved.
+- A printout with a start has its table in smaller type, so that seven columns fit.
 - A file whose start isn't one of its entries is refused, with the general message. So is one with a statement that uses a clock that it lacks.
 - Any statement that doesn't fit is refused, as a pairing is. It stays on the record with no effect. It's never accepted unasked, since withdrawing its opponent could then narrow a range. Changing what it says counts as asking.
 - An edit or a loosening of an accepted statement isn't saved if it doesn't fit. The form stays open, and says what it conflicts with. To put that wording on the record, withdraw the statement first.
