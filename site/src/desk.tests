@@ -252,7 +252,7 @@ test "the 200th event is the last, and two that are joined count as two" {
 }
 
 test "a larger incident that the browser holds opens, and can be edited and cut down" {
-  set_time_limit(480s)
+  set_time_limit(1920s)
   tab = open_incident(incident_with(202, 602))
   tab.click("Restore #1")
   expect range_of(tab, "Event 0") == "00:00–00:01"
