@@ -14,6 +14,7 @@ pub fn entry_names(incident: Incident) -> List<Text> {
   told = Set.of(incident.entries.map(entry => (entry.team, look(entry.label))))
   var names = List<Text>(), taken = Set<Text>()
   for entry in incident.entries {
+    // The names so far all look different, and `taken` has each of their looks.
     invariant names.all_distinct(name => look(name))
     invariant every name in names { taken.has(look(name)) }
 
