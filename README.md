@@ -35,63 +35,66 @@ The start isn't a statement, and changes no statement, range, offset or order. I
 
 ## The rules, and what's proved
 
-A *schedule* gives every event an exact time and every clock one offset, by which all its readings are off. It's *possible* if all the accepted statements are true of it. These are proved in site/src/rules. Those marked † are proved for up to 5,000 entries and clocks, and the rest for any number.
+An *entry* is an event as one team tells it. A statement's *standing* is accepted, refused or withdrawn. A *schedule* gives every event an exact time and every clock one offset, and it's *possible* if all the accepted statements are true of it.
+
+The rules in these tables are proved in site/src/rules. The proofs start from the statements as they're stored, and end at the answers. **Reading what you type, and wording and drawing the answers, are only tested.**
 
 | Order and ranges | Where |
 |-|-|
-| One event precedes another exactly when it's earlier in every possible schedule. | `Timeline.precedes`, `order` |
+| One event precedes another, which the chart calls "before", exactly when it's earlier in every possible schedule. | `Timeline.precedes`, `order` |
 | Otherwise the chart's verdict is "same time" if neither can be earlier, "either way" if both can, and "not after" or "not before" if just one can. | `order` |
 | "Certainly after" has only events that precede this one, with none known to come between. Whatever else precedes it precedes one of those. | `just_before` |
 | "No certain order with" has exactly the events that could be earlier than this one, and could be later. | `unordered_with` |
-| "Also certain" has exactly the other events that aren't in that column, and neither precede this one nor follow it. | `also_certain` |
-| A range covers the event's time in every possible schedule, and some possible schedule reaches each of its ends. | `Timeline.range` |
-| A clock's range covers its offset in every possible schedule, and some possible schedule reaches each of its ends. | `Timeline.offsets` |
-| A time since the start covers how long after it the event is in every possible schedule, and some possible schedule reaches each of its ends. | `Timeline.since` |
-| It's wholly after the start, or wholly before, exactly when that order is forced. It's never wider than subtracting the start's range from the event's would give. | `since_agrees_with_the_review` |
-| An end counts as open exactly when the event, the offset or the time since the start could lie some 15,000 years out on that side. † | `open_ends_are_unbounded`, `open_offsets_are_unbounded`, `open_times_since_are_unbounded` |
-| Two accepted readings from one clock keep their events at least as far apart, in that order, as they read, whatever its offset. | `readings_keep_their_distance` |
-| An event's range is within any accepted reading of it, less any accepted offset of that clock. So a clock that's ahead puts it earlier. | `a_reading_is_corrected` |
-| Each entry is in exactly one row, with just the entries that accepted pairings join it to, and they share its range, its order and its time since the start. A row has nothing but entries, so never a clock. No row is below one that it precedes, or that it's "not after". | `merge`, `joined_entries_agree` |
+| "Also certain" has exactly the other events whose verdict is "same time", "not before" or "not after". | `also_certain` |
+| A range is exact: no possible schedule falls outside it, and each of its ends is possible. That goes for an event's time, a clock's offset and a time since the start. | `Timeline.range`, `offsets`, `since` |
+| A time since the start is wholly after it, or wholly before, exactly when that order is forced. It's never wider than you'd get by subtracting the two events' ranges. | `since_agrees_with_the_review` |
+| An end of a range is open exactly when the statements allow it to be some 15,000 years out. | `open_ends_are_unbounded`, `open_offsets_are_unbounded`, `open_times_since_are_unbounded` |
+| Two accepted readings from one clock keep their order and the least time between them, however far off the clock is. | `readings_keep_their_distance` |
+| A reading is corrected by its clock's accepted offsets, so a clock that's ahead puts the event earlier than it read. | `a_reading_is_corrected` |
+| Each entry is in exactly one row, with just the entries that accepted pairings join it to. They share its range, its order and its time since the start. A clock has no row. | `merge`, `joined_entries_agree` |
+| No row is below one that it precedes, or that it's "not after". | `merge` |
 | No two entries have the same name, even apart from case, spacing and invisible characters. Each name begins with its entry's label. | `entry_names` |
 
 | Changes | Where |
 |-|-|
 | A pairing, a new statement, a restored one or a new wording of a refused one is refused exactly if it would leave no schedule possible, and no other statement changes. So the timeline is never impossible. | `Incident.join`, `state`, `amend`, `accept` |
 | An edit of an accepted statement is turned away exactly if it would leave no schedule possible, and then changes nothing. No edit turns an accepted statement into a refused one. | `Incident.amend` |
-| Any other edit takes the place of the old wording. A withdrawn statement stays withdrawn, and an edit of the source alone changes nothing else. | `Incident.amend` |
+| An edit that isn't turned away takes the place of the old wording. A withdrawn statement stays withdrawn, and an edit of the source alone changes nothing else. | `Incident.amend` |
 | Withdrawing a statement gives exactly the ranges, offsets and order of the incident without it. It never narrows an event's range or a clock's, adds an order or changes another statement. | `Incident.withdraw`, revisions.stet |
 | Deleting a statement changes no other. Deleting an event takes just the statements that mention it, and the rest keep their standing and their meaning. | `Incident.erase`, `remove_entry` |
-| Deleting a clock is declined exactly if a time of any standing is read from it, and then changes nothing. `readings` finds just those statements, for the page to cite. Otherwise it takes just its offset statements, and the rest keep their standing and their meaning. | `Incident.remove_clock` |
+| Deleting a clock is declined exactly if a time of any standing is read from it. Then nothing changes, and just those statements are cited. Otherwise it takes just its offset statements, and the rest keep their standing and their meaning. | `Incident.remove_clock`, `readings` |
 | Choosing, changing or clearing the start changes nothing else in the incident, and no range, offset or order. | `Incident.set_start` |
 | Deleting an entry clears the start exactly if it's that entry, and otherwise leaves it with the same one. Adding an entry, adding or deleting a clock, and every change to a statement or a pairing leave it alone. | `Incident.remove_entry`, and each of those changes |
-| Opening a file keeps its start and its statements as its JSON gives them, except that an accepted one is refused exactly if the accepted ones above it rule it out. | `Incident.read`, `Timeline.new` |
-| A file over 200 events, 600 statements or 20 clocks, or with a clock's name blank or repeated, is refused before its timeline is worked out. Any other that can be read opens, unless an unknown field is found in it. Finding those is only tested. | `read_file` |
-| No change takes the incident past any limit, or further past one. That leaves out Undo and Redo, which only bring back what it was, and another tab's save. | `take_step`, in desk.stet |
+| Opening a file keeps its start and its statements. The one change is that an accepted statement is refused, exactly if the accepted ones above it rule it out. | `Incident.read`, `Timeline.new` |
+| A file over 200 events, 600 statements or 20 clocks, or with a clock's name blank or repeated, is refused before its timeline is worked out. Any other that can be read opens, unless an unknown field is found in it. Reading its JSON and finding unknown fields are only tested. | `read_file` |
+| No change takes the incident past those limits, or further past one. This doesn't cover Undo, Redo or another tab's save. | `take_step`, in desk.stet |
 
 | Explanations | Where |
 |-|-|
-| Whatever doesn't fit has a chain of accepted statements that rule it out by themselves, and none is cited twice. | `conflict`, `conflict_at` |
+| A statement that doesn't fit has a chain of accepted statements that rule it out by themselves, and none is cited twice. | `conflict`, `conflict_at` |
 | The amount that it conflicts by is how far the nearest possible schedule misses it. | `conflict` |
-| A refusal's two arguments have every link between them, each once. | `Dilemma.of` |
-| Each "So…" is about an event or a clock's offset, and follows from the statements cited so far in its argument, on the clock that it names. The two arguments end that same amount apart, at one event, or at one offset if it's an offset statement that's refused. † | `a_refusal_is_explained` |
-| The reasons for an end of an event's range, or for an order, follow in the same way from accepted statements, and arrive at that end or at the least distance. † | `why_no_earlier`, `why_no_later` |
-| A suggested loosening still allows all that the statement did. It moves just the link's own end, by just the amount asked. | `loosened` |
-| Working out a refusal's explanation can't panic. Nor can an index or a sum in this project's code that words it and draws it. | each `never panics` and `must only panic explicitly` |
+| A refusal has two arguments, "On the one hand" and "On the other". Together they have every link of the chain, each once. | `Dilemma.of` |
+| Each "So…" follows from the statements cited so far in its argument, on the clock that it names. | `a_refusal_is_explained` |
+| Both arguments end at the same event, or at the same offset if an offset statement is refused. They disagree by just the amount of the conflict. | `a_refusal_is_explained` |
+| The reasons for an event's earliest time, its latest time or its least distance from another follow from the accepted statements that they cite, and arrive at that figure. | `why_no_earlier`, `why_no_later` |
+| A suggested loosening still allows all that the statement did, and moves only the end of it that the chain uses. That it moves far enough, and no further, is only tested. | `loosened` |
+| Working out a refusal's explanation can't panic, which means stopping with an internal error. Nor can a bad index or an overflow stop this project's code from wording and drawing it. | each `never panics` and `must only panic explicitly` |
 
 ### Where the proofs stop
 
-- They're about schedules in whole seconds that span less than some 30,000 years, which stands in for "no limit". Some 5,800 gaps of 999 days would get halfway there, which is the reason for †.
+- They're about schedules in whole seconds that span less than some 30,000 years, which stands in for "no limit". So the rules about open ends, arguments and reasons are proved for up to 5,000 entries and clocks, far more than an incident may have.
 - They take the meaning of a statement from `Fact.holds`, of a "So…" from `Upshot.holds`, and of "the same name" from `look`.
-- Apart from the last row, most say nothing of a call that panics. That row leaves out Stet's dialog, the list of statements beside a refusal, and running out of memory or stack, since a chain is traced by recursion.
-- Those about changes suppose that the accepted statements could all be true beforehand. That's proved of a blank incident, of an opened file, and after each of those changes. That the page never holds any other is only tested, after every event in the page's tests.
-- The one about a change and the limits rests on Stet's experimental model of a page's state.
+- Most don't rule out a panic. The rule that does leaves out Stet's dialog, the list of statements beside a refusal, and running out of memory or stack.
+- The rules about changes suppose that the accepted statements could all be true beforehand. That's proved of a blank incident, of an opened file, and after each of those changes. That the page holds no other kind of incident is only tested.
+- The rule that no change passes a limit rests on Stet's experimental model of a page's state.
 - That the page passes a rule an entry, a clock or a statement that exists is checked at run time.
 
 ### What's only tested
 
 - that each button calls the right rule, and that the chart and the review show its answers
-- that a chain, or the reasons for a range or an order, has no needless link, and that a suggested loosening is the least that opens it
-- reading and writing times and offsets, the wording, and the Markdown
+- that a chain, or the reasons for a range or an order, has no needless link
+- reading and writing times, gaps and offsets, the wording, and the Markdown
+- what a form says a statement would do, the preview of a pairing, and the notes on what a change moved
 - that the forms decline a clock's name that's blank or taken, and that a file is refused if it lacks a clock that it uses, or the entry that's its start
 - which row says "start", that renaming keeps the start, and that clearing it leaves the review, its Markdown and the file as they were
 - that adding or deleting a clock moves no other range
