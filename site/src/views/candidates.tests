@@ -1,5 +1,8 @@
-import test_tabs { css, open_tab }
-import ../helpers { range_of, select }
+import test_tabs { BrowserTab, css, open_tab, wait }
+import ../example
+import ../helpers { open_incident, range_of, select }
+import ../rules/facts { TimeRange, between }
+import ../rules/incident { Incident }
 
 with test_tabs
 
@@ -59,4 +62,87 @@ test "a preview doesn't follow the keyboard to the review" {
   expect tab.count(css(".would-be")) == 5
   tab.press("right")
   expect tab.count(css(".review")) == 1 and tab.count(css(".would-be")) == 0
+}
+
+table Device | width: Int | height: Int {
+  laptop     | 960        | 1000
+  tablet     | 820        | 1180
+  phone      | 390        | 844
+}
+
+fn candidate(label: Str) -> Text { css(".candidate", showing: label) }
+
+// Chooses the failover, and scrolls until the surge is in the middle of the window.
+fn open_candidates(incident: Incident, device: Device) -> BrowserTab {
+  tab = open_incident(incident)
+  tab.resize(device.width, device.height)
+  select(tab, "Failover to the standby")
+  below = tab.bounding_box(candidate("Traffic surges to site B")).y - F64(device.height) / 2.0
+  tab.scroll_by(css(".event[aria-pressed=true]"), 0.0, below)
+  wait(1s)
+  tab
+}
+
+// Clicks on a laptop, and otherwise taps. Neither follows a candidate that moves.
+fn choose(tab: BrowserTab, label: Str, device: Device) {
+  was = tab.bounding_box(candidate(label))
+  if device is :laptop {
+    tab.hover(candidate(label))
+    tab.pointer_down()
+  } else {
+    tab.finger_down(candidate(label), was.width / 2.0, was.height / 2.0)
+  }
+
+  expect tab.bounding_box(candidate(label)) == was
+  if device is :laptop { tab.pointer_up() } else { tab.finger_up() }
+}
+
+// The example, with #8 at 14:05:30–14:07:30.
+fn outage_with_seconds() -> Incident {
+  var outage = example.checkout_outage()
+  outage.statements[7].fact = between(6, 50_730, 50_850)
+  outage
+}
+
+test "a candidate stays under the mouse while times with seconds are previewed" {
+  tab = open_candidates(outage_with_seconds(), :laptop)
+  surge = candidate("Traffic surges to site B")
+  was = tab.bounding_box(surge)
+  tab.hover(surge)
+  expect tab.bounding_box(surge) == was
+  for label in ["Failover to the standby", "Traffic surges to site B"] {
+    expect tab.has_text(css(".event", showing: label), "→ 14:16:30–14:19:30")
+  }
+}
+
+test "one click or tap joins a candidate, when times have seconds" {
+  device = each(Device.laptop, Device.tablet, Device.phone)
+  tab = open_candidates(outage_with_seconds(), device)
+  choose(tab, "Traffic surges to site B", device)
+  expect range_of(tab, "Failover") == "14:16:30–14:19:30"
+  expect range_of(tab, "Traffic surges") == "14:16:30–14:19:30"
+}
+
+test "one click or tap on a candidate that can't be is refused, when times have seconds" {
+  device = each(Device.laptop, Device.tablet, Device.phone)
+  tab = open_candidates(outage_with_seconds(), device)
+  choose(tab, "All-clear is called", device)
+  expect tab.is_visible("Pairing #16 is refused") and tab.has_text(css(".crux"), "9 min apart")
+}
+
+test "one click or tap joins a candidate, when times are on the next day" {
+  var outage = example.checkout_outage()
+  for edit statement in outage.statements {
+    if statement.fact is :time(range) {
+      (earliest, latest) =
+        (range.earliest.map(it => it + 36_000), range.latest.map(it => it + 36_000))
+      statement.fact = :time(TimeRange { ..range, earliest, latest })
+    }
+  }
+
+  device = each(Device.laptop, Device.tablet, Device.phone)
+  tab = open_candidates(outage, device)
+  choose(tab, "Traffic surges to site B", device)
+  expect range_of(tab, "Failover") == "00:16 +1d–00:20 +1d"
+  expect range_of(tab, "Traffic surges") == "00:16 +1d–00:20 +1d"
 }
