@@ -1,8 +1,10 @@
+import json
+import random
 import test_tabs { BrowserTab, css, open_tab, wait }
 import ../example
 import ../helpers { open_incident, range_of, select }
-import ../rules/facts { TimeRange, between }
-import ../rules/incident { Incident }
+import ../rules/facts { Time, TimeRange, between, same }
+import ../rules/incident { Incident, incident_of }
 
 with test_tabs
 
@@ -145,4 +147,58 @@ test "one click or tap joins a candidate, when times are on the next day" {
   choose(tab, "Traffic surges to site B", device)
   expect range_of(tab, "Failover") == "00:16 +1d–00:20 +1d"
   expect range_of(tab, "Traffic surges") == "00:16 +1d–00:20 +1d"
+}
+
+// Six events, whose labels and times run from the shortest to several lines. Each is within an hour
+// of the others, so that most pairings fit and move some range.
+fn draw_incident(edit rng: random.Rng) -> Incident {
+  labels = List.filled_by(6, i => "Event {i}{" goes on".repeat(rng.below(4) * rng.below(6))}")
+  day = [0, 1, -1, 998][rng.below(4)] * 86_400
+  told = List.filled_by(6, entry => {
+    step = [60, 1][rng.below(2)]
+    earliest = Time(day + rng.below(1800 / step) * step)
+    latest = Time(earliest + 1200 + rng.below(600 / step) * step)
+    match rng.below(5) {
+      0 => between(entry, earliest, none)
+      1 => between(entry, none, latest)
+      else => between(entry, earliest, latest)
+    }
+  })
+
+  incident_of(labels.map(it => it[..]), told)
+}
+
+// Whatever moves in the chart can move the candidates, at some width or scroll position. So nothing
+// may, and the window is tall enough that no scrolling can make up for it.
+test "with any times, labels and width, a preview moves nothing, and a press tries that pairing" {
+  set_time_limit(120s)
+  width = each(320, 390, 600, 720, 820, 960, 1023, 1024, 1400)
+  var rng = random.new(width)
+  incident = draw_incident(edit rng)
+  tab = open_incident(incident)
+  tab.resize(width, 3000)
+
+  // The second round starts with the "was…" notes that the first one leaves.
+  for chosen in [0, 2] {
+    select(tab, incident.entries[chosen].label)
+    others = tab.texts(css(".candidate .entry-name"))
+    parts = css(".event, .candidate, .panel")
+    was = tab.bounding_boxes(parts)
+    for label in others {
+      tab.hover(candidate(label))
+      expect tab.bounding_boxes(parts) == was
+      tab.hover(css("h1"))
+      tab.focus(candidate(label))
+      expect tab.bounding_boxes(parts) == was
+      tab.focus("Merge")
+    }
+
+    label = others[rng.below(others.size)]
+    choose(tab, label, if chosen == 0 { :laptop } else { :phone })
+    other = incident.entries.find_where(it => it.label == label) else panic("it's a candidate")
+    saved = json.try_decode<Incident>(tab.stored(:unsent, "incident") else "")
+    expect saved?.statements.last()?.fact == same(chosen, other)
+    tab.press("escape")
+    wait(10s)
+  }
 }
