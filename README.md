@@ -13,7 +13,7 @@ It's written in Stet, whose pages are experimental. It has only been tried in Ch
 It opens on a made-up outage. **New incident** starts your own.
 
 1. **Enter each account.** Give an event a time range, or a gap such as 5 to 10 min after another event, or no time yet. Its **+** adds more statements.
-2. **Join** the events that both teams saw. Choose one in the chart to see what it could be, and point at a candidate to preview the effect. That panel also traces the event's range and order back to their statements.
+2. **Join** the events that both teams saw. Choose one in the chart to see what it could be, and point at a candidate to preview the effect. A preview moves nothing on the page but the bars, so one click or tap tries that pairing. That panel also traces the event's range and order back to their statements.
 3. **Settle contradictions.** A refusal shows its chain, link by link. Withdraw a link, or loosen one, starting from the least change that opens the chain.
 4. **Review** has the shared timeline, to copy as Markdown, download or print.
 
@@ -102,6 +102,7 @@ The rules in these tables are proved in site/src/rules. The proofs start from th
 - that an edit that's turned away, a refused file and a declined addition leave the open incident, its save and Undo as they were
 - the phrases under "Also certain", and the order of the names in a cell
 - the outlines without pairings, the drawing, saving, files and undo
+- that a preview moves no candidate, at widths from 320 to 1,400 px, and that a click or a tap tries the pairing that it's on
 - that the review never draws a preview, and that a menu closes when its row may have moved
 
 Three tests compare the code with a search of every schedule, which has its own idea of what a statement means. rules/brute_force.tests has four events and two clocks within a closed range. rules/model.tests has three events that may have open ends or no time, both with two such clocks and with none, and makes every kind of change, the start's among them, to a file that may contradict itself. commands.tests makes such changes on the page, by clicking and typing.

@@ -168,6 +168,16 @@ fn draw_incident(edit rng: random.Rng) -> Incident {
   incident_of(labels.map(it => it[..]), told)
 }
 
+fn expect_legible_previews(tab: BrowserTab) {
+  if tab.count(css(".would-be")) == 0 { return }
+  others = tab.bounding_boxes(css(".event :is(.entry-name, .when, .was, .order, .bar)"))
+  chart = tab.bounding_box(css(".chart"))
+  for preview in tab.bounding_boxes(css(".would-be")) {
+    expect not others.any(other => other.overlaps(preview))
+    expect chart.x <= preview.x and preview.x + preview.width <= chart.x + chart.width
+  }
+}
+
 // Whatever moves in the chart can move the candidates, at some width or scroll position. So nothing
 // may, and the window is tall enough that no scrolling can make up for it.
 test "with any times, labels and width, a preview moves nothing, and a press tries that pairing" {
@@ -187,6 +197,7 @@ test "with any times, labels and width, a preview moves nothing, and a press tri
     for label in others {
       tab.hover(candidate(label))
       expect tab.bounding_boxes(parts) == was
+      expect_legible_previews(tab)
       tab.hover(css("h1"))
       tab.focus(candidate(label))
       expect tab.bounding_boxes(parts) == was

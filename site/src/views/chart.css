@@ -2,6 +2,7 @@
   --names: 13.5rem;
   --when: 7rem;
   --order: 4.6rem;
+  --preview: 0.8rem;
   container-type: inline-size;
 }
 
@@ -48,8 +49,18 @@
   box-shadow: inset 0 0 0 1.5px var(--joined);
 }
 .names { display: grid; gap: 0.1rem; padding: 0.3rem 0.5rem; }
-.times { display: grid; font: 0.8rem var(--font-times); }
-.was, .would-be { color: var(--primary-text); font-size: 0.7rem; }
+
+/* A line is kept clear below each range for its preview, and as much above, to center the range. */
+.times {
+  position: relative;
+  display: grid;
+  grid-template-rows: auto minmax(var(--preview), auto);
+  padding-top: var(--preview);
+  font: 0.8rem var(--font-times);
+}
+.was, .would-be { color: var(--primary-text); font-size: 0.7rem; line-height: 0.8rem; }
+.would-be { position: absolute; bottom: 0; white-space: nowrap; }
+.unseen { visibility: hidden; }
 
 .order { justify-self: center; color: var(--muted-foreground); font-size: 0.75rem; }
 .order:is([data-order="before"], [data-order="after"]) {
@@ -85,10 +96,17 @@
 @container (width < 40rem) {
   .tick { border-color: color-mix(in oklab, var(--border) 50%, transparent); }
   .ticks { inset-inline: 0; }
-  .event { grid-template-columns: 1fr auto auto; padding-bottom: 0.5rem; }
+  .event { grid-template-columns: 1fr auto auto; padding-bottom: calc(0.5rem + var(--preview) / 2); }
   .order { grid-area: 1 / 2; margin-right: 0.5rem; }
-  .times { grid-area: 1 / 3; padding-right: 0.5rem; }
-  .track { grid-column: 1 / -1; }
+  .times { position: static; grid-area: 1 / 3; grid-template-rows: none; padding: 0 0.5rem 0 0; }
+
+  /* Here the clear line is above the track, where a long preview can't run into a name. */
+  .would-be { grid-area: 2 / 1 / 3 / -1; inset: 0 0.5rem auto auto; }
+  .track { grid-column: 1 / -1; margin-top: var(--preview); }
+}
+
+@media print {
+  .chart { --preview: 0rem; }
 }
 
 @media (prefers-reduced-motion: reduce) {

@@ -77,13 +77,16 @@ view EventRow(merged: Event) {
   </button>
 }
 
+// A preview mustn't change a row's size, or the candidate that's being pointed at would move. So it
+// takes up no room, and a note that it stands in for keeps its own.
 view Times(merged: Event, previewed: Range) {
+  would_move = previewed.ends() != merged.range.ends()
+
   <span class="times">
     <span class="when">{range_text(merged.range)}</span>
-    if previewed.ends() != merged.range.ends() {
-      <small class="would-be">"→ {range_text(previewed)}"</small>
-    } else if desk.former_range(merged) is some(former) {
-      <small class="was screen-only">"was {range_text(former)}"</small>
+    if would_move { <small class="would-be">"→ {range_text(previewed)}"</small> }
+    if desk.former_range(merged) is some(former) {
+      <small class="was screen-only" class.unseen={would_move}>"was {range_text(former)}"</small>
     }
   </span>
 }
