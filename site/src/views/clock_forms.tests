@@ -92,3 +92,47 @@ test "offset statements count among the 600" {
   tab.click("Add")
   expect all_offsets(tab) == ["offset unknown"]
 }
+
+type OffsetForm = new_clock | new_statement | editing
+
+test "a time zone as logs write it is declined in every form, at either end" {
+  form = each(OffsetForm.new_clock, OffsetForm.new_statement, OffsetForm.editing)
+  tab = open_incident(incident_of([], [off_by(0, -120, 180)], clocks: ["db-1"]))
+  saved = tab.stored(:unsent, "incident")
+  match form {
+    :new_clock => {
+      tab.click("Add a clock")
+      tab.type("Name", "New York")
+    }
+    :new_statement => tab.click("Add an offset for db-1")
+    :editing => {
+      tab.click("More for #1")
+      tab.click("Loosen or edit…")
+    }
+  }
+
+  for zone in ["-0500", "+0530", "0100", "+1000", "+0000", "-05"] {
+    for (lowest, highest) in [(zone, ""), ("", zone)] {
+      type_offsets(tab, lowest, highest)
+      tab.click(css("dialog .primary"))
+      expect tab.texts(css("dialog .alert")) == [
+        "“{zone}” needs a unit. Write a time zone as in -5h or 5h 30m, and minutes as in 90 min.",
+      ]
+      expect tab.stored(:unsent, "incident") == saved and tab.is_disabled("Undo")
+    }
+  }
+}
+
+test "an offset that has a unit, or is a small plain number, is read" {
+  (typed, shown) = each(
+    ("-5h", "exactly 5 h behind"),
+    ("330", "exactly 5 h 30 min ahead"),
+    ("-5", "exactly 5 min behind"),
+    ("-500", "exactly 8 h 20 min behind"),
+    ("1000 min", "exactly 16 h 40 min ahead"),
+    ("0", "neither ahead nor behind"),
+  )
+  tab = open_incident(Incident.blank("Drill"))
+  add_clock(tab, "db-1", (typed, typed))
+  expect all_offsets(tab) == [shown]
+}
