@@ -49,3 +49,32 @@ test "what isn't an offset isn't guessed at" {
 test "an offset reads back as it's written" (offset: Lead) {
   expect read_offset(offset_text(offset)) == offset
 }
+
+const signs = [("", 1), ("+", 1), ("-", -1), (" − ", -1)]
+
+test "a time zone in hours and minutes is never read as some other offset" {
+  for (sign, direction) in signs {
+    for minutes in 0..=14 * 60 by 15 {
+      (hh, mm) = ((minutes / 60).zero_pad(2), (minutes % 60).zero_pad(2))
+      for zone in ["{hh}{mm}", "{hh}:{mm}", "{hh}{mm}00", "{hh}h {mm}m"] {
+        meant = direction * minutes * 60
+        expect (read_offset("{sign}{zone}") else meant) == meant
+      }
+    }
+  }
+}
+
+test "with no unit, an offset is just 0 to 999 minutes, written plainly, but a gap is any number" {
+  for count in 0..2500 {
+    for width in 1..=5 {
+      typed = count.zero_pad(width)
+      expect read_length(typed) == count * 60
+      for (sign, direction) in signs {
+        meant = direction * count * 60
+        is_plain = count <= 999 and typed == "{count}"
+        expect read_offset("{sign}{typed} ") == if is_plain { some(meant) } else { none }
+        expect read_offset("{sign}{typed} min") == meant
+      }
+    }
+  }
+}
