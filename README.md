@@ -27,6 +27,8 @@ A clock's *offset* is how far ahead of the reference it reads. That's one amount
 
 An offset statement gives a lowest and a highest offset, with a minus sign for behind: `-2` and `3` mean from 2 min behind to 3 min ahead, and a time zone is exact, as in `-5h` to `-5h`. One end may be blank. It's numbered, refused, withdrawn and loosened as any statement is. A clock with none could be off by any amount, but its readings still fix the time between their events. Each clock shows the offsets that all the accepted statements allow, so a pairing can reveal how far off it was.
 
+**An offset with no unit is in minutes,** so `-5` is 5 min behind, and `-500` is 8 h 20 min behind. One that could be a time zone as logs write it is declined: that's any with four digits or more, such as `+1000`, or with several that begin with 0, such as `-05`. Write `10h`, `-5h` or `5h 30m` instead, or `1000 min` if that's what you mean. A gap with no unit is always in minutes.
+
 ### Time since the start
 
 In the review, choose one entry as the **Start**, or "No start" to clear it. The shared timeline, its Markdown and the printout then name it, and have a "Since start" column after "When". The start's row says "start". Every other row has the range of how long after the start that event happened, worded as an offset is: "1 to 2 min after", "exactly 30 s before", "same time" or "unknown". That can be tighter than the two rows' times suggest, since it uses all that the accepted statements say.
@@ -93,7 +95,7 @@ The rules in these tables are proved in site/src/rules. The proofs start from th
 
 - that each button calls the right rule, and that the chart and the review show its answers
 - that a chain, or the reasons for a range or an order, has no needless link
-- reading and writing times, gaps and offsets, the wording, and the Markdown
+- reading and writing times, gaps and offsets, declining an offset that could be a time zone, the wording, and the Markdown
 - what a form says a statement would do, the preview of a pairing, and the notes on what a change moved
 - that the forms decline a clock's name that's blank or taken, and that a file is refused if it lacks a clock that it uses, or the entry that's its start
 - which row says "start", that renaming keeps the start, and that clearing it leaves the review, its Markdown and the file as they were

@@ -91,9 +91,24 @@ pub fn length_text(seconds: Int) -> Text {
 
 // Reads a length with a sign, as in "-2", "+3" or "-5h 30m". The sign is for the whole length.
 pub fn read_offset(typed: Str) -> Lead? {
-  text = typed.trim().replace("−", "-")
-  if text.strip_prefix("-") is some(length) { return -(try read_length(length)) }
-  Lead(try read_length(text.strip_prefix("+") else text))
+  if could_be_time_zone(typed) { return none }
+  (is_behind, rest) = cut_sign(typed)
+  length = try read_length(rest)
+  Lead(if is_behind { -length } else { length })
+}
+
+// Logs write a time zone as "-0500", "+1000" or "-05", which mustn't be taken for minutes.
+pub fn could_be_time_zone(typed: Str) -> Bool {
+  number = cut_sign(typed).1.trim()
+  number.bytes.all(byte => byte.is_digit())
+    and (number.size >= 4 or (number.size >= 2 and number.starts_with("0")))
+}
+
+// Gives whether there's a minus sign, and what follows any sign.
+fn cut_sign(typed: Str) -> (Bool, Str) {
+  text = typed.trim()
+  if (text.strip_prefix("-") else text.strip_prefix("−")) is some(rest) { return (true, rest) }
+  (false, text.strip_prefix("+") else text)
 }
 
 pub fn offset_text(offset: Lead) -> Text {

@@ -126,6 +126,12 @@ fn length_field(typed: Str) -> Seconds? {
 fn offset_field(typed: Str) -> Lead? {
   if typed.is_blank() { return none }
   if clock.read_offset(typed) is some(offset) { return offset }
+  if clock.could_be_time_zone(typed) {
+    fail Mistake {
+      advice: "“{typed}” needs a unit. Write a time zone as in -5h or 5h 30m, and minutes as in 90 min.",
+    }
+  }
+
   fail Mistake { advice: "“{typed}” isn't an offset such as -2, 90 s or -5 h." }
 }
 
