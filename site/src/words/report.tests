@@ -1,3 +1,4 @@
+import ../example
 import ../rules/facts { between, later, off_by, reading, same }
 import ../rules/incident { incident_of }
 
@@ -115,4 +116,24 @@ test "with a start, the Markdown names it and has its column" {
     - `#3` “Alert” 1 to 2 min after “Restart”.
 
     """
+}
+
+test "an address in a source is written whole, between angle brackets" {
+  (source, written) = each(
+    (
+      "https://grafana.example/d/net_core?from=1&to=2",
+      "<https://grafana.example/d/net_core?from=1&to=2>",
+    ),
+    (
+      "db_1 graph, http://a.example/x_y, and https://b.example/?q=(a_b)",
+      `db\_1 graph, <http://a.example/x_y>, and <https://b.example/?q=(a_b)>`,
+    ),
+    ("https://a.example/x<b>*y*", `<https://a.example/x>\<b>\*y\*`),
+  )
+  var outage = example.checkout_outage()
+  outage.statements[7].source = source
+  expect Report.of(outage, outage.timeline())
+    .markdown()
+    .lines()
+    .has("- `#8` “Replica loses the primary” between 14:05 and 14:12 ({written}).")
 }
