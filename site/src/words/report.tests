@@ -137,3 +137,79 @@ test "an address in a source is written whole, between angle brackets" {
     .lines()
     .has("- `#8` “Replica loses the primary” between 14:05 and 14:12 ({written}).")
 }
+
+// What a reader of CommonMark finds. A link is put in ‹ and ›, and whatever else could be markup is
+// put in « and ».
+fn rendered(markdown: Str) -> Text {
+  var shown = "", rest = markdown
+  while not rest.is_empty() {
+    (link, after) = rest.cut('>')
+    char = rest.first_chars(1)
+    if char == "<"
+        and after is some(next)
+        and link.starts_with("<http")
+        and not link.bytes[1..].any(byte => byte <= ' ' or byte is '<' | 127) {
+      shown += "‹{link[1..]}›"
+      rest = next
+    } else if char == "\\" and "\\|*_`[~&<".contains(rest[1..].first_chars(1)) {
+      shown += rest[1..2]
+      rest = rest[2..]
+    } else {
+      if "\\|*_`[~&<\r\n".contains(char) { shown += "«{char}»" } else { shown += char }
+      rest = rest[char.size..]
+    }
+  }
+
+  shown
+}
+
+const marks = ["a", "é", ",", ".", "_", "*", "`", "\\", "|", "&amp;", "~", "[", "](", ")", "!", "#"]
+const schemes = ["http://", "https://"]
+const breaks = [" ", "\n", "\r\n", "\t", "\u{a0}", "\u{3000}", "<", ">", "\u{1}", "\u{7f}"]
+
+// A break, and then some marks, which may run straight on into an address. Each number picks one.
+data Word { opening: u8, before: List<u8>, scheme: u8?, path: List<u8> }
+
+fn spelled(picks: [u8]) -> Text { picks.map(pick => "{marks[pick % 16]}").join("") }
+
+// Gives the words as they're typed, and then with their addresses shown as links.
+fn written_out(words: [Word]) -> (Text, Text) {
+  var typed = "", linked = ""
+  for word in words {
+    plain = "{breaks[word.opening % 10]}{spelled(word.before)}"
+    typed += plain
+    linked += plain
+    scheme = word.scheme else continue
+    run = "{schemes[scheme % 2]}{spelled(word.path)}"
+    end = if run[run.size - 1] is ',' | '.' { run.size - 1 } else { run.size }
+    typed += run
+    linked += "‹{run[..end]}›{run[end..]}"
+  }
+
+  (typed, linked)
+}
+
+// It has the name in the title, a team, a label and a clock, and the source in two statements.
+fn markdown_with(name: Str, source: Str) -> Text {
+  var incident = incident_of(["a{name}"], [between(0, 0, 60)], clocks: ["b{name}"])
+  incident.title = "c{name}"
+  incident.first_team = "d{name}"
+  incident.set_start(0)
+  _ = incident.state(reading(0, 0, 60, 0), "e{source}")
+  _ = incident.state(between(0, 120, 180), "f{source}")
+  Report.of(incident, incident.timeline()).markdown()
+}
+
+fn on_one_line(text: Str) -> Text { text.replace("\r", " ").replace("\n", " ") }
+
+test "no name or source changes the Markdown around it, and only a source has links" (
+  name_words: List<Word>,
+  source_words: List<Word>,
+) {
+  (name, _) = written_out(name_words)
+  (source, linked) = written_out(source_words)
+  expect rendered(markdown_with(name, source))
+    == rendered(markdown_with("NAME", "SOURCE"))
+      .replace("NAME", on_one_line(name))
+      .replace("SOURCE", on_one_line(linked))
+}
