@@ -96,6 +96,7 @@ The rules in these tables are proved in site/src/rules. The proofs start from th
 - that each button calls the right rule, and that the chart and the review show its answers
 - that a chain, or the reasons for a range or an order, has no needless link
 - reading and writing times, gaps and offsets, declining an offset that could be a time zone, the wording, and the Markdown
+- that no label, name or source changes the Markdown around it, as judged by a small reader of CommonMark in the tests, and by no real renderer
 - what a form says a statement would do, the preview of a pairing, and the notes on what a change moved
 - that the forms decline a clock's name that's blank or taken, and that a file is refused if it lacks a clock that it uses, or the entry that's its start
 - which row says "start", that renaming keeps the start, and that clearing it leaves the review, its Markdown and the file as they were
@@ -137,6 +138,7 @@ No test kills the browser. One checks that a change goes to the storage that out
 - Statements are numbered by position. Withdrawing one keeps the numbers, and deleting one renumbers those after it.
 - A label that both teams use is shown with its team. The forms refuse one that its account already has. If a file repeats one, it's shown with a number.
 - A label may contain " / " or "; ", though the review's cells use those between names.
+- In the Markdown, an address in a source is written whole, between `<` and `>`. It runs from `http://` or `https://` to the next white space, angle bracket or the source's end, less one final comma or full stop. A control character ends it too, since Markdown would otherwise read what's in it as markup. All other text is escaped, even an address in a label or a name.
 - A half-filled form isn't kept. It's lost to Escape, a reload, or a change in another tab.
 - A save that can't be read isn't offered as a download. The page says so and opens the example. At the next change, that text moves to the browser's key `incident.unread`, which the page never shows.
 

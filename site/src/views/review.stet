@@ -90,7 +90,7 @@ view Record(section: Section) {
     <h2>{section.heading}</h2>
     <ul>
       for line in section.lines {
-        <li><span class="cite">{line.citation}</span><span>{line.text}</span></li>
+        <li><span class="cite">{line.citation}</span><span>{line.text()}</span></li>
       }
     </ul>
   </section>

@@ -157,3 +157,13 @@ test "the printout has room for a start's column, even beside long times" {
   (table, panel) = (tab.bounding_box(css("table")), tab.bounding_box(css(".panel:has(table)")))
   expect table.x + table.width <= panel.x + panel.width
 }
+
+test "the review shows a source's address as it was typed, and the Markdown links it" {
+  var outage = example.checkout_outage()
+  outage.statements[14].source = "db_1, https://a.example/x_y."
+  tab = open_incident(outage)
+  tab.click("Review")
+  expect tab.has_text(css("[aria-label='Still in dispute']"), "(db_1, https://a.example/x_y.). It")
+  tab.click("Copy as Markdown")
+  expect (tab.copied() else "").contains(`(db\_1, <https://a.example/x_y>.). It`)
+}

@@ -1,5 +1,6 @@
 // The shared timeline for the review, as plain text. The page and the Markdown both show this.
 import fields
+import unicode
 import ../rules/conflicts { conflict_at }
 import ../rules/events { Event, also_certain, just_before, merge, order, unordered_with }
 import ../rules/incident { Incident, Team }
@@ -37,7 +38,11 @@ const all_headings = [
   ("unordered", "No certain order with"),
 ]
 
-pub data Line { key citation: Text, text: Text }
+// A statement's source is kept apart from the words around it, since only it may have links.
+pub data Line { key citation: Text, opening: Text, source: Text, closing: Text }
+
+pub fn Line.text(self) -> Text { "{@opening}{@source}{@closing}" }
+
 pub data Section { key heading: Text, lines: List<Line> }
 
 // `start_note` names the start, if there is one. `clocks` has a line for each named clock.
@@ -119,26 +124,33 @@ fn tellers(incident: Incident, event: Event) -> Text {
 }
 
 fn lines(incident: Incident, names: [Text], timeline: Timeline, standing: Standing) -> List<Line> {
-  incident.statements_where(statement => statement.standing == standing).map(at => Line {
-    citation: cite(at),
-    text: statement_text(names, incident.clocks, timeline, at),
-  })
+  incident
+    .statements_where(statement => statement.standing == standing)
+    .map(at => statement_line(names, incident.clocks, timeline, at))
 }
 
-fn statement_text(names: [Text], clocks: [Text], timeline: Timeline, at: Size) -> Text {
+fn statement_line(names: [Text], clocks: [Text], timeline: Timeline, at: Size) -> Line {
   statement = timeline.statements[at]
-  var text = match statement.fact.subject() {
+  var opening = match statement.fact.subject() {
     :entry(entry) => "“{names[entry]}”"
     :clock(clock) => "The clock “{clocks[clock]}” is"
   }
 
-  text += " {predicate(statement.fact)}"
-  if statement.fact.read_from() is some(clock) { text += " {clocks[clock]}" }
-  if statement.fact.other() is some(other) { text += " “{names[other]}”" }
-  if not statement.source.is_empty() { text += " ({statement.source})" }
-  if statement.standing is not :refused { return "{text}." }
-  verdict = conflict_at(timeline, at).map(conflict_summary)
-  "{text}. {verdict else "It fits now, but hasn't been accepted."}"
+  opening += " {predicate(statement.fact)}"
+  if statement.fact.read_from() is some(clock) { opening += " {clocks[clock]}" }
+  if statement.fact.other() is some(other) { opening += " “{names[other]}”" }
+  var closing = "."
+  if not statement.source.is_empty() {
+    opening += " ("
+    closing = ")."
+  }
+
+  if statement.standing is :refused {
+    verdict = conflict_at(timeline, at).map(conflict_summary)
+    closing += " {verdict else "It fits now, but hasn't been accepted."}"
+  }
+
+  Line { citation: cite(at), opening, source: statement.source, closing }
 }
 
 pub fn Report.markdown(self) -> Text {
@@ -156,7 +168,10 @@ pub fn Report.markdown(self) -> Text {
   for line in @clocks { text += "- {escaped(line)}\n" }
   for section in @sections {
     text += "\n## {section.heading}\n\n"
-    for line in section.lines { text += "- `{line.citation}` {escaped(line.text)}\n" }
+    for line in section.lines {
+      text += "- `{line.citation}` {escaped(line.opening)}"
+      text += "{with_links(line.source)}{escaped(line.closing)}\n"
+    }
   }
 
   text
@@ -173,4 +188,29 @@ fn escaped(text: Str) -> Text {
   }
 
   safe
+}
+
+// Writes each address whole, between < and >, and escapes the rest.
+fn with_links(source: Str) -> Text {
+  var text = "", rest = source
+  while not rest.is_empty() {
+    (word, after) = unicode.split_prefix_where(rest, can_be_in_address)
+    (gap, next) = unicode.split_prefix_where(after, char => not can_be_in_address(char))
+    text += word_with_link(word) + escaped(gap)
+    rest = next
+  }
+
+  text
+}
+
+fn word_with_link(word: Str) -> Text {
+  starts = ["http://", "https://"].filter_map(scheme => word.find_bytes(scheme))
+  start = starts.min() else return escaped(word)
+  end = if word.ends_with(",") or word.ends_with(".") { word.size - 1 } else { word.size }
+  "{escaped(word[..start])}<{word[start..end]}>{word[end..]}"
+}
+
+// With a control character in it, an address wouldn't be a link, and would be read as Markdown.
+fn can_be_in_address(char: Char) -> Bool {
+  not char.is_space() and char is not ('<' | '>' | '\0'..='\u{1f}' | '\u{7f}')
 }
