@@ -204,3 +204,31 @@ test "a file with 20 clocks opens, and they count as work to lose" {
   tab.click("New incident")
   expect tab.count(css("dialog .warning")) == 1
 }
+
+// Saves the incident and downloads its review, which must both have the whole title. Gives their
+// names.
+fn saved_names(tab: BrowserTab, title: Str) -> (Text, Text) {
+  tab.click("More for this incident")
+  tab.click("Save to a file")
+  tab.click("Review")
+  tab.click("Download")
+  [file, review] = tab.downloads() else panic("there should be two files")
+  expect read_file(file.text()) == Incident { ..example.checkout_outage(), title }
+  expect review.text().starts_with("# {title}\n")
+  (file.name, review.name)
+}
+
+test "a title that's very long, or only dots, still gives files that a browser will save" {
+  (title, stem) = each<(Text, Text)>(
+    ("a".repeat(260), "a".repeat(215)),
+    ("障".repeat(90), "障".repeat(71)),
+    ("...", "incident"),
+    ("An example outage", "An example outage"),
+  )
+  tab = open_tab("/")
+  tab.click("More for this incident")
+  tab.click("Rename the incident or its teams…")
+  tab.type("Title", title)
+  tab.click("Save")
+  expect saved_names(tab, title) == ("{stem}.json", "{stem}.md")
+}
