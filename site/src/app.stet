@@ -6,6 +6,7 @@ import widgets/toasts
 import widgets/tooltips
 import ./attention
 import ./desk
+import ./downloads
 import ./views/accounts { Accounts }
 import ./views/chart { Chart }
 import ./views/clocks { Clocks }
@@ -16,6 +17,9 @@ import ./views/inspector { Inspector }
 import ./views/pairings { Pairings }
 import ./views/review { Review }
 import ./views/toolbar { Toolbar }
+
+// So every file has a name that a browser will save.
+claim never uses Files.download except [downloads.download]
 
 table Stage | label: Str {
   merge     | "Merge"

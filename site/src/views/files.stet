@@ -8,6 +8,7 @@ import widgets/menus
 import widgets/toasts
 import ../attention
 import ../desk
+import ../downloads { download }
 import ../example
 import ../rules/files { BadFile, read_file }
 import ../rules/incident { Incident }
@@ -43,7 +44,7 @@ pub view FileButtons() {
 }
 
 fn save_file() {
-  Files.download(File([json.encode(desk.incident)], "{desk.incident.title}.json"))
+  download(json.encode(desk.incident), desk.incident.title, :json)
 }
 
 action open_file(file: File) {

@@ -5,6 +5,7 @@ import extra/data_table
 import widgets/toasts
 import ../commands
 import ../desk
+import ../downloads { download }
 import ../words/report { Report, Section, clocks_note, reading_note }
 import ./chart { Chart }
 import ./fields { EntryOptions }
@@ -65,10 +66,7 @@ view Exports() {
     <button class="primary small" on.click={copy_markdown()}>
       <Icon name={icons.clipboard}/>"Copy as Markdown"
     </button>
-    <button
-      class="small"
-      on.click={Files.download(File([@review.markdown()], "{@review.title}.md"))}
-    >
+    <button class="small" on.click={download(@review.markdown(), @review.title, :markdown)}>
       <Icon name={icons.download}/>"Download"
     </button>
     <button class="small" on.click={Window.print()}><Icon name={icons.printer}/>"Print"</button>
