@@ -39,7 +39,7 @@ The start isn't a statement, and changes no statement, range, offset or order. I
 
 An *entry* is an event as one team tells it. A statement's *standing* is accepted, refused or withdrawn. A *schedule* gives every event an exact time and every clock one offset, and it's *possible* if all the accepted statements are true of it.
 
-The rules in these tables are proved in site/src/rules. The proofs start from the statements as they're stored, and end at the answers. **Reading what you type, and wording and drawing the answers, are only tested.**
+The rules in these tables are proved in site/src, most of them in rules/. The proofs start from the statements as they're stored, and end at the answers. **Reading what you type, and wording and drawing the answers, are only tested.**
 
 | Order and ranges | Where |
 |-|-|
@@ -70,6 +70,10 @@ The rules in these tables are proved in site/src/rules. The proofs start from th
 | Opening a file keeps its start and its statements. The one change is that an accepted statement is refused, exactly if the accepted ones above it rule it out. | `Incident.read`, `Timeline.new` |
 | A file over 200 events, 600 statements or 20 clocks, or with a clock's name blank or repeated, is refused before its timeline is worked out. Any other that can be read opens, unless an unknown field is found in it. Reading its JSON and finding unknown fields are only tested. | `read_file` |
 | No change takes the incident past those limits, or further past one. This doesn't cover Undo, Redo or another tab's save. | `take_step`, in desk.stet |
+
+| Files' names | Where |
+|-|-|
+| Every file that the page gives is named with at most 215 bytes, which aren't just dots and blanks, and then its ending. A title that's such a name is used whole. Any other gives its beginning, or "incident". | `download`, `stem_for` |
 
 | Explanations | Where |
 |-|-|
@@ -104,13 +108,14 @@ The rules in these tables are proved in site/src/rules. The proofs start from th
 - that the example's file from before there were clocks is read, written and reviewed as it was then
 - that an edit that's turned away, a refused file and a declined addition leave the open incident, its save and Undo as they were
 - the phrases under "Also certain", and the order of the names in a cell
+- that a long title is cut between whole characters, and as late as it can be
 - the outlines without pairings, the drawing, saving, files and undo
 - that a preview moves no candidate, at widths from 320 to 1,400 px, and that a click or a tap tries the pairing that it's on
 - that the review never draws a preview, and that a menu closes when its row may have moved
 
 Three tests compare the code with a search of every schedule, which has its own idea of what a statement means. rules/brute_force.tests has four events and two clocks within a closed range. rules/model.tests has three events that may have open ends or no time, both with two such clocks and with none, and makes every kind of change, the start's among them, to a file that may contradict itself. commands.tests makes such changes on the page, by clicking and typing.
 
-No test kills the browser. One checks that a change goes to the storage that outlasts a crash, and the crash itself was tried by hand.
+No test kills the browser. One checks that a change goes to the storage that outlasts a crash, and the crash itself was tried by hand. So was the length of name that Chromium will save, since a test's browser takes any.
 
 ## Choices where the brief is silent
 
@@ -132,6 +137,7 @@ No test kills the browser. One checks that a change goes to the storage that out
 - An incident may have 200 events, 600 statements and 20 clocks. Two joined entries count as two events, and statements of every kind and standing count, offsets among them. A file over any limit is refused, and nothing can be added past one. An event or a clock and its first statement are added together or not at all, and trying a recorded pairing again adds nothing.
 - A larger incident that the browser already holds still opens, and can be edited and cut down. Cut it down before saving it to a file, or that file won't open.
 - A file with an unknown field, at any depth, is refused, with a message that names the field. If there are several, they're named one at a time. An end of a range or an offset, a gap's `most`, a time's `clock`, the list of `clocks`, the `start`, a `source` and a `standing` may be left out. In the browser's own save, an unknown field is skipped.
+- A saved file and a downloaded review are named after the title, with as many whole characters as fit in 215 bytes. That leaves room for what a browser adds to a name. If those are only dots, spaces or invisible characters, the name is "incident". The browser replaces any that a name can't have, such as `/`. The title inside is always whole.
 - A file with no named clocks and no start is written just as it was before there were any. One with either is refused by a version of the page from before then.
 - If several chains stand in a statement's way, they're shown one at a time.
 - Any two entries can be joined, even from one account.
@@ -144,7 +150,7 @@ No test kills the browser. One checks that a change goes to the storage that out
 
 ## The code
 
-In site/src, rules/ has the reasoning and its proofs, and words/ reads and writes text. desk.stet and attention.stet hold the state, commands.stet changes it, and views/ draws it.
+In site/src, rules/ has the reasoning and its proofs, and words/ reads and writes text. desk.stet and attention.stet hold the state, commands.stet changes it, and views/ draws it. downloads.stet gives files.
 
 It uses Stet's look, icons, dialogs, toasts, tabs, menus, tooltips, shortcuts, file button, undo and data table. It leaves out these parts:
 - combobox, since a plain select can group a few dozen events by team, and list 20 clocks

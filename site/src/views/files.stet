@@ -13,6 +13,7 @@ import ../example
 import ../rules/files { BadFile, read_file }
 import ../rules/incident { Incident }
 import ../words/drafts { named }
+import ../words/file_names { stem_for }
 import ../words/phrases { cite, clock_limit_note, limits_note, size_text }
 import ./fields { FormDialog }
 
@@ -44,7 +45,7 @@ pub view FileButtons() {
 }
 
 fn save_file() {
-  download(json.encode(desk.incident), desk.incident.title, :json)
+  download(json.encode(desk.incident), stem_for(desk.incident.title), :json)
 }
 
 action open_file(file: File) {

@@ -6,6 +6,7 @@ import widgets/toasts
 import ../commands
 import ../desk
 import ../downloads { download }
+import ../words/file_names { stem_for }
 import ../words/report { Report, Section, clocks_note, reading_note }
 import ./chart { Chart }
 import ./fields { EntryOptions }
@@ -66,7 +67,10 @@ view Exports() {
     <button class="primary small" on.click={copy_markdown()}>
       <Icon name={icons.clipboard}/>"Copy as Markdown"
     </button>
-    <button class="small" on.click={download(@review.markdown(), @review.title, :markdown)}>
+    <button
+      class="small"
+      on.click={download(@review.markdown(), stem_for(@review.title), :markdown)}
+    >
       <Icon name={icons.download}/>"Download"
     </button>
     <button class="small" on.click={Window.print()}><Icon name={icons.printer}/>"Print"</button>
