@@ -237,3 +237,31 @@ test "a start with a long name fits a phone" {
   expect_start(tab, name)
   expect not tab.overflows_horizontally(css("html"))
 }
+
+// Gives "" if there's no start.
+fn start_name(tab: BrowserTab) -> Text {
+  note = copy tab.texts(css(".start-note")).first() else return ""
+  note.cut_text("“").1?.cut_text("”").0 else panic("the note quotes the start")
+}
+
+test "all that's typed or arrowed through in the closed field is one step of Undo" {
+  tab = open_tab("/")
+  tab.click("Review")
+  tab.focus("Start")
+  for key in ["R", "e", "p", "l", "i", "c", "a", "space", "r"] { tab.press(key) }
+  expect_start(tab, "Replica reconnects")
+  tab.click("Undo")
+  expect start_name(tab) == "" and tab.is_disabled("Undo")
+  tab.click("Redo")
+  expect_start(tab, "Replica reconnects")
+
+  for _ in 0..2 { tab.press_in("Start", "up") }
+  expect_start(tab, "Writes start timing out")
+  tab.click("Undo")
+  expect_start(tab, "Replica reconnects")
+
+  tab.type("Start", "Routes come back")
+  tab.type("Start", "Checkout recovers")
+  tab.click("Undo")
+  expect_start(tab, "Routes come back")
+}
