@@ -1,6 +1,7 @@
 // Whole sessions with a start, from choosing it to reading the review's "Since start" column.
 import json
-import test_tabs { BrowserTab, css, open_tab }
+import random
+import test_tabs { BrowserTab, css, open_tab, wait }
 import ../helpers { add_clock, open_incident }
 import ../rules/incident { Incident, incident_of }
 
@@ -264,4 +265,91 @@ test "all that's typed or arrowed through in the closed field is one step of Und
   tab.type("Start", "Checkout recovers")
   tab.click("Undo")
   expect_start(tab, "Routes come back")
+}
+
+// The starts that Undo and Redo should go back through, as the field's values.
+data Steps {
+  start: Text = "",
+  undos: List<Text> = [],
+  redos: List<Text> = [],
+  is_keying: Bool = false,
+}
+
+fn Steps.choose(edit self, start: Str, by_key: Bool) {
+  if start == @start { return }
+  if not (by_key and @is_keying) { @undos.push(@start) }
+  self = Steps { start, undos: @undos, is_keying: by_key }
+}
+
+fn Steps.undo(edit self) {
+  start = @undos.pop() else return
+  self = Steps { start, undos: @undos, redos: @redos + [@start] }
+}
+
+fn Steps.redo(edit self) {
+  start = @redos.pop() else return
+  self = Steps { start, undos: @undos + [@start], redos: @redos }
+}
+
+test "in any mix of keys, mouse, leaving, Undo and Redo, each run of keys is one step" {
+  set_time_limit(120s)
+  var rng = random.new(each(0..6))
+  labels = ["Alert", "Backup", "Blip", "Cutover", "Deploy"]
+  tab = open_incident(incident_of(labels, []))
+  tab.click("Review")
+  var steps = Steps {}
+  for _ in 0..30 {
+    tab.focus("Start")
+    match rng.below(12) {
+      0 => {
+        tab.focus("Review")
+        steps.is_keying = false
+      }
+      1 => {
+        tab.press("ctrl+z")
+        steps.undo()
+      }
+      2 => {
+        tab.press("ctrl+shift+z")
+        steps.redo()
+      }
+      3..=4 => {
+        // The page never hears the release of a key that opens the list. A held one is like that.
+        is_opened_by_key = rng.below(2) == 0
+        if is_opened_by_key {
+          tab.key_down("shift")
+          wait(300ms)
+        }
+
+        tab.type("Start", labels[rng.below(labels.size)])
+        if is_opened_by_key { tab.key_up("shift") }
+        steps.choose(tab.value("Start"), by_key: false)
+      }
+      5 => wait(5s)
+      else => {
+        tab.press(["up", "down", "down", "home", "end", "b"][rng.below(6)])
+        steps.choose(tab.value("Start"), by_key: true)
+      }
+    }
+
+    expect tab.value("Start") == steps.start
+  }
+
+  for start in reverse steps.undos {
+    tab.press("ctrl+z")
+    expect tab.value("Start") == start
+  }
+
+  expect tab.is_disabled("Undo")
+}
+
+test "keys after another tab's change begin a step of their own" {
+  tab = open_tab("/")
+  tab.click("Review")
+  tab.press_in("Start", "down")
+  tab.store(:unsent, "incident", json.encode(incident_of(["Restart", "Alert"], [])))
+  for _ in 0..2 { tab.press("down") }
+  expect_start(tab, "Alert")
+  tab.press("ctrl+z")
+  expect start_name(tab) == "" and tab.texts(css("h1")) == ["Drill"] and tab.is_disabled("Undo")
 }
