@@ -33,7 +33,9 @@ An offset statement gives a lowest and a highest offset, with a minus sign for b
 
 In the review, choose one entry as the **Start**, or "No start" to clear it. The shared timeline, its Markdown and the printout then name it, and have a "Since start" column after "When". The start's row says "start". Every other row has the range of how long after the start that event happened, worded as an offset is: "1 to 2 min after", "exactly 30 s before", "same time" or "unknown". That can be tighter than the two rows' times suggest, since it uses all that the accepted statements say.
 
-The start isn't a statement, and changes no statement, range, offset or order. It stays with the entry that you chose, through joining and parting, until you change it, clear it or delete that entry. Choosing or clearing it is one step of Undo, and saves and files keep it.
+The start isn't a statement, and changes no statement, range, offset or order. It stays with the entry that you chose, through joining and parting, until you change it, clear it or delete that entry. Saves and files keep it.
+
+Each choice from the open list is one step of Undo. So is all that you type or arrow through in the closed field, until you leave it or make any other change, Undo and Redo included. That's a step even if you end where you began.
 
 ## The rules, and what's proved
 
@@ -104,6 +106,7 @@ The rules in these tables are proved in site/src, most of them in rules/. The pr
 - what a form says a statement would do, the preview of a pairing, and the notes on what a change moved
 - that the forms decline a clock's name that's blank or taken, and that a file is refused if it lacks a clock that it uses, or the entry that's its start
 - which row says "start", that renaming keeps the start, and that clearing it leaves the review, its Markdown and the file as they were
+- which choices of a start share a step of Undo
 - that adding or deleting a clock moves no other range
 - that the example's file from before there were clocks is read, written and reviewed as it was then
 - that an edit that's turned away, a refused file and a declined addition leave the open incident, its save and Undo as they were

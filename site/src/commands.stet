@@ -29,7 +29,10 @@ pub fn remove_entry(entry: Size) {
   toasts.show("Deleted “{name}” and {mentions.with_noun("statement", "statements")}.")
 }
 
-pub fn set_start(start: Size?) { _ = desk.change(incident => incident.set_start(start)) }
+// The starts that she passes on the way to one, by keyboard, aren't steps for Undo.
+pub fn set_start(start: Size?, by_key: Bool) {
+  _ = desk.change(incident => incident.set_start(start), in_run: by_key)
+}
 
 // As with an entry, a new clock's first statement can't contradict anything.
 pub fn add_clock(name: Str, first_fact: Fact?, source: Str) {

@@ -55,14 +55,17 @@ var history = History<Incident>.new(max_steps: 200)
 pub live can_undo = @history.can_undo()
 pub live can_redo = @history.can_redo()
 
+// Whether the latest step for Undo is a run of changes that the next may carry on.
+var is_run_open = false
+
 // Each entry's range, and each clock's, from before the latest change.
 var former_ranges: List<Range> = []
 var former_offsets: List<Range> = []
 
 // Every change to the incident is made here, as one step for Undo. It gives none if there's no room
 // for what it adds, or another tab got in first. Then the change isn't made, and nor is one that
-// fails.
-pub fn change<R: Owned, E>(make_change: fn(edit Incident) -> R fails E) -> R? fails E {
+// fails. Changes that are `in_run` share a step, until `end_run` or any other change.
+pub fn change<R: Owned, E>(make_change: fn(edit Incident) -> R fails E, in_run: Bool = false) -> R? fails E {
   attention.consider(none)
   was = copy @incident
   var next = copy was
@@ -82,10 +85,12 @@ pub fn change<R: Owned, E>(make_change: fn(edit Incident) -> R fails E) -> R? fa
     return none
   }
 
-  if take_step(was, next) { outcome } else { none }
+  if take_step(was, next, in_run) { outcome } else { none }
 }
 
-fn take_step(was: Incident, next: Incident) -> Bool {
+pub fn end_run() { @is_run_open = false }
+
+fn take_step(was: Incident, next: Incident, in_run: Bool) -> Bool {
   // No change takes the incident past a limit, or further past one.
   proved require next.entries.size <= max(most_entries, was.entries.size)
   proved require next.statements.size <= max(most_statements, was.statements.size)
@@ -94,7 +99,8 @@ fn take_step(was: Incident, next: Incident) -> Bool {
   @former_ranges = List.filled_by(@timeline.entry_count, entry => @timeline.range(entry))
   @former_offsets = List.filled_by(@timeline.clock_count, clock => @timeline.offsets(clock))
   if next == was { return true }
-  @history.record(was)
+  if not (in_run and @is_run_open) { @history.record(was) }
+  @is_run_open = in_run
   save(next)
 }
 
@@ -114,6 +120,7 @@ pub fn redo() {
 }
 
 fn jump_to(next: Incident) {
+  end_run()
   forget_positions()
   _ = save(next)
 }
@@ -143,6 +150,7 @@ fn follow_other_tab() {
 
   forget_positions()
   @history.clear()
+  end_run()
 }
 
 // Entries, clocks and statements are known by position, so whatever refers to one has to go when

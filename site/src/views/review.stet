@@ -53,9 +53,23 @@ pub view Review() {
 }
 
 view StartChoice() {
+  // A closed field changes just as a key goes down. This has to end by itself, since the page never
+  // hears the release of a key that opens the list, where the choice may be made by mouse.
+  action keystroke() {
+    restart if running
+
+    await sleep(100ms)
+  }
+
   <label class="start-choice screen-only">
     "Start"
-    <select value={desk.incident.start} on.change={commands.set_start(value)}>
+    <select
+      value={desk.incident.start}
+      on.focus={desk.end_run()}
+      on.keydown={keystroke()}
+      on.keyup={keystroke.stop()}
+      on.change={commands.set_start(value, by_key: keystroke.running)}
+    >
       <option value="">"No start"</option>
       <EntryOptions/>
     </select>
