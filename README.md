@@ -17,7 +17,7 @@ It opens on a made-up outage. **New incident** starts your own.
 3. **Settle contradictions.** A refusal shows its chain, link by link. Withdraw a link, or loosen one, starting from the least change that opens the chain.
 4. **Review** has the shared timeline, to copy as Markdown, download or print.
 
-The browser holds one incident, so save it to a file to keep it or pass it on. Undo goes back 200 changes, until you reload or another tab makes a change. Saved changes outlast a crash of the browser. A tab that has missed another's change catches up, and says that its own wasn't made.
+The browser holds one incident, so save it to a file to keep it or pass it on. Undo goes back 200 changes, until you reload or another tab makes a change. Saved changes outlast a crash of the browser, and a tab that has missed another's change catches up, and says that its own wasn't made. But see [Limits](#limits).
 
 ### Clocks that are off
 
@@ -36,6 +36,12 @@ In the review, choose one entry as the **Start**, or "No start" to clear it. The
 The start isn't a statement, and changes no statement, range, offset or order. It stays with the entry that you chose, through joining and parting, until you change it, clear it or delete that entry. Saves and files keep it.
 
 Each choice from the open list is one step of Undo. So is all that you type or arrow through in the closed field, until you leave it or make any other change, Undo and Redo included. That's a step even if you end where you began.
+
+### Limits
+
+- If two tabs save within a few milliseconds of each other, one's change can be lost, with no message.
+- A crash soon after the site's storage was full can lose changes too, even if room had been made.
+- A label that's written right to left, as in Hebrew, can put the figure after it out of place on the page, as in "5 NAME to 10 min after". The Markdown's text is in the right order.
 
 ## The rules, and what's proved
 
