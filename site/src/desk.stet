@@ -65,7 +65,8 @@ var former_offsets: List<Range> = []
 // Every change to the incident is made here, as one step for Undo. It gives none if there's no room
 // for what it adds, or another tab got in first. Then the change isn't made, and nor is one that
 // fails. Changes that are `in_run` share a step, until `end_run` or any other change.
-pub fn change<R: Owned, E>(make_change: fn(edit Incident) -> R fails E, in_run: Bool = false) -> R? fails E {
+pub fn change<R: Owned, E>(make_change: fn(edit Incident) -> R fails E, in_run: Bool = false) -> R?
+    fails E {
   attention.consider(none)
   was = copy @incident
   var next = copy was

@@ -1,5 +1,4 @@
 // Starting, naming, saving and opening whole incidents.
-import browser
 import icons { Icon }
 import json
 import uploads

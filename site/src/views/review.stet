@@ -1,5 +1,4 @@
 // The shared timeline, ready to be read out, printed, or pasted into the write-up.
-import browser
 import icons { Icon }
 import extra/data_table
 import widgets/toasts
