@@ -42,6 +42,7 @@ Each choice from the open list is one step of Undo. So is all that you type or a
 - If two tabs save within a few milliseconds of each other, one's change can be lost, with no message.
 - A crash soon after the site's storage was full can lose changes too, even if room had been made.
 - A label that's written right to left, as in Hebrew, can put the figure after it out of place on the page, as in "5 NAME to 10 min after". The Markdown's text is in the right order.
+- A title that ends in " #" can lose that "#" when the Markdown is rendered.
 
 ## The rules, and what's proved
 
