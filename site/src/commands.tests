@@ -1,10 +1,10 @@
 // No claim says which rule a button calls, or what's drawn. So this takes the model's steps by
 // clicking and typing, and compares what the page saves and shows with what the model finds.
-import json
 import random
 import test_tabs { BrowserTab, css, wait }
-import ./helpers { all_offsets, delete_clock, open_incident, range_of, select, type_offsets }
-import ./rules/incident { Incident }
+import ./helpers {
+  all_offsets, delete_clock, open_incident, range_of, select, stored_incident, type_offsets,
+}
 import ./rules/model {
   Dial, Length, Lengths, Model, Name, Pair, Said, Step, Tick, Ticks, Told, team_of,
 }
@@ -217,9 +217,7 @@ test "the buttons, the chart and the review agree with a search of every schedul
     }
 
     expect tab.count(css("dialog")) == 0
-    if model != former {
-      expect json.try_decode<Incident>(tab.stored(:unsent, "incident") else "") == model.incident()
-    }
+    if model != former { expect stored_incident(tab) == model.incident() }
 
     // Without a pause, the next press could be taken for half of a double click.
     wait(1s)

@@ -1,6 +1,9 @@
 import json
 import test_tabs { BrowserTab, TabStorageArea, css, open_blank_tab, open_tab, role, wait }
-import ./helpers { all_ranges, join, open_incident, range_of, select }
+import ./helpers {
+  all_ranges, join, open_incident, range_of, save_from_another_tab, select, storage_key,
+  stored_incident, stored_text,
+}
 import ./rules/facts { between, same }
 import ./rules/incident { Incident, incident_of, incident_with }
 import ./rules/timeline { Statement }
@@ -18,13 +21,12 @@ test "a change outlasts a reload" {
 test "a change is saved where a crash can't take it" {
   tab = open_tab("/")
   tab.click("Withdraw #11")
-  saved = json.try_decode<Incident>(tab.stored(:unsent, "incident") else "")
-  expect saved?.statements_where(it => it.standing is :withdrawn) == [10]
+  expect stored_incident(tab)?.statements_where(it => it.standing is :withdrawn) == [10]
 }
 
 test "what an earlier version saved is opened, and carried on from" {
   tab = open_blank_tab()
-  tab.store(:local, "incident", json.encode(incident_of(["Restart"], [between(0, 0, 60)])))
+  tab.store(:local, storage_key, json.encode(incident_of(["Restart"], [between(0, 0, 60)])))
   tab.visit("/")
   expect all_ranges(tab) == ["00:00–00:01"]
   tab.click("Withdraw #1")
@@ -34,7 +36,7 @@ test "what an earlier version saved is opened, and carried on from" {
 
 test "the example can take the place of what an earlier version saved" {
   tab = open_blank_tab()
-  tab.store(:local, "incident", json.encode(incident_of(["Restart"], [])))
+  tab.store(:local, storage_key, json.encode(incident_of(["Restart"], [])))
   tab.visit("/")
   tab.click("More for this incident")
   tab.click("Open the example")
@@ -65,18 +67,18 @@ test "two tabs build on each other's changes, and neither can undo the other's" 
 
 test "saved text that can't be read is owned up to" {
   tab = open_tab("/")
-  tab.store(each<TabStorageArea>(:unsent, :local), "incident", "[1, 2")
+  tab.store(each<TabStorageArea>(:unsent, :local), storage_key, "[1, 2")
   tab.reload()
   expect tab.is_visible("What this browser had saved couldn't be read, so this is the example.")
 }
 
 test "saved text that can't be read is set aside by the next change" {
   tab = open_tab("/")
-  tab.store(:unsent, "incident", "[1, 2")
+  tab.store(:unsent, storage_key, "[1, 2")
   tab.reload()
   tab.click("Withdraw #7")
   tab.reload()
-  expect tab.is_visible("Restore #7") and tab.stored(:unsent, "incident.unread") == "[1, 2"
+  expect tab.is_visible("Restore #7") and tab.stored(:unsent, "{storage_key}.unread") == "[1, 2"
 }
 
 test "saved statements that contradict each other aren't both accepted" {
@@ -97,10 +99,9 @@ test "undoing a deletion doesn't pass the selection to another event" {
 
 test "a tab that missed another's change doesn't save over it" {
   tab = open_tab("/")
-  theirs = json.encode(incident_of(["Restart"], []))
-  tab.store(:unsent, "incident", theirs, is_heard: false)
+  theirs = save_from_another_tab(tab, incident_of(["Restart"], []), is_heard: false)
   tab.click("Withdraw #7")
-  expect tab.stored(:unsent, "incident") == theirs
+  expect stored_text(tab) == theirs
 }
 
 test "whatever a tab does after missing a change, it catches up, and says just that" {
@@ -124,11 +125,10 @@ test "whatever a tab does after missing a change, it catches up, and says just t
   name_field = css("dialog input[autofocus]")
   if tab.count(name_field) > 0 { tab.type(name_field, "Another name") }
   wait(10s)
-  theirs = json.encode(incident_of(["Restart"], []))
-  tab.store(:unsent, "incident", theirs, is_heard: false)
+  theirs = save_from_another_tab(tab, incident_of(["Restart"], []), is_heard: false)
   tab.click(last)
 
-  expect tab.stored(:unsent, "incident") == theirs and all_ranges(tab) == ["time unknown"]
+  expect stored_text(tab) == theirs and all_ranges(tab) == ["time unknown"]
   expect tab.count(css("dialog")) == 0 and tab.is_disabled("Undo") and tab.is_disabled("Redo")
   expect tab.is_visible("Another tab had changed the incident, so that wasn't done.")
   expect tab.count(css("[data-kind=info]")) == 0
@@ -188,14 +188,13 @@ test "no event's or statement's menu stays open when the positions move" {
 
 // Takes a step that has to be declined, and closes its form.
 fn expect_no_room(tab: BrowserTab, size: Str, add: fn()) {
-  (ranges, saved, had_undo) =
-    (all_ranges(tab), tab.stored(:unsent, "incident"), tab.is_enabled("Undo"))
+  (ranges, saved, had_undo) = (all_ranges(tab), stored_text(tab), tab.is_enabled("Undo"))
   add()
   expect tab.is_visible(
     "Nothing was added. This incident has {size}. An incident may have at most 200 events and 600 statements."
   )
   tab.click("Cancel")
-  expect all_ranges(tab) == ranges and tab.stored(:unsent, "incident") == saved
+  expect all_ranges(tab) == ranges and stored_text(tab) == saved
   expect tab.is_enabled("Undo") == had_undo
   wait(10s)
 }

@@ -3,11 +3,38 @@ import json
 import test_tabs { BrowserTab, css, open_tab }
 import ./rules/incident { Incident }
 
+// This isn't taken from the page, since a new key there would lose everyone's saves.
+pub const storage_key = "incident"
+
 pub fn open_incident(incident: Incident) -> BrowserTab {
   tab = open_tab("/")
-  tab.store(:unsent, "incident", json.encode(incident))
+  _ = save_from_another_tab(tab, incident)
   tab.reload()
   tab
+}
+
+// Gives the text that was saved. A tab that's asleep doesn't hear of it.
+pub fn save_from_another_tab(tab: BrowserTab, incident: Incident, is_heard: Bool = true) -> Text {
+  text = json.encode(incident)
+  tab.store(:unsent, storage_key, text, is_heard: is_heard)
+  text
+}
+
+pub fn stored_text(tab: BrowserTab) -> Text? { tab.stored(:unsent, storage_key) }
+
+pub fn stored_incident(tab: BrowserTab) -> Incident? {
+  json.try_decode<Incident>(try stored_text(tab))
+}
+
+pub fn save_to_file(tab: BrowserTab) -> Text {
+  tab.click("More for this incident")
+  tab.click("Save to a file")
+  tab.downloads().last()?.text() else panic("it has just been saved")
+}
+
+pub fn choose_file(tab: BrowserTab, text: Str) {
+  tab.add_file("outage.json", "application/json", text.bytes)
+  tab.type("Open", "outage.json")
 }
 
 // The range that the chart gives for the event that has this entry.

@@ -1,8 +1,7 @@
-import json
 import random
 import test_tabs { BrowserTab, css, open_tab, wait }
 import ../example
-import ../helpers { open_incident, range_of, select }
+import ../helpers { open_incident, range_of, select, stored_incident }
 import ../rules/facts { Time, TimeRange, between, same }
 import ../rules/incident { Incident, incident_of }
 
@@ -207,8 +206,7 @@ test "with any times, labels and width, a preview moves nothing, and a press tri
     label = others[rng.below(others.size)]
     choose(tab, label, if chosen == 0 { :laptop } else { :phone })
     other = incident.entries.find_where(it => it.label == label) else panic("it's a candidate")
-    saved = json.try_decode<Incident>(tab.stored(:unsent, "incident") else "")
-    expect saved?.statements.last()?.fact == same(chosen, other)
+    expect stored_incident(tab)?.statements.last()?.fact == same(chosen, other)
     tab.press("escape")
     wait(10s)
   }

@@ -1,5 +1,5 @@
 import test_tabs { css, open_tab }
-import ../helpers { add_clock, all_offsets, open_incident, type_offsets }
+import ../helpers { add_clock, all_offsets, open_incident, stored_text, type_offsets }
 import ../rules/facts { off_by, reading }
 import ../rules/incident { Incident, clock_names, incident_of, incident_with }
 
@@ -73,12 +73,12 @@ test "a time is on the reference clock until another is chosen" {
 test "the 20th clock is the last" {
   tab = open_incident(incident_of([], [], clocks: clock_names(19)))
   add_clock(tab, "Last", none)
-  saved = tab.stored(:unsent, "incident")
+  saved = stored_text(tab)
   add_clock(tab, "Extra", ("0", "1"))
   expect tab.is_visible(
     "Nothing was added. This incident has 20 clocks. An incident may have at most 20 clocks."
   )
-  expect tab.value("Name") == "Extra" and tab.stored(:unsent, "incident") == saved
+  expect tab.value("Name") == "Extra" and stored_text(tab) == saved
   expect all_offsets(tab).size == 20
 }
 
@@ -98,7 +98,7 @@ type OffsetForm = new_clock | new_statement | editing
 test "a time zone as logs write it is declined in every form, at either end" {
   form = each(OffsetForm.new_clock, OffsetForm.new_statement, OffsetForm.editing)
   tab = open_incident(incident_of([], [off_by(0, -120, 180)], clocks: ["db-1"]))
-  saved = tab.stored(:unsent, "incident")
+  saved = stored_text(tab)
   match form {
     :new_clock => {
       tab.click("Add a clock")
@@ -118,7 +118,7 @@ test "a time zone as logs write it is declined in every form, at either end" {
       expect tab.texts(css("dialog .alert")) == [
         "“{zone}” needs a unit. Write a time zone as in -5h or 5h 30m, and minutes as in 90 min.",
       ]
-      expect tab.stored(:unsent, "incident") == saved and tab.is_disabled("Undo")
+      expect stored_text(tab) == saved and tab.is_disabled("Undo")
     }
   }
 }

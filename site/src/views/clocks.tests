@@ -1,8 +1,7 @@
-import json
 import test_tabs { BrowserTab, css, open_tab, role }
 import ../helpers {
-  add_clock, all_offsets, all_ranges, delete_clock, join, open_incident, range_of, select,
-  type_offsets,
+  add_clock, all_offsets, all_ranges, choose_file, delete_clock, join, open_incident, range_of,
+  save_from_another_tab, save_to_file, select, stored_text, type_offsets,
 }
 import ../rules/facts { between, off_by, reading }
 import ../rules/incident { Incident, clock_names, incident_of }
@@ -56,10 +55,13 @@ test "more clocks than the limit, if the browser holds them, open and can be cut
 
 test "a tab that missed another's change doesn't delete a clock, or say that it did" {
   tab = open_incident(incident_of(["Restart"], [], clocks: ["db-1"]))
-  theirs = json.encode(incident_of(["Restart"], [reading(0, 0, 60, 0)], clocks: ["db-1"]))
-  tab.store(:unsent, "incident", theirs, is_heard: false)
+  theirs = save_from_another_tab(
+    tab,
+    incident_of(["Restart"], [reading(0, 0, 60, 0)], clocks: ["db-1"]),
+    is_heard: false,
+  )
   delete_clock(tab, "db-1")
-  expect tab.stored(:unsent, "incident") == theirs and all_offsets(tab) == ["offset unknown"]
+  expect stored_text(tab) == theirs and all_offsets(tab) == ["offset unknown"]
   expect tab.is_visible("Another tab had changed the incident, so that wasn't done.")
   expect tab.count(css("[data-kind=info]")) == 0
 }
@@ -261,11 +263,8 @@ test "the answers outlast deleting a clock and an event, a reload, and a file" {
   tab.reload()
   expect_p_and_q(tab)
 
-  tab.click("More for this incident")
-  tab.click("Save to a file")
   another = open_tab("/", browser: "colleague")
-  another.add_file("outage.json", "application/json", tab.downloads()[0].text().bytes)
-  another.type("Open", "outage.json")
+  choose_file(another, save_to_file(tab))
   expect_p_and_q(another)
   expect another.count(css(".statement")) == 4 and all_offsets(another).size == 2
 }

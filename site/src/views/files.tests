@@ -1,14 +1,11 @@
 import test_tabs { BrowserTab, css, open_tab }
-import ../helpers { all_ranges, open_incident, range_of, select }
+import ../helpers {
+  all_ranges, choose_file, open_incident, range_of, save_to_file, select, stored_text,
+}
 import ../rules/facts { between, reading }
 import ../rules/incident { clock_names, incident_of, incident_with }
 
 with test_tabs
-
-fn choose_file(tab: BrowserTab, text: Str) {
-  tab.add_file("outage.json", "application/json", text.bytes)
-  tab.type("Open", "outage.json")
-}
 
 test "a new incident starts empty, with its own teams, and can be undone" {
   tab = open_tab("/")
@@ -40,9 +37,7 @@ test "renaming a team keeps its events" {
 test "a saved file opens in another browser, which asks before it replaces any work" {
   one = open_tab("/")
   one.click("Withdraw #11")
-  one.click("More for this incident")
-  one.click("Save to a file")
-  saved = one.downloads()[0].text()
+  saved = save_to_file(one)
 
   another = open_tab("/", browser: "colleague")
   another.click("Withdraw #7")
@@ -91,10 +86,10 @@ test "a new incident comes with a warning only if there's work to lose" {
 fn expect_refusal(text: Str, message: Str) {
   tab = open_tab("/")
   tab.click("Withdraw #11")
-  (ranges, saved) = (all_ranges(tab), tab.stored(:unsent, "incident"))
+  (ranges, saved) = (all_ranges(tab), stored_text(tab))
   choose_file(tab, text)
   expect tab.count(css("dialog")) == 0 and tab.is_visible(message)
-  expect all_ranges(tab) == ranges and tab.stored(:unsent, "incident") == saved
+  expect all_ranges(tab) == ranges and stored_text(tab) == saved
   tab.reload()
   expect all_ranges(tab) == ranges
 }
@@ -123,12 +118,7 @@ test "a file that's at both limits opens" {
   expect all_ranges(tab).size == 200 and tab.count(css(".account .statement")) == 600
 }
 
-fn example_file() -> Text {
-  tab = open_tab("/", browser: "author")
-  tab.click("More for this incident")
-  tab.click("Save to a file")
-  tab.downloads()[0].text()
-}
+fn example_file() -> Text { save_to_file(open_tab("/", browser: "author")) }
 
 test "a file with an unknown field is refused, and the field is named" {
   (good, bad, named) = each(
@@ -208,8 +198,7 @@ test "a file with 20 clocks opens, and they count as work to lose" {
 // Saves the incident and downloads its review, which must both have the whole title. Gives their
 // names.
 fn saved_names(tab: BrowserTab, title: Str) -> (Text, Text) {
-  tab.click("More for this incident")
-  tab.click("Save to a file")
+  _ = save_to_file(tab)
   tab.click("Review")
   tab.click("Download")
   [file, review] = tab.downloads() else panic("there should be two files")

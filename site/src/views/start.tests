@@ -2,7 +2,9 @@
 import json
 import random
 import test_tabs { BrowserTab, css, open_tab, wait }
-import ../helpers { add_clock, open_incident }
+import ../helpers {
+  add_clock, choose_file, open_incident, save_from_another_tab, save_to_file, stored_text,
+}
 import ../rules/incident { Incident, incident_of }
 
 with test_tabs
@@ -51,12 +53,6 @@ fn add_event(tab: BrowserTab, label: Str, times: (Str, Str)?, clock: Str? = none
 fn markdown(tab: BrowserTab) -> Text {
   tab.click("Copy as Markdown")
   tab.copied() else panic("it has just been copied")
-}
-
-fn saved_file(tab: BrowserTab) -> Text {
-  tab.click("More for this incident")
-  tab.click("Save to a file")
-  tab.downloads().last()?.text() else panic("it has just been saved")
 }
 
 fn open_example_with_start() -> BrowserTab {
@@ -112,8 +108,7 @@ test "the start outlasts deleting another entry, a reload and a file, and goes w
   expect column(tab) == example_column[1..]
 
   another = open_tab("/", browser: "colleague")
-  another.add_file("outage.json", "application/json", saved_file(tab).bytes)
-  another.type("Open", "outage.json")
+  choose_file(another, save_to_file(tab))
   expect column(another) == example_column[1..]
   expect_start(another, "Replica loses the primary")
 
@@ -166,14 +161,14 @@ test "a start changes no other column, and once it's cleared it leaves no trace"
   tab = open_tab("/")
   expect_no_start(tab)
   (cells, chart) = (tab.texts(css("th, td")), tab.texts(css(".chart")))
-  before = (tab.texts(css(".review")), markdown(tab), saved_file(tab))
+  before = (tab.texts(css(".review")), markdown(tab), save_to_file(tab))
   choose_start(tab, each("Firmware push starts", "Replica loses the primary", "Checkout recovers"))
   expect tab.texts(css("th, td")).chunks(7).list().flat_map(row => row[..1] + row[2..]) == cells
   expect tab.texts(css(".chart")) == chart
   chosen = column(tab)
 
   choose_start(tab, "No start")
-  expect (tab.texts(css(".review")), markdown(tab), saved_file(tab)) == before
+  expect (tab.texts(css(".review")), markdown(tab), save_to_file(tab)) == before
   tab.click("Undo")
   expect column(tab) == chosen
   tab.press_in("Start", "ctrl+z")
@@ -204,8 +199,7 @@ test "the field shows an opened file's start, though it's at the same position i
   tab.click("Review")
   var other = Incident { ..incident_of(["Deploy", "Rollback"], []), start: 1 }
   other.entries[1].team = :first
-  tab.add_file("outage.json", "application/json", json.encode(other).bytes)
-  tab.type("Open", "outage.json")
+  choose_file(tab, json.encode(other))
   tab.click("Open it")
   expect_start(tab, "Rollback")
   expect tab.value("Start") == "1"
@@ -222,10 +216,10 @@ test "two tabs share the start, and it follows a deletion in either" {
 test "a tab that missed another's change doesn't choose a start, or show one" {
   tab = open_incident(incident_of(["Restart", "Alert"], []))
   tab.click("Review")
-  theirs = json.encode(incident_of(["Deploy", "Restart", "Alert"], []))
-  tab.store(:unsent, "incident", theirs, is_heard: false)
+  theirs =
+    save_from_another_tab(tab, incident_of(["Deploy", "Restart", "Alert"], []), is_heard: false)
   tab.type("Start", "Alert")
-  expect tab.stored(:unsent, "incident") == theirs
+  expect stored_text(tab) == theirs
   expect tab.is_visible("Another tab had changed the incident, so that wasn't done.")
   expect_no_start(tab)
 }
@@ -347,7 +341,7 @@ test "keys after another tab's change begin a step of their own" {
   tab = open_tab("/")
   tab.click("Review")
   tab.press_in("Start", "down")
-  tab.store(:unsent, "incident", json.encode(incident_of(["Restart", "Alert"], [])))
+  _ = save_from_another_tab(tab, incident_of(["Restart", "Alert"], []))
   for _ in 0..2 { tab.press("down") }
   expect_start(tab, "Alert")
   tab.press("ctrl+z")
