@@ -1,5 +1,5 @@
 import test_tabs { css, open_tab }
-import ./helpers { add_clock, all_ranges, open_incident, select }
+import ./helpers { add_clock, all_ranges, open_incident, select, start_editing }
 import ./rules/facts { between, later, longest, off_by, reading, same }
 import ./rules/incident { incident_of }
 
@@ -63,8 +63,7 @@ test "a clock with a long name fits a phone" {
   tab = open_tab("/")
   tab.resize(360, 740)
   add_clock(tab, name, ("0", "2"))
-  tab.click("More for #12")
-  tab.click("Loosen or edit…")
+  start_editing(tab, "#12")
   tab.type("Read from", name)
   expect not tab.overflows_horizontally(css("dialog"))
   tab.click("Save")

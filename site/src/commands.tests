@@ -3,7 +3,8 @@
 import random
 import test_tabs { BrowserTab, css, wait }
 import ./helpers {
-  all_offsets, delete_clock, open_incident, range_of, select, stored_incident, type_offsets,
+  add_event, all_offsets, click_for_statement, delete_clock, delete_event, delete_statement,
+  open_incident, range_of, select, start_editing, stored_incident, type_offsets, type_times,
 }
 import ./rules/model {
   Dial, Length, Lengths, Model, Name, Pair, Said, Step, Tick, Ticks, Told, team_of,
@@ -19,8 +20,11 @@ fn fill_in(tab: BrowserTab, said: Said, model: Model) {
   match said {
     :at(_, ticks) | :reads(_, ticks, _) => {
       tab.click("By the clock")
-      tab.type("Earliest", ticks.earliest.map(it => time_text(it)) else "")
-      tab.type("Latest", ticks.latest.map(it => time_text(it)) else "")
+      type_times(
+        tab,
+        ticks.earliest.map(it => time_text(it)) else "",
+        ticks.latest.map(it => time_text(it)) else "",
+      )
       if not model.clocks.is_empty() {
         tab.type("Read from", said.dial()?.name else "The reference clock")
       }
@@ -82,27 +86,19 @@ fn take_step(tab: BrowserTab, step: Step, model: Model) {
       tab.click("{button} {subject_of(said)}")
       fill_in(tab, said, model)
     }
-    :withdraw(_) => press(tab, "Withdraw #{number}")
+    :withdraw(_) => click_for_statement(tab, "Withdraw #{number}")
     :accept(_) => {
       verb = ["Restore", "Accept"].first_where(it => tab.count("{it} #{number}") > 0) else "Explain"
-      press(tab, "{verb} #{number}")
+      click_for_statement(tab, "{verb} #{number}")
     }
     :restate(_, said) => {
-      press(tab, "More for #{number}")
-      tab.click("Loosen or edit…")
+      start_editing(tab, "#{number}")
       fill_in(tab, said, model)
     }
-    :erase(_) => {
-      press(tab, "More for #{number}")
-      tab.click("Delete statement")
-    }
+    :erase(_) => delete_statement(tab, "#{number}")
     :enter_anew(name) => {
-      tab.click("More for {name.name}")
-      tab.click("Delete event")
-      tab.click("Add {model.incident().team_name(team_of(name))} event")
-      tab.type("What happened", name.name)
-      tab.click("Not known yet")
-      tab.click("Add")
+      delete_event(tab, "{name.name}")
+      add_event(tab, name.name, :not_known, team: model.incident().team_name(team_of(name)))
     }
     :add_anew(dial) => {
       delete_clock(tab, dial.name)
@@ -120,12 +116,6 @@ fn take_step(tab: BrowserTab, step: Step, model: Model) {
       tab.click("Merge")
     }
   }
-}
-
-// A refused statement is listed twice, under its subject and with the contradictions.
-fn press(tab: BrowserTab, label: Str) {
-  under_subject = css(".account [aria-label='{label}'], .clock [aria-label='{label}']")
-  if tab.count(under_subject) > 0 { tab.click(under_subject) } else { tab.click(label) }
 }
 
 // The names in a cell such as "a / c; b", in the entries' order.

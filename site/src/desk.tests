@@ -1,8 +1,8 @@
 import json
 import test_tabs { BrowserTab, TabStorageArea, css, open_blank_tab, open_tab, role, wait }
 import ./helpers {
-  all_ranges, join, open_incident, range_of, save_from_another_tab, select, storage_key,
-  stored_incident, stored_text,
+  add_event, add_statement, all_ranges, delete_event, delete_statement, join, open_incident,
+  range_of, save_from_another_tab, select, storage_key, stored_incident, stored_text,
 }
 import ./rules/facts { between, same }
 import ./rules/incident { Incident, incident_of, incident_with }
@@ -89,8 +89,7 @@ test "saved statements that contradict each other aren't both accepted" {
 
 test "undoing a deletion doesn't pass the selection to another event" {
   tab = open_tab("/")
-  tab.click("More for Firmware push starts")
-  tab.click("Delete event")
+  delete_event(tab, "Firmware push starts")
   select(tab, "Routes come back")
   expect tab.count(css(".inspector")) == 1
   tab.click("Undo")
@@ -151,8 +150,7 @@ test "changes still build on each other when they can't be saved" {
 
 test "an undo doesn't pass an open menu to another event" {
   tab = open_tab("/")
-  tab.click("More for Firmware push starts")
-  tab.click("Delete event")
+  delete_event(tab, "Firmware push starts")
   tab.click("More for Routes come back")
   tab.press("ctrl+z")
   if tab.is_visible("Delete event") { tab.click("Delete event") }
@@ -171,8 +169,7 @@ test "no event's or statement's menu stays open when the positions move" {
   )
 
   tab = open_tab("/")
-  tab.click("More for Firmware push starts")
-  tab.click("Delete event")
+  delete_event(tab, "Firmware push starts")
   if shift is :redo { tab.click("Undo") }
   select(tab, "Routes come back")
   tab.click(css(menu))
@@ -199,40 +196,26 @@ fn expect_no_room(tab: BrowserTab, size: Str, add: fn()) {
   wait(10s)
 }
 
-fn add_event(tab: BrowserTab, label: Str, time: Str?) {
-  tab.click("Add Network event")
-  tab.type("What happened", label)
-  if time is some(typed) { tab.type("Earliest", typed) } else { tab.click("Not known yet") }
-  tab.click("Add")
-}
-
-fn add_statement(tab: BrowserTab) {
-  tab.click("Add a statement about Event 2")
-  tab.type("Earliest", "14:00")
-  tab.click("Save")
-}
-
 test "at 600 statements, only what adds no statement can be done" {
   set_time_limit(480s)
   var full = incident_with(3, 600)
   full.statements[599] = Statement { fact: same(0, 1), standing: :withdrawn }
   tab = open_incident(full)
   size = "3 events and 600 statements"
-  expect_no_room(tab, size, () => add_statement(tab))
+  expect_no_room(tab, size, () => add_statement(tab, "Event 2", :between("14:00", "")))
   expect_no_room(tab, size, () => join(tab, "Event 1", "Event 2"))
-  expect_no_room(tab, size, () => add_event(tab, "Timed", "14:00"))
+  expect_no_room(tab, size, () => add_event(tab, "Timed", :between("14:00", "")))
   select(tab, "Event 2")
   tab.click(css(".candidate"))
   expect tab.has_text(css("[data-kind=error]"), "Nothing was added.") and all_ranges(tab).size == 3
   tab.press("escape")
 
-  add_event(tab, "Untimed", none)
+  add_event(tab, "Untimed", :not_known)
   expect all_ranges(tab).size == 4
   join(tab, "Event 1", "Event 0")
   expect tab.texts(css("[data-standing=accepted] .cite")) == ["#600"]
-  tab.click("More for #1")
-  tab.click("Delete statement")
-  add_statement(tab)
+  delete_statement(tab, "#1")
+  add_statement(tab, "Event 2", :between("14:00", ""))
   expect range_of(tab, "Event 2") == "14:00 or later"
 }
 
@@ -243,10 +226,10 @@ test "the 200th event is the last, and two that are joined count as two" {
     statements: [Statement { fact: same(0, 1) }],
   })
 
-  add_event(tab, "Last", none)
+  add_event(tab, "Last", :not_known)
   expect all_ranges(tab).size == 199
-  expect_no_room(tab, "200 events and 1 statement", () => add_event(tab, "Extra", none))
-  add_statement(tab)
+  expect_no_room(tab, "200 events and 1 statement", () => add_event(tab, "Extra", :not_known))
+  add_statement(tab, "Event 2", :between("14:00", ""))
   expect all_ranges(tab).has("14:00 or later")
 }
 
@@ -255,13 +238,11 @@ test "a larger incident that the browser holds opens, and can be edited and cut 
   tab = open_incident(incident_with(202, 602))
   tab.click("Restore #1")
   expect range_of(tab, "Event 0") == "00:00–00:01"
-  tab.click("More for #2")
-  tab.click("Delete statement")
-  tab.click("More for Event 201")
-  tab.click("Delete event")
+  delete_statement(tab, "#2")
+  delete_event(tab, "Event 201")
   size = "201 events and 601 statements"
-  expect_no_room(tab, size, () => add_event(tab, "Extra", none))
-  expect_no_room(tab, size, () => add_statement(tab))
+  expect_no_room(tab, size, () => add_event(tab, "Extra", :not_known))
+  expect_no_room(tab, size, () => add_statement(tab, "Event 2", :between("14:00", "")))
   tab.click("Undo")
   tab.reload()
   expect all_ranges(tab).size == 202 and tab.count(css(".account .statement")) == 601

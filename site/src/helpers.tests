@@ -37,14 +37,75 @@ pub fn choose_file(tab: BrowserTab, text: Str) {
   tab.type("Open", "outage.json")
 }
 
-// The range that the chart gives for the event that has this entry.
-pub fn range_of(tab: BrowserTab, label: Str) -> Text {
-  row = tab.texts(css(".event .names")).find_where(names => names.contains(label))
-    else panic("the chart has no such event")
-  tab.texts(css(".event .when"))[row]
+// When an event happened, as it's typed in a form. An end may be blank.
+pub type When =
+  | at(Str)
+  | between(earliest: Str, latest: Str)
+  | after(least: Str, most: Str, other: Str)
+  | not_known
+
+pub fn add_event(
+  tab: BrowserTab,
+  label: Str,
+  when: When,
+  team: Str = "Network",
+  clock: Str? = none,
+  source: Str? = none,
+) {
+  tab.click("Add {team} event")
+  tab.type("What happened", label)
+  type_when(tab, when)
+  if clock is some(name) { tab.type("Read from", name) }
+  if source is some(typed) { tab.type("Source", typed) }
+  tab.click("Add")
 }
 
-pub fn all_ranges(tab: BrowserTab) -> List<Text> { tab.texts(css(".event .when")) }
+pub fn add_statement(tab: BrowserTab, name: Str, when: When) {
+  tab.click("Add a statement about {name}")
+  type_when(tab, when)
+  tab.click("Save")
+}
+
+fn type_when(tab: BrowserTab, when: When) {
+  match when {
+    :at(time) => type_times(tab, time, time)
+    :between(earliest, latest) => type_times(tab, earliest, latest)
+    :after(least, most, other) => {
+      tab.click("Before or after")
+      tab.type("At least", least)
+      tab.type("At most", most)
+      tab.type("Other event", other)
+    }
+    :not_known => tab.click("Not known yet")
+  }
+}
+
+pub fn type_times(tab: BrowserTab, earliest: Str, latest: Str) {
+  tab.type("Earliest", earliest)
+  tab.type("Latest", latest)
+}
+
+pub fn delete_event(tab: BrowserTab, name: Str) {
+  tab.click("More for {name}")
+  tab.click("Delete event")
+}
+
+// `statement` is its number, as in "#8".
+pub fn start_editing(tab: BrowserTab, statement: Str) {
+  click_for_statement(tab, "More for {statement}")
+  tab.click("Loosen or edit…")
+}
+
+pub fn delete_statement(tab: BrowserTab, statement: Str) {
+  click_for_statement(tab, "More for {statement}")
+  tab.click("Delete statement")
+}
+
+// A refused statement is listed twice, under its subject and with the contradictions.
+pub fn click_for_statement(tab: BrowserTab, label: Str) {
+  under_subject = css(".account [aria-label='{label}'], .clock [aria-label='{label}']")
+  if tab.count(under_subject) > 0 { tab.click(under_subject) } else { tab.click(label) }
+}
 
 pub fn join(tab: BrowserTab, one: Str, another: Str) {
   tab.click("Join two events")
@@ -73,9 +134,23 @@ pub fn type_offsets(tab: BrowserTab, lowest: Str, highest: Str) {
   tab.type("Highest offset", highest)
 }
 
-pub fn all_offsets(tab: BrowserTab) -> List<Text> { tab.texts(css(".clock .offsets")) }
-
 pub fn delete_clock(tab: BrowserTab, name: Str) {
   tab.click("More for the clock {name}")
   tab.click("Delete clock")
+}
+
+// The range that the chart gives for the event that has this entry.
+pub fn range_of(tab: BrowserTab, label: Str) -> Text {
+  row = tab.texts(css(".event .names")).find_where(names => names.contains(label))
+    else panic("the chart has no such event")
+  tab.texts(css(".event .when"))[row]
+}
+
+pub fn all_ranges(tab: BrowserTab) -> List<Text> { tab.texts(css(".event .when")) }
+
+pub fn all_offsets(tab: BrowserTab) -> List<Text> { tab.texts(css(".clock .offsets")) }
+
+pub fn copy_markdown(tab: BrowserTab) -> Text {
+  tab.click("Copy as Markdown")
+  tab.copied() else panic("it has just been copied")
 }

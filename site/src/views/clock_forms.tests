@@ -1,5 +1,7 @@
 import test_tabs { css, open_tab }
-import ../helpers { add_clock, all_offsets, open_incident, stored_text, type_offsets }
+import ../helpers {
+  add_clock, all_offsets, open_incident, start_editing, stored_text, type_offsets,
+}
 import ../rules/facts { off_by, reading }
 import ../rules/incident { Incident, clock_names, incident_of, incident_with }
 
@@ -105,10 +107,7 @@ test "a time zone as logs write it is declined in every form, at either end" {
       tab.type("Name", "New York")
     }
     :new_statement => tab.click("Add an offset for db-1")
-    :editing => {
-      tab.click("More for #1")
-      tab.click("Loosen or edit…")
-    }
+    :editing => { start_editing(tab, "#1") }
   }
 
   for zone in ["-0500", "+0530", "0100", "+1000", "+0000", "-05"] {

@@ -1,7 +1,8 @@
 import test_tabs { BrowserTab, css, open_tab, role }
 import ../helpers {
-  add_clock, all_offsets, all_ranges, choose_file, delete_clock, join, open_incident, range_of,
-  save_from_another_tab, save_to_file, select, stored_text, type_offsets,
+  add_clock, add_event, add_statement, all_offsets, all_ranges, choose_file, copy_markdown,
+  delete_clock, delete_event, join, open_incident, range_of, save_from_another_tab, save_to_file,
+  select, start_editing, stored_text, type_offsets, type_times,
 }
 import ../rules/facts { between, off_by, reading }
 import ../rules/incident { Incident, clock_names, incident_of }
@@ -68,27 +69,13 @@ test "a tab that missed another's change doesn't delete a clock, or say that it 
 
 // The rest are whole sessions, from adding a clock to reading the review.
 
-fn add_event(tab: BrowserTab, team: Str, label: Str, time: Str, clock: Str? = none) {
-  tab.click("Add {team} event")
-  tab.type("What happened", label)
-  tab.type("Earliest", time)
-  tab.type("Latest", time)
-  if clock is some(name) { tab.type("Read from", name) }
-  tab.click("Add")
-}
-
-fn start_editing(tab: BrowserTab, statement: Str) {
-  tab.click("More for {statement}")
-  tab.click("Loosen or edit…")
-}
-
 // Two events from one host's log, with the other team's event between them as they were read.
 fn open_two_logs() -> BrowserTab {
   tab = open_incident(Incident.blank("Drill"))
   add_clock(tab, "db-1", ("-2", "2"))
-  add_event(tab, "Database", "Lock taken", "14:05:10", clock: "db-1")
-  add_event(tab, "Database", "Writes stall", "14:05:40", clock: "db-1")
-  add_event(tab, "Network", "Link drops", "14:05:30")
+  add_event(tab, "Lock taken", :at("14:05:10"), team: "Database", clock: "db-1")
+  add_event(tab, "Writes stall", :at("14:05:40"), team: "Database", clock: "db-1")
+  add_event(tab, "Link drops", :at("14:05:30"))
   tab
 }
 
@@ -133,8 +120,7 @@ test "a pairing reveals how far off a clock was, until it's withdrawn" {
     css("[aria-label='Accepted statements']"),
     "“Lock taken” at 14:05:10 on db-1.",
   )
-  tab.click("Copy as Markdown")
-  lines = (tab.copied() else "").lines()
+  lines = copy_markdown(tab).lines()
   expect lines.has("## Clocks") and lines.has("- “db-1”: exactly 10 s ahead.")
   expect lines.has("- `#2` “Lock taken” at 14:05:10 on db-1.")
 
@@ -154,7 +140,7 @@ test "a pairing reveals how far off a clock was, until it's withdrawn" {
 test "a refusal leaves out an offset statement that it doesn't need" {
   tab = open_two_logs()
   join(tab, "Writes stall", "Link drops")
-  add_event(tab, "Network", "Alert fires", "14:06")
+  add_event(tab, "Alert fires", :at("14:06"))
   join(tab, "Alert fires", "Lock taken")
   expect tab.is_visible("Pairing #7 is refused")
   expect tab.texts(css(".step .cite")).sorted() == ["#2", "#3", "#4", "#5", "#6", "#7"]
@@ -207,8 +193,7 @@ test "a time zone is an exact offset" {
   at_first = all_ranges(tab)
   add_clock(tab, "New York", ("-5h", "-5h"))
   start_editing(tab, "#8")
-  tab.type("Earliest", "09:05")
-  tab.type("Latest", "09:12")
+  type_times(tab, "09:05", "09:12")
   tab.type("Read from", "New York")
   tab.click("Save")
   expect tab.count(css("dialog")) == 0 and all_ranges(tab) == at_first and at_first.size == 10
@@ -227,7 +212,7 @@ test "a time zone is an exact offset" {
   delete_clock(tab, "New York")
   expect tab.has_text(css("dialog"), "#8 is read from this clock.")
   tab.click("Close")
-  add_event(tab, "Network", "Postmortem is booked", "19:10", clock: "New York")
+  add_event(tab, "Postmortem is booked", :at("19:10"), clock: "New York")
   expect range_of(tab, "Postmortem") == "00:10 +1d"
 }
 
@@ -241,23 +226,14 @@ test "the answers outlast deleting a clock and an event, a reload, and a file" {
   add_clock(tab, "spare", ("1", "1"))
   add_clock(tab, "a", ("0", "1"))
   add_clock(tab, "b", none)
-  tab.click("Add Network event")
-  tab.type("What happened", "X")
-  tab.click("Not known yet")
-  tab.click("Add")
-  add_event(tab, "Network", "P", "14:10", clock: "a")
-  add_event(tab, "Network", "Q", "14:20", clock: "b")
-  tab.click("Add a statement about Q")
-  tab.click("Before or after")
-  tab.type("At least", "2")
-  tab.type("At most", "3")
-  tab.type("Other event", "P")
-  tab.click("Save")
+  add_event(tab, "X", :not_known)
+  add_event(tab, "P", :at("14:10"), clock: "a")
+  add_event(tab, "Q", :at("14:20"), clock: "b")
+  add_statement(tab, "Q", :after("2", "3", "P"))
   expect_p_and_q(tab)
 
   delete_clock(tab, "spare")
-  tab.click("More for X")
-  tab.click("Delete event")
+  delete_event(tab, "X")
   expect tab.count(css(".statement")) == 4 and all_ranges(tab).size == 2
   expect_p_and_q(tab)
   tab.reload()

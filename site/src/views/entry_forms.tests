@@ -1,26 +1,13 @@
 import test_tabs { css, open_tab, role }
-import ../helpers { all_ranges, open_incident, range_of }
+import ../helpers { add_event, all_ranges, delete_event, open_incident, range_of }
 import ../rules/incident { Incident }
 
 with test_tabs
 
 test "an account is entered from nothing, across midnight" {
   tab = open_incident(Incident.blank("Drill"))
-  tab.click("Add Network event")
-  tab.type("What happened", "Restart")
-  tab.type("Earliest", "23:50")
-  tab.type("Latest", "23:55")
-  tab.type("Source", "syslog")
-  tab.click("Add")
-
-  tab.click("Add Database event")
-  tab.type("What happened", "Failover")
-  tab.click("Before or after")
-  tab.type("At least", "5")
-  tab.type("At most", "10")
-  tab.type("Other event", "Restart")
-  tab.click("Add")
-
+  add_event(tab, "Restart", :between("23:50", "23:55"), source: "syslog")
+  add_event(tab, "Failover", :after("5", "10", "Restart"), team: "Database")
   expect all_ranges(tab) == ["23:50–23:55", "23:55–00:05 +1d"]
   expect tab.has_text(css(".account[data-team=first]"), "syslog")
   expect tab.texts(css(".account[data-team=second] .sentence")) == ["5 to 10 min after Restart"]
@@ -45,10 +32,7 @@ test "a mistake is explained, adds nothing, and loses nothing that was typed" {
 
 test "an event can wait for its time, and can share its name with the other team's" {
   tab = open_tab("/")
-  tab.click("Add Database event")
-  tab.type("What happened", "Routes come back")
-  tab.click("Not known yet")
-  tab.click("Add")
+  add_event(tab, "Routes come back", :not_known, team: "Database")
   expect all_ranges(tab).last() == "time unknown"
   tab.click("Add Database event")
   tab.click("Before or after")
@@ -67,8 +51,7 @@ test "a renamed event is renamed in every statement" {
 test "deleting an event takes its statements with it, and can be undone" {
   tab = open_tab("/")
   at_first = all_ranges(tab)
-  tab.click("More for Firmware push starts")
-  tab.click("Delete event")
+  delete_event(tab, "Firmware push starts")
   expect range_of(tab, "Core switch") == "14:05–14:12" and range_of(tab, "Packet") == "14:06–14:14"
   expect tab.is_visible("Deleted “Firmware push starts” and 2 statements.")
   expect tab.count(css(".was")) == 0

@@ -1,6 +1,7 @@
 import test_tabs { BrowserTab, css, open_tab }
 import ../helpers {
-  all_ranges, choose_file, open_incident, range_of, save_to_file, select, stored_text,
+  all_ranges, choose_file, copy_markdown, open_incident, range_of, save_to_file, select,
+  stored_text,
 }
 import ../rules/facts { between, reading }
 import ../rules/incident { clock_names, incident_of, incident_with }
@@ -153,8 +154,7 @@ test "the example's file from before there were clocks opens, with the same revi
   expect tab.texts(css(".review h2"))
     == ["Merged timeline", "Shared timeline", "Still in dispute", "Accepted statements"]
   expect not tab.has_text(css(".review"), "clock")
-  tab.click("Copy as Markdown")
-  expect tab.copied() == markdown
+  expect copy_markdown(tab) == markdown
 }
 
 test "an incident with no named clocks is written as it was before there were any" {

@@ -1,6 +1,6 @@
 import test_tabs { css, open_tab }
 import ../example
-import ../helpers { open_incident }
+import ../helpers { add_event, add_statement, copy_markdown, open_incident, start_editing }
 import ../rules/facts { between, later, off_by }
 import ../rules/incident { Incident, incident_of }
 
@@ -35,8 +35,7 @@ test "what's copied and downloaded follows the latest change" {
   tab.click("Withdraw #11")
   tab.click("Review")
   expect tab.texts(css("[aria-label=Withdrawn] .cite")) == ["#11"]
-  tab.click("Copy as Markdown")
-  copied = tab.copied() else ""
+  copied = copy_markdown(tab)
   expect copied.contains("| 14:09–14:20 | Failover to the standby | Database |")
   tab.click("Download")
   expect tab.downloads().map(it => (it.name, it.text())) == [("An example outage.md", copied)]
@@ -74,8 +73,7 @@ test "the review doesn't deny an order that the statements force" {
     ("not before Replica reconnects", "Checkout recovers"),
   ]
 
-  tab.click("Copy as Markdown")
-  lines = (tab.copied() else "").lines()
+  lines = copy_markdown(tab).lines()
   for row in rows { expect lines.has("| {row.join(" | ")} |") }
 }
 
@@ -89,28 +87,15 @@ test "the printout has room for every column" {
 
 test "a cause is listed above its effect, though their ranges are equal" {
   tab = open_incident(Incident.blank("Drill"))
-  for label in ["Effect", "Cause"] {
-    tab.click("Add Network event")
-    tab.type("What happened", label)
-    tab.type("Earliest", "14:00")
-    tab.type("Latest", "14:10")
-    tab.click("Add")
-  }
-
-  tab.click("Add a statement about Effect")
-  tab.click("Before or after")
-  tab.type("At least", "0")
-  tab.type("At most", "3")
-  tab.type("Other event", "Cause")
-  tab.click("Save")
+  for label in ["Effect", "Cause"] { add_event(tab, label, :between("14:00", "14:10")) }
+  add_statement(tab, "Effect", :after("0", "3", "Cause"))
   expect tab.texts(css(".event .entry-name")) == ["Cause", "Effect"]
   tab.click("Review")
   expect tab.texts(css("tbody td")).chunks(6).list().map(row => (row[1], row[4], row[5]))
     == [("Cause", "not after Effect", "—"), ("Effect", "not before Cause", "—")]
 
   tab.click("Merge")
-  tab.click("More for #3")
-  tab.click("Loosen or edit…")
+  start_editing(tab, "#3")
   tab.type("At most", "0")
   tab.click("Save")
   tab.click("Review")
@@ -164,6 +149,5 @@ test "the review shows a source's address as it was typed, and the Markdown link
   tab = open_incident(outage)
   tab.click("Review")
   expect tab.has_text(css("[aria-label='Still in dispute']"), "(db_1, https://a.example/x_y.). It")
-  tab.click("Copy as Markdown")
-  expect (tab.copied() else "").contains(`(db\_1, <https://a.example/x_y>.). It`)
+  expect copy_markdown(tab).contains(`(db\_1, <https://a.example/x_y>.). It`)
 }

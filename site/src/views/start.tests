@@ -3,7 +3,8 @@ import json
 import random
 import test_tabs { BrowserTab, css, open_tab, wait }
 import ../helpers {
-  add_clock, choose_file, open_incident, save_from_another_tab, save_to_file, stored_text,
+  add_clock, add_event, choose_file, copy_markdown, delete_event, open_incident,
+  save_from_another_tab, save_to_file, start_editing, stored_text, type_times,
 }
 import ../rules/incident { Incident, incident_of }
 
@@ -31,35 +32,10 @@ fn expect_no_start(tab: BrowserTab) {
   expect tab.value("Start") == ""
 }
 
-fn in_merge(tab: BrowserTab, labels: [Str]) {
-  tab.click("Merge")
-  for label in labels { tab.click(label) }
-}
-
-fn add_event(tab: BrowserTab, label: Str, times: (Str, Str)?, clock: Str? = none) {
-  in_merge(tab, ["Add Network event"])
-  tab.type("What happened", label)
-  if times is some((earliest, latest)) {
-    tab.type("Earliest", earliest)
-    tab.type("Latest", latest)
-  } else {
-    tab.click("Not known yet")
-  }
-
-  if clock is some(name) { tab.type("Read from", name) }
-  tab.click("Add")
-}
-
-fn markdown(tab: BrowserTab) -> Text {
-  tab.click("Copy as Markdown")
-  tab.copied() else panic("it has just been copied")
-}
-
 fn open_example_with_start() -> BrowserTab {
   tab = open_tab("/")
-  in_merge(tab, ["More for #8", "Loosen or edit…"])
-  tab.type("Earliest", "14:06")
-  tab.type("Latest", "14:06")
+  start_editing(tab, "#8")
+  type_times(tab, "14:06", "14:06")
   tab.click("Save")
   choose_start(tab, "Replica loses the primary")
   tab
@@ -82,7 +58,7 @@ test "each row says how long after the start it was, on the page and in the Mark
   tab = open_example_with_start()
   expect column(tab) == example_column and tab.count(css(".record .cite")) == 15
   expect_start(tab, "Replica loses the primary")
-  lines = markdown(tab).lines().map(line => "{line}")
+  lines = copy_markdown(tab).lines().map(line => "{line}")
   expect lines.has(tab.texts(css(".start-note"))[0])
   expect lines.filter(line => line.starts_with("| "))
     == tab.texts(css("th, td")).chunks(7).list().map(row => "| {row.join(" | ")} |")
@@ -90,18 +66,21 @@ test "each row says how long after the start it was, on the page and in the Mark
 
 test "the start stays with the chosen entry when its row is parted" {
   tab = open_example_with_start()
-  in_merge(tab, ["Withdraw #14"])
+  tab.click("Merge")
+  tab.click("Withdraw #14")
   parted = column(tab)
   expect parted.has(("Replica loses the primary", "start"))
   expect parted.has(("Core switch restarts", "from 8 min before to 2 min after"))
   expect parted.has(("Routes come back", "from 3 min before to 12 min after"))
-  in_merge(tab, ["Restore #14"])
+  tab.click("Merge")
+  tab.click("Restore #14")
   expect column(tab) == example_column
 }
 
 test "the start outlasts deleting another entry, a reload and a file, and goes with its own" {
   tab = open_example_with_start()
-  in_merge(tab, ["More for Firmware push starts", "Delete event"])
+  tab.click("Merge")
+  delete_event(tab, "Firmware push starts")
   expect column(tab) == example_column[1..]
   expect_start(tab, "Replica loses the primary")
   tab.reload()
@@ -112,7 +91,8 @@ test "the start outlasts deleting another entry, a reload and a file, and goes w
   expect column(another) == example_column[1..]
   expect_start(another, "Replica loses the primary")
 
-  in_merge(tab, ["More for Replica loses the primary", "Delete event"])
+  tab.click("Merge")
+  delete_event(tab, "Replica loses the primary")
   expect_no_start(tab)
   tab.click("Undo")
   expect column(tab) == example_column[1..] and tab.value("Start") == "5"
@@ -121,13 +101,14 @@ test "the start outlasts deleting another entry, a reload and a file, and goes w
 
 test "the column follows new events, and changing the start is one step of Undo" {
   tab = open_incident(Incident.blank("Drill"))
-  add_event(tab, "Deploy", ("23:50", "23:50"))
+  add_event(tab, "Deploy", :at("23:50"))
   choose_start(tab, "Deploy")
-  add_event(tab, "Canary fails", ("23:49:30", "23:49:30"))
-  add_event(tab, "Flag flips", ("23:50", "23:50"))
-  add_event(tab, "Page sent", ("23:55", ""))
-  add_event(tab, "Rollback", ("00:10 +1d", "00:20 +1d"))
-  add_event(tab, "Ticket filed", none)
+  tab.click("Merge")
+  add_event(tab, "Canary fails", :at("23:49:30"))
+  add_event(tab, "Flag flips", :at("23:50"))
+  add_event(tab, "Page sent", :between("23:55", ""))
+  add_event(tab, "Rollback", :between("00:10 +1d", "00:20 +1d"))
+  add_event(tab, "Ticket filed", :not_known)
   from_deploy: List<(Text, Text)> = [
     ("Canary fails", "exactly 30 s before"),
     ("Deploy", "start"),
@@ -146,13 +127,14 @@ test "the column follows new events, and changing the start is one step of Undo"
 
 test "a reading from another clock is corrected by its offset" {
   tab = open_incident(Incident.blank("Drill"))
-  add_event(tab, "Link drops", ("14:00", "14:00"))
+  add_event(tab, "Link drops", :at("14:00"))
   choose_start(tab, "Link drops")
   tab.click("Merge")
   add_clock(tab, "New York", ("-5h", "-5h"))
-  add_event(tab, "Customer calls", ("09:12", "09:15"), clock: "New York")
+  add_event(tab, "Customer calls", :between("09:12", "09:15"), clock: "New York")
   expect column(tab) == [("Link drops", "start"), ("Customer calls", "12 to 15 min after")]
-  in_merge(tab, ["Withdraw #2"])
+  tab.click("Merge")
+  tab.click("Withdraw #2")
   expect column(tab) == [("Link drops", "start"), ("Customer calls", "unknown")]
 }
 
@@ -161,14 +143,14 @@ test "a start changes no other column, and once it's cleared it leaves no trace"
   tab = open_tab("/")
   expect_no_start(tab)
   (cells, chart) = (tab.texts(css("th, td")), tab.texts(css(".chart")))
-  before = (tab.texts(css(".review")), markdown(tab), save_to_file(tab))
+  before = (tab.texts(css(".review")), copy_markdown(tab), save_to_file(tab))
   choose_start(tab, each("Firmware push starts", "Replica loses the primary", "Checkout recovers"))
   expect tab.texts(css("th, td")).chunks(7).list().flat_map(row => row[..1] + row[2..]) == cells
   expect tab.texts(css(".chart")) == chart
   chosen = column(tab)
 
   choose_start(tab, "No start")
-  expect (tab.texts(css(".review")), markdown(tab), save_to_file(tab)) == before
+  expect (tab.texts(css(".review")), copy_markdown(tab), save_to_file(tab)) == before
   tab.click("Undo")
   expect column(tab) == chosen
   tab.press_in("Start", "ctrl+z")
@@ -178,19 +160,23 @@ test "a start changes no other column, and once it's cleared it leaves no trace"
 
 test "the start outlasts renaming, and a new incident has none" {
   tab = open_example_with_start()
-  in_merge(tab, ["More for Replica loses the primary", "Rename…"])
+  tab.click("Merge")
+  tab.click("More for Replica loses the primary")
+  tab.click("Rename…")
   tab.type(css("dialog input[autofocus]"), "Primary is lost")
   tab.click("Save")
-  in_merge(tab, ["More for this incident", "Rename the incident or its teams…"])
+  tab.click("More for this incident")
+  tab.click("Rename the incident or its teams…")
   tab.type("Title", "Checkout outage")
   tab.click("Save")
   tab.click("Review")
   expect_start(tab, "Primary is lost")
 
-  in_merge(tab, ["New incident"])
+  tab.click("Merge")
+  tab.click("New incident")
   tab.type("Title", "Drill")
   tab.click("Save")
-  add_event(tab, "Deploy", none)
+  add_event(tab, "Deploy", :not_known)
   expect_no_start(tab)
 }
 
@@ -207,7 +193,7 @@ test "the field shows an opened file's start, though it's at the same position i
 
 test "two tabs share the start, and it follows a deletion in either" {
   (one, another) = (open_example_with_start(), open_tab("/"))
-  in_merge(another, ["More for Firmware push starts", "Delete event"])
+  delete_event(another, "Firmware push starts")
   expect column(one) == example_column[1..] and one.value("Start") == "5"
   choose_start(another, "No start")
   expect_no_start(one)

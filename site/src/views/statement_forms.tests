@@ -1,5 +1,7 @@
 import test_tabs { BrowserTab, css, open_tab }
-import ../helpers { all_ranges, open_incident, range_of }
+import ../helpers {
+  all_ranges, delete_statement, open_incident, range_of, start_editing, type_times,
+}
 import ../rules/facts { between }
 import ../rules/incident { incident_of }
 
@@ -21,11 +23,9 @@ test "a statement can tie one team's event to the other's, and its effect is for
 
 test "a statement is edited from what it said, and isn't held to its old self" {
   tab = open_tab("/")
-  tab.click("More for #6")
-  tab.click("Loosen or edit…")
+  start_editing(tab, "#6")
   expect tab.value("Earliest") == "14:25" and tab.value("Source") == "bridge call"
-  tab.type("Earliest", "14:45")
-  tab.type("Latest", "14:50")
+  type_times(tab, "14:45", "14:50")
   expect tab.is_visible("This fits. Possible times: 14:45–14:50.")
   tab.click("Save")
   expect range_of(tab, "All-clear") == "14:45–14:50"
@@ -47,8 +47,7 @@ test "a statement that contradicts the others is kept, refused, with no effect" 
 test "editing a withdrawn statement doesn't restore it" {
   tab = open_tab("/")
   tab.click("Withdraw #11")
-  tab.click("More for #11")
-  tab.click("Loosen or edit…")
+  start_editing(tab, "#11")
   expect tab.is_visible("This statement stays withdrawn until you restore it.")
   tab.type("Earliest", "14:15")
   tab.click("Save")
@@ -59,10 +58,8 @@ test "editing a withdrawn statement doesn't restore it" {
 
 test "a form is closed if another tab deletes from under it" {
   (one, another) = (open_tab("/"), open_tab("/"))
-  one.click("More for #11")
-  one.click("Loosen or edit…")
-  another.click("More for #11")
-  another.click("Delete statement")
+  start_editing(one, "#11")
+  delete_statement(another, "#11")
   expect one.is_visible("Another tab changed the incident, so the dialog was closed.")
   expect one.count(css("dialog")) == 0 and range_of(one, "Failover") == "14:09–14:20"
 }
@@ -70,8 +67,7 @@ test "a form is closed if another tab deletes from under it" {
 test "giving a refused statement its source doesn't accept it, though it would fit now" {
   tab = open_incident(incident_of(["Restart"], [between(0, 0, 60), between(0, 120, 180)]))
   tab.click("Withdraw #1")
-  tab.click(css(".account [aria-label='More for #2']"))
-  tab.click("Loosen or edit…")
+  start_editing(tab, "#2")
   tab.type("Source", "Tom")
   tab.click("Save")
   expect all_ranges(tab) == ["time unknown"]
@@ -83,10 +79,8 @@ test "giving a refused statement its source doesn't accept it, though it would f
 test "a mistyped edit of an accepted statement isn't saved" {
   tab = open_tab("/")
   at_first = all_ranges(tab)
-  tab.click("More for #8")
-  tab.click("Loosen or edit…")
-  tab.type("Earliest", "15:05")
-  tab.type("Latest", "15:12")
+  start_editing(tab, "#8")
+  type_times(tab, "15:05", "15:12")
   tab.type("Source", "Tom")
   tab.click("Save")
   expect all_ranges(tab) == at_first
@@ -107,10 +101,8 @@ test "a mistyped edit of an accepted statement isn't saved" {
 }
 
 fn retime(tab: BrowserTab, statement: Str, earliest: Str, latest: Str) {
-  tab.click(css(".account [aria-label='More for {statement}']"))
-  tab.click("Loosen or edit…")
-  tab.type("Earliest", earliest)
-  tab.type("Latest", latest)
+  start_editing(tab, statement)
+  type_times(tab, earliest, latest)
   tab.click("Save")
 }
 
