@@ -4,7 +4,8 @@ import random
 import test_tabs { BrowserTab, css, wait }
 import ./helpers {
   add_event, all_offsets, click_for_statement, delete_clock, delete_event, delete_statement,
-  open_incident, range_of, select, start_editing, stored_incident, type_offsets, type_times,
+  open_incident, range_of, review_rows, select, start_editing, stored_incident, type_offsets,
+  type_times,
 }
 import ./rules/model {
   Dial, Length, Lengths, Model, Name, Pair, Said, Step, Tick, Ticks, Told, team_of,
@@ -219,25 +220,23 @@ test "the buttons, the chart and the review agree with a search of every schedul
   tab.click("Review")
   expect tab.texts(css("[aria-label=Clocks] li"))
     == List.filled_by(offsets.size, at => "“{model.clocks[at].name}”: {offsets[at]}.")
-  cells = tab.texts(css("tbody td"))
-  has_start = model.start is not none
-  expect tab.texts(css("th")).has("Since start") == has_start
+  rows = review_rows(tab)
   for entry, name in model.names {
     found = findings[entry]
     when = range_text(range_between(found.ends))
-    what_at = if has_start { 2 } else { 1 }
-    rows = cells.chunks(what_at + 5).list().filter(row => row[what_at].contains(name.name))
-    [row] = rows else panic("an entry should have one row")
-    [what, _, follows, certain, unordered] = row[what_at..] else panic("a row is too short")
+    own_rows = rows.filter(row => row.what_happened.contains(name.name))
+    [row] = own_rows else panic("an entry should have one row")
+    expect (row.since_start is none) == (model.start is none)
     if model.start is some(start) and found.since_start is some(ends) {
-      expect row[1] == if found.row.has(start) { "start" } else { since_text(range_between(ends)) }
+      expect row.since_start
+        == if found.row.has(start) { "start" } else { since_text(range_between(ends)) }
     }
 
-    expect row[0] == when and range_of(tab, name.name) == when
-    expect names_in(what, model) == found.row
-    expect names_in(follows, model) == found.follows
-    expect names_in(unordered, model) == found.unordered
-    said = certain.split_text("; ").list()
+    expect row.when == when and range_of(tab, name.name) == when
+    expect names_in(row.what_happened, model) == found.row
+    expect names_in(row.certainly_after, model) == found.follows
+    expect names_in(row.no_certain_order_with, model) == found.unordered
+    said = row.also_certain.split_text("; ").list()
     for other_entry, other in model.names {
       phrase = said.first_where(it => it.words().any(word => word == other.name))
       expect (phrase is not none) == found.also_certain.has(other)

@@ -150,6 +150,63 @@ pub fn all_ranges(tab: BrowserTab) -> List<Text> { tab.texts(css(".event .when")
 
 pub fn all_offsets(tab: BrowserTab) -> List<Text> { tab.texts(css(".clock .offsets")) }
 
+// A row of the review's table, with each cell named after the heading that it's under.
+pub data ReviewRow {
+  when: Text,
+  since_start: Text? = none,
+  what_happened: Text,
+  told_by: Text,
+  certainly_after: Text,
+  also_certain: Text,
+  no_certain_order_with: Text,
+}
+
+// Reads the table, which must have just these columns, in this order.
+pub fn review_rows(tab: BrowserTab) -> List<ReviewRow> {
+  headings = tab.texts(css("th"))
+  var expected: List<Text> = [
+    "When",
+    "What happened",
+    "Told by",
+    "Certainly after",
+    "Also certain",
+    "No certain order with",
+  ]
+  if headings.has("Since start") { expected.insert(1, "Since start") }
+  expect headings == expected
+  review_cells(tab).map(cells => ReviewRow {
+    when: cell_under("When", headings, cells),
+    since_start: headings.find("Since start").map(at => copy cells[at]),
+    what_happened: cell_under("What happened", headings, cells),
+    told_by: cell_under("Told by", headings, cells),
+    certainly_after: cell_under("Certainly after", headings, cells),
+    also_certain: cell_under("Also certain", headings, cells),
+    no_certain_order_with: cell_under("No certain order with", headings, cells),
+  })
+}
+
+fn cell_under(heading: Str, headings: [Text], cells: [Text]) -> Text {
+  cells[headings.find(heading) else panic("the table has no such column")]
+}
+
+// The table's headings and then its rows, each written as a line of a Markdown table.
+pub fn review_lines(tab: BrowserTab) -> List<Text> {
+  var rows = review_cells(tab)
+  rows.insert(0, tab.texts(css("th")))
+  rows.map(cells => "| {cells.join(" | ")} |")
+}
+
+fn review_cells(tab: BrowserTab) -> List<List<Text>> {
+  (cells, width) = (tab.texts(css("tbody td")), tab.count(css("th")))
+  expect cells.size == width * tab.count(css("tbody tr"))
+  cells.chunks(width).list().map<List<Text>>(row => row)
+}
+
+// The lines of a Markdown table that have its headings and its rows.
+pub fn table_lines(markdown: Str) -> List<Text> {
+  markdown.lines().filter(line => line.starts_with("| ")).map(line => "{line}")
+}
+
 pub fn copy_markdown(tab: BrowserTab) -> Text {
   tab.click("Copy as Markdown")
   tab.copied() else panic("it has just been copied")

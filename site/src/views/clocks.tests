@@ -1,8 +1,8 @@
 import test_tabs { BrowserTab, css, open_tab, role }
 import ../helpers {
   add_clock, add_event, add_statement, all_offsets, all_ranges, choose_file, copy_markdown,
-  delete_clock, delete_event, join, open_incident, range_of, save_from_another_tab, save_to_file,
-  select, start_editing, stored_text, type_offsets, type_times,
+  delete_clock, delete_event, join, open_incident, range_of, review_rows, save_from_another_tab,
+  save_to_file, select, start_editing, stored_text, type_offsets, type_times,
 }
 import ../rules/facts { between, off_by, reading }
 import ../rules/incident { Incident, clock_names, incident_of }
@@ -100,7 +100,8 @@ test "one clock's readings keep their order, and have none with another's" {
   select(tab, "Link drops")
   expect tab.texts(css(".candidate .entry-name")) == ["Lock taken", "Writes stall"]
   tab.click("Review")
-  expect tab.texts(css("tbody td")).chunks(6).list().map(row => (row[1], row[3], row[5])) == [
+  rows = review_rows(tab)
+  expect rows.map(row => (row.what_happened, row.certainly_after, row.no_certain_order_with)) == [
     ("Link drops", "—", "Lock taken; Writes stall"),
     ("Lock taken", "—", "Link drops"),
     ("Writes stall", "Lock taken", "Link drops"),

@@ -1,7 +1,7 @@
 import test_tabs { BrowserTab, css, open_tab }
 import ../helpers {
-  all_ranges, choose_file, copy_markdown, open_incident, range_of, save_to_file, select,
-  stored_text,
+  all_ranges, choose_file, copy_markdown, open_incident, range_of, review_lines, save_to_file,
+  select, stored_text, table_lines,
 }
 import ../rules/facts { between, reading }
 import ../rules/incident { clock_names, incident_of, incident_with }
@@ -149,8 +149,7 @@ test "the example's file from before there were clocks opens, with the same revi
   choose_file(tab, earlier_file.utf8_lossy())
   tab.click("Review")
   markdown = earlier_markdown.utf8_lossy()
-  rows = tab.texts(css("tbody td")).chunks(6).list().map(row => "| {row.join(" | ")} |")
-  expect rows == markdown.lines().filter(line => line.starts_with("| 1")).map(line => "{line}")
+  expect review_lines(tab) == table_lines(markdown)
   expect tab.texts(css(".review h2"))
     == ["Merged timeline", "Shared timeline", "Still in dispute", "Accepted statements"]
   expect not tab.has_text(css(".review"), "clock")

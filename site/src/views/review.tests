@@ -1,6 +1,9 @@
 import test_tabs { css, open_tab }
 import ../example
-import ../helpers { add_event, add_statement, copy_markdown, open_incident, start_editing }
+import ../helpers {
+  ReviewRow, add_event, add_statement, copy_markdown, open_incident, review_lines, review_rows,
+  start_editing, table_lines,
+}
 import ../rules/facts { between, later, off_by }
 import ../rules/incident { Incident, incident_of }
 
@@ -9,24 +12,26 @@ with test_tabs
 test "the review gives each event's range, and only the order that's forced" {
   tab = open_tab("/")
   tab.click("Review")
-  cells = tab.texts(css("tbody td"))
-  expect cells.size == 60
-  expect cells[6..12] == [
-    "14:05–14:08",
-    "Core switch restarts / Replica loses the primary",
-    "Network and Database",
-    "Firmware push starts",
-    "not after Writes start timing out",
-    "—",
-  ]
-  expect cells[24..30] == [
-    "14:10–14:18",
-    "Routes come back",
-    "Network",
-    "Packet-loss alert fires; Writes start timing out",
-    "—",
-    "Failover to the standby",
-  ]
+  rows = review_rows(tab)
+  expect rows.size == 10
+  expect rows[1] == ReviewRow {
+    when: "14:05–14:08",
+    what_happened: "Core switch restarts / Replica loses the primary",
+    told_by: "Network and Database",
+    certainly_after: "Firmware push starts",
+    also_certain: "not after Writes start timing out",
+    no_certain_order_with: "—",
+  }
+
+  expect rows[4] == ReviewRow {
+    when: "14:10–14:18",
+    what_happened: "Routes come back",
+    told_by: "Network",
+    certainly_after: "Packet-loss alert fires; Writes start timing out",
+    also_certain: "—",
+    no_certain_order_with: "Failover to the standby",
+  }
+
   expect tab.texts(css("[aria-label='Still in dispute'] .cite")) == ["#15"]
 }
 
@@ -52,15 +57,15 @@ test "two events that a file gives one name are told apart" {
   tab = open_incident(incident_of(["Restart", "Alert", "Restart"], told))
   tab.click("Review")
   expect tab.texts(css(".event .entry-name")) == ["Restart", "Restart (2)", "Alert"]
-  expect tab.texts(css("tbody td"))[7..10] == ["Restart (2)", "Network", "Restart"]
+  row = review_rows(tab)[1]
+  expect (row.what_happened, row.told_by, row.certainly_after)
+    == ("Restart (2)", "Network", "Restart")
 }
 
 test "the review doesn't deny an order that the statements force" {
   tab = open_tab("/")
   tab.click("Review")
-  expect tab.texts(css("th"))[3..] == ["Certainly after", "Also certain", "No certain order with"]
-  rows = tab.texts(css("tbody td")).chunks(6).list()
-  expect rows.map(row => (row[4], row[5])) == [
+  expect review_rows(tab).map(row => (row.also_certain, row.no_certain_order_with)) == [
     ("—", "—"),
     ("not after Writes start timing out", "—"),
     ("—", "Writes start timing out"),
@@ -73,8 +78,7 @@ test "the review doesn't deny an order that the statements force" {
     ("not before Replica reconnects", "Checkout recovers"),
   ]
 
-  lines = copy_markdown(tab).lines()
-  for row in rows { expect lines.has("| {row.join(" | ")} |") }
+  expect table_lines(copy_markdown(tab)) == review_lines(tab)
 }
 
 test "the printout has room for every column" {
@@ -91,7 +95,8 @@ test "a cause is listed above its effect, though their ranges are equal" {
   add_statement(tab, "Effect", :after("0", "3", "Cause"))
   expect tab.texts(css(".event .entry-name")) == ["Cause", "Effect"]
   tab.click("Review")
-  expect tab.texts(css("tbody td")).chunks(6).list().map(row => (row[1], row[4], row[5]))
+  expect review_rows(tab)
+      .map(row => (row.what_happened, row.also_certain, row.no_certain_order_with))
     == [("Cause", "not after Effect", "—"), ("Effect", "not before Cause", "—")]
 
   tab.click("Merge")
@@ -99,7 +104,8 @@ test "a cause is listed above its effect, though their ranges are equal" {
   tab.type("At most", "0")
   tab.click("Save")
   tab.click("Review")
-  expect tab.texts(css("tbody td")).chunks(6).list().map(row => (row[1], row[4], row[5]))
+  expect review_rows(tab)
+      .map(row => (row.what_happened, row.also_certain, row.no_certain_order_with))
     == [("Effect", "same time as Cause", "—"), ("Cause", "same time as Effect", "—")]
 }
 
@@ -123,9 +129,9 @@ test "with a start, the review and the printout name it and have its column" {
   expect tab.is_visible(
     "The start is “Routes come back”. “Since start” gives how long after it each event happened."
   )
-  expect tab.texts(css("th"))[..3] == ["When", "Since start", "What happened"]
-  expect tab.texts(css("tbody td"))[..3]
-    == ["13:57–14:00", "10 to 18 min before", "Firmware push starts"]
+  row = review_rows(tab)[0]
+  expect row.when == "13:57–14:00" and row.since_start == "10 to 18 min before"
+  expect row.what_happened == "Firmware push starts"
   expect tab.texts(css("td.what-cell"))[0] == "Firmware push starts"
 }
 

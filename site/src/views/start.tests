@@ -3,18 +3,18 @@ import json
 import random
 import test_tabs { BrowserTab, css, open_tab, wait }
 import ../helpers {
-  add_clock, add_event, choose_file, copy_markdown, delete_event, open_incident,
-  save_from_another_tab, save_to_file, start_editing, stored_text, type_times,
+  ReviewRow, add_clock, add_event, choose_file, copy_markdown, delete_event, open_incident,
+  review_lines, review_rows, save_from_another_tab, save_to_file, start_editing, stored_text,
+  table_lines, type_times,
 }
 import ../rules/incident { Incident, incident_of }
 
 with test_tabs
 
 // Each row's "What happened" and "Since start".
-fn column(tab: BrowserTab) -> List<(Text, Text)> {
+fn times_since(tab: BrowserTab) -> List<(Text, Text)> {
   tab.click("Review")
-  expect tab.texts(css("th"))[..3] == ["When", "Since start", "What happened"]
-  tab.texts(css("tbody td")).chunks(7).list().map(row => (row[2], row[1]))
+  review_rows(tab).map(row => (row.what_happened, row.since_start else panic("there's no start")))
 }
 
 fn choose_start(tab: BrowserTab, name: Str) {
@@ -28,7 +28,7 @@ fn expect_start(tab: BrowserTab, name: Str) {
 
 fn expect_no_start(tab: BrowserTab) {
   tab.click("Review")
-  expect tab.count(css("th")) == 6 and tab.count(css(".start-note")) == 0
+  expect review_rows(tab).all(row => row.since_start is none) and tab.count(css(".start-note")) == 0
   expect tab.value("Start") == ""
 }
 
@@ -41,7 +41,7 @@ fn open_example_with_start() -> BrowserTab {
   tab
 }
 
-const example_column: List<(Text, Text)> = [
+const example_times_since: List<(Text, Text)> = [
   ("Firmware push starts", "6 to 8 min before"),
   ("Core switch restarts / Replica loses the primary", "start"),
   ("Packet-loss alert fires", "1 to 2 min after"),
@@ -56,46 +56,45 @@ const example_column: List<(Text, Text)> = [
 
 test "each row says how long after the start it was, on the page and in the Markdown" {
   tab = open_example_with_start()
-  expect column(tab) == example_column and tab.count(css(".record .cite")) == 15
+  expect times_since(tab) == example_times_since and tab.count(css(".record .cite")) == 15
   expect_start(tab, "Replica loses the primary")
-  lines = copy_markdown(tab).lines().map(line => "{line}")
-  expect lines.has(tab.texts(css(".start-note"))[0])
-  expect lines.filter(line => line.starts_with("| "))
-    == tab.texts(css("th, td")).chunks(7).list().map(row => "| {row.join(" | ")} |")
+  markdown = copy_markdown(tab)
+  expect markdown.lines().has(tab.texts(css(".start-note"))[0])
+  expect table_lines(markdown) == review_lines(tab)
 }
 
 test "the start stays with the chosen entry when its row is parted" {
   tab = open_example_with_start()
   tab.click("Merge")
   tab.click("Withdraw #14")
-  parted = column(tab)
+  parted = times_since(tab)
   expect parted.has(("Replica loses the primary", "start"))
   expect parted.has(("Core switch restarts", "from 8 min before to 2 min after"))
   expect parted.has(("Routes come back", "from 3 min before to 12 min after"))
   tab.click("Merge")
   tab.click("Restore #14")
-  expect column(tab) == example_column
+  expect times_since(tab) == example_times_since
 }
 
 test "the start outlasts deleting another entry, a reload and a file, and goes with its own" {
   tab = open_example_with_start()
   tab.click("Merge")
   delete_event(tab, "Firmware push starts")
-  expect column(tab) == example_column[1..]
+  expect times_since(tab) == example_times_since[1..]
   expect_start(tab, "Replica loses the primary")
   tab.reload()
-  expect column(tab) == example_column[1..]
+  expect times_since(tab) == example_times_since[1..]
 
   another = open_tab("/", browser: "colleague")
   choose_file(another, save_to_file(tab))
-  expect column(another) == example_column[1..]
+  expect times_since(another) == example_times_since[1..]
   expect_start(another, "Replica loses the primary")
 
   tab.click("Merge")
   delete_event(tab, "Replica loses the primary")
   expect_no_start(tab)
   tab.click("Undo")
-  expect column(tab) == example_column[1..] and tab.value("Start") == "5"
+  expect times_since(tab) == example_times_since[1..] and tab.value("Start") == "5"
   expect_start(tab, "Replica loses the primary")
 }
 
@@ -117,12 +116,12 @@ test "the column follows new events, and changing the start is one step of Undo"
     ("Ticket filed", "unknown"),
     ("Page sent", "at least 5 min after"),
   ]
-  expect column(tab).sorted() == from_deploy.sorted()
+  expect times_since(tab).sorted() == from_deploy.sorted()
 
   choose_start(tab, "Canary fails")
-  expect column(tab)[..2] == [("Canary fails", "start"), ("Deploy", "exactly 30 s after")]
+  expect times_since(tab)[..2] == [("Canary fails", "start"), ("Deploy", "exactly 30 s after")]
   tab.click("Undo")
-  expect column(tab).sorted() == from_deploy.sorted() and tab.value("Start") == "0"
+  expect times_since(tab).sorted() == from_deploy.sorted() and tab.value("Start") == "0"
 }
 
 test "a reading from another clock is corrected by its offset" {
@@ -132,27 +131,27 @@ test "a reading from another clock is corrected by its offset" {
   tab.click("Merge")
   add_clock(tab, "New York", ("-5h", "-5h"))
   add_event(tab, "Customer calls", :between("09:12", "09:15"), clock: "New York")
-  expect column(tab) == [("Link drops", "start"), ("Customer calls", "12 to 15 min after")]
+  expect times_since(tab) == [("Link drops", "start"), ("Customer calls", "12 to 15 min after")]
   tab.click("Merge")
   tab.click("Withdraw #2")
-  expect column(tab) == [("Link drops", "start"), ("Customer calls", "unknown")]
+  expect times_since(tab) == [("Link drops", "start"), ("Customer calls", "unknown")]
 }
 
 test "a start changes no other column, and once it's cleared it leaves no trace" {
   set_time_limit(120s)
   tab = open_tab("/")
   expect_no_start(tab)
-  (cells, chart) = (tab.texts(css("th, td")), tab.texts(css(".chart")))
+  (rows, chart) = (review_rows(tab), tab.texts(css(".chart")))
   before = (tab.texts(css(".review")), copy_markdown(tab), save_to_file(tab))
   choose_start(tab, each("Firmware push starts", "Replica loses the primary", "Checkout recovers"))
-  expect tab.texts(css("th, td")).chunks(7).list().flat_map(row => row[..1] + row[2..]) == cells
+  expect review_rows(tab).map(row => ReviewRow { ..row, since_start: none }) == rows
   expect tab.texts(css(".chart")) == chart
-  chosen = column(tab)
+  chosen = times_since(tab)
 
   choose_start(tab, "No start")
   expect (tab.texts(css(".review")), copy_markdown(tab), save_to_file(tab)) == before
   tab.click("Undo")
-  expect column(tab) == chosen
+  expect times_since(tab) == chosen
   tab.press_in("Start", "ctrl+z")
   expect_no_start(tab)
   expect tab.is_disabled("Undo")
@@ -194,7 +193,7 @@ test "the field shows an opened file's start, though it's at the same position i
 test "two tabs share the start, and it follows a deletion in either" {
   (one, another) = (open_example_with_start(), open_tab("/"))
   delete_event(another, "Firmware push starts")
-  expect column(one) == example_column[1..] and one.value("Start") == "5"
+  expect times_since(one) == example_times_since[1..] and one.value("Start") == "5"
   choose_start(another, "No start")
   expect_no_start(one)
 }
