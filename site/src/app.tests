@@ -1,9 +1,44 @@
 import test_tabs { css, open_tab }
-import ./helpers { add_clock, all_ranges, open_incident, select, start_editing }
+import ./helpers {
+  add_clock, add_event, all_ranges, join, open_incident, range_of, review_lines, select,
+  start_editing,
+}
 import ./rules/facts { between, later, longest, off_by, reading, same }
 import ./rules/incident { incident_of }
 
 with test_tabs
+
+test "the example in README.md runs as it's shown" {
+  tab = open_tab("/")
+  tab.click("New incident")
+  tab.type("Title", "Drill")
+  tab.click("Save")
+  add_event(tab, "Switch restarts", :between("14:00", "14:10"))
+  add_event(tab, "Routes return", :after("5", "10", "Switch restarts"))
+  add_event(tab, "Replica drops", :between("14:06", "14:12"), team: "Database")
+  add_event(tab, "Replica reconnects", :between("14:22", "14:25"), team: "Database")
+
+  join(tab, "Switch restarts", "Replica drops")
+  expect ["Switch restarts", "Replica drops", "Routes return"].map(it => range_of(tab, it))
+    == ["14:06–14:10", "14:06–14:10", "14:11–14:20"]
+
+  join(tab, "Routes return", "Replica reconnects")
+  expect tab.is_visible("Pairing #6 is refused")
+  expect tab.has_text(css(".crux"), "at 14:22 or later, and also at 14:20 or earlier.")
+  expect tab.texts(css(".verdict")) == ["It conflicts with #1, #2 and #4 by 2 min."]
+
+  tab.click("Loosen #2")
+  expect tab.value("At least") == "5 min" and tab.value("At most") == "12 min"
+  tab.click("Save")
+  tab.click("Accept it")
+
+  tab.click("Review")
+  expect review_lines(tab) == [
+    "| When | What happened | Told by | Certainly after | Also certain | No certain order with |",
+    "| 14:10 | Switch restarts / Replica drops | Network and Database | — | — | — |",
+    "| 14:22 | Routes return / Replica reconnects | Network and Database | Switch restarts / Replica drops | — | — |",
+  ]
+}
 
 test "one clock time places a chain of a hundred events" {
   set_time_limit(120s)

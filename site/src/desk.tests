@@ -1,9 +1,6 @@
 import json
 import test_tabs { BrowserTab, TabStorageArea, css, open_blank_tab, open_tab, role, wait }
-import ./helpers {
-  add_event, add_statement, all_ranges, delete_event, delete_statement, join, open_incident,
-  range_of, save_from_another_tab, select, storage_key, stored_incident, stored_text,
-}
+import ./helpers { add_event, add_statement, all_ranges, delete_event, delete_statement, join, open_incident, range_of, save_from_another_tab, select, storage_key, stored_incident, stored_text }
 import ./rules/facts { between, same }
 import ./rules/incident { Incident, incident_of, incident_with }
 import ./rules/timeline { Statement }

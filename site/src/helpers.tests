@@ -117,7 +117,7 @@ pub fn join(tab: BrowserTab, one: Str, another: Str) {
 pub fn select(tab: BrowserTab, label: Str) { tab.click(css(".event .entry-name", text: label)) }
 
 // With no offsets, the clock gets no statement.
-pub fn add_clock(tab: BrowserTab, name: Str, offsets: (Str, Str)?) {
+pub fn add_clock(tab: BrowserTab, name: Str, offsets: (Str, Str)?, source: Str? = none) {
   tab.click("Add a clock")
   tab.type("Name", name)
   if offsets is some((lowest, highest)) {
@@ -126,6 +126,7 @@ pub fn add_clock(tab: BrowserTab, name: Str, offsets: (Str, Str)?) {
     tab.click("Not known yet")
   }
 
+  if source is some(typed) { tab.type("Source", typed) }
   tab.click("Add")
 }
 

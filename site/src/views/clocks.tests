@@ -245,3 +245,43 @@ test "the answers outlast deleting a clock and an event, a reload, and a file" {
   expect_p_and_q(another)
   expect another.count(css(".statement")) == 4 and all_offsets(another).size == 2
 }
+
+// An event is timed on each of two clocks, and only one of them has an offset statement.
+fn open_two_clocks() -> BrowserTab {
+  tab = open_incident(Incident.blank("Drill"))
+  add_clock(tab, "sw_1", ("-2", "2"), source: " ntp ")
+  add_clock(tab, "db-1", none)
+  add_event(tab, "Link drops", :at("14:00"), clock: "sw_1", source: " https://logs.example/a_b ")
+  add_event(tab, "Writes stall", :at("14:03"), team: "Database", clock: "db-1")
+  add_event(tab, "Failover", :between("14:08", "14:10"), team: "Database", clock: "db-1")
+  join(tab, "Link drops", "Writes stall")
+  tab
+}
+
+test "one clock's offset reaches another through a pairing, and each change says what it moved" {
+  tab = open_two_clocks()
+  expect tab.is_visible("Joined. 2 ranges and 1 offset changed.")
+  expect range_of(tab, "Failover") == "14:03–14:09" and all_offsets(tab)[1] == "1 to 5 min ahead"
+  tab.click("Withdraw #1")
+  expect tab.is_visible("Withdrew #1. 2 ranges and 2 offsets changed.")
+  expect tab.texts(css(".was")) == ["was 13:58–14:02", "was 14:03–14:09"]
+}
+
+test "a start ends the notes on what moved, and gives a time since it though no offset is known" {
+  tab = open_two_clocks()
+  tab.click("Withdraw #1")
+  tab.click("Review")
+  expect tab.count(css(".was")) == 2
+  tab.type("Start", "Link drops")
+  expect tab.count(css(".was")) == 0
+
+  markdown = copy_markdown(tab)
+  lines = markdown.lines()
+  expect lines.filter(line => line.starts_with("## "))
+    == ["## Clocks", "## Withdrawn", "## Accepted statements"]
+  expect lines.has(
+    "| time unknown | 5 to 7 min after | Failover | Database | Link drops / Writes stall | — | — |"
+  )
+  expect lines.has("- `#1` The clock “sw\\_1” is from 2 min behind to 2 min ahead (ntp).")
+  expect lines.has("- `#2` “Link drops” at 14:00 on sw\\_1 (<https://logs.example/a_b>).")
+}

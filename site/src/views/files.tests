@@ -172,6 +172,22 @@ test "a file is refused if it has 21 clocks, or a clock's name is blank or repea
   )
 }
 
+test "a file with several faults is refused for its fields, then its size, then its clocks' names" {
+  too_large = json.encode(Incident { ..incident_with(201, 0), clocks: clock_names(21) })
+  (text, reason) = each<(Text, Str)>(
+    (too_large.replace(`"title":`, `"notes":"","title":`), "It has an unknown field, “notes”."),
+    (
+      too_large,
+      "It has 201 events and 0 statements. An incident may have at most 200 events and 600 statements.",
+    ),
+    (
+      json.encode(incident_of([], [], clocks: clock_names(20) + clock_names(1))),
+      "It has 21 clocks. An incident may have at most 20 clocks.",
+    ),
+  )
+  expect_refusal(text, "That file wasn't opened. {reason}")
+}
+
 test "a file is refused if a reading is from a clock that it lacks" {
   text = json.encode(incident_of(["Restart"], [reading(0, 0, 60, 0)], clocks: ["db-1"]))
   (good, bad) = each((`"clock":0`, `"clock":1`), (`"clocks":["db-1"],`, ""))

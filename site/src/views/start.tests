@@ -246,6 +246,19 @@ test "all that's typed or arrowed through in the closed field is one step of Und
   expect_start(tab, "Routes come back")
 }
 
+test "keys that end at the start they began from are still a step of Undo" {
+  tab = open_tab("/")
+  tab.click("Withdraw #11")
+  tab.click("Review")
+  for key in ["down", "up"] { tab.press_in("Start", key) }
+  expect_no_start(tab)
+  tab.click("Undo")
+  expect_no_start(tab)
+  expect tab.texts(css("[aria-label=Withdrawn] .cite")) == ["#11"]
+  tab.click("Undo")
+  expect tab.count(css("[aria-label=Withdrawn]")) == 0 and tab.is_disabled("Undo")
+}
+
 // The starts that Undo and Redo should go back through, as the field's values.
 data Steps {
   start: Text = "",
