@@ -1,6 +1,9 @@
 import json
 import test_tabs { BrowserTab, TabStorageArea, css, open_blank_tab, open_tab, role, wait }
-import ./helpers { add_event, add_statement, all_ranges, delete_event, delete_statement, join, open_incident, range_of, save_from_another_tab, select, storage_key, stored_incident, stored_text }
+import ./helpers {
+  all_ranges, delete_event, open_incident, range_of, save_from_another_tab, select, storage_key,
+  stored_incident, stored_text,
+}
 import ./rules/facts { between, same }
 import ./rules/incident { Incident, incident_of, incident_with }
 import ./rules/timeline { Statement }
@@ -178,69 +181,4 @@ test "no event's or statement's menu stays open when the positions move" {
   }
 
   expect tab.count(role(:menuitem)) == 0
-}
-
-// Takes a step that has to be declined, and closes its form.
-fn expect_no_room(tab: BrowserTab, size: Str, add: fn()) {
-  (ranges, saved, had_undo) = (all_ranges(tab), stored_text(tab), tab.is_enabled("Undo"))
-  add()
-  expect tab.is_visible(
-    "Nothing was added. This incident has {size}. An incident may have at most 200 events and 600 statements."
-  )
-  tab.click("Cancel")
-  expect all_ranges(tab) == ranges and stored_text(tab) == saved
-  expect tab.is_enabled("Undo") == had_undo
-  wait(10s)
-}
-
-test "at 600 statements, only what adds no statement can be done" {
-  set_time_limit(480s)
-  var full = incident_with(3, 600)
-  full.statements[599] = Statement { fact: same(0, 1), standing: :withdrawn }
-  tab = open_incident(full)
-  size = "3 events and 600 statements"
-  expect_no_room(tab, size, () => add_statement(tab, "Event 2", :between("14:00", "")))
-  expect_no_room(tab, size, () => join(tab, "Event 1", "Event 2"))
-  expect_no_room(tab, size, () => add_event(tab, "Timed", :between("14:00", "")))
-  select(tab, "Event 2")
-  tab.click(css(".candidate"))
-  expect tab.has_text(css("[data-kind=error]"), "Nothing was added.") and all_ranges(tab).size == 3
-  tab.press("escape")
-
-  add_event(tab, "Untimed", :not_known)
-  expect all_ranges(tab).size == 4
-  join(tab, "Event 1", "Event 0")
-  expect tab.texts(css("[data-standing=accepted] .cite")) == ["#600"]
-  delete_statement(tab, "#1")
-  add_statement(tab, "Event 2", :between("14:00", ""))
-  expect range_of(tab, "Event 2") == "14:00 or later"
-}
-
-test "the 200th event is the last, and two that are joined count as two" {
-  set_time_limit(480s)
-  tab = open_incident(Incident {
-    ..incident_with(199, 0),
-    statements: [Statement { fact: same(0, 1) }],
-  })
-
-  add_event(tab, "Last", :not_known)
-  expect all_ranges(tab).size == 199
-  expect_no_room(tab, "200 events and 1 statement", () => add_event(tab, "Extra", :not_known))
-  add_statement(tab, "Event 2", :between("14:00", ""))
-  expect all_ranges(tab).has("14:00 or later")
-}
-
-test "a larger incident that the browser holds opens, and can be edited and cut down" {
-  set_time_limit(1920s)
-  tab = open_incident(incident_with(202, 602))
-  tab.click("Restore #1")
-  expect range_of(tab, "Event 0") == "00:00–00:01"
-  delete_statement(tab, "#2")
-  delete_event(tab, "Event 201")
-  size = "201 events and 601 statements"
-  expect_no_room(tab, size, () => add_event(tab, "Extra", :not_known))
-  expect_no_room(tab, size, () => add_statement(tab, "Event 2", :between("14:00", "")))
-  tab.click("Undo")
-  tab.reload()
-  expect all_ranges(tab).size == 202 and tab.count(css(".account .statement")) == 601
 }

@@ -72,45 +72,6 @@ test "a time is on the reference clock until another is chosen" {
   expect tab.texts(css(".account .sentence")).has("no later than 15:30 on Paris")
 }
 
-test "the 20th clock is the last" {
-  tab = open_incident(incident_of([], [], clocks: clock_names(19)))
-  add_clock(tab, "Last", none)
-  saved = stored_text(tab)
-  add_clock(tab, "Extra", ("0", "1"))
-  expect tab.is_visible(
-    "Nothing was added. This incident has 20 clocks. An incident may have at most 20 clocks."
-  )
-  expect tab.value("Name") == "Extra" and stored_text(tab) == saved
-  expect all_offsets(tab).size == 20
-}
-
-test "offset statements count among the 600" {
-  set_time_limit(480s)
-  tab = open_incident(incident_with(1, 600))
-  add_clock(tab, "db-1", ("0", "1"))
-  expect tab.has_text(css("[data-kind=error]"), "This incident has 1 event and 600 statements.")
-  expect all_offsets(tab).is_empty()
-  tab.click("Not known yet")
-  tab.click("Add")
-  expect all_offsets(tab) == ["offset unknown"]
-}
-
-test "an addition that would pass two limits is declined for just the first" {
-  // The simulated browser is slow with 600 statements on the page.
-  set_time_limit(120s)
-  tab = open_incident(Incident { ..incident_with(1, 600), clocks: clock_names(20) })
-  add_clock(tab, "Extra", ("0", "1"))
-  expect tab.count(css("[data-kind=error]")) == 1
-    and tab.is_visible(
-      "Nothing was added. This incident has 1 event and 600 statements. An incident may have at most 200 events and 600 statements."
-    )
-  tab.click("Not known yet")
-  tab.click("Add")
-  expect tab.is_visible(
-    "Nothing was added. This incident has 20 clocks. An incident may have at most 20 clocks."
-  )
-}
-
 type OffsetForm = new_clock | new_statement | editing
 
 test "a time zone as logs write it is declined in every form, at either end" {

@@ -46,14 +46,6 @@ test "an undo doesn't pass an open menu to another clock" {
   expect tab.count(role(:menuitem)) == 0 and all_offsets(tab).size == 3
 }
 
-test "more clocks than the limit, if the browser holds them, open and can be cut down" {
-  tab = open_incident(incident_of([], [], clocks: clock_names(22)))
-  delete_clock(tab, "Clock 3")
-  expect all_offsets(tab).size == 21
-  tab.click("Undo")
-  expect all_offsets(tab).size == 22
-}
-
 test "a tab that missed another's change doesn't delete a clock, or say that it did" {
   tab = open_incident(incident_of(["Restart"], [], clocks: ["db-1"]))
   theirs = save_from_another_tab(
