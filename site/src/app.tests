@@ -1,5 +1,8 @@
 import test_tabs { css, open_tab }
-import ./helpers { add_clock, add_event, all_ranges, join, open_incident, range_of, review_lines, select, start_editing }
+import ./helpers {
+  add_clock, add_event, all_ranges, join, open_incident, range_of, review_lines, select,
+  start_editing,
+}
 import ./rules/facts { between, later, longest, off_by, reading, same }
 import ./rules/incident { incident_of }
 

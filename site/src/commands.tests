@@ -2,7 +2,11 @@
 // clicking and typing, and compares what the page saves and shows with what the model finds.
 import random
 import test_tabs { BrowserTab, css, wait }
-import ./helpers { add_event, all_offsets, click_for_statement, delete_clock, delete_event, delete_statement, open_incident, range_of, review_rows, select, start_editing, stored_incident, type_offsets, type_times }
+import ./helpers {
+  add_event, all_offsets, click_for_statement, delete_clock, delete_event, delete_statement,
+  open_incident, range_of, review_rows, select, start_editing, stored_incident, type_offsets,
+  type_times,
+}
 import ./rules/model {
   Dial, Length, Lengths, Model, Name, Pair, Said, Step, Tick, Ticks, Told, team_of,
 }

@@ -5,10 +5,11 @@ import widgets/toasts
 import ./attention
 import ./example
 import ./rules/events { Event, merge }
-import ./rules/incident { Incident, most_clocks, most_entries, most_statements }
+import ./rules/incident { Incident }
+import ./rules/size_limits { Counts, most_clocks, most_entries, most_statements }
 import ./rules/timeline { Range }
 import ./words/naming { entry_names }
-import ./words/phrases { clock_limit_note, limits_note, size_text }
+import ./words/phrases { size_against }
 
 // `:unsent` is the area that outlasts a crash.
 live store = storage.slot(
@@ -71,18 +72,9 @@ pub fn change<R: Owned, E>(make_change: fn(edit Incident) -> R fails E, in_run: 
   was = copy @incident
   var next = copy was
   outcome = make_change(edit next)
-  if next.has_outgrown(was) {
-    size = size_text(was.entries.size, was.statements.size)
-    toasts.show("Nothing was added. This incident has {size}. {limits_note}", kind: :error)
-    return none
-  }
-
-  if next.has_outgrown_clocks(was) {
-    count = was.clocks.size.with_commas()
-    toasts.show(
-      "Nothing was added. This incident has {count} clocks. {clock_limit_note}",
-      kind: :error,
-    )
+  counts = Counts.of(was)
+  if Counts.of(next).limit_passed(was: counts) is some(limit) {
+    toasts.show("Nothing was added. This incident has {size_against(limit, counts)}", kind: :error)
     return none
   }
 

@@ -6,7 +6,6 @@ import ./helpers {
 }
 import ./rules/facts { between, same }
 import ./rules/incident { Incident, incident_of, incident_with }
-import ./rules/timeline { Statement }
 
 with test_tabs
 

@@ -1,15 +1,15 @@
 // Which files can be opened. The browser's own save isn't held to this, and is read by
 // `Incident.read` alone.
 import json
-import ./incident { Incident, most_clocks, most_entries, most_statements }
+import ./incident { Incident }
 import ./names { BadName, check_clock_name, look }
+import ./size_limits { Counts, SizeLimit, most_clocks, most_entries, most_statements }
 
 // `statement` is the position of the statement that the field is in, if it's in one.
 pub type BadFile =
   | unreadable
   | unknown_field(name: Text, statement: Size?)
-  | too_large(entries: Size, statements: Size)
-  | too_many_clocks(Size)
+  | too_large(SizeLimit, Counts)
   | clock_name(BadName)
 
 pub fn read_file(text: Str) -> Incident {
@@ -28,11 +28,8 @@ pub fn read_file(text: Str) -> Incident {
 
   deny_unknown_fields(text)
   written = json.try_decode<Incident>(text) else fail BadFile.unreadable
-  if written.entries.size > most_entries or written.statements.size > most_statements {
-    fail BadFile.too_large(written.entries.size, written.statements.size)
-  }
-
-  if written.clocks.size > most_clocks { fail BadFile.too_many_clocks(written.clocks.size) }
+  counts = Counts.of(written)
+  if counts.limit_passed() is some(limit) { fail BadFile.too_large(limit, counts) }
   for at, name in written.clocks {
     check_clock_name(name, written.clocks[..at]) catch bad { fail BadFile.clock_name(bad) }
   }

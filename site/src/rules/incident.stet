@@ -9,12 +9,6 @@ import ./timeline {
   same_schedules_show_the_same,
 }
 
-// The work for each change grows as the cube of the size, so these are all that an incident may
-// have. Two joined entries count as two, and statements of every kind and standing count.
-pub const most_entries = 200
-pub const most_statements = 600
-pub const most_clocks = 20
-
 pub type Team = first | second
 
 // An event as one team tells it.
@@ -82,18 +76,6 @@ pub fn Incident.unjoined_timeline(self) -> Timeline {
     @clocks.size,
     @statements.filter(statement => statement.fact is not :same(_)),
   )
-}
-
-// Whether this has added to `was` past a limit. An incident that the browser saved before there
-// were limits may be over one already, and can be changed in any way that adds none of that kind.
-pub fn Incident.has_outgrown(self, was: Incident) -> Bool {
-  @entries.size > max(most_entries, was.entries.size)
-    or @statements.size > max(most_statements, was.statements.size)
-}
-
-// The same, for the limit on clocks.
-pub fn Incident.has_outgrown_clocks(self, was: Incident) -> Bool {
-  @clocks.size > max(most_clocks, was.clocks.size)
 }
 
 pub fn Incident.team_name(self, team: Team) -> Str {

@@ -13,7 +13,7 @@ import ../rules/files { BadFile, read_file }
 import ../rules/incident { Incident }
 import ../words/drafts { named }
 import ../words/file_names { stem_for }
-import ../words/phrases { cite, clock_limit_note, limits_note, size_text }
+import ../words/phrases { cite, size_against }
 import ./fields { FormDialog }
 
 // The browser keeps one incident, so another can take its place only with a warning.
@@ -65,10 +65,7 @@ fn refusal_text(bad: BadFile) -> Text {
     :unknown_field(name, none) => "That file wasn't opened. It has an unknown field, “{name}”."
     :unknown_field(name, some(at)) =>
       "That file wasn't opened. It has an unknown field, “{name}”, in statement {cite(at)}."
-    :too_large(entries, statements) =>
-      "That file wasn't opened. It has {size_text(entries, statements)}. {limits_note}"
-    :too_many_clocks(count) =>
-      "That file wasn't opened. It has {count.with_commas()} clocks. {clock_limit_note}"
+    :too_large(limit, counts) => "That file wasn't opened. It has {size_against(limit, counts)}"
     :clock_name(:blank) => "That file wasn't opened. One of its clocks has no name."
     :clock_name(:repeated(name)) => "That file wasn't opened. It has two clocks named “{name}”."
   }

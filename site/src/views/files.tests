@@ -1,5 +1,8 @@
 import test_tabs { BrowserTab, css, open_tab }
-import ../helpers { all_ranges, choose_file, copy_markdown, open_incident, range_of, review_lines, save_to_file, select, stored_text, table_lines }
+import ../helpers {
+  all_ranges, choose_file, copy_markdown, open_incident, range_of, review_lines, save_to_file,
+  select, stored_text, table_lines,
+}
 import ../rules/facts { between, reading }
 import ../rules/incident { clock_names, incident_of, incident_with }
 

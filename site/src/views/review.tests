@@ -1,6 +1,9 @@
 import test_tabs { css, open_tab }
 import ../example
-import ../helpers { ReviewRow, add_event, add_statement, copy_markdown, open_incident, review_lines, review_rows, start_editing, table_lines }
+import ../helpers {
+  ReviewRow, add_event, add_statement, copy_markdown, open_incident, review_lines, review_rows,
+  start_editing, table_lines,
+}
 import ../rules/facts { between, later, off_by }
 import ../rules/incident { Incident, incident_of }
 

@@ -2,7 +2,11 @@
 import json
 import random
 import test_tabs { BrowserTab, css, open_tab, wait }
-import ../helpers { ReviewRow, add_clock, add_event, choose_file, copy_markdown, delete_event, open_incident, review_lines, review_rows, save_from_another_tab, save_to_file, start_editing, stored_text, table_lines, type_times }
+import ../helpers {
+  ReviewRow, add_clock, add_event, choose_file, copy_markdown, delete_event, open_incident,
+  review_lines, review_rows, save_from_another_tab, save_to_file, start_editing, stored_text,
+  table_lines, type_times,
+}
 import ../rules/incident { Incident, incident_of }
 
 with test_tabs

@@ -1,5 +1,7 @@
 import test_tabs { BrowserTab, css, open_tab }
-import ../helpers { all_ranges, delete_statement, open_incident, range_of, start_editing, type_times }
+import ../helpers {
+  all_ranges, delete_statement, open_incident, range_of, start_editing, type_times,
+}
 import ../rules/facts { between }
 import ../rules/incident { incident_of }
 

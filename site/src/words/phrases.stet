@@ -2,8 +2,8 @@
 import ../rules/conflicts { Conflict }
 import ../rules/events { Order }
 import ../rules/facts { Fact, Gap, TimeRange }
-import ../rules/incident { Incident, most_clocks, most_entries, most_statements }
 import ../rules/reasoning { Distance, Upshot }
+import ../rules/size_limits { Counts, SizeLimit, most_counts }
 import ../rules/timeline { Range, bounded }
 import ./clock { length_text, lengths_text, time_text }
 
@@ -65,11 +65,19 @@ fn amount_text(amount: Distance, scale: Scale) -> Text {
   "{length_text(amount.abs())} {if amount > 0 { scale.above } else { scale.below }}"
 }
 
-pub const limits_note = "An incident may have at most {size_text(most_entries, most_statements)}."
-pub const clock_limit_note = "An incident may have at most {most_clocks} clocks."
+// What an incident has, and the most that it may have. It's worded to follow "It has".
+pub fn size_against(limit: SizeLimit, counts: Counts) -> Text {
+  "{size_text(limit, counts)}. An incident may have at most {size_text(limit, most_counts)}."
+}
 
-pub fn size_text(entries: Size, statements: Size) -> Text {
-  "{entries.with_noun("event", "events")} and {statements.with_noun("statement", "statements")}"
+fn size_text(limit: SizeLimit, counts: Counts) -> Text {
+  match limit {
+    :entries_and_statements => listed([
+      counts.entries.with_noun("event", "events"),
+      counts.statements.with_noun("statement", "statements"),
+    ])
+    :clocks => counts.clocks.with_noun("clock", "clocks")
+  }
 }
 
 // Statements are cited by number, counting from 1.
