@@ -4,11 +4,10 @@ import ./rules/incident { Team }
 
 pub type Dialog =
   | new_incident
-  | names
+  | rename_incident
   | new_entry(Team)
-  | rename(entry: Size)
   | new_clock
-  | rename_clock(clock: Size)
+  | rename_subject(Subject)
   | clock_in_use(clock: Size)
   | new_statement(Subject)
   | edit_statement(at: Size)

@@ -2,22 +2,51 @@
 import widgets/toasts
 import ./attention
 import ./desk
-import ./rules/facts { Fact, Pairing }
-import ./rules/incident { Team }
+import ./rules/facts { Fact, Pairing, Subject }
+import ./rules/incident { Incident, Team }
 import ./words/phrases { cite, listed }
 
-// A new entry's first statement can't contradict anything, so there's no verdict to give.
+pub fn replace_incident(next: Incident) {
+  _ = desk.change(incident => incident = next)
+  desk.forget_positions()
+}
+
+// `renamed` is the open incident, with another title or other names for its teams.
+pub fn rename_incident(renamed: Incident) {
+  _ = desk.change(incident => incident = renamed)
+  attention.close()
+}
+
+// The starts that she passes on the way to one, by keyboard, aren't steps for Undo.
+pub fn set_start(start: Size?, by_key: Bool) {
+  _ = desk.change(incident => incident.set_start(start), in_run: by_key)
+}
+
 pub fn add_entry(team: Team, label: Str, first_fact: Fact?, source: Str) {
+  add_subject(incident => incident.add_entry(team, label), first_fact, source)
+}
+
+pub fn add_clock(name: Str, first_fact: Fact?, source: Str) {
+  add_subject(incident => incident.add_clock(name), first_fact, source)
+}
+
+// The first statement about an entry or a clock can't contradict anything, so there's no verdict to
+// give.
+fn add_subject(add: fn(edit Incident) -> Size, first_fact: Fact?, source: Str) {
   desk.change(incident => {
-    _ = incident.add_entry(team, label)
+    _ = add(edit incident)
     if first_fact is some(fact) { _ = incident.state(fact, source.trim()) }
   }) else return
 
   attention.close()
 }
 
-pub fn rename(entry: Size, label: Str) {
-  _ = desk.change(incident => incident.entries[entry].label = label)
+pub fn rename_subject(subject: Subject, name: Str) {
+  _ = desk.change(incident => match subject {
+    :entry(entry) => incident.entries[entry].label = name
+    :clock(clock) => incident.clocks[clock] = name
+  })
+
   attention.close()
 }
 
@@ -27,26 +56,6 @@ pub fn remove_entry(entry: Size) {
   desk.change(incident => incident.remove_entry(entry)) else return
   desk.forget_positions()
   toasts.show("Deleted “{name}” and {mentions.with_noun("statement", "statements")}.")
-}
-
-// The starts that she passes on the way to one, by keyboard, aren't steps for Undo.
-pub fn set_start(start: Size?, by_key: Bool) {
-  _ = desk.change(incident => incident.set_start(start), in_run: by_key)
-}
-
-// As with an entry, a new clock's first statement can't contradict anything.
-pub fn add_clock(name: Str, first_fact: Fact?, source: Str) {
-  desk.change(incident => {
-    _ = incident.add_clock(name)
-    if first_fact is some(fact) { _ = incident.state(fact, source.trim()) }
-  }) else return
-
-  attention.close()
-}
-
-pub fn rename_clock(clock: Size, name: Str) {
-  _ = desk.change(incident => incident.clocks[clock] = name)
-  attention.close()
 }
 
 pub fn remove_clock(clock: Size) {

@@ -97,11 +97,6 @@ fn take_step(was: Incident, next: Incident, in_run: Bool) -> Bool {
   save(next)
 }
 
-pub fn start_over(next: Incident) {
-  _ = change(incident => incident = next)
-  forget_positions()
-}
-
 pub fn undo() {
   var next = copy @incident
   if @history.undo(edit next) { jump_to(next) }

@@ -57,7 +57,9 @@ pub view EntryHeading(entry: Size) {
       <Icon name={icons.plus}/>
     </button>
     <RowMenu subject={name}>
-      <menus.MenuItem on.click={attention.open(:rename(entry))}>"Rename…"</menus.MenuItem>
+      <menus.MenuItem on.click={attention.open(:rename_subject(:entry(entry)))}>
+        "Rename…"
+      </menus.MenuItem>
       <menus.MenuItem on.click={commands.remove_entry(entry)}>"Delete event"</menus.MenuItem>
     </RowMenu>
   </header>

@@ -1,4 +1,4 @@
-// The forms for named clocks.
+// The form for adding a named clock.
 import ../commands
 import ../desk
 import ../rules/facts { Subject }
@@ -24,20 +24,5 @@ pub view NewClockForm() {
   <FormDialog title="New clock" action="Add" advice={@advice} on.save={save()}>
     <label>"Name" <input autofocus autocomplete="off" value={edit @name}/></label>
     <StatementFields draft={edit @draft} subject={@subject} kinds={[Kind.offset, Kind.unknown]}/>
-  </FormDialog>
-}
-
-pub view RenameClockForm(clock: Size) {
-  var name = copy desk.incident.clocks[clock]
-  var advice = ""
-
-  fn save() {
-    commands.rename_clock(clock, clock_name(@name, desk.incident, renaming: clock)) catch mistake {
-      @advice = mistake.advice
-    }
-  }
-
-  <FormDialog title="Rename clock" action="Save" advice={@advice} on.save={save()}>
-    <label>"Name" <input autofocus autocomplete="off" value={edit @name}/></label>
   </FormDialog>
 }

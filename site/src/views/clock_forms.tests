@@ -45,18 +45,6 @@ test "a bad name or a bad offset is declined, and adds nothing" {
   expect all_offsets(tab) == ["offset unknown"] and tab.is_disabled("Undo")
 }
 
-test "a renamed clock is renamed in every reading, and can't take another's name" {
-  tab = open_incident(incident_of(["Restart"], [reading(0, 60, 60, 1)], clocks: ["db-1", "db-2"]))
-  tab.click("More for the clock db-2")
-  tab.click("Rename…")
-  tab.type("Name", "DB-1")
-  tab.click("Save")
-  expect tab.is_visible("There's already a clock by that name.")
-  tab.type("Name", "DB-2")
-  tab.click("Save")
-  expect tab.texts(css(".account .sentence")) == ["at 00:01 on DB-2"]
-}
-
 test "a time is on the reference clock until another is chosen" {
   tab = open_tab("/")
   tab.click("Add a statement about Checkout recovers")

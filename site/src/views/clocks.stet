@@ -42,7 +42,9 @@ view ClockCard(clock: Size) {
         <Icon name={icons.plus}/>
       </button>
       <RowMenu subject="the clock {name}">
-        <menus.MenuItem on.click={attention.open(:rename_clock(clock))}>"Rename…"</menus.MenuItem>
+        <menus.MenuItem on.click={attention.open(:rename_subject(:clock(clock)))}>
+          "Rename…"
+        </menus.MenuItem>
         <menus.MenuItem on.click={commands.remove_clock(clock)}>"Delete clock"</menus.MenuItem>
       </RowMenu>
     </header>

@@ -1,21 +1,21 @@
 // Draws whichever dialog is open.
 import ../attention
-import ./clock_forms { NewClockForm, RenameClockForm }
+import ./clock_forms { NewClockForm }
 import ./clocks { ClockInUse }
-import ./entry_forms { NewEntryForm, RenameForm }
+import ./entry_forms { NewEntryForm }
 import ./explanation { Explanation }
 import ./files { NewIncidentForm, RenameIncidentForm }
 import ./pairings { JoinForm }
+import ./rename_form { RenameSubjectForm }
 import ./statement_forms { EditStatementForm, LoosenForm, NewStatementForm }
 
 pub view OpenDialog() {
   match attention.dialog {
     some(:new_incident) => <NewIncidentForm/>
-    some(:names) => <RenameIncidentForm/>
+    some(:rename_incident) => <RenameIncidentForm/>
     some(:new_entry(team)) => <NewEntryForm team={team}/>
-    some(:rename(entry)) => <RenameForm entry={entry}/>
     some(:new_clock) => <NewClockForm/>
-    some(:rename_clock(clock)) => <RenameClockForm clock={clock}/>
+    some(:rename_subject(subject)) => <RenameSubjectForm subject={subject}/>
     some(:clock_in_use(clock)) => <ClockInUse clock={clock}/>
     some(:new_statement(subject)) => <NewStatementForm subject={subject}/>
     some(:edit_statement(at)) => <EditStatementForm at={at}/>

@@ -1,5 +1,4 @@
-// The forms for an account's events.
-import ../attention
+// The form for adding an event to an account.
 import ../commands
 import ../desk
 import ../rules/incident { Team }
@@ -35,24 +34,5 @@ pub view NewEntryForm(team: Team) {
       subject={:entry(@entry)}
       kinds={[Kind.time, Kind.gap, Kind.unknown]}
     />
-  </FormDialog>
-}
-
-pub view RenameForm(entry: Size) {
-  var label = copy desk.incident.entries[entry].label
-  var advice = ""
-
-  fn save() {
-    team = desk.incident.entries[entry].team
-    commands.rename(
-      entry,
-      entry_label(@label, desk.incident, team, renaming: entry),
-    ) catch mistake {
-      @advice = mistake.advice
-    }
-  }
-
-  <FormDialog title="Rename event" action="Save" advice={@advice} on.save={save()}>
-    <label>"What happened" <input autofocus autocomplete="off" value={edit @label}/></label>
   </FormDialog>
 }

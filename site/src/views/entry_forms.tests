@@ -39,31 +39,6 @@ test "an event can wait for its time, and can share its name with the other team
   expect tab.texts(css("optgroup:last-child option")).last() == "Routes come back (Database)"
 }
 
-test "a renamed event is renamed in every statement" {
-  tab = open_tab("/")
-  tab.click("More for Failover to the standby")
-  tab.click("Rename…")
-  tab.type("What happened", "Failover to the STANDBY")
-  tab.click("Save")
-  expect tab.texts(css(".sentence")).has("8 to 15 min after Failover to the STANDBY")
-}
-
-test "an event can be renamed as one of the other team's, but not as one of its own" {
-  tab = open_tab("/")
-  tab.click("More for Traffic surges to site B")
-  tab.click("Rename…")
-  tab.type("What happened", "ROUTES  come back")
-  tab.click("Save")
-  expect tab.texts(css("dialog .alert")) == ["This account already has an event by that name."]
-  tab.type("What happened", "Replica reconnects")
-  tab.click("Save")
-  expect range_of(tab, "Replica reconnects (Database)") == "14:21–14:26"
-  expect range_of(tab, "Replica reconnects (Network)") == "14:16–14:27"
-  tab.click("Review")
-  expect tab.has_text(css(".record li", showing: "#15"), "“Replica reconnects (Database)”")
-  expect tab.has_text(css(".record li", showing: "#5"), "“Replica reconnects (Network)”")
-}
-
 test "deleting an event takes its statements with it, and can be undone" {
   tab = open_tab("/")
   at_first = all_ranges(tab)

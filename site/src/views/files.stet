@@ -6,6 +6,7 @@ import widgets/dialog
 import widgets/menus
 import widgets/toasts
 import ../attention
+import ../commands
 import ../desk
 import ../downloads { download }
 import ../example
@@ -36,7 +37,7 @@ pub view FileButtons() {
   <menus.Menu class="ghost icon" aria-label="More for this incident">
     view label() { <Icon name={icons.ellipsis}/> }
     <menus.MenuItem on.click={save_file()}>"Save to a file"</menus.MenuItem>
-    <menus.MenuItem on.click={attention.open(:names)}>
+    <menus.MenuItem on.click={attention.open(:rename_incident)}>
       "Rename the incident or its teams…"
     </menus.MenuItem>
     <menus.MenuItem on.click={open_example()}>"Open the example"</menus.MenuItem>
@@ -83,22 +84,21 @@ fn ask_and_open(next: Incident) {
     return
   }
 
-  desk.start_over(next)
+  commands.replace_incident(next)
 }
 
 pub view NewIncidentForm() {
-  <NamesForm title="New incident" start={Incident.blank("")} on.save={desk.start_over(value)}>
+  <NamesForm
+    title="New incident"
+    start={Incident.blank("")}
+    on.save={commands.replace_incident(value)}
+  >
     if @has_own_work { <p class="alert warning">{@warning}</p> }
   </NamesForm>
 }
 
 pub view RenameIncidentForm() {
-  fn save(renamed: Incident) {
-    _ = desk.change(incident => incident = renamed)
-    attention.close()
-  }
-
-  <NamesForm title="Rename" start={desk.incident} on.save={save(value)}/>
+  <NamesForm title="Rename" start={desk.incident} on.save={commands.rename_incident(value)}/>
 }
 
 view NamesForm(title: Str, start: Incident, on.save: Incident, children: view()) {

@@ -164,6 +164,14 @@ pub fn clock_name(typed: Str, incident: Incident, renaming: Size? = none) -> Tex
   name
 }
 
+// Checks the name that an entry or a clock is to have in place of its own.
+pub fn new_name(typed: Str, incident: Incident, subject: Subject) -> Text {
+  match subject {
+    :entry(entry) => entry_label(typed, incident, incident.entries[entry].team, renaming: entry)
+    :clock(at) => clock_name(typed, incident, renaming: at)
+  }
+}
+
 // Checks the names that have been typed for an incident and its teams, and trims them.
 pub fn named(typed: Incident) -> Incident {
   title = unicode.trim(typed.title)
