@@ -2,6 +2,7 @@
 import widgets/toasts
 import ./attention
 import ./desk
+import ./last_change
 import ./rules/facts { Fact, Pairing, Subject }
 import ./rules/incident { Incident, Team }
 import ./words/phrases { cite, listed }
@@ -116,10 +117,10 @@ fn announce_verdict(at: Size, success: Str) {
 }
 
 fn announce(done: Str) {
-  moved = desk.events.count(event => desk.former_range(event) is not none)
+  moved = desk.events.count(event => last_change.moved_from(event) is not none)
   var effects = List<Text>()
   if moved > 0 { effects.push(moved.with_noun("range", "ranges")) }
-  offsets = desk.moved_offset_count()
+  offsets = last_change.moved_offset_count(desk.timeline)
   if offsets > 0 { effects.push(offsets.with_noun("offset", "offsets")) }
   effect = if effects.is_empty() { "No range" } else { listed(effects) }
   toasts.show("{done} {effect} changed.")

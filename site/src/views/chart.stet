@@ -1,6 +1,7 @@
 // The merged timeline, drawn with a row for each event.
 import ../attention
 import ../desk
+import ../last_change
 import ../rules/events { Event, order }
 import ../rules/incident { Team }
 import ../rules/timeline { Range, bounded }
@@ -85,8 +86,8 @@ view Times(merged: Event, previewed: Range) {
   <span class="times">
     <span class="when">{range_text(merged.range)}</span>
     if would_move { <small class="would-be">"→ {range_text(previewed)}"</small> }
-    if desk.former_range(merged) is some(former) {
-      <small class="was screen-only" class.unseen={would_move}>"was {range_text(former)}"</small>
+    if last_change.moved_from(merged) is some(before) {
+      <small class="was screen-only" class.unseen={would_move}>"was {range_text(before)}"</small>
     }
   </span>
 }

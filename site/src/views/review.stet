@@ -5,6 +5,7 @@ import widgets/toasts
 import ../commands
 import ../desk
 import ../downloads { download }
+import ../history
 import ../words/file_names { stem_for }
 import ../words/report { Report, Section, clocks_note, reading_note }
 import ./chart { Chart }
@@ -64,7 +65,7 @@ view StartChoice() {
     "Start"
     <select
       value={desk.incident.start}
-      on.focus={desk.end_run()}
+      on.focus={history.end_run()}
       on.keydown={keystroke()}
       on.keyup={keystroke.stop()}
       on.change={commands.set_start(value, by_key: keystroke.running)}

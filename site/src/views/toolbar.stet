@@ -1,6 +1,7 @@
 // The top of the page, with the incident's title and what applies to all of it.
 import icons { Icon }
 import ../desk
+import ../history
 import ./files { FileButtons }
 
 pub view Toolbar(children: view()) {
@@ -15,7 +16,7 @@ pub view Toolbar(children: view()) {
         class="ghost icon"
         aria-label="Undo"
         data-tip="Undo"
-        disabled={not desk.can_undo}
+        disabled={not history.can_undo}
         on.click={desk.undo()}
       >
         <Icon name={icons.undo_2}/>
@@ -24,7 +25,7 @@ pub view Toolbar(children: view()) {
         class="ghost icon"
         aria-label="Redo"
         data-tip="Redo"
-        disabled={not desk.can_redo}
+        disabled={not history.can_redo}
         on.click={desk.redo()}
       >
         <Icon name={icons.redo_2}/>
