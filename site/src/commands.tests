@@ -12,8 +12,8 @@ import ./rules/model {
 }
 import ./rules/network { horizon }
 import ./rules/timeline { Range, Standing }
-import ./words/clock { time_text }
 import ./words/phrases { offsets_text, order_text, range_text, since_text }
+import ./words/times { time_text }
 
 with test_tabs
 

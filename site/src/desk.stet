@@ -7,7 +7,7 @@ import ./rules/events { Event, merge }
 import ./rules/incident { Incident }
 import ./rules/size_limits { Counts, most_clocks, most_entries, most_statements }
 import ./store { incident_store }
-import ./words/naming { entry_names }
+import ./words/entry_names { entry_names }
 import ./words/phrases { size_against }
 
 live store = incident_store(on.outside_change: follow_other_tab())

@@ -2,7 +2,7 @@
 // refused, and two more are there to be found.
 import ./rules/facts { Fact, Gap, Pairing, Seconds, Time, TimeRange }
 import ./rules/incident { Entry, Incident, Team }
-import ./words/clock
+import ./words/times
 
 pub fn checkout_outage() -> Incident {
   var outage = Incident.blank("An example outage")
@@ -43,7 +43,7 @@ pub fn checkout_outage() -> Incident {
 }
 
 fn timed(entry: Size, earliest: Str, latest: Str) -> Fact {
-  :time(TimeRange { entry, earliest: clock.read_time(earliest), latest: clock.read_time(latest) })
+  :time(TimeRange { entry, earliest: times.read_time(earliest), latest: times.read_time(latest) })
 }
 
 fn after(entry: Size, least_minutes: Int, most_minutes: Int?, other: Size) -> Fact {

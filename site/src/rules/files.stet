@@ -2,7 +2,7 @@
 // `Incident.read` alone.
 import json
 import ./incident { Incident }
-import ./names { BadName, check_clock_name, look }
+import ./name_clashes { BadName, check_clock_name, look }
 import ./size_limits { Counts, SizeLimit, most_clocks, most_entries, most_statements }
 
 // `statement` is the position of the statement that the field is in, if it's in one.

@@ -5,9 +5,9 @@ import ../attention
 import ../commands
 import ../desk
 import ../rules/incident { Team }
-import ./names { EntryName }
 import ./row_menu { RowMenu }
 import ./statements { StatementList }
+import ./subjects { EntryName }
 
 pub view Accounts() {
   <div class="accounts">

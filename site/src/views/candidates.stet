@@ -4,7 +4,7 @@ import ../commands
 import ../desk
 import ../rules/events { Event }
 import ../rules/facts { Pairing }
-import ./names { EntryName }
+import ./subjects { EntryName }
 
 pub view Candidates(chosen: Event) {
   team = desk.incident.entries[chosen.lead].team

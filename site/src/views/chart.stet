@@ -5,10 +5,10 @@ import ../last_change
 import ../rules/events { Event, order }
 import ../rules/incident { Team }
 import ../rules/timeline { Range, bounded }
-import ../words/clock { time_text }
 import ../words/phrases { order_text, range_text }
+import ../words/times { time_text }
 import ./axis { Axis }
-import ./names { EntryName }
+import ./subjects { EntryName }
 
 // The unjoined ranges are on the axis too, so that it holds still while pairings narrow the bars.
 live ends = desk.events

@@ -6,9 +6,9 @@ import ../attention
 import ../commands
 import ../desk
 import ../words/phrases { cite, listed, offsets_text }
-import ./names { ClockName }
 import ./row_menu { RowMenu }
 import ./statements { StatementList }
+import ./subjects { ClockName }
 
 pub view Clocks() {
   <section class="panel clocks" aria-label="Clocks">

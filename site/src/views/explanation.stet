@@ -6,10 +6,10 @@ import ../desk
 import ../rules/conflicts { Conflict, conflict_at, loosened }
 import ../rules/facts { Seconds }
 import ../rules/reasoning { Deduction, Dilemma, Upshot }
-import ../words/clock { length_text }
 import ../words/phrases { cite }
+import ../words/times { length_text }
 import ./axis { Axis }
-import ./names { Conclusion, Sentence, So, Topic }
+import ./sentences { Conclusion, Sentence, So, Topic }
 
 must only panic explicitly
 

@@ -6,11 +6,11 @@ import ../desk
 import ../rules/events { Event, order }
 import ../rules/reasoning { Deduction, why_no_earlier, why_no_later }
 import ../rules/timeline { bounded }
-import ../words/clock { time_text }
 import ../words/phrases { range_text }
+import ../words/times { time_text }
 import ./accounts { EntryHeading }
 import ./candidates { Candidates }
-import ./names { Conclusion, So }
+import ./sentences { Conclusion, So }
 import ./statements { StatementList }
 
 pub view Inspector(chosen: Event) {

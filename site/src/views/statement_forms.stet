@@ -10,7 +10,8 @@ import ../words/drafts { Kind, StatementDraft }
 import ../words/phrases { cite, conflict_summary }
 import ./fields { FormDialog, StatementFields }
 import ./forecast { Forecast }
-import ./names { Sentence, SubjectName }
+import ./sentences { Sentence }
+import ./subjects { SubjectName }
 
 pub view NewStatementForm(subject: Subject) {
   <StatementForm

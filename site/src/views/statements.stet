@@ -5,8 +5,8 @@ import ../commands
 import ../desk
 import ../rules/timeline { Statement }
 import ../words/phrases { cite }
-import ./names { Sentence }
 import ./row_menu { RowMenu }
+import ./sentences { Sentence }
 
 pub view StatementList(positions: [Size], has_subject: Bool = true) {
   <ul class="statements" tabindex="-1">

@@ -2,9 +2,9 @@
 import unicode
 import ../rules/facts { Fact, Gap, Lead, OffsetRange, Seconds, Side, Subject, Time, TimeRange }
 import ../rules/incident { Incident, Team }
-import ../rules/names { check_clock_name, look }
+import ../rules/name_clashes { check_clock_name, look }
 import ../rules/timeline { Statement }
-import ./clock
+import ./times
 
 pub table Kind | label: Str {
   time         | "By the clock"
@@ -35,23 +35,23 @@ const shortest_gap = 1
 pub fn StatementDraft.of(statement: Statement) -> StatementDraft {
   match statement.fact {
     :time(range) => StatementDraft {
-      earliest: range.earliest.map(time => clock.time_text(time)) else "",
-      latest: range.latest.map(time => clock.time_text(time)) else "",
+      earliest: range.earliest.map(time => times.time_text(time)) else "",
+      latest: range.latest.map(time => times.time_text(time)) else "",
       clock: range.clock,
       source: statement.source,
     }
     :gap(gap) => StatementDraft {
       kind: :gap,
-      least: if gap.least == shortest_gap { "" } else { clock.length_text(gap.least) },
-      most: gap.most.map(length => clock.length_text(length)) else "",
+      least: if gap.least == shortest_gap { "" } else { times.length_text(gap.least) },
+      most: gap.most.map(length => times.length_text(length)) else "",
       side: gap.side,
       other: gap.other,
       source: statement.source,
     }
     :offset(range) => StatementDraft {
       kind: :offset,
-      lowest: range.lowest.map(offset => clock.offset_text(offset)) else "",
-      highest: range.highest.map(offset => clock.offset_text(offset)) else "",
+      lowest: range.lowest.map(offset => times.offset_text(offset)) else "",
+      highest: range.highest.map(offset => times.offset_text(offset)) else "",
       source: statement.source,
     }
     :same(_) => panic("a pairing has nothing to edit")
@@ -113,20 +113,20 @@ fn StatementDraft.offset_range(self, named: Size) -> OffsetRange {
 
 fn time_field(typed: Str) -> Time? {
   if typed.is_blank() { return none }
-  if clock.read_time(typed) is some(time) { return time }
+  if times.read_time(typed) is some(time) { return time }
   fail Mistake { advice: "“{typed}” isn't a time such as 14:05, 14:05:30 or 00:10 +1d." }
 }
 
 fn length_field(typed: Str) -> Seconds? {
   if typed.is_blank() { return none }
-  if clock.read_length(typed) is some(length) { return length }
+  if times.read_length(typed) is some(length) { return length }
   fail Mistake { advice: "“{typed}” isn't a length such as 5 min, 90 s or 1 h 30 min." }
 }
 
 fn offset_field(typed: Str) -> Lead? {
   if typed.is_blank() { return none }
-  if clock.read_offset(typed) is some(offset) { return offset }
-  if clock.could_be_time_zone(typed) {
+  if times.read_offset(typed) is some(offset) { return offset }
+  if times.could_be_time_zone(typed) {
     fail Mistake {
       advice: "“{typed}” needs a unit. Write a time zone as in -5h or 5h 30m, and minutes as in 90 min.",
     }

@@ -5,7 +5,7 @@ import ../rules/facts { Fact, Gap, TimeRange }
 import ../rules/reasoning { Distance, Upshot }
 import ../rules/size_limits { Counts, SizeLimit, most_counts }
 import ../rules/timeline { Range, bounded }
-import ./clock { length_text, lengths_text, time_text }
+import ./times { length_text, lengths_text, time_text }
 
 must only panic explicitly
 

@@ -5,7 +5,7 @@ import ../rules/conflicts { conflict_at }
 import ../rules/events { Event, also_certain, just_before, merge, order, unordered_with }
 import ../rules/incident { Incident, Team }
 import ../rules/timeline { Standing, Timeline }
-import ./naming { entry_names }
+import ./entry_names { entry_names }
 import ./phrases {
   cite, conflict_summary, listed, offsets_text, order_text, predicate, range_text, since_text,
 }

@@ -1,31 +1,11 @@
-import icons { Icon }
+// Statements and deductions, drawn as sentences around the names of their entries and clocks.
 import ../desk
-import ../rules/facts { Fact, Subject }
+import ../rules/facts { Fact }
 import ../rules/reasoning { Deduction }
 import ../words/phrases { conclusion, predicate }
+import ./subjects { ClockName, EntryName, SubjectName }
 
 must only panic explicitly
-
-// An entry's name, after the mark of its team.
-pub view EntryName(entry: Size) {
-  told = desk.incident.entries.get(entry) else return
-  name = desk.names.get(entry) else return
-
-  <span class="entry-name" data-team={told.team}>{name}</span>
-}
-
-pub view ClockName(clock: Size) {
-  name = desk.incident.clocks.get(clock) else return
-
-  <span class="clock-name"><Icon name={icons.clock}/>{name}</span>
-}
-
-pub view SubjectName(subject: Subject) {
-  match subject {
-    :entry(entry) => <EntryName entry={entry}/>
-    :clock(clock) => <ClockName clock={clock}/>
-  }
-}
 
 // A fact in words. Under its own subject's heading, it needs no subject.
 pub view Sentence(fact: Fact, has_subject: Bool = true) {

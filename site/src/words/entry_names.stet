@@ -1,6 +1,6 @@
 // What each entry is called, on the page and in the review.
 import ../rules/incident { Incident, Team }
-import ../rules/names { look }
+import ../rules/name_clashes { look }
 
 // An entry goes by its label, and then its team if both teams use that label. The forms refuse a
 // label that its account already has, but a file may repeat one, so a repeat is numbered.

@@ -10,7 +10,7 @@ const day = 24 * hour
 // Reads "14:05" or "14:05:30". An ending such as "+1d" or "-1d" moves it by whole days.
 pub fn read_time(typed: Str) -> Time? {
   text = typed.trim()
-  (clock, sign, days) = if text.cut('+') is (start, some(rest)) {
+  (time_of_day, sign, days) = if text.cut('+') is (start, some(rest)) {
     (start, 1, rest)
   } else if text.cut('-') is (start, some(rest)) {
     (start, -1, rest)
@@ -19,7 +19,7 @@ pub fn read_time(typed: Str) -> Time? {
   }
 
   day_count = try read_count(try days.strip_suffix("d"))
-  Time.of((try read_time_of_day(clock.trim())) + sign * day_count * day)
+  Time.of((try read_time_of_day(time_of_day.trim())) + sign * day_count * day)
 }
 
 fn read_time_of_day(text: Str) -> Int? {
