@@ -11,7 +11,7 @@ const ticks = 6
 
 // Each clock is behind by one tick, right, or ahead by one.
 const clock_count = 2
-const leads = 3
+const offset_choices = 3
 
 type Entry = Size where it < entry_count
 type Dial = Size where it < clock_count
@@ -63,9 +63,11 @@ fn schedules(timeline: Timeline) -> List<List<Int>> {
   accepted = timeline.statements.filter(it => it.standing is :accepted)
   List
     .filled_by(
-      ticks.pow(entry_count) * leads.pow(clock_count),
-      n => List.filled_by(entry_count, i => n / ticks.pow(i) % ticks)
-        + List.filled_by(clock_count, i => n / ticks.pow(entry_count) / leads.pow(i) % leads - 1),
+      ticks.pow(entry_count) * offset_choices.pow(clock_count),
+      n => List.filled_by(entry_count, i => n / ticks.pow(i) % ticks) + List.filled_by(
+        clock_count,
+        i => n / ticks.pow(entry_count) / offset_choices.pow(i) % offset_choices - 1,
+      ),
     )
     .filter(times => accepted.all(it => is_true(it.fact, times)))
 }

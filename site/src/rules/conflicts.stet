@@ -1,5 +1,5 @@
 // Why a fact doesn't fit a timeline, and how far a statement has to give to let it in.
-import ./facts { Fact, Gap, Lead, OffsetRange, Seconds, Time, TimeRange, longest, most_chained }
+import ./facts { Fact, Gap, Offset, OffsetRange, Seconds, Time, TimeRange, longest, most_chained }
 import ./network { Limit, has_no_loop, is_path, most_points, total }
 import ./timeline { Timeline, comes_from }
 
@@ -151,9 +151,9 @@ pub fn loosened(fact: Fact, step: Limit, seconds: Seconds, timeline: Timeline) -
     :gap(gap) => Fact.gap(Gap { ..gap, most: try Seconds.of((try gap.most) + seconds) })
     :same(_) => none
     :offset(range) if is_lower_end =>
-      Fact.offset(OffsetRange { ..range, lowest: try Lead.of((try range.lowest) - seconds) })
+      Fact.offset(OffsetRange { ..range, lowest: try Offset.of((try range.lowest) - seconds) })
     :offset(range) =>
-      Fact.offset(OffsetRange { ..range, highest: try Lead.of((try range.highest) + seconds) })
+      Fact.offset(OffsetRange { ..range, highest: try Offset.of((try range.highest) + seconds) })
   }
 }
 

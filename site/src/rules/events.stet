@@ -190,20 +190,21 @@ spec fn can_be_earlier(timeline: Timeline, entry: Size, other: Size) -> Bool {
 
 pub fn order(timeline: Timeline, entry: Size, other: Size) -> Order {
   require entry < timeline.entry_count and other < timeline.entry_count
-  spec may_lead = can_be_earlier(timeline, entry, other)
-  spec may_lag = can_be_earlier(timeline, other, entry)
+  spec may_be_first = can_be_earlier(timeline, entry, other)
+  spec may_be_last = can_be_earlier(timeline, other, entry)
   claim (result is :before) == timeline.precedes(entry, other)
   claim (result is :after) == timeline.precedes(other, entry)
-  claim (result is :together) == (not may_lead and not may_lag)
-  claim (result is :not_after) == (may_lead and not may_lag and not timeline.precedes(entry, other))
+  claim (result is :together) == (not may_be_first and not may_be_last)
+  claim (result is :not_after)
+    == (may_be_first and not may_be_last and not timeline.precedes(entry, other))
   claim (result is :not_before)
-    == (may_lag and not may_lead and not timeline.precedes(other, entry))
-  claim (result is :unknown) == (may_lead and may_lag)
+    == (may_be_last and not may_be_first and not timeline.precedes(other, entry))
+  claim (result is :unknown) == (may_be_first and may_be_last)
 
-  (lead, lag) = (timeline.least(entry, other), timeline.least(other, entry))
-  if lead > 0 { return :before }
-  if lag > 0 { return :after }
-  match (lead == 0, lag == 0) {
+  (least_before, least_after) = (timeline.least(entry, other), timeline.least(other, entry))
+  if least_before > 0 { return :before }
+  if least_after > 0 { return :after }
+  match (least_before == 0, least_after == 0) {
     (true, true) => :together
     (true, false) => :not_after
     (false, true) => :not_before

@@ -14,7 +14,7 @@ pub type Time = Int where -longest <= it <= longest
 pub type Seconds = Int where 0 <= it <= longest
 
 // How far ahead of the reference a clock reads, in seconds. It's negative if the clock is behind.
-pub type Lead = Int where -longest <= it <= longest
+pub type Offset = Int where -longest <= it <= longest
 
 // An entry or a named clock is known by its position in the incident. A missing end is open. The
 // times are as `clock` read them, and none is the reference clock.
@@ -31,7 +31,7 @@ pub data Gap { entry: Size, least: Seconds, most: Seconds?, side: Side, other: S
 pub data Pairing { entry: Size, other: Size } where entry != other
 
 // An offset statement, as in "`clock` is from 2 min behind to 3 min ahead".
-pub data OffsetRange { clock: Size, lowest: Lead?, highest: Lead? }
+pub data OffsetRange { clock: Size, lowest: Offset?, highest: Offset? }
   where (lowest else -longest) <= (highest else longest)
 
 pub type Fact = time(TimeRange) | gap(Gap) | same(Pairing) | offset(OffsetRange)

@@ -18,7 +18,7 @@ pub fn earlier(entry: Size, least: Seconds, most: Seconds?, other: Size) -> Fact
 
 pub fn same(entry: Size, other: Size) -> Fact { :same(Pairing { entry, other }) }
 
-pub fn off_by(clock: Size, lowest: Lead?, highest: Lead?) -> Fact {
+pub fn off_by(clock: Size, lowest: Offset?, highest: Offset?) -> Fact {
   :offset(OffsetRange { clock, lowest, highest })
 }
 

@@ -293,7 +293,7 @@ fn order_in(possible: [Schedule], one: Name, other: Name) -> Order {
   )
 }
 
-table order_from(can_lead: Bool, can_tie: Bool, can_lag: Bool) -> Order {
+table order_from(can_be_first: Bool, can_tie: Bool, can_be_last: Bool) -> Order {
   true  | _     | true  => :unknown
   true  | true  | false => :not_after
   true  | false | false => :before

@@ -8,11 +8,12 @@ pub const horizon = 1_000_000_000_000
 // A network with more points would need terabytes. Saying so shows that no chain's sum overflows.
 pub const most_points = 1_000_000
 
-pub type Offset = Int where -horizon <= it <= horizon
+// How many seconds one point is after another. It's negative if that point is the earlier.
+pub type Separation = Int where -horizon <= it <= horizon
 
 // The point `to` is at least `least` seconds after `from`. If that's negative, it may be that much
 // earlier. `source` is the caller's own note of where the limit came from.
-pub data Limit { from: Size, to: Size, least: Offset, source: Size }
+pub data Limit { from: Size, to: Size, least: Separation, source: Size }
 
 // A schedule gives each point a time.
 pub spec fn is_schedule(times: [Int], size: Int) -> Bool {
@@ -54,7 +55,7 @@ pub spec fn total(steps: [Limit]) -> Int { steps.sum(step => Int(step.least)) }
 
 // The least time from one point to another. `raised_by` counts from 1 to the limit that last raised
 // it, and is 0 if none has.
-type Bound { least: Offset, raised_by: Size }
+type Bound { least: Separation, raised_by: Size }
 
 pub type Network {
   pub readonly size: Size,
@@ -125,7 +126,7 @@ pub spec fn Network.allows(self, times: [Int]) -> Bool {
 }
 
 // The least time that can pass from one point to another.
-pub fn Network.least(self, from: Size, to: Size) -> Offset {
+pub fn Network.least(self, from: Size, to: Size) -> Separation {
   require from < @size and to < @size
 
   @bounds[from][to].least

@@ -1,4 +1,4 @@
-fn network_of(size: Size, limits: [(Size, Size, Offset)]) -> Network {
+fn network_of(size: Size, limits: [(Size, Size, Separation)]) -> Network {
   var network = Network(size)
   for source, (from, to, least) in limits { network.add(Limit { from, to, least, source }) }
   network

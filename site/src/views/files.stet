@@ -90,7 +90,7 @@ fn ask_and_open(next: Incident) {
 pub view NewIncidentForm() {
   <NamesForm
     title="New incident"
-    start={Incident.blank("")}
+    initial={Incident.blank("")}
     on.save={commands.replace_incident(value)}
   >
     if @has_own_work { <p class="alert warning">{@warning}</p> }
@@ -98,11 +98,11 @@ pub view NewIncidentForm() {
 }
 
 pub view RenameIncidentForm() {
-  <NamesForm title="Rename" start={desk.incident} on.save={commands.rename_incident(value)}/>
+  <NamesForm title="Rename" initial={desk.incident} on.save={commands.rename_incident(value)}/>
 }
 
-view NamesForm(title: Str, start: Incident, on.save: Incident, children: view()) {
-  var draft = copy start
+view NamesForm(title: Str, initial: Incident, on.save: Incident, children: view()) {
+  var draft = copy initial
   var advice = ""
 
   fn save() {

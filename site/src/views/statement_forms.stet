@@ -17,7 +17,7 @@ pub view NewStatementForm(subject: Subject) {
   <StatementForm
     title="New statement"
     subject={subject}
-    start={StatementDraft { kind: if subject is :entry(_) { :time } else { :offset } }}
+    initial={StatementDraft { kind: if subject is :entry(_) { :time } else { :offset } }}
     rest={desk.timeline}
     on.save={commands.state(value.fact, value.source)}
   >
@@ -28,7 +28,7 @@ pub view NewStatementForm(subject: Subject) {
 pub view EditStatementForm(at: Size) {
   statement = desk.incident.statements.get(at) else return
 
-  <AmendForm title="Edit statement {cite(at)}" at={at} start={statement}>
+  <AmendForm title="Edit statement {cite(at)}" at={at} initial={statement}>
     <Opening subject={statement.fact.subject()}/>
     if statement.standing is :withdrawn {
       <p class="muted">"This statement stays withdrawn until you restore it."</p>
@@ -53,7 +53,7 @@ pub view LoosenForm(at: Size, suggestion: Fact?) {
   <AmendForm
     title="Loosen statement {cite(at)}"
     at={at}
-    start={Statement { ..statement, fact: suggestion else statement.fact }}
+    initial={Statement { ..statement, fact: suggestion else statement.fact }}
   >
     "It now says: "<Sentence fact={statement.fact}/>". {hint}"
   </AmendForm>
@@ -62,7 +62,7 @@ pub view LoosenForm(at: Size, suggestion: Fact?) {
 // A wording that wasn't saved, and what stood in its way.
 data TurnedAway { fact: Fact, conflict: Conflict }
 
-view AmendForm(title: Str, at: Size, start: Statement, children: view()) {
+view AmendForm(title: Str, at: Size, initial: Statement, children: view()) {
   var turned_away: TurnedAway? = none
 
   fn save(told: Statement) {
@@ -73,8 +73,8 @@ view AmendForm(title: Str, at: Size, start: Statement, children: view()) {
 
   <StatementForm
     title={title}
-    subject={start.fact.subject()}
-    start={StatementDraft.of(start)}
+    subject={initial.fact.subject()}
+    initial={StatementDraft.of(initial)}
     rest={withdrawn(desk.timeline, at)}
     turned_away={@turned_away}
     on.save={save(value)}
@@ -87,13 +87,13 @@ view AmendForm(title: Str, at: Size, start: Statement, children: view()) {
 view StatementForm(
   title: Str,
   subject: Subject,
-  start: StatementDraft,
+  initial: StatementDraft,
   rest: Timeline,
   turned_away: TurnedAway? = none,
   on.save: Statement,
   children: view(),
 ) {
-  var draft = copy start
+  var draft = copy initial
   var advice = ""
   live fact: Fact? = @draft.fact(subject) catch _ { none }
   live kinds: List<Kind> = if subject is :entry(_) { [:time, :gap] } else { [:offset] }

@@ -1,6 +1,6 @@
 // What's been typed in a form, and what's wrong with it if it can't be used.
 import unicode
-import ../rules/facts { Fact, Gap, Lead, OffsetRange, Seconds, Side, Subject, Time, TimeRange }
+import ../rules/facts { Fact, Gap, Offset, OffsetRange, Seconds, Side, Subject, Time, TimeRange }
 import ../rules/incident { Incident, Team }
 import ../rules/name_clashes { check_clock_name, look }
 import ../rules/timeline { Statement }
@@ -75,7 +75,7 @@ fn StatementDraft.time_range(self, entry: Size) -> TimeRange {
     fail Mistake { advice: "Give an earliest time, a latest time, or both." }
   }
 
-  if earliest is some(start) and latest is some(end) and start > end {
+  if earliest is some(from) and latest is some(to) and from > to {
     fail Mistake {
       advice: "The latest time is before the earliest. If it's past midnight, add +1d.",
     }
@@ -123,7 +123,7 @@ fn length_field(typed: Str) -> Seconds? {
   fail Mistake { advice: "“{typed}” isn't a length such as 5 min, 90 s or 1 h 30 min." }
 }
 
-fn offset_field(typed: Str) -> Lead? {
+fn offset_field(typed: Str) -> Offset? {
   if typed.is_blank() { return none }
   if times.read_offset(typed) is some(offset) { return offset }
   if times.could_be_time_zone(typed) {

@@ -20,24 +20,24 @@ pub fn range_text(range: Range) -> Text {
 }
 
 // The words for an amount that's above zero, below it, or exactly zero.
-table Scale   | above: Str | below: Str | zero: Str {
-  offset      | "ahead"    | "behind"   | "neither ahead nor behind"
-  since_start | "after"    | "before"   | "same time"
+table Scale | above: Str | below: Str | zero: Str {
+  offset    | "ahead"    | "behind"   | "neither ahead nor behind"
+  gap       | "after"    | "before"   | "same time"
 }
 
 // The offsets that the accepted statements leave a clock.
 pub fn offsets_text(offsets: Range) -> Text { amounts_text(offsets, :offset) else "offset unknown" }
 
 // How long after the start an event happened.
-pub fn since_text(since: Range) -> Text { amounts_text(since, :since_start) else "unknown" }
+pub fn since_text(since: Range) -> Text { amounts_text(since, :gap) else "unknown" }
 
 fn amounts_text(amounts: Range, scale: Scale) -> Text? {
   (lowest, highest) = amounts.ends()
-  how_far_off(lowest.map(it => Distance(it)), highest.map(it => Distance(it)), scale)
+  ends_text(lowest.map(it => Distance(it)), highest.map(it => Distance(it)), scale)
 }
 
-// Gives none if both ends are open.
-fn how_far_off(lowest: Distance?, highest: Distance?, scale: Scale) -> Text? {
+// Words the two ends of a range of offsets or gaps. Gives none if both are open.
+fn ends_text(lowest: Distance?, highest: Distance?, scale: Scale) -> Text? {
   match (lowest, highest) {
     (none, none) => none
     (some(0), some(0)) => "{scale.zero}"
@@ -91,7 +91,7 @@ pub fn predicate(fact: Fact) -> Text {
     :time(range) => "{time_predicate(range)} on"
     :gap(gap) => gap_predicate(gap)
     :same(_) => "is the same event as"
-    :offset(range) => how_far_off(range.lowest, range.highest, :offset) else "off by any amount"
+    :offset(range) => ends_text(range.lowest, range.highest, :offset) else "off by any amount"
   }
 }
 
@@ -134,7 +134,8 @@ pub fn conclusion(upshot: Upshot) -> Text {
   match upshot.measure {
     :time(_, none) => time_bound(is_at_least, seconds)
     :time(_, some(_)) => "{time_bound(is_at_least, seconds)} on"
-    :gap(_, _) => gap_bound(is_at_least, seconds)
+    :gap(_, _) if seconds == 0 => if is_at_least { "no earlier than" } else { "no later than" }
+    :gap(_, _) => bound_text(is_at_least, seconds, :gap)
     :offset(_, other) => {
       bound = bound_text(is_at_least, seconds, :offset)
       if other is not none and bound.ends_with("ahead") { "{bound} of" } else { bound }
@@ -144,16 +145,6 @@ pub fn conclusion(upshot: Upshot) -> Text {
 
 fn time_bound(is_at_least: Bool, time: Int) -> Text {
   "at {time_text(time)} or {if is_at_least { "later" } else { "earlier" }}"
-}
-
-fn gap_bound(is_at_least: Bool, seconds: Distance) -> Text {
-  if seconds == 0 {
-    return if is_at_least { "no earlier than" } else { "no later than" }
-  }
-
-  is_after = seconds > 0
-  bound = if is_at_least == is_after { "at least" } else { "at most" }
-  "{bound} {length_text(seconds.abs())} {if is_after { "after" } else { "before" }}"
 }
 
 pub table order_text(order: Order) -> Str {

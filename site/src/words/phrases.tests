@@ -1,4 +1,4 @@
-import ../rules/facts { between, earlier, later, Lead, off_by, reading }
+import ../rules/facts { Offset, between, earlier, later, off_by, reading }
 import ../rules/network { horizon }
 import ../rules/reasoning { Measure }
 
@@ -52,7 +52,7 @@ test "offsets are worded as ahead or behind" {
   )
   expect offsets_text(Range { earliest: lowest else -horizon, latest: highest else horizon })
     == words
-  expect predicate(off_by(0, lowest.map(it => Lead(it)), highest.map(it => Lead(it)))) == words
+  expect predicate(off_by(0, lowest.map(it => Offset(it)), highest.map(it => Offset(it)))) == words
 }
 
 test "a time since the start is worded as after or before" {

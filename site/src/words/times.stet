@@ -1,5 +1,5 @@
 // Times of day, lengths of time and offsets, as people type and read them.
-import ../rules/facts { Lead, Seconds, Time }
+import ../rules/facts { Offset, Seconds, Time }
 
 must only panic explicitly
 
@@ -90,11 +90,11 @@ pub fn length_text(seconds: Int) -> Text {
 }
 
 // Reads a length with a sign, as in "-2", "+3" or "-5h 30m". The sign is for the whole length.
-pub fn read_offset(typed: Str) -> Lead? {
+pub fn read_offset(typed: Str) -> Offset? {
   if could_be_time_zone(typed) { return none }
   (is_behind, rest) = cut_sign(typed)
   length = try read_length(rest)
-  Lead(if is_behind { -length } else { length })
+  Offset(if is_behind { -length } else { length })
 }
 
 // Logs write a time zone as "-0500", "+1000" or "-05", which mustn't be taken for minutes.
@@ -111,7 +111,7 @@ fn cut_sign(typed: Str) -> (Bool, Str) {
   (false, text.strip_prefix("+") else text)
 }
 
-pub fn offset_text(offset: Lead) -> Text {
+pub fn offset_text(offset: Offset) -> Text {
   if offset < 0 { "-{length_text(-offset)}" } else { length_text(offset) }
 }
 

@@ -46,7 +46,7 @@ test "what isn't an offset isn't guessed at" {
     is none
 }
 
-test "an offset reads back as it's written" (offset: Lead) {
+test "an offset reads back as it's written" (offset: Offset) {
   expect read_offset(offset_text(offset)) == offset
 }
 
