@@ -7,6 +7,7 @@ import ../desk
 import ../downloads { download }
 import ../history
 import ../words/file_names { stem_for }
+import ../words/markdown { markdown_of }
 import ../words/report { Report, Section, clocks_note, reading_note }
 import ./chart { Chart }
 import ./fields { EntryOptions }
@@ -16,7 +17,7 @@ live review = Report.of(desk.incident, desk.timeline)
 action copy_markdown() {
   skip if running
 
-  if await Clipboard.write(@review.markdown()) {
+  if await Clipboard.write(markdown_of(@review)) {
     toasts.show("Copied.", kind: :success)
   } else {
     toasts.show("This browser wouldn't copy it. Download it instead.", kind: :error)
@@ -83,7 +84,7 @@ view Exports() {
     </button>
     <button
       class="small"
-      on.click={download(@review.markdown(), stem_for(@review.title), :markdown)}
+      on.click={download(markdown_of(@review), stem_for(@review.title), :markdown)}
     >
       <Icon name={icons.download}/>"Download"
     </button>

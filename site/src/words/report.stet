@@ -1,6 +1,5 @@
 // The shared timeline for the review, as plain text. The page and the Markdown both show this.
 import fields
-import unicode
 import ../rules/conflicts { conflict_at }
 import ../rules/events { Event, also_certain, just_before, merge, order, unordered_with }
 import ../rules/incident { Incident, Team }
@@ -151,66 +150,4 @@ fn statement_line(names: [Text], clocks: [Text], timeline: Timeline, at: Size) -
   }
 
   Line { citation: cite(at), opening, source: statement.source, closing }
-}
-
-pub fn Report.markdown(self) -> Text {
-  var text = "# {escaped(@title)}\n\n{reading_note}\n\n"
-  if @start_note is some(note) { text += "{escaped(note)}\n\n" }
-  headings = @headings()
-  text += table_row(headings.map(it => "{it.1}")) + "|" + "---|".repeat(headings.size) + "\n"
-  for row in @rows {
-    var cells: List<Text> = [row.when]
-    if row.since_start is some(since) { cells.push(since) }
-    text += table_row(cells + [row.what, row.told_by, row.follows, row.also_certain, row.unordered])
-  }
-
-  if not @clocks.is_empty() { text += "\n## Clocks\n\n{clocks_note}\n\n" }
-  for line in @clocks { text += "- {escaped(line)}\n" }
-  for section in @sections {
-    text += "\n## {section.heading}\n\n"
-    for line in section.lines {
-      text += "- `{line.citation}` {escaped(line.opening)}"
-      text += "{with_links(line.source)}{escaped(line.closing)}\n"
-    }
-  }
-
-  text
-}
-
-fn table_row(cells: [Text]) -> Text { "| {cells.map(it => escaped(it)).join(" | ")} |\n" }
-
-// Keeps a name such as "a|b" or "<primary>" from being read as Markdown.
-fn escaped(text: Str) -> Text {
-  var safe = ""
-  for char in text.chars {
-    if char is '\\' | '|' | '*' | '_' | '`' | '<' | '[' | '~' | '&' { safe += "\\" }
-    safe.push_char(if char is '\n' | '\r' { ' ' } else { char })
-  }
-
-  safe
-}
-
-// Writes each address whole, between < and >, and escapes the rest.
-fn with_links(source: Str) -> Text {
-  var text = "", rest = source
-  while not rest.is_empty() {
-    (word, after) = unicode.split_prefix_where(rest, can_be_in_address)
-    (gap, next) = unicode.split_prefix_where(after, char => not can_be_in_address(char))
-    text += word_with_link(word) + escaped(gap)
-    rest = next
-  }
-
-  text
-}
-
-fn word_with_link(word: Str) -> Text {
-  starts = ["http://", "https://"].filter_map(scheme => word.find_bytes(scheme))
-  start = starts.min() else return escaped(word)
-  end = if word.ends_with(",") or word.ends_with(".") { word.size - 1 } else { word.size }
-  "{escaped(word[..start])}<{word[start..end]}>{word[end..]}"
-}
-
-// With a control character in it, an address wouldn't be a link, and would be read as Markdown.
-fn can_be_in_address(char: Char) -> Bool {
-  not char.is_space() and char is not ('<' | '>' | '\0'..='\u{1f}' | '\u{7f}')
 }
