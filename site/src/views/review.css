@@ -8,8 +8,8 @@
 
 /* A seventh column only fits on paper in smaller type. */
 @media print {
-  .review:has(.start-note) :global(:is(th, td)) { font-size: 0.75rem; }
-  .review:has(.start-note) :global(td.wrap) { min-inline-size: 4.6rem; }
+  .review.has-since-start :global(:is(th, td)) { font-size: 0.75rem; }
+  .review.has-since-start :global(td.wrap) { min-inline-size: 4.6rem; }
 }
 
 .start-choice { max-inline-size: 24rem; }

@@ -8,7 +8,7 @@ import ../downloads { download }
 import ../history
 import ../words/file_names { stem_for }
 import ../words/markdown { markdown_of }
-import ../words/report { Report, Section, clocks_note, reading_note }
+import ../words/report { Column, Report, Section, clocks_note, reading_note }
 import ./chart { Chart }
 import ./fields { EntryOptions }
 
@@ -24,19 +24,27 @@ action copy_markdown() {
   }
 }
 
-pub view Review() {
-  live columns = @review.headings().map(((field, heading)) => {
-    data_table.column(field, heading, sortable: false, cell_class: match field {
-      "when" => "clock-cell"
-      "what" => "wrap what-cell"
+// A row has no field for each column, so the review draws the cells itself.
+fn table_column(column: Column) -> data_table.Column {
+  data_table.column(
+    column.name,
+    column.heading,
+    sortable: false,
+    cell_class: match column {
+      :when => "clock-cell"
+      :what => "wrap what-cell"
       else => "wrap"
-    })
-  })
+    },
+    has_data: false,
+  )
+}
 
+pub view Review() {
+  live columns = @review.columns.map(table_column)
   live one_page = data_table.Query { page_size: max(1, @review.rows.size) }
   live table = data_table.table(@review.rows, row => "{row.lead}", @columns, @one_page)
 
-  <div class="review">
+  <div class="review" class.has-since-start={@review.columns.has(:since_start)}>
     <Chart>"Choose an event to see what's certain to have come before and after it."</Chart>
     <section class="panel">
       <header>
@@ -46,7 +54,11 @@ pub view Review() {
       <p class="muted">{reading_note}</p>
       if not @review.rows.is_empty() { <StartChoice/> }
       if @review.start_note is some(note) { <p class="start-note">{note}</p> }
-      <data_table.Table table={@table} label="Shared timeline" empty="There are no events yet."/>
+      <data_table.Table table={@table} label="Shared timeline" empty="There are no events yet.">
+        view cell(row, name) {
+          if Column.from_name(name) is some(column) { {@review.cell(row, column) else ""} }
+        }
+      </data_table.Table>
     </section>
     if not @review.clocks.is_empty() { <ClockRecord lines={@review.clocks}/> }
     for section in @review.sections { <Record section={section}/> }

@@ -5,13 +5,9 @@ import ./report { Report, clocks_note, reading_note }
 pub fn markdown_of(report: Report) -> Text {
   var text = "# {escaped(report.title)}\n\n{reading_note}\n\n"
   if report.start_note is some(note) { text += "{escaped(note)}\n\n" }
-  headings = report.headings()
-  text += table_row(headings.map(it => "{it.1}")) + "|" + "---|".repeat(headings.size) + "\n"
-  for row in report.rows {
-    var cells: List<Text> = [row.when]
-    if row.since_start is some(since) { cells.push(since) }
-    text += table_row(cells + [row.what, row.told_by, row.follows, row.also_certain, row.unordered])
-  }
+  text += table_row(report.columns.map(column => "{column.heading}"))
+  text += "|{"---|".repeat(report.columns.size)}\n"
+  for row in report.rows { text += table_row(row.cells) }
 
   if not report.clocks.is_empty() { text += "\n## Clocks\n\n{clocks_note}\n\n" }
   for line in report.clocks { text += "- {escaped(line)}\n" }

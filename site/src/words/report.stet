@@ -13,29 +13,21 @@ pub const reading_note = "Each event happened at some moment within its range. A
 
 pub const clocks_note = "The timeline is on the reference clock. These are the offsets from it that the accepted statements allow. Each statement gives its time as it was read."
 
-pub data Row {
-  lead: Int,
-  when: Text,
-  since_start: Text?,
-  what: Text,
-  told_by: Text,
-  follows: Text,
-  also_certain: Text,
-  unordered: Text,
+// The table's columns, in order. The page and the Markdown take theirs from here.
+pub table Column | heading: Str {
+  when           | "When"
+  since_start    | "Since start"
+  what           | "What happened"
+  told_by        | "Told by"
+  follows        | "Certainly after"
+  also_certain   | "Also certain"
+  unordered      | "No certain order with"
 }
 
-pub Row is fields.Fields
+// `cells` has one for each of the report's columns.
+pub data Row { lead: Int, cells: List<Text> }
 
-// Each of a row's fields, with its heading.
-const all_headings = [
-  ("when", "When"),
-  ("since_start", "Since start"),
-  ("what", "What happened"),
-  ("told_by", "Told by"),
-  ("follows", "Certainly after"),
-  ("also_certain", "Also certain"),
-  ("unordered", "No certain order with"),
-]
+pub Row is fields.Fields
 
 // A statement's source is kept apart from the words around it, since only it may have links.
 pub data Line { key citation: Text, opening: Text, source: Text, closing: Text }
@@ -48,6 +40,7 @@ pub data Section { key heading: Text, lines: List<Line> }
 pub data Report {
   title: Text,
   start_note: Text?,
+  columns: List<Column>,
   rows: List<Row>,
   clocks: List<Text>,
   sections: List<Section>,
@@ -56,17 +49,21 @@ pub data Report {
 pub fn Report.of(incident: Incident, timeline: Timeline) -> Report {
   events = merge(timeline)
   names = entry_names(incident)
+  columns = Column.all.filter(column => column is not :since_start or incident.start is not none)
   rows = events.map(event => Row {
     lead: event.lead,
-    when: range_text(event.range),
-    since_start: incident.start.map(start => since_cell(timeline, start, event)),
-    what: event_name(names, event),
-    told_by: tellers(incident, event),
-    follows: event_names(names, just_before(timeline, events, event)),
-    also_certain: cell(also_certain(timeline, events, event).map(other => {
-      "{relation(timeline, event, other)} {event_name(names, other)}"
-    })),
-    unordered: event_names(names, unordered_with(timeline, events, event)),
+    cells: columns.map(column => match column {
+      :when => range_text(event.range)
+      :since_start =>
+        since_cell(timeline, incident.start else panic("only a start has this column"), event)
+      :what => event_name(names, event)
+      :told_by => tellers(incident, event)
+      :follows => event_names(names, just_before(timeline, events, event))
+      :also_certain => cell_of(also_certain(timeline, events, event).map(other => {
+        "{relation(timeline, event, other)} {event_name(names, other)}"
+      }))
+      :unordered => event_names(names, unordered_with(timeline, events, event))
+    }),
   })
 
   clocks = List.filled_by(incident.clocks.size, clock => {
@@ -84,15 +81,15 @@ pub fn Report.of(incident: Incident, timeline: Timeline) -> Report {
     start_note: incident.start.map(start => {
       "The start is “{names[start]}”. “Since start” gives how long after it each event happened."
     }),
+    columns,
     rows,
     clocks,
     sections: sections.filter(it => not it.lines.is_empty()),
   }
 }
 
-// With no start, there's no "Since start" column.
-pub fn Report.headings(self) -> List<(Str, Str)> {
-  all_headings.filter(((field, _)) => field != "since_start" or @start_note is not none)
+pub fn Report.cell(self, row: Row, column: Column) -> Text? {
+  copy row.cells.get(try @columns.find(column))
 }
 
 fn since_cell(timeline: Timeline, start: Size, event: Event) -> Text {
@@ -100,14 +97,14 @@ fn since_cell(timeline: Timeline, start: Size, event: Event) -> Text {
 }
 
 fn event_names(names: [Text], events: [Event]) -> Text {
-  cell(events.map(event => event_name(names, event)))
+  cell_of(events.map(event => event_name(names, event)))
 }
 
 fn event_name(names: [Text], event: Event) -> Text {
   event.entries.map(entry => names[entry]).join(" / ")
 }
 
-fn cell(items: [Text]) -> Text {
+fn cell_of(items: [Text]) -> Text {
   if items.is_empty() { "—" } else { items.join("; ") }
 }
 

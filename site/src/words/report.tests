@@ -6,12 +6,13 @@ test "each event that's also certain has its own phrase, in row order" {
     ["Last", "Middle", "Twin", "First", "Loose"],
     [between(0, 120, 180), between(1, 60, 120), later(2, 0, 0, 1), between(3, 0, 60)],
   )
-  rows = Report.of(incident, incident.timeline()).rows
-  expect rows.map(row => (row.what, row.also_certain, row.unordered)) == [
-    ("First", "not after Middle; not after Twin", "Loose"),
-    ("Middle", "not before First; same time as Twin; not after Last", "Loose"),
-    ("Twin", "not before First; same time as Middle; not after Last", "Loose"),
-    ("Last", "not before Middle; not before Twin", "Loose"),
-    ("Loose", "—", "First; Middle; Twin; Last"),
+  report = Report.of(incident, incident.timeline())
+  columns = [Column.what, :also_certain, :unordered]
+  expect report.rows.map(row => columns.filter_map(column => report.cell(row, column))) == [
+    ["First", "not after Middle; not after Twin", "Loose"],
+    ["Middle", "not before First; same time as Twin; not after Last", "Loose"],
+    ["Twin", "not before First; same time as Middle; not after Last", "Loose"],
+    ["Last", "not before Middle; not before Twin", "Loose"],
+    ["Loose", "—", "First; Middle; Twin; Last"],
   ]
 }
