@@ -232,13 +232,27 @@ pub fn Timeline.since(self, start: Size, entry: Size) -> Range {
   Range { earliest: @least(start, entry), latest: -@least(entry, start) }
 }
 
+// The proofs about open ends go by the chains between two points, so they suppose that there's
+// memory to list them.
+spec fn Timeline.can_chain(self, one: Size, another: Size) -> Bool {
+  require one <= @midnight and another <= @midnight
+
+  @midnight <= most_chained and @chain(one, another) returns _ and @chain(another, one) returns _
+}
+
+// No statements force two points halfway to the horizon apart. So an end can only be open on the
+// side that they leave free. A time, an offset and a time since the start are each a case of this.
+proof fn no_chain_nears_the_horizon(timeline: Timeline, from: Size, to: Size) {
+  require from <= timeline.midnight and to <= timeline.midnight and timeline.can_chain(from, to)
+  claim timeline.least(from, to) < horizon / 2 and timeline.least(to, from) < horizon / 2
+
+  prove has_no_loop(timeline.chain(from, to))
+  prove has_no_loop(timeline.chain(to, from))
+}
+
 // An end is shown as open exactly when the entry could lie 15,000 years out on that side.
 pub proof fn open_ends_are_unbounded(timeline: Timeline, entry: Size) {
-  require entry < timeline.entry_count and timeline.midnight <= most_chained
-
-  // The proof goes by the two chains, so it supposes that there's memory to list them.
-  require timeline.chain(timeline.midnight, entry) returns _
-  require timeline.chain(entry, timeline.midnight) returns _
+  require entry < timeline.entry_count and timeline.can_chain(timeline.midnight, entry)
   claim (timeline.range(entry).ends().0 is none) == any times: List<Int> {
     timeline.allows(times) and time_of(times, entry) <= -horizon / 2
   }
@@ -247,15 +261,13 @@ pub proof fn open_ends_are_unbounded(timeline: Timeline, entry: Size) {
     timeline.allows(times) and time_of(times, entry) >= horizon / 2
   }
 
-  prove has_no_loop(timeline.chain(timeline.midnight, entry))
-  prove has_no_loop(timeline.chain(entry, timeline.midnight))
+  no_chain_nears_the_horizon(timeline, timeline.midnight, entry)
 }
 
 // The same goes for the ends of a clock's offsets.
 pub proof fn open_offsets_are_unbounded(timeline: Timeline, clock: Size) {
-  require clock < timeline.clock_count and timeline.midnight <= most_chained
-  require timeline.chain(timeline.midnight, midnight_on(clock, timeline.midnight)) returns _
-  require timeline.chain(midnight_on(clock, timeline.midnight), timeline.midnight) returns _
+  require clock < timeline.clock_count
+  require timeline.can_chain(midnight_on(clock, timeline.midnight), timeline.midnight)
   claim (timeline.offsets(clock).ends().0 is none) == any times: List<Int> {
     timeline.allows(times) and offset_of(times, clock) <= -horizon / 2
   }
@@ -264,17 +276,13 @@ pub proof fn open_offsets_are_unbounded(timeline: Timeline, clock: Size) {
     timeline.allows(times) and offset_of(times, clock) >= horizon / 2
   }
 
-  own = midnight_on(clock, timeline.midnight)
-  prove has_no_loop(timeline.chain(timeline.midnight, own))
-  prove has_no_loop(timeline.chain(own, timeline.midnight))
+  no_chain_nears_the_horizon(timeline, midnight_on(clock, timeline.midnight), timeline.midnight)
 }
 
 // And for the ends of a time since the start.
 pub proof fn open_times_since_are_unbounded(timeline: Timeline, start: Size, entry: Size) {
   require start < timeline.entry_count and entry < timeline.entry_count
-  require timeline.midnight <= most_chained
-  require timeline.chain(start, entry) returns _
-  require timeline.chain(entry, start) returns _
+  require timeline.can_chain(start, entry)
   claim (timeline.since(start, entry).ends().0 is none) == any times: List<Int> {
     timeline.allows(times) and time_of(times, entry) - time_of(times, start) <= -horizon / 2
   }
@@ -283,8 +291,7 @@ pub proof fn open_times_since_are_unbounded(timeline: Timeline, start: Size, ent
     timeline.allows(times) and time_of(times, entry) - time_of(times, start) >= horizon / 2
   }
 
-  prove has_no_loop(timeline.chain(start, entry))
-  prove has_no_loop(timeline.chain(entry, start))
+  no_chain_nears_the_horizon(timeline, start, entry)
 }
 
 // A time since the start never tells of an order that isn't forced, or hides one that is. Nor does
