@@ -5,8 +5,8 @@ import ./facts { Fact, Gap, OffsetRange, Pairing, TimeRange }
 import ./network { most_points }
 import ./revisions
 import ./timeline {
-  Standing, Statement, Timeline, can_hold, is_fairly_recorded, is_possible, shows_the_same,
-  same_schedules_show_the_same,
+  Standing, Statement, Timeline, can_hold, is_fairly_recorded, is_possible, shows_no_more,
+  shows_the_same,
 }
 
 pub type Team = first | second
@@ -218,21 +218,20 @@ pub fn Incident.withdraw(edit self, at: Size) {
     if was.is_consistent() { shows_the_same(@timeline(), never_said) }
   }
 
+  // Taking something back never leaves the review claiming to know more than it did.
+  claim if Timeline(@entries.size, @clocks.size, was.statements.without(at)) returns _ {
+    if was.is_consistent() { shows_no_more(@timeline(), was.timeline()) }
+  }
+
   @record(revisions.withdrawn(@timeline(), at))
   prove if was.is_consistent() {
     is_possible(@timeline().some_schedule(), @midnight(), was.statements.without(at))
   }
 
-  prove if was.is_consistent() {
-    every times: List<Int> {
-      @timeline().allows(times) == is_possible(times, @midnight(), was.statements.without(at))
-    }
+  proof if was.is_consistent() {
+    never_said = Timeline(@entries.size, @clocks.size, was.statements.without(at))
+    revisions.withdrawing_leaves_no_trace(was.timeline(), at, @timeline(), never_said)
   }
-
-  proof same_schedules_show_the_same(
-    @timeline(),
-    Timeline(@entries.size, @clocks.size, was.statements.without(at)),
-  )
 }
 
 pub fn Incident.erase(edit self, at: Size) {

@@ -1,6 +1,9 @@
 // Changes to a statement that's already on the record. Each builds the timeline afresh, so that
 // nothing of the old statement can linger.
-import ./timeline { Statement, Timeline, are_alike, is_fairly_recorded, is_possible }
+import ./timeline {
+  Statement, Timeline, are_alike, is_fairly_recorded, is_possible, more_schedules_show_no_more,
+  same_schedules_show_the_same, shows_no_more, shows_the_same,
+}
 
 // The timeline with one statement withdrawn, and every other as it was.
 pub fn withdrawn(timeline: Timeline, at: Size) -> Timeline {
@@ -68,44 +71,28 @@ pub fn replaced(statements: [Statement], at: Size, statement: Statement) -> List
   List.filled_by(statements.size, i => if i == at { statement } else { statements[i] })
 }
 
-// Withdrawing a statement restores exactly the ranges, and the order, that hold without it.
-pub proof fn withdrawing_leaves_no_trace(timeline: Timeline, at: Size, entry: Size, other: Size) {
+// The argument for the two rules that `Incident.withdraw` claims, which are the ones to rely on.
+// `rest` is any timeline with the statements that `withdrawn` gives, and `never_said` any with
+// those that `erased` does.
+pub proof fn withdrawing_leaves_no_trace(
+  timeline: Timeline,
+  at: Size,
+  rest: Timeline,
+  never_said: Timeline,
+) {
   require at < timeline.statements.size
-  require entry < timeline.entry_count and other < timeline.entry_count
-  claim withdrawn(timeline, at).range(entry) == erased(timeline, at).range(entry)
-  claim withdrawn(timeline, at).precedes(entry, other)
-    == erased(timeline, at).precedes(entry, other)
+  require are_alike(rest, timeline) and are_alike(never_said, timeline)
+  require rest.statements == replaced(timeline.statements, at, Statement {
+    ..timeline.statements[at],
+    standing: :withdrawn,
+  })
 
-  prove every times: List<Int> {
-    withdrawn(timeline, at).allows(times) == erased(timeline, at).allows(times)
-  }
-}
+  require never_said.statements == timeline.statements.without(at)
+  claim shows_the_same(rest, never_said)
+  claim shows_no_more(rest, timeline)
 
-// Taking something back never leaves the review claiming to know more than it did.
-pub proof fn withdrawing_never_narrows(timeline: Timeline, at: Size, entry: Size, other: Size) {
-  require at < timeline.statements.size
-  require entry < timeline.entry_count and other < timeline.entry_count
-  claim withdrawn(timeline, at).range(entry).earliest <= timeline.range(entry).earliest
-  claim withdrawn(timeline, at).range(entry).latest >= timeline.range(entry).latest
-  claim if withdrawn(timeline, at).precedes(entry, other) { timeline.precedes(entry, other) }
+  prove every times: List<Int> { rest.allows(times) == never_said.allows(times) }
 
-  prove every times: List<Int> {
-    if timeline.allows(times) { withdrawn(timeline, at).allows(times) }
-  }
-}
-
-// Both of those hold of a clock's offsets too.
-pub proof fn withdrawing_restores_offsets(timeline: Timeline, at: Size, clock: Size) {
-  require at < timeline.statements.size and clock < timeline.clock_count
-  claim withdrawn(timeline, at).offsets(clock) == erased(timeline, at).offsets(clock)
-  claim withdrawn(timeline, at).offsets(clock).earliest <= timeline.offsets(clock).earliest
-  claim withdrawn(timeline, at).offsets(clock).latest >= timeline.offsets(clock).latest
-
-  prove every times: List<Int> {
-    withdrawn(timeline, at).allows(times) == erased(timeline, at).allows(times)
-  }
-
-  prove every times: List<Int> {
-    if timeline.allows(times) { withdrawn(timeline, at).allows(times) }
-  }
+  same_schedules_show_the_same(rest, never_said)
+  more_schedules_show_no_more(rest, timeline)
 }

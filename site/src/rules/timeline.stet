@@ -366,6 +366,29 @@ pub proof fn same_schedules_show_the_same(one: Timeline, another: Timeline) {
   }
 }
 
+// Whether `one` has every offset and time that `another` allows, and no order that it lacks.
+pub spec fn shows_no_more(one: Timeline, another: Timeline) -> Bool {
+  are_alike(one, another)
+    and (every clock in 0..one.clock_count { takes_in(one.offsets(clock), another.offsets(clock)) })
+    and every entry in 0..one.entry_count {
+      takes_in(one.range(entry), another.range(entry)) and every other in 0..one.entry_count {
+        if one.precedes(entry, other) { another.precedes(entry, other) }
+      }
+    }
+}
+
+spec fn takes_in(wide: Range, narrow: Range) -> Bool {
+  wide.earliest <= narrow.earliest and wide.latest >= narrow.latest
+}
+
+pub proof fn more_schedules_show_no_more(one: Timeline, another: Timeline) {
+  claim if are_alike(one, another) and every times: List<Int> {
+    if another.allows(times) { one.allows(times) }
+  } {
+    shows_no_more(one, another)
+  }
+}
+
 pub fn Timeline.fits(self, fact: Fact) -> Bool {
   require @covers(fact)
   claim result == any times: List<Int> { @allows(times) and fact.holds(times) }
