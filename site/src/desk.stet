@@ -3,7 +3,7 @@ import widgets/toasts
 import ./attention
 import ./history
 import ./last_change
-import ./rules/events { Event, merge }
+import ./rules/events { merge }
 import ./rules/incident { Incident }
 import ./rules/size_limits { Counts, most_clocks, most_entries, most_statements }
 import ./store { incident_store }

@@ -1,6 +1,6 @@
-import test_tabs { BrowserTab, TabStorageArea, css, open_blank_tab, open_tab, role, wait }
+import test_tabs { css, open_tab, role, wait }
 import ./helpers { all_ranges, delete_event, range_of, save_from_another_tab, select, stored_text }
-import ./rules/incident { Incident, incident_of, incident_with }
+import ./rules/incident { incident_of }
 
 with test_tabs
 

@@ -1,7 +1,7 @@
 // The made-up outage that a first visit opens with. One pairing has been made, one has been
 // refused, and two more are there to be found.
-import ./rules/facts { Fact, Gap, Pairing, Seconds, Time, TimeRange }
-import ./rules/incident { Entry, Incident, Team }
+import ./rules/facts { Fact, Gap, Pairing, Seconds, TimeRange }
+import ./rules/incident { Incident }
 import ./words/times
 
 pub fn checkout_outage() -> Incident {

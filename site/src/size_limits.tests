@@ -2,7 +2,7 @@
 //
 // The simulated browser takes seconds over each step on a page this large. So the time limits here
 // are some ten times what a test takes, or more, to leave room for a slower or busier machine.
-import test_tabs { css, wait, BrowserTab }
+import test_tabs { BrowserTab, css, wait }
 import ./helpers {
   add_clock, add_event, add_statement, all_offsets, all_ranges, delete_clock, delete_event,
   delete_statement, join, open_incident, range_of, select, stored_text,

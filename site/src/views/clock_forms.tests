@@ -2,8 +2,8 @@ import test_tabs { css, open_tab }
 import ../helpers {
   add_clock, all_offsets, open_incident, start_editing, stored_text, type_offsets,
 }
-import ../rules/facts { off_by, reading }
-import ../rules/incident { Incident, clock_names, incident_of, incident_with }
+import ../rules/facts { off_by }
+import ../rules/incident { Incident, incident_of }
 
 with test_tabs
 

@@ -1,4 +1,4 @@
-import test_tabs { css, open_tab, role }
+import test_tabs { css, open_tab }
 import ../helpers { add_event, all_ranges, delete_event, open_incident, range_of }
 import ../rules/incident { Incident }
 

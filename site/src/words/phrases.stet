@@ -4,7 +4,7 @@ import ../rules/events { Order }
 import ../rules/facts { Fact, Gap, TimeRange }
 import ../rules/reasoning { Distance, Upshot }
 import ../rules/size_limits { Counts, SizeLimit, most_counts }
-import ../rules/timeline { Range, bounded }
+import ../rules/timeline { Range }
 import ./times { length_text, lengths_text, time_text }
 
 must only panic explicitly

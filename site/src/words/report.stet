@@ -27,6 +27,7 @@ pub table Column | heading: Str {
 // `cells` has one for each of the report's columns.
 pub data Row { lead: Int, cells: List<Text> }
 
+// The page's data table asks this of its rows.
 pub Row is fields.Fields
 
 // A statement's source is kept apart from the words around it, since only it may have links.
@@ -88,6 +89,7 @@ pub fn Report.of(incident: Incident, timeline: Timeline) -> Report {
   }
 }
 
+// Gives none if the report doesn't have that column.
 pub fn Report.cell(self, row: Row, column: Column) -> Text? {
   copy row.cells.get(try @columns.find(column))
 }
